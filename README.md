@@ -1,0 +1,3 @@
+# cadence
+
+A frame scheduler that runs game systems together according to the data they declare.
