@@ -4,6 +4,9 @@
 pub module
 
 import ./cells
+import ./entities
 
 pub type Column<T> = cells.Column<T>
 pub type Resource<T> = cells.Resource<T>
+pub type Entity = entities.Entity
+pub type Location = entities.Location
