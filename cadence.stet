@@ -3,10 +3,13 @@
 
 pub module
 
-import ./cells
+import ./cells { Columns, Fields }
 import ./entities
+import ./worlds
 
 pub type Column<T> = cells.Column<T>
 pub type Resource<T> = cells.Resource<T>
 pub type Entity = entities.Entity
 pub type Location = entities.Location
+pub type Table<C: Columns> = worlds.Table<C>
+pub type World<C: Columns, R: Fields> = worlds.World<C, R>

@@ -96,6 +96,7 @@ pub Resource<T: Copy + Owned> is Field {
 // A game's record of components or of resources. A field's position in the record is its number.
 pub trait Fields: Copy + Owned edits, builds {
   internal names() -> List<Text> uses nothing
+  internal find_field(name: Str) -> Size? uses nothing
   internal all_absent() -> Self uses nothing
   internal lend_field(edit self, field: Int, edit view: Self, loan: Loan) uses nothing
 }
@@ -107,6 +108,14 @@ every record of Field is Fields {
     found
   }
 
+  fn find_field(name: Str) -> Size? {
+    for part in Self {
+      if part.name == name { return part.index }
+    }
+
+    none
+  }
+
   fn all_absent() -> Self {
     (Self { for _<F> => F.absent() }) catch _ { panic("a record of fields can't have a rule") }
   }
@@ -114,7 +123,75 @@ every record of Field is Fields {
   fn lend_field(edit self, field: Int, edit view: Self, loan: Loan) {
     match field {
       for part in Self => self[part].lend(edit view[part], loan)
-      else => panic("a field's number is its position in the record")
+      else => no_such_field()
     }
   }
 }
+
+// A field of a game's record of components. Removing a row moves the last one into its place.
+pub trait Rows: Field {
+  internal row_count(self) -> Size? uses nothing
+  internal drop_row(edit self, row: Size) uses nothing
+  internal move_rows(edit self, rows: Selection, edit to: Self) uses nothing
+}
+
+internal type Selection = all | one(Size)
+
+pub Column<T: Copy + Owned> is Rows {
+  fn row_count(self) -> Size? {
+    if @is_present() { @read().size } else { none }
+  }
+
+  fn drop_row(edit self, row: Size) { _ = @cell.write().swap_remove(row) }
+
+  fn move_rows(edit self, rows: Selection, edit to: Column<T>) {
+    if not to.is_present() { to = Column.of([]) }
+    match rows {
+      :all => to.cell.write().append(@cell.remove())
+      :one(row) => to.cell.write().push(@cell.write().swap_remove(row))
+    }
+  }
+}
+
+// A game's record of components, which has a Column for each.
+pub trait Columns: Fields edits {
+  // Returns none for a column that isn't present.
+  internal rows_in(self, field: Int) -> Size? uses nothing
+  internal present_fields(self) -> List<Size> uses nothing
+  internal drop_from(edit self, field: Int, row: Size) uses nothing
+  internal move_from(edit self, field: Int, rows: Selection, edit to: Self) uses nothing
+}
+
+every record of Rows is Columns {
+  fn rows_in(self, field: Int) -> Size? {
+    match field {
+      for part in Self => self[part].row_count()
+      else => no_such_field()
+    }
+  }
+
+  fn present_fields(self) -> List<Size> {
+    var found = List<Size>()
+    for part in Self {
+      if self[part].row_count() is not none { found.push(part.index) }
+    }
+
+    found
+  }
+
+  fn drop_from(edit self, field: Int, row: Size) {
+    match field {
+      for part in Self => self[part].drop_row(row)
+      else => no_such_field()
+    }
+  }
+
+  fn move_from(edit self, field: Int, rows: Selection, edit to: Self) {
+    match field {
+      for part in Self => self[part].move_rows(rows, edit to[part])
+      else => no_such_field()
+    }
+  }
+}
+
+fn no_such_field() -> never { panic("a field's number is its position in the record") }

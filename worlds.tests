@@ -1,0 +1,100 @@
+import ./cells { Column }
+
+data Parts {
+  mass: Column<u8> = Column(),
+  heat: Column<u8> = Column(),
+  name: Column<Text> = Column(),
+}
+
+data NoResources {}
+
+// One entity, as a plain program would keep it.
+data Thing { mass: u8?, heat: u8?, name: Text? }
+
+fn column_of<T: Copy + Owned>(value: T?, count: Size) -> Column<T> {
+  if value is some(item) { Column.of(List.filled(count, item)) } else { Column() }
+}
+
+fn Thing.batch(self, count: Size) -> Parts {
+  Parts {
+    mass: column_of(@mass, count),
+    heat: column_of(@heat, count),
+    name: column_of(@name, count),
+  }
+}
+
+fn Thing.is_empty(self) -> Bool { @mass is none and @heat is none and @name is none }
+
+fn value_at<T: Copy + Owned>(column: Column<T>, row: Size) -> T? {
+  if column.is_present() { column.read()[row] } else { none }
+}
+
+fn look_up(world: World<Parts, NoResources>, entity: Entity) -> Thing? {
+  Location { table, row } = try world.find(entity)
+  Parts { mass, heat, name } = world.tables[table].columns
+  expect world.tables[table].entities()[row] == entity
+  Thing { mass: value_at(mass, row), heat: value_at(heat, row), name: value_at(name, row) }
+}
+
+type Part = mass | heat | name
+type Count = Int where 0 <= it <= 3
+
+// A step's number picks one of the entities that have been made so far, even a deleted one.
+type Step = spawn(Thing, Count) | despawn(u8) | insert(u8, Thing) | remove(u8, Part)
+
+test "a world behaves like a Map whose keys are never reused" (steps: List<Step>) {
+  var world = World<Parts, NoResources>(NoResources {}), model = Map<Entity, Thing>()
+  var known: List<Entity> = [Entity { index: 999_999, generation: 0 }]
+  for step in steps {
+    match step {
+      :spawn(thing, count) => if not thing.is_empty() {
+        made = world.spawn(thing.batch(count))
+        expect made.size == count
+        for entity in made {
+          expect not known.has(entity)
+          known.push(entity)
+          model[entity] = thing
+        }
+      }
+      :despawn(pick) => {
+        entity = known[pick % known.size]
+        expect world.despawn(entity) == (model.swap_remove(entity) is not none)
+      }
+      :insert(pick, added) => if not added.is_empty() {
+        entity = known[pick % known.size]
+        expect world.insert(entity, added.batch(1)) == model.has(entity)
+        if edit model.get(entity) is some(thing) {
+          thing = Thing {
+            mass: added.mass else thing.mass,
+            heat: added.heat else thing.heat,
+            name: added.name else thing.name,
+          }
+        }
+      }
+      :remove(pick, part) => {
+        entity = known[pick % known.size]
+        expect world.remove(entity, part.name) == model.has(entity)
+        if edit model.get(entity) is some(thing) {
+          match part {
+            :mass => thing.mass = none
+            :heat => thing.heat = none
+            :name => thing.name = none
+          }
+        }
+      }
+    }
+
+    expect known.all(entity => look_up(world, entity) == model.get(entity))
+    expect world.tables.sum(table => table.size()) == model.size
+  }
+}
+
+test "entities with the same components share a table" {
+  var world = World<Parts, NoResources>(NoResources {})
+  world.spawn(Parts { mass: Column.of([1]), heat: Column.of([2]) })
+  cold = world.spawn(Parts { mass: Column.of([3, 5]) })
+  world.insert(cold[0], Parts { heat: Column.of([4]) })
+  expect world.tables.size == 2
+  expect world.tables[0].columns.mass.read() == [1, 3]
+  expect world.tables[1].columns.mass.read() == [5]
+}
