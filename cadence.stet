@@ -5,6 +5,7 @@ pub module
 
 import ./cells { Columns, Fields }
 import ./entities
+import ./systems
 import ./worlds
 
 pub type Column<T> = cells.Column<T>
@@ -13,3 +14,5 @@ pub type Entity = entities.Entity
 pub type Location = entities.Location
 pub type Table<C: Columns> = worlds.Table<C>
 pub type World<C: Columns, R: Fields> = worlds.World<C, R>
+pub type Query = systems.Query
+pub type Problem = systems.Problem

@@ -1,0 +1,75 @@
+// What a game declares about each of its systems, and what can be wrong with that.
+
+import ./access { Access, Filter, QueryAccess, Usage }
+
+// Picks the entities that have every component in `reads`, `writes` and `having`, and none in
+// `lacking`. A component is named by its field in the game's record of components.
+pub data Query {
+  reads: List<Text> = [],
+  writes: List<Text> = [],  // These can be read too.
+  having: List<Text> = [],
+  lacking: List<Text> = [],
+}
+
+pub type Problem =
+  | unknown_component(system: Text, name: Text)
+  | unknown_resource(system: Text, name: Text)
+  | impossible_query(system: Text, query: Size)
+  | conflicting_queries(system: Text, first: Size, second: Size)
+
+Problem is Shown {
+  fn text(self) -> Text {
+    match self {
+      :unknown_component(system, name) => "{system} uses {name}, which isn't a component"
+      :unknown_resource(system, name) => "{system} uses {name}, which isn't a resource"
+      :impossible_query(system, query) =>
+        "{system}'s query {query} both needs and excludes a component"
+      :conflicting_queries(system, first, second) => "{system}'s queries {first} and {second} can match the same entity, and one writes what the other touches"
+    }
+  }
+}
+
+// The names of a game's components and resources, by number.
+internal data Catalog { components: List<Text>, resources: List<Text> }
+
+internal fn Catalog.access(
+  self,
+  system: Str,
+  queries: [Query],
+  reads: [Text],
+  writes: [Text],
+) -> Access fails Problem {
+  resolved = queries.map(query => @query_access(system, query))
+  for at, query in resolved {
+    if query.filter.excludes(query.filter) { fail :impossible_query(system, at) }
+    if resolved[..at].find_where(earlier => earlier.conflicts_with(query)) is some(first) {
+      fail :conflicting_queries(system, first, at)
+    }
+  }
+
+  resources = usage_of(@resource_numbers(system, reads), @resource_numbers(system, writes))
+  Access { queries: resolved, resources }
+}
+
+fn Catalog.query_access(self, system: Str, query: Query) -> QueryAccess fails Problem {
+  usage =
+    usage_of(@component_numbers(system, query.reads), @component_numbers(system, query.writes))
+  required = usage.reads + usage.writes + @component_numbers(system, query.having)
+  QueryAccess {
+    usage,
+    filter: Filter { required, excluded: @component_numbers(system, query.lacking) },
+  }
+}
+
+fn Catalog.component_numbers(self, system: Str, names: [Text]) -> List<Size> fails Problem {
+  names.map(name => @components.find(name) else fail Problem.unknown_component(system, name))
+}
+
+fn Catalog.resource_numbers(self, system: Str, names: [Text]) -> List<Size> fails Problem {
+  names.map(name => @resources.find(name) else fail Problem.unknown_resource(system, name))
+}
+
+fn usage_of(reads: [Size], writes: [Size]) -> Usage {
+  written = Set.of(writes)
+  Usage { reads: Set.of(reads).difference(written).keys(), writes: written.keys() }
+}
