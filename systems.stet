@@ -16,6 +16,9 @@ pub type Problem =
   | unknown_resource(system: Text, name: Text)
   | impossible_query(system: Text, query: Size)
   | conflicting_queries(system: Text, first: Size, second: Size)
+  | duplicate_name(Text)
+  | unknown_system(system: Text, name: Text)
+  | cycle(List<Text>)  // Each is ordered before the next, and the last before the first.
 
 Problem is Shown {
   fn text(self) -> Text {
@@ -25,6 +28,9 @@ Problem is Shown {
       :impossible_query(system, query) =>
         "{system}'s query {query} both needs and excludes a component"
       :conflicting_queries(system, first, second) => "{system}'s queries {first} and {second} can match the same entity, and one writes what the other touches"
+      :duplicate_name(name) => "{name} is the name of two systems, or of a system and a group"
+      :unknown_system(system, name) => "{system} is ordered by {name}, which is no system or group"
+      :cycle(names) => "these systems are ordered in a cycle: {names.join(", ")}"
     }
   }
 }

@@ -1,0 +1,36 @@
+fn order_of(declared: [Constraints]) -> Text {
+  sort_systems(declared, find_predecessors(declared)).map(id => declared[id].name).join(" ")
+}
+
+expect order_of([]) == ""
+
+test "systems keep their declared order, except where a constraint holds one back" {
+  expect order_of([
+    Constraints { name: "draw", after: ["physics"] },
+    Constraints { name: "music" },
+    Constraints { name: "move", groups: ["physics"] },
+    Constraints { name: "collide", groups: ["physics", "physics"] },
+    Constraints { name: "input", before: ["move"] },
+  ]) == "music collide input move draw"
+}
+
+test "a cycle is reported in order, without the systems that merely follow it" {
+  expect order_of([
+    Constraints { name: "draw", after: ["a"] },
+    Constraints { name: "a", before: ["b"] },
+    Constraints { name: "b" },
+    Constraints { name: "c", after: ["b"], before: ["a"] },
+  ]) fails :cycle(["a", "b", "c"])
+
+  expect order_of([Constraints { name: "a", groups: ["all"], after: ["all"] }]) fails :cycle(["a"])
+}
+
+test "a name has to mean exactly one system or group" {
+  expect order_of([Constraints { name: "a", after: ["b"] }]) fails :unknown_system("a", "b")
+  expect order_of([Constraints { name: "a", before: ["b"] }]) fails :unknown_system("a", "b")
+  expect order_of([Constraints { name: "a" }, Constraints { name: "a" }]) fails :duplicate_name("a")
+  expect order_of([
+    Constraints { name: "a" },
+    Constraints { name: "b", groups: ["a"] },
+  ]) fails :duplicate_name("a")
+}
