@@ -1,0 +1,93 @@
+// Works out a frame's stages and its wait graph, once, from what the systems declare.
+//
+// The systems are put in one fixed order, and of two that conflict, the later one waits. So however
+// a frame is spread over threads, it has the result of running them one at a time in that order.
+
+import bitset { BitSet }
+import ./access { Access }
+import ./layering { Step, assign_stages }
+import ./ordering { Constraints, find_predecessors, sort_systems }
+import ./systems { Problem }
+import ./waiting { WaitGraph }
+
+internal data Declaration { constraints: Constraints, access: Access, defers: Bool }
+
+// A system's id is its position among the declarations. A sync lists the systems whose changes it
+// applies, in order.
+internal type Node = system(Size) | sync(List<Size>)
+
+internal data Plan {
+  declared: List<Declaration>,
+  ancestors: List<BitSet>,  // All that each system is ordered after, directly or not.
+  stages: List<List<Size>>,
+  nodes: List<Node>,
+  graph: WaitGraph,
+}
+
+internal fn Plan.new(take declared: List<Declaration>) -> Plan fails Problem {
+  constraints = declared.map(system => system.constraints)
+  predecessors = find_predecessors(constraints)
+  order = sort_systems(constraints, predecessors)
+  ancestors = find_ancestors(order, predecessors)
+  stages = group_by_stage(declared, order, predecessors)
+  nodes = insert_syncs(declared, stages)
+  graph = WaitGraph(nodes.size, (later, earlier) => {
+    // A sync moves rows between tables, so it needs the whole world to itself.
+    :system(first) = nodes[earlier] else return true
+    :system(second) = nodes[later] else return true
+    ancestors[second].has(first) or declared[first].access.conflicts_with(declared[second].access)
+  })
+
+  Plan { declared, ancestors, stages, nodes, graph }
+}
+
+// Flags the nodes that a frame runs. A sync is skipped if all of its systems are.
+internal fn Plan.active_nodes(self, should_run: [Bool]) -> List<Bool> {
+  @nodes.map(node => match node {
+    :system(id) => should_run[id]
+    :sync(ids) => ids.any(id => should_run[id])
+  })
+}
+
+fn find_ancestors(order: [Size], predecessors: [List<Size>]) -> List<BitSet> {
+  var ancestors = List.filled(order.size, BitSet())
+  for id in order {
+    var found = BitSet.of(predecessors[id])
+    for earlier in predecessors[id] { found.add_all(ancestors[earlier]) }
+    ancestors[id] = found
+  }
+
+  ancestors
+}
+
+fn group_by_stage(
+  declared: [Declaration],
+  order: [Size],
+  predecessors: [List<Size>],
+) -> List<List<Size>> {
+  var positions = List<Size>.filled(order.size, 0)
+  for position, id in order { positions[id] = position }
+  steps = order.map(id => Step {
+    defers: declared[id].defers,
+    after: predecessors[id].map(earlier => positions[earlier]),
+  })
+
+  var stages = List<List<Size>>()
+  for position, stage in assign_stages(steps) {
+    stages.grow_to(stage + 1, [])
+    stages[stage].push(order[position])
+  }
+
+  stages
+}
+
+fn insert_syncs(declared: [Declaration], stages: [List<Size>]) -> List<Node> {
+  var nodes = List<Node>()
+  for stage in stages {
+    for id in stage { nodes.push(:system(id)) }
+    deferring = stage.filter(id => declared[id].defers)
+    if not deferring.is_empty() { nodes.push(:sync(deferring)) }
+  }
+
+  nodes
+}
