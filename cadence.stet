@@ -1,18 +1,91 @@
-// Write the library here. Stet code can use whatever it marks `pub`, and other languages each
-// `export fn`. If only other languages will call it, remove the line `pub module`.
+// A frame scheduler that runs a game's systems together, according to the data that they declare,
+// and applies their deferred creations and deletions in a repeatable order.
 
 pub module
 
+import parallel
 import ./cells { Columns, Fields }
+import ./contexts
 import ./entities
-import ./systems
+import ./frames { Frame, Job }
+import ./ordering { Constraints }
+import ./plans { Declaration, Plan }
+import ./systems { Catalog }
 import ./worlds
 
 pub type Column<T> = cells.Column<T>
 pub type Resource<T> = cells.Resource<T>
 pub type Entity = entities.Entity
 pub type Location = entities.Location
-pub type Table<C: Columns> = worlds.Table<C>
-pub type World<C: Columns, R: Fields> = worlds.World<C, R>
 pub type Query = systems.Query
 pub type Problem = systems.Problem
+
+// C is the game's record of Columns, and R is its record of Resources.
+pub type Table<C: Columns> = worlds.Table<C>
+pub type World<C: Columns, R: Fields> = worlds.World<C, R>
+pub type Context<C: Columns, R: Fields> = contexts.Context<C, R>
+
+// No program is given more threads than this.
+pub const all_threads = 256
+
+pub data System<C: Columns, R: Fields> {
+  name: Text,
+  run: fn(edit Context<C, R>),
+  queries: List<Query> = [],
+  // The resources that it uses, each named by its field in R.
+  reads: List<Text> = [],
+  writes: List<Text> = [],
+  // `after` and `before` name systems, or groups that systems say they're in.
+  groups: List<Text> = [],
+  after: List<Text> = [],
+  before: List<Text> = [],
+}
+
+fn System.declaration(self, catalog: Catalog) -> Declaration fails Problem {
+  Declaration {
+    constraints: Constraints { name: @name, groups: @groups, after: @after, before: @before },
+    access: catalog.access(@name, @queries, @reads, @writes),
+    defers: false,
+  }
+}
+
+pub type Schedule<C: Columns, R: Fields> {
+  systems: List<System<C, R>>,
+  plan: Plan,
+  frame: Frame<C, R>,
+}
+
+// Checks the declarations and plans a frame, in time that grows with the square of their number.
+pub fn Schedule.new(take declared: List<System<C, R>>) -> Schedule<C, R> fails Problem {
+  catalog = Catalog { components: C.names(), resources: R.names() }
+  plan = Plan(declared.map(system => system.declaration(catalog)))
+  frame = Frame<C, R>(plan)
+  Schedule { systems: declared, plan, frame }
+}
+
+// Runs one frame on at most `max_threads` threads, of which one is the caller's. The others are the
+// runtime's workers, which are started once and kept for later frames.
+pub fn Schedule.run_frame(edit self, edit world: World<C, R>, max_threads: Int = all_threads)
+    uses parallel.AgendaSlots {
+  require max_threads > 0
+
+  @begin_frame(edit world)
+  @frame = parallel.work_through(
+    @frame,
+    at_once: max_threads,
+    next: frame => frame.start_next(@plan),
+    run: job => run_job(@systems, job),
+    finish: (frame, job) => frame.finish(@plan, job),
+  )
+
+  @frame.end(edit world)
+}
+
+fn Schedule.begin_frame(edit self, edit world: World<C, R>) {
+  @frame.begin(@plan, edit world, @systems.map(_ => true))
+}
+
+fn run_job<C: Columns, R: Fields>(declared: [System<C, R>], take job: Job<C, R>) -> Job<C, R> {
+  declared[job.system].run(edit job.context)
+  job
+}

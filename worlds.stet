@@ -1,7 +1,7 @@
 // The world. Entities that have the same components share a table, so systems whose filters exclude
 // each other never need the same column.
 
-import ./cells { Columns, Fields, Resource }
+import ./cells { Columns, Fields, Loan, Resource }
 import ./entities { Directory, Entity, Location }
 
 // Row n of each column that's present belongs to `entities()[n]`.
@@ -78,6 +78,12 @@ pub fn World.remove(edit self, entity: Entity, component: Str) -> ignorable Bool
 
 internal fn World.remove_numbered(edit self, entity: Entity, component: Size) -> ignorable Bool {
   @rebuild(entity, [component], C.all_absent())
+}
+
+internal fn World.table_to_lend(self, id: Size) -> edit Table<C> { @tables[id] }
+
+internal fn World.lend_directory(edit self, edit view: Resource<Directory>, loan: Loan) {
+  @directory.lend(edit view, loan)
 }
 
 // Moves an entity to the table for the components that it keeps, together with those in `added`.

@@ -1,0 +1,77 @@
+// All that changes during a frame. The workers take turns with it, between one system and the next.
+
+import ./cells { Columns, Fields }
+import ./contexts { Context }
+import ./plans { Plan }
+import ./waiting { Progress }
+import ./worlds { World }
+
+internal type Frame<C: Columns, R: Fields> {
+  world: World<C, R>,  // This is empty between frames.
+  contexts: List<Box<Context<C, R>>?>,  // A system's is none while it runs.
+  known_tables: List<List<Size>>,  // The signatures of the tables that the contexts were told of.
+  progress: Progress,
+}
+
+// A system that's ready to run, with all that it was lent.
+internal data Job<C: Columns, R: Fields> { node: Size, system: Size, context: Box<Context<C, R>> }
+
+internal fn Frame.new(plan: Plan) -> Frame<C, R> {
+  Frame {
+    world: World<C, R>(R.all_absent()),
+    contexts: new_contexts<C, R>(plan),
+    known_tables: [],
+    progress: Progress(),
+  }
+}
+
+fn new_contexts<C: Columns, R: Fields>(plan: Plan) -> List<Box<Context<C, R>>?> {
+  plan.declared.map(system => some(Box.of(Context<C, R>(system.access))))
+}
+
+// Takes the world until `end` gives it back.
+internal fn Frame.begin(edit self, plan: Plan, edit world: World<C, R>, should_run: [Bool]) {
+  // A world only gains tables, but this may be another world, or an earlier copy of the last one.
+  if world.signatures.first_items(@known_tables.size) != @known_tables {
+    @contexts = new_contexts<C, R>(plan)
+    @known_tables.clear()
+  }
+
+  swap(edit @world, edit world)
+  @match_new_tables(plan)
+  @progress.begin(plan.graph, plan.active_nodes(should_run))
+}
+
+internal fn Frame.end(edit self, edit world: World<C, R>) {
+  require @progress.is_done()
+
+  swap(edit @world, edit world)
+}
+
+// Returns none if no system can start until another has finished.
+internal fn Frame.start_next(edit self, plan: Plan) -> Job<C, R>? {
+  node = try @progress.start_next()
+  :system(system) = plan.nodes[node] else panic("no system defers changes")
+  var context = @contexts[system].take() else panic("a system starts once in a frame")
+  context.borrow(plan.declared[system].access, edit @world)
+  Job { node, system, context }
+}
+
+internal fn Frame.finish(edit self, plan: Plan, take job: Job<C, R>) {
+  var context = take job.context
+  context.give_back(plan.declared[job.system].access, edit @world)
+  @contexts[job.system] = context
+  @progress.finish(plan.graph, job.node)
+}
+
+fn Frame.match_new_tables(edit self, plan: Plan) {
+  for id in @known_tables.size..@world.signatures.size {
+    signature = @world.signatures[id]
+    for system, declared in plan.declared {
+      edit context = @contexts[system] else panic("no system runs while the tables change")
+      context.add_table(declared.access, id, signature)
+    }
+
+    @known_tables.push(signature)
+  }
+}

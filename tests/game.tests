@@ -1,0 +1,109 @@
+// These see the package as a game does.
+import cadence { Column, Entity, Query, Resource }
+
+data Components {
+  position: Column<Int> = Column(),
+  speed: Column<Int> = Column(),
+  target: Column<Entity> = Column(),
+  frozen: Column<()> = Column(),
+}
+
+data Resources {
+  total: Resource<Int> = Resource.of(0),
+  paused: Resource<Bool> = Resource.of(false),
+}
+
+type World = cadence.World<Components, Resources>
+type System = cadence.System<Components, Resources>
+type Context = cadence.Context<Components, Resources>
+type Schedule = cadence.Schedule<Components, Resources>
+
+fn movement() -> System {
+  System {
+    name: "move",
+    run: move,
+    queries: [Query { reads: ["speed"], writes: ["position"], lacking: ["frozen"] }],
+  }
+}
+
+fn move(edit context: Context) {
+  for edit table in context.tables() {
+    speeds = table.columns.speed.read()
+    for row, edit position in table.columns.position.write() { position += speeds[row] }
+  }
+}
+
+fn tally(after: [Text]) -> System {
+  System {
+    name: "tally",
+    run: add_up,
+    queries: [Query { reads: ["position"] }],
+    writes: ["total"],
+    after,
+  }
+}
+
+fn add_up(edit context: Context) {
+  context.resources.total.write() =
+    context.tables().sum(table => table.columns.position.read().sum())
+}
+
+fn mover(position: Int, speed: Int) -> Components {
+  Components { position: Column.of([position]), speed: Column.of([speed]) }
+}
+
+fn position_of(world: World, entity: Entity) -> Int? {
+  location = try world.find(entity)
+  world.tables[location.table].columns.position.read()[location.row]
+}
+
+test "a system changes the entities that match, and its successor sees that" {
+  var world = World(Resources {}), schedule = Schedule([tally(after: ["move"]), movement()])
+  runner = world.spawn(mover(0, 5))[0]
+  statue = world.spawn(Components { ..mover(100, 5), frozen: Column.of([()]) })[0]
+  schedule.run_frame(edit world)
+  expect position_of(world, runner) == 5 and position_of(world, statue) == 100
+  expect world.resources.total.read() == 105
+
+  world.remove(statue, "frozen")
+  schedule.run_frame(edit world)
+  expect world.resources.total.read() == 115
+}
+
+fn push_targets(edit context: Context) {
+  for target in context.tables(0).flat_map(table => copy table.columns.target.read()) {
+    location = context.find(target, query: 1) else continue
+    context.tables(1)[location.table].columns.position.write()[location.row] += 1
+  }
+}
+
+test "a system finds an entity only if it's alive and matches the query" {
+  var world = World(Resources {})
+  statue = world.spawn(Components { position: Column.of([10]), frozen: Column.of([()]) })[0]
+  crates = world.spawn(Components { position: Column.of([20, 30, 40]) })
+  runner = world.spawn(mover(50, 0))[0]
+  world.spawn(Components { target: Column.of([statue, crates[0], crates[1], runner]) })
+  world.despawn(crates[0])
+  queries: List<Query> = [
+    Query { reads: ["target"] },
+    Query { writes: ["position"], lacking: ["frozen"] },
+  ]
+  var schedule = Schedule([System { name: "push", run: push_targets, queries }])
+  schedule.run_frame(edit world)
+  expect [statue, crates[1], crates[2], runner].filter_map(each => position_of(world, each))
+    == [10, 31, 40, 51]
+}
+
+test "one schedule can run a world, an earlier copy of it, and an unrelated one" {
+  var schedule = Schedule([movement(), tally(after: ["move"])])
+  var world = World(Resources {}), other = World(Resources {})
+  world.spawn(mover(0, 1))
+  var earlier = copy world
+  world.spawn(Components { position: Column.of([10]) })
+  other.spawn(Components { position: Column.of([200]) })
+  other.spawn(mover(0, 3))
+  schedule.run_frame(edit world)
+  schedule.run_frame(edit earlier)
+  schedule.run_frame(edit other)
+  expect [world, earlier, other].map(each => each.resources.total.read()) == [11, 1, 203]
+}
