@@ -5,6 +5,7 @@ pub module
 
 import parallel
 import ./cells { Columns, Fields }
+import ./commands
 import ./contexts
 import ./entities
 import ./frames { Frame, Job }
@@ -22,6 +23,7 @@ pub type Problem = systems.Problem
 
 // C is the game's record of Columns, and R is its record of Resources.
 pub type Table<C: Columns> = worlds.Table<C>
+pub type Commands<C: Columns> = commands.Commands<C>
 pub type World<C: Columns, R: Fields> = worlds.World<C, R>
 pub type Context<C: Columns, R: Fields> = contexts.Context<C, R>
 
@@ -35,6 +37,8 @@ pub data System<C: Columns, R: Fields> {
   // The resources that it uses, each named by its field in R.
   reads: List<Text> = [],
   writes: List<Text> = [],
+  // Whether it creates, deletes or reshapes entities, through its context's `commands`.
+  defers: Bool = false,
   // `after` and `before` name systems, or groups that systems say they're in.
   groups: List<Text> = [],
   after: List<Text> = [],
@@ -45,7 +49,7 @@ fn System.declaration(self, catalog: Catalog) -> Declaration fails Problem {
   Declaration {
     constraints: Constraints { name: @name, groups: @groups, after: @after, before: @before },
     access: catalog.access(@name, @queries, @reads, @writes),
-    defers: false,
+    defers: @defers,
   }
 }
 
@@ -62,6 +66,14 @@ pub fn Schedule.new(take declared: List<System<C, R>>) -> Schedule<C, R> fails P
   frame = Frame<C, R>(plan)
   Schedule { systems: declared, plan, frame }
 }
+
+// Returns the names of each stage's systems. A frame has the result of running them in this order.
+pub fn Schedule.stages(self) -> List<List<Text>> {
+  @plan.stages.map(stage => stage.map(id => @systems[id].name))
+}
+
+// There's a sync after each stage, except after the last if none of its systems defers changes.
+pub fn Schedule.sync_count(self) -> Size { @plan.nodes.count(node => node is :sync(_)) }
 
 // Runs one frame on at most `max_threads` threads, of which one is the caller's. The others are the
 // runtime's workers, which are started once and kept for later frames.

@@ -2,12 +2,14 @@
 
 import ./access { Access, QueryAccess, Usage }
 import ./cells { Columns, Field, Fields, Loan, Resource }
+import ./commands { Commands }
 import ./entities { Directory, Entity, Location }
 import ./worlds { Table, World }
 
 // Each system has its own, which is empty between runs and keeps its memory.
 pub type Context<C: Columns, R: Fields> {
   pub resources: R,
+  pub commands: Commands<C>,
   views: List<View<C>>,  // One for each query.
   directory: Resource<Directory>,
 }
@@ -33,9 +35,10 @@ pub fn Context.find(self, entity: Entity, query: Size = 0) -> Location? {
   Location { table: u32(at), row: location.row }
 }
 
-internal fn Context.new(access: Access) -> Context<C, R> {
+internal fn Context.new(access: Access, defers: Bool) -> Context<C, R> {
   Context {
     resources: R.all_absent(),
+    commands: Commands(defers),
     views: access.queries.map(_ => View<C> {}),
     directory: Resource<Directory>.absent(),
   }

@@ -26,7 +26,7 @@ internal fn Frame.new(plan: Plan) -> Frame<C, R> {
 }
 
 fn new_contexts<C: Columns, R: Fields>(plan: Plan) -> List<Box<Context<C, R>>?> {
-  plan.declared.map(system => some(Box.of(Context<C, R>(system.access))))
+  plan.declared.map(system => some(Box.of(Context<C, R>(system.access, system.defers))))
 }
 
 // Takes the world until `end` gives it back.
@@ -48,10 +48,30 @@ internal fn Frame.end(edit self, edit world: World<C, R>) {
   swap(edit @world, edit world)
 }
 
-// Returns none if no system can start until another has finished.
+// Returns none if no system can start until another has finished. A sync is done here, and not as a
+// job, since nothing could run beside it.
 internal fn Frame.start_next(edit self, plan: Plan) -> Job<C, R>? {
-  node = try @progress.start_next()
-  :system(system) = plan.nodes[node] else panic("no system defers changes")
+  while @progress.start_next() is some(node) {
+    match plan.nodes[node] {
+      :system(system) => return @start(plan, node, system)
+      :sync(deferring) => @sync(plan, node, deferring)
+    }
+  }
+
+  none
+}
+
+fn Frame.sync(edit self, plan: Plan, node: Size, deferring: [Size]) {
+  for system in deferring {
+    edit context = @contexts[system] else panic("no system runs during a sync")
+    context.commands.apply(edit @world)
+  }
+
+  @match_new_tables(plan)
+  @progress.finish(plan.graph, node)
+}
+
+fn Frame.start(edit self, plan: Plan, node: Size, system: Size) -> Job<C, R> {
   var context = @contexts[system].take() else panic("a system starts once in a frame")
   context.borrow(plan.declared[system].access, edit @world)
   Job { node, system, context }

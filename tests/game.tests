@@ -107,3 +107,50 @@ test "one schedule can run a world, an earlier copy of it, and an unrelated one"
   schedule.run_frame(edit other)
   expect [world, earlier, other].map(each => each.resources.total.read()) == [11, 1, 203]
 }
+
+fn launch(edit context: Context, position: Int) { context.commands.spawn(mover(position, 0)) }
+
+fn launcher(name: Str, position: Int) -> System {
+  System { name, run: launch(_, position), defers: true }
+}
+
+test "a system sees the creations of one that it's ordered after" {
+  var world = World(Resources {})
+  var schedule = Schedule([tally(after: ["launch"]), launcher("launch", 7)])
+  expect schedule.stages() == [["launch"], ["tally"]] and schedule.sync_count() == 1
+  schedule.run_frame(edit world)
+  expect world.resources.total.read() == 7
+}
+
+test "other creations are applied by the end of the frame, and numbered in the systems' order" {
+  var world = World(Resources {})
+  var schedule = Schedule([launcher("first", 7), launcher("second", 8), tally(after: [])])
+  schedule.run_frame(edit world)
+  expect world.resources.total.read() == 0 and schedule.sync_count() == 1
+  expect position_of(world, Entity { index: 0, generation: 0 }) == 7
+  expect position_of(world, Entity { index: 1, generation: 0 }) == 8
+}
+
+fn replace_entity(edit context: Context, entity: Entity) {
+  context.commands.despawn(entity)
+  context.commands.spawn(mover(2, 0))
+}
+
+fn meddle(edit context: Context, entity: Entity) {
+  context.commands.insert(entity, mover(99, 0))
+  context.commands.remove(entity, "position")
+  context.commands.despawn(entity)
+}
+
+test "changes to a deleted entity don't reach the one that took its index" {
+  var world = World(Resources {})
+  doomed = world.spawn(mover(1, 0))[0]
+  var schedule = Schedule([
+    System { name: "replace", run: replace_entity(_, doomed), defers: true },
+    System { name: "meddle", run: meddle(_, doomed), defers: true },
+  ])
+
+  schedule.run_frame(edit world)
+  expect position_of(world, doomed) is none
+  expect position_of(world, Entity { index: doomed.index, generation: 1 }) == 2
+}
