@@ -43,6 +43,9 @@ pub data System<C: Columns, R: Fields> {
   groups: List<Text> = [],
   after: List<Text> = [],
   before: List<Text> = [],
+  // It's skipped unless all of these are true of the world as the frame begins. To depend on what
+  // happens earlier in the same frame, have `run` return early.
+  conditions: List<fn(World<C, R>) -> Bool> = [],
 }
 
 fn System.declaration(self, catalog: Catalog) -> Declaration fails Problem {
@@ -94,7 +97,8 @@ pub fn Schedule.run_frame(edit self, edit world: World<C, R>, max_threads: Int =
 }
 
 fn Schedule.begin_frame(edit self, edit world: World<C, R>) {
-  @frame.begin(@plan, edit world, @systems.map(_ => true))
+  should_run = @systems.map(system => system.conditions.all(holds => holds(world)))
+  @frame.begin(@plan, edit world, should_run)
 }
 
 fn run_job<C: Columns, R: Fields>(declared: [System<C, R>], take job: Job<C, R>) -> Job<C, R> {

@@ -154,3 +154,28 @@ test "changes to a deleted entity don't reach the one that took its index" {
   expect position_of(world, doomed) is none
   expect position_of(world, Entity { index: doomed.index, generation: 1 }) == 2
 }
+
+fn is_playing(world: World) -> Bool { not world.resources.paused.read() }
+
+fn is_under(world: World, limit: Int) -> Bool { world.resources.total.read() < limit }
+
+fn toggle_pause(edit context: Context) {
+  context.resources.paused.write() = not context.resources.paused.read()
+}
+
+test "a system runs if all of its conditions held as the frame began, and its successor always does" {
+  var world = World(Resources { paused: Resource.of(true) }), totals = List<Int>()
+  world.spawn(mover(10, 1))
+  var schedule = Schedule([
+    System { name: "toggle", run: toggle_pause, writes: ["paused"], before: ["move"] },
+    System { ..movement(), conditions: [is_playing, is_under(_, 12)] },
+    tally(after: ["move"]),
+  ])
+
+  for _ in 0..6 {
+    schedule.run_frame(edit world)
+    totals.push(world.resources.total.read())
+  }
+
+  expect totals == [10, 11, 11, 12, 12, 12]
+}
