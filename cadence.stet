@@ -4,6 +4,7 @@
 pub module
 
 import parallel
+import ./ambiguities { find_ambiguities }
 import ./cells { Columns, Fields }
 import ./commands
 import ./contexts
@@ -20,6 +21,7 @@ pub type Entity = entities.Entity
 pub type Location = entities.Location
 pub type Query = systems.Query
 pub type Problem = systems.Problem
+pub type Ambiguity = ambiguities.Ambiguity
 
 // C is the game's record of Columns, and R is its record of Resources.
 pub type Table<C: Columns> = worlds.Table<C>
@@ -58,6 +60,7 @@ fn System.declaration(self, catalog: Catalog) -> Declaration fails Problem {
 
 pub type Schedule<C: Columns, R: Fields> {
   systems: List<System<C, R>>,
+  catalog: Catalog,
   plan: Plan,
   frame: Frame<C, R>,
 }
@@ -67,7 +70,7 @@ pub fn Schedule.new(take declared: List<System<C, R>>) -> Schedule<C, R> fails P
   catalog = Catalog { components: C.names(), resources: R.names() }
   plan = Plan(declared.map(system => system.declaration(catalog)))
   frame = Frame<C, R>(plan)
-  Schedule { systems: declared, plan, frame }
+  Schedule { systems: declared, catalog, plan, frame }
 }
 
 // Returns the names of each stage's systems. A frame has the result of running them in this order.
@@ -77,6 +80,9 @@ pub fn Schedule.stages(self) -> List<List<Text>> {
 
 // There's a sync after each stage, except after the last if none of its systems defers changes.
 pub fn Schedule.sync_count(self) -> Size { @plan.nodes.count(node => node is :sync(_)) }
+
+// Returns the conflicting pairs that no chain of `before` and `after` puts in order.
+pub fn Schedule.ambiguities(self) -> List<Ambiguity> { find_ambiguities(@plan, @catalog) }
 
 // Runs one frame on at most `max_threads` threads, of which one is the caller's. The others are the
 // runtime's workers, which are started once and kept for later frames.

@@ -179,3 +179,18 @@ test "a system runs if all of its conditions held as the frame began, and its su
 
   expect totals == [10, 11, 11, 12, 12, 12]
 }
+
+fn report(systems: [System]) -> List<Text> { Schedule(systems).ambiguities().map(pair => "{pair}") }
+
+test "a conflict is reported unless a chain of constraints orders it" {
+  unordered: List<Text> = ["nothing orders move and tally, which conflict on position"]
+  expect report([movement(), tally(after: [])]) == unordered
+  expect report([tally(after: ["launch"]), launcher("launch", 0), movement()]) == unordered
+  expect report([
+    tally(after: ["launch"]),
+    System { ..launcher("launch", 0), after: ["move"] },
+    movement(),
+  ]) == []
+  expect report([tally(after: []), System { ..tally(after: []), name: "recount" }])
+    == ["nothing orders tally and recount, which conflict on total"]
+}
