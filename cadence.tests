@@ -1,0 +1,86 @@
+import random { Rng }
+import ./tests/plain { PlainWorld, ancestors, conflict }
+import ./tests/random_game { Components, Recipe, Resources, random_recipes, schedule_of, snapshot }
+
+// A test has only one thread, so this plays the workers' part. It keeps several systems running,
+// and finishes them in a random order.
+fn run_interleaved(
+  edit schedule: random_game.Schedule,
+  edit world: random_game.World,
+  recipes: [Recipe],
+  edit rng: Rng,
+) {
+  due = recipes.filter(recipe => recipe.is_due(world.resources.x.read()))
+  var unfinished = Set.of(due.map(recipe => recipe.name))
+  var running = List<Job<Components, Resources>>()
+  workers = 2 + rng.below(8)
+  schedule.begin_frame(edit world)
+  loop {
+    while running.size < workers and schedule.frame.start_next(schedule.plan) is some(job) {
+      recipe = recipes[job.system]
+      expect not running.any(other => conflict(recipe, recipes[other.system]))
+      expect not ancestors(recipes, recipe).has_any(unfinished)
+      running.push(job)
+    }
+
+    if running.is_empty() { break }
+    job = running.swap_remove(rng.below(running.size))
+    expect unfinished.swap_remove(recipes[job.system].name)
+    schedule.frame.finish(schedule.plan, run_job(schedule.systems, job))
+  }
+
+  schedule.frame.end(edit world)
+  expect unfinished.is_empty()
+}
+
+test "however systems are interleaved, none clash, and the world is the plain version's" (
+  seed: u64,
+) {
+  var rng = random.new(seed)
+  recipes = random_recipes(edit rng, rng.below(25))
+  var schedule = schedule_of(recipes), model = PlainWorld {}
+  var in_order = random_game.World(Resources {}), interleaved = random_game.World(Resources {})
+  by_name = Map.of(recipes, recipe => (recipe.name, recipe))
+  stages = schedule.stages().map(stage => stage.map(name => by_name[name]))
+  for _ in 0..6 {
+    model.run_frame(stages)
+    schedule.run_frame(edit in_order, max_threads: 1)
+    run_interleaved(edit schedule, edit interleaved, recipes, edit rng)
+    expect snapshot(in_order) == model.state and snapshot(interleaved) == model.state
+    expect snapshot(in_order).entities.keys() == snapshot(interleaved).entities.keys()
+  }
+}
+
+test "exactly the conflicting pairs that have no order are reported" (seed: u64) {
+  var rng = random.new(seed), expected = List<(Text, Text)>()
+  recipes = random_recipes(edit rng, rng.below(15))
+  for a in recipes {
+    for b in recipes {
+      is_ordered = ancestors(recipes, a).has(b.name) or ancestors(recipes, b).has(a.name)
+      if a.name < b.name and conflict(a, b) and not is_ordered { expected.push((a.name, b.name)) }
+    }
+  }
+
+  reported = schedule_of(recipes).ambiguities().map(pair => if pair.first < pair.second {
+    (pair.first, pair.second)
+  } else {
+    (pair.second, pair.first)
+  })
+
+  expect reported.sorted() == expected.sorted()
+}
+
+test "a system waits for another only if they conflict or are ordered" (seed: u64) {
+  var rng = random.new(seed)
+  recipes = random_recipes(edit rng, rng.below(15))
+  plan = schedule_of(recipes).plan
+  for later, node in plan.nodes {
+    :system(second) = node else continue
+    for earlier in 0..later {
+      :system(first) = plan.nodes[earlier] else continue
+      is_ordered = ancestors(recipes, recipes[second]).has(recipes[first].name)
+      expect plan.graph.waits_for(later, earlier)
+        == (is_ordered or conflict(recipes[first], recipes[second]))
+    }
+  }
+}

@@ -1,0 +1,89 @@
+// A plain version of the package for the random games: one system at a time, over a Map of
+// entities.
+
+import cadence { Entity, Query }
+import ./random_game { Change, Part, Recipe, Snapshot, hash_cell, mix }
+
+pub data PlainWorld {
+  state: Snapshot = Snapshot { entities: Map(), resources: Map.of_pairs([("x", 0), ("y", 0)]) },
+  deleted: List<Entity> = [],
+}
+
+pub fn PlainWorld.run_frame(edit self, stages: [List<Recipe>]) {
+  first_x = @state.resources["x"]
+  for stage in stages {
+    var changes = List<(Change, u64)>()
+    for recipe in stage {
+      if recipe.is_due(first_x) { changes.append(@run(recipe)) }
+    }
+
+    for (change, value) in changes { @apply(change, value) }
+  }
+}
+
+fn PlainWorld.run(edit self, recipe: Recipe) -> List<(Change, u64)> {
+  var hash = recipe.salt, matched = List<(Entity, Query)>()
+  for name in recipe.reads + recipe.writes { hash = mix(hash, @state.resources[name]) }
+  for entity, values in @state.entities {
+    query = recipe.queries.first_where(each => matches(each, values.keys())) else continue
+    matched.push((entity, query))
+    for name in query.reads + query.writes { hash = hash +% hash_cell(entity, values[name]) }
+  }
+
+  for name in recipe.writes { @state.resources[name] = hash }
+  for (entity, query) in matched {
+    edit values = @state.entities[entity]
+    for name in query.writes { values[name] = mix(values[name], hash) }
+  }
+
+  recipe.changes(hash, matched.map(each => each.0)).map(change => (change, hash))
+}
+
+fn PlainWorld.apply(edit self, change: Change, value: u64) {
+  edit entities = @state.entities
+  match change {
+    :spawn(parts) => {
+      reused = @deleted.pop().map(gone => Entity { ..gone, generation: gone.generation + 1 })
+      entity = reused else Entity { index: u32(entities.size), generation: 0 }
+      entities[entity] = Map.of(parts, part => (part, value))
+    }
+    :despawn(entity) => if entities.swap_remove(entity) is not none { @deleted.push(entity) }
+    :insert(entity, part) => if edit entities.get(entity) is some(values) { values[part] = value }
+    :remove(entity, part) => if edit entities.get(entity) is some(values) {
+      _ = values.swap_remove(part)
+    }
+  }
+}
+
+fn matches(query: Query, parts: [Text]) -> Bool {
+  (query.reads + query.writes + query.having).all(part => parts.has(part))
+    and not query.lacking.any(part => parts.has(part))
+}
+
+// Whether one writes what the other touches, on any entity that there could be.
+pub fn conflict(a: Recipe, b: Recipe) -> Bool { disturbs(a, b) or disturbs(b, a) }
+
+fn disturbs(writer: Recipe, other: Recipe) -> Bool {
+  if writer.writes.any(name => other.reads.has(name) or other.writes.has(name)) { return true }
+  writer.queries.any(
+    mine => other.queries.any(
+      theirs => mine.writes.any(part => theirs.reads.has(part) or theirs.writes.has(part))
+        and all_part_sets.any(parts => matches(mine, parts) and matches(theirs, parts))
+    )
+  )
+}
+
+const all_part_sets: List<List<Text>> = List.filled_by(
+  16,
+  bits => Part.all.filter(part => (bits >> Int(part)) % 2 == 1).map(part => copy part.name),
+)
+
+// The names of all that a system is ordered after.
+pub fn ancestors(recipes: [Recipe], recipe: Recipe) -> Set<Text> {
+  var found = Set.of(recipe.after)
+  for earlier in recipes {
+    if recipe.after.has(earlier.name) { found.add_all(ancestors(recipes, earlier)) }
+  }
+
+  found
+}
