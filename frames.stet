@@ -43,8 +43,7 @@ internal fn Frame.begin(edit self, plan: Plan, edit world: World<C, R>, should_r
 }
 
 internal fn Frame.end(edit self, edit world: World<C, R>) {
-  require @progress.is_done()
-
+  if not @progress.is_done() { panic("a frame ended while a system was still waiting") }
   swap(edit @world, edit world)
 }
 

@@ -1,5 +1,10 @@
 // These see the package as a game does.
 import cadence { Column, Entity, Query, Resource }
+import runtime
+import sim
+import tasks
+
+const first_entity = Entity { index: 0, generation: 0 }
 
 data Components {
   position: Column<Int> = Column(),
@@ -127,7 +132,7 @@ test "other creations are applied by the end of the frame, and numbered in the s
   var schedule = Schedule([launcher("first", 7), launcher("second", 8), tally(after: [])])
   schedule.run_frame(edit world)
   expect world.resources.total.read() == 0 and schedule.sync_count() == 1
-  expect position_of(world, Entity { index: 0, generation: 0 }) == 7
+  expect position_of(world, first_entity) == 7
   expect position_of(world, Entity { index: 1, generation: 0 }) == 8
 }
 
@@ -193,4 +198,50 @@ test "a conflict is reported unless a chain of constraints orders it" {
   ]) == []
   expect report([tally(after: []), System { ..tally(after: []), name: "recount" }])
     == ["nothing orders tally and recount, which conflict on total"]
+}
+
+table Misuse          | message: Str {
+  reads_undeclared    | "isn't there, or wasn't declared"
+  writes_read_only    | "wasn't declared as written"
+  writes_resource     | "wasn't declared as written"
+  replaces_read_only  | "may only read"
+  resizes_column      | "another size"
+  swaps_tables        | "moved one of its tables"
+  defers_undeclared   | "defers: true"
+  spawns_nothing      | "at least one component"
+  spawns_ragged_batch | "the same size"
+  inserts_two_rows    | "exactly one row"
+  removes_unknown     | "no component has that name"
+}
+
+fn misbehave(edit context: Context, misuse: Misuse) {
+  match misuse {
+    :reads_undeclared => _ = context.resources.paused.read()
+    :writes_read_only => context.tables()[0].columns.speed.write()[0] = 1
+    :writes_resource => context.resources.total.write() = 1
+    :replaces_read_only => context.tables()[0].columns.speed = Column.of([1])
+    :resizes_column => context.tables()[0].columns.position = Column.of([])
+    :swaps_tables => context.tables().swap(0, 1)
+    :defers_undeclared => context.commands.spawn(mover(0, 0))
+    :spawns_nothing => context.commands.spawn(Components {})
+    :spawns_ragged_batch =>
+      context.commands.spawn(Components { ..mover(0, 0), speed: Column.of([]) })
+    :inserts_two_rows =>
+      context.commands.insert(first_entity, Components { speed: Column.of([1, 2]) })
+    :removes_unknown => context.commands.remove(first_entity, "total")
+  }
+}
+
+test "a system that goes beyond what it declared panics" {
+  misuse = each(Misuse.all)
+  sim.allow_panics(1)
+  expect tasks.isolated(() => {
+    var world = World(Resources {})
+    world.spawn(mover(0, 0))
+    world.spawn(Components { ..mover(0, 0), target: Column.of([first_entity]) })
+    var schedule = Schedule([System { ..movement(), run: misbehave(_, misuse), reads: ["total"] }])
+    schedule.run_frame(edit world)
+  }) fails tasks.StopReport(_)
+
+  expect (try runtime.last_stop()).message.contains(misuse.message)
 }
