@@ -9,7 +9,7 @@ import ./cells { Columns, Fields }
 import ./commands
 import ./contexts
 import ./entities
-import ./frames { Frame, Job }
+import ./frames
 import ./ordering { Constraints }
 import ./plans { Declaration, Plan }
 import ./systems { Catalog }
@@ -28,6 +28,8 @@ pub type Table<C: Columns> = worlds.Table<C>
 pub type Commands<C: Columns> = commands.Commands<C>
 pub type World<C: Columns, R: Fields> = worlds.World<C, R>
 pub type Context<C: Columns, R: Fields> = contexts.Context<C, R>
+pub type Frame<C: Columns, R: Fields> = frames.Frame<C, R>
+pub type Job<C: Columns, R: Fields> = frames.Job<C, R>
 
 // No program is given more threads than this.
 pub const all_threads = 256
@@ -61,7 +63,6 @@ fn System.declaration(self, catalog: Catalog) -> Declaration fails Problem {
 pub type Schedule<C: Columns, R: Fields> {
   systems: List<System<C, R>>,
   catalog: Catalog,
-  plan: Plan,
   frame: Frame<C, R>,
 }
 
@@ -69,45 +70,45 @@ pub type Schedule<C: Columns, R: Fields> {
 pub fn Schedule.new(take declared: List<System<C, R>>) -> Schedule<C, R> fails Problem {
   catalog = Catalog { components: C.names(), resources: R.names() }
   plan = Plan(declared.map(system => system.declaration(catalog)))
-  frame = Frame<C, R>(plan)
-  Schedule { systems: declared, catalog, plan, frame }
+  frame = Frame<C, R>(plan, declared.map(system => system.run))
+  Schedule { systems: declared, catalog, frame }
 }
 
 // Returns the names of each stage's systems. A frame has the result of running them in this order.
 pub fn Schedule.stages(self) -> List<List<Text>> {
-  @plan.stages.map(stage => stage.map(id => @systems[id].name))
+  @frame.plan.stages.map(stage => stage.map(id => @systems[id].name))
 }
 
 // There's a sync after each stage, except after the last if none of its systems defers changes.
-pub fn Schedule.sync_count(self) -> Size { @plan.nodes.count(node => node is :sync(_)) }
+pub fn Schedule.sync_count(self) -> Size { @frame.plan.nodes.count(node => node is :sync(_)) }
 
 // Returns the conflicting pairs that no chain of `before` and `after` puts in order.
-pub fn Schedule.ambiguities(self) -> List<Ambiguity> { find_ambiguities(@plan, @catalog) }
+pub fn Schedule.ambiguities(self) -> List<Ambiguity> { find_ambiguities(@frame.plan, @catalog) }
 
 // Runs one frame on at most `max_threads` threads, of which one is the caller's. The others are the
 // runtime's workers, which are started once and kept for later frames.
+//
+// A program can call this only if it trusts the package, since the port that it uses is private to
+// std, and so can't be named in a grant.
 pub fn Schedule.run_frame(edit self, edit world: World<C, R>, max_threads: Int = all_threads)
     uses parallel.AgendaSlots {
   require max_threads > 0
 
-  @begin_frame(edit world)
-  @frame = parallel.work_through(
-    @frame,
-    at_once: max_threads,
-    next: frame => frame.start_next(@plan),
-    run: job => run_job(@systems, job),
-    finish: (frame, job) => frame.finish(@plan, job),
+  @run_frame_with(
+    edit world,
+    frame => parallel.work_through(frame, max_threads, Frame.start_next, Job.run, Frame.finish),
   )
-
-  @frame.end(edit world)
 }
 
-fn Schedule.begin_frame(edit self, edit world: World<C, R>) {
+// Runs one frame on the caller's workers, and needs no grant or trust. `work_through` has to start,
+// run and finish jobs until there are no more, and then return the frame.
+pub fn Schedule.run_frame_with(
+  edit self,
+  edit world: World<C, R>,
+  work_through: fn(take Frame<C, R>) -> Frame<C, R>,
+) {
   should_run = @systems.map(system => system.conditions.all(holds => holds(world)))
-  @frame.begin(@plan, edit world, should_run)
-}
-
-fn run_job<C: Columns, R: Fields>(declared: [System<C, R>], take job: Job<C, R>) -> Job<C, R> {
-  declared[job.system].run(edit job.context)
-  job
+  @frame.begin(edit world, should_run)
+  @frame = work_through(@frame)
+  @frame.end(edit world)
 }

@@ -14,22 +14,22 @@ fn run_interleaved(
   var unfinished = Set.of(due.map(recipe => recipe.name))
   var running = List<Job<Components, Resources>>()
   workers = 2 + rng.below(8)
-  schedule.begin_frame(edit world)
-  loop {
-    while running.size < workers and schedule.frame.start_next(schedule.plan) is some(job) {
-      recipe = recipes[job.system]
-      expect not running.any(other => conflict(recipe, recipes[other.system]))
-      expect not ancestors(recipes, recipe).has_any(unfinished)
-      running.push(job)
+  schedule.run_frame_with(edit world, frame => {
+    loop {
+      while running.size < workers and frame.start_next() is some(job) {
+        recipe = recipes[job.system]
+        expect not running.any(other => conflict(recipe, recipes[other.system]))
+        expect not ancestors(recipes, recipe).has_any(unfinished)
+        running.push(job)
+      }
+
+      if running.is_empty() { return frame }
+      job = running.swap_remove(rng.below(running.size))
+      expect unfinished.swap_remove(recipes[job.system].name)
+      frame.finish(job.run())
     }
+  })
 
-    if running.is_empty() { break }
-    job = running.swap_remove(rng.below(running.size))
-    expect unfinished.swap_remove(recipes[job.system].name)
-    schedule.frame.finish(schedule.plan, run_job(schedule.systems, job))
-  }
-
-  schedule.frame.end(edit world)
   expect unfinished.is_empty()
 }
 
@@ -73,7 +73,7 @@ test "exactly the conflicting pairs that have no order are reported" (seed: u64)
 test "a system waits for another only if they conflict or are ordered" (seed: u64) {
   var rng = random.new(seed)
   recipes = random_recipes(edit rng, rng.below(15))
-  plan = schedule_of(recipes).plan
+  plan = schedule_of(recipes).frame.plan
   for later, node in plan.nodes {
     :system(second) = node else continue
     for earlier in 0..later {

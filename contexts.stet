@@ -51,6 +51,10 @@ internal fn Context.add_table(edit self, access: Access, id: Size, signature: [S
   }
 }
 
+internal fn Context.forget_tables(edit self) {
+  for edit view in @views { view.matching.clear() }
+}
+
 internal fn Context.borrow(edit self, access: Access, edit world: World<C, R>) {
   lend_all(edit world.resources, access.resources, edit @resources, :begin_read, :begin_write)
   world.lend_directory(edit @directory, :begin_read)

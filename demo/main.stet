@@ -1,7 +1,9 @@
 // A small siege. Raiders march on a gate, and towers shoot those in range.
 
-import cadence { Column, Query, Resource }
+import cadence { Column, Frame, Job, Query, Resource }
+import parallel
 
+const max_threads = 4
 const gate = 20
 const tower_range = 3
 const wave_interval = 4
@@ -133,7 +135,10 @@ fn main() {
 
   for tick in 0..60 {
     world.resources.tick.write() = tick
-    schedule.run_frame(edit world)
+    schedule.run_frame_with(
+      edit world,
+      frame => parallel.work_through(frame, max_threads, Frame.start_next, Job.run, Frame.finish),
+    )
   }
 
   Console.print("{world.resources.slain.read()} slain, {world.resources.escaped.read()} escaped")

@@ -137,9 +137,10 @@ fn run(edit context: Context, recipe: Recipe) {
   }
 
   for at, query in recipe.queries {
+    touched = query.reads + query.writes
     for table in context.tables(at) {
       matched.extend(table.entities())
-      for name in query.reads + query.writes {
+      for name in touched {
         for row, value in table.columns.column(name).read() {
           hash = hash +% hash_cell(table.entities()[row], value)
         }
