@@ -55,3 +55,6 @@ test "a mistake in a declaration is named" {
   )
   expect access_of([move_players, Query { reads: ["position"], lacking: ["player"] }]) succeeds
 }
+
+expect "{Problem.unknown_component("move", "sped")}" == "move uses sped, which isn't a component"
+expect "{Problem.cycle(["aim", "fire"])}" == "these systems are ordered in a cycle: aim, fire"
