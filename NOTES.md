@@ -1,5 +1,9 @@
 # Notes
 
+## Open questions
+- **When is a condition tested?** The spec doesn't say. They're all tested as the frame begins, so that a skipped system drops out of the wait graph and delays nobody. The price is that a condition doesn't see what an earlier system writes in the same frame.
+- **Does an order hold through a skipped system?** It does. If a is before b, and b is before c, then c waits for a even when b is skipped. It doesn't wait for what b merely conflicted with.
+
 ## Rules that must always hold
 1. Two systems never run at once if one writes what the other touches, unless their filters exclude each other.
 2. The world and its entity numbers are the same on any number of threads.
@@ -8,3 +12,16 @@
 5. A frame has no more sync stages than the declared order needs.
 6. Every conflicting pair whose order was never specified is reported, and no other pair is.
 7. A deleted entity's number never finds another entity.
+
+## Other rules
+- An ambiguity isn't an error. The pair runs in the order of `stages()`.
+- Each system is in the earliest stage that it can have. Within that, of the systems whose predecessors have all been placed, the one that was declared first goes next.
+- Stages don't change when systems are skipped, but a sync is left out if all of its deferring systems are.
+- A sync applies changes in the order of `stages()`, and each system's in the order that it asked for them. None is left when the frame ends.
+- Deferring isn't a conflict. A system that isn't ordered after a deferring one sees its changes in the same frame only if it's in a later stage.
+- An entity gets its number at the sync, so the system that creates it isn't told the number. It takes the index that was freed last, with the next generation, or else a new index.
+- A change to an entity that's gone does nothing.
+- Rows don't keep their order when an entity is deleted, or has a component inserted or removed.
+- A system runs even if no entity matches its queries, and isn't shown empty tables.
+- `having` and `lacking` don't count as touching a component.
+- If a system assigns a whole Column or Resource to a field that it didn't declare, that never reaches the world. It doesn't panic, since checking would visit every field of every table.
