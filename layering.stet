@@ -17,8 +17,6 @@ internal fn assign_stages(steps: [Step]) -> List<Size> {
 
   var stages = List<Size>()
   for at, step in steps {
-    invariant stages.size == at
-    invariant every done in 0..at { follows(steps, stages, steps[done].after, stages[done]) }
     invariant every other: List<Size> {
       if is_layering(steps, other) {
         every done in 0..at { stages[done] <= other[done] }
