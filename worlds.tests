@@ -89,6 +89,55 @@ test "a world behaves like a Map whose keys are never reused" (steps: List<Step>
   }
 }
 
+// The plain version of the tables: each one's entities in order, by which components they have.
+type PlainTables { rows: Map<List<Bool>, List<Entity>> = Map() }
+
+fn Thing.kinds(self) -> List<Bool> { [@mass is not none, @heat is not none, @name is not none] }
+
+// Returns which components the entity had.
+fn PlainTables.take_out(edit self, entity: Entity) -> List<Bool>? {
+  for kinds in @rows.keys() {
+    row = @rows[kinds].find(entity) else continue
+    @rows[kinds].swap_remove(row)
+    return kinds
+  }
+
+  none
+}
+
+fn PlainTables.reshape(edit self, entity: Entity, keeps: fn(part: Size, had: Bool) -> Bool) {
+  had = @take_out(entity) else return
+  @rows.get_or_insert(List.filled_by(had.size, part => keeps(part, had[part])), []).push(entity)
+}
+
+test "tables and rows are in the plain version's order" (steps: List<Step>) {
+  var world = World<Parts, NoResources>(NoResources {}), plain = PlainTables {}
+  var known: List<Entity> = [Entity { index: 999_999, generation: 0 }]
+  for step in steps {
+    match step {
+      :spawn(thing, count) => if not thing.is_empty() {
+        made = world.spawn(thing.batch(count))
+        known.extend(made)
+        plain.rows.get_or_insert(thing.kinds(), []).extend(made)
+      }
+      :despawn(pick) => {
+        world.despawn(known[pick % known.size])
+        _ = plain.take_out(known[pick % known.size])
+      }
+      :insert(pick, added) => if not added.is_empty() {
+        world.insert(known[pick % known.size], added.batch(1))
+        plain.reshape(known[pick % known.size], (part, had) => had or added.kinds()[part])
+      }
+      :remove(pick, removed) => {
+        world.remove(known[pick % known.size], removed.name)
+        plain.reshape(known[pick % known.size], (part, had) => had and part != Int(removed))
+      }
+    }
+
+    expect world.tables.map(table => copy table.entities()) == plain.rows.values()
+  }
+}
+
 test "entities with the same components share a table" {
   var world = World<Parts, NoResources>(NoResources {})
   world.spawn(Parts { mass: Column.of([1]), heat: Column.of([2]) })
