@@ -5,7 +5,8 @@ pub module
 
 import parallel
 import ./ambiguities { find_ambiguities }
-import ./cells { Columns, Fields }
+import ./cells { Fields }
+import ./columns { Columns }
 import ./commands
 import ./contexts
 import ./entities
@@ -15,7 +16,7 @@ import ./plans { Declaration, Plan }
 import ./systems { Catalog }
 import ./worlds
 
-pub type Column<T> = cells.Column<T>
+pub type Column<T> = columns.Column<T>
 pub type Resource<T> = cells.Resource<T>
 pub type Entity = entities.Entity
 pub type Location = entities.Location

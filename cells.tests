@@ -1,3 +1,5 @@
+import ./columns { Column }
+
 data Ship is Fields { hull: Column<Int>, name: Resource<Text> }
 
 fn ship() -> Ship { Ship { hull: Column.of([5, 7]), name: Resource.of("Gull") } }

@@ -1,6 +1,7 @@
 // The changes to entities that a system buffers until the next sync.
 
-import ./cells { Columns, Fields }
+import ./cells { Fields }
+import ./columns { Columns }
 import ./entities { Entity }
 import ./worlds { World, batch_size, component_number, expect_one_row }
 

@@ -1,7 +1,8 @@
 // What a running system can reach, which is only what it declared.
 
 import ./access { Access, QueryAccess, Usage }
-import ./cells { Columns, Field, Fields, Loan, Resource }
+import ./cells { Field, Fields, Loan, Resource }
+import ./columns { Columns }
 import ./commands { Commands }
 import ./entities { Directory, Entity, Location }
 import ./worlds { Table, World }

@@ -1,6 +1,7 @@
 // A frame that's under way. The workers take turns with it, between one system and the next.
 
-import ./cells { Columns, Fields }
+import ./cells { Fields }
+import ./columns { Columns }
 import ./contexts { Context }
 import ./plans { Plan }
 import ./waiting { Progress }

@@ -1,7 +1,8 @@
 // The world. Entities that have the same components share a table, so systems whose filters exclude
 // each other never need the same column.
 
-import ./cells { Columns, Fields, Loan, Resource }
+import ./cells { Fields, Loan, Resource }
+import ./columns { Columns }
 import ./entities { Directory, Entity, Location }
 
 // Row n of each column that's present belongs to `entities()[n]`.

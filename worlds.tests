@@ -1,4 +1,4 @@
-import ./cells { Column }
+import ./columns { Column }
 
 data Parts {
   mass: Column<u8> = Column(),

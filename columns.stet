@@ -1,0 +1,159 @@
+// Columns, and how the world lends them and moves their rows.
+//
+// Every table and batch has a Column for each component in the game, and most of those are absent.
+// So a Column is small, and an absent one costs one test to skip or to drop.
+
+import hint
+import ./cells { Field, Fields, Loan, no_such_field }
+
+type Store<T: Copy + Owned> =
+  | held(Box<List<T>>)
+  | single([T; 1])             // A batch of one entity needs no allocation.
+  | shared(Frozen<List<T>>)    // The world's own values, as readers left them.
+  | borrowed(Frozen<List<T>>)  // A reader's share of those.
+
+// One component's values, with a row for each entity of a table.
+pub type Column<T: Copy + Owned> { store: Store<T>? }
+
+// Returns the column of a component that the entities don't have.
+pub fn Column.new() -> Column<T> { Column { store: none } }
+
+pub inline fn Column.of(take values: List<T>) -> Column<T> {
+  if values.size == 1 { return Column { store: :single([values[0]]) } }
+  Column { store: :held(Box.of(values)) }
+}
+
+// Whether the table has this component. A system sees only those that it reads or writes.
+pub fn Column.is_present(self) -> Bool { @store is not none }
+
+// Returns the values. It panics if the column isn't present.
+pub fn Column.read(self) -> [T] {
+  if @store is some(:held(values)) { values.value } else { @read_rare() }
+}
+
+fn Column.read_rare(self) -> [T] {
+  hint.no_inline()
+  match @store {
+    some(:held(values)) => values.value
+    some(:single(value)) => value
+    some(:shared(frozen) | :borrowed(frozen)) => frozen.value
+    none => panic("read a component or a resource that isn't there, or wasn't declared")
+  }
+}
+
+// Returns the values to be changed. It panics in a system that didn't declare that it writes them.
+pub fn Column.write(edit self) -> edit [T] { @list() }
+
+fn Column.list(edit self) -> edit List<T> {
+  if @store is not some(:held(_)) { @make_writable() }
+  some(:held(values)) = edit @store else panic("a writable column holds its values")
+  values
+}
+
+fn Column.make_writable(edit self) {
+  hint.no_inline()
+  if @store is none | some(:borrowed(_)) {
+    panic("wrote a component or a resource that isn't there, or wasn't declared as written")
+  }
+
+  @store = :held(unshared(@store.take()))
+}
+
+fn unshared<T: Copy + Owned>(take store: Store<T>?) -> Box<List<T>> {
+  match take store {
+    some(:held(values)) => values
+    some(:single(value)) => Box.of(copy value[..])
+    some(:shared(frozen) | :borrowed(frozen)) => Box.of(frozen.into_owned())
+    none => panic("a value that's being written is missing")
+  }
+}
+
+pub Column<T: Copy + Owned> is Field {
+  fn absent() -> Column<T> { Column() }
+
+  fn lend(edit self, edit view: Column<T>, loan: Loan) {
+    match loan {
+      :begin_read => {
+        if @store is not some(:shared(_)) {
+          @store = :shared(Frozen.of(take unshared(@store.take()).value))
+        }
+
+        if @store is some(:shared(frozen)) { view.store = :borrowed(frozen) }
+      }
+      :end_read => if view.store.take() is not some(:borrowed(_)) {
+        panic("a system replaced a value that it may only read")
+      }
+      :begin_write => view.store = :held(unshared(@store.take()))
+      :end_write => @store = :held(unshared(view.store.take()))
+    }
+  }
+}
+
+// A field of a game's record of components. Removing a row moves the last one into its place.
+pub trait Rows: Field {
+  internal row_count(self) -> Size? uses nothing
+  internal drop_row(edit self, row: Size) uses nothing
+  internal move_rows(edit self, rows: Selection, edit to: Self) uses nothing
+}
+
+internal type Selection = all | one(Size)
+
+pub Column<T: Copy + Owned> is Rows {
+  fn row_count(self) -> Size? {
+    if @is_present() { @read().size } else { none }
+  }
+
+  fn drop_row(edit self, row: Size) { _ = @list().swap_remove(row) }
+
+  fn move_rows(edit self, rows: Selection, edit to: Column<T>) {
+    if not to.is_present() { to = Column.of([]) }
+    match rows {
+      :all => match @store.take() {
+        some(:single(value)) => to.list().push(value[0])
+        other => to.list().append(take unshared(other).value)
+      }
+      :one(row) => to.list().push(@list().swap_remove(row))
+    }
+  }
+}
+
+// A game's record of components, which has a Column for each.
+pub trait Columns: Fields edits {
+  // Returns none for a column that isn't present.
+  internal rows_in(self, field: Int) -> Size? uses nothing
+  internal present_fields(self) -> List<Size> uses nothing
+  internal drop_from(edit self, field: Int, row: Size) uses nothing
+  internal move_from(edit self, field: Int, rows: Selection, edit to: Self) uses nothing
+}
+
+every record of Rows is Columns {
+  fn rows_in(self, field: Int) -> Size? {
+    match field {
+      for part in Self => self[part].row_count()
+      else => no_such_field()
+    }
+  }
+
+  fn present_fields(self) -> List<Size> {
+    var found = List<Size>()
+    for part in Self {
+      if self[part].row_count() is not none { found.push(part.index) }
+    }
+
+    found
+  }
+
+  fn drop_from(edit self, field: Int, row: Size) {
+    match field {
+      for part in Self => self[part].drop_row(row)
+      else => no_such_field()
+    }
+  }
+
+  fn move_from(edit self, field: Int, rows: Selection, edit to: Self) {
+    match field {
+      for part in Self => self[part].move_rows(rows, edit to[part])
+      else => no_such_field()
+    }
+  }
+}
