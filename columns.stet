@@ -5,6 +5,7 @@
 
 import hint
 import ./cells { Field, Fields, Loan, no_such_field }
+import ./signatures { Word, bit }
 
 type Store<T: Copy + Owned> =
   | held(Box<List<T>>)
@@ -92,41 +93,57 @@ pub Column<T: Copy + Owned> is Field {
 // A field of a game's record of components. Removing a row moves the last one into its place.
 pub trait Rows: Field {
   internal row_count(self) -> Size? uses nothing
+  internal clear(edit self) uses nothing  // This makes it present too.
   internal drop_row(edit self, row: Size) uses nothing
-  internal move_rows(edit self, rows: Selection, edit to: Self) uses nothing
+  internal make_last(edit self, row: Size) uses nothing
+  internal move_row(edit self, row: Size, edit to: Self) uses nothing
+  internal move_all(edit self, edit to: Self) uses nothing
 }
-
-internal type Selection = all | one(Size)
 
 pub Column<T: Copy + Owned> is Rows {
   fn row_count(self) -> Size? {
     if @is_present() { @read().size } else { none }
   }
 
+  fn clear(edit self) { self = Column.of([]) }
+
   fn drop_row(edit self, row: Size) { _ = @list().swap_remove(row) }
 
-  fn move_rows(edit self, rows: Selection, edit to: Column<T>) {
-    if not to.is_present() { to = Column.of([]) }
-    match rows {
-      :all => match @store.take() {
-        some(:single(value)) => to.list().push(value[0])
-        other => to.list().append(take unshared(other).value)
-      }
-      :one(row) => to.list().push(@list().swap_remove(row))
+  fn make_last(edit self, row: Size) {
+    edit values = @list()
+    values.swap(row, values.size - 1)
+  }
+
+  fn move_row(edit self, row: Size, edit to: Column<T>) { to.list().push(@list().swap_remove(row)) }
+
+  fn move_all(edit self, edit to: Column<T>) {
+    match @store.take() {
+      some(:single(value)) => to.list().push(value[0])
+      other => to.list().append(take unshared(other).value)
     }
   }
 }
 
-// A game's record of components, which has a Column for each.
+// A game's record of components, which has a Column for each. A member that takes a Word calls the
+// like-named member of Rows on each of those columns.
 pub trait Columns: Fields edits {
+  internal signature_width() -> Size uses nothing
+
   // Returns none for a column that isn't present.
   internal rows_in(self, field: Int) -> Size? uses nothing
-  internal present_fields(self) -> List<Size> uses nothing
-  internal drop_from(edit self, field: Int, row: Size) uses nothing
-  internal move_from(edit self, field: Int, rows: Selection, edit to: Self) uses nothing
+
+  // Appends a batch's signature, and returns its number of rows. It panics if the batch is bad.
+  internal measure(self, edit signature: List<u64>) -> Size uses nothing
+  internal clear_rows(edit self, columns: Word) uses nothing
+  internal drop_rows(edit self, columns: Word, row: Size) uses nothing
+  internal make_rows_last(edit self, columns: Word, row: Size) uses nothing
+  internal move_rows(edit self, columns: Word, row: Size, edit to: Self) uses nothing
+  internal move_all_rows(edit self, columns: Word, edit to: Self) uses nothing
 }
 
 every record of Rows is Columns {
+  fn signature_width() -> Size { Self.facts.size.ceil_div(64) }
+
   fn rows_in(self, field: Int) -> Size? {
     match field {
       for part in Self => self[part].row_count()
@@ -134,26 +151,55 @@ every record of Rows is Columns {
     }
   }
 
-  fn present_fields(self) -> List<Size> {
-    var found = List<Size>()
+  fn measure(self, edit signature: List<u64>) -> Size {
+    var size: Size? = none, bits: u64 = 0
     for part in Self {
-      if self[part].row_count() is not none { found.push(part.index) }
+      if self[part].row_count() is some(rows) {
+        if (size else rows) != rows { panic("a batch's columns have to be of the same size") }
+        size = rows
+        bits |= bit(part.index)
+      }
+
+      if part.index % 64 == 63 or part.index == Self.facts.size - 1 {
+        signature.push(replace(edit bits, 0))
+      }
     }
 
-    found
+    size else panic("a batch needs at least one component")
   }
 
-  fn drop_from(edit self, field: Int, row: Size) {
-    match field {
+  fn clear_rows(edit self, columns: Word) {
+    columns.each(field => match field {
+      for part in Self => self[part].clear()
+      else => no_such_field()
+    })
+  }
+
+  fn drop_rows(edit self, columns: Word, row: Size) {
+    columns.each(field => match field {
       for part in Self => self[part].drop_row(row)
       else => no_such_field()
-    }
+    })
   }
 
-  fn move_from(edit self, field: Int, rows: Selection, edit to: Self) {
-    match field {
-      for part in Self => self[part].move_rows(rows, edit to[part])
+  fn make_rows_last(edit self, columns: Word, row: Size) {
+    columns.each(field => match field {
+      for part in Self => self[part].make_last(row)
       else => no_such_field()
-    }
+    })
+  }
+
+  fn move_rows(edit self, columns: Word, row: Size, edit to: Self) {
+    columns.each(field => match field {
+      for part in Self => self[part].move_row(row, edit to[part])
+      else => no_such_field()
+    })
+  }
+
+  fn move_all_rows(edit self, columns: Word, edit to: Self) {
+    columns.each(field => match field {
+      for part in Self => self[part].move_all(edit to[part])
+      else => no_such_field()
+    })
   }
 }

@@ -3,7 +3,7 @@
 import ./cells { Fields }
 import ./columns { Columns }
 import ./entities { Entity }
-import ./worlds { World, batch_size, component_number, expect_one_row }
+import ./worlds { World, component_number, expect_one_row }
 
 // A batch is boxed because it has a field for every component in the game.
 type Command<C: Columns> =
@@ -19,14 +19,16 @@ pub type Commands<C: Columns> { is_allowed: Bool, buffered: List<Command<C>> }
 internal fn Commands.new(is_allowed: Bool) -> Commands<C> { Commands { is_allowed, buffered: [] } }
 
 pub fn Commands.spawn(edit self, take batch: C) {
-  _ = batch_size(batch)  // A bad batch should panic in the system that made it.
+  var signature = List<u64>()
+  _ = batch.measure(edit signature)  // A bad batch should panic in the system that made it.
   @push(:spawn(Box.of(batch)))
 }
 
 pub fn Commands.despawn(edit self, entity: Entity) { @push(:despawn(entity)) }
 
 pub fn Commands.insert(edit self, entity: Entity, take batch: C) {
-  expect_one_row(batch)
+  var signature = List<u64>()
+  expect_one_row(batch.measure(edit signature))
   @push(:insert(entity, Box.of(batch)))
 }
 

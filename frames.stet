@@ -4,6 +4,7 @@ import ./cells { Fields }
 import ./columns { Columns }
 import ./contexts { Context }
 import ./plans { Plan }
+import ./signatures { components_in }
 import ./waiting { Progress }
 import ./worlds { World }
 
@@ -11,7 +12,7 @@ pub type Frame<C: Columns, R: Fields> {
   internal readonly plan: Plan,
   world: World<C, R>,  // This is empty between frames.
   runners: List<Box<Runner<C, R>>?>,  // A system's is none while it runs.
-  known_tables: List<List<Size>>,  // The signatures of the tables that the contexts were told of.
+  known_tables: List<u64>,  // The signatures of the tables that the contexts were told of.
   progress: Progress,
 }
 
@@ -44,7 +45,7 @@ internal fn Frame.new(take plan: Plan, bodies: [fn(edit Context<C, R>)]) -> Fram
 // Takes the world until `end` gives it back.
 internal fn Frame.begin(edit self, edit world: World<C, R>, should_run: [Bool]) {
   // A world only gains tables, but this may be another world, or an earlier copy of the last one.
-  if world.signatures.first_items(@known_tables.size) != @known_tables {
+  if world.signatures.words.first_items(@known_tables.size) != @known_tables {
     for system in 0..@runners.size { @idle_context(system).forget_tables() }
     @known_tables.clear()
   }
@@ -99,13 +100,14 @@ pub fn Frame.finish(edit self, take job: Job<C, R>) {
 }
 
 fn Frame.match_new_tables(edit self) {
-  for id in @known_tables.size..@world.signatures.size {
-    signature = @world.signatures[id]
+  while @known_tables.size < @world.signatures.words.size {
+    id = @known_tables.size / @world.signatures.width
+    signature = components_in(@world.signatures.of(id))
     for system, declared in @plan.declared {
       @idle_context(system).add_table(declared.access, id, signature)
     }
 
-    @known_tables.push(signature)
+    @known_tables.extend(@world.signatures.of(id))
   }
 }
 

@@ -1,9 +1,11 @@
 // The world. Entities that have the same components share a table, so systems whose filters exclude
 // each other never need the same column.
 
+import hint
 import ./cells { Fields, Loan, Resource }
 import ./columns { Columns }
 import ./entities { Directory, Entity, Location }
+import ./signatures { Signatures, Word, bit }
 
 // Row n of each column that's present belongs to `entities()[n]`.
 pub type Table<C: Columns> {
@@ -20,8 +22,10 @@ pub fn Table.entities(self) -> [Entity] { @members.read() }
 pub type World<C: Columns, R: Fields> {
   pub resources: R,
   pub readonly tables: List<Table<C>>,
-  internal signatures: List<List<Size>>,  // Each table's components, in ascending order.
-  table_ids: Map<List<Size>, Size>,
+  internal readonly signatures: Signatures,
+  // Room for a batch's signature and an entity's new one, so that a change doesn't allocate.
+  given: List<u64>,
+  wanted: List<u64>,
   directory: Resource<Directory>,
 }
 
@@ -29,8 +33,9 @@ pub fn World.new(take resources: R) -> World<C, R> {
   World {
     resources,
     tables: [],
-    signatures: [],
-    table_ids: Map(),
+    signatures: Signatures(C.signature_width()),
+    given: [],
+    wanted: List<u64>.filled(C.signature_width(), 0),
     directory: Resource.of(Directory()),
   }
 }
@@ -41,13 +46,18 @@ pub fn World.find(self, entity: Entity) -> Location? { @directory.read().find(en
 // Creates an entity for each row of the batch. It panics unless the batch has at least one column,
 // and its columns all have the same size.
 pub fn World.spawn(edit self, take batch: C) -> ignorable List<Entity> {
-  count = batch_size(batch)
-  id = @append_rows(batch)
+  @wanted.clear()
+  count = batch.measure(edit @wanted)
+  id = @wanted_table()
+  for at, bits in @wanted {
+    batch.move_all_rows(Word { at, bits }, edit @tables[id].columns)
+  }
+
   edit members = @tables[id].members.write()
   edit directory = @directory.write()
   start = members.size
   for row in start..start + count {
-    members.push(directory.add(Location { table: u32(id), row: u32(row) }))
+    members.push(directory.add(Location { table: id, row: u32(row) }))
   }
 
   members[start..]
@@ -56,8 +66,8 @@ pub fn World.spawn(edit self, take batch: C) -> ignorable List<Entity> {
 // Deletes an entity. Like `insert` and `remove`, it returns false if the entity is already gone.
 pub fn World.despawn(edit self, entity: Entity) -> ignorable Bool {
   location = @directory.write().remove(entity) else return false
-  for component in @signatures[location.table] {
-    @tables[location.table].columns.drop_from(component, location.row)
+  for at, bits in @signatures.of(location.table) {
+    @tables[location.table].columns.drop_rows(Word { at, bits }, location.row)
   }
 
   @close_gap(location)
@@ -67,9 +77,26 @@ pub fn World.despawn(edit self, entity: Entity) -> ignorable Bool {
 // Gives an entity these components, in place of any that it has of the same kinds. It panics unless
 // the batch has exactly one row.
 pub fn World.insert(edit self, entity: Entity, take batch: C) -> ignorable Bool {
-  expect_one_row(batch)
-  replaced = batch.present_fields()
-  @rebuild(entity, replaced, batch)
+  var added = @given.take()
+  added.clear()
+  expect_one_row(batch.measure(edit added))
+  found = @make_room(entity, added)
+  if found is some(id) {
+    for at, bits in added {
+      batch.move_all_rows(Word { at, bits }, edit @tables[id].columns)
+    }
+  }
+
+  @given = added
+  found is not none
+}
+
+// Moves an entity to the end of the table that it belongs in once it has these components, and
+// returns that table's id. The caller appends their values.
+fn World.make_room(edit self, entity: Entity, added: [u64]) -> u32? {
+  location = try @find(entity)
+  for at, bits in @signatures.of(location.table) { @wanted[at] = bits | added[at] }
+  @move_entity(entity, location, at => added[at])
 }
 
 // Takes a component away, if the entity has it. It panics if no component has that name.
@@ -78,7 +105,11 @@ pub fn World.remove(edit self, entity: Entity, component: Str) -> ignorable Bool
 }
 
 internal fn World.remove_numbered(edit self, entity: Entity, component: Size) -> ignorable Bool {
-  @rebuild(entity, [component], C.all_absent())
+  location = @find(entity) else return false
+  for at, bits in @signatures.of(location.table) { @wanted[at] = bits }
+  @wanted[component / 64] &= ~bit(component)
+  _ = @move_entity(entity, location, at => if at == component / 64 { bit(component) } else { 0 })
+  true
 }
 
 internal fn World.table_to_lend(self, id: Size) -> edit Table<C> { @tables[id] }
@@ -87,43 +118,47 @@ internal fn World.lend_directory(edit self, edit view: Resource<Directory>, loan
   @directory.lend(edit view, loan)
 }
 
-// Moves an entity to the table for the components that it keeps, together with those in `added`.
-fn World.rebuild(edit self, entity: Entity, dropped: [Size], take added: C) -> Bool {
-  location = @find(entity) else return false
-  var batch = take added
-  edit columns = @tables[location.table].columns
-  for component in @signatures[location.table] {
-    if dropped.has(component) {
-      columns.drop_from(component, location.row)
+// Moves an entity to the end of the wanted table, whose id it returns, without the values that it
+// has for the dropped components.
+fn World.move_entity(
+  edit self,
+  entity: Entity,
+  from: Location,
+  dropped: fn(word: Size) -> u64,
+) -> u32 {
+  id = @wanted_table()
+  for at, bits in @signatures.of(from.table) {
+    kept = Word { at, bits: bits & ~dropped(at) }
+    @tables[from.table].columns.drop_rows(Word { at, bits: bits & dropped(at) }, from.row)
+    if id == from.table {
+      @tables[id].columns.make_rows_last(kept, from.row)
     } else {
-      columns.move_from(component, :one(location.row), edit batch)
+      @tables.edit_two(
+        from.table,
+        id,
+        (a, b) => a.columns.move_rows(kept, from.row, edit b.columns),
+      )
     }
   }
 
-  @close_gap(location)
-  id = @append_rows(batch)
+  @close_gap(from)
   edit members = @tables[id].members.write()
-  @directory.write().relocate(entity, Location { table: u32(id), row: u32(members.size) })
+  @directory.write().relocate(entity, Location { table: id, row: u32(members.size) })
   members.push(entity)
-  true
-}
-
-// Appends the batch to the columns of its table, which is made if it's new, and returns that
-// table's id. The caller adds the rows' entities.
-fn World.append_rows(edit self, take batch: C) -> Size {
-  var rows = take batch
-  signature = rows.present_fields()
-  id = @table_ids.get(signature) else { @add_table(signature) }
-  for component in signature { rows.move_from(component, :all, edit @tables[id].columns) }
   id
 }
 
-fn World.add_table(edit self, signature: [Size]) -> Size {
-  id = @tables.size
-  @tables.push(Table { id, members: Resource.of([]), columns: C.all_absent() })
-  @signatures.push(signature)
-  @table_ids[signature] = id
-  id
+// Returns the id of the table whose signature is `wanted`, which is made if it's new.
+fn World.wanted_table(edit self) -> u32 {
+  @signatures.find(@wanted) else { @add_table() }
+}
+
+fn World.add_table(edit self) -> u32 {
+  hint.no_inline()
+  var columns = C.all_absent()
+  for at, bits in @wanted { columns.clear_rows(Word { at, bits }) }
+  @tables.push(Table { id: @tables.size, members: Resource.of([]), columns })
+  @signatures.add(@wanted)
 }
 
 // Removes a row's entity, once the row has gone from each column.
@@ -133,19 +168,8 @@ fn World.close_gap(edit self, gap: Location) {
   if members.get(gap.row) is some(moved) { @directory.write().relocate(moved, gap) }
 }
 
-internal fn batch_size<C: Columns>(batch: C) -> Size {
-  components = batch.present_fields()
-  first = components.first() else panic("a batch needs at least one component")
-  size = batch.rows_in(first) else panic("a column that's present has a size")
-  if components.any(component => batch.rows_in(component) != size) {
-    panic("a batch's columns have to be of the same size")
-  }
-
-  size
-}
-
-internal fn expect_one_row<C: Columns>(batch: C) {
-  if batch_size(batch) != 1 { panic("a batch to insert has to have exactly one row") }
+internal fn expect_one_row(rows: Size) {
+  if rows != 1 { panic("a batch to insert has to have exactly one row") }
 }
 
 internal fn component_number<C: Columns>(name: Str) -> Size {

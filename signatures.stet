@@ -1,0 +1,75 @@
+// Which components each of a world's tables has.
+//
+// A signature has a bit for each component in the game, in as many words as that takes.
+
+import masks
+
+// Some of the 64 components that one word of a signature stands for.
+internal data Word { at: Size, bits: u64 }
+
+internal inline fn Word.each(self, visit: fn(component: Int)) {
+  var rest = @bits
+  while rest != 0 {
+    visit(@at * 64 + masks.first_set_bit(rest))
+    rest = masks.clear_first_set_bit(rest)
+  }
+}
+
+internal fn bit(component: Size) -> u64 { u64(1) << (component % 64) }
+
+internal fn components_in(signature: [u64]) -> List<Size> {
+  var found = List<Size>()
+  for at, bits in signature { Word { at, bits }.each(component => found.push(component)) }
+  found
+}
+
+// Numbers signatures in the order that they're added.
+internal type Signatures {
+  internal readonly width: Size,
+  internal readonly words: List<u64> = [],  // All of the signatures, end to end.
+  internal readonly count: Size = 0,
+  slots: List<u32?> = [none],  // A hash table of their numbers, which is at most half full.
+}
+
+internal fn Signatures.new(width: Size) -> Signatures { Signatures { width } }
+
+internal fn Signatures.of(self, id: Size) -> [u64] { @words[id * @width..(id + 1) * @width] }
+
+internal fn Signatures.find(self, signature: [u64]) -> u32? { @slots[@slot_for(signature)] }
+
+// The signature has to be a new one.
+internal fn Signatures.add(edit self, signature: [u64]) -> u32 {
+  id = u32(@count)
+  if 2 * (@count + 1) > @slots.size {
+    @slots = List<u32?>.filled(4 * @slots.size, none)
+    for earlier in 0..@count { @slots[@slot_for(@of(earlier))] = u32(earlier) }
+  }
+
+  @slots[@slot_for(signature)] = id
+  @words.extend(signature)
+  @count += 1
+  id
+}
+
+// Returns the slot that has the signature, or else the empty one where it belongs.
+fn Signatures.slot_for(self, signature: [u64]) -> Size {
+  var hash: u64 = 0
+  for word in signature { hash = mix(hash ^ word) }
+  last = @slots.size - 1
+  var slot = Int(hash >> 32) & last
+  while @slots[slot] is some(id) and not @is_numbered(signature, id) { slot = (slot + 1) & last }
+  slot
+}
+
+fn Signatures.is_numbered(self, signature: [u64], id: u32) -> Bool {
+  for at, word in signature {
+    if @words[id * @width + at] != word { return false }
+  }
+
+  true
+}
+
+fn mix(word: u64) -> u64 {
+  golden: u64 = 0x9e37_79b9_7f4a_7c15
+  ((word *% golden) ^ word.mul_high(golden)) *% golden
+}
