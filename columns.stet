@@ -93,39 +93,49 @@ pub Column<T: Copy + Owned> is Field {
 // A field of a game's record of components. Removing a row moves the last one into its place.
 pub trait Rows: Field {
   internal row_count(self) -> Size? uses nothing
-  internal clear(edit self) uses nothing  // This makes it present too.
-  internal drop_row(edit self, row: Size) uses nothing
-  internal make_last(edit self, row: Size) uses nothing
-  internal move_row(edit self, row: Size, edit to: Self) uses nothing
-  internal move_all(edit self, edit to: Self) uses nothing
+  internal change(edit self, change: Change) uses nothing
+  internal move(edit self, rows: Selection, edit to: Self) uses nothing
 }
+
+// `create` replaces a column with an empty one.
+internal type Change = drop(row: u32) | drop_last | make_last(row: u32) | reverse | create
+
+internal type Selection = one(row: u32) | last | all
 
 pub Column<T: Copy + Owned> is Rows {
   fn row_count(self) -> Size? {
     if @is_present() { @read().size } else { none }
   }
 
-  fn clear(edit self) { self = Column.of([]) }
-
-  fn drop_row(edit self, row: Size) { _ = @list().swap_remove(row) }
-
-  fn make_last(edit self, row: Size) {
-    edit values = @list()
-    values.swap(row, values.size - 1)
+  fn change(edit self, change: Change) {
+    hint.no_inline()
+    match change {
+      :drop(row) => _ = @list().swap_remove(row)
+      :drop_last => @list().pop()
+      :make_last(row) => {
+        edit values = @list()
+        values.swap(row, values.size - 1)
+      }
+      :reverse => @list().reverse()
+      :create => self = Column.of([])
+    }
   }
 
-  fn move_row(edit self, row: Size, edit to: Column<T>) { to.list().push(@list().swap_remove(row)) }
-
-  fn move_all(edit self, edit to: Column<T>) {
-    match @store.take() {
-      some(:single(value)) => to.list().push(value[0])
-      other => to.list().append(take unshared(other).value)
+  fn move(edit self, rows: Selection, edit to: Column<T>) {
+    hint.no_inline()
+    edit values = to.list()
+    match rows {
+      :one(row) => values.push(@list().swap_remove(row))
+      :last => values.push(@list().pop() else panic("a row that's moved is there"))
+      :all => match @store.take() {
+        some(:single(value)) => values.push(value[0])
+        other => values.append(take unshared(other).value)
+      }
     }
   }
 }
 
-// A game's record of components, which has a Column for each. A member that takes a Word calls the
-// like-named member of Rows on each of those columns.
+// A game's record of components, which has a Column for each.
 pub trait Columns: Fields edits {
   internal signature_width() -> Size uses nothing
 
@@ -134,11 +144,8 @@ pub trait Columns: Fields edits {
 
   // Appends a batch's signature, and returns its number of rows. It panics if the batch is bad.
   internal measure(self, edit signature: List<u64>) -> Size uses nothing
-  internal clear_rows(edit self, columns: Word) uses nothing
-  internal drop_rows(edit self, columns: Word, row: Size) uses nothing
-  internal make_rows_last(edit self, columns: Word, row: Size) uses nothing
-  internal move_rows(edit self, columns: Word, row: Size, edit to: Self) uses nothing
-  internal move_all_rows(edit self, columns: Word, edit to: Self) uses nothing
+  internal change_rows(edit self, columns: Word, change: Change) uses nothing
+  internal move_rows(edit self, columns: Word, rows: Selection, edit to: Self) uses nothing
 }
 
 every record of Rows is Columns {
@@ -168,37 +175,16 @@ every record of Rows is Columns {
     size else panic("a batch needs at least one component")
   }
 
-  fn clear_rows(edit self, columns: Word) {
+  fn change_rows(edit self, columns: Word, change: Change) {
     columns.each(field => match field {
-      for part in Self => self[part].clear()
+      for part in Self => self[part].change(change)
       else => no_such_field()
     })
   }
 
-  fn drop_rows(edit self, columns: Word, row: Size) {
+  fn move_rows(edit self, columns: Word, rows: Selection, edit to: Self) {
     columns.each(field => match field {
-      for part in Self => self[part].drop_row(row)
-      else => no_such_field()
-    })
-  }
-
-  fn make_rows_last(edit self, columns: Word, row: Size) {
-    columns.each(field => match field {
-      for part in Self => self[part].make_last(row)
-      else => no_such_field()
-    })
-  }
-
-  fn move_rows(edit self, columns: Word, row: Size, edit to: Self) {
-    columns.each(field => match field {
-      for part in Self => self[part].move_row(row, edit to[part])
-      else => no_such_field()
-    })
-  }
-
-  fn move_all_rows(edit self, columns: Word, edit to: Self) {
-    columns.each(field => match field {
-      for part in Self => self[part].move_all(edit to[part])
+      for part in Self => self[part].move(rows, edit to[part])
       else => no_such_field()
     })
   }

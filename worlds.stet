@@ -3,7 +3,7 @@
 
 import hint
 import ./cells { Fields, Loan, Resource }
-import ./columns { Columns }
+import ./columns { Columns, Selection }
 import ./entities { Directory, Entity, Location }
 import ./signatures { Signatures, Word, bit }
 
@@ -46,28 +46,42 @@ pub fn World.find(self, entity: Entity) -> Location? { @directory.read().find(en
 // Creates an entity for each row of the batch. It panics unless the batch has at least one column,
 // and its columns all have the same size.
 pub fn World.spawn(edit self, take batch: C) -> ignorable List<Entity> {
-  @wanted.clear()
-  count = batch.measure(edit @wanted)
-  id = @wanted_table()
-  for at, bits in @wanted {
-    batch.move_all_rows(Word { at, bits }, edit @tables[id].columns)
+  var signature = @given.take()
+  signature.clear()
+  count = batch.measure(edit signature)
+  id = @spawn_from(edit batch, signature, :all, count)
+  @given = signature
+  @tables[id].entities().last_items(count)
+}
+
+// Creates `count` entities from as many rows of `values`, and returns their table's id.
+internal fn World.spawn_from(
+  edit self,
+  edit values: C,
+  signature: [u64],
+  rows: Selection,
+  count: Size,
+) -> ignorable u32 {
+  id = @signatures.find(signature) else { @add_table(signature) }
+  edit table = @tables[id]
+  for at, bits in signature {
+    values.move_rows(Word { at, bits }, rows, edit table.columns)
   }
 
-  edit members = @tables[id].members.write()
+  edit members = table.members.write()
   edit directory = @directory.write()
-  start = members.size
-  for row in start..start + count {
-    members.push(directory.add(Location { table: id, row: u32(row) }))
+  for _ in 0..count {
+    members.push(directory.add(Location { table: id, row: u32(members.size) }))
   }
 
-  members[start..]
+  id
 }
 
 // Deletes an entity. Like `insert` and `remove`, it returns false if the entity is already gone.
 pub fn World.despawn(edit self, entity: Entity) -> ignorable Bool {
   location = @directory.write().remove(entity) else return false
   for at, bits in @signatures.of(location.table) {
-    @tables[location.table].columns.drop_rows(Word { at, bits }, location.row)
+    @tables[location.table].columns.change_rows(Word { at, bits }, :drop(location.row))
   }
 
   @close_gap(location)
@@ -80,23 +94,27 @@ pub fn World.insert(edit self, entity: Entity, take batch: C) -> ignorable Bool 
   var added = @given.take()
   added.clear()
   expect_one_row(batch.measure(edit added))
-  found = @make_room(entity, added)
-  if found is some(id) {
-    for at, bits in added {
-      batch.move_all_rows(Word { at, bits }, edit @tables[id].columns)
-    }
-  }
-
+  is_alive = @insert_from(entity, edit batch, added, :all)
   @given = added
-  found is not none
+  is_alive
 }
 
-// Moves an entity to the end of the table that it belongs in once it has these components, and
-// returns that table's id. The caller appends their values.
-fn World.make_room(edit self, entity: Entity, added: [u64]) -> u32? {
-  location = try @find(entity)
+// Takes one row from each of the added columns of `values`, unless the entity is gone.
+internal fn World.insert_from(
+  edit self,
+  entity: Entity,
+  edit values: C,
+  added: [u64],
+  row: Selection,
+) -> Bool {
+  location = @find(entity) else return false
   for at, bits in @signatures.of(location.table) { @wanted[at] = bits | added[at] }
-  @move_entity(entity, location, at => added[at])
+  id = @move_entity(entity, location, at => added[at])
+  for at, bits in added {
+    values.move_rows(Word { at, bits }, row, edit @tables[id].columns)
+  }
+
+  true
 }
 
 // Takes a component away, if the entity has it. It panics if no component has that name.
@@ -126,17 +144,17 @@ fn World.move_entity(
   from: Location,
   dropped: fn(word: Size) -> u64,
 ) -> u32 {
-  id = @wanted_table()
+  id = @signatures.find(@wanted) else { @add_table(copy @wanted) }
   for at, bits in @signatures.of(from.table) {
     kept = Word { at, bits: bits & ~dropped(at) }
-    @tables[from.table].columns.drop_rows(Word { at, bits: bits & dropped(at) }, from.row)
+    @tables[from.table].columns.change_rows(Word { at, bits: bits & dropped(at) }, :drop(from.row))
     if id == from.table {
-      @tables[id].columns.make_rows_last(kept, from.row)
+      @tables[id].columns.change_rows(kept, :make_last(from.row))
     } else {
       @tables.edit_two(
         from.table,
         id,
-        (a, b) => a.columns.move_rows(kept, from.row, edit b.columns),
+        (a, b) => a.columns.move_rows(kept, :one(from.row), edit b.columns),
       )
     }
   }
@@ -148,17 +166,12 @@ fn World.move_entity(
   id
 }
 
-// Returns the id of the table whose signature is `wanted`, which is made if it's new.
-fn World.wanted_table(edit self) -> u32 {
-  @signatures.find(@wanted) else { @add_table() }
-}
-
-fn World.add_table(edit self) -> u32 {
+fn World.add_table(edit self, signature: [u64]) -> u32 {
   hint.no_inline()
   var columns = C.all_absent()
-  for at, bits in @wanted { columns.clear_rows(Word { at, bits }) }
+  for at, bits in signature { columns.change_rows(Word { at, bits }, :create) }
   @tables.push(Table { id: @tables.size, members: Resource.of([]), columns })
-  @signatures.add(@wanted)
+  @signatures.add(signature)
 }
 
 // Removes a row's entity, once the row has gone from each column.

@@ -1,4 +1,5 @@
 import ./columns { Column }
+import ./commands { Commands }
 
 data Parts {
   mass: Column<u8> = Column(),
@@ -135,6 +136,40 @@ test "tables and rows are in the plain version's order" (steps: List<Step>) {
     }
 
     expect world.tables.map(table => copy table.entities()) == plain.rows.values()
+  }
+}
+
+fn contents(world: World<Parts, NoResources>) -> List<List<(Entity, Thing?)>> {
+  world.tables.map(table => table.entities().map(entity => (entity, look_up(world, entity))))
+}
+
+test "buffered changes do what the same calls on the world would" (syncs: List<List<Step>>) {
+  var direct = World<Parts, NoResources>(NoResources {}), commands = Commands<Parts>(true)
+  var deferred = copy direct, known: List<Entity> = [Entity { index: 999_999, generation: 0 }]
+  for steps in syncs {
+    for step in steps {
+      match step {
+        :spawn(thing, count) => if not thing.is_empty() {
+          known.append(direct.spawn(thing.batch(count)))
+          commands.spawn(thing.batch(count))
+        }
+        :despawn(pick) => {
+          direct.despawn(known[pick % known.size])
+          commands.despawn(known[pick % known.size])
+        }
+        :insert(pick, added) => if not added.is_empty() {
+          direct.insert(known[pick % known.size], added.batch(1))
+          commands.insert(known[pick % known.size], added.batch(1))
+        }
+        :remove(pick, part) => {
+          direct.remove(known[pick % known.size], part.name)
+          commands.remove(known[pick % known.size], part.name)
+        }
+      }
+    }
+
+    commands.apply(edit deferred)
+    expect contents(deferred) == contents(direct)
   }
 }
 
