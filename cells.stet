@@ -3,6 +3,8 @@
 // Threads can't share a value that changes. So a writer is handed the value itself, and gives it
 // back when it has finished, while readers share one frozen value. Neither copies any items.
 
+import hint
+
 type Cell<T: Copy + Owned> =
   | absent
   | owned(T)
@@ -41,7 +43,7 @@ fn Cell.lend(edit self, edit view: Cell<T>, loan: Loan) {
       if self is :shared(frozen) { view = :borrowed(frozen) }
     }
     :end_read => {
-      if view is not :borrowed(_) { panic("a system replaced a value that it may only read") }
+      if view is not :borrowed(_) { replaced_read_only() }
       view = :absent
     }
     :begin_write => view = :owned(@remove())
@@ -63,11 +65,13 @@ pub fn Resource.write(edit self) -> edit T { @cell.write() }
 // A field of a game's record of components or of resources.
 pub trait Field: Copy + Owned {
   internal absent() -> Self uses nothing
+  internal is_absent(self) -> Bool uses nothing
   internal lend(edit self, edit view: Self, loan: Loan) uses nothing
 }
 
 pub Resource<T: Copy + Owned> is Field {
   fn absent() -> Resource<T> { Resource { cell: :absent } }
+  fn is_absent(self) -> Bool { @cell is :absent }
   fn lend(edit self, edit view: Resource<T>, loan: Loan) { @cell.lend(edit view.cell, loan) }
 }
 
@@ -76,6 +80,7 @@ pub trait Fields: Copy + Owned edits, builds {
   internal names() -> List<Text> uses nothing
   internal find_field(name: Str) -> Size? uses nothing
   internal all_absent() -> Self uses nothing
+  internal clear_fields(edit self) uses nothing
   internal lend_field(edit self, field: Int, edit view: Self, loan: Loan) uses nothing
 }
 
@@ -98,12 +103,28 @@ every record of Field is Fields {
     (Self { for _<F> => F.absent() }) catch _ { panic("a record of fields can't have a rule") }
   }
 
+  // This is quick if they're all absent already.
+  fn clear_fields(edit self) {
+    for part in Self {
+      if not self[part].is_absent() { return reset(edit self) }
+    }
+  }
+
   fn lend_field(edit self, field: Int, edit view: Self, loan: Loan) {
     match field {
       for part in Self => self[part].lend(edit view[part], loan)
       else => no_such_field()
     }
   }
+}
+
+fn reset<F: Fields>(edit fields: F) {
+  hint.no_inline()
+  fields = F.all_absent()
+}
+
+internal fn replaced_read_only() -> never {
+  panic("a system replaced a value that it may only read")
 }
 
 internal fn no_such_field() -> never { panic("a field's number is its position in the record") }

@@ -4,14 +4,27 @@
 // So a Column is small, and an absent one costs one test to skip or to drop.
 
 import hint
-import ./cells { Field, Fields, Loan, no_such_field }
+import ./cells { Field, Fields, Loan, no_such_field, replaced_read_only }
 import ./signatures { Word, bit }
 
+// A column that may only be read carries a seal, which differs from one loan to the next. So a
+// system that puts some other column in its place is caught, even if that one was read-only too.
+internal type Seal = u32
+
+internal const unsealed: Seal = 0
+
+// Seals are odd, so none is `unsealed`. They start over after 2^31 loans.
+internal fn seal_of(loan_number: Int) -> Seal { u32.wrap(loan_number) <<% 1 | 1 }
+
+// One step in lending a column from its home in the world to a system's view of it. Readers that
+// may overlap have to share it. Otherwise it's cheaper to hand it over.
+internal type ColumnLoan = share | end_share | hand_over | take_back
+
 type Store<T: Copy + Owned> =
-  | held(Box<List<T>>)
-  | single([T; 1])             // A batch of one entity needs no allocation.
-  | shared(Frozen<List<T>>)    // The world's own values, as readers left them.
-  | borrowed(Frozen<List<T>>)  // A reader's share of those.
+  | held(Seal, Box<List<T>>)
+  | single([T; 1])                   // A batch of one entity needs no allocation.
+  | shared(Frozen<List<T>>)          // The world's own values, as readers left them.
+  | borrowed(Seal, Frozen<List<T>>)  // A reader's share of those.
 
 // One component's values, with a row for each entity of a table.
 pub type Column<T: Copy + Owned> { store: Store<T>? }
@@ -21,7 +34,7 @@ pub fn Column.new() -> Column<T> { Column { store: none } }
 
 pub inline fn Column.of(take values: List<T>) -> Column<T> {
   if values.size == 1 { return Column { store: :single([values[0]]) } }
-  Column { store: :held(Box.of(values)) }
+  Column { store: :held(unsealed, Box.of(values)) }
 }
 
 // Whether the table has this component. A system sees only those that it reads or writes.
@@ -29,15 +42,15 @@ pub fn Column.is_present(self) -> Bool { @store is not none }
 
 // Returns the values. It panics if the column isn't present.
 pub fn Column.read(self) -> [T] {
-  if @store is some(:held(values)) { values.value } else { @read_rare() }
+  if @store is some(:held(_, values)) { values.value } else { @read_rare() }
 }
 
 fn Column.read_rare(self) -> [T] {
   hint.no_inline()
   match @store {
-    some(:held(values)) => values.value
+    some(:held(_, values)) => values.value
     some(:single(value)) => value
-    some(:shared(frozen) | :borrowed(frozen)) => frozen.value
+    some(:shared(frozen) | :borrowed(_, frozen)) => frozen.value
     none => panic("read a component or a resource that isn't there, or wasn't declared")
   }
 }
@@ -45,26 +58,26 @@ fn Column.read_rare(self) -> [T] {
 // Returns the values to be changed. It panics in a system that didn't declare that it writes them.
 pub fn Column.write(edit self) -> edit [T] { @list() }
 
-fn Column.list(edit self) -> edit List<T> {
-  if @store is not some(:held(_)) { @make_writable() }
-  some(:held(values)) = edit @store else panic("a writable column holds its values")
+internal fn Column.list(edit self) -> edit List<T> {
+  if @store is not some(:held(0, _)) { @make_writable() }
+  some(:held(_, values)) = edit @store else panic("a writable column holds its values")
   values
 }
 
 fn Column.make_writable(edit self) {
   hint.no_inline()
-  if @store is none | some(:borrowed(_)) {
+  if @store is none | some(:borrowed(_, _)) {
     panic("wrote a component or a resource that isn't there, or wasn't declared as written")
   }
 
-  @store = :held(unshared(@store.take()))
+  @store = :held(unsealed, unshared(@store.take()))
 }
 
 fn unshared<T: Copy + Owned>(take store: Store<T>?) -> Box<List<T>> {
   match take store {
-    some(:held(values)) => values
+    some(:held(_, values)) => values
     some(:single(value)) => Box.of(copy value[..])
-    some(:shared(frozen) | :borrowed(frozen)) => Box.of(frozen.into_owned())
+    some(:shared(frozen) | :borrowed(_, frozen)) => Box.of(frozen.into_owned())
     none => panic("a value that's being written is missing")
   }
 }
@@ -72,20 +85,15 @@ fn unshared<T: Copy + Owned>(take store: Store<T>?) -> Box<List<T>> {
 pub Column<T: Copy + Owned> is Field {
   fn absent() -> Column<T> { Column() }
 
+  fn is_absent(self) -> Bool { @store is none }
+
+  // This is for a Column that's used as a resource.
   fn lend(edit self, edit view: Column<T>, loan: Loan) {
     match loan {
-      :begin_read => {
-        if @store is not some(:shared(_)) {
-          @store = :shared(Frozen.of(take unshared(@store.take()).value))
-        }
-
-        if @store is some(:shared(frozen)) { view.store = :borrowed(frozen) }
-      }
-      :end_read => if view.store.take() is not some(:borrowed(_)) {
-        panic("a system replaced a value that it may only read")
-      }
-      :begin_write => view.store = :held(unshared(@store.take()))
-      :end_write => @store = :held(unshared(view.store.take()))
+      :begin_read => @lend_rows(edit view, :share, unsealed)
+      :end_read => @lend_rows(edit view, :end_share, unsealed)
+      :begin_write => @lend_rows(edit view, :hand_over, unsealed)
+      :end_write => @lend_rows(edit view, :take_back, unsealed)
     }
   }
 }
@@ -93,6 +101,7 @@ pub Column<T: Copy + Owned> is Field {
 // A field of a game's record of components. Removing a row moves the last one into its place.
 pub trait Rows: Field {
   internal row_count(self) -> Size? uses nothing
+  internal lend_rows(edit self, edit view: Self, loan: ColumnLoan, seal: Seal) uses nothing
   internal change(edit self, change: Change) uses nothing
   internal move(edit self, rows: Selection, edit to: Self) uses nothing
 }
@@ -105,6 +114,30 @@ internal type Selection = one(row: u32) | last | all
 pub Column<T: Copy + Owned> is Rows {
   fn row_count(self) -> Size? {
     if @is_present() { @read().size } else { none }
+  }
+
+  fn lend_rows(edit self, edit view: Column<T>, loan: ColumnLoan, seal: Seal) {
+    hint.no_inline()
+    match loan {
+      :share => {
+        if @store is not some(:shared(_)) {
+          @store = :shared(Frozen.of(take unshared(@store.take()).value))
+        }
+
+        if @store is some(:shared(frozen)) { view.store = :borrowed(seal, frozen) }
+      }
+      :end_share => if not (view.store.take() is some(:borrowed(found, _)) and found == seal) {
+        replaced_read_only()
+      }
+      :hand_over => view.store = :held(seal, unshared(@store.take()))
+      :take_back => {
+        if seal != unsealed and not (view.store is some(:held(found, _)) and found == seal) {
+          replaced_read_only()
+        }
+
+        @store = :held(unsealed, unshared(view.store.take()))
+      }
+    }
   }
 
   fn change(edit self, change: Change) {
@@ -144,6 +177,15 @@ pub trait Columns: Fields edits {
 
   // Appends a batch's signature, and returns its number of rows. It panics if the batch is bad.
   internal measure(self, edit signature: List<u64>) -> Size uses nothing
+
+  internal lend_column(
+    edit self,
+    field: Int,
+    edit view: Self,
+    loan: ColumnLoan,
+    seal: Seal,
+  ) uses nothing
+
   internal change_rows(edit self, columns: Word, change: Change) uses nothing
   internal move_rows(edit self, columns: Word, rows: Selection, edit to: Self) uses nothing
 }
@@ -173,6 +215,13 @@ every record of Rows is Columns {
     }
 
     size else panic("a batch needs at least one component")
+  }
+
+  fn lend_column(edit self, field: Int, edit view: Self, loan: ColumnLoan, seal: Seal) {
+    match field {
+      for part in Self => self[part].lend_rows(edit view[part], loan, seal)
+      else => no_such_field()
+    }
   }
 
   fn change_rows(edit self, columns: Word, change: Change) {

@@ -3,16 +3,12 @@
 
 import hint
 import ./cells { Fields, Loan, Resource }
-import ./columns { Columns, Selection }
+import ./columns { Column, Columns, Selection }
 import ./entities { Directory, Entity, Location }
 import ./signatures { Signatures, Word, bit }
 
 // Row n of each column that's present belongs to `entities()[n]`.
-pub type Table<C: Columns> {
-  internal id: Size,
-  internal members: Resource<List<Entity>>,
-  pub columns: C,
-}
+pub type Table<C: Columns> { internal id: u32, internal members: Column<Entity>, pub columns: C }
 
 pub fn Table.size(self) -> Size { @members.read().size }
 
@@ -68,7 +64,7 @@ internal fn World.spawn_from(
     values.move_rows(Word { at, bits }, rows, edit table.columns)
   }
 
-  edit members = table.members.write()
+  edit members = table.members.list()
   edit directory = @directory.write()
   for _ in 0..count {
     members.push(directory.add(Location { table: id, row: u32(members.size) }))
@@ -130,7 +126,7 @@ internal fn World.remove_numbered(edit self, entity: Entity, component: Size) ->
   true
 }
 
-internal fn World.table_to_lend(self, id: Size) -> edit Table<C> { @tables[id] }
+internal fn World.tables_to_lend(self) -> edit [Table<C>] { @tables }
 
 internal fn World.lend_directory(edit self, edit view: Resource<Directory>, loan: Loan) {
   @directory.lend(edit view, loan)
@@ -160,7 +156,7 @@ fn World.move_entity(
   }
 
   @close_gap(from)
-  edit members = @tables[id].members.write()
+  edit members = @tables[id].members.list()
   @directory.write().relocate(entity, Location { table: id, row: u32(members.size) })
   members.push(entity)
   id
@@ -170,13 +166,13 @@ fn World.add_table(edit self, signature: [u64]) -> u32 {
   hint.no_inline()
   var columns = C.all_absent()
   for at, bits in signature { columns.change_rows(Word { at, bits }, :create) }
-  @tables.push(Table { id: @tables.size, members: Resource.of([]), columns })
+  @tables.push(Table { id: u32(@tables.size), members: Column.of([]), columns })
   @signatures.add(signature)
 }
 
 // Removes a row's entity, once the row has gone from each column.
 fn World.close_gap(edit self, gap: Location) {
-  edit members = @tables[gap.table].members.write()
+  edit members = @tables[gap.table].members.list()
   _ = members.swap_remove(gap.row)
   if members.get(gap.row) is some(moved) { @directory.write().relocate(moved, gap) }
 }

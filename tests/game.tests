@@ -200,11 +200,35 @@ test "a conflict is reported unless a chain of constraints orders it" {
     == ["nothing orders tally and recount, which conflict on total"]
 }
 
+fn litter(edit context: Context) {
+  for edit table in context.tables() { table.columns.target = Column.of([first_entity]) }
+  context.resources.paused = Resource.of(true)
+}
+
+fn count_litter(edit context: Context) {
+  context.resources.total.write() += context.tables()
+    .count(table => table.columns.target.is_present())
+}
+
+test "what a system puts in fields that it didn't declare reaches no other system, or the world" {
+  var world = World(Resources {})
+  world.spawn(mover(0, 0))
+  var schedule = Schedule([
+    System { ..movement(), run: litter },
+    System { ..tally(after: ["move"]), run: count_litter },
+  ])
+
+  for _ in 0..3 { schedule.run_frame(edit world) }
+  expect world.resources.total.read() == 0 and not world.resources.paused.read()
+  expect not world.tables[0].columns.target.is_present()
+}
+
 table Misuse          | message: Str {
   reads_undeclared    | "isn't there, or wasn't declared"
   writes_read_only    | "wasn't declared as written"
   writes_resource     | "wasn't declared as written"
   replaces_read_only  | "may only read"
+  swaps_read_only     | "may only read"
   resizes_column      | "another size"
   swaps_tables        | "moved one of its tables"
   defers_undeclared   | "defers: true"
@@ -220,6 +244,7 @@ fn misbehave(edit context: Context, misuse: Misuse) {
     :writes_read_only => context.tables()[0].columns.speed.write()[0] = 1
     :writes_resource => context.resources.total.write() = 1
     :replaces_read_only => context.tables()[0].columns.speed = Column.of([1])
+    :swaps_read_only => context.tables()[0].columns.speed = context.tables()[1].columns.speed
     :resizes_column => context.tables()[0].columns.position = Column.of([])
     :swaps_tables => context.tables().swap(0, 1)
     :defers_undeclared => context.commands.spawn(mover(0, 0))
