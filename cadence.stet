@@ -86,6 +86,10 @@ pub fn Schedule.sync_count(self) -> Size { @frame.plan.nodes.count(node => node 
 // Returns the conflicting pairs that no chain of `before` and `after` puts in order.
 pub fn Schedule.ambiguities(self) -> List<Ambiguity> { find_ambiguities(@frame.plan, @catalog) }
 
+// Makes every later frame follow the wait graph, even where running its systems in turn seems
+// faster.
+pub fn Schedule.always_spread(edit self) { @frame.always_spreads = true }
+
 // Runs one frame on at most `max_threads` threads, of which one is the caller's. The others are the
 // runtime's workers, which are started once and kept for later frames.
 //

@@ -17,15 +17,16 @@ fn run_interleaved(
   schedule.run_frame_with(edit world, frame => {
     loop {
       while running.size < workers and frame.start_next() is some(job) {
-        recipe = recipes[job.system]
-        expect not running.any(other => conflict(recipe, recipes[other.system]))
+        [system] = job.systems() else panic("with workers to spare, each job is one system")
+        recipe = recipes[system]
+        expect not running.any(other => conflict(recipe, recipes[other.systems()[0]]))
         expect not ancestors(recipes, recipe).has_any(unfinished)
         running.push(job)
       }
 
       if running.is_empty() { return frame }
       job = running.swap_remove(rng.below(running.size))
-      expect unfinished.swap_remove(recipes[job.system].name)
+      expect unfinished.swap_remove(recipes[job.systems()[0]].name)
       frame.finish(job.run())
     }
   })
@@ -40,12 +41,14 @@ test "however systems are interleaved, none clash, and the world is the plain ve
   recipes = random_recipes(edit rng, rng.below(25))
   var schedule = schedule_of(recipes), model = PlainWorld {}
   var in_order = random_game.World(Resources {}), interleaved = random_game.World(Resources {})
+  var spreading = copy schedule
+  spreading.always_spread()
   by_name = Map.of(recipes, recipe => (recipe.name, recipe))
   stages = schedule.stages().map(stage => stage.map(name => by_name[name]))
   for _ in 0..6 {
     model.run_frame(stages)
     schedule.run_frame(edit in_order, max_threads: 1)
-    run_interleaved(edit schedule, edit interleaved, recipes, edit rng)
+    run_interleaved(edit spreading, edit interleaved, recipes, edit rng)
     expect snapshot(in_order) == model.state and snapshot(interleaved) == model.state
     expect snapshot(in_order).entities.keys() == snapshot(interleaved).entities.keys()
   }

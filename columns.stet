@@ -6,6 +6,7 @@
 import hint
 import ./cells { Field, Fields, Loan, no_such_field, replaced_read_only }
 import ./signatures { Word, bit }
+import ./worlds { Table }
 
 // A column that may only be read carries a seal, which differs from one loan to the next. So a
 // system that puts some other column in its place is caught, even if that one was read-only too.
@@ -64,9 +65,10 @@ internal fn Column.list(edit self) -> edit List<T> {
   values
 }
 
+// A column that's already held gets here only if it's sealed.
 fn Column.make_writable(edit self) {
   hint.no_inline()
-  if @store is none | some(:borrowed(_, _)) {
+  if @store is none | some(:held(_, _) | :borrowed(_, _)) {
     panic("wrote a component or a resource that isn't there, or wasn't declared as written")
   }
 
@@ -102,6 +104,10 @@ pub Column<T: Copy + Owned> is Field {
 pub trait Rows: Field {
   internal row_count(self) -> Size? uses nothing
   internal lend_rows(edit self, edit view: Self, loan: ColumnLoan, seal: Seal) uses nothing
+
+  // These two are the usual case of a loan, and return false if it has to be left to `lend_rows`.
+  internal holds(self, rows: u32) -> Bool uses nothing
+  internal pass(edit self, edit to: Self, old_seal: Seal, new_seal: Seal) -> Bool uses nothing
   internal change(edit self, change: Change) uses nothing
   internal move(edit self, rows: Selection, edit to: Self) uses nothing
 }
@@ -138,6 +144,18 @@ pub Column<T: Copy + Owned> is Rows {
         @store = :held(unsealed, unshared(view.store.take()))
       }
     }
+  }
+
+  inline fn holds(self, rows: u32) -> Bool {
+    @store is some(:held(_, values)) and values.size == rows
+  }
+
+  inline fn pass(edit self, edit to: Column<T>, old_seal: Seal, new_seal: Seal) -> Bool {
+    some(:held(seal, _)) = @store else return false
+    if seal != old_seal { return false }
+    swap(edit @store, edit to.store)
+    if edit to.store is some(:held(moved, _)) { moved = new_seal }
+    true
   }
 
   fn change(edit self, change: Change) {
@@ -178,12 +196,14 @@ pub trait Columns: Fields edits {
   // Appends a batch's signature, and returns its number of rows. It panics if the batch is bad.
   internal measure(self, edit signature: List<u64>) -> Size uses nothing
 
-  internal lend_column(
-    edit self,
+  // Lends one column of each of the homes in `ids` to the view at that position.
+  internal lend_columns(
     field: Int,
-    edit view: Self,
+    edit homes: [Table<Self>],
+    ids: [u32],
+    edit views: [Table<Self>],
     loan: ColumnLoan,
-    seal: Seal,
+    first_seal: Seal,
   ) uses nothing
 
   internal change_rows(edit self, columns: Word, change: Change) uses nothing
@@ -217,11 +237,99 @@ every record of Rows is Columns {
     size else panic("a batch needs at least one component")
   }
 
-  fn lend_column(edit self, field: Int, edit view: Self, loan: ColumnLoan, seal: Seal) {
+  inline fn lend_columns(
+    field: Int,
+    edit homes: [Table<Self>],
+    ids: [u32],
+    edit views: [Table<Self>],
+    loan: ColumnLoan,
+    first_seal: Seal,
+  ) {
+    step: Seal = if first_seal == unsealed { 0 } else { 2 }
+    done = match loan {
+      :hand_over => hand_over_held(field, edit homes, ids, edit views, first_seal, step)
+      :take_back => take_back_held(field, edit homes, ids, edit views, first_seal, step)
+      :share | :end_share => 0
+    }
+
+    for at in done..ids.size {
+      lend_one(field, edit homes[ids[at]], edit views[at], loan, first_seal +% u32.wrap(at) *% step)
+    }
+  }
+
+  fn lend_one(
+    field: Int,
+    edit home: Table<Self>,
+    edit view: Table<Self>,
+    loan: ColumnLoan,
+    seal: Seal,
+  ) {
+    hint.no_inline()
+    if loan is :take_back and seal == unsealed and view.columns.rows_in(field) != home.size() {
+      panic("a system replaced a column with one of another size")
+    }
+
     match field {
-      for part in Self => self[part].lend_rows(edit view[part], loan, seal)
+      for part in Self => home.columns[part].lend_rows(edit view.columns[part], loan, seal)
       else => no_such_field()
     }
+  }
+
+  // These two choose the field once for all of the tables, and return how many they dealt with.
+  fn hand_over_held(
+    field: Int,
+    edit homes: [Table<Self>],
+    ids: [u32],
+    edit views: [Table<Self>],
+    first_seal: Seal,
+    step: Seal,
+  ) -> Size {
+    require views.size == ids.size
+
+    hint.no_inline()
+    var seal = first_seal
+    match field {
+      for part in Self => {
+        for at, id in ids {
+          if not homes[id].columns[part].pass(edit views[at].columns[part], unsealed, seal) {
+            return at
+          }
+
+          seal = seal +% step
+        }
+      }
+      else => no_such_field()
+    }
+
+    ids.size
+  }
+
+  fn take_back_held(
+    field: Int,
+    edit homes: [Table<Self>],
+    ids: [u32],
+    edit views: [Table<Self>],
+    first_seal: Seal,
+    step: Seal,
+  ) -> Size {
+    require views.size == ids.size
+
+    hint.no_inline()
+    var seal = first_seal
+    match field {
+      for part in Self => {
+        for at, id in ids {
+          edit view = views[at].columns[part]
+          edit home = homes[id]
+          if step == 0 and not view.holds(home.rows) { return at }
+          if not view.pass(edit home.columns[part], seal, unsealed) { return at }
+          seal = seal +% step
+        }
+      }
+      else => no_such_field()
+    }
+
+    ids.size
   }
 
   fn change_rows(edit self, columns: Word, change: Change) {

@@ -1,6 +1,7 @@
 // What a running system can reach, which is only what it declared.
 
-import ./access { Usage }
+import hint
+import ./access { Access, Usage }
 import ./cells { Field, Fields, Loan, Resource }
 import ./columns { Column, ColumnLoan, Columns, Rows, seal_of, unsealed }
 import ./commands { Commands }
@@ -22,8 +23,19 @@ type View<C: Columns> {
   first_loan: Int = 0,          // Its columns' loans are numbered from here, for their seals.
 }
 
-// What one system is lent.
-internal data Needs { resources: Usage, queries: List<QueryNeeds> }
+// What one system is lent. `has_overlap` says whether two of its queries can match the same table.
+internal data Needs { resources: Usage, queries: List<QueryNeeds>, has_overlap: Bool }
+
+internal fn Needs.new(access: Access) -> Needs {
+  queries = access.queries
+  Needs {
+    resources: access.resources,
+    queries: queries.map(query => QueryNeeds { columns: query.usage }),
+    has_overlap: any at in 0..queries.size {
+      queries[..at].any(earlier => not earlier.filter.excludes(queries[at].filter))
+    },
+  }
+}
 
 // `tables` has the ids of the world's tables that pass the query's filter, in order.
 internal data QueryNeeds { columns: Usage, tables: List<u32> = [] }
@@ -53,75 +65,119 @@ internal fn Context.new() -> Context<C, R> {
   }
 }
 
-// `loans` counts the columns that have ever been lent.
-internal fn Context.borrow(edit self, needs: Needs, edit world: World<C, R>, edit loans: Int) {
-  lend_all(edit world.resources, needs.resources, edit @resources, :begin_read, :begin_write)
+internal fn Context.borrow_directory(edit self, edit world: World<C, R>) {
   world.lend_directory(edit @directory, :begin_read)
+}
+
+internal fn Context.give_back_directory(edit self, edit world: World<C, R>) {
+  world.lend_directory(edit @directory, :end_read)
+}
+
+// `loans` counts the columns that have ever been lent. If no other system or query can need the
+// same columns meanwhile, the loans are exclusive, and even those that are only read are handed
+// over.
+internal inline fn Context.borrow(
+  edit self,
+  needs: Needs,
+  edit world: World<C, R>,
+  edit loans: Int,
+  is_exclusive: Bool,
+) {
+  lend_all(edit world.resources, needs.resources, edit @resources, :begin_read, :begin_write)
   @query_count = needs.queries.size
   while @views.size < @query_count { @views.push(View<C> {}) }
+  edit homes = world.tables_to_lend()
   for at, query in needs.queries {
-    @views[at].borrow(query, edit world.tables_to_lend(), edit loans)
+    edit view = @views[at]
+    view.pick_tables(query.tables, homes)
+    view.first_loan = loans
+    loans = view.lend(
+      query.columns,
+      edit homes,
+      if is_exclusive { :hand_over } else { :share },
+      :hand_over,
+    )
   }
 }
 
 // Whatever the system put in fields that it didn't declare is dropped, so that no other sees it.
-internal fn Context.give_back(edit self, needs: Needs, edit world: World<C, R>) {
+internal inline fn Context.give_back(
+  edit self,
+  needs: Needs,
+  edit world: World<C, R>,
+  is_exclusive: Bool,
+) {
   lend_all(edit world.resources, needs.resources, edit @resources, :end_read, :end_write)
   @resources.clear_fields()
-  world.lend_directory(edit @directory, :end_read)
+  edit homes = world.tables_to_lend()
   for at, query in needs.queries {
-    @views[at].give_back(query.columns, edit world.tables_to_lend())
+    edit view = @views[at]
+    view.check_places()
+    _ = view.lend(
+      query.columns,
+      edit homes,
+      if is_exclusive { :take_back } else { :end_share },
+      :take_back,
+    )
+    for edit table in view.tables[..view.lent.size] { table.columns.clear_fields() }
   }
 }
 
-fn View.borrow(edit self, query: QueryNeeds, edit homes: [Table<C>], edit loans: Int) {
+fn View.pick_tables(edit self, matching: [u32], homes: [Table<C>]) {
   @lent.clear()
-  @first_loan = loans
-  for id in query.tables {
-    if homes[id].size() == 0 { continue }
-    if @lent.size == @tables.size {
-      @tables.push(Table { id, members: Column(), columns: C.all_absent() })
-    }
-
+  for id in matching {
+    rows = homes[id].rows
+    if rows == 0 { continue }
+    if @lent.size == @tables.size { @add_spare() }
     edit table = @tables[@lent.size]
     table.id = id
-    lend_table(edit homes[id], query.columns, edit table, :share, :hand_over, edit loans)
+    table.rows = rows
     @lent.push(id)
   }
 }
 
-fn View.give_back(edit self, usage: Usage, edit homes: [Table<C>]) {
-  var loans = @first_loan
-  for at, id in @lent {
-    edit table = @tables[at]
-    if table.id != id { panic("a system moved one of its tables") }
-    if usage.writes.any(component => table.columns.rows_in(component) != table.size()) {
-      panic("a system replaced a column with one of another size")
-    }
+fn View.add_spare(edit self) {
+  hint.no_inline()
+  @tables.push(Table { id: 0, rows: 0, members: Column(), columns: C.all_absent() })
+}
 
-    lend_table(edit homes[id], usage, edit table, :end_share, :take_back, edit loans)
-    table.columns.clear_fields()
+fn View.check_places(self) {
+  for at, id in @lent {
+    if @tables[at].id != id { panic("a system moved one of its tables") }
   }
 }
 
-fn lend_table<C: Columns>(
-  edit home: Table<C>,
+// Takes one step in each of the view's loans, and returns the number that comes after theirs.
+inline fn View.lend(
+  edit self,
   usage: Usage,
-  edit view: Table<C>,
+  edit homes: [Table<C>],
   reading: ColumnLoan,
   writing: ColumnLoan,
-  edit loans: Int,
-) {
-  home.members.lend_rows(edit view.members, reading, seal_of(loans))
-  for at, field in usage.reads {
-    home.columns.lend_column(field, edit view.columns, reading, seal_of(loans + 1 + at))
+) -> Int {
+  var next = @first_loan
+  if @lent.is_empty() { return next }
+  edit views = @tables[..@lent.size]
+  for at, id in @lent {
+    edit home = homes[id].members
+    edit view = views[at].members
+    seal = seal_of(next + at)
+    if reading is :hand_over and home.pass(edit view, unsealed, seal) { continue }
+    if reading is :take_back and view.pass(edit home, seal, unsealed) { continue }
+    home.lend_rows(edit view, reading, seal)
+  }
+
+  for field in usage.reads {
+    next += @lent.size
+    C.lend_columns(field, edit homes, @lent, edit views, reading, seal_of(next))
   }
 
   for field in usage.writes {
-    home.columns.lend_column(field, edit view.columns, writing, unsealed)
+    next += @lent.size
+    C.lend_columns(field, edit homes, @lent, edit views, writing, unsealed)
   }
 
-  loans += 1 + usage.reads.size + usage.writes.size
+  next + @lent.size
 }
 
 inline fn lend_all<F: Fields>(

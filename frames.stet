@@ -1,96 +1,84 @@
-// A frame that's under way. The workers take turns with it, between one system and the next.
+// A frame that's under way. The workers take turns with it, between one job and the next.
 
 import ./cells { Fields }
 import ./columns { Columns }
-import ./commands { Commands }
-import ./contexts { Context, Needs, QueryNeeds }
+import ./contexts { Context }
+import ./engines { Engine, Run }
 import ./plans { Plan }
-import ./signatures { components_in }
 import ./waiting { Progress }
 import ./worlds { World }
 
 pub type Frame<C: Columns, R: Fields> {
   internal readonly plan: Plan,
-  world: World<C, R>,                 // This is empty between frames.
-  runners: List<Box<Runner<C, R>>?>,  // A system's is none while it runs.
-  known_tables: List<u64>,            // The signatures of the tables that the runners were told of.
-  idle_contexts: List<Box<Context<C, R>>> = [],
-  loans: Int = 0,
-  progress: Progress,
+  engine: Box<Engine<C, R>>?,  // This is none while a job has it, to run a whole stage.
+  course: Course = :spread,
+  progress: Progress = Progress(),
+  should_run: List<Bool> = [],
+  jobs_out: Size = 0,
+  // Whether a job was asked for while another was out. Until a frame has run, it's assumed.
+  has_spare_worker: Bool = true,
+  internal always_spreads: Bool = false,
 }
 
-type Runner<C: Columns, R: Fields> {
-  run: fn(edit Context<C, R>),
-  needs: Needs,
-  commands: Commands<C>,
-}
+// A frame either follows the wait graph, with a job for each system, or has one job for each stage.
+type Course = spread | in_turn(next_stage: Size)
 
-// A system that has been started, with all that it was lent.
-pub unique type Job<C: Columns, R: Fields> {
-  node: Size,
-  internal readonly system: Size,
-  runner: Box<Runner<C, R>>,
-  context: Box<Context<C, R>>,
-}
+// Some of a frame's work, with all that it needs.
+pub unique type Job<C: Columns, R: Fields> { work: Work<C, R> }
+
+type Work<C: Columns, R: Fields> =
+  | system(node: Size, Run<C, R>)
+  | stage(systems: List<Size>, Box<Engine<C, R>>)
 
 // `bodies` has a function for each of the plan's systems.
 internal fn Frame.new(take plan: Plan, bodies: [fn(edit Context<C, R>)]) -> Frame<C, R> {
-  var runners = List<Box<Runner<C, R>>?>()
-  for system, declared in plan.declared {
-    needs = Needs {
-      resources: declared.access.resources,
-      queries: declared.access.queries.map(query => QueryNeeds { columns: query.usage }),
-    }
-
-    runners.push(Box.of(Runner {
-      run: bodies[system],
-      needs,
-      commands: Commands<C>(declared.defers),
-    }))
-  }
-
-  Frame {
-    plan,
-    world: World<C, R>(R.all_absent()),
-    runners,
-    known_tables: [],
-    progress: Progress(),
-  }
+  engine = Box.of(Engine<C, R>(plan.declared, bodies))
+  Frame { plan, engine }
 }
 
 // Takes the world until `end` gives it back.
-internal fn Frame.begin(edit self, edit world: World<C, R>, should_run: [Bool]) {
-  // A world only gains tables, but this may be another world, or an earlier copy of the last one.
-  if world.signatures.words.first_items(@known_tables.size) != @known_tables {
-    for system in 0..@runners.size {
-      for edit query in @idle_runner(system).needs.queries { query.tables.clear() }
-    }
-
-    @known_tables.clear()
+internal fn Frame.begin(edit self, edit world: World<C, R>, take should_run: List<Bool>) {
+  @idle_engine().begin(edit world, @plan.declared)
+  @course = if replace(edit @has_spare_worker, false) or @always_spreads {
+    :spread
+  } else {
+    :in_turn(0)
   }
 
-  swap(edit @world, edit world)
-  @match_new_tables()
-  @progress.begin(@plan.graph, @plan.active_nodes(should_run))
+  if @course is :spread { @progress.begin(@plan.graph, @plan.active_nodes(should_run)) }
+  @should_run = should_run
 }
 
 internal fn Frame.end(edit self, edit world: World<C, R>) {
-  if not @progress.is_done() {
+  if not @is_done() {
     panic("a frame ended before all of its systems had finished")
   }
 
-  swap(edit @world, edit world)
+  @idle_engine().end(edit world)
 }
 
-// Returns none if no system is left that can start yet. A sync is done here, and not as a job,
-// since nothing could run beside it.
+fn Frame.is_done(self) -> Bool {
+  match @course {
+    :spread => @progress.is_done()
+    :in_turn(next_stage) => next_stage == @plan.stages.size and @engine is not none
+  }
+}
+
+// Returns none if nothing is left that can start yet.
 pub fn Frame.start_next(edit self) -> Job<C, R>? {
+  if @jobs_out > 0 { @has_spare_worker = true }
+  work = try (if @course is :spread { @next_system() } else { @next_stage() })
+  @jobs_out += 1
+  Job { work }
+}
+
+// A sync is done here, and not as a job, since nothing could run beside it.
+fn Frame.next_system(edit self) -> Work<C, R>? {
   while @progress.start_next() is some(node) {
     match @plan.nodes[node] {
-      :system(system) => return @start(node, system)
+      :system(system) => return :system(node, @idle_engine().start(system))
       :sync(deferring) => {
-        for system in deferring { @idle_runner(system).commands.apply(edit @world) }
-        @match_new_tables()
+        @idle_engine().sync(deferring, @plan.declared)
         @progress.finish(@plan.graph, node)
       }
     }
@@ -99,46 +87,46 @@ pub fn Frame.start_next(edit self) -> Job<C, R>? {
   none
 }
 
-fn Frame.start(edit self, node: Size, system: Size) -> Job<C, R> {
-  var runner = @runners[system].take() else panic("a system starts once in a frame")
-  var context = @idle_contexts.pop() else Box.of(Context<C, R>())
-  context.borrow(runner.needs, edit @world, edit @loans)
-  Job { node, system, runner, context }
+fn Frame.next_stage(edit self) -> Work<C, R>? {
+  :in_turn(stage) = @course else return none
+  if stage == @plan.stages.size { return none }
+  engine = try @engine.take()
+  @course = :in_turn(stage + 1)
+  :stage(@plan.stages[stage].filter(system => @should_run[system]), engine)
 }
 
 // Call this once for each job, on any thread, and then pass the job to `Frame.finish`.
 pub fn Job.run(take self) -> Job<C, R> {
-  swap(edit @runner.commands, edit @context.commands)
-  @runner.run(edit @context)
-  swap(edit @runner.commands, edit @context.commands)
+  match edit @work {
+    :system(_, run) => run.run()
+    :stage(systems, engine) => engine.run_in_turn(systems)
+  }
+
   self
 }
 
-pub fn Frame.finish(edit self, take job: Job<C, R>) {
-  var runner = take job.runner, context = take job.context
-  context.give_back(runner.needs, edit @world)
-  @idle_contexts.push(context)
-  @runners[job.system] = runner
-  @progress.finish(@plan.graph, job.node)
-}
-
-fn Frame.match_new_tables(edit self) {
-  while @known_tables.size < @world.signatures.words.size {
-    id = @known_tables.size / @world.signatures.width
-    signature = components_in(@world.signatures.of(id))
-    for system, declared in @plan.declared {
-      for at, query in declared.access.queries {
-        if query.filter.matches(signature) {
-          @idle_runner(system).needs.queries[at].tables.push(u32(id))
-        }
-      }
-    }
-
-    @known_tables.extend(@world.signatures.of(id))
+internal fn Job.systems(self) -> List<Size> {
+  match @work {
+    :system(_, run) => [run.system]
+    :stage(systems, _) => systems
   }
 }
 
-fn Frame.idle_runner(self, system: Size) -> edit Runner<C, R> {
-  edit runner = @runners[system] else panic("no system runs while the tables change")
-  runner
+pub fn Frame.finish(edit self, take job: Job<C, R>) {
+  @jobs_out -= 1
+  match take job.work {
+    :system(node, run) => {
+      @idle_engine().finish(run)
+      @progress.finish(@plan.graph, node)
+    }
+    :stage(systems, engine) => {
+      @engine = engine
+      @idle_engine().sync(systems.into_filtered(id => @plan.declared[id].defers), @plan.declared)
+    }
+  }
+}
+
+fn Frame.idle_engine(self) -> edit Engine<C, R> {
+  edit engine = @engine else panic("nothing else happens while a whole stage runs")
+  engine
 }

@@ -8,9 +8,14 @@ import ./entities { Directory, Entity, Location }
 import ./signatures { Signatures, Word, bit }
 
 // Row n of each column that's present belongs to `entities()[n]`.
-pub type Table<C: Columns> { internal id: u32, internal members: Column<Entity>, pub columns: C }
+pub type Table<C: Columns> {
+  internal id: u32,
+  internal rows: u32,
+  internal members: Column<Entity>,
+  pub columns: C,
+}
 
-pub fn Table.size(self) -> Size { @members.read().size }
+pub fn Table.size(self) -> Size { @rows }
 
 pub fn Table.entities(self) -> [Entity] { @members.read() }
 
@@ -64,6 +69,7 @@ internal fn World.spawn_from(
     values.move_rows(Word { at, bits }, rows, edit table.columns)
   }
 
+  table.rows += u32(count)
   edit members = table.members.list()
   edit directory = @directory.write()
   for _ in 0..count {
@@ -156,6 +162,7 @@ fn World.move_entity(
   }
 
   @close_gap(from)
+  @tables[id].rows += 1
   edit members = @tables[id].members.list()
   @directory.write().relocate(entity, Location { table: id, row: u32(members.size) })
   members.push(entity)
@@ -166,12 +173,13 @@ fn World.add_table(edit self, signature: [u64]) -> u32 {
   hint.no_inline()
   var columns = C.all_absent()
   for at, bits in signature { columns.change_rows(Word { at, bits }, :create) }
-  @tables.push(Table { id: u32(@tables.size), members: Column.of([]), columns })
+  @tables.push(Table { id: u32(@tables.size), rows: 0, members: Column.of([]), columns })
   @signatures.add(signature)
 }
 
 // Removes a row's entity, once the row has gone from each column.
 fn World.close_gap(edit self, gap: Location) {
+  @tables[gap.table].rows -= 1
   edit members = @tables[gap.table].members.list()
   _ = members.swap_remove(gap.row)
   if members.get(gap.row) is some(moved) { @directory.write().relocate(moved, gap) }

@@ -99,6 +99,25 @@ test "a system finds an entity only if it's alive and matches the query" {
     == [10, 31, 40, 51]
 }
 
+fn multiply_sums(edit context: Context) {
+  sums =
+    [0, 1].map(query => context.tables(query).sum(table => table.columns.position.read().sum()))
+  context.resources.total.write() += sums[0] * sums[1]
+}
+
+test "two queries of one system can read the same column" {
+  var world = World(Resources {})
+  world.spawn(mover(3, 0))
+  world.spawn(Components { position: Column.of([4]) })
+  queries: List<Query> = [
+    Query { reads: ["position"] },
+    Query { reads: ["position"], writes: ["speed"] },
+  ]
+  var schedule = Schedule([System { name: "pair", run: multiply_sums, queries, writes: ["total"] }])
+  for _ in 0..3 { schedule.run_frame(edit world) }
+  expect world.resources.total.read() == 3 * 21
+}
+
 test "one schedule can run a world, an earlier copy of it, and an unrelated one" {
   var schedule = Schedule([movement(), tally(after: ["move"])])
   var world = World(Resources {}), other = World(Resources {})
@@ -259,13 +278,24 @@ fn misbehave(edit context: Context, misuse: Misuse) {
 
 test "a system that goes beyond what it declared panics" {
   misuse = each(Misuse.all)
+  quiet_frames = each(0, 1)  // The first frame is spread, and on one thread the next runs in turn.
   sim.allow_panics(1)
   expect tasks.isolated(() => {
     var world = World(Resources {})
     world.spawn(mover(0, 0))
     world.spawn(Components { ..mover(0, 0), target: Column.of([first_entity]) })
-    var schedule = Schedule([System { ..movement(), run: misbehave(_, misuse), reads: ["total"] }])
-    schedule.run_frame(edit world)
+    var schedule = Schedule([
+      System {
+        ..movement(),
+        run: misbehave(_, misuse),
+        reads: ["total"],
+        conditions: [is_playing],
+      },
+    ])
+    for frame in 0..=quiet_frames {
+      world.resources.paused.write() = frame < quiet_frames
+      schedule.run_frame(edit world)
+    }
   }) fails tasks.StopReport(_)
 
   expect (try runtime.last_stop()).message.contains(misuse.message)
