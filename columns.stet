@@ -109,13 +109,19 @@ pub trait Rows: Field {
   internal holds(self, rows: u32) -> Bool uses nothing
   internal pass(edit self, edit to: Self, old_seal: Seal, new_seal: Seal) -> Bool uses nothing
   internal change(edit self, change: Change) uses nothing
-  internal move(edit self, rows: Selection, edit to: Self) uses nothing
+  internal drop_row(edit self, row: u32) uses nothing
+  internal move_row(edit self, row: u32, edit to: Self) uses nothing
+  internal move_last(edit self, edit to: Self) uses nothing
+
+  // Does `move_last` that many times, and frees the list if that empties it.
+  internal move_many(edit self, count: Size, edit to: Self) uses nothing
+
+  // Appends all of the rows, and returns how many there were. `to` may be absent.
+  internal move_all(edit self, edit to: Self) -> Size uses nothing
 }
 
-// `create` replaces a column with an empty one.
-internal type Change = drop(row: u32) | drop_last | make_last(row: u32) | reverse | create
-
-internal type Selection = one(row: u32) | last | all
+// The rarer changes to a column. `create` replaces it with an empty one.
+internal type Change = drop_last | make_last(row: u32) | reverse | create
 
 pub Column<T: Copy + Owned> is Rows {
   fn row_count(self) -> Size? {
@@ -161,7 +167,6 @@ pub Column<T: Copy + Owned> is Rows {
   fn change(edit self, change: Change) {
     hint.no_inline()
     match change {
-      :drop(row) => _ = @list().swap_remove(row)
       :drop_last => @list().pop()
       :make_last(row) => {
         edit values = @list()
@@ -172,18 +177,54 @@ pub Column<T: Copy + Owned> is Rows {
     }
   }
 
-  fn move(edit self, rows: Selection, edit to: Column<T>) {
-    hint.no_inline()
-    edit values = to.list()
-    match rows {
-      :one(row) => values.push(@list().swap_remove(row))
-      :last => values.push(@list().pop() else panic("a row that's moved is there"))
-      :all => match @store.take() {
-        some(:single(value)) => values.push(value[0])
-        other => values.append(take unshared(other).value)
-      }
-    }
+  inline fn drop_row(edit self, row: u32) { _ = @remove_row(row) }
+
+  inline fn move_row(edit self, row: u32, edit to: Column<T>) { to.list().push(@remove_row(row)) }
+
+  inline fn move_last(edit self, edit to: Column<T>) {
+    to.list().push(@list().pop() else panic("a row that's moved is there"))
   }
+
+  fn move_many(edit self, count: Size, edit to: Column<T>) {
+    hint.no_inline()
+    edit values = @list()
+    var moved = if count == values.size {
+      values.take()
+    } else {
+      values.split_off(values.size - count)
+    }
+
+    moved.reverse()
+    to.list().append(moved)
+  }
+
+  inline fn move_all(edit self, edit to: Column<T>) -> Size {
+    if @store is some(:single(value)) and edit to.store is some(:held(_, values)) {
+      values.push(value[0])
+      return 1
+    }
+
+    @move_list(edit to)
+  }
+}
+
+inline fn Column.remove_row(edit self, row: u32) -> T {
+  edit values = @list()
+  last = values.pop() else panic("a row that's removed is there")
+  if row == values.size { last } else { replace(edit values[row], last) }
+}
+
+fn Column.move_list(edit self, edit to: Column<T>) -> Size {
+  hint.no_inline()
+  values = unshared(@store.take())
+  count = values.size
+  if to.is_present() and not to.read().is_empty() {
+    to.list().append(take values.value)
+  } else {
+    to.store = :held(unsealed, values)
+  }
+
+  count
 }
 
 // A game's record of components, which has a Column for each.
@@ -207,7 +248,14 @@ pub trait Columns: Fields edits {
   ) uses nothing
 
   internal change_rows(edit self, columns: Word, change: Change) uses nothing
-  internal move_rows(edit self, columns: Word, rows: Selection, edit to: Self) uses nothing
+  internal drop_rows(edit self, columns: Word, row: u32) uses nothing
+  internal move_rows(edit self, columns: Word, row: u32, edit to: Self) uses nothing
+  internal move_last_rows(edit self, columns: Word, edit to: Self) uses nothing
+  internal move_many_rows(edit self, columns: Word, count: Size, edit to: Self) uses nothing
+  internal move_all_rows(edit self, columns: Word, edit to: Self) uses nothing
+
+  // Does `measure` and `move_all_rows` in one pass.
+  internal pour(edit self, edit signature: List<u64>, edit to: Self) -> Size uses nothing
 }
 
 every record of Rows is Columns {
@@ -221,20 +269,13 @@ every record of Rows is Columns {
   }
 
   fn measure(self, edit signature: List<u64>) -> Size {
-    var size: Size? = none, bits: u64 = 0
+    var tally = Tally {}
     for part in Self {
-      if self[part].row_count() is some(rows) {
-        if (size else rows) != rows { panic("a batch's columns have to be of the same size") }
-        size = rows
-        bits |= bit(part.index)
-      }
-
-      if part.index % 64 == 63 or part.index == Self.facts.size - 1 {
-        signature.push(replace(edit bits, 0))
-      }
+      if self[part].row_count() is some(rows) { tally.add(part.index, rows) }
+      if ends_word(part.index, Self.facts.size) { signature.push(tally.take_bits()) }
     }
 
-    size else panic("a batch needs at least one component")
+    tally.rows()
   }
 
   inline fn lend_columns(
@@ -339,10 +380,70 @@ every record of Rows is Columns {
     })
   }
 
-  fn move_rows(edit self, columns: Word, rows: Selection, edit to: Self) {
+  fn drop_rows(edit self, columns: Word, row: u32) {
     columns.each(field => match field {
-      for part in Self => self[part].move(rows, edit to[part])
+      for part in Self => self[part].drop_row(row)
       else => no_such_field()
     })
   }
+
+  fn move_rows(edit self, columns: Word, row: u32, edit to: Self) {
+    columns.each(field => match field {
+      for part in Self => self[part].move_row(row, edit to[part])
+      else => no_such_field()
+    })
+  }
+
+  fn move_last_rows(edit self, columns: Word, edit to: Self) {
+    columns.each(field => match field {
+      for part in Self => self[part].move_last(edit to[part])
+      else => no_such_field()
+    })
+  }
+
+  fn move_many_rows(edit self, columns: Word, count: Size, edit to: Self) {
+    columns.each(field => match field {
+      for part in Self => self[part].move_many(count, edit to[part])
+      else => no_such_field()
+    })
+  }
+
+  fn move_all_rows(edit self, columns: Word, edit to: Self) {
+    columns.each(field => match field {
+      for part in Self => _ = self[part].move_all(edit to[part])
+      else => no_such_field()
+    })
+  }
+
+  fn pour(edit self, edit signature: List<u64>, edit to: Self) -> Size {
+    var tally = Tally {}
+    for part in Self {
+      if not self[part].is_absent() { tally.add(part.index, self[part].move_all(edit to[part])) }
+      if ends_word(part.index, Self.facts.size) { signature.push(tally.take_bits()) }
+    }
+
+    tally.rows()
+  }
+}
+
+// What's known of a batch, part of the way through its columns.
+type Tally { bits: u64 = 0, in_any_size: u64 = 0, in_every_size: u64 = ~u64(0) }
+
+inline fn Tally.add(edit self, field: Size, rows: Size) {
+  @bits |= bit(field)
+  @in_any_size |= u64(rows)
+  @in_every_size &= u64(rows)
+}
+
+inline fn Tally.take_bits(edit self) -> u64 { replace(edit @bits, 0) }
+
+// The sizes are equal if each bit that's set in any of them is set in every one.
+inline fn Tally.rows(self) -> Size {
+  if @in_every_size == ~u64(0) { panic("a batch needs at least one component") }
+  if @in_every_size != @in_any_size { panic("a batch's columns have to be of the same size") }
+  Int(@in_any_size)
+}
+
+inline fn ends_word(field: Size, field_count: Size) -> Bool {
+  field % 64 == 63 or field == field_count - 1
 }

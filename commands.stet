@@ -7,21 +7,19 @@ import ./entities { Entity }
 import ./signatures { Word }
 import ./worlds { World, component_number, expect_one_row }
 
-// A `signature` says where one starts in the buffer's `signatures`. A large batch is boxed because
-// it has a field for every component in the game.
-type Command<C: Columns> =
-  | spawn(signature: Size)
-  | spawn_batch(Box<C>)
+// A `signature` says where one starts in the buffer's `signatures`.
+type Command =
+  | spawn(signature: Size, count: Size)
   | despawn(Entity)
   | insert(Entity, signature: Size)
   | remove(Entity, component: Size)
 
 // It keeps its memory from frame to frame, so a command for one entity doesn't allocate.
 type Buffer<C: Columns> {
-  commands: List<Command<C>> = [],
+  commands: List<Command> = [],
   signatures: List<u64> = [],
-  values: C,        // Each column has that component's values from the one-row batches, in order.
-  used: List<u64>,  // Which of those columns are present.
+  values: C,        // Each column has that component's values from the batches, in order.
+  used: List<u64>,  // Which of those columns have been added to.
 }
 
 // Each method defers the World's method of the same name. They panic unless the system was declared
@@ -36,25 +34,17 @@ internal fn Commands.new(is_allowed: Bool) -> Commands<C> {
 
 pub fn Commands.spawn(edit self, take batch: C) {
   hint.no_inline()
-  (signature, rows) = @measure(batch)
-  edit buffer = @allowed()
-  if rows == 1 {
-    buffer.keep_row(edit batch, signature)
-    buffer.commands.push(:spawn(signature))
-  } else {
-    buffer.commands.push(:spawn_batch(Box.of(batch)))
-  }
+  (signature, rows) = @keep(edit batch)
+  @allowed().commands.push(:spawn(signature, rows))
 }
 
 pub fn Commands.despawn(edit self, entity: Entity) { @allowed().commands.push(:despawn(entity)) }
 
 pub fn Commands.insert(edit self, entity: Entity, take batch: C) {
   hint.no_inline()
-  (signature, rows) = @measure(batch)
+  (signature, rows) = @keep(edit batch)
   expect_one_row(rows)
-  edit buffer = @allowed()
-  buffer.keep_row(edit batch, signature)
-  buffer.commands.push(:insert(entity, signature))
+  @allowed().commands.push(:insert(entity, signature))
 }
 
 pub fn Commands.remove(edit self, entity: Entity, component: Str) {
@@ -62,29 +52,23 @@ pub fn Commands.remove(edit self, entity: Entity, component: Str) {
   @allowed().commands.push(:remove(entity, number))
 }
 
-// Notes a batch's signature, and returns where that starts, and the number of rows. A bad batch
-// panics here, in the system that made it.
-fn Commands.measure(edit self, batch: C) -> (Size, Size) {
-  var unkept = List<u64>()
-  edit signatures = if edit @buffer is some(buffer) { buffer.signatures } else { unkept }
-  start = signatures.size
-  (start, batch.measure(edit signatures))
+// Moves a batch to the buffer, and returns where its signature starts, and its number of rows. A
+// bad batch panics here, in the system that made it.
+inline fn Commands.keep(edit self, edit batch: C) -> (Size, Size) {
+  edit buffer = @buffer else {
+    var unkept = List<u64>()
+    return (0, batch.measure(edit unkept))
+  }
+
+  start = buffer.signatures.size
+  rows = batch.pour(edit buffer.signatures, edit buffer.values)
+  for at, edit bits in buffer.used { bits |= buffer.signatures[start + at] }
+  (start, rows)
 }
 
 fn Commands.allowed(self) -> edit Buffer<C> {
   edit buffer = @buffer else panic("a system that changes entities has to say `defers: true`")
   buffer
-}
-
-fn Buffer.keep_row(edit self, edit batch: C, signature: Size) {
-  for at, bits in @signatures[signature..] {
-    if bits & ~@used[at] != 0 {
-      @values.change_rows(Word { at, bits: bits & ~@used[at] }, :create)
-      @used[at] |= bits
-    }
-
-    batch.move_rows(Word { at, bits }, :all, edit @values)
-  }
 }
 
 // A change to an entity that's gone does nothing, since two systems may well delete the same one.
@@ -98,13 +82,26 @@ internal fn Commands.apply<C: Columns, R: Fields>(edit self, edit world: World<C
   width = C.signature_width()
   while buffer.commands.pop() is some(command) {
     match take command {
-      :spawn(start) =>
-        world.spawn_from(edit buffer.values, buffer.signatures[start..start + width], :last, 1)
-      :spawn_batch(batch) => world.spawn(batch)
+      :spawn(start, count) => world.add_entities(
+        buffer.signatures[start..start + width],
+        count,
+        (columns, edit to) => {
+          if count == 1 {
+            buffer.values.move_last_rows(columns, edit to)
+          } else {
+            buffer.values.move_many_rows(columns, count, edit to)
+          }
+        },
+      )
       :despawn(entity) => world.despawn(entity)
       :insert(entity, start) => {
         added = buffer.signatures[start..start + width]
-        if not world.insert_from(entity, edit buffer.values, added, :last) {
+        is_alive = world.add_components(
+          entity,
+          added,
+          (columns, edit to) => buffer.values.move_last_rows(columns, edit to),
+        )
+        if not is_alive {
           for at, bits in added { buffer.values.change_rows(Word { at, bits }, :drop_last) }
         }
       }
@@ -113,4 +110,5 @@ internal fn Commands.apply<C: Columns, R: Fields>(edit self, edit world: World<C
   }
 
   buffer.signatures.clear()
+  buffer.used.fill(0)
 }

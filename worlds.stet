@@ -3,7 +3,7 @@
 
 import hint
 import ./cells { Fields, Loan, Resource }
-import ./columns { Column, Columns, Selection }
+import ./columns { Column, Columns }
 import ./entities { Directory, Entity, Location }
 import ./signatures { Signatures, Word, bit }
 
@@ -50,25 +50,21 @@ pub fn World.spawn(edit self, take batch: C) -> ignorable List<Entity> {
   var signature = @given.take()
   signature.clear()
   count = batch.measure(edit signature)
-  id = @spawn_from(edit batch, signature, :all, count)
+  id = @add_entities(signature, count, (columns, edit to) => batch.move_all_rows(columns, edit to))
   @given = signature
   @tables[id].entities().last_items(count)
 }
 
-// Creates `count` entities from as many rows of `values`, and returns their table's id.
-internal fn World.spawn_from(
+// Returns the id of the new entities' table. `fill` has to append their values to its columns.
+internal fn World.add_entities(
   edit self,
-  edit values: C,
   signature: [u64],
-  rows: Selection,
   count: Size,
+  fill: fn(Word, edit C),
 ) -> ignorable u32 {
   id = @signatures.find(signature) else { @add_table(signature) }
   edit table = @tables[id]
-  for at, bits in signature {
-    values.move_rows(Word { at, bits }, rows, edit table.columns)
-  }
-
+  for at, bits in signature { fill(Word { at, bits }, edit table.columns) }
   table.rows += u32(count)
   edit members = table.members.list()
   edit directory = @directory.write()
@@ -83,7 +79,7 @@ internal fn World.spawn_from(
 pub fn World.despawn(edit self, entity: Entity) -> ignorable Bool {
   location = @directory.write().remove(entity) else return false
   for at, bits in @signatures.of(location.table) {
-    @tables[location.table].columns.change_rows(Word { at, bits }, :drop(location.row))
+    @tables[location.table].columns.drop_rows(Word { at, bits }, location.row)
   }
 
   @close_gap(location)
@@ -96,25 +92,23 @@ pub fn World.insert(edit self, entity: Entity, take batch: C) -> ignorable Bool 
   var added = @given.take()
   added.clear()
   expect_one_row(batch.measure(edit added))
-  is_alive = @insert_from(entity, edit batch, added, :all)
+  is_alive =
+    @add_components(entity, added, (columns, edit to) => batch.move_all_rows(columns, edit to))
   @given = added
   is_alive
 }
 
-// Takes one row from each of the added columns of `values`, unless the entity is gone.
-internal fn World.insert_from(
+// Unless the entity is gone, `fill` has to append its added values to its table's columns.
+internal fn World.add_components(
   edit self,
   entity: Entity,
-  edit values: C,
   added: [u64],
-  row: Selection,
+  fill: fn(Word, edit C),
 ) -> Bool {
   location = @find(entity) else return false
   for at, bits in @signatures.of(location.table) { @wanted[at] = bits | added[at] }
   id = @move_entity(entity, location, at => added[at])
-  for at, bits in added {
-    values.move_rows(Word { at, bits }, row, edit @tables[id].columns)
-  }
+  for at, bits in added { fill(Word { at, bits }, edit @tables[id].columns) }
 
   true
 }
@@ -149,14 +143,14 @@ fn World.move_entity(
   id = @signatures.find(@wanted) else { @add_table(copy @wanted) }
   for at, bits in @signatures.of(from.table) {
     kept = Word { at, bits: bits & ~dropped(at) }
-    @tables[from.table].columns.change_rows(Word { at, bits: bits & dropped(at) }, :drop(from.row))
+    @tables[from.table].columns.drop_rows(Word { at, bits: bits & dropped(at) }, from.row)
     if id == from.table {
       @tables[id].columns.change_rows(kept, :make_last(from.row))
     } else {
       @tables.edit_two(
         from.table,
         id,
-        (a, b) => a.columns.move_rows(kept, :one(from.row), edit b.columns),
+        (a, b) => a.columns.move_rows(kept, from.row, edit b.columns),
       )
     }
   }
