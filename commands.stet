@@ -3,7 +3,7 @@
 import hint
 import ./cells { Fields }
 import ./columns { Columns }
-import ./entities { Entity }
+import ./entities { Directory, Entity }
 import ./signatures { Word }
 import ./worlds { World, component_number, expect_one_row }
 
@@ -69,6 +69,15 @@ inline fn Commands.keep(edit self, edit batch: C) -> (Size, Size) {
 fn Commands.allowed(self) -> edit Buffer<C> {
   edit buffer = @buffer else panic("a system that changes entities has to say `defers: true`")
   buffer
+}
+
+// The entities are scattered over the directory, so it pays to start loading them all at once.
+internal fn Commands.prefetch(self, directory: Directory) {
+  for command in @allowed().commands {
+    if command is :despawn(entity) | :insert(entity, _) | :remove(entity, _) {
+      directory.prefetch(entity)
+    }
+  }
 }
 
 // A change to an entity that's gone does nothing, since two systems may well delete the same one.

@@ -103,6 +103,10 @@ internal fn Engine.finish(edit self, take run: Run<C, R>) {
 }
 
 internal fn Engine.sync(edit self, deferring: [Size], declared: [Declaration]) {
+  for system in deferring {
+    @idle_runner(system).commands.prefetch(@world.directory_to_read())
+  }
+
   for system in deferring { @idle_runner(system).commands.apply(edit @world) }
   @match_new_tables(declared)
 }

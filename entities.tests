@@ -13,7 +13,7 @@ test "a deleted entity isn't mistaken for the one that takes its index" {
 
 test "an index is retired before its generation can wrap around" {
   var directory = Directory {
-    slots: [Slot { generation: last_generation - 1, location: none }],
+    slots: [Slot { generation: last_generation - 1, location: nowhere }],
     vacant: [0],
   }
 

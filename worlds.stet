@@ -126,6 +126,8 @@ internal fn World.remove_numbered(edit self, entity: Entity, component: Size) ->
   true
 }
 
+internal fn World.directory_to_read(self) -> read Directory { @directory.read() }
+
 internal fn World.tables_to_lend(self) -> edit [Table<C>] { @tables }
 
 internal fn World.lend_directory(edit self, edit view: Resource<Directory>, loan: Loan) {
