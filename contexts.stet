@@ -1,11 +1,11 @@
 // What a running system can reach, which is only what it declared.
 
 import hint
-import ./access { Access, Usage }
 import ./cells { Field, Fields, Loan, Resource }
 import ./columns { Column, ColumnLoan, Columns, Rows, seal_of, unsealed }
 import ./commands { Commands }
 import ./entities { Directory, Entity, Location }
+import ./needs { Needs, Packed, SystemNeeds }
 import ./worlds { Table, World }
 
 // Systems take turns with a few of these, which are empty between runs and keep their memory.
@@ -22,23 +22,6 @@ type View<C: Columns> {
   tables: List<Table<C>> = [],  // One for each that's lent, and then spares.
   first_loan: Int = 0,          // Its columns' loans are numbered from here, for their seals.
 }
-
-// What one system is lent. `has_overlap` says whether two of its queries can match the same table.
-internal data Needs { resources: Usage, queries: List<QueryNeeds>, has_overlap: Bool }
-
-internal fn Needs.new(access: Access) -> Needs {
-  queries = access.queries
-  Needs {
-    resources: access.resources,
-    queries: queries.map(query => QueryNeeds { columns: query.usage }),
-    has_overlap: any at in 0..queries.size {
-      queries[..at].any(earlier => not earlier.filter.excludes(queries[at].filter))
-    },
-  }
-}
-
-// `tables` has the ids of the world's tables that pass the query's filter, in order.
-internal data QueryNeeds { columns: Usage, tables: List<u32> = [] }
 
 // Returns the tables that match one of the system's queries, given its position in `queries`.
 pub fn Context.tables(self, query: Size = 0) -> edit [Table<C>] {
@@ -76,63 +59,80 @@ internal fn Context.give_back_directory(edit self, edit world: World<C, R>) {
 // `loans` counts the columns that have ever been lent. If no other system or query can need the
 // same columns meanwhile, the loans are exclusive, and even those that are only read are handed
 // over.
-internal inline fn Context.borrow(
+internal fn Context.borrow(
   edit self,
   needs: Needs,
+  system: SystemNeeds,
   edit world: World<C, R>,
   edit loans: Int,
   is_exclusive: Bool,
 ) {
-  lend_all(edit world.resources, needs.resources, edit @resources, :begin_read, :begin_write)
-  @query_count = needs.queries.size
+  @lend_resources(needs, system.resources, edit world.resources, :begin_read, :begin_write)
+  @query_count = system.query_count
   while @views.size < @query_count { @views.push(View<C> {}) }
   edit homes = world.tables_to_lend()
-  for at, query in needs.queries {
+  for at, query in needs.queries_of(system) {
     edit view = @views[at]
-    view.pick_tables(query.tables, homes)
     view.first_loan = loans
-    loans = view.lend(
-      query.columns,
-      edit homes,
-      if is_exclusive { :hand_over } else { :share },
-      :hand_over,
-    )
+    view.open_tables(query.tables, edit homes, is_exclusive)
+    reading: ColumnLoan = if is_exclusive { :hand_over } else { :share }
+    loans = view.lend_columns(needs, query.columns, edit homes, reading, :hand_over)
   }
 }
 
 // Whatever the system put in fields that it didn't declare is dropped, so that no other sees it.
-internal inline fn Context.give_back(
+internal fn Context.give_back(
   edit self,
   needs: Needs,
+  system: SystemNeeds,
   edit world: World<C, R>,
   is_exclusive: Bool,
 ) {
-  lend_all(edit world.resources, needs.resources, edit @resources, :end_read, :end_write)
+  @lend_resources(needs, system.resources, edit world.resources, :end_read, :end_write)
   @resources.clear_fields()
   edit homes = world.tables_to_lend()
-  for at, query in needs.queries {
+  for at, query in needs.queries_of(system) {
     edit view = @views[at]
-    view.check_places()
-    _ = view.lend(
-      query.columns,
-      edit homes,
-      if is_exclusive { :take_back } else { :end_share },
-      :take_back,
-    )
+    view.close_tables(edit homes, is_exclusive)
+    reading: ColumnLoan = if is_exclusive { :take_back } else { :end_share }
+    _ = view.lend_columns(needs, query.columns, edit homes, reading, :take_back)
     for edit table in view.tables[..view.lent.size] { table.columns.clear_fields() }
   }
 }
 
-fn View.pick_tables(edit self, matching: [u32], homes: [Table<C>]) {
+inline fn Context.lend_resources(
+  edit self,
+  needs: Needs,
+  usage: Packed,
+  edit home: R,
+  reading: Loan,
+  writing: Loan,
+) {
+  for field in needs.reads(usage) { home.lend_field(field, edit @resources, reading) }
+  for field in needs.writes(usage) { home.lend_field(field, edit @resources, writing) }
+}
+
+// Gives the view a table, with its entities, for each matching one that isn't empty.
+fn View.open_tables(edit self, matching: [u32], edit homes: [Table<C>], is_exclusive: Bool) {
+  hint.no_inline()
   @lent.clear()
   for id in matching {
-    rows = homes[id].rows
-    if rows == 0 { continue }
-    if @lent.size == @tables.size { @add_spare() }
-    edit table = @tables[@lent.size]
-    table.id = id
-    table.rows = rows
+    edit home = homes[id]
+    if home.rows == 0 { continue }
+    at = @lent.size
+    if at == @tables.size { @add_spare() }
     @lent.push(id)
+    edit table = @tables[at]
+    table.id = id
+    table.rows = home.rows
+    seal = seal_of(@first_loan + at)
+    if not (is_exclusive and home.members.pass(edit table.members, unsealed, seal)) {
+      home.members.lend_rows(
+        edit table.members,
+        if is_exclusive { :hand_over } else { :share },
+        seal,
+      )
+    }
   }
 }
 
@@ -141,52 +141,44 @@ fn View.add_spare(edit self) {
   @tables.push(Table { id: 0, rows: 0, members: Column(), columns: C.all_absent() })
 }
 
-fn View.check_places(self) {
+fn View.close_tables(edit self, edit homes: [Table<C>], is_exclusive: Bool) {
+  hint.no_inline()
   for at, id in @lent {
-    if @tables[at].id != id { panic("a system moved one of its tables") }
+    edit table = @tables[at]
+    edit home = homes[id]
+    if table.id != id { panic("a system moved one of its tables") }
+    seal = seal_of(@first_loan + at)
+    if not (is_exclusive and table.members.pass(edit home.members, seal, unsealed)) {
+      home.members.lend_rows(
+        edit table.members,
+        if is_exclusive { :take_back } else { :end_share },
+        seal,
+      )
+    }
   }
 }
 
-// Takes one step in each of the view's loans, and returns the number that comes after theirs.
-inline fn View.lend(
+// Takes one step in the loan of each column, and returns the number that comes after theirs.
+inline fn View.lend_columns(
   edit self,
-  usage: Usage,
+  needs: Needs,
+  usage: Packed,
   edit homes: [Table<C>],
   reading: ColumnLoan,
   writing: ColumnLoan,
 ) -> Int {
-  var next = @first_loan
+  var next = @first_loan + @lent.size
   if @lent.is_empty() { return next }
   edit views = @tables[..@lent.size]
-  for at, id in @lent {
-    edit home = homes[id].members
-    edit view = views[at].members
-    seal = seal_of(next + at)
-    if reading is :hand_over and home.pass(edit view, unsealed, seal) { continue }
-    if reading is :take_back and view.pass(edit home, seal, unsealed) { continue }
-    home.lend_rows(edit view, reading, seal)
-  }
-
-  for field in usage.reads {
-    next += @lent.size
+  for field in needs.reads(usage) {
     C.lend_columns(field, edit homes, @lent, edit views, reading, seal_of(next))
-  }
-
-  for field in usage.writes {
     next += @lent.size
-    C.lend_columns(field, edit homes, @lent, edit views, writing, unsealed)
   }
 
-  next + @lent.size
-}
+  for field in needs.writes(usage) {
+    C.lend_columns(field, edit homes, @lent, edit views, writing, unsealed)
+    next += @lent.size
+  }
 
-inline fn lend_all<F: Fields>(
-  edit home: F,
-  usage: Usage,
-  edit view: F,
-  reading: Loan,
-  writing: Loan,
-) {
-  for field in usage.reads { home.lend_field(field, edit view, reading) }
-  for field in usage.writes { home.lend_field(field, edit view, writing) }
+  next
 }

@@ -38,7 +38,7 @@ internal fn Frame.new(take plan: Plan, bodies: [fn(edit Context<C, R>)]) -> Fram
 
 // Takes the world until `end` gives it back.
 internal fn Frame.begin(edit self, edit world: World<C, R>, take should_run: List<Bool>) {
-  @idle_engine().begin(edit world, @plan.declared)
+  @idle_engine().begin(edit world)
   @course = if replace(edit @has_spare_worker, false) or @always_spreads {
     :spread
   } else {
@@ -78,7 +78,7 @@ fn Frame.next_system(edit self) -> Work<C, R>? {
     match @plan.nodes[node] {
       :system(system) => return :system(node, @idle_engine().start(system))
       :sync(deferring) => {
-        @idle_engine().sync(deferring, @plan.declared)
+        @idle_engine().sync(deferring)
         @progress.finish(@plan.graph, node)
       }
     }
@@ -121,7 +121,7 @@ pub fn Frame.finish(edit self, take job: Job<C, R>) {
     }
     :stage(systems, engine) => {
       @engine = engine
-      @idle_engine().sync(systems.into_filtered(id => @plan.declared[id].defers), @plan.declared)
+      @idle_engine().sync(systems.into_filtered(id => @plan.declared[id].defers))
     }
   }
 }

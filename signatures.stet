@@ -23,6 +23,13 @@ internal fn components_in(signature: [u64]) -> List<Size> {
   found
 }
 
+// Folds any set of fields into one word. Sets whose sketches don't meet have no field in common.
+internal fn sketch_of(fields: [Size]) -> u64 {
+  var sketch: u64 = 0
+  for field in fields { sketch |= bit(field) }
+  sketch
+}
+
 // Numbers signatures in the order that they're added.
 internal type Signatures {
   internal readonly width: Size,
