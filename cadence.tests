@@ -54,6 +54,40 @@ test "however systems are interleaved, none clash, and the world is the plain ve
   }
 }
 
+// Plays some number of workers, whatever kinds of job they're given.
+fn run_on_workers(
+  edit schedule: random_game.Schedule,
+  edit world: random_game.World,
+  edit rng: Rng,
+) {
+  var running = List<Job<Components, Resources>>()
+  workers = 1 + rng.below(4)
+  schedule.run_frame_with(edit world, frame => {
+    loop {
+      while running.size < workers and frame.start_next() is some(job) { running.push(job) }
+      if running.is_empty() { return frame }
+      with_systems = running.count(job => not job.systems().is_empty())
+      expect with_systems == 1 or running.all(job => job.systems().size <= 1)
+      frame.finish(running.swap_remove(rng.below(running.size)).run())
+    }
+  })
+}
+
+test "the world is the plain version's as frames switch between spread and in turn" (seed: u64) {
+  var rng = random.new(seed)
+  recipes = random_recipes(edit rng, rng.below(12))
+  var schedule = schedule_of(recipes)
+  var model = PlainWorld {}
+  var world = random_game.World(Resources {})
+  by_name = Map.of(recipes, recipe => (recipe.name, recipe))
+  stages = schedule.stages().map(stage => stage.map(name => by_name[name]))
+  for _ in 0..10 {
+    model.run_frame(stages)
+    run_on_workers(edit schedule, edit world, edit rng)
+    expect snapshot(world) == model.state
+  }
+}
+
 test "exactly the conflicting pairs that have no order are reported" (seed: u64) {
   var rng = random.new(seed), expected = List<(Text, Text)>()
   recipes = random_recipes(edit rng, rng.below(15))

@@ -4,6 +4,7 @@ import ./cells { Fields }
 import ./columns { Columns }
 import ./contexts { Context }
 import ./engines { Engine, Run }
+import ./pacing { Choice, Grain, Hourglass, Pacer }
 import ./plans { Plan }
 import ./waiting { Progress }
 import ./worlds { World }
@@ -14,11 +15,16 @@ pub type Frame<C: Columns, R: Fields> {
   course: Course = :spread,
   progress: Progress = Progress(),
   should_run: List<Bool> = [],
-  jobs_out: Size = 0,
-  // Whether a job was asked for while another was out. Until a frame has run, it's assumed.
-  has_spare_worker: Bool = true,
+  jobs_out: Size = 0,  // Not counting a grain.
+  workers: Workers = :unknown,
+  pacer: Pacer,
+  hourglass: Hourglass? = none,  // Only a frame that's being timed has one.
+  loans_before: Int = 0,         // The engine's count as the frame began.
   internal always_spreads: Bool = false,
 }
+
+// There are several if a job was asked for while another was out.
+type Workers = unknown | one | several
 
 // A frame either follows the wait graph, with a job for each system, or has one job for each stage.
 type Course = spread | in_turn(next_stage: Size)
@@ -29,24 +35,40 @@ pub unique type Job<C: Columns, R: Fields> { work: Work<C, R> }
 type Work<C: Columns, R: Fields> =
   | system(node: Size, Run<C, R>)
   | stage(systems: List<Size>, Box<Engine<C, R>>)
+  | grain(Grain)
 
 // `bodies` has a function for each of the plan's systems.
 internal fn Frame.new(take plan: Plan, bodies: [fn(edit Context<C, R>)]) -> Frame<C, R> {
   engine = Box.of(Engine<C, R>(plan.declared, bodies))
-  Frame { plan, engine }
+  pacer = Pacer(plan.declared.size)
+  Frame { plan, engine, pacer }
 }
 
 // Takes the world until `end` gives it back.
 internal fn Frame.begin(edit self, edit world: World<C, R>, take should_run: List<Bool>) {
   @idle_engine().begin(edit world)
-  @course = if replace(edit @has_spare_worker, false) or @always_spreads {
-    :spread
-  } else {
-    :in_turn(0)
+  loans = @idle_engine().loans
+  last_frames_loans = loans - replace(edit @loans_before, loans)
+  Choice { spreads, is_timed } = @choose(should_run)
+  if is_timed {
+    @hourglass = Hourglass(should_run.count(runs => runs), last_frames_loans)
   }
 
+  @course = if spreads { :spread } else { :in_turn(0) }
   if @course is :spread { @progress.begin(@plan.graph, @plan.active_nodes(should_run)) }
   @should_run = should_run
+}
+
+// It expects the workers that the last frame had.
+fn Frame.choose(edit self, should_run: [Bool]) -> Choice {
+  if @always_spreads { return Choice { spreads: true, is_timed: false } }
+  last_workers = @workers
+  if should_run.has(true) { @workers = :one }  // A frame with no jobs shows nothing about them.
+  match last_workers {
+    :unknown => Choice { spreads: true, is_timed: false }
+    :one => Choice { spreads: false, is_timed: false }
+    :several => @pacer.choose(should_run)
+  }
 }
 
 internal fn Frame.end(edit self, edit world: World<C, R>) {
@@ -55,6 +77,9 @@ internal fn Frame.end(edit self, edit world: World<C, R>) {
   }
 
   @idle_engine().end(edit world)
+  if @hourglass.take() is some(hourglass) and @workers is :several {
+    @pacer.learn(@should_run, was_spread: @course is :spread, was_long: hourglass.has_run_out())
+  }
 }
 
 fn Frame.is_done(self) -> Bool {
@@ -66,7 +91,13 @@ fn Frame.is_done(self) -> Bool {
 
 // Returns none if nothing is left that can start yet.
 pub fn Frame.start_next(edit self) -> Job<C, R>? {
-  if @jobs_out > 0 { @has_spare_worker = true }
+  if @jobs_out > 0 {
+    @workers = :several
+    if edit @hourglass is some(hourglass) and hourglass.next_grain() is some(grain) {
+      return Job { work: :grain(grain) }
+    }
+  }
+
   work = try (if @course is :spread { @next_system() } else { @next_stage() })
   @jobs_out += 1
   Job { work }
@@ -100,6 +131,7 @@ pub fn Job.run(take self) -> Job<C, R> {
   match edit @work {
     :system(_, run) => run.run()
     :stage(systems, engine) => engine.run_in_turn(systems)
+    :grain(grain) => grain.fall()
   }
 
   self
@@ -109,12 +141,14 @@ internal fn Job.systems(self) -> List<Size> {
   match @work {
     :system(_, run) => [run.system]
     :stage(systems, _) => systems
+    :grain(_) => []
   }
 }
 
 pub fn Frame.finish(edit self, take job: Job<C, R>) {
-  @jobs_out -= 1
+  if job.work is not :grain(_) { @jobs_out -= 1 }
   match take job.work {
+    :grain(grain) => if edit @hourglass is some(hourglass) { hourglass.land(grain) }
     :system(node, run) => {
       @idle_engine().finish(run)
       @progress.finish(@plan.graph, node)

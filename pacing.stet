@@ -1,0 +1,104 @@
+// Decides whether a frame is worth spreading over the workers.
+//
+// Passing a system and its columns to another core can take far longer than running it. So now and
+// then a frame is timed, and while frames are short, their systems just run in turn. The package
+// has no clock, which would need a grant, so a spare worker does the timing with an hourglass.
+// None of this affects a frame's result.
+
+// Roughly how long a frame has to be before spreading it pays, as measured on a four-core server.
+const frame_ns = 20_000
+const system_ns = 1_000
+const loan_ns = 200
+
+// A grain is a chain of multiplications, which each take about a nanosecond.
+const grain_ns = 4_000
+
+// How many frames go untimed: of those that run in turn, and at most of those that are spread.
+const check_interval = 31
+const max_retry_interval = 255
+
+// It runs out in about the time that makes a frame worth spreading.
+internal type Hourglass { grains: Size, is_falling: Bool = false, sand: u64 = 1 }
+
+// Its sand goes back to the hourglass only so that the compiler can't leave the work out.
+internal type Grain { sand: u64 }
+
+internal fn Hourglass.new(systems: Size, loans: Size) -> Hourglass {
+  Hourglass { grains: (frame_ns + systems * system_ns + loans * loan_ns) / grain_ns }
+}
+
+// Grains fall one at a time.
+internal fn Hourglass.next_grain(edit self) -> Grain? {
+  if @is_falling or @has_run_out() { return none }
+  @is_falling = true
+  Grain { sand: @sand }
+}
+
+internal fn Grain.fall(edit self) {
+  for _ in 0..grain_ns { @sand = (@sand *% 0x9e37_79b9_7f4a_7c15).rotate_left(7) }
+}
+
+internal fn Hourglass.land(edit self, grain: Grain) {
+  self = Hourglass { grains: @grains - 1, sand: grain.sand }
+}
+
+internal fn Hourglass.has_run_out(self) -> Bool { @grains == 0 }
+
+// A system is quick if it was in a short frame, and slow if it's suspected of making one long. Each
+// has its own pace, so that a slow one whose condition seldom holds isn't missed.
+type Pace = quick | untimed | slow
+
+internal data Choice { spreads: Bool, is_timed: Bool }
+
+internal type Pacer {
+  paces: List<Pace>,
+  was_long: Bool = true,
+  until_check: Size = 0,
+  until_retry: Size = 0,
+  retry_interval: Size = 0,
+}
+
+internal fn Pacer.new(system_count: Size) -> Pacer {
+  Pacer { paces: List<Pace>.filled(system_count, :untimed) }
+}
+
+internal fn Pacer.choose(edit self, should_run: [Bool]) -> Choice {
+  if @runs_any(should_run, :slow) {
+    Choice { spreads: true, is_timed: count_down(edit @until_retry) }
+  } else if @runs_any(should_run, :untimed) {
+    Choice { spreads: @was_long, is_timed: true }
+  } else {
+    Choice { spreads: false, is_timed: count_down(edit @until_check) }
+  }
+}
+
+// Takes note of a frame that was timed.
+internal fn Pacer.learn(edit self, should_run: [Bool], was_spread: Bool, was_long: Bool) {
+  @was_long = was_long
+  has_suspect = @runs_any(should_run, :slow) or @runs_any(should_run, :untimed)
+  for system, edit pace in @paces {
+    if not should_run[system] or (pace is :quick and has_suspect) { continue }
+    pace = if was_long { :slow } else { :quick }
+  }
+
+  if was_long {
+    @until_retry = @retry_interval
+    @retry_interval = min(2 * @retry_interval + 1, max_retry_interval)
+  } else if was_spread {
+    @until_check = 0  // It may have been short only because it was spread.
+  } else {
+    @until_check = check_interval
+    @retry_interval /= 2
+  }
+}
+
+fn Pacer.runs_any(self, should_run: [Bool], wanted: Pace) -> Bool {
+  any system in 0..@paces.size { @paces[system] == wanted and should_run[system] }
+}
+
+// Returns true once the count has reached 0.
+fn count_down(edit frames: Size) -> Bool {
+  if frames == 0 { return true }
+  frames -= 1
+  false
+}

@@ -1,0 +1,54 @@
+// Plays frames of two systems, of which the second runs if `is_due`. A frame is shown as s if it
+// was spread and t if it ran in turn, in capitals if it was timed.
+fn play(
+  edit pacer: Pacer,
+  frames: Size,
+  is_due: fn(frame: Size) -> Bool,
+  is_long: fn(frame: Size, is_spread: Bool) -> Bool,
+) -> Text {
+  var shown = ""
+  for frame in 0..frames {
+    should_run = [true, is_due(frame)]
+    Choice { spreads, is_timed } = pacer.choose(should_run)
+    if is_timed { pacer.learn(should_run, spreads, is_long(frame, spreads)) }
+    letter = if spreads { "s" } else { "t" }
+    shown.add(if is_timed { letter.upper_ascii() } else { letter })
+  }
+
+  shown
+}
+
+test "short frames run in turn, and are spread within 32 frames of growing long" {
+  var pacer = Pacer(2)
+  expect play(edit pacer, 37, _ => true, (frame, _) => frame >= 2) == "ST{"t".repeat(31)}TSsS"
+}
+
+test "long frames are all spread, and are timed less and less often" {
+  var pacer = Pacer(2)
+  expect play(edit pacer, 16, _ => true, (_, _) => true) == "SSsSsssSsssssssS"
+  expect not play(edit pacer, 2000, _ => true, (_, _) => true).lower_ascii().has('t')
+  expect play(edit pacer, 258, _ => true, (_, _) => false).lower_ascii().ends_with("t")
+}
+
+test "a frame that's short only when it's spread seldom runs in turn" {
+  var pacer = Pacer(2)
+  shown = play(edit pacer, 1000, _ => true, (_, is_spread) => not is_spread)
+  expect shown.count("t") == 0 and shown.count("T") < 15
+}
+
+test "a slow system that seldom runs has just its own frames spread" {
+  var pacer = Pacer(2)
+  expect play(edit pacer, 16, frame => frame % 4 == 3, (frame, _) => frame % 4 == 3)
+    == "STtTtttStttstttS"
+}
+
+test "an hourglass drops one grain at a time, until it runs out" {
+  var hourglass = Hourglass(systems: 4, loans: 20), fallen = 0
+  while hourglass.next_grain() is some(grain) {
+    expect hourglass.next_grain() is none and not hourglass.has_run_out()
+    hourglass.land(grain)
+    fallen += 1
+  }
+
+  expect fallen == 7 and hourglass.has_run_out()
+}
