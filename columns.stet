@@ -43,11 +43,6 @@ pub fn Column.is_present(self) -> Bool { @store is not none }
 
 // Returns the values. It panics if the column isn't present.
 pub fn Column.read(self) -> [T] {
-  if @store is some(:held(_, values)) { values.value } else { @read_rare() }
-}
-
-fn Column.read_rare(self) -> [T] {
-  hint.no_inline()
   match @store {
     some(:held(_, values)) => values.value
     some(:single(value)) => value
@@ -61,8 +56,8 @@ pub fn Column.write(edit self) -> edit [T] { @list() }
 
 internal fn Column.list(edit self) -> edit List<T> {
   if @store is not some(:held(0, _)) { @make_writable() }
-  some(:held(_, values)) = edit @store else panic("a writable column holds its values")
-  values
+  if edit @store is some(:held(_, values)) { return values }
+  panic("a writable column holds its values")
 }
 
 // A column that's already held gets here only if it's sealed.
