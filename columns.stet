@@ -116,7 +116,7 @@ pub trait Rows: Field {
 }
 
 // The rarer changes to a column. `create` replaces it with an empty one.
-internal type Change = drop_last | make_last(row: u32) | reverse | create
+internal type Change = drop_last | make_last(row: u32) | reverse | reserve(more: Size) | create
 
 pub Column<T: Copy + Owned> is Rows {
   fn row_count(self) -> Size? {
@@ -168,6 +168,7 @@ pub Column<T: Copy + Owned> is Rows {
         values.swap(row, values.size - 1)
       }
       :reverse => @list().reverse()
+      :reserve(more) => @list().reserve_exact(more)
       :create => self = Column.of([])
     }
   }

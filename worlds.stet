@@ -24,6 +24,7 @@ pub type World<C: Columns, R: Fields> {
   pub resources: R,
   pub readonly tables: List<Table<C>>,
   internal readonly signatures: Signatures,
+  capacities: List<Size>,  // How many rows each table's columns were given room for.
   // Room for a batch's signature and an entity's new one, so that a change doesn't allocate.
   given: List<u64>,
   wanted: List<u64>,
@@ -35,6 +36,7 @@ pub fn World.new(take resources: R) -> World<C, R> {
     resources,
     tables: [],
     signatures: Signatures(C.signature_width()),
+    capacities: [],
     given: [],
     wanted: List<u64>.filled(C.signature_width(), 0),
     directory: Resource.of(Directory()),
@@ -63,6 +65,7 @@ internal fn World.add_entities(
   fill: fn(Word, edit C),
 ) -> ignorable u32 {
   id = @signatures.find(signature) else { @add_table(signature) }
+  @reserve(id, count)
   edit table = @tables[id]
   for at, bits in signature { fill(Word { at, bits }, edit table.columns) }
   table.rows += u32(count)
@@ -143,6 +146,7 @@ fn World.move_entity(
   dropped: fn(word: Size) -> u64,
 ) -> u32 {
   id = @signatures.find(@wanted) else { @add_table(copy @wanted) }
+  if id != from.table { @reserve(id, 1) }
   for at, bits in @signatures.of(from.table) {
     kept = Word { at, bits: bits & ~dropped(at) }
     @tables[from.table].columns.drop_rows(Word { at, bits: bits & dropped(at) }, from.row)
@@ -170,7 +174,26 @@ fn World.add_table(edit self, signature: [u64]) -> u32 {
   var columns = C.all_absent()
   for at, bits in signature { columns.change_rows(Word { at, bits }, :create) }
   @tables.push(Table { id: u32(@tables.size), rows: 0, members: Column.of([]), columns })
+  @capacities.push(0)
   @signatures.add(signature)
+}
+
+inline fn World.reserve(edit self, id: u32, count: Size) {
+  if @tables[id].size() + count > @capacities[id] { @grow(id, count) }
+}
+
+// Left to themselves, lists would double. But most tables stay near one size, so all but the
+// smallest grow by an eighth. An empty table needs no room for a batch, since it takes its lists.
+fn World.grow(edit self, id: u32, count: Size) {
+  hint.no_inline()
+  edit table = @tables[id]
+  more = count + table.size() / 8 + min(table.size(), 8)
+  @capacities[id] = table.size() + more
+  table.members.list().reserve_exact(more)
+  if table.size() == 0 { return }
+  for at, bits in @signatures.of(id) {
+    table.columns.change_rows(Word { at, bits }, :reserve(more))
+  }
 }
 
 // Removes a row's entity, once the row has gone from each column.
