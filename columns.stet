@@ -56,6 +56,10 @@ pub fn Column.write(edit self) -> edit [T] { @list() }
 
 internal fn Column.list(edit self) -> edit List<T> {
   if @store is not some(:held(0, _)) { @make_writable() }
+  @held()
+}
+
+fn Column.held(self) -> edit List<T> {
   if edit @store is some(:held(_, values)) { return values }
   panic("a writable column holds its values")
 }
@@ -104,6 +108,8 @@ pub trait Rows: Field {
   internal holds(self, rows: u32) -> Bool uses nothing
   internal pass(edit self, edit to: Self, old_seal: Seal, new_seal: Seal) -> Bool uses nothing
   internal change(edit self, change: Change) uses nothing
+
+  // These three need columns that aren't shared.
   internal drop_row(edit self, row: u32) uses nothing
   internal move_row(edit self, row: u32, edit to: Self) uses nothing
   internal move_last(edit self, edit to: Self) uses nothing
@@ -116,7 +122,13 @@ pub trait Rows: Field {
 }
 
 // The rarer changes to a column. `create` replaces it with an empty one.
-internal type Change = drop_last | make_last(row: u32) | reverse | reserve(more: Size) | create
+internal type Change =
+  | drop_last
+  | make_last(row: u32)
+  | reverse
+  | unshare
+  | reserve(more: Size)
+  | create
 
 pub Column<T: Copy + Owned> is Rows {
   fn row_count(self) -> Size? {
@@ -169,16 +181,17 @@ pub Column<T: Copy + Owned> is Rows {
       }
       :reverse => @list().reverse()
       :reserve(more) => @list().reserve_exact(more)
+      :unshare => _ = @list().size
       :create => self = Column.of([])
     }
   }
 
   inline fn drop_row(edit self, row: u32) { _ = @remove_row(row) }
 
-  inline fn move_row(edit self, row: u32, edit to: Column<T>) { to.list().push(@remove_row(row)) }
+  inline fn move_row(edit self, row: u32, edit to: Column<T>) { to.held().push(@remove_row(row)) }
 
   inline fn move_last(edit self, edit to: Column<T>) {
-    to.list().push(@list().pop() else panic("a row that's moved is there"))
+    to.held().push(@held().pop() else panic("a row that's moved is there"))
   }
 
   fn move_many(edit self, count: Size, edit to: Column<T>) {
@@ -205,7 +218,7 @@ pub Column<T: Copy + Owned> is Rows {
 }
 
 inline fn Column.remove_row(edit self, row: u32) -> T {
-  edit values = @list()
+  edit values = @held()
   last = values.pop() else panic("a row that's removed is there")
   if row == values.size { last } else { replace(edit values[row], last) }
 }

@@ -127,6 +127,7 @@ fn View.open_tables(edit self, matching: [u32], edit homes: [Table<C>], is_exclu
     table.rows = home.rows
     seal = seal_of(@first_loan + at)
     if not (is_exclusive and home.members.pass(edit table.members, unsealed, seal)) {
+      if not is_exclusive { home.is_shared = true }
       home.members.lend_rows(
         edit table.members,
         if is_exclusive { :hand_over } else { :share },

@@ -11,6 +11,7 @@ import ./signatures { Signatures, Word, bit }
 pub type Table<C: Columns> {
   internal id: u32,
   internal rows: u32,
+  internal is_shared: Bool = false,  // Whether readers may have left any of its columns shared.
   internal members: Column<Entity>,
   pub columns: C,
 }
@@ -18,6 +19,13 @@ pub type Table<C: Columns> {
 pub fn Table.size(self) -> Size { @rows }
 
 pub fn Table.entities(self) -> [Entity] { @members.read() }
+
+// This has to come before a change to any single row.
+inline fn Table.unshare(edit self, signatures: Signatures) {
+  if not @is_shared { return }
+  @is_shared = false
+  for at, bits in signatures.of(@id) { @columns.change_rows(Word { at, bits }, :unshare) }
+}
 
 // C is a record of Columns, and R is a record of Resources.
 pub type World<C: Columns, R: Fields> {
@@ -81,6 +89,7 @@ internal fn World.add_entities(
 // Deletes an entity. Like `insert` and `remove`, it returns false if the entity is already gone.
 pub fn World.despawn(edit self, entity: Entity) -> ignorable Bool {
   location = @directory.write().remove(entity) else return false
+  @tables[location.table].unshare(@signatures)
   for at, bits in @signatures.of(location.table) {
     @tables[location.table].columns.drop_rows(Word { at, bits }, location.row)
   }
@@ -146,6 +155,7 @@ fn World.move_entity(
   dropped: fn(word: Size) -> u64,
 ) -> u32 {
   id = @signatures.find(@wanted) else { @add_table(copy @wanted) }
+  @tables[from.table].unshare(@signatures)
   if id != from.table { @reserve(id, 1) }
   for at, bits in @signatures.of(from.table) {
     kept = Word { at, bits: bits & ~dropped(at) }
@@ -179,6 +189,7 @@ fn World.add_table(edit self, signature: [u64]) -> u32 {
 }
 
 inline fn World.reserve(edit self, id: u32, count: Size) {
+  @tables[id].unshare(@signatures)
   if @tables[id].size() + count > @capacities[id] { @grow(id, count) }
 }
 
