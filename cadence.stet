@@ -62,22 +62,29 @@ fn System.declaration(self, catalog: Catalog) -> Declaration fails Problem {
 }
 
 pub type Schedule<C: Columns, R: Fields> {
-  systems: List<System<C, R>>,
+  conditions: List<Condition<C, R>>,
   catalog: Catalog,
   frame: Frame<C, R>,
 }
+
+type Condition<C: Columns, R: Fields> { system: Size, holds: fn(World<C, R>) -> Bool }
 
 // Checks the declarations and plans a frame, in time that grows with the square of their number.
 pub fn Schedule.new(take declared: List<System<C, R>>) -> Schedule<C, R> fails Problem {
   catalog = Catalog { components: C.names(), resources: R.names() }
   plan = Plan(declared.map(system => system.declaration(catalog)))
   frame = Frame<C, R>(plan, declared.map(system => system.run))
-  Schedule { systems: declared, catalog, frame }
+  var conditions = List<Condition<C, R>>()
+  for id, system in declared {
+    for holds in system.conditions { conditions.push(Condition { system: id, holds }) }
+  }
+
+  Schedule { conditions, catalog, frame }
 }
 
 // Returns the names of each stage's systems. A frame has the result of running them in this order.
 pub fn Schedule.stages(self) -> List<List<Text>> {
-  @frame.plan.stages.map(stage => stage.map(id => @systems[id].name))
+  @frame.plan.stages.map(stage => stage.map(id => @frame.plan.declared[id].constraints.name))
 }
 
 // There's a sync after each stage, except after the last if none of its systems defers changes.
@@ -112,7 +119,11 @@ pub fn Schedule.run_frame_with(
   edit world: World<C, R>,
   work_through: fn(take Frame<C, R>) -> Frame<C, R>,
 ) {
-  should_run = @systems.map(system => system.conditions.all(holds => holds(world)))
+  var should_run = List.filled(@frame.plan.declared.size, true)
+  for condition in @conditions {
+    if should_run[condition.system] { should_run[condition.system] = condition.holds(world) }
+  }
+
   @frame.begin(edit world, should_run)
   @frame = work_through(@frame)
   @frame.end(edit world)

@@ -4,9 +4,10 @@
 // a frame is spread over threads, it has the result of running them one at a time in that order.
 
 import bitset { BitSet }
-import ./access { Access }
+import ./access { Access, Usage }
 import ./layering { Step, assign_stages }
 import ./ordering { Constraints, find_predecessors, sort_systems }
+import ./signatures { sketch_of }
 import ./systems { Problem }
 import ./waiting { WaitGraph }
 
@@ -31,14 +32,31 @@ internal fn Plan.new(take declared: List<Declaration>) -> Plan fails Problem {
   ancestors = find_ancestors(order, predecessors)
   stages = group_by_stage(declared, order, predecessors)
   nodes = insert_syncs(declared, stages)
+  components = declared.map(system => Sketch(system.access.queries.map(query => query.usage)))
+  resources = declared.map(system => Sketch([system.access.resources]))
   graph = WaitGraph(nodes.size, (later, earlier) => {
     // A sync moves rows between tables, so it needs the whole world to itself.
     :system(first) = nodes[earlier] else return true
     :system(second) = nodes[later] else return true
-    ancestors[second].has(first) or declared[first].access.conflicts_with(declared[second].access)
+    if ancestors[second].has(first) { return true }
+    (components[first].may_clash(components[second])
+        or resources[first].may_clash(resources[second]))
+      and declared[first].access.conflicts_with(declared[second].access)
   })
 
   Plan { declared, ancestors, stages, nodes, graph }
+}
+
+// Some usages, folded into two words. They rule out most conflicts much faster than the full test.
+type Sketch { touched: u64, written: u64 }
+
+fn Sketch.new(usages: [Usage]) -> Sketch {
+  written = sketch_of(usages.flat_map(usage => usage.writes))
+  Sketch { touched: written | sketch_of(usages.flat_map(usage => usage.reads)), written }
+}
+
+fn Sketch.may_clash(self, other: Sketch) -> Bool {
+  (@written & other.touched) | (other.written & @touched) != 0
 }
 
 // Flags the nodes that a frame runs. A sync is skipped if all of its systems are.
