@@ -6,7 +6,8 @@ pub module
 import parallel
 import ./ambiguities { find_ambiguities }
 import ./cells { Fields }
-import ./columns { Columns }
+import ./columns
+import ./components { Columns }
 import ./commands
 import ./contexts
 import ./entities

@@ -4,9 +4,7 @@
 // So a Column is small, and an absent one costs one test to skip or to drop.
 
 import hint
-import ./cells { Field, Fields, Loan, no_such_field, replaced_read_only }
-import ./signatures { Word, bit }
-import ./worlds { Table }
+import ./cells { Field, Loan, replaced_read_only }
 
 // A column that may only be read carries a seal, which differs from one loan to the next. So a
 // system that puts some other column in its place is caught, even if that one was read-only too.
@@ -234,225 +232,4 @@ fn Column.move_list(edit self, edit to: Column<T>) -> Size {
   }
 
   count
-}
-
-// A game's record of components, which has a Column for each.
-pub trait Columns: Fields edits {
-  internal signature_width() -> Size uses nothing
-
-  // Returns none for a column that isn't present.
-  internal rows_in(self, field: Int) -> Size? uses nothing
-
-  // Appends a batch's signature, and returns its number of rows. It panics if the batch is bad.
-  internal measure(self, edit signature: List<u64>) -> Size uses nothing
-
-  // Lends one column of each of the homes in `ids` to the view at that position.
-  internal lend_columns(
-    field: Int,
-    edit homes: [Table<Self>],
-    ids: [u32],
-    edit views: [Table<Self>],
-    loan: ColumnLoan,
-    first_seal: Seal,
-  ) uses nothing
-
-  internal change_rows(edit self, columns: Word, change: Change) uses nothing
-  internal drop_rows(edit self, columns: Word, row: u32) uses nothing
-  internal move_rows(edit self, columns: Word, row: u32, edit to: Self) uses nothing
-  internal move_last_rows(edit self, columns: Word, edit to: Self) uses nothing
-  internal move_many_rows(edit self, columns: Word, count: Size, edit to: Self) uses nothing
-  internal move_all_rows(edit self, columns: Word, edit to: Self) uses nothing
-
-  // Does `measure` and `move_all_rows` in one pass.
-  internal pour(edit self, edit signature: List<u64>, edit to: Self) -> Size uses nothing
-}
-
-every record of Rows is Columns {
-  fn signature_width() -> Size { Self.facts.size.ceil_div(64) }
-
-  fn rows_in(self, field: Int) -> Size? {
-    match field {
-      for part in Self => self[part].row_count()
-      else => no_such_field()
-    }
-  }
-
-  fn measure(self, edit signature: List<u64>) -> Size {
-    var tally = Tally {}
-    for part in Self {
-      if self[part].row_count() is some(rows) { tally.add(part.index, rows) }
-      if ends_word(part.index, Self.facts.size) { signature.push(tally.take_bits()) }
-    }
-
-    tally.rows()
-  }
-
-  inline fn lend_columns(
-    field: Int,
-    edit homes: [Table<Self>],
-    ids: [u32],
-    edit views: [Table<Self>],
-    loan: ColumnLoan,
-    first_seal: Seal,
-  ) {
-    step: Seal = if first_seal == unsealed { 0 } else { 2 }
-    done = match loan {
-      :hand_over => hand_over_held(field, edit homes, ids, edit views, first_seal, step)
-      :take_back => take_back_held(field, edit homes, ids, edit views, first_seal, step)
-      :share | :end_share => 0
-    }
-
-    for at in done..ids.size {
-      lend_one(field, edit homes[ids[at]], edit views[at], loan, first_seal +% u32.wrap(at) *% step)
-    }
-  }
-
-  fn lend_one(
-    field: Int,
-    edit home: Table<Self>,
-    edit view: Table<Self>,
-    loan: ColumnLoan,
-    seal: Seal,
-  ) {
-    hint.no_inline()
-    if loan is :take_back and seal == unsealed and view.columns.rows_in(field) != home.size() {
-      panic("a system replaced a column with one of another size")
-    }
-
-    match field {
-      for part in Self => home.columns[part].lend_rows(edit view.columns[part], loan, seal)
-      else => no_such_field()
-    }
-  }
-
-  // These two choose the field once for all of the tables, and return how many they dealt with.
-  fn hand_over_held(
-    field: Int,
-    edit homes: [Table<Self>],
-    ids: [u32],
-    edit views: [Table<Self>],
-    first_seal: Seal,
-    step: Seal,
-  ) -> Size {
-    require views.size == ids.size
-
-    hint.no_inline()
-    var seal = first_seal
-    match field {
-      for part in Self => {
-        for at, id in ids {
-          if not homes[id].columns[part].pass(edit views[at].columns[part], unsealed, seal) {
-            return at
-          }
-
-          seal = seal +% step
-        }
-      }
-      else => no_such_field()
-    }
-
-    ids.size
-  }
-
-  fn take_back_held(
-    field: Int,
-    edit homes: [Table<Self>],
-    ids: [u32],
-    edit views: [Table<Self>],
-    first_seal: Seal,
-    step: Seal,
-  ) -> Size {
-    require views.size == ids.size
-
-    hint.no_inline()
-    var seal = first_seal
-    match field {
-      for part in Self => {
-        for at, id in ids {
-          edit view = views[at].columns[part]
-          edit home = homes[id]
-          if step == 0 and not view.holds(home.rows) { return at }
-          if not view.pass(edit home.columns[part], seal, unsealed) { return at }
-          seal = seal +% step
-        }
-      }
-      else => no_such_field()
-    }
-
-    ids.size
-  }
-
-  fn change_rows(edit self, columns: Word, change: Change) {
-    columns.each(field => match field {
-      for part in Self => self[part].change(change)
-      else => no_such_field()
-    })
-  }
-
-  fn drop_rows(edit self, columns: Word, row: u32) {
-    columns.each(field => match field {
-      for part in Self => self[part].drop_row(row)
-      else => no_such_field()
-    })
-  }
-
-  fn move_rows(edit self, columns: Word, row: u32, edit to: Self) {
-    columns.each(field => match field {
-      for part in Self => self[part].move_row(row, edit to[part])
-      else => no_such_field()
-    })
-  }
-
-  fn move_last_rows(edit self, columns: Word, edit to: Self) {
-    columns.each(field => match field {
-      for part in Self => self[part].move_last(edit to[part])
-      else => no_such_field()
-    })
-  }
-
-  fn move_many_rows(edit self, columns: Word, count: Size, edit to: Self) {
-    columns.each(field => match field {
-      for part in Self => self[part].move_many(count, edit to[part])
-      else => no_such_field()
-    })
-  }
-
-  fn move_all_rows(edit self, columns: Word, edit to: Self) {
-    columns.each(field => match field {
-      for part in Self => _ = self[part].move_all(edit to[part])
-      else => no_such_field()
-    })
-  }
-
-  fn pour(edit self, edit signature: List<u64>, edit to: Self) -> Size {
-    var tally = Tally {}
-    for part in Self {
-      if not self[part].is_absent() { tally.add(part.index, self[part].move_all(edit to[part])) }
-      if ends_word(part.index, Self.facts.size) { signature.push(tally.take_bits()) }
-    }
-
-    tally.rows()
-  }
-}
-
-// What's known of a batch, part of the way through its columns.
-type Tally { bits: u64 = 0, in_any_size: u64 = 0, in_every_size: u64 = ~u64(0) }
-
-inline fn Tally.add(edit self, field: Size, rows: Size) {
-  @bits |= bit(field)
-  @in_any_size |= u64(rows)
-  @in_every_size &= u64(rows)
-}
-
-inline fn Tally.take_bits(edit self) -> u64 { replace(edit @bits, 0) }
-
-// The sizes are equal if each bit that's set in any of them is set in every one.
-inline fn Tally.rows(self) -> Size {
-  if @in_every_size == ~u64(0) { panic("a batch needs at least one component") }
-  if @in_every_size != @in_any_size { panic("a batch's columns have to be of the same size") }
-  Int(@in_any_size)
-}
-
-inline fn ends_word(field: Size, field_count: Size) -> Bool {
-  field % 64 == 63 or field == field_count - 1
 }

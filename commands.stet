@@ -2,7 +2,7 @@
 
 import hint
 import ./cells { Fields }
-import ./columns { Columns }
+import ./components { Columns }
 import ./entities { Directory, Entity }
 import ./signatures { Word }
 import ./worlds { World, component_number, expect_one_row }

@@ -2,7 +2,8 @@
 
 import hint
 import ./cells { Field, Fields, Loan, Resource }
-import ./columns { Column, ColumnLoan, Columns, Rows, seal_of, unsealed }
+import ./columns { Column, ColumnLoan, Rows, seal_of, unsealed }
+import ./components { Columns }
 import ./commands { Commands }
 import ./entities { Directory, Entity, Location }
 import ./needs { Needs, Packed, SystemNeeds }

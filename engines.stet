@@ -1,7 +1,7 @@
 // Runs a game's systems on a world, and applies their changes. The frame decides when.
 
 import ./cells { Fields }
-import ./columns { Columns }
+import ./components { Columns }
 import ./commands { Commands }
 import ./contexts { Context }
 import ./needs { Needs }

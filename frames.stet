@@ -1,7 +1,7 @@
 // A frame that's under way. The workers take turns with it, between one job and the next.
 
 import ./cells { Fields }
-import ./columns { Columns }
+import ./components { Columns }
 import ./contexts { Context }
 import ./engines { Engine, Run }
 import ./pacing { Choice, Grain, Hourglass, Pacer }

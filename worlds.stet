@@ -3,7 +3,8 @@
 
 import hint
 import ./cells { Fields, Loan, Resource }
-import ./columns { Column, Columns }
+import ./columns { Column }
+import ./components { Columns }
 import ./entities { Directory, Entity, Location }
 import ./signatures { Signatures, Word, bit }
 
