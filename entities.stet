@@ -21,7 +21,7 @@ internal type Directory { slots: List<Slot>, vacant: List<u32> }
 internal fn Directory.new() -> Directory { Directory { slots: [], vacant: [] } }
 
 internal fn Directory.find(self, entity: Entity) -> Location? {
-  tested claim if @has_expired(entity) { result is none }
+  claim if @has_expired(entity) { result is none }
 
   slot = try @slots.get(entity.index)
   if slot.generation == entity.generation and slot.location.table != no_table {
@@ -35,8 +35,8 @@ internal fn Directory.prefetch(self, entity: Entity) { @slots.prefetch(entity.in
 
 internal fn Directory.add(edit self, location: Location) -> Entity {
   require location.table != no_table
-  tested claim @find(result) == location
-  tested claim @revives_nothing(old self)
+  claim @find(result) == location
+  claim @revives_nothing(old self)
 
   index = @vacant.pop() else { @add_slot() }
   @slots[index].location = location
@@ -51,17 +51,17 @@ fn Directory.add_slot(edit self) -> u32 {
 
 internal fn Directory.relocate(edit self, entity: Entity, location: Location) {
   require @find(entity) is not none, location.table != no_table
-  tested claim @find(entity) == location
-  tested claim @revives_nothing(old self)
+  claim @find(entity) == location
+  claim @revives_nothing(old self)
 
   @slots[entity.index].location = location
 }
 
 // Returns where the entity was, or none if it was already gone.
 internal fn Directory.remove(edit self, entity: Entity) -> Location? {
-  tested claim result == (old self).find(entity)
-  tested claim if result is not none { @has_expired(entity) }
-  tested claim @revives_nothing(old self)
+  claim result == (old self).find(entity)
+  claim if result is not none { @has_expired(entity) }
+  claim @revives_nothing(old self)
 
   location = try @find(entity)
   edit slot = @slots[entity.index]
