@@ -3,8 +3,6 @@
 // Threads can't share a value that changes. So a writer is handed the value itself, and gives it
 // back when it has finished, while readers share one frozen value. Neither copies any items.
 
-import hint
-
 type Cell<T: Copy + Owned> =
   | absent
   | owned(T)
@@ -118,10 +116,7 @@ every record of Field is Fields {
   }
 }
 
-fn reset<F: Fields>(edit fields: F) {
-  hint.no_inline()
-  fields = F.all_absent()
-}
+fn reset<F: Fields>(edit fields: F) { fields = F.all_absent() }
 
 internal fn replaced_read_only() -> never {
   panic("a system replaced a value that it may only read")

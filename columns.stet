@@ -3,7 +3,6 @@
 // Every table and batch has a Column for each component in the game, and most of those are absent.
 // So a Column is small, and an absent one costs one test to skip or to drop.
 
-import hint
 import ./cells { Field, Loan, replaced_read_only }
 
 // A column that may only be read carries a seal, which differs from one loan to the next. So a
@@ -64,7 +63,6 @@ fn Column.held(self) -> edit List<T> {
 
 // A column that's already held gets here only if it's sealed.
 fn Column.make_writable(edit self) {
-  hint.no_inline()
   if @store is none | some(:held(_, _) | :borrowed(_, _)) {
     panic("wrote a component or a resource that isn't there, or wasn't declared as written")
   }
@@ -134,7 +132,6 @@ pub Column<T: Copy + Owned> is Rows {
   }
 
   fn lend_rows(edit self, edit view: Column<T>, loan: ColumnLoan, seal: Seal) {
-    hint.no_inline()
     match loan {
       :share => {
         if @store is not some(:shared(_)) {
@@ -170,7 +167,6 @@ pub Column<T: Copy + Owned> is Rows {
   }
 
   fn change(edit self, change: Change) {
-    hint.no_inline()
     match change {
       :drop_last => @list().pop()
       :make_last(row) => {
@@ -193,7 +189,6 @@ pub Column<T: Copy + Owned> is Rows {
   }
 
   fn move_many(edit self, count: Size, edit to: Column<T>) {
-    hint.no_inline()
     edit values = @list()
     var moved = if count == values.size {
       values.take()
@@ -222,7 +217,6 @@ inline fn Column.remove_row(edit self, row: u32) -> T {
 }
 
 fn Column.move_list(edit self, edit to: Column<T>) -> Size {
-  hint.no_inline()
   values = unshared(@store.take())
   count = values.size
   if to.is_present() and not to.read().is_empty() {

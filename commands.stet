@@ -1,6 +1,5 @@
 // The changes to entities that a system buffers until the next sync.
 
-import hint
 import ./cells { Fields }
 import ./components { Columns }
 import ./entities { Directory, Entity }
@@ -33,7 +32,6 @@ internal fn Commands.new(is_allowed: Bool) -> Commands<C> {
 }
 
 pub fn Commands.spawn(edit self, take batch: C) {
-  hint.no_inline()
   (signature, rows) = @keep(edit batch)
   @allowed().commands.push(:spawn(signature, rows))
 }
@@ -41,7 +39,6 @@ pub fn Commands.spawn(edit self, take batch: C) {
 pub fn Commands.despawn(edit self, entity: Entity) { @allowed().commands.push(:despawn(entity)) }
 
 pub fn Commands.insert(edit self, entity: Entity, take batch: C) {
-  hint.no_inline()
   (signature, rows) = @keep(edit batch)
   expect_one_row(rows)
   @allowed().commands.push(:insert(entity, signature))

@@ -1,6 +1,5 @@
 // Reaches the columns in a game's record of components by their numbers.
 
-import hint
 import ./cells { Field, Fields, no_such_field }
 import ./columns { Change, ColumnLoan, Rows, Seal, unsealed }
 import ./signatures { Word, bit }
@@ -84,7 +83,6 @@ every record of Rows is Columns {
     loan: ColumnLoan,
     seal: Seal,
   ) {
-    hint.no_inline()
     if loan is :take_back and seal == unsealed and view.columns.rows_in(field) != home.size() {
       panic("a system replaced a column with one of another size")
     }
@@ -106,7 +104,6 @@ every record of Rows is Columns {
   ) -> Size {
     require views.size == ids.size
 
-    hint.no_inline()
     var seal = first_seal
     match field {
       for part in Self => {
@@ -134,7 +131,6 @@ every record of Rows is Columns {
   ) -> Size {
     require views.size == ids.size
 
-    hint.no_inline()
     var seal = first_seal
     match field {
       for part in Self => {

@@ -1,6 +1,5 @@
 // What a running system can reach, which is only what it declared.
 
-import hint
 import ./cells { Field, Fields, Loan, Resource }
 import ./columns { Column, ColumnLoan, Rows, seal_of, unsealed }
 import ./components { Columns }
@@ -115,7 +114,6 @@ inline fn Context.lend_resources(
 
 // Gives the view a table, with its entities, for each matching one that isn't empty.
 fn View.open_tables(edit self, matching: [u32], edit homes: [Table<C>], is_exclusive: Bool) {
-  hint.no_inline()
   @lent.clear()
   for id in matching {
     edit home = homes[id]
@@ -139,12 +137,10 @@ fn View.open_tables(edit self, matching: [u32], edit homes: [Table<C>], is_exclu
 }
 
 fn View.add_spare(edit self) {
-  hint.no_inline()
   @tables.push(Table { id: 0, rows: 0, members: Column(), columns: C.all_absent() })
 }
 
 fn View.close_tables(edit self, edit homes: [Table<C>], is_exclusive: Bool) {
-  hint.no_inline()
   for at, id in @lent {
     edit table = @tables[at]
     edit home = homes[id]

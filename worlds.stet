@@ -1,7 +1,6 @@
 // The world. Entities that have the same components share a table, so systems whose filters exclude
 // each other never need the same column.
 
-import hint
 import ./cells { Fields, Loan, Resource }
 import ./columns { Column }
 import ./components { Columns }
@@ -181,7 +180,6 @@ fn World.move_entity(
 }
 
 fn World.add_table(edit self, signature: [u64]) -> u32 {
-  hint.no_inline()
   var columns = C.all_absent()
   for at, bits in signature { columns.change_rows(Word { at, bits }, :create) }
   @tables.push(Table { id: u32(@tables.size), rows: 0, members: Column.of([]), columns })
@@ -197,7 +195,6 @@ inline fn World.reserve(edit self, id: u32, count: Size) {
 // Left to themselves, lists would double. But most tables stay near one size, so all but the
 // smallest grow by an eighth. An empty table needs no room for a batch, since it takes its lists.
 fn World.grow(edit self, id: u32, count: Size) {
-  hint.no_inline()
   edit table = @tables[id]
   more = count + table.size() / 8 + min(table.size(), 8)
   @capacities[id] = table.size() + more
