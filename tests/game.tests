@@ -219,6 +219,26 @@ test "a conflict is reported unless a chain of constraints orders it" {
     == ["nothing orders tally and recount, which conflict on total"]
 }
 
+fn copy_speeds(edit context: Context) {
+  for edit table in context.tables() { table.columns.position = table.columns.speed }
+  context.commands.spawn(Components { position: context.tables()[0].columns.speed })
+}
+
+test "a copy of a read-only column can replace a written one, or go in a batch" {
+  var world = World(Resources {})
+  runner = world.spawn(mover(0, 5))[0]
+  var schedule = Schedule([
+    System { ..movement(), name: "copy", run: copy_speeds, defers: true, before: ["move"] },
+    movement(),
+    tally(after: ["move"]),
+  ])
+
+  for frame in 1..4 {
+    schedule.run_frame(edit world)
+    expect position_of(world, runner) == 10 and world.resources.total.read() == 10 + 5 * frame
+  }
+}
+
 fn litter(edit context: Context) {
   for edit table in context.tables() { table.columns.target = Column.of([first_entity]) }
   context.resources.paused = Resource.of(true)
