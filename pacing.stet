@@ -10,39 +10,50 @@ const frame_ns = 20_000
 const system_ns = 1_000
 const loan_ns = 200
 
-// A grain is a chain of multiplications, which each take about a nanosecond.
-const grain_ns = 4_000
+// A grain is a chain of multiplications, which each take about a nanosecond. A frame waits for its
+// last grain, so they start small.
+const first_grain_ns = 250
+const max_grain_ns = 4_000
 
 // How many frames go untimed: of those that run in turn, and at most of those that are spread.
 const check_interval = 31
 const max_retry_interval = 255
 
 // It runs out in about the time that makes a frame worth spreading.
-internal type Hourglass { grains: Size, is_falling: Bool = false, sand: u64 = 1 }
+internal type Hourglass {
+  left_ns: Int,
+  grain_ns: Size = first_grain_ns,
+  is_falling: Bool = false,
+  sand: u64 = 1,
+}
 
 // Its sand goes back to the hourglass only so that the compiler can't leave the work out.
-internal type Grain { sand: u64 }
+internal type Grain { ns: Size, sand: u64 }
 
 internal fn Hourglass.new(systems: Size, loans: Size) -> Hourglass {
-  Hourglass { grains: (frame_ns + systems * system_ns + loans * loan_ns) / grain_ns }
+  Hourglass { left_ns: frame_ns + systems * system_ns + loans * loan_ns }
 }
 
 // Grains fall one at a time.
 internal fn Hourglass.next_grain(edit self) -> Grain? {
   if @is_falling or @has_run_out() { return none }
   @is_falling = true
-  Grain { sand: @sand }
+  Grain { ns: @grain_ns, sand: @sand }
 }
 
 internal fn Grain.fall(edit self) {
-  for _ in 0..grain_ns { @sand = (@sand *% 0x9e37_79b9_7f4a_7c15).rotate_left(7) }
+  for _ in 0..@ns { @sand = (@sand *% 0x9e37_79b9_7f4a_7c15).rotate_left(7) }
 }
 
 internal fn Hourglass.land(edit self, grain: Grain) {
-  self = Hourglass { grains: @grains - 1, sand: grain.sand }
+  self = Hourglass {
+    left_ns: @left_ns - grain.ns,
+    grain_ns: min(2 * grain.ns, max_grain_ns),
+    sand: grain.sand,
+  }
 }
 
-internal fn Hourglass.has_run_out(self) -> Bool { @grains == 0 }
+internal fn Hourglass.has_run_out(self) -> Bool { @left_ns <= 0 }
 
 // A system is quick if it was in a short frame, and slow if it's suspected of making one long. Each
 // has its own pace, so that a slow one whose condition seldom holds isn't missed.

@@ -47,8 +47,8 @@ test "an hourglass drops one grain at a time, until it runs out" {
   while hourglass.next_grain() is some(grain) {
     expect hourglass.next_grain() is none and not hourglass.has_run_out()
     hourglass.land(grain)
-    fallen += 1
+    fallen += grain.ns
   }
 
-  expect fallen == 7 and hourglass.has_run_out()
+  expect fallen == 250 + 500 + 1000 + 2000 + 7 * 4000 and hourglass.has_run_out()
 }
