@@ -25,18 +25,22 @@ type View<C: Columns> {
 
 // Returns the tables that match one of the system's queries, given its position in `queries`.
 pub fn Context.tables(self, query: Size = 0) -> edit [Table<C>] {
-  edit view = @views[..@query_count][query]
+  if query >= @query_count { no_such_query() }
+  edit view = @views[query]
   view.tables[..view.lent.size]
 }
 
 // Returns an entity's place in `tables(query)`, or none if it's gone or doesn't match that query.
 pub fn Context.find(self, entity: Entity, query: Size = 0) -> Location? {
   location = try @directory.read().find(entity)
-  lent = @views[..@query_count][query].lent
+  if query >= @query_count { no_such_query() }
+  lent = @views[query].lent
   at = lent.partition_point(id => id < location.table)
   if lent.get(at) != location.table { return none }
   Location { table: u32(at), row: location.row }
 }
+
+fn no_such_query() -> never { panic("a system used a query that it didn't declare") }
 
 internal fn Context.new() -> Context<C, R> {
   Context {

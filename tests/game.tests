@@ -270,6 +270,7 @@ table Misuse          | message: Str {
   swaps_read_only     | "may only read"
   resizes_column      | "another size"
   swaps_tables        | "moved one of its tables"
+  queries_undeclared  | "a query that it didn't declare"
   defers_undeclared   | "defers: true"
   spawns_nothing      | "at least one component"
   spawns_ragged_batch | "the same size"
@@ -286,6 +287,7 @@ fn misbehave(edit context: Context, misuse: Misuse) {
     :swaps_read_only => context.tables()[0].columns.speed = context.tables()[1].columns.speed
     :resizes_column => context.tables()[0].columns.position = Column.of([])
     :swaps_tables => context.tables().swap(0, 1)
+    :queries_undeclared => _ = context.tables(1).size
     :defers_undeclared => context.commands.spawn(mover(0, 0))
     :spawns_nothing => context.commands.spawn(Components {})
     :spawns_ragged_batch =>
