@@ -1,5 +1,5 @@
 # cadence
-A frame scheduler for games, as a Stet package. Systems declare what they read and write, what they come before or after, and when they should run. cadence runs those that don't conflict side by side, and applies their buffered creations and deletions in a repeatable order. The world and its entity numbers are the same on any number of threads.
+A frame scheduler for games, as a Stet package. Systems declare what they read and write, what they come before or after, and when they should run. cadence runs those that don't conflict side by side, if the frame is long enough to gain by it, and applies their buffered creations and deletions in a repeatable order. The world and its entity numbers are the same on any number of threads.
 
 ## Start here
 Add it with `stet add DIR games/cadence`. It needs no grants.
@@ -86,17 +86,21 @@ demo/main.stet goes on to filters, conditions and several queries. Build it with
 Calling `read`, `write` or a command that wasn't declared panics. Between frames, the `World` has those four commands as methods, and its own `tables`, `find` and `resources`. Copy it to keep a version to roll back to.
 
 ## Speed
-Columns are lent to a system, and never copied, so the overhead grows with the tables that each system matches, and not with their rows. These are median times for a frame on a four-core server, from bench/main.stet. It has 500 systems, which each use two columns in four tables, and conflict with about a fifth of the others.
+Columns are lent to a system, and never copied, so the overhead grows with the tables that each system matches, and not with their rows. These are mean times for a frame on a four-core server, from bench/large/main.stet. It has 500 systems, 64 components, and 100,000 entities in 200 tables, and it creates, deletes or reshapes 1,500 of them in each frame.
 
 | | 1 thread | 2 threads | 4 threads |
 |-|-:|-:|-:|
-| Overhead alone, with no entities | 0.03 ms | 0.25 ms | 0.2 ms |
-| Overhead alone, with 1,000,000 entities | 0.19 ms | 0.5 ms | 0.7 ms |
-| Working on 10,000 entities | 3.2 ms | 2.8 ms | 2.5 ms |
-| Working on 100,000 entities | 32 ms | 19 ms | 14 ms |
-| Working on 1,000,000 entities | 310 ms | 160 ms | 115 ms |
+| Systems that only ask for their changes | 0.29 ms | 0.29 ms | 0.31 ms |
+| A multiply and an add on every row | 0.51 ms | 0.51 ms | 0.51 ms |
+| 200 times that work | 19 ms | 14 ms | 14 ms |
 
-Planning takes 3 ms. These are from the slower runs, and some took half as long. If your systems each take under about 5 µs, one thread may be faster. Tests, web pages and libraries built for other languages always get one thread.
+Planning takes 2 ms, and the whole program peaks at 10 to 11 MB. Its heavy systems mostly conflict. Those of bench/main.stet conflict less, and with a million entities run over twice as fast on four threads.
+
+**Short frames stay on one thread,** since passing a system and its columns to another core can take longer than running it. A frame is spread over the workers if it takes more than about 20 µs, plus 1 µs for each system and 0.2 µs for each column that's lent. That's about 4 ms for the game above. The package has no clock, so every 32 frames or so, a spare worker times the frame by counting. A game that suddenly gets heavy can take that long to be spread, and one that's heavy only in rare frames may not be, unless a condition is what picks those frames. `schedule.always_spread()` turns this off. Tests, web pages and libraries built for other languages always get one thread.
+
+If you choose a column by a `match`, as bench/main.stet does, pass its `write()` to a function that has the loop, as bench/large does. Otherwise the compiler repeats the `match` for every row, which can be 20 times slower.
+
+package.counts has branch counts from bench/large, which are worth about 5%. After changing the busiest code, take them again with `stet build --profile --for-package`.
 
 ## What's proved
 - If two systems are found not to conflict, neither writes a resource, or a column of any table, that the other touches. Two filters that can each match something, and aren't found to exclude each other, really can match the same entity.
@@ -104,8 +108,9 @@ Planning takes 3 ms. These are from the slower runs, and some took half as long.
 - In the directory of entity numbers, a deleted number finds nothing, whatever is added, moved or deleted later.
 
 ## What's only tested
-- Resolving names, placing the syncs, building the wait graph and following it. So it's tested, and not proved, that conflicting systems never overlap, that the declared order is kept and that a skipped system holds nothing up.
-- That the world is the same on any number of threads. Random games are run in random interleavings against a plain version, and on one to four real threads against each other.
+- Resolving names, placing the syncs, building the wait graph (which passes over most pairs by a quicker test than the proved one) and following it. So it's tested, and not proved, that conflicting systems never overlap, that the declared order is kept and that a skipped system holds nothing up.
+- That the world is the same on any number of threads. Random games are run in random interleavings against a plain version, and on one to four real threads against each other, both spread and in turn.
 - The report of ambiguities, and the world's tables, each against a plain version.
+- When a frame is spread.
 
 That a system keeps to its declaration is checked as it runs.
