@@ -17,8 +17,25 @@ type Slot { generation: u32, location: Location }
 
 // The numbers that it gives out depend only on the order of the calls of `add` and `remove`.
 internal type Directory { slots: List<Slot>, vacant: List<u32> }
+  // An index that's waiting to be used again has no entity, and is listed once.
+  claim every index in @vacant {
+    index < @slots.size
+      and @slots[index].location.table == no_table
+      and @slots[index].generation < last_generation
+  }
+  claim every later in 0..@vacant.size {
+    every earlier in 0..later { @vacant[earlier] != @vacant[later] }
+  }
+  // A living entity's generation can be raised, so it can always be deleted.
+  claim every slot in @slots {
+    slot.location.table == no_table or slot.generation < last_generation
+  }
 
-internal fn Directory.new() -> Directory { Directory { slots: [], vacant: [] } }
+internal fn Directory.new() -> Directory {
+  claim every entity: Entity { result.find(entity) is none }
+
+  Directory { slots: [], vacant: [] }
+}
 
 internal fn Directory.find(self, entity: Entity) -> Location? {
   claim if @has_expired(entity) { result is none }
@@ -36,6 +53,10 @@ internal fn Directory.prefetch(self, entity: Entity) { @slots.prefetch(entity.in
 internal fn Directory.add(edit self, location: Location) -> Entity {
   require location.table != no_table
   claim @find(result) == location
+
+  // The number isn't a living entity's, or a deleted one's.
+  claim (old self).find(result) is none and not (old self).has_expired(result)
+  claim @moves_only(result, old self)
   claim @revives_nothing(old self)
 
   index = @vacant.pop() else { @add_slot() }
@@ -52,6 +73,7 @@ fn Directory.add_slot(edit self) -> u32 {
 internal fn Directory.relocate(edit self, entity: Entity, location: Location) {
   require @find(entity) is not none, location.table != no_table
   claim @find(entity) == location
+  claim @moves_only(entity, old self)
   claim @revives_nothing(old self)
 
   @slots[entity.index].location = location
@@ -60,7 +82,10 @@ internal fn Directory.relocate(edit self, entity: Entity, location: Location) {
 // Returns where the entity was, or none if it was already gone.
 internal fn Directory.remove(edit self, entity: Entity) -> Location? {
   claim result == (old self).find(entity)
+  claim @find(entity) is none
   claim if result is not none { @has_expired(entity) }
+  claim @moves_only(entity, old self)
+  claim never panics
   claim @revives_nothing(old self)
 
   location = try @find(entity)
@@ -78,4 +103,9 @@ spec fn Directory.revives_nothing(self, earlier: Directory) -> Bool {
   every entity: Entity {
     if earlier.has_expired(entity) { @has_expired(entity) }
   }
+}
+
+// Every other number finds what it did before, whether that's a place or nothing.
+spec fn Directory.moves_only(self, entity: Entity, earlier: Directory) -> Bool {
+  every other: Entity { other == entity or @find(other) == earlier.find(other) }
 }
