@@ -1,17 +1,19 @@
 import random { Rng }
-import ./tests/plain { PlainWorld, ancestors, conflict }
-import ./tests/random_game { Components, Recipe, Resources, random_recipes, schedule_of, snapshot }
+import ./tests/plain { PlainWorld }
+import ./tests/plain_plan { PlainPlan, conflict }
+import ./tests/random_game { Components, Resources, random_recipes, schedule_of, snapshot }
 
 // A test has only one thread, so this plays the workers' part. It keeps several systems running,
 // and finishes them in a random order.
 fn run_interleaved(
   edit schedule: random_game.Schedule,
   edit world: random_game.World,
-  recipes: [Recipe],
+  plain: PlainPlan,
   edit rng: Rng,
 ) {
-  due = recipes.filter(recipe => recipe.is_due(world.resources.x.read()))
-  var unfinished = Set.of(due.map(recipe => recipe.name))
+  recipes = plain.recipes
+  var unfinished = Set.of(plain.stages.flatten())
+  unfinished.retain(id => recipes[id].is_due(world.resources.x.read()))
   var running = List<Job<Components, Resources>>()
   workers = 2 + rng.below(8)
   schedule.run_frame_with(edit world, frame => {
@@ -20,13 +22,13 @@ fn run_interleaved(
         [system] = job.systems() else panic("with workers to spare, each job is one system")
         recipe = recipes[system]
         expect not running.any(other => conflict(recipe, recipes[other.systems()[0]]))
-        expect not ancestors(recipes, recipe).has_any(unfinished)
+        expect not plain.ancestors[system].has_any(unfinished)
         running.push(job)
       }
 
       if running.is_empty() { return frame }
       job = running.swap_remove(rng.below(running.size))
-      expect unfinished.swap_remove(recipes[job.systems()[0]].name)
+      expect unfinished.swap_remove(job.systems()[0])
       frame.finish(job.run())
     }
   })
@@ -43,12 +45,11 @@ test "however systems are interleaved, none clash, and the world is the plain ve
   var in_order = random_game.World(Resources {}), interleaved = random_game.World(Resources {})
   var spreading = copy schedule
   spreading.always_spread()
-  by_name = Map.of(recipes, recipe => (recipe.name, recipe))
-  stages = schedule.stages().map(stage => stage.map(name => by_name[name]))
+  plain = PlainPlan(recipes)
   for _ in 0..6 {
-    model.run_frame(stages)
+    model.run_frame(plain)
     schedule.run_frame(edit in_order, max_threads: 1)
-    run_interleaved(edit spreading, edit interleaved, recipes, edit rng)
+    run_interleaved(edit spreading, edit interleaved, plain, edit rng)
     expect snapshot(in_order) == model.state and snapshot(interleaved) == model.state
     expect snapshot(in_order).entities.keys() == snapshot(interleaved).entities.keys()
   }
@@ -79,21 +80,30 @@ test "the world is the plain version's as frames switch between spread and in tu
   var schedule = schedule_of(recipes)
   var model = PlainWorld {}
   var world = random_game.World(Resources {})
-  by_name = Map.of(recipes, recipe => (recipe.name, recipe))
-  stages = schedule.stages().map(stage => stage.map(name => by_name[name]))
+  plain = PlainPlan(recipes)
   for _ in 0..10 {
-    model.run_frame(stages)
+    model.run_frame(plain)
     run_on_workers(edit schedule, edit world, edit rng)
     expect snapshot(world) == model.state
   }
 }
 
+test "the stages, their order and the syncs are the plain version's" (seed: u64) {
+  var rng = random.new(seed)
+  recipes = random_recipes(edit rng, rng.below(40))
+  schedule = schedule_of(recipes)
+  plain = PlainPlan(recipes)
+  expect schedule.stages() == plain.stage_names()
+  expect schedule.sync_count() == plain.stages.count(stage => stage.any(id => recipes[id].defers))
+}
+
 test "exactly the conflicting pairs that have no order are reported" (seed: u64) {
   var rng = random.new(seed), expected = List<(Text, Text)>()
   recipes = random_recipes(edit rng, rng.below(15))
-  for a in recipes {
-    for b in recipes {
-      is_ordered = ancestors(recipes, a).has(b.name) or ancestors(recipes, b).has(a.name)
+  ancestors = PlainPlan(recipes).ancestors
+  for first, a in recipes {
+    for second, b in recipes {
+      is_ordered = ancestors[first].has(second) or ancestors[second].has(first)
       if a.name < b.name and conflict(a, b) and not is_ordered { expected.push((a.name, b.name)) }
     }
   }
@@ -111,11 +121,12 @@ test "a system waits for another only if they conflict or are ordered" (seed: u6
   var rng = random.new(seed)
   recipes = random_recipes(edit rng, rng.below(15))
   plan = schedule_of(recipes).frame.plan
+  ancestors = PlainPlan(recipes).ancestors
   for later, node in plan.nodes {
     :system(second) = node else continue
     for earlier in 0..later {
       :system(first) = plan.nodes[earlier] else continue
-      is_ordered = ancestors(recipes, recipes[second]).has(recipes[first].name)
+      is_ordered = ancestors[second].has(first)
       expect plan.graph.waits_for(later, earlier)
         == (is_ordered or conflict(recipes[first], recipes[second]))
     }

@@ -6,7 +6,7 @@
 import bitset { BitSet }
 import ./access { Access, Usage }
 import ./layering { Step, assign_stages }
-import ./ordering { Constraints, find_predecessors, sort_systems }
+import ./ordering { Constraints, find_predecessors, sort_by_rank, sort_systems }
 import ./signatures { sketch_of }
 import ./systems { Problem }
 import ./waiting { WaitGraph }
@@ -30,7 +30,10 @@ internal fn Plan.new(take declared: List<Declaration>) -> Plan fails Problem {
   predecessors = find_predecessors(constraints)
   order = sort_systems(constraints, predecessors)
   ancestors = find_ancestors(order, predecessors)
-  stages = group_by_stage(declared, order, predecessors)
+  stage_of = find_stages(declared, order, predecessors)
+
+  // A sync frees all that wait for it at once, so the order is only settled once the stages are.
+  stages = group_by_stage(sort_by_rank(predecessors, stage_of), stage_of)
   nodes = insert_syncs(declared, stages)
   components = declared.map(system => Sketch(system.access.queries.map(query => query.usage)))
   resources = declared.map(system => Sketch([system.access.resources]))
@@ -78,11 +81,8 @@ fn find_ancestors(order: [Size], predecessors: [List<Size>]) -> List<BitSet> {
   ancestors
 }
 
-fn group_by_stage(
-  declared: [Declaration],
-  order: [Size],
-  predecessors: [List<Size>],
-) -> List<List<Size>> {
+// Returns each system's stage.
+fn find_stages(declared: [Declaration], order: [Size], predecessors: [List<Size>]) -> List<Size> {
   var positions = List<Size>.filled(order.size, 0)
   for position, id in order { positions[id] = position }
   steps = order.map(id => Step {
@@ -90,10 +90,15 @@ fn group_by_stage(
     after: predecessors[id].map(earlier => positions[earlier]),
   })
 
+  stages = assign_stages(steps)
+  positions.map(position => stages[position])
+}
+
+fn group_by_stage(order: [Size], stage_of: [Size]) -> List<List<Size>> {
   var stages = List<List<Size>>()
-  for position, stage in assign_stages(steps) {
-    stages.grow_to(stage + 1, [])
-    stages[stage].push(order[position])
+  for id in order {
+    stages.grow_to(stage_of[id] + 1, [])
+    stages[stage_of[id]].push(id)
   }
 
   stages

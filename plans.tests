@@ -67,6 +67,17 @@ test "spawners share a sync, which is left out if they're all skipped" {
   expect waves(plan, skipped: ["shoot", "breed"]) == "music aim graze"
 }
 
+test "the systems that a sync frees go in their declared order, whichever spawner came first" {
+  plan = Plan([
+    declare("aim", after: ["shoot"], writes: [0]),
+    declare("graze", after: ["breed"], writes: [0]),
+    declare("breed", defers: true),
+    declare("shoot", defers: true),
+  ])
+
+  expect waves(plan) == "breed shoot | sync | aim | graze"
+}
+
 // Each deferring system in a chain needs a sync of its own, so no plan could have fewer.
 test "a plan has as many syncs as the chain with the most deferring systems" (seed: u64) {
   var rng = random.new(seed), declared = List<Declaration>(), chains = List<Int>()

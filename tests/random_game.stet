@@ -41,8 +41,12 @@ pub data Recipe {
   reads: List<Text>,
   writes: List<Text>,
   defers: Bool,
-  after: List<Text>,
+  groups: List<Text>,
+  after: List<Text> = [],
+  before: List<Text> = [],
 }
+
+pub fn Recipe.answers_to(self, name: Str) -> Bool { @name == name or @groups.has(name) }
 
 pub type Change = spawn(List<Text>) | despawn(Entity) | insert(Entity, Text) | remove(Entity, Text)
 
@@ -54,11 +58,30 @@ pub fn random_recipes(edit rng: Rng, count: Size) -> List<Recipe> {
     reads: Global.all.filter(_ => rng.below(5) == 0).map(global => copy global.name),
     writes: Global.all.filter(_ => rng.below(12) == 0).map(global => copy global.name),
     defers: rng.below(3) == 0,
-    after: List.filled_by(min(id, rng.below(3)), _ => "{rng.below(id)}"),
+    groups: [3, 5].filter(_ => rng.below(2) == 0).map(span => "{id / span} of {span}"),
   })
 
+  add_random_order(edit rng, edit recipes)
   rng.shuffle(edit recipes)
   recipes
+}
+
+// Every constraint agrees with the recipes' present order, so there's no cycle.
+fn add_random_order(edit rng: Rng, edit recipes: [Recipe]) {
+  for id in 0..recipes.size {
+    recipes[id].after = random_names(edit rng, rng.below(3), recipes[..id], recipes[id..])
+    recipes[id].before = random_names(edit rng, rng.below(2), recipes[id + 1..], recipes[..id + 1])
+  }
+}
+
+// Picks at most `count` names of systems or groups, which none of the `others` answers to.
+fn random_names(edit rng: Rng, count: Size, recipes: [Recipe], others: [Recipe]) -> List<Text> {
+  if recipes.is_empty() { return [] }
+  List.filled_by(count, _ => {
+    recipe = recipes[rng.below(recipes.size)]
+    name = recipe.groups.get(rng.below(3)) else recipe.name
+    if others.any(other => other.answers_to(name)) { copy recipe.name } else { copy name }
+  })
 }
 
 // If there are two, they're kept apart by their filters.
@@ -123,7 +146,9 @@ pub fn schedule_of(recipes: [Recipe]) -> Schedule {
     reads: recipe.reads,
     writes: recipe.writes,
     defers: recipe.defers,
+    groups: recipe.groups,
     after: recipe.after,
+    before: recipe.before,
     conditions: [is_due(_, recipe)],
   }))
 }

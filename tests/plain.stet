@@ -2,18 +2,20 @@
 // entities.
 
 import cadence { Entity, Query }
-import ./random_game { Change, Part, Recipe, Snapshot, hash_cell, mix }
+import ./plain_plan { PlainPlan, matches }
+import ./random_game { Change, Recipe, Snapshot, hash_cell, mix }
 
 pub data PlainWorld {
   state: Snapshot = Snapshot { entities: Map(), resources: Map.of_pairs([("x", 0), ("y", 0)]) },
   deleted: List<Entity> = [],
 }
 
-pub fn PlainWorld.run_frame(edit self, stages: [List<Recipe>]) {
+pub fn PlainWorld.run_frame(edit self, plan: PlainPlan) {
   first_x = @state.resources["x"]
-  for stage in stages {
+  for stage in plan.stages {
     var changes = List<(Change, u64)>()
-    for recipe in stage {
+    for id in stage {
+      recipe = plan.recipes[id]
       if recipe.is_due(first_x) { changes.append(@run(recipe)) }
     }
 
@@ -53,37 +55,4 @@ fn PlainWorld.apply(edit self, change: Change, value: u64) {
       _ = values.swap_remove(part)
     }
   }
-}
-
-fn matches(query: Query, parts: [Text]) -> Bool {
-  (query.reads + query.writes + query.having).all(part => parts.has(part))
-    and not query.lacking.any(part => parts.has(part))
-}
-
-// Whether one writes what the other touches, on any entity that there could be.
-pub fn conflict(a: Recipe, b: Recipe) -> Bool { disturbs(a, b) or disturbs(b, a) }
-
-fn disturbs(writer: Recipe, other: Recipe) -> Bool {
-  if writer.writes.any(name => other.reads.has(name) or other.writes.has(name)) { return true }
-  writer.queries.any(
-    mine => other.queries.any(
-      theirs => mine.writes.any(part => theirs.reads.has(part) or theirs.writes.has(part))
-        and all_part_sets.any(parts => matches(mine, parts) and matches(theirs, parts))
-    )
-  )
-}
-
-const all_part_sets: List<List<Text>> = List.filled_by(
-  16,
-  bits => Part.all.filter(part => (bits >> Int(part)) % 2 == 1).map(part => copy part.name),
-)
-
-// The names of all that a system is ordered after.
-pub fn ancestors(recipes: [Recipe], recipe: Recipe) -> Set<Text> {
-  var found = Set.of(recipe.after)
-  for earlier in recipes {
-    if recipe.after.has(earlier.name) { found.add_all(ancestors(recipes, earlier)) }
-  }
-
-  found
 }

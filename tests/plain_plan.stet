@@ -1,0 +1,86 @@
+// A plain version of the planning, written from the rules in NOTES.md. It shares no code with the
+// package. A system's id is its position among the recipes.
+
+import cadence { Query }
+import ./random_game { Part, Recipe }
+
+pub data PlainPlan {
+  recipes: List<Recipe>,
+  ancestors: List<Set<Int>>,  // All that each system is ordered after, directly or not.
+  stages: List<List<Int>>,
+}
+
+pub fn PlainPlan.new(recipes: [Recipe]) -> PlainPlan {
+  predecessors = recipes.map(later => ids_where(recipes.size, id => precedes(recipes[id], later)))
+  PlainPlan {
+    recipes,
+    ancestors: List.filled_by(recipes.size, id => find_ancestors(predecessors, id)),
+    stages: fill_stages(recipes, predecessors),
+  }
+}
+
+pub fn PlainPlan.stage_names(self) -> List<List<Text>> {
+  @stages.map(stage => stage.map(id => @recipes[id].name))
+}
+
+fn ids_where(count: Size, is_wanted: fn(Int) -> Bool) -> List<Int> {
+  List.filled_by(count, id => Int(id)).filter(is_wanted)
+}
+
+fn precedes(earlier: Recipe, later: Recipe) -> Bool {
+  later.after.any(name => earlier.answers_to(name))
+    or earlier.before.any(name => later.answers_to(name))
+}
+
+fn find_ancestors(predecessors: [List<Int>], id: Size) -> Set<Int> {
+  var found = Set<Int>(), unvisited = copy predecessors[id]
+  while unvisited.pop() is some(earlier) {
+    if found.add(earlier) { unvisited.extend(predecessors[earlier]) }
+  }
+
+  found
+}
+
+// Fills each stage with all that can go in it, always taking the one that was declared first.
+fn fill_stages(recipes: [Recipe], predecessors: [List<Int>]) -> List<List<Int>> {
+  var stages = List<List<Int>>(), waiting = ids_where(recipes.size, _ => true)
+  var has_taken_effect = List.filled(recipes.size, false)
+  while not waiting.is_empty() {
+    var stage = List<Int>()
+    while waiting.find_where(id => predecessors[id].all(each => has_taken_effect[each]))
+        is some(at) {
+      id = waiting.remove(at)
+      stage.push(id)
+      has_taken_effect[id] = not recipes[id].defers
+    }
+
+    if stage.is_empty() { panic("the recipes have no cycle") }
+    for id in stage { has_taken_effect[id] = true }
+    stages.push(stage)
+  }
+
+  stages
+}
+
+// Whether one writes what the other touches, on any entity that there could be.
+pub fn conflict(a: Recipe, b: Recipe) -> Bool { disturbs(a, b) or disturbs(b, a) }
+
+fn disturbs(writer: Recipe, other: Recipe) -> Bool {
+  if writer.writes.any(name => other.reads.has(name) or other.writes.has(name)) { return true }
+  writer.queries.any(
+    mine => other.queries.any(
+      theirs => mine.writes.any(part => theirs.reads.has(part) or theirs.writes.has(part))
+        and all_part_sets.any(parts => matches(mine, parts) and matches(theirs, parts))
+    )
+  )
+}
+
+const all_part_sets: List<List<Text>> = List.filled_by(
+  16,
+  bits => Part.all.filter(part => (bits >> Int(part)) % 2 == 1).map(part => copy part.name),
+)
+
+pub fn matches(query: Query, parts: [Text]) -> Bool {
+  (query.reads + query.writes + query.having).all(part => parts.has(part))
+    and not query.lacking.any(part => parts.has(part))
+}
