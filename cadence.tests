@@ -1,7 +1,8 @@
 import random { Rng }
 import ./tests/plain { PlainWorld }
 import ./tests/plain_plan { PlainPlan, conflict }
-import ./tests/random_game { Components, Resources, random_recipes, schedule_of, snapshot }
+import ./tests/random_game { random_recipes, schedule_of, snapshot }
+import ./tests/wide_records { Components, Resources }
 
 // A test has only one thread, so this plays the workers' part. It keeps several systems running,
 // and finishes them in a random order.
@@ -13,7 +14,7 @@ fn run_interleaved(
 ) {
   recipes = plain.recipes
   var unfinished = Set.of(plain.stages.flatten())
-  unfinished.retain(id => recipes[id].is_due(world.resources.x.read()))
+  unfinished.retain(id => recipes[id].is_due(world.resources.r0.read()))
   var running = List<Job<Components, Resources>>()
   workers = 2 + rng.below(8)
   schedule.run_frame_with(edit world, frame => {

@@ -1,7 +1,8 @@
 // A test has only one thread, so this plays random games on real ones, and compares their worlds.
 
 import random
-import ../tests/random_game { Resources, World, random_recipes, schedule_of, snapshot }
+import ../tests/random_game { World, random_recipes, schedule_of, snapshot }
+import ../tests/wide_records { Resources }
 
 fn main() -> u8 {
   for seed, system_count in [3, 10, 30, 70, 200, 500] {

@@ -4,19 +4,23 @@
 import cadence { Entity, Query }
 import ./plain_plan { PlainPlan, matches }
 import ./random_game { Change, Recipe, Snapshot, hash_cell, mix }
+import ./wide_records { Global }
 
 pub data PlainWorld {
-  state: Snapshot = Snapshot { entities: Map(), resources: Map.of_pairs([("x", 0), ("y", 0)]) },
+  state: Snapshot = Snapshot {
+    entities: Map(),
+    resources: Map.of(Global.all, global => (copy global.name, u64(0))),
+  },
   deleted: List<Entity> = [],
 }
 
 pub fn PlainWorld.run_frame(edit self, plan: PlainPlan) {
-  first_x = @state.resources["x"]
+  first_r0 = @state.resources["r0"]
   for stage in plan.stages {
     var changes = List<(Change, u64)>()
     for id in stage {
       recipe = plan.recipes[id]
-      if recipe.is_due(first_x) { changes.append(@run(recipe)) }
+      if recipe.is_due(first_r0) { changes.append(@run(recipe)) }
     }
 
     for (change, value) in changes { @apply(change, value) }

@@ -2,7 +2,7 @@
 // package. A system's id is its position among the recipes.
 
 import cadence { Query }
-import ./random_game { Part, Recipe }
+import ./random_game { Recipe, part_set_count, parts_in }
 
 pub data PlainPlan {
   recipes: List<Recipe>,
@@ -75,10 +75,7 @@ fn disturbs(writer: Recipe, other: Recipe) -> Bool {
   )
 }
 
-const all_part_sets: List<List<Text>> = List.filled_by(
-  16,
-  bits => Part.all.filter(part => (bits >> Int(part)) % 2 == 1).map(part => copy part.name),
-)
+const all_part_sets: List<List<Text>> = List.filled_by(part_set_count, bits => parts_in(bits))
 
 pub fn matches(query: Query, parts: [Text]) -> Bool {
   (query.reads + query.writes + query.having).all(part => parts.has(part))

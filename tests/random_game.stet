@@ -1,38 +1,14 @@
 // Makes up games for the tests. Each system mixes all that it can see into all that it writes, so
 // any change in what it saw shows in the final world.
 
-import cadence { Column, Entity, Query, Resource }
+import cadence { Column, Entity, Query }
 import random { Rng }
-
-pub type Part = a | b | c | d
-pub type Global = x | y
-
-pub data Components {
-  a: Column<u64> = Column(),
-  b: Column<u64> = Column(),
-  c: Column<u64> = Column(),
-  d: Column<u64> = Column(),
-}
-
-pub data Resources { x: Resource<u64> = Resource.of(0), y: Resource<u64> = Resource.of(0) }
+import ./wide_records { Components, Global, Part, Resources }
 
 pub type World = cadence.World<Components, Resources>
 pub type Schedule = cadence.Schedule<Components, Resources>
 type System = cadence.System<Components, Resources>
 type Context = cadence.Context<Components, Resources>
-
-pub fn Components.column(self, name: Str) -> edit Column<u64> {
-  match Part.from_name(name) else panic("no such part") {
-    :a => @a
-    :b => @b
-    :c => @c
-    :d => @d
-  }
-}
-
-pub fn Resources.named(self, name: Str) -> edit Resource<u64> {
-  if name == "x" { @x } else { @y }
-}
 
 pub data Recipe {
   name: Text,
@@ -55,8 +31,8 @@ pub fn random_recipes(edit rng: Rng, count: Size) -> List<Recipe> {
     name: "{id}",
     salt: u64(rng.below(1 << 40)),
     queries: random_queries(edit rng),
-    reads: Global.all.filter(_ => rng.below(5) == 0).map(global => copy global.name),
-    writes: Global.all.filter(_ => rng.below(12) == 0).map(global => copy global.name),
+    reads: Global.all.filter(_ => rng.below(8) == 0).map(global => copy global.name),
+    writes: Global.all.filter(_ => rng.below(16) == 0).map(global => copy global.name),
     defers: rng.below(3) == 0,
     groups: [3, 5].filter(_ => rng.below(2) == 0).map(span => "{id / span} of {span}"),
   })
@@ -88,15 +64,15 @@ fn random_names(edit rng: Rng, count: Size, recipes: [Recipe], others: [Recipe])
 fn random_queries(edit rng: Rng) -> List<Query> {
   if rng.below(3) > 0 { return [random_query(edit rng, Part.all)] }
   var first = random_query(edit rng, Part.all[1..]), second = random_query(edit rng, Part.all[1..])
-  first.having.push("a")
-  second.lacking.push("a")
+  first.having.push("c0")
+  second.lacking.push("c0")
   [first, second]
 }
 
 fn random_query(edit rng: Rng, parts: [Part]) -> Query {
   var query = Query {}
   for part in parts {
-    match rng.below(8) {
+    match rng.below(11) {
       0 => query.reads.push(part.name)
       1 => query.writes.push(part.name)
       2 => query.having.push(part.name)
@@ -122,12 +98,11 @@ pub fn Recipe.is_due(self, x: u64) -> Bool { mix(@salt, x) % 4 > 0 }
 // matched.
 pub fn Recipe.changes(self, hash: u64, matched: [Entity]) -> List<Change> {
   if not @defers { return [] }
-  first_part = Part.all[Int(hash % 4)].name
-  var changes: List<Change> = [:spawn([first_part, Part.all[Int(hash / 4 % 4)].name])]
+  var changes: List<Change> = [:spawn(some_parts(hash))]
   for entity in matched.sorted_by(each => each.index) {
     roll = hash_cell(entity, hash)
-    part = Part.all[Int(roll % 4)].name
-    match roll / 4 % 8 {
+    part = Part.all[Int(roll >> 8) % Part.all.size].name
+    match roll % 8 {
       0 => changes.push(:despawn(entity))
       1 | 2 => changes.push(:insert(entity, part))
       3 => changes.push(:remove(entity, part))
@@ -136,6 +111,15 @@ pub fn Recipe.changes(self, hash: u64, matched: [Entity]) -> List<Change> {
   }
 
   changes
+}
+
+// Returns at least one.
+fn some_parts(roll: u64) -> List<Text> { parts_in(1 + Int(roll >> 16) % (part_set_count - 1)) }
+
+pub const part_set_count = 1 << Part.all.size
+
+pub fn parts_in(bits: Size) -> List<Text> {
+  Part.all.filter(part => (bits >> Int(part)) % 2 == 1).map(part => copy part.name)
 }
 
 pub fn schedule_of(recipes: [Recipe]) -> Schedule {
@@ -153,7 +137,7 @@ pub fn schedule_of(recipes: [Recipe]) -> Schedule {
   }))
 }
 
-fn is_due(world: World, recipe: Recipe) -> Bool { recipe.is_due(world.resources.x.read()) }
+fn is_due(world: World, recipe: Recipe) -> Bool { recipe.is_due(world.resources.r0.read()) }
 
 fn run(edit context: Context, recipe: Recipe) {
   var hash = recipe.salt, matched = List<Entity>()

@@ -1,76 +1,6 @@
 // A game with more components than fit in one word of a signature. c1 and c65 share a sketch's bit.
 import cadence { Column, Query }
-
-data Components {
-  c0: Column<Int> = Column(),
-  c1: Column<Int> = Column(),
-  c2: Column<Int> = Column(),
-  c3: Column<Int> = Column(),
-  c4: Column<Int> = Column(),
-  c5: Column<Int> = Column(),
-  c6: Column<Int> = Column(),
-  c7: Column<Int> = Column(),
-  c8: Column<Int> = Column(),
-  c9: Column<Int> = Column(),
-  c10: Column<Int> = Column(),
-  c11: Column<Int> = Column(),
-  c12: Column<Int> = Column(),
-  c13: Column<Int> = Column(),
-  c14: Column<Int> = Column(),
-  c15: Column<Int> = Column(),
-  c16: Column<Int> = Column(),
-  c17: Column<Int> = Column(),
-  c18: Column<Int> = Column(),
-  c19: Column<Int> = Column(),
-  c20: Column<Int> = Column(),
-  c21: Column<Int> = Column(),
-  c22: Column<Int> = Column(),
-  c23: Column<Int> = Column(),
-  c24: Column<Int> = Column(),
-  c25: Column<Int> = Column(),
-  c26: Column<Int> = Column(),
-  c27: Column<Int> = Column(),
-  c28: Column<Int> = Column(),
-  c29: Column<Int> = Column(),
-  c30: Column<Int> = Column(),
-  c31: Column<Int> = Column(),
-  c32: Column<Int> = Column(),
-  c33: Column<Int> = Column(),
-  c34: Column<Int> = Column(),
-  c35: Column<Int> = Column(),
-  c36: Column<Int> = Column(),
-  c37: Column<Int> = Column(),
-  c38: Column<Int> = Column(),
-  c39: Column<Int> = Column(),
-  c40: Column<Int> = Column(),
-  c41: Column<Int> = Column(),
-  c42: Column<Int> = Column(),
-  c43: Column<Int> = Column(),
-  c44: Column<Int> = Column(),
-  c45: Column<Int> = Column(),
-  c46: Column<Int> = Column(),
-  c47: Column<Int> = Column(),
-  c48: Column<Int> = Column(),
-  c49: Column<Int> = Column(),
-  c50: Column<Int> = Column(),
-  c51: Column<Int> = Column(),
-  c52: Column<Int> = Column(),
-  c53: Column<Int> = Column(),
-  c54: Column<Int> = Column(),
-  c55: Column<Int> = Column(),
-  c56: Column<Int> = Column(),
-  c57: Column<Int> = Column(),
-  c58: Column<Int> = Column(),
-  c59: Column<Int> = Column(),
-  c60: Column<Int> = Column(),
-  c61: Column<Int> = Column(),
-  c62: Column<Int> = Column(),
-  c63: Column<Int> = Column(),
-  c64: Column<Int> = Column(),
-  c65: Column<Int> = Column(),
-}
-
-data Resources {}
+import ./wide_records { Components, Resources }
 
 type World = cadence.World<Components, Resources>
 type System = cadence.System<Components, Resources>
