@@ -3,7 +3,7 @@
 
 import cadence { Entity, Query }
 import ./plain_plan { PlainPlan, matches }
-import ./random_game { Change, Recipe, Snapshot, hash_cell, mix }
+import ./random_game { Change, Recipe, Snapshot, hash_cell, mix, new_value, sought }
 import ./wide_records { Global }
 
 pub data PlainWorld {
@@ -30,10 +30,20 @@ pub fn PlainWorld.run_frame(edit self, plan: PlainPlan) {
 fn PlainWorld.run(edit self, recipe: Recipe) -> List<(Change, u64)> {
   var hash = recipe.salt, matched = List<(Entity, Query)>()
   for name in recipe.reads + recipe.writes { hash = mix(hash, @state.resources[name]) }
-  for entity, values in @state.entities {
-    query = recipe.queries.first_where(each => matches(each, values.keys())) else continue
-    matched.push((entity, query))
-    for name in query.reads + query.writes { hash = hash +% hash_cell(entity, values[name]) }
+  for query in recipe.queries {
+    touched = query.reads + query.writes
+    for entity, values in @state.entities {
+      if not matches(query, values.keys()) { continue }
+      matched.push((entity, query))
+      for name in touched { hash = hash +% hash_cell(entity, values[name]) }
+    }
+
+    for entity in sought(hash) {
+      values = @state.entities.get(entity) else continue
+      if not matches(query, values.keys()) { continue }
+      hash = mix(hash, entity.index)
+      for name in touched { hash = mix(hash, values[name]) }
+    }
   }
 
   for name in recipe.writes { @state.resources[name] = hash }
@@ -45,16 +55,18 @@ fn PlainWorld.run(edit self, recipe: Recipe) -> List<(Change, u64)> {
   recipe.changes(hash, matched.map(each => each.0)).map(change => (change, hash))
 }
 
-fn PlainWorld.apply(edit self, change: Change, value: u64) {
+fn PlainWorld.apply(edit self, change: Change, hash: u64) {
   edit entities = @state.entities
   match change {
-    :spawn(parts) => {
+    :spawn(parts, rows) => for row in 0..rows {
       reused = @deleted.pop().map(gone => Entity { ..gone, generation: gone.generation + 1 })
       entity = reused else Entity { index: u32(entities.size), generation: 0 }
-      entities[entity] = Map.of(parts, part => (part, value))
+      entities[entity] = Map.of(parts, part => (part, new_value(hash, part, row)))
     }
     :despawn(entity) => if entities.swap_remove(entity) is not none { @deleted.push(entity) }
-    :insert(entity, part) => if edit entities.get(entity) is some(values) { values[part] = value }
+    :insert(entity, parts) => if edit entities.get(entity) is some(values) {
+      for part in parts { values[part] = new_value(hash, part, 0) }
+    }
     :remove(entity, part) => if edit entities.get(entity) is some(values) {
       _ = values.swap_remove(part)
     }

@@ -13,6 +13,7 @@ type Context = cadence.Context<Components, Resources>
 pub data Recipe {
   name: Text,
   salt: u64,
+  conditions: List<u64>,  // Each is a salt for `holds`.
   queries: List<Query>,
   reads: List<Text>,
   writes: List<Text>,
@@ -24,12 +25,17 @@ pub data Recipe {
 
 pub fn Recipe.answers_to(self, name: Str) -> Bool { @name == name or @groups.has(name) }
 
-pub type Change = spawn(List<Text>) | despawn(Entity) | insert(Entity, Text) | remove(Entity, Text)
+pub type Change =
+  | spawn(parts: List<Text>, rows: Size)
+  | despawn(Entity)
+  | insert(Entity, parts: List<Text>)
+  | remove(Entity, part: Text)
 
 pub fn random_recipes(edit rng: Rng, count: Size) -> List<Recipe> {
   var recipes = List.filled_by(count, id => Recipe {
     name: "{id}",
     salt: u64(rng.below(1 << 40)),
+    conditions: List.filled_by(rng.below(4), _ => rng.next()),
     queries: random_queries(edit rng),
     reads: Global.all.filter(_ => rng.below(8) == 0).map(global => copy global.name),
     writes: Global.all.filter(_ => rng.below(16) == 0).map(global => copy global.name),
@@ -60,13 +66,41 @@ fn random_names(edit rng: Rng, count: Size, recipes: [Recipe], others: [Recipe])
   })
 }
 
-// If there are two, they're kept apart by their filters.
+// A system's queries are kept apart by their filters, or else leave alone what the others write.
 fn random_queries(edit rng: Rng) -> List<Query> {
-  if rng.below(3) > 0 { return [random_query(edit rng, Part.all)] }
-  var first = random_query(edit rng, Part.all[1..]), second = random_query(edit rng, Part.all[1..])
-  first.having.push("c0")
-  second.lacking.push("c0")
-  [first, second]
+  match rng.below(8) {
+    0 => []
+    1 | 2 => {
+      var first = random_query(edit rng, Part.all[1..])
+      var second = random_query(edit rng, Part.all[1..])
+      first.having.push("c0")
+      second.lacking.push("c0")
+      [first, second]
+    }
+    3 | 4 => {
+      var queries = List<Query>()
+      for _ in 0..2 + rng.below(2) {
+        queries.push(yielding_to(random_query(edit rng, Part.all), queries))
+      }
+
+      queries
+    }
+    else => [random_query(edit rng, Part.all)]
+  }
+}
+
+// Cuts a query down until it can match the same tables as the others, with no conflict.
+fn yielding_to(query: Query, others: [Query]) -> Query {
+  read_by_others = others.flat_map(other => other.reads)
+  written_by_others = others.flat_map(other => other.writes)
+  touched = query.reads + query.writes
+  Query {
+    ..query,
+    reads: touched.filter(part => not written_by_others.has(part)),
+    writes: query.writes.filter(
+      part => not read_by_others.has(part) and not written_by_others.has(part)
+    ),
+  }
 }
 
 fn random_query(edit rng: Rng, parts: [Part]) -> Query {
@@ -92,24 +126,41 @@ pub fn hash_cell(entity: Entity, value: u64) -> u64 {
   mix(mix(entity.index, entity.generation), value)
 }
 
-pub fn Recipe.is_due(self, x: u64) -> Bool { mix(@salt, x) % 4 > 0 }
+// The value of a new row. It differs from row to row, and from one component to the next.
+pub fn new_value(hash: u64, part: Str, row: Size) -> u64 {
+  mix(mix(hash, u64(row)), u64(part.bytes.sum(byte => Int(byte))))
+}
+
+pub fn Recipe.is_due(self, r0: u64) -> Bool { @conditions.all(salt => holds(salt, r0)) }
+
+fn holds(salt: u64, r0: u64) -> Bool { mix(salt, r0) % 6 > 0 }
+
+// The numbers that a system looks up. Some are living, some are deleted, and some are yet to come.
+pub fn sought(hash: u64) -> List<Entity> {
+  List.filled_by(6, nth => {
+    roll = mix(hash, u64(nth))
+    Entity { index: u32(roll % 24), generation: u32((roll >> 8) % 2) }
+  })
+}
 
 // The changes that a system asks for, given a hash of what it saw, and the entities that it
 // matched.
 pub fn Recipe.changes(self, hash: u64, matched: [Entity]) -> List<Change> {
   if not @defers { return [] }
-  var changes: List<Change> = [:spawn(some_parts(hash))]
-  for entity in matched.sorted_by(each => each.index) {
+  var changes: List<Change> = [:spawn(some_parts(hash), rows: Int(hash % 4))]
+  for entity in matched.sorted_by(each => each.index) + sought(hash)[..1] {
     roll = hash_cell(entity, hash)
-    part = Part.all[Int(roll >> 8) % Part.all.size].name
+    parts = some_parts(roll)
     match roll % 8 {
       0 => changes.push(:despawn(entity))
-      1 | 2 => changes.push(:insert(entity, part))
-      3 => changes.push(:remove(entity, part))
+      1 => changes.push(:insert(entity, parts))
+      2 => changes.push(:insert(entity, parts[..1]))
+      3 | 4 => changes.push(:remove(entity, parts[parts.size - 1]))
       else => {}
     }
   }
 
+  changes.push(:spawn(some_parts(~hash), rows: Int(hash / 4 % 3)))
   changes
 }
 
@@ -133,11 +184,11 @@ pub fn schedule_of(recipes: [Recipe]) -> Schedule {
     groups: recipe.groups,
     after: recipe.after,
     before: recipe.before,
-    conditions: [is_due(_, recipe)],
+    conditions: recipe.conditions.map(salt => holds_in(_, salt)),
   }))
 }
 
-fn is_due(world: World, recipe: Recipe) -> Bool { recipe.is_due(world.resources.r0.read()) }
+fn holds_in(world: World, salt: u64) -> Bool { holds(salt, world.resources.r0.read()) }
 
 fn run(edit context: Context, recipe: Recipe) {
   var hash = recipe.salt, matched = List<Entity>()
@@ -148,11 +199,21 @@ fn run(edit context: Context, recipe: Recipe) {
   for at, query in recipe.queries {
     touched = query.reads + query.writes
     for table in context.tables(at) {
+      if table.size() == 0 { panic("a system isn't shown empty tables") }
       matched.extend(table.entities())
       for name in touched {
         for row, value in table.columns.column(name).read() {
           hash = hash +% hash_cell(table.entities()[row], value)
         }
+      }
+    }
+
+    for entity in sought(hash) {
+      location = context.find(entity, at) else continue
+      table = context.tables(at)[location.table]
+      hash = mix(hash, table.entities()[location.row].index)
+      for name in touched {
+        hash = mix(hash, table.columns.column(name).read()[location.row])
       }
     }
   }
@@ -168,17 +229,20 @@ fn run(edit context: Context, recipe: Recipe) {
 
   for change in recipe.changes(hash, matched) {
     match change {
-      :spawn(parts) => context.commands.spawn(batch_of(parts, hash))
+      :spawn(parts, rows) => context.commands.spawn(batch_of(parts, rows, hash))
       :despawn(entity) => context.commands.despawn(entity)
-      :insert(entity, part) => context.commands.insert(entity, batch_of([part], hash))
+      :insert(entity, parts) => context.commands.insert(entity, batch_of(parts, 1, hash))
       :remove(entity, part) => context.commands.remove(entity, part)
     }
   }
 }
 
-fn batch_of(parts: [Text], value: u64) -> Components {
+fn batch_of(parts: [Text], rows: Size, hash: u64) -> Components {
   var batch = Components {}
-  for part in parts { batch.column(part) = Column.of([value]) }
+  for part in parts {
+    batch.column(part) = Column.of(List.filled_by(rows, row => new_value(hash, part, row)))
+  }
+
   batch
 }
 
