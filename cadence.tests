@@ -1,11 +1,12 @@
 import random { Rng }
 import ./tests/plain { PlainWorld }
-import ./tests/plain_plan { PlainPlan, conflict }
+import ./tests/plain_plan { PlainPlan }
 import ./tests/random_game { random_recipes, schedule_of, snapshot }
 import ./tests/wide_records { Components, Resources }
 
 // A test has only one thread, so this plays the workers' part. It keeps several systems running,
-// and finishes them in a random order.
+// and finishes them in a random order. Whenever a worker is idle, all that may run has to be
+// running.
 fn run_interleaved(
   edit schedule: random_game.Schedule,
   edit world: random_game.World,
@@ -13,18 +14,21 @@ fn run_interleaved(
   edit rng: Rng,
 ) {
   recipes = plain.recipes
-  var unfinished = Set.of(plain.stages.flatten())
-  unfinished.retain(id => recipes[id].is_due(world.resources.r0.read()))
+  due = recipes.map(recipe => recipe.is_due(world.resources.r0.read()))
+  var unfinished = Set.of(plain.stages.flatten().filter(id => due[id]))
   var running = List<Job<Components, Resources>>()
   workers = 2 + rng.below(8)
   schedule.run_frame_with(edit world, frame => {
     loop {
       while running.size < workers and frame.start_next() is some(job) {
         [system] = job.systems() else panic("with workers to spare, each job is one system")
-        recipe = recipes[system]
-        expect not running.any(other => conflict(recipe, recipes[other.systems()[0]]))
+        expect not running.any(other => plain.conflicts[system][other.systems()[0]])
         expect not plain.ancestors[system].has_any(unfinished)
         running.push(job)
+      }
+
+      if running.size < workers {
+        expect running.map(job => job.systems()[0]).sorted() == plain.free_systems(due, unfinished)
       }
 
       if running.is_empty() { return frame }
@@ -41,13 +45,24 @@ test "however systems are interleaved, none clash, and the world is the plain ve
   seed: u64,
 ) {
   var rng = random.new(seed)
-  recipes = random_recipes(edit rng, rng.below(25))
+  play_interleaved(edit rng, system_count: rng.below(25), frames: 6)
+}
+
+test "interleaved games with more systems than fit in a word or two are the plain version's" {
+  set_time_limit(120s)
+  system_count = each(60, 70, 140)
+  var rng = random.new(u64(system_count))
+  play_interleaved(edit rng, system_count, frames: 3)
+}
+
+fn play_interleaved(edit rng: Rng, system_count: Size, frames: Size) {
+  recipes = random_recipes(edit rng, system_count)
   var schedule = schedule_of(recipes), model = PlainWorld {}
   var in_order = random_game.World(Resources {}), interleaved = random_game.World(Resources {})
   var spreading = copy schedule
   spreading.always_spread()
   plain = PlainPlan(recipes)
-  for _ in 0..6 {
+  for _ in 0..frames {
     model.run_frame(plain)
     schedule.run_frame(edit in_order, max_threads: 1)
     run_interleaved(edit spreading, edit interleaved, plain, edit rng)
@@ -101,11 +116,13 @@ test "the stages, their order and the syncs are the plain version's" (seed: u64)
 test "exactly the conflicting pairs that have no order are reported" (seed: u64) {
   var rng = random.new(seed), expected = List<(Text, Text)>()
   recipes = random_recipes(edit rng, rng.below(15))
-  ancestors = PlainPlan(recipes).ancestors
+  PlainPlan { ancestors, conflicts, .. } = PlainPlan(recipes)
   for first, a in recipes {
     for second, b in recipes {
       is_ordered = ancestors[first].has(second) or ancestors[second].has(first)
-      if a.name < b.name and conflict(a, b) and not is_ordered { expected.push((a.name, b.name)) }
+      if a.name < b.name and conflicts[first][second] and not is_ordered {
+        expected.push((a.name, b.name))
+      }
     }
   }
 
@@ -122,14 +139,13 @@ test "a system waits for another only if they conflict or are ordered" (seed: u6
   var rng = random.new(seed)
   recipes = random_recipes(edit rng, rng.below(15))
   plan = schedule_of(recipes).frame.plan
-  ancestors = PlainPlan(recipes).ancestors
+  PlainPlan { ancestors, conflicts, .. } = PlainPlan(recipes)
   for later, node in plan.nodes {
     :system(second) = node else continue
     for earlier in 0..later {
       :system(first) = plan.nodes[earlier] else continue
       is_ordered = ancestors[second].has(first)
-      expect plan.graph.waits_for(later, earlier)
-        == (is_ordered or conflict(recipes[first], recipes[second]))
+      expect plan.graph.waits_for(later, earlier) == (is_ordered or conflicts[first][second])
     }
   }
 }

@@ -7,6 +7,7 @@ import ./random_game { Recipe, part_set_count, parts_in }
 pub data PlainPlan {
   recipes: List<Recipe>,
   ancestors: List<Set<Int>>,  // All that each system is ordered after, directly or not.
+  conflicts: List<List<Bool>>,
   stages: List<List<Int>>,
 }
 
@@ -15,12 +16,32 @@ pub fn PlainPlan.new(recipes: [Recipe]) -> PlainPlan {
   PlainPlan {
     recipes,
     ancestors: List.filled_by(recipes.size, id => find_ancestors(predecessors, id)),
+    conflicts: recipes.map(a => recipes.map(b => conflict(a, b))),
     stages: fill_stages(recipes, predecessors),
   }
 }
 
 pub fn PlainPlan.stage_names(self) -> List<List<Text>> {
   @stages.map(stage => stage.map(id => @recipes[id].name))
+}
+
+// Returns the unfinished systems that have nothing left to wait for, in the order of their ids.
+pub fn PlainPlan.free_systems(self, due: [Bool], unfinished: Set<Int>) -> List<Int> {
+  var free = List<Int>(), earlier = List<Int>()
+  for stage in @stages {
+    for id in stage.filter(each => unfinished.has(each)) {
+      if not earlier.any(other => @conflicts[id][other] or @ancestors[id].has(other)) {
+        free.push(id)
+      }
+
+      earlier.push(id)
+    }
+
+    has_sync = stage.any(id => due[id] and @recipes[id].defers)
+    if has_sync and not earlier.is_empty() { break }
+  }
+
+  free.sorted()
 }
 
 fn ids_where(count: Size, is_wanted: fn(Int) -> Bool) -> List<Int> {
@@ -63,7 +84,7 @@ fn fill_stages(recipes: [Recipe], predecessors: [List<Int>]) -> List<List<Int>> 
 }
 
 // Whether one writes what the other touches, on any entity that there could be.
-pub fn conflict(a: Recipe, b: Recipe) -> Bool { disturbs(a, b) or disturbs(b, a) }
+fn conflict(a: Recipe, b: Recipe) -> Bool { disturbs(a, b) or disturbs(b, a) }
 
 fn disturbs(writer: Recipe, other: Recipe) -> Bool {
   if writer.writes.any(name => other.reads.has(name) or other.writes.has(name)) { return true }
