@@ -13,7 +13,7 @@ pub type Frame<C: Columns, R: Fields> {
   internal readonly plan: Plan,
   engine: Box<Engine<C, R>>?,  // This is none while a job has it, to run a whole stage.
   course: Course = :spread,
-  progress: Progress = Progress(),
+  progress: Progress,
   should_run: List<Bool> = [],
   jobs_out: Size = 0,  // Not counting a grain.
   workers: Workers = :unknown,
@@ -22,6 +22,7 @@ pub type Frame<C: Columns, R: Fields> {
   loans_before: Int = 0,         // The engine's count as the frame began.
   internal always_spreads: Bool = false,
 }
+  claim @progress.follows(@plan.graph)
 
 // There are several if a job was asked for while another was out.
 type Workers = unknown | one | several
@@ -41,7 +42,8 @@ type Work<C: Columns, R: Fields> =
 internal fn Frame.new(take plan: Plan, bodies: [fn(edit Context<C, R>)]) -> Frame<C, R> {
   engine = Box.of(Engine<C, R>(plan.declared, bodies))
   pacer = Pacer(plan.declared.size)
-  Frame { plan, engine, pacer }
+  progress = Progress(plan.graph)
+  Frame { plan, engine, progress, pacer }
 }
 
 // Takes the world until `end` gives it back.
@@ -105,7 +107,7 @@ pub fn Frame.start_next(edit self) -> Job<C, R>? {
 
 // A sync is done here, and not as a job, since nothing could run beside it.
 fn Frame.next_system(edit self) -> Work<C, R>? {
-  while @progress.start_next() is some(node) {
+  while @progress.start_next(@plan.graph) is some(node) {
     match @plan.nodes[node] {
       :system(system) => return :system(node, @idle_engine().start(system))
       :sync(deferring) => {

@@ -17,12 +17,12 @@ fn declare(
 
 // Describes a frame in which every node takes the same time, as the groups that run together.
 fn waves(plan: Plan, skipped: [Str] = []) -> Text {
-  var progress = Progress(), found = List<Text>()
+  var progress = Progress(plan.graph), found = List<Text>()
   should_run = plan.declared.map(system => not skipped.has(system.constraints.name))
   progress.begin(plan.graph, plan.active_nodes(should_run))
   while not progress.is_done() {
     var wave = List<Size>()
-    while progress.start_next() is some(node) { wave.push(node) }
+    while progress.start_next(plan.graph) is some(node) { wave.push(node) }
     expect not wave.is_empty()
     for node in wave { progress.finish(plan.graph, node) }
     found.push(wave.map(node => node_name(plan, node)).join(" "))

@@ -1,4 +1,7 @@
 import random
+import runtime
+import sim
+import tasks
 
 // The sizes cross the boundaries between words.
 test "a node is ready exactly when the active nodes that it waits for have finished" (seed: u64) {
@@ -7,20 +10,20 @@ test "a node is ready exactly when the active nodes that it waits for have finis
   sparsity = 1 + rng.below(40)
   waits = List.filled_by(size, later => List.filled_by(later, _ => rng.below(sparsity) == 0))
   graph = WaitGraph(size, (later, earlier) => waits[later][earlier])
-  var progress = Progress()
+  var progress = Progress(graph)
   for _ in 0..2 {
     var unfinished = List.filled_by(size, _ => rng.below(4) > 0), running = List<Size>()
     progress.begin(graph, unfinished)
     while unfinished.has(true) {
       expect not progress.is_done()
-      while progress.start_next() is some(node) { running.push(node) }
+      while progress.start_next(graph) is some(node) { running.push(node) }
       expect running.sorted() == free_nodes(waits, unfinished)
       node = running.swap_remove(rng.below(running.size))
       progress.finish(graph, node)
       unfinished[node] = false
     }
 
-    expect progress.is_done() and progress.start_next() is none
+    expect progress.is_done() and progress.start_next(graph) is none
   }
 }
 
@@ -34,4 +37,19 @@ fn free_nodes(waits: [List<Bool>], unfinished: [Bool]) -> List<Size> {
   }
 
   free
+}
+
+test "only a node that's running can be finished" {
+  node = each(0, 1, 2)  // These are finished, ready and waiting.
+  sim.allow_panics(1)
+  expect tasks.isolated(() => {
+    graph = WaitGraph(3, (_, _) => true)
+    var progress = Progress(graph)
+    progress.begin(graph, [true, true, true])
+    expect progress.start_next(graph) == 0
+    progress.finish(graph, 0)
+    progress.finish(graph, node)
+  }) fails tasks.StopReport(_)
+
+  expect (try runtime.last_stop()).message.contains("hadn't started")
 }
