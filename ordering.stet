@@ -1,6 +1,7 @@
 // Turns the names in `before` and `after` into one order of the systems.
 
 import graph { Graph }
+import ./sorting { are_ids, find_successors, is_order, sort_by_rank }
 import ./systems { Problem }
 
 internal data Constraints {
@@ -10,32 +11,129 @@ internal data Constraints {
   before: List<Text> = [],
 }
 
+// A system's own name stands for a group of one.
+spec fn Constraints.answers_to(self, name: Text) -> Bool { @name == name or @groups.has(name) }
+
+// Whether either of the two says that `later` comes after this one.
+internal spec fn Constraints.precedes(self, later: Constraints) -> Bool {
+  (any name in later.after { @answers_to(name) }) or any name in @before { later.answers_to(name) }
+}
+
 // Returns, for each system, the systems that it's directly ordered after.
 internal fn find_predecessors(declared: [Constraints]) -> List<List<Size>> fails Problem {
+  claim if succeeds { result.size == declared.size }
+  claim if succeeds {
+    every later in 0..declared.size {
+      every earlier: Size {
+        result[later].has(earlier)
+          == (earlier < declared.size and declared[earlier].precedes(declared[later]))
+      }
+    }
+  }
+
   members = members_by_name(declared)
   var predecessors = List.filled(declared.size, List<Size>())
   for id, system in declared {
-    for name in system.after {
+    invariant has_found(declared, predecessors, id, 0, 0)
+
+    for at, name in system.after {
+      invariant has_found(declared, predecessors, id, at, 0)
+
       predecessors[id].extend(members.get(name) else fail :unknown_system(system.name, name))
     }
 
-    for name in system.before {
+    for at, name in system.before {
+      invariant has_found(declared, predecessors, id, system.after.size, at)
+
       later_ones = members.get(name) else fail :unknown_system(system.name, name)
-      for later in later_ones { predecessors[later].push(id) }
+      add_to_each(edit predecessors, later_ones, id)
     }
   }
 
   predecessors
 }
 
-// A system's own name stands for a group of one.
+// Whether the lists have just what's said by the systems before `id`, and by that one's first
+// names.
+spec fn has_found(
+  declared: [Constraints],
+  predecessors: [List<Size>],
+  id: Int,
+  afters: Int,
+  befores: Int,
+) -> Bool {
+  predecessors.size == declared.size and every later, found in predecessors {
+    every earlier: Size {
+      found.has(earlier)
+        == (earlier < declared.size
+          and ((any at, name in declared[later].after {
+            (later < id or (later == id and at < afters)) and declared[earlier].answers_to(name)
+          })
+            or any at, name in declared[earlier].before {
+              (earlier < id or (earlier == id and at < befores))
+                and declared[later].answers_to(name)
+            }))
+    }
+  }
+}
+
+fn add_to_each(edit lists: [List<Size>], ids: [Size], item: Size) {
+  claim every id, list in lists {
+    every other: Size {
+      list.has(other) == ((old lists)[id].has(other) or (other == item and ids.has(id)))
+    }
+  }
+
+  for at, each in ids {
+    invariant every id, list in lists {
+      every other: Size {
+        list.has(other) == ((old lists)[id].has(other) or (other == item and ids[..at].has(id)))
+      }
+    }
+
+    lists[each].push(item)
+  }
+}
+
 fn members_by_name(declared: [Constraints]) -> Map<Text, List<Size>> fails Problem {
+  claim if succeeds {
+    every name: Text {
+      every id: Size {
+        is_listed(result, name, id) == (id < declared.size and declared[id].answers_to(name))
+      }
+    }
+  }
+
   var members = Map<Text, List<Size>>()
   for id, system in declared {
-    for group in system.groups { members.get_or_insert(group, []).push(id) }
+    invariant every name: Text {
+      every other: Size {
+        is_listed(members, name, other) == (other < id and declared[other].groups.has(name))
+      }
+    }
+
+    for at, group in system.groups {
+      invariant every name: Text {
+        every other: Size {
+          is_listed(members, name, other)
+            == ((other < id and declared[other].groups.has(name))
+              or (other == id and system.groups[..at].has(name)))
+        }
+      }
+
+      members.get_or_insert(group, []).push(id)
+    }
   }
 
   for id, system in declared {
+    invariant every name: Text {
+      every other: Size {
+        is_listed(members, name, other)
+          == (other < declared.size
+            and (declared[other].groups.has(name) or (other < id and declared[other].name == name)))
+      }
+    }
+
     if members.has(system.name) { fail :duplicate_name(system.name) }
     members[system.name] = [id]
   }
@@ -43,53 +141,21 @@ fn members_by_name(declared: [Constraints]) -> Map<Text, List<Size>> fails Probl
   members
 }
 
+spec fn is_listed(members: Map<Text, List<Size>>, name: Text, id: Size) -> Bool {
+  members.get(name) is some(ids) and ids.has(id)
+}
+
 // Lists each system after its predecessors.
 internal fn sort_systems(declared: [Constraints], predecessors: [List<Size>]) -> List<Size>
     fails Problem {
-  order = sort_by_rank(predecessors, List<Size>.filled(predecessors.size, 0))
-  if order.size < predecessors.size {
-    fail :cycle(find_cycle(predecessors).map(id => declared[id].name))
+  proved require are_ids(predecessors)
+  claim if succeeds { is_order(predecessors, result) }
+  claim if fails {
+    every order: List<Size> { not is_order(predecessors, order) }
   }
 
-  order
-}
-
-// Lists each system after its predecessors, and leaves out any that a cycle holds back. Of those
-// that could come next, it takes the one with the lowest rank, and then the one that was declared
-// first. A game's results depend on that choice, so it isn't left to the graph library.
-internal fn sort_by_rank(predecessors: [List<Size>], ranks: [Size]) -> List<Size> {
-  successors = find_successors(predecessors)
-  var unsorted = predecessors.map(earlier => earlier.size)
-  var ready = Heap<Ranked>()
-  var order = List<Size>()
-  for id, count in unsorted {
-    if count == 0 { ready.push(Ranked { rank: ranks[id], id }, goes_first) }
-  }
-
-  while ready.pop(goes_first) is some(next) {
-    order.push(next.id)
-    for id in successors[next.id] {
-      unsorted[id] -= 1
-      if unsorted[id] == 0 { ready.push(Ranked { rank: ranks[id], id }, goes_first) }
-    }
-  }
-
-  order
-}
-
-type Ranked { rank: Size, id: Size }
-
-fn goes_first(a: Ranked, b: Ranked) -> Bool {
-  a.rank < b.rank or (a.rank == b.rank and a.id < b.id)
-}
-
-fn find_successors(predecessors: [List<Size>]) -> List<List<Size>> {
-  var successors = List.filled(predecessors.size, List<Size>())
-  for later, earlier_ones in predecessors {
-    for earlier in earlier_ones { successors[earlier].push(later) }
-  }
-
-  successors
+  sort_by_rank(predecessors, List<Size>.filled(predecessors.size, 0))
+    else fail :cycle(find_cycle(predecessors).map(id => declared[id].name))
 }
 
 fn find_cycle(predecessors: [List<Size>]) -> List<u32> {

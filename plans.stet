@@ -6,8 +6,9 @@
 import bitset { BitSet }
 import ./access { Access, Usage }
 import ./layering { Step, assign_stages }
-import ./ordering { Constraints, find_predecessors, sort_by_rank, sort_systems }
+import ./ordering { Constraints, find_predecessors, sort_systems }
 import ./signatures { sketch_of }
+import ./sorting { sort_by_rank }
 import ./systems { Problem }
 import ./waiting { WaitGraph }
 
@@ -33,7 +34,8 @@ internal fn Plan.new(take declared: List<Declaration>) -> Plan fails Problem {
   stage_of = find_stages(declared, order, predecessors)
 
   // A sync frees all that wait for it at once, so the order is only settled once the stages are.
-  stages = group_by_stage(sort_by_rank(predecessors, stage_of), stage_of)
+  by_stage = sort_by_rank(predecessors, stage_of) else panic("they were sorted once already")
+  stages = group_by_stage(by_stage, stage_of)
   nodes = insert_syncs(declared, stages)
   components = declared.map(system => Sketch(system.access.queries.map(query => query.usage)))
   resources = declared.map(system => Sketch([system.access.resources]))
@@ -83,7 +85,9 @@ fn find_ancestors(order: [Size], predecessors: [List<Size>]) -> List<BitSet> {
 
 // Returns each system's stage.
 fn find_stages(declared: [Declaration], order: [Size], predecessors: [List<Size>]) -> List<Size> {
-  var positions = List<Size>.filled(order.size, 0)
+  claim result.size == predecessors.size
+
+  var positions = List<Size>.filled(predecessors.size, 0)
   for position, id in order { positions[id] = position }
   steps = order.map(id => Step {
     defers: declared[id].defers,
