@@ -4,10 +4,10 @@
 // a frame is spread over threads, it has the result of running them one at a time in that order.
 
 import bitset { BitSet }
-import ./access { Access, Usage }
+import ./access { Access }
 import ./layering { Step, assign_stages }
 import ./ordering { Constraints, find_predecessors, sort_systems }
-import ./signatures { sketch_of }
+import ./sketches { Sketch, no_conflict_is_ruled_out }
 import ./sorting { sort_by_rank }
 import ./systems { Problem }
 import ./waiting { WaitGraph }
@@ -37,31 +37,61 @@ internal fn Plan.new(take declared: List<Declaration>) -> Plan fails Problem {
   by_stage = sort_by_rank(predecessors, stage_of) else panic("they were sorted once already")
   stages = group_by_stage(by_stage, stage_of)
   nodes = insert_syncs(declared, stages)
-  components = declared.map(system => Sketch(system.access.queries.map(query => query.usage)))
-  resources = declared.map(system => Sketch([system.access.resources]))
-  graph = WaitGraph(nodes.size, (later, earlier) => {
-    // A sync moves rows between tables, so it needs the whole world to itself.
-    :system(first) = nodes[earlier] else return true
-    :system(second) = nodes[later] else return true
-    if ancestors[second].has(first) { return true }
-    (components[first].may_clash(components[second])
-        or resources[first].may_clash(resources[second]))
-      and declared[first].access.conflicts_with(declared[second].access)
-  })
-
+  graph = find_waits(declared, ancestors, nodes)
   Plan { declared, ancestors, stages, nodes, graph }
 }
 
-// Some usages, folded into two words. They rule out most conflicts much faster than the full test.
-type Sketch { touched: u64, written: u64 }
+fn find_waits(declared: [Declaration], ancestors: [BitSet], nodes: [Node]) -> WaitGraph {
+  require ancestors.size == declared.size
+  require every node in nodes {
+    if node is :system(id) { id < declared.size }
+  }
 
-fn Sketch.new(usages: [Usage]) -> Sketch {
-  written = sketch_of(usages.flat_map(usage => usage.writes))
-  Sketch { touched: written | sketch_of(usages.flat_map(usage => usage.reads)), written }
+  claim result.size == nodes.size
+  claim every later in 0..nodes.size {
+    every earlier in 0..later {
+      result.has_wait(later, earlier)
+        == must_wait(declared, ancestors, nodes[later], nodes[earlier])
+    }
+  }
+
+  sketches = declared.map(system => Sketch(system.access))
+  prove every first in 0..declared.size {
+    every second in 0..declared.size {
+      if declared[first].access.conflicts_with(declared[second].access) {
+        sketches[first].may_conflict(sketches[second])
+      }
+    }
+  } by {
+    no_conflict_is_ruled_out(
+      declared[first].access,
+      declared[second].access,
+      sketches[first],
+      sketches[second],
+    )
+  }
+
+  WaitGraph(nodes.size, (later, earlier) => {
+    :system(first) = nodes[earlier] else return true
+    :system(second) = nodes[later] else return true
+    if ancestors[second].has(first) { return true }
+    sketches[first].may_conflict(sketches[second])
+      and declared[first].access.conflicts_with(declared[second].access)
+  })
 }
 
-fn Sketch.may_clash(self, other: Sketch) -> Bool {
-  (@written & other.touched) | (other.written & @touched) != 0
+// A sync moves rows between tables, so it needs the whole world to itself.
+spec fn must_wait(
+  declared: [Declaration],
+  ancestors: [BitSet],
+  later: Node,
+  earlier: Node,
+) -> Bool {
+  :system(first) = earlier else return true
+  :system(second) = later else return true
+  max(first, second) < min(declared.size, ancestors.size)
+    and (ancestors[second].has(first)
+      or declared[first].access.conflicts_with(declared[second].access))
 }
 
 // Flags the nodes that a frame runs. A sync is skipped if all of its systems are.

@@ -25,8 +25,19 @@ internal fn components_in(signature: [u64]) -> List<Size> {
 
 // Folds any set of fields into one word. Sets whose sketches don't meet have no field in common.
 internal fn sketch_of(fields: [Size]) -> u64 {
+  claim every at in 0..64 {
+    has_bit(result, at) == any field in fields { field % 64 == at }
+  }
+
   var sketch: u64 = 0
-  for field in fields { sketch |= bit(field) }
+  for done, field in fields {
+    invariant every at in 0..64 {
+      has_bit(sketch, at) == any each in fields[..done] { each % 64 == at }
+    }
+
+    sketch |= bit(field)
+  }
+
   sketch
 }
 
