@@ -16,7 +16,7 @@ Ambiguity is Shown {
 
 // Being in different stages doesn't count as an order, since it's the layering that chose that.
 internal fn find_ambiguities(plan: Plan, catalog: Catalog) -> List<Ambiguity> {
-  order = plan.stages.flatten()
+  order = plan.order
   var found = List<Ambiguity>()
   for at, earlier in order {
     for later in order[at + 1..] {

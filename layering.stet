@@ -44,7 +44,7 @@ fn earliest_stage(steps: [Step], stages: [Size], after: [Size]) -> Size {
 }
 
 // No system comes before one that it's ordered after, and a sync separates them if that one defers.
-spec fn is_layering(steps: [Step], stages: [Size]) -> Bool {
+internal spec fn is_layering(steps: [Step], stages: [Size]) -> Bool {
   stages.size == steps.size
     and every at in 0..steps.size { follows(steps, stages, steps[at].after, stages[at]) }
 }

@@ -5,45 +5,133 @@
 
 import bitset { BitSet }
 import ./access { Access }
-import ./layering { Step, assign_stages }
+import ./ancestry { ancestors_come_first, find_ancestors }
 import ./ordering { Constraints, find_predecessors, sort_systems }
 import ./sketches { Sketch, no_conflict_is_ruled_out }
-import ./sorting { sort_by_rank }
+import ./stages {
+  Node, ancestors_are_staged, count_syncs, defers_below, find_stages, group_by_stage, insert_syncs,
+  is_staging, joined, keeps_order, sort_by_stage,
+}
 import ./systems { Problem }
 import ./waiting { WaitGraph }
 
 internal data Declaration { constraints: Constraints, access: Access, defers: Bool }
 
-// A system's id is its position among the declarations. A sync lists the systems whose changes it
-// applies, in order.
-internal type Node = system(Size) | sync(List<Size>)
-
-internal data Plan {
-  declared: List<Declaration>,
-  ancestors: List<BitSet>,  // All that each system is ordered after, directly or not.
-  stages: List<List<Size>>,
-  nodes: List<Node>,
-  graph: WaitGraph,
+internal type Plan {
+  internal readonly declared: List<Declaration>,
+  // All that each system is ordered after, directly or not.
+  internal readonly ancestors: List<BitSet>,
+  internal readonly order: List<Size>,
+  internal readonly stages: List<List<Size>>,
+  internal readonly nodes: List<Node>,
+  internal readonly graph: WaitGraph,
 }
+  claim are_ancestors(@declared, @ancestors)
+  // The order has each system once, after its ancestors. The stages and the nodes both follow it.
+  claim every id: Size { @order.has(id) == (id < @declared.size) }
+  claim every at, id in @order {
+    not @order[..at].has(id) and every earlier: Size {
+      if @ancestors[id].has(earlier) { @order[..at].has(earlier) }
+    }
+  }
+  claim joined(@stages) == @order and keeps_order(@nodes, @order)
+  // A system's changes are applied in the same frame, and before any that's ordered after it
+  // starts.
+  claim every at, node in @nodes {
+    if node is :system(id) and @declared[id].defers { is_applied(@nodes, @ancestors, at, id) }
+  }
+  claim every number, stage in @stages {
+    every later in stage {
+      every earlier in 0..@declared.size {
+        if @ancestors[later].has(earlier) and @declared[earlier].defers {
+          any before in 0..number { @stages[before].has(earlier) }
+        }
+      }
+    }
+  }
+  claim @graph.size == @nodes.size
+  claim every later in 0..@nodes.size {
+    every earlier in 0..later {
+      @graph.has_wait(later, earlier)
+        == must_wait(@declared, @ancestors, @nodes[later], @nodes[earlier])
+    }
+  }
 
 internal fn Plan.new(take declared: List<Declaration>) -> Plan fails Problem {
-  constraints = declared.map(system => system.constraints)
-  predecessors = find_predecessors(constraints)
-  order = sort_systems(constraints, predecessors)
-  ancestors = find_ancestors(order, predecessors)
-  stage_of = find_stages(declared, order, predecessors)
+  claim if succeeds { identical(result.declared, old declared) }
 
-  // A sync frees all that wait for it at once, so the order is only settled once the stages are.
-  by_stage = sort_by_rank(predecessors, stage_of) else panic("they were sorted once already")
-  stages = group_by_stage(by_stage, stage_of)
-  nodes = insert_syncs(declared, stages)
+  // No way of placing syncs that keeps the declared order has fewer.
+  claim if succeeds {
+    every syncs_before: List<Size> {
+      every total: Size {
+        if has_enough_syncs(result.declared, syncs_before, total) {
+          count_syncs(result.nodes) <= total
+        }
+      }
+    }
+  }
+
+  constraints = declared.map(system => system.constraints)
+  defers = declared.map(system => system.defers)
+  predecessors = find_predecessors(constraints)
+  first_order = sort_systems(constraints, predecessors)
+  ancestors = find_ancestors(predecessors, first_order)
+  stage_of = find_stages(defers, predecessors, first_order)
+  order = sort_by_stage(predecessors, stage_of)
+  stages = group_by_stage(order, stage_of)
+  nodes = insert_syncs(defers, order, stage_of)
   graph = find_waits(declared, ancestors, nodes)
-  Plan { declared, ancestors, stages, nodes, graph }
+  proof ancestors_come_first(predecessors, ancestors, order, order.size)
+  proof ancestors_are_staged(defers, predecessors, ancestors, stage_of, order, order.size)
+  prove every syncs_before: List<Size> {
+    every total: Size {
+      if has_enough_syncs(declared, syncs_before, total) {
+        is_staging(defers, predecessors, syncs_before) and defers_below(defers, stage_of, total)
+      }
+    }
+  }
+
+  Plan { declared, ancestors, order, stages, nodes, graph }
+}
+
+// A system's ancestors are those that it's directly ordered after, and their ancestors.
+spec fn are_ancestors(declared: [Declaration], ancestors: [BitSet]) -> Bool {
+  ancestors.size == declared.size and every later, system in declared {
+    every earlier: Size {
+      ancestors[later].has(earlier) == any id, other in declared {
+        other.constraints.precedes(system.constraints)
+          and (id == earlier or ancestors[id].has(earlier))
+      }
+    }
+  }
+}
+
+// Whether a later sync lists the system at node `at`, and none of its successors comes before that.
+spec fn is_applied(nodes: [Node], ancestors: [BitSet], at: Int, id: Size) -> Bool {
+  any sync, node in nodes {
+    at < sync and node is :sync(ids) and ids.has(id) and every earlier in 0..sync {
+      if nodes[earlier] is :system(other) {
+        other < ancestors.size and not ancestors[other].has(id)
+      }
+    }
+  }
+}
+
+// Whether a frame with `total` syncs, and this many ahead of each system, would keep the declared
+// order and apply every change.
+spec fn has_enough_syncs(declared: [Declaration], syncs_before: [Size], total: Size) -> Bool {
+  syncs_before.size == declared.size and every earlier, first in declared {
+    syncs_before[earlier] + Int(first.defers) <= total and every later, second in declared {
+      if first.constraints.precedes(second.constraints) {
+        syncs_before[earlier] + Int(first.defers) <= syncs_before[later]
+      }
+    }
+  }
 }
 
 fn find_waits(declared: [Declaration], ancestors: [BitSet], nodes: [Node]) -> WaitGraph {
-  require ancestors.size == declared.size
-  require every node in nodes {
+  proved require ancestors.size == declared.size
+  proved require every node in nodes {
     if node is :system(id) { id < declared.size }
   }
 
@@ -100,51 +188,4 @@ internal fn Plan.active_nodes(self, should_run: [Bool]) -> List<Bool> {
     :system(id) => should_run[id]
     :sync(ids) => ids.any(id => should_run[id])
   })
-}
-
-fn find_ancestors(order: [Size], predecessors: [List<Size>]) -> List<BitSet> {
-  var ancestors = List.filled(order.size, BitSet())
-  for id in order {
-    var found = BitSet.of(predecessors[id])
-    for earlier in predecessors[id] { found.add_all(ancestors[earlier]) }
-    ancestors[id] = found
-  }
-
-  ancestors
-}
-
-// Returns each system's stage.
-fn find_stages(declared: [Declaration], order: [Size], predecessors: [List<Size>]) -> List<Size> {
-  claim result.size == predecessors.size
-
-  var positions = List<Size>.filled(predecessors.size, 0)
-  for position, id in order { positions[id] = position }
-  steps = order.map(id => Step {
-    defers: declared[id].defers,
-    after: predecessors[id].map(earlier => positions[earlier]),
-  })
-
-  stages = assign_stages(steps)
-  positions.map(position => stages[position])
-}
-
-fn group_by_stage(order: [Size], stage_of: [Size]) -> List<List<Size>> {
-  var stages = List<List<Size>>()
-  for id in order {
-    stages.grow_to(stage_of[id] + 1, [])
-    stages[stage_of[id]].push(id)
-  }
-
-  stages
-}
-
-fn insert_syncs(declared: [Declaration], stages: [List<Size>]) -> List<Node> {
-  var nodes = List<Node>()
-  for stage in stages {
-    for id in stage { nodes.push(:system(id)) }
-    deferring = stage.filter(id => declared[id].defers)
-    if not deferring.is_empty() { nodes.push(:sync(deferring)) }
-  }
-
-  nodes
 }

@@ -230,3 +230,27 @@ proof fn none_is_left_out(predecessors: [List<Size>], placed: [Size], other: [Si
 
   if count > 0 { none_is_left_out(predecessors, placed, other, count - 1) }
 }
+
+// No system has a lower rank than its predecessors.
+internal spec fn ranks_agree(predecessors: [List<Size>], ranks: [Size]) -> Bool {
+  ranks.size == predecessors.size and every later, direct in predecessors {
+    every earlier in direct { earlier < ranks.size and ranks[earlier] <= ranks[later] }
+  }
+}
+
+internal proof fn ranks_never_fall(
+  predecessors: [List<Size>],
+  ranks: [Size],
+  order: [Size],
+  at: Size,
+  end: Size,
+) {
+  require is_order(predecessors, order), takes_first(predecessors, ranks, order)
+  require ranks_agree(predecessors, ranks), at < end <= order.size
+  claim every later in at..end { ranks[order[at]] <= ranks[order[later]] }
+
+  if end > at + 1 {
+    ranks_never_fall(predecessors, ranks, order, at, end - 1)
+    cases could_follow(predecessors, order[..at], order[end - 1])
+  }
+}
