@@ -67,6 +67,7 @@ pub type Schedule<C: Columns, R: Fields> {
   catalog: Catalog,
   frame: Frame<C, R>,
 }
+  claim @frame.is_between_frames()
 
 type Condition<C: Columns, R: Fields> { system: Size, holds: fn(World<C, R>) -> Bool }
 

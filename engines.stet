@@ -68,6 +68,8 @@ internal type Run<C: Columns, R: Fields> {
 }
 
 internal fn Engine.start(edit self, system: Size) -> Run<C, R> {
+  claim result.system == system
+
   runner = @runners[system].take() else panic("a system starts once in a frame")
   var context = @take_context()
   context.borrow_directory(edit @world)

@@ -4,8 +4,11 @@ import ./cells { Fields }
 import ./components { Columns }
 import ./contexts { Context }
 import ./engines { Engine, Run }
+import ./frame_rules {
+  has_nothing_to_start, is_idle, is_waiting, keeps_waits, moves_only, runs_no_clash,
+}
 import ./pacing { Choice, Grain, Hourglass, Pacer }
-import ./plans { Plan }
+import ./plans { Plan, is_active }
 import ./waiting { Progress }
 import ./worlds { World }
 
@@ -23,6 +26,11 @@ pub type Frame<C: Columns, R: Fields> {
   internal always_spreads: Bool = false,
 }
   claim @progress.follows(@plan.graph)
+  claim @course is :spread or is_idle(@progress)
+  claim runs_no_clash(@plan, @progress)
+  claim keeps_waits(@plan, @progress, @should_run)
+
+internal spec fn Frame.is_between_frames(self) -> Bool { is_idle(@progress) }
 
 // There are several if a job was asked for while another was out.
 type Workers = unknown | one | several
@@ -38,8 +46,14 @@ type Work<C: Columns, R: Fields> =
   | stage(systems: List<Size>, Box<Engine<C, R>>)
   | grain(Grain)
 
+spec fn Work.node(self) -> Size? {
+  if self is :system(node, _) { node } else { none }
+}
+
 // `bodies` has a function for each of the plan's systems.
 internal fn Frame.new(take plan: Plan, bodies: [fn(edit Context<C, R>)]) -> Frame<C, R> {
+  claim result.is_between_frames()
+
   engine = Box.of(Engine<C, R>(plan.declared, bodies))
   pacer = Pacer(plan.declared.size)
   progress = Progress(plan.graph)
@@ -48,6 +62,14 @@ internal fn Frame.new(take plan: Plan, bodies: [fn(edit Context<C, R>)]) -> Fram
 
 // Takes the world until `end` gives it back.
 internal fn Frame.begin(edit self, edit world: World<C, R>, take should_run: List<Bool>) {
+  proved require @is_between_frames()
+  claim @should_run == old should_run
+  claim if @course is :spread {
+    every at, node in @plan.nodes { is_waiting(@progress, at) == is_active(node, @should_run) }
+  } else {
+    @course == :in_turn(0)
+  }
+
   @idle_engine().begin(edit world)
   loans = @idle_engine().loans
   last_frames_loans = loans - replace(edit @loans_before, loans)
@@ -74,6 +96,8 @@ fn Frame.choose(edit self, should_run: [Bool]) -> Choice {
 }
 
 internal fn Frame.end(edit self, edit world: World<C, R>) {
+  claim @is_between_frames()
+
   if not @is_done() {
     panic("a frame ended before all of its systems had finished")
   }
@@ -85,6 +109,8 @@ internal fn Frame.end(edit self, edit world: World<C, R>) {
 }
 
 fn Frame.is_done(self) -> Bool {
+  claim if result { is_idle(@progress) }
+
   match @course {
     :spread => @progress.is_done()
     :in_turn(next_stage) => next_stage == @plan.stages.size and @engine is not none
@@ -93,6 +119,18 @@ fn Frame.is_done(self) -> Bool {
 
 // Returns none if nothing is left that can start yet.
 pub fn Frame.start_next(edit self) -> Job<C, R>? {
+  claim if result is some(job) and job.work is :system(node, run) {
+    @has_just_started(old @progress, node, run.system)
+  }
+
+  claim if result is none { has_nothing_to_start(@plan, @progress) }
+  claim moves_only(
+    @plan,
+    old @progress,
+    @progress,
+    if result is some(job) { job.work.node() } else { none },
+  )
+
   if @jobs_out > 0 {
     @workers = :several
     if edit @hourglass is some(hourglass) and hourglass.next_grain() is some(grain) {
@@ -107,7 +145,29 @@ pub fn Frame.start_next(edit self) -> Job<C, R>? {
 
 // A sync is done here, and not as a job, since nothing could run beside it.
 fn Frame.next_system(edit self) -> Work<C, R>? {
+  proved require @course is :spread
+  claim moves_only(
+    @plan,
+    old @progress,
+    @progress,
+    if result is some(work) { work.node() } else { none },
+  )
+  claim if result is none {
+    has_nothing_to_start(@plan, @progress)
+  } else {
+    result is some(:system(node, run)) and @has_just_started(old @progress, node, run.system)
+  }
+
   while @progress.start_next(@plan.graph) is some(node) {
+    invariant @progress.follows(@plan.graph)
+      and runs_no_clash(@plan, @progress)
+      and keeps_waits(@plan, @progress, @should_run)
+    invariant moves_only(@plan, old @progress, @progress, none)
+    invariant @course is :spread and identical(@plan, old @plan)
+    invariant every other in 0..@plan.nodes.size {
+      if is_waiting(@progress, other) { is_waiting(old @progress, other) }
+    }
+
     match @plan.nodes[node] {
       :system(system) => return :system(node, @idle_engine().start(system))
       :sync(deferring) => {
@@ -120,7 +180,28 @@ fn Frame.next_system(edit self) -> Work<C, R>? {
   none
 }
 
+spec fn Frame.has_just_started(self, before: Progress, node: Size, system: Size) -> Bool {
+  node < @plan.nodes.size
+    and @plan.nodes[node] == :system(system)
+    and is_waiting(before, node)
+    and @progress.running.has(node)
+}
+
+// A stage's job takes the engine, so no other can start until it's back.
 fn Frame.next_stage(edit self) -> Work<C, R>? {
+  claim if result is none {
+    @engine is none or @course is :spread or @course == :in_turn(@plan.stages.size)
+  }
+
+  claim if result is some(work) {
+    old @engine is not none
+      and @engine is none
+      and old @course is :in_turn(stage)
+      and @course == :in_turn(stage + 1)
+      and work is :stage(systems, _)
+      and systems == @plan.stages[stage].filter(system => @should_run[system])
+  }
+
   :in_turn(stage) = @course else return none
   if stage == @plan.stages.size { return none }
   engine = try @engine.take()
@@ -148,6 +229,9 @@ internal fn Job.systems(self) -> List<Size> {
 }
 
 pub fn Frame.finish(edit self, take job: Job<C, R>) {
+  claim moves_only(@plan, old @progress, @progress, (old job).work.node())
+  claim if (old job).work.node() is some(node) { not @progress.is_unfinished(node) }
+
   if job.work is not :grain(_) { @jobs_out -= 1 }
   match take job.work {
     :grain(grain) => if edit @hourglass is some(hourglass) { hourglass.land(grain) }

@@ -169,7 +169,7 @@ fn find_waits(declared: [Declaration], ancestors: [BitSet], nodes: [Node]) -> Wa
 }
 
 // A sync moves rows between tables, so it needs the whole world to itself.
-spec fn must_wait(
+internal spec fn must_wait(
   declared: [Declaration],
   ancestors: [BitSet],
   later: Node,
@@ -184,8 +184,18 @@ spec fn must_wait(
 
 // Flags the nodes that a frame runs. A sync is skipped if all of its systems are.
 internal fn Plan.active_nodes(self, should_run: [Bool]) -> List<Bool> {
+  claim result.size == @nodes.size
+    and every at, node in @nodes { result[at] == is_active(node, should_run) }
+
   @nodes.map(node => match node {
     :system(id) => should_run[id]
     :sync(ids) => ids.any(id => should_run[id])
   })
+}
+
+internal spec fn is_active(node: Node, should_run: [Bool]) -> Bool {
+  match node {
+    :system(id) => should_run.get(id) == true
+    :sync(ids) => any id in ids { should_run.get(id) == true }
+  }
 }

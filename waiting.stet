@@ -173,18 +173,6 @@ internal fn Progress.is_done(self) -> Bool {
   @unfinished.all(word => word == 0)
 }
 
-// A frame can't get stuck. If nothing is running or can start, everything has finished.
-internal proof fn never_stuck(progress: Progress, graph: WaitGraph, count: Size) {
-  require progress.follows(graph)
-  require every node in 0..graph.size {
-    not progress.running.has(node) and not progress.can_start(graph, node)
-  }
-
-  claim every node in 0..count { not progress.is_unfinished(node) }
-
-  if count > 0 { never_stuck(progress, graph, count - 1) }
-}
-
 // Has a node watch the last one that it still waits for, which is known to be before `limit`, or
 // makes it ready if there's none.
 inline fn Progress.watch(edit self, graph: WaitGraph, node: Size, limit: Size) {
