@@ -14,31 +14,65 @@ Ambiguity is Shown {
   }
 }
 
-// Being in different stages doesn't count as an order, since it's the layering that chose that.
 internal fn find_ambiguities(plan: Plan, catalog: Catalog) -> List<Ambiguity> {
-  order = plan.order
-  var found = List<Ambiguity>()
-  for at, earlier in order {
-    for later in order[at + 1..] {
-      first = plan.declared[earlier]
-      second = plan.declared[later]
-      if plan.ancestors[later].has(earlier) or not first.access.conflicts_with(second.access) {
-        continue
-      }
+  ambiguous_pairs(plan).map(((earlier, later)) => {
+    first = plan.declared[earlier]
+    second = plan.declared[later]
+    Ambiguity {
+      first: first.constraints.name,
+      second: second.constraints.name,
+      components: names_of(contested_components(first.access, second.access), catalog.components),
+      resources: names_of(
+        contested(first.access.resources, second.access.resources),
+        catalog.resources,
+      ),
+    }
+  })
+}
 
-      found.push(Ambiguity {
-        first: first.constraints.name,
-        second: second.constraints.name,
-        components: names_of(contested_components(first.access, second.access), catalog.components),
-        resources: names_of(
-          contested(first.access.resources, second.access.resources),
-          catalog.resources,
-        ),
-      })
+// Lists each such pair once, with the one that runs first on the left.
+fn ambiguous_pairs(plan: Plan) -> List<(Size, Size)> {
+  claim every pair in result { max(pair.0, pair.1) < plan.declared.size }
+  claim every a, first in plan.order {
+    every b, second in plan.order {
+      result.count_of((first, second)) == Int(a < b and is_ambiguous(plan, first, second))
     }
   }
 
-  found
+  var pairs = List<(Size, Size)>()
+  for at, earlier in plan.order {
+    invariant has_pairs_up_to(plan, pairs, at, 0)
+
+    for next in at + 1..plan.order.size {
+      invariant has_pairs_up_to(plan, pairs, at, next)
+
+      later = plan.order[next]
+      if not plan.ancestors[later].has(earlier)
+          and plan.declared[earlier].access.conflicts_with(plan.declared[later].access) {
+        pairs.push((earlier, later))
+      }
+    }
+  }
+
+  pairs
+}
+
+// Being in different stages doesn't count as an order, since it's the layering that chose that.
+spec fn is_ambiguous(plan: Plan, a: Size, b: Size) -> Bool {
+  max(a, b) < plan.declared.size
+    and plan.declared[a].access.conflicts_with(plan.declared[b].access)
+    and not plan.ancestors[a].has(b)
+    and not plan.ancestors[b].has(a)
+}
+
+spec fn has_pairs_up_to(plan: Plan, pairs: [(Size, Size)], at: Int, next: Int) -> Bool {
+  (every pair in pairs { max(pair.0, pair.1) < plan.declared.size })
+    and every a, first in plan.order {
+      every b, second in plan.order {
+        pairs.count_of((first, second))
+          == Int(a < b and (a < at or (a == at and b < next)) and is_ambiguous(plan, first, second))
+      }
+    }
 }
 
 fn contested_components(a: Access, b: Access) -> List<Size> {

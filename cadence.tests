@@ -113,26 +113,12 @@ test "the stages, their order and the syncs are the plain version's" (seed: u64)
   expect schedule.sync_count() == plain.stages.count(stage => stage.any(id => recipes[id].defers))
 }
 
-test "exactly the conflicting pairs that have no order are reported" (seed: u64) {
-  var rng = random.new(seed), expected = List<(Text, Text)>()
-  recipes = random_recipes(edit rng, rng.below(15))
-  PlainPlan { ancestors, conflicts, .. } = PlainPlan(recipes)
-  for first, a in recipes {
-    for second, b in recipes {
-      is_ordered = ancestors[first].has(second) or ancestors[second].has(first)
-      if a.name < b.name and conflicts[first][second] and not is_ordered {
-        expected.push((a.name, b.name))
-      }
-    }
-  }
-
-  reported = schedule_of(recipes).ambiguities().map(pair => if pair.first < pair.second {
-    (pair.first, pair.second)
-  } else {
-    (pair.second, pair.first)
-  })
-
-  expect reported.sorted() == expected.sorted()
+test "exactly the conflicting pairs that have no order are reported, with what they contest" (
+  seed: u64,
+) {
+  var rng = random.new(seed)
+  recipes = random_recipes(edit rng, rng.below(25))
+  expect schedule_of(recipes).ambiguities() == PlainPlan(recipes).ambiguities()
 }
 
 test "a system waits for another only if they conflict or are ordered" (seed: u64) {

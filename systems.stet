@@ -45,6 +45,20 @@ internal fn Catalog.access(
   reads: [Text],
   writes: [Text],
 ) -> Access fails Problem {
+  claim if succeeds { stands_for(result.resources, @resources, reads, writes) }
+  claim if succeeds {
+    result.queries.size == queries.size
+      and every at, query in queries { @resolves_to(query, result.queries[at]) }
+  }
+
+  // Each query can match something, and no column can be lent to two of them if one writes it.
+  claim if succeeds {
+    every at, query in result.queries {
+      not query.filter.excludes(query.filter)
+        and every earlier in 0..at { not result.queries[earlier].conflicts_with(query) }
+    }
+  }
+
   resolved = queries.map(query => @query_access(system, query))
   for at, query in resolved {
     if query.filter.excludes(query.filter) { fail :impossible_query(system, at) }
@@ -58,6 +72,8 @@ internal fn Catalog.access(
 }
 
 fn Catalog.query_access(self, system: Str, query: Query) -> QueryAccess fails Problem {
+  claim if succeeds { @resolves_to(query, result) }
+
   usage =
     usage_of(@component_numbers(system, query.reads), @component_numbers(system, query.writes))
   required = usage.reads + usage.writes + @component_numbers(system, query.having)
@@ -76,6 +92,31 @@ fn Catalog.resource_numbers(self, system: Str, names: [Text]) -> List<Size> fail
 }
 
 fn usage_of(reads: [Size], writes: [Size]) -> Usage {
+  claim every field: Size { result.writes.count_of(field) == Int(writes.has(field)) }
+  claim every field: Size {
+    result.reads.count_of(field) == Int(reads.has(field) and not writes.has(field))
+  }
+
   written = Set.of(writes)
   Usage { reads: Set.of(reads).difference(written).keys(), writes: written.keys() }
+}
+
+spec fn Catalog.resolves_to(self, query: Query, access: QueryAccess) -> Bool {
+  stands_for(access.usage, @components, query.reads, query.writes) and every field: Size {
+    access.filter.required.has(field)
+        == (access.usage.touches(field) or is_named(field, @components, query.having))
+      and access.filter.excluded.has(field) == is_named(field, @components, query.lacking)
+  }
+}
+
+// Whether a usage has just the fields with these names.
+spec fn stands_for(usage: Usage, fields: [Text], reads: [Text], writes: [Text]) -> Bool {
+  every field: Size {
+    usage.writes.has(field) == is_named(field, fields, writes)
+      and usage.reads.has(field) == (is_named(field, fields, reads) and not usage.writes.has(field))
+  }
+}
+
+spec fn is_named(field: Size, fields: [Text], names: [Text]) -> Bool {
+  any name in names { fields.find(name) == field }
 }

@@ -1,8 +1,9 @@
 // A plain version of the planning, written from the rules in NOTES.md. It shares no code with the
 // package. A system's id is its position among the recipes.
 
-import cadence { Query }
+import cadence { Ambiguity, Query }
 import ./random_game { Recipe, part_set_count, parts_in }
+import ./wide_records { Global, Part }
 
 pub data PlainPlan {
   recipes: List<Recipe>,
@@ -83,16 +84,55 @@ fn fill_stages(recipes: [Recipe], predecessors: [List<Int>]) -> List<List<Int>> 
   stages
 }
 
-// Whether one writes what the other touches, on any entity that there could be.
-fn conflict(a: Recipe, b: Recipe) -> Bool { disturbs(a, b) or disturbs(b, a) }
+// The pairs that conflict and have no order, as they come in a frame.
+pub fn PlainPlan.ambiguities(self) -> List<Ambiguity> {
+  order = @stages.flatten()
+  var found = List<Ambiguity>()
+  for at, first in order {
+    for second in order[at + 1..] {
+      is_ordered = @ancestors[first].has(second) or @ancestors[second].has(first)
+      if is_ordered or not @conflicts[first][second] { continue }
+      (a, b) = (@recipes[first], @recipes[second])
+      found.push(Ambiguity {
+        first: a.name,
+        second: b.name,
+        components: contested_parts(a, b),
+        resources: contested_globals(a, b),
+      })
+    }
+  }
 
-fn disturbs(writer: Recipe, other: Recipe) -> Bool {
-  if writer.writes.any(name => other.reads.has(name) or other.writes.has(name)) { return true }
+  found
+}
+
+fn conflict(a: Recipe, b: Recipe) -> Bool {
+  not contested_globals(a, b).is_empty() or not contested_parts(a, b).is_empty()
+}
+
+fn contested_globals(a: Recipe, b: Recipe) -> List<Text> {
+  Global.all
+    .filter(global => spoils_global(a, b, global.name) or spoils_global(b, a, global.name))
+    .map(global => copy global.name)
+}
+
+fn contested_parts(a: Recipe, b: Recipe) -> List<Text> {
+  Part.all
+    .filter(part => spoils_part(a, b, part.name) or spoils_part(b, a, part.name))
+    .map(part => copy part.name)
+}
+
+fn spoils_global(writer: Recipe, other: Recipe, name: Str) -> Bool {
+  writer.writes.has(name) and (other.reads.has(name) or other.writes.has(name))
+}
+
+// Whether one writes the part and the other touches it, on any entity that there could be.
+fn spoils_part(writer: Recipe, other: Recipe, part: Str) -> Bool {
   writer.queries.any(
-    mine => other.queries.any(
-      theirs => mine.writes.any(part => theirs.reads.has(part) or theirs.writes.has(part))
-        and all_part_sets.any(parts => matches(mine, parts) and matches(theirs, parts))
-    )
+    mine => mine.writes.has(part)
+      and other.queries.any(
+        theirs => (theirs.reads.has(part) or theirs.writes.has(part))
+          and all_part_sets.any(parts => matches(mine, parts) and matches(theirs, parts))
+      )
   )
 }
 
