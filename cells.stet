@@ -60,6 +60,15 @@ pub fn Resource.read(self) -> read T { @cell.read() }
 // Returns the value to be changed. It panics in a system that didn't declare that it writes it.
 pub fn Resource.write(edit self) -> edit T { @cell.write() }
 
+// Returns the value, or none if it's absent.
+internal spec fn Resource.contents(self) -> T? {
+  match @cell {
+    :owned(value) => value
+    :shared(frozen) | :borrowed(frozen) => frozen.value
+    :absent => none
+  }
+}
+
 // A field of a game's record of components or of resources.
 pub trait Field: Copy + Owned {
   internal absent() -> Self uses nothing

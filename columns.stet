@@ -48,6 +48,16 @@ pub fn Column.read(self) -> [T] {
   }
 }
 
+// Returns the values, of which an absent column has none.
+internal spec fn Column.contents(self) -> [T] {
+  match @store {
+    some(:held(_, values)) => values.value
+    some(:single(value)) => value
+    some(:shared(frozen) | :borrowed(_, frozen)) => frozen.value
+    none => []
+  }
+}
+
 // Returns the values to be changed. It panics in a system that didn't declare that it writes them.
 pub fn Column.write(edit self) -> edit [T] { @list() }
 

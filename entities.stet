@@ -64,6 +64,19 @@ internal fn Directory.add(edit self, location: Location) -> Entity {
   Entity { index, generation: @slots[index].generation }
 }
 
+// Appends `count` new entities to a table's members.
+internal fn Directory.add_rows(edit self, table: u32, edit members: List<Entity>, count: Size) {
+  claim members.size == old members.size + count and (old members).is_prefix_of(members)
+  claim @has_added(old self, table, members, old members.size)
+
+  for added in 0..count {
+    invariant members.size == old members.size + added and (old members).is_prefix_of(members)
+    invariant @has_added(old self, table, members, old members.size)
+
+    members.push(@add(Location { table, row: u32(members.size) }))
+  }
+}
+
 fn Directory.add_slot(edit self) -> u32 {
   index = u32.of(@slots.size) else panic("a world can't have more than 2^32 entities")
   @slots.push(Slot { generation: 0, location: nowhere })
@@ -108,4 +121,27 @@ spec fn Directory.revives_nothing(self, earlier: Directory) -> Bool {
 // Every other number finds what it did before, whether that's a place or nothing.
 spec fn Directory.moves_only(self, entity: Entity, earlier: Directory) -> Bool {
   every other: Entity { other == entity or @find(other) == earlier.find(other) }
+}
+
+// The members from `first` on are new, and are all that has changed.
+spec fn Directory.has_added(
+  self,
+  earlier: Directory,
+  table: u32,
+  members: [Entity],
+  first: Int,
+) -> Bool {
+  (every row, entity in members {
+    row < first
+      or (earlier.find(entity) is none
+        and @find(entity) is some(place)
+        and place.table == table
+        and place.row == row)
+  })
+    and every entity: Entity {
+      @find(entity) == earlier.find(entity)
+        or (@find(entity) is some(place)
+          and place.row >= first
+          and members.get(place.row) == entity)
+    }
 }

@@ -1,6 +1,8 @@
 // The world. Entities that have the same components share a table, so systems whose filters exclude
 // each other never need the same column.
 
+part places
+
 import ./cells { Fields, Loan, Resource }
 import ./columns { Column }
 import ./components { Columns }
@@ -40,6 +42,8 @@ pub type World<C: Columns, R: Fields> {
 }
 
 pub fn World.new(take resources: R) -> World<C, R> {
+  claim result.is_consistent()
+
   World {
     resources,
     tables: [],
@@ -52,11 +56,22 @@ pub fn World.new(take resources: R) -> World<C, R> {
 }
 
 // Returns the entity's place in `tables`, which holds until the next change to any entity.
-pub fn World.find(self, entity: Entity) -> Location? { @directory.read().find(entity) }
+pub fn World.find(self, entity: Entity) -> Location? {
+  claim result == @place_of(entity)
+
+  @directory.read().find(entity)
+}
 
 // Creates an entity for each row of the batch. It panics unless the batch has at least one column,
 // and its columns all have the same size.
 pub fn World.spawn(edit self, take batch: C) -> ignorable List<Entity> {
+  claim if (old self).is_consistent() { @is_consistent() and @moves_none(old self) }
+  claim if (old self).is_consistent() {
+    every entity in result {
+      (old self).place_of(entity) is none and @place_of(entity) is not none
+    }
+  }
+
   var signature = @given.take()
   signature.clear()
   count = batch.measure(edit signature)
@@ -72,25 +87,37 @@ internal fn World.add_entities(
   count: Size,
   fill: fn(Word, edit C),
 ) -> ignorable u32 {
+  claim if (old self).is_consistent() { @is_consistent() }
+  claim if (old self).is_consistent() { @moves_none(old self) }
+  claim @members_of(result).size == (old self).members_of(result).size + count
+  claim (old self).members_of(result).is_prefix_of(@members_of(result))
+
   id = @signatures.find(signature) else { @add_table(signature) }
   @reserve(id, count)
-  edit table = @tables[id]
-  for at, bits in signature { fill(Word { at, bits }, edit table.columns) }
-  table.rows += u32(count)
-  edit members = table.members.list()
-  edit directory = @directory.write()
-  for _ in 0..count {
-    members.push(directory.add(Location { table: id, row: u32(members.size) }))
+  for at, bits in signature {
+    invariant @has_same_places(old self)
+
+    fill(Word { at, bits }, edit @tables[id].columns)
   }
 
+  @tables[id].rows += u32(count)
+  @directory.write().add_rows(id, edit @tables[id].members.list(), count)
   id
 }
 
 // Deletes an entity. Like `insert` and `remove`, it returns false if the entity is already gone.
 pub fn World.despawn(edit self, entity: Entity) -> ignorable Bool {
+  claim if (old self).is_consistent() { @is_consistent() }
+  claim if (old self).is_consistent() {
+    @place_of(entity) is none and @keeps_tables(old self, entity)
+  }
+
   location = @directory.write().remove(entity) else return false
+  spec removed = self
   @tables[location.table].unshare(@signatures)
   for at, bits in @signatures.of(location.table) {
+    invariant @has_same_places(removed)
+
     @tables[location.table].columns.drop_rows(Word { at, bits }, location.row)
   }
 
@@ -101,6 +128,9 @@ pub fn World.despawn(edit self, entity: Entity) -> ignorable Bool {
 // Gives an entity these components, in place of any that it has of the same kinds. It panics unless
 // the batch has exactly one row.
 pub fn World.insert(edit self, entity: Entity, take batch: C) -> ignorable Bool {
+  claim if (old self).is_consistent() { @is_consistent() }
+  claim if (old self).is_consistent() { @reshapes_only(old self, entity) }
+
   var added = @given.take()
   added.clear()
   expect_one_row(batch.measure(edit added))
@@ -117,20 +147,34 @@ internal fn World.add_components(
   added: [u64],
   fill: fn(Word, edit C),
 ) -> Bool {
+  claim if (old self).is_consistent() { @is_consistent() }
+  claim if (old self).is_consistent() { @reshapes_only(old self, entity) }
+
   location = @find(entity) else return false
   for at, bits in @signatures.of(location.table) { @wanted[at] = bits | added[at] }
   id = @move_entity(entity, location, at => added[at])
-  for at, bits in added { fill(Word { at, bits }, edit @tables[id].columns) }
+  spec moved = self
+  for at, bits in added {
+    invariant @has_same_places(moved)
+
+    fill(Word { at, bits }, edit @tables[id].columns)
+  }
 
   true
 }
 
 // Takes a component away, if the entity has it. It panics if no component has that name.
 pub fn World.remove(edit self, entity: Entity, component: Str) -> ignorable Bool {
+  claim if (old self).is_consistent() { @is_consistent() }
+  claim if (old self).is_consistent() { @reshapes_only(old self, entity) }
+
   @remove_numbered(entity, component_number<C>(component))
 }
 
 internal fn World.remove_numbered(edit self, entity: Entity, component: Size) -> ignorable Bool {
+  claim if (old self).is_consistent() { @is_consistent() }
+  claim if (old self).is_consistent() { @reshapes_only(old self, entity) }
+
   location = @find(entity) else return false
   for at, bits in @signatures.of(location.table) { @wanted[at] = bits }
   @wanted[component / 64] &= ~bit(component)
@@ -154,10 +198,16 @@ fn World.move_entity(
   from: Location,
   dropped: fn(word: Size) -> u64,
 ) -> u32 {
+  proved require @place_of(entity) == from
+  claim if (old self).is_consistent() { @is_consistent() }
+  claim if (old self).is_consistent() { @reshapes_only(old self, entity) }
+
   id = @signatures.find(@wanted) else { @add_table(copy @wanted) }
   @tables[from.table].unshare(@signatures)
   if id != from.table { @reserve(id, 1) }
   for at, bits in @signatures.of(from.table) {
+    invariant @has_same_places(old self)
+
     kept = Word { at, bits: bits & ~dropped(at) }
     @tables[from.table].columns.drop_rows(Word { at, bits: bits & dropped(at) }, from.row)
     if id == from.table {
@@ -171,7 +221,12 @@ fn World.move_entity(
     }
   }
 
+  prove if (old self).is_consistent() { @is_consistent_but_for(entity, from) }
   @close_gap(from)
+  prove if (old self).is_consistent() {
+    @is_consistent_but_for(entity, none) and @keeps_tables(old self, entity)
+  }
+
   @tables[id].rows += 1
   edit members = @tables[id].members.list()
   @directory.write().relocate(entity, Location { table: id, row: u32(members.size) })
@@ -180,6 +235,8 @@ fn World.move_entity(
 }
 
 fn World.add_table(edit self, signature: [u64]) -> u32 {
+  claim @has_same_places(old self)
+
   var columns = C.all_absent()
   for at, bits in signature { columns.change_rows(Word { at, bits }, :create) }
   @tables.push(Table { id: u32(@tables.size), rows: 0, members: Column.of([]), columns })
@@ -195,6 +252,8 @@ inline fn World.reserve(edit self, id: u32, count: Size) {
 // Left to themselves, lists would double. But most tables stay near one size, so all but the
 // smallest grow by an eighth. An empty table needs no room for a batch, since it takes its lists.
 fn World.grow(edit self, id: u32, count: Size) {
+  claim @has_same_places(old self)
+
   edit table = @tables[id]
   more = count + table.size() / 8 + min(table.size(), 8)
   @capacities[id] = table.size() + more
@@ -207,6 +266,14 @@ fn World.grow(edit self, id: u32, count: Size) {
 
 // Removes a row's entity, once the row has gone from each column.
 fn World.close_gap(edit self, gap: Location) {
+  claim every entity: Entity {
+    if (old self).is_consistent_but_for(entity, gap) {
+      @is_consistent_but_for(entity, none)
+        and @keeps_tables(old self, entity)
+        and @place_of(entity) == (old self).place_of(entity)
+    }
+  }
+
   @tables[gap.table].rows -= 1
   edit members = @tables[gap.table].members.list()
   _ = members.swap_remove(gap.row)

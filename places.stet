@@ -1,0 +1,56 @@
+// What's claimed of where a world's entities are.
+
+part of worlds
+
+spec fn World.place_of(self, entity: Entity) -> Location? {
+  (try @directory.contents()).find(entity)
+}
+
+spec fn World.members_of(self, table: u32) -> [Entity] {
+  if table < @tables.size { @tables[table].members.contents() } else { [] }
+}
+
+spec fn World.entity_at(self, place: Location) -> Entity? {
+  @members_of(place.table).get(place.row)
+}
+
+// Each living number finds a row that has it, and each row's number finds that row.
+spec fn World.is_consistent(self) -> Bool { @is_consistent_but_for(none, none) }
+
+// The same, if an entity that's on its way counts as being at `stop`.
+spec fn World.is_consistent_but_for(self, moving: Entity?, stop: Location?) -> Bool {
+  (every entity: Entity {
+    if (if moving == entity { stop } else { @place_of(entity) }) is some(place) {
+      @entity_at(place) == entity
+    }
+  })
+    and every table: u32 {
+      every row, entity in @members_of(table) {
+        (if moving == entity { stop } else { @place_of(entity) }) is some(place)
+          and place.table == table
+          and place.row == row
+      }
+    }
+}
+
+spec fn World.has_same_places(self, earlier: World<C, R>) -> Bool {
+  identical(@directory.contents(), earlier.directory.contents())
+    and every table: u32 { @members_of(table) == earlier.members_of(table) }
+}
+
+spec fn World.moves_none(self, earlier: World<C, R>) -> Bool {
+  every entity: Entity {
+    earlier.place_of(entity) is none or @place_of(entity) == earlier.place_of(entity)
+  }
+}
+
+spec fn World.keeps_tables(self, earlier: World<C, R>, entity: Entity) -> Bool {
+  every other: Entity {
+    other == entity or @place_of(other)?.table == earlier.place_of(other)?.table
+  }
+}
+
+spec fn World.reshapes_only(self, earlier: World<C, R>, entity: Entity) -> Bool {
+  @keeps_tables(earlier, entity)
+    and (@place_of(entity) is none) == (earlier.place_of(entity) is none)
+}
