@@ -104,6 +104,29 @@ test "the world is the plain version's as frames switch between spread and in tu
   }
 }
 
+// Each copy gets its own r0, so it goes on to make other tables than the world that it came from.
+test "one schedule can go back and forth between copies of a world that have diverged" (seed: u64) {
+  var rng = random.new(seed)
+  plain = PlainPlan(random_recipes(edit rng, rng.below(12)))
+  var schedule = schedule_of(plain.recipes)
+  var worlds = List.filled(1, random_game.World(Resources {}))
+  var models = List.filled(1, PlainWorld {})
+  for _ in 0..12 {
+    at = rng.below(worlds.size)
+    if rng.below(3) == 0 {
+      worlds.push(worlds[at])
+      models.push(models[at])
+      r0 = rng.next()
+      worlds[at].resources.r0.write() = r0
+      models[at].state.resources["r0"] = r0
+    }
+
+    models[at].run_frame(plain)
+    run_on_workers(edit schedule, edit worlds[at], edit rng)
+    expect worlds.map(snapshot) == models.map(model => model.state)
+  }
+}
+
 test "the stages, their order and the syncs are the plain version's" (seed: u64) {
   var rng = random.new(seed)
   recipes = random_recipes(edit rng, rng.below(40))

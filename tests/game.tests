@@ -9,6 +9,7 @@ const first_entity = Entity { index: 0, generation: 0 }
 data Components {
   position: Column<Int> = Column(),
   speed: Column<Int> = Column(),
+  heading: Column<Int> = Column(),
   target: Column<Entity> = Column(),
   frozen: Column<()> = Column(),
 }
@@ -268,6 +269,8 @@ table Misuse          | message: Str {
   writes_resource     | "wasn't declared as written"
   replaces_read_only  | "may only read"
   swaps_read_only     | "may only read"
+  mixes_up_read_only  | "may only read"
+  replaces_resource   | "may only read"
   resizes_column      | "another size"
   swaps_tables        | "moved one of its tables"
   queries_undeclared  | "a query that it didn't declare"
@@ -285,6 +288,8 @@ fn misbehave(edit context: Context, misuse: Misuse) {
     :writes_resource => context.resources.total.write() = 1
     :replaces_read_only => context.tables()[0].columns.speed = Column.of([1])
     :swaps_read_only => context.tables()[0].columns.speed = context.tables()[1].columns.speed
+    :mixes_up_read_only => context.tables()[0].columns.speed = context.tables()[0].columns.heading
+    :replaces_resource => context.resources.total = Resource.of(1)
     :resizes_column => context.tables()[0].columns.position = Column.of([])
     :swaps_tables => context.tables().swap(0, 1)
     :queries_undeclared => _ = context.tables(1).size
@@ -298,17 +303,26 @@ fn misbehave(edit context: Context, misuse: Misuse) {
   }
 }
 
+// The system before it has more queries, and leaves a resource behind.
 test "a system that goes beyond what it declared panics" {
   misuse = each(Misuse.all)
   quiet_frames = each(0, 1)  // The first frame is spread, and on one thread the next runs in turn.
   sim.allow_panics(1)
   expect tasks.isolated(() => {
     var world = World(Resources {})
-    world.spawn(mover(0, 0))
-    world.spawn(Components { ..mover(0, 0), target: Column.of([first_entity]) })
+    steered = Components { ..mover(0, 0), heading: Column.of([0]) }
+    world.spawn(steered)
+    world.spawn(Components { ..steered, target: Column.of([first_entity]) })
     var schedule = Schedule([
       System {
-        ..movement(),
+        name: "litter",
+        run: litter,
+        queries: [Query { having: ["speed"] }, Query { lacking: ["speed"] }],
+        before: ["move"],
+      },
+      System {
+        name: "move",
+        queries: [Query { reads: ["speed", "heading"], writes: ["position"] }],
         run: misbehave(_, misuse),
         reads: ["total"],
         conditions: [is_playing],

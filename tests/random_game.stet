@@ -224,6 +224,8 @@ fn run(edit context: Context, recipe: Recipe) {
       for name in query.writes {
         for edit value in table.columns.column(name).write() { value = mix(value, hash) }
       }
+
+      litter(edit table.columns, query, Part.all[Int(hash >> 8) % Part.all.size].name)
     }
   }
 
@@ -235,6 +237,13 @@ fn run(edit context: Context, recipe: Recipe) {
       :remove(entity, part) => context.commands.remove(entity, part)
     }
   }
+}
+
+// Fills a column that the query didn't declare, which should be absent whatever came before.
+fn litter(edit columns: Components, query: Query, part: Str) {
+  if query.reads.has(part) or query.writes.has(part) { return }
+  if columns.column(part).is_present() { panic("a system sees only the columns that it declared") }
+  columns.column(part) = Column.of([0])
 }
 
 fn batch_of(parts: [Text], rows: Size, hash: u64) -> Components {
