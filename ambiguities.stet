@@ -41,8 +41,6 @@ fn ambiguous_pairs(plan: Plan) -> List<(Size, Size)> {
 
   var pairs = List<(Size, Size)>()
   for at, earlier in plan.order {
-    invariant has_pairs_up_to(plan, pairs, at, 0)
-
     for next in at + 1..plan.order.size {
       invariant has_pairs_up_to(plan, pairs, at, next)
 

@@ -11,7 +11,6 @@ internal fn find_ancestors(predecessors: [List<Size>], order: [Size]) -> List<Bi
 
   var ancestors = List.filled(predecessors.size, BitSet())
   for done, id in order {
-    invariant ancestors.size == predecessors.size
     invariant every at in 0..done { inherits(predecessors, ancestors, order[at]) }
 
     ancestors[id] = inherited(predecessors[id], ancestors)
@@ -26,11 +25,7 @@ fn inherited(direct: [Size], ancestors: [BitSet]) -> BitSet {
   }
 
   var found = BitSet()
-  for at, id in direct {
-    invariant every earlier: Size {
-      found.has(earlier) == comes_through(direct[..at], ancestors, earlier)
-    }
-
+  for id in direct {
     found.add(id)
     found.add_all(ancestors[id])
   }

@@ -71,7 +71,6 @@ internal fn Directory.add_rows(edit self, table: u32, edit members: List<Entity>
 
   for added in 0..count {
     invariant members.size == old members.size + added and (old members).is_prefix_of(members)
-    invariant @has_added(old self, table, members, old members.size)
 
     members.push(@add(Location { table, row: u32(members.size) }))
   }

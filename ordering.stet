@@ -84,15 +84,7 @@ fn add_to_each(edit lists: [List<Size>], ids: [Size], item: Size) {
     }
   }
 
-  for at, each in ids {
-    invariant every id, list in lists {
-      every other: Size {
-        list.has(other) == ((old lists)[id].has(other) or (other == item and ids[..at].has(id)))
-      }
-    }
-
-    lists[each].push(item)
-  }
+  for each in ids { lists[each].push(item) }
 }
 
 fn members_by_name(declared: [Constraints]) -> Map<Text, List<Size>> fails Problem {
@@ -106,12 +98,6 @@ fn members_by_name(declared: [Constraints]) -> Map<Text, List<Size>> fails Probl
 
   var members = Map<Text, List<Size>>()
   for id, system in declared {
-    invariant every name: Text {
-      every other: Size {
-        is_listed(members, name, other) == (other < id and declared[other].groups.has(name))
-      }
-    }
-
     for at, group in system.groups {
       invariant every name: Text {
         every other: Size {

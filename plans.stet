@@ -83,13 +83,6 @@ internal fn Plan.new(take declared: List<Declaration>) -> Plan fails Problem {
   graph = find_waits(declared, ancestors, nodes)
   proof ancestors_come_first(predecessors, ancestors, order, order.size)
   proof ancestors_are_staged(defers, predecessors, ancestors, stage_of, order, order.size)
-  prove every syncs_before: List<Size> {
-    every total: Size {
-      if has_enough_syncs(declared, syncs_before, total) {
-        is_staging(defers, predecessors, syncs_before) and defers_below(defers, stage_of, total)
-      }
-    }
-  }
 
   Plan { declared, ancestors, order, stages, nodes, graph }
 }

@@ -30,13 +30,7 @@ internal fn sketch_of(fields: [Size]) -> u64 {
   }
 
   var sketch: u64 = 0
-  for done, field in fields {
-    invariant every at in 0..64 {
-      has_bit(sketch, at) == any each in fields[..done] { each % 64 == at }
-    }
-
-    sketch |= bit(field)
-  }
+  for field in fields { sketch |= bit(field) }
 
   sketch
 }

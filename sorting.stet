@@ -23,12 +23,11 @@ internal fn sort_by_rank(predecessors: [List<Size>], ranks: [Size]) -> List<Size
   }
 
   while ready.pop() is some(next) {
-    invariant ready.ranks == ranks and unsorted.size == predecessors.size
+    // What has been placed keeps both rules, and `ready` has just what could follow it.
+    invariant is_partial_order(predecessors, order) and takes_first(predecessors, ranks, order)
     invariant every id, count in unsorted { count == count_missing(predecessors[id], order) }
     invariant every id: Size { ready.has(id) == could_follow(predecessors, order, id) }
     invariant every id in order { id < unsorted.size and unsorted[id] == 0 }
-    invariant is_partial_order(predecessors, order)
-    invariant takes_first(predecessors, ranks, order)
 
     proof one_more_in_order(predecessors, ranks, order, next)
     prove every ids in predecessors {
@@ -65,7 +64,6 @@ fn release(ids: [Size], edit unsorted: [Size], edit ready: Ready) {
   }
 
   for at, id in ids {
-    invariant ready.ranks == old ready.ranks
     invariant every other, count in unsorted {
       count == (old unsorted)[other] - ids[..at].count_of(other)
     }
@@ -213,8 +211,6 @@ proof fn one_more_in_order(predecessors: [List<Size>], ranks: [Size], order: [Si
 
   claim is_partial_order(predecessors, order + [next])
   claim takes_first(predecessors, ranks, order + [next])
-
-  prove every at in 0..=order.size { (order + [next])[..at] == order[..at] }
 }
 
 proof fn one_fewer_missing(ids: [Size], placed: [Size], next: Size) {
@@ -249,8 +245,5 @@ internal proof fn ranks_never_fall(
   require ranks_agree(predecessors, ranks), at < end <= order.size
   claim every later in at..end { ranks[order[at]] <= ranks[order[later]] }
 
-  if end > at + 1 {
-    ranks_never_fall(predecessors, ranks, order, at, end - 1)
-    cases could_follow(predecessors, order[..at], order[end - 1])
-  }
+  if end > at + 1 { ranks_never_fall(predecessors, ranks, order, at, end - 1) }
 }

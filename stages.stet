@@ -96,7 +96,6 @@ internal fn group_by_stage(order: [Size], stage_of: [Size]) -> List<List<Size>> 
 
     while stages.size <= stage_of[id] {
       invariant joined(stages) == order[..at] and are_grouped(stages, stage_of)
-      invariant stages.size <= stage_of[id] + 1
 
       stages.push([])
     }

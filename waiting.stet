@@ -152,11 +152,6 @@ internal fn Progress.finish(edit self, graph: WaitGraph, node: Size) {
   clear_node(edit @unfinished, node)
   while @watchers.pop(node) is some(watcher) {
     invariant @follows_except(graph, just_finished: node)
-    invariant not @is_unfinished(node)
-    invariant every other in 0..graph.size {
-      @is_unfinished(other) == (other != node and (old self).is_unfinished(other))
-        and @running.has(other) == (other != node and (old @running).has(other))
-    }
 
     @watch(graph, watcher, node)
   }
@@ -165,7 +160,6 @@ internal fn Progress.finish(edit self, graph: WaitGraph, node: Size) {
 internal fn Progress.is_done(self) -> Bool {
   claim result == every node: Size { not @is_unfinished(node) }
 
-  proof zero_has_no_bits()
   prove every at, word in @unfinished {
     if word != 0 { @is_unfinished(at * 64 + word.bit_width() - 1) }
   }
@@ -195,8 +189,6 @@ fn last_blocker(graph: WaitGraph, unfinished: [u64], node: Size, limit: Size) ->
   }
 
   for word in reverse 0..limit / 64 + 1 {
-    invariant is_free_from(graph, unfinished, node, word * 64)
-
     if last_shared_bit(graph.rows[node * graph.row_size + word], unfinished[word]) is some(at) {
       return word * 64 + at
     }
