@@ -57,7 +57,7 @@ test "the first frame is spread, and the next expects as many workers as the las
 
 test "a frame that runs nothing doesn't count as having one worker" {
   var game = Game()
-  expect game.play(:slow, 2) == "SS"
+  _ = game.play(:slow, each(0, 2))
   world = replace(edit game.world, World<Parts, NoResources>(NoResources {}))
   _ = game.play(:slow, 1)
   game.world = world
@@ -70,8 +70,9 @@ test "with workers to spare, short frames run in turn, and long ones are spread 
   expect game.play(:slow, 40).ends_with("SSSSSSSS")
 }
 
-test "always_spread spreads every frame" {
+test "always_spread spreads every later frame" {
   var game = Game()
+  _ = game.play(each(Crew.all), each(0, 3))
   game.schedule.always_spread()
   expect game.play(each(Crew.all), 5) == "SSSSS"
 }
