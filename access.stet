@@ -74,3 +74,28 @@ internal proof fn no_exclusion_is_missed(a: Filter, b: Filter, signature: [Size]
   require signature == a.required + b.required
   claim a.matches(signature) and b.matches(signature)
 }
+
+// Two systems conflict only if one writes a resource, or a column of some table that there could
+// be, that the other touches.
+internal proof fn no_conflict_is_invented(a: Access, b: Access) {
+  require a.conflicts_with(b)
+  require every query in a.queries + b.queries { not query.filter.excludes(query.filter) }
+  claim any field: Size {
+    contests(a.resources, b.resources, field) or any mine in a.queries {
+      any theirs in b.queries {
+        contests(mine.usage, theirs.usage, field)
+          and passes_both(mine.filter, theirs.filter, mine.filter.required + theirs.filter.required)
+      }
+    }
+  }
+}
+
+spec fn contests(a: Usage, b: Usage, field: Size) -> Bool {
+  (a.writes.has(field) and (b.reads + b.writes).has(field))
+    or (b.writes.has(field) and a.reads.has(field))
+}
+
+spec fn passes_both(a: Filter, b: Filter, signature: [Size]) -> Bool {
+  (every component in a.required + b.required { signature.has(component) })
+    and every component in a.excluded + b.excluded { not signature.has(component) }
+}

@@ -40,6 +40,7 @@ internal type Plan {
   claim every at, node in @nodes {
     if node is :system(id) and @declared[id].defers { is_applied(@nodes, @ancestors, at, id) }
   }
+  // The same, for a frame that runs in turn, with a sync after each stage.
   claim every number, stage in @stages {
     every later in stage {
       every earlier in 0..@declared.size {
@@ -49,6 +50,7 @@ internal type Plan {
       }
     }
   }
+  // The graph has every wait that's needed, and no other.
   claim @graph.size == @nodes.size
   claim every later in 0..@nodes.size {
     every earlier in 0..later {

@@ -118,6 +118,7 @@ internal fn Progress.begin(edit self, graph: WaitGraph, is_active: [Bool]) {
 }
 
 // Takes the lowest node that's ready. Nodes then finish roughly in order, so few are woken early.
+// Only its claims use the graph.
 internal fn Progress.start_next(edit self, graph: WaitGraph) -> Size? {
   proved require @follows(graph)
   claim @follows(graph)
