@@ -16,6 +16,7 @@ data Components {
 
 data Resources {
   total: Resource<Int> = Resource.of(0),
+  record: Resource<Int> = Resource.of(9),
   paused: Resource<Bool> = Resource.of(false),
 }
 
@@ -261,6 +262,15 @@ test "what a system puts in fields that it didn't declare reaches no other syste
   for _ in 0..3 { schedule.run_frame(edit world) }
   expect world.resources.total.read() == 0 and not world.resources.paused.read()
   expect not world.tables[0].columns.target.is_present()
+}
+
+fn claim_record(edit context: Context) { context.resources.total = context.resources.record }
+
+test "a read-only resource that's put in place of another doesn't reach the world" {
+  var world = World(Resources {})
+  var schedule = Schedule([System { name: "claim", run: claim_record, reads: ["total", "record"] }])
+  for _ in 0..2 { schedule.run_frame(edit world) }
+  expect world.resources.total.read() == 0 and world.resources.record.read() == 9
 }
 
 table Misuse          | message: Str {
