@@ -11,7 +11,8 @@
 4. A system that's ordered after another starts once that one has finished, and sees its creations and deletions.
 5. A frame has no more sync stages than the declared order needs.
 6. Every conflicting pair whose order was never specified is reported, and no other pair is.
-7. A deleted entity's number never finds another entity.
+7. A deleted entity's number never finds another entity, and no two living entities share a number.
+8. Creating, deleting or reshaping one entity leaves every other alive, with its own values.
 
 ## Other rules
 - An ambiguity isn't an error. The pair runs in the order of `stages()`.
@@ -26,5 +27,6 @@
 - `having` and `lacking` don't count as touching a component.
 - If a system assigns a whole Column or Resource to a field that it didn't declare, it's dropped when the system ends, so it reaches neither the world nor another system. It doesn't panic.
 - A system panics if it puts any other column in place of one that it may only read, even another that it may only read.
+- A system panics if it puts a new value in place of a resource that it may only read. If it puts another read-only resource there, that's dropped when the system ends.
 - A schedule's first frame is always spread. After that, a frame expects as many workers as the last one had.
 - A `Job` may be one system, a whole stage or a moment of timing, so a game that supplies its own workers can't count systems by jobs.

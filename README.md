@@ -94,7 +94,7 @@ Columns are lent to a system, and never copied, so the overhead grows with the t
 | A multiply and an add on every row | 0.51 ms | 0.51 ms | 0.51 ms |
 | 200 times that work | 19 ms | 14 ms | 14 ms |
 
-Planning takes 2 ms, and the whole program peaks at 10 to 11 MB. Its heavy systems mostly conflict. Those of bench/main.stet conflict less, and with a million entities run over twice as fast on four threads.
+Planning takes 2 ms, and the whole program peaks at 10 to 11 MB. Its heavy systems mostly conflict. Those of bench/main.stet conflict less, and with a million entities run over twice as fast on four threads. The gain depends on the machine. On another with four cores it was under 20%, and the last row above took 18 ms on one thread and 23 ms on four.
 
 **Short frames stay on one thread,** since passing a system and its columns to another core can take longer than running it. A frame is spread over the workers if it takes more than about 20 µs, plus 1 µs for each system and 0.2 µs for each column that's lent. That's about 4 ms for the game above. The package has no clock, so every 32 frames or so, a spare worker times the frame by counting. A game that suddenly gets heavy can take that long to be spread, and one that's heavy only in rare frames may not be, unless a condition is what picks those frames. `schedule.always_spread()` turns this off. Tests, web pages and libraries built for other languages always get one thread.
 
@@ -103,14 +103,38 @@ If you choose a column by a `match`, as bench/main.stet does, pass its `write()`
 package.counts has branch counts from bench/large, which are worth about 5%. After changing the busiest code, take them again with `stet build --profile --for-package`.
 
 ## What's proved
-- If two systems are found not to conflict, neither writes a resource, or a column of any table, that the other touches. Two filters that can each match something, and aren't found to exclude each other, really can match the same entity.
-- Given who is ordered after whom, no system gets an earlier stage than its predecessors, or the same stage as one that defers changes. No other such layering puts any system earlier, so none has fewer stages.
-- In the directory of entity numbers, a deleted number finds nothing, whatever is added, moved or deleted later.
+**Conflicts.** A system's reads, writes and filters are just those that it names. Two systems are found to conflict exactly when one writes a resource, or a column of some table that there could be, that the other touches. The quick test that comes first loses no conflict. Two queries of one system that conflict are never accepted.
+
+**The plan.**
+- Each system comes once, after all that `before`, `after` and `groups` put ahead of it, directly or through others. A cycle is reported only if no such order exists.
+- A sync is planned after each system that defers changes, and before any system that's ordered after it. No placing of syncs that does so has fewer.
+- A system waits for an earlier one exactly if they conflict or are ordered. A sync waits for everything before it, and everything after it waits for the sync.
+- The pairs that are found ambiguous are exactly those that conflict and have no order, once each.
+
+**A frame that's spread,** for any number of workers and any order in which they finish:
+- Two systems that conflict are never running at once, and nothing runs beside a sync.
+- A system starts only when all that it waits for has finished or is skipped. So two that conflict always run in the plan's order.
+- A skipped system never starts, and nothing waits for it. Every other has been handed out once, and finished, by the time that the frame ends.
+- A worker is refused a job only if nothing could start, and a frame can't get stuck.
+
+**A frame that runs in turn** hands out its stages one at a time and in order, each with just its systems that aren't skipped.
+
+**Entities.**
+- A new entity's number is no living or deleted entity's, and a deleted number finds nothing, whatever is added, moved or deleted later.
+- `spawn`, `despawn`, `insert` and `remove` keep each living number pointing at the row that has it, and each row's number pointing back. Every other entity stays alive and in its table, though it may be moved to fill a gap.
+
+These proofs stop at handing out jobs, and at the entities' numbers. They don't cover what a job is lent, or the values in the columns. They hold of calls that return, and those on `Frame` and `World` are proved for the records of the demo, the benchmarks and test/threads.stet.
 
 ## What's only tested
-- Resolving names, placing the syncs, building the wait graph (which passes over most pairs by a quicker test than the proved one) and following it. So it's tested, and not proved, that conflicting systems never overlap, that the declared order is kept and that a skipped system holds nothing up.
-- That the world is the same on any number of threads. Random games are run in random interleavings against a plain version, and on one to four real threads against each other, both spread and in turn.
-- The report of ambiguities, and the world's tables, each against a plain version.
+Most of this is tested on random games, against a plain version that plans and runs them with none of the package's code. The games use every kind of declaration and command, and components and resources past the 64th. They have up to 140 systems in random interleavings, and up to 500 on one to four real threads, both spread and in turn.
+- **That the world and its entity numbers are the same on any number of threads.** The order of conflicting systems is proved, but not that the others can't affect each other.
+- Passing each `System`'s declaration to the planner, and testing its conditions.
+- That a system is lent just what it declared, from just the tables that match, and that it all comes back. That includes `context.find`, and one schedule running several worlds.
+- That a job runs its systems, and that a sync applies their changes in order.
+- That components keep their values as entities move between tables, and the order of tables and rows.
+- That `stages()` has the order that NOTES.md gives. The layering and the sort are each proved, but not the two together.
+- That valid names and queries are accepted, and the names in a `Problem` or an `Ambiguity`.
 - When a frame is spread.
 
-That a system keeps to its declaration is checked as it runs.
+## What's checked as it runs
+It panics if a system reads, writes or defers what it didn't declare, or if a game's own workers give a frame back unfinished, or finish a system that the frame doesn't have running.
