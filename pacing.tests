@@ -42,6 +42,20 @@ test "a slow system that seldom runs has just its own frames spread" {
     == "STtTtttStttstttS"
 }
 
+test "a system that runs in every other frame is spread once it grows slow" {
+  var pacer = Pacer(2)
+  _ = play(edit pacer, 10, frame => frame % 2 == 0, (_, _) => false)
+  shown = play(edit pacer, 100, frame => frame % 2 == 0, (frame, _) => frame % 2 == 0)
+  expect shown.lower_ascii().ends_with("stststst")
+}
+
+test "every other frame runs in turn once it grows short" {
+  var pacer = Pacer(2)
+  _ = play(edit pacer, 10, frame => frame % 2 == 1, (_, _) => true)
+  shown = play(edit pacer, 1000, frame => frame % 2 == 1, (frame, _) => frame % 2 == 1)
+  expect shown.lower_ascii().ends_with("tstststs")
+}
+
 test "an hourglass drops one grain at a time, until it runs out" {
   var hourglass = Hourglass(systems: 4, loans: 20), fallen = 0
   while hourglass.next_grain() is some(grain) {
