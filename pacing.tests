@@ -56,6 +56,49 @@ test "every other frame runs in turn once it grows short" {
   expect shown.lower_ascii().ends_with("tstststs")
 }
 
+type Period = Int where 2 <= it <= 70
+type Delay = Int where 0 <= it <= 300
+
+// The second system runs once in each period, and the game's load changes at one frame.
+data Cycle { period: Period, phase: Delay, change: Delay }
+
+fn Cycle.is_due(self, frame: Size) -> Bool { (frame + @phase) % @period == 0 }
+
+test "whatever its cycle, a system that grows slow runs in turn at most once after 32 frames" (
+  cycle: Cycle,
+) {
+  var pacer = Pacer(2)
+  shown = play(
+    edit pacer,
+    1500,
+    frame => cycle.is_due(frame),
+    (frame, _) => frame >= cycle.change and cycle.is_due(frame),
+  ).lower_ascii()
+
+  var in_turn = 0
+  for frame in cycle.change + 32..shown.size {
+    if cycle.is_due(frame) and shown[frame] == 't' { in_turn += 1 }
+  }
+
+  expect in_turn <= 1
+}
+
+test "whatever its cycle, once one system is all that's slow, only its frames stay spread" (
+  cycle: Cycle,
+) {
+  var pacer = Pacer(2)
+  shown = play(
+    edit pacer,
+    1500,
+    frame => cycle.is_due(frame),
+    (frame, _) => frame < cycle.change or cycle.is_due(frame),
+  ).lower_ascii()
+
+  for frame in cycle.change + 800..shown.size {
+    expect (shown[frame] == 's') == cycle.is_due(frame)
+  }
+}
+
 test "an hourglass drops one grain at a time, until it runs out" {
   var hourglass = Hourglass(systems: 4, loans: 20), fallen = 0
   while hourglass.next_grain() is some(grain) {
