@@ -15,9 +15,10 @@ const loan_ns = 200
 const first_grain_ns = 250
 const max_grain_ns = 4_000
 
-// How many frames go untimed: of those that run in turn, and at most of those that are spread.
+// How many frames go untimed: of those that run in turn, and at most of those that are spread. The
+// second times one frame in 251, which is prime, so that it doesn't keep step with a game's cycle.
 const check_interval = 31
-const max_retry_interval = 255
+const max_retry_interval = 250
 
 // It runs out in about the time that makes a frame worth spreading.
 internal type Hourglass {
@@ -55,9 +56,10 @@ internal fn Hourglass.land(edit self, grain: Grain) {
 
 internal fn Hourglass.has_run_out(self) -> Bool { @left_ns <= 0 }
 
-// A system is quick if it was in a short frame, and slow if it's suspected of making one long. Each
-// has its own pace, so that a slow one whose condition seldom holds isn't missed.
-type Pace = quick | untimed | slow
+// A system is quick if it was in a short frame, stale once that's due to be checked again, and slow
+// if it's suspected of making a frame long. Each has its own pace, so that a slow one whose
+// condition seldom holds isn't missed.
+type Pace = quick | stale | untimed | slow
 
 internal data Choice { spreads: Bool, is_timed: Bool }
 
@@ -79,8 +81,19 @@ internal fn Pacer.choose(edit self, should_run: [Bool]) -> Choice {
   } else if @runs_any(should_run, :untimed) {
     Choice { spreads: @was_long, is_timed: true }
   } else {
-    Choice { spreads: false, is_timed: count_down(edit @until_check) }
+    if count_down(edit @until_check) { @begin_check() }
+    Choice { spreads: false, is_timed: @runs_any(should_run, :stale) }
   }
+}
+
+// Has each quick system timed again, whenever it next runs.
+fn Pacer.begin_check(edit self) {
+  for edit pace in @paces {
+    if pace is :quick { pace = :stale }
+  }
+
+  @until_check = check_interval
+  @retry_interval /= 2
 }
 
 // Takes note of a frame that was timed.
@@ -88,18 +101,15 @@ internal fn Pacer.learn(edit self, should_run: [Bool], was_spread: Bool, was_lon
   @was_long = was_long
   has_suspect = @runs_any(should_run, :slow) or @runs_any(should_run, :untimed)
   for system, edit pace in @paces {
-    if not should_run[system] or (pace is :quick and has_suspect) { continue }
-    pace = if was_long { :slow } else { :quick }
+    if not should_run[system] or (pace is :quick | :stale and has_suspect) { continue }
+
+    // A frame may have been short only because it was spread.
+    pace = if was_long { :slow } else if was_spread { :stale } else { :quick }
   }
 
   if was_long {
     @until_retry = @retry_interval
     @retry_interval = min(2 * @retry_interval + 1, max_retry_interval)
-  } else if was_spread {
-    @until_check = 0  // It may have been short only because it was spread.
-  } else {
-    @until_check = check_interval
-    @retry_interval /= 2
   }
 }
 
