@@ -281,6 +281,9 @@ table Misuse          | message: Str {
   swaps_read_only     | "may only read"
   mixes_up_read_only  | "may only read"
   replaces_resource   | "may only read"
+  mixes_up_resources  | "may only read"
+  assigns_column      | "assigned to a component or a resource that it didn't declare"
+  assigns_resource    | "assigned to a component or a resource that it didn't declare"
   resizes_column      | "another size"
   swaps_tables        | "moved one of its tables"
   queries_undeclared  | "a query that it didn't declare"
@@ -300,6 +303,9 @@ fn misbehave(edit context: Context, misuse: Misuse) {
     :swaps_read_only => context.tables()[0].columns.speed = context.tables()[1].columns.speed
     :mixes_up_read_only => context.tables()[0].columns.speed = context.tables()[0].columns.heading
     :replaces_resource => context.resources.total = Resource.of(1)
+    :mixes_up_resources => context.resources.total = context.resources.record
+    :assigns_column => context.tables()[1].columns.target = Column.of([first_entity])
+    :assigns_resource => context.resources.paused = Resource.of(true)
     :resizes_column => context.tables()[0].columns.position = Column.of([])
     :swaps_tables => context.tables().swap(0, 1)
     :queries_undeclared => _ = context.tables(1).size
@@ -334,7 +340,7 @@ test "a system that goes beyond what it declared panics" {
         name: "move",
         queries: [Query { reads: ["speed", "heading"], writes: ["position"] }],
         run: misbehave(_, misuse),
-        reads: ["total"],
+        reads: ["total", "record"],
         conditions: [is_playing],
       },
     ])
