@@ -25,8 +25,6 @@
 - Rows don't keep their order when an entity is deleted, or has a component inserted or removed.
 - A system runs even if no entity matches its queries, and isn't shown empty tables.
 - `having` and `lacking` don't count as touching a component.
-- If a system assigns a whole Column or Resource to a field that it didn't declare, it's dropped when the system ends, so it reaches neither the world nor another system. It doesn't panic.
-- A system panics if it puts any other column in place of one that it may only read, even another that it may only read.
-- A system panics if it puts a new value in place of a resource that it may only read. If it puts another read-only resource there, that's dropped when the system ends.
+- A system that assigns a whole Column or Resource to a field that it didn't declare as written panics when it ends, even if the new value was read-only too.
 - A schedule's first frame is always spread. After that, a frame expects as many workers as the last one had.
 - A `Job` may be one system, a whole stage or a moment of timing, so a game that supplies its own workers can't count systems by jobs.

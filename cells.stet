@@ -6,16 +6,25 @@
 type Cell<T: Copy + Owned> =
   | absent
   | owned(T)
-  | shared(Frozen<T>)    // The world's own value, as readers left it.
-  | borrowed(Frozen<T>)  // A reader's share of that.
+  | shared(Frozen<T>)          // The world's own value, as readers left it.
+  | borrowed(Seal, Frozen<T>)  // A reader's share of that.
+
+// A value that may only be read carries a seal, which differs from one loan to the next. So a
+// system that puts some other value in its place is caught, even if that one was read-only too.
+internal type Seal = u32
+
+internal const unsealed: Seal = 0
+
+// Seals are odd, so none is `unsealed`. They start over after 2^31 loans.
+internal fn seal_of(loan_number: Int) -> Seal { u32.wrap(loan_number) <<% 1 | 1 }
 
 // One step in lending a value from its home in the world to a system's view of it.
-internal type Loan = begin_read | end_read | begin_write | end_write
+internal type Loan = begin_read(Seal) | end_read(Seal) | begin_write | end_write
 
 fn Cell.read(self) -> read T {
   match self {
     :owned(value) => value
-    :shared(frozen) | :borrowed(frozen) => frozen.value
+    :shared(frozen) | :borrowed(_, frozen) => frozen.value
     :absent => panic("read a component or a resource that isn't there, or wasn't declared")
   }
 }
@@ -29,19 +38,19 @@ fn Cell.write(edit self) -> edit T {
 fn Cell.remove(edit self) -> T {
   match replace(edit self, :absent) {
     :owned(value) => value
-    :shared(frozen) | :borrowed(frozen) => frozen.into_owned()
+    :shared(frozen) | :borrowed(_, frozen) => frozen.into_owned()
     :absent => panic("a value that's being written is missing")
   }
 }
 
 fn Cell.lend(edit self, edit view: Cell<T>, loan: Loan) {
   match loan {
-    :begin_read => {
+    :begin_read(seal) => {
       if self is not :shared(_) { self = :shared(Frozen.of(@remove())) }
-      if self is :shared(frozen) { view = :borrowed(frozen) }
+      if self is :shared(frozen) { view = :borrowed(seal, frozen) }
     }
-    :end_read => {
-      if view is not :borrowed(_) { replaced_read_only() }
+    :end_read(seal) => {
+      if not (view is :borrowed(found, _) and found == seal) { replaced_read_only() }
       view = :absent
     }
     :begin_write => view = :owned(@remove())
@@ -64,7 +73,7 @@ pub fn Resource.write(edit self) -> edit T { @cell.write() }
 internal spec fn Resource.contents(self) -> T? {
   match @cell {
     :owned(value) => value
-    :shared(frozen) | :borrowed(frozen) => frozen.value
+    :shared(frozen) | :borrowed(_, frozen) => frozen.value
     :absent => none
   }
 }
@@ -87,7 +96,7 @@ pub trait Fields: Copy + Owned edits, builds {
   internal names() -> List<Text> uses nothing
   internal find_field(name: Str) -> Size? uses nothing
   internal all_absent() -> Self uses nothing
-  internal clear_fields(edit self) uses nothing
+  internal expect_all_absent(self) uses nothing
   internal lend_field(edit self, field: Int, edit view: Self, loan: Loan) uses nothing
 }
 
@@ -110,10 +119,10 @@ every record of Field is Fields {
     (Self { for _<F> => F.absent() }) catch _ { panic("a record of fields can't have a rule") }
   }
 
-  // This is quick if they're all absent already.
-  fn clear_fields(edit self) {
+  // Once a view's loans are over, anything that's left in it is a write that would be lost.
+  fn expect_all_absent(self) {
     for part in Self {
-      if not self[part].is_absent() { return reset(edit self) }
+      if not self[part].is_absent() { assigned_undeclared() }
     }
   }
 
@@ -125,7 +134,9 @@ every record of Field is Fields {
   }
 }
 
-fn reset<F: Fields>(edit fields: F) { fields = F.all_absent() }
+fn assigned_undeclared() -> never {
+  panic("a system assigned to a component or a resource that it didn't declare")
+}
 
 internal fn replaced_read_only() -> never {
   panic("a system replaced a value that it may only read")

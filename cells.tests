@@ -17,9 +17,9 @@ test "a writer holds the only value, and its changes come back" {
 
 test "readers share a value, which can be changed once they're done" {
   var home = ship(), views = [Ship.all_absent(), Ship.all_absent()]
-  for edit view in views { home.lend_field(1, edit view, :begin_read) }
+  for edit view in views { home.lend_field(1, edit view, :begin_read(unsealed)) }
   expect views.all(view => view.name.read() == "Gull" and not view.hull.is_present())
-  for edit view in views { home.lend_field(1, edit view, :end_read) }
+  for edit view in views { home.lend_field(1, edit view, :end_read(unsealed)) }
   home.name.write().add(" II")
   expect home.name.read() == "Gull II"
 }

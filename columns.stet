@@ -3,16 +3,7 @@
 // Every table and batch has a Column for each component in the game, and most of those are absent.
 // So a Column is small, and an absent one costs one test to skip or to drop.
 
-import ./cells { Field, Loan, replaced_read_only }
-
-// A column that may only be read carries a seal, which differs from one loan to the next. So a
-// system that puts some other column in its place is caught, even if that one was read-only too.
-internal type Seal = u32
-
-internal const unsealed: Seal = 0
-
-// Seals are odd, so none is `unsealed`. They start over after 2^31 loans.
-internal fn seal_of(loan_number: Int) -> Seal { u32.wrap(loan_number) <<% 1 | 1 }
+import ./cells { Field, Loan, Seal, replaced_read_only, unsealed }
 
 // One step in lending a column from its home in the world to a system's view of it. Readers that
 // may overlap have to share it. Otherwise it's cheaper to hand it over.
@@ -97,8 +88,8 @@ pub Column<T: Copy + Owned> is Field {
   // This is for a Column that's used as a resource.
   fn lend(edit self, edit view: Column<T>, loan: Loan) {
     match loan {
-      :begin_read => @lend_rows(edit view, :share, unsealed)
-      :end_read => @lend_rows(edit view, :end_share, unsealed)
+      :begin_read(seal) => @lend_rows(edit view, :share, seal)
+      :end_read(seal) => @lend_rows(edit view, :end_share, seal)
       :begin_write => @lend_rows(edit view, :hand_over, unsealed)
       :end_write => @lend_rows(edit view, :take_back, unsealed)
     }

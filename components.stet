@@ -1,7 +1,7 @@
 // Reaches the columns in a game's record of components by their numbers.
 
-import ./cells { Field, Fields, no_such_field }
-import ./columns { Change, ColumnLoan, Rows, Seal, unsealed }
+import ./cells { Field, Fields, Seal, no_such_field, unsealed }
+import ./columns { Change, ColumnLoan, Rows }
 import ./signatures { Word, bit }
 import ./worlds { Table }
 

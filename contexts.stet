@@ -1,7 +1,7 @@
 // What a running system can reach, which is only what it declared.
 
-import ./cells { Field, Fields, Loan, Resource }
-import ./columns { Column, ColumnLoan, Rows, seal_of, unsealed }
+import ./cells { Field, Fields, Loan, Resource, Seal, seal_of, unsealed }
+import ./columns { Column, ColumnLoan, Rows }
 import ./components { Columns }
 import ./commands { Commands }
 import ./entities { Directory, Entity, Location }
@@ -15,6 +15,7 @@ pub type Context<C: Columns, R: Fields> {
   views: List<View<C>>,  // One for each query, and then spares.
   query_count: Size,
   directory: Resource<Directory>,
+  first_loan: Int = 0,  // Its loans are numbered from here, starting with those of resources.
 }
 
 type View<C: Columns> {
@@ -53,16 +54,15 @@ internal fn Context.new() -> Context<C, R> {
 }
 
 internal fn Context.borrow_directory(edit self, edit world: World<C, R>) {
-  world.lend_directory(edit @directory, :begin_read)
+  world.lend_directory(edit @directory, :begin_read(unsealed))
 }
 
 internal fn Context.give_back_directory(edit self, edit world: World<C, R>) {
-  world.lend_directory(edit @directory, :end_read)
+  world.lend_directory(edit @directory, :end_read(unsealed))
 }
 
-// `loans` counts the columns that have ever been lent. If no other system or query can need the
-// same columns meanwhile, the loans are exclusive, and even those that are only read are handed
-// over.
+// `loans` counts all that have ever been made. If no other system or query can need the same
+// columns meanwhile, the loans are exclusive, and even those that are only read are handed over.
 internal fn Context.borrow(
   edit self,
   needs: Needs,
@@ -71,7 +71,15 @@ internal fn Context.borrow(
   edit loans: Int,
   is_exclusive: Bool,
 ) {
-  @lend_resources(needs, system.resources, edit world.resources, :begin_read, :begin_write)
+  @first_loan = loans
+  @lend_resources(
+    needs,
+    system.resources,
+    edit world.resources,
+    seal => :begin_read(seal),
+    :begin_write,
+  )
+  loans += needs.reads(system.resources).size
   @query_count = system.query_count
   while @views.size < @query_count { @views.push(View<C> {}) }
   edit homes = world.tables_to_lend()
@@ -84,7 +92,7 @@ internal fn Context.borrow(
   }
 }
 
-// Whatever the system put in fields that it didn't declare is dropped, so that no other sees it.
+// It panics if the system assigned to a field that it didn't declare as written.
 internal fn Context.give_back(
   edit self,
   needs: Needs,
@@ -92,15 +100,21 @@ internal fn Context.give_back(
   edit world: World<C, R>,
   is_exclusive: Bool,
 ) {
-  @lend_resources(needs, system.resources, edit world.resources, :end_read, :end_write)
-  @resources.clear_fields()
+  @lend_resources(
+    needs,
+    system.resources,
+    edit world.resources,
+    seal => :end_read(seal),
+    :end_write,
+  )
+  @resources.expect_all_absent()
   edit homes = world.tables_to_lend()
   for at, query in needs.queries_of(system) {
     edit view = @views[at]
     view.close_tables(edit homes, is_exclusive)
     reading: ColumnLoan = if is_exclusive { :take_back } else { :end_share }
     _ = view.lend_columns(needs, query.columns, edit homes, reading, :take_back)
-    for edit table in view.tables[..view.lent.size] { table.columns.clear_fields() }
+    for table in view.tables[..view.lent.size] { table.columns.expect_all_absent() }
   }
 }
 
@@ -109,10 +123,13 @@ inline fn Context.lend_resources(
   needs: Needs,
   usage: Packed,
   edit home: R,
-  reading: Loan,
+  reading: fn(Seal) -> Loan,
   writing: Loan,
 ) {
-  for field in needs.reads(usage) { home.lend_field(field, edit @resources, reading) }
+  for at, field in needs.reads(usage) {
+    home.lend_field(field, edit @resources, reading(seal_of(@first_loan + at)))
+  }
+
   for field in needs.writes(usage) { home.lend_field(field, edit @resources, writing) }
 }
 

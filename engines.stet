@@ -13,7 +13,7 @@ internal type Engine<C: Columns, R: Fields> {
   runners: List<Runner<C, R>?>,  // A system's is none while it's out as a Run.
   needs: Needs,
   idle_contexts: List<Box<Context<C, R>>> = [],
-  internal readonly loans: Int = 0,  // How many columns it has ever lent.
+  internal readonly loans: Int = 0,  // How many loans it has ever made.
 }
 
 type Runner<C: Columns, R: Fields> { run: fn(edit Context<C, R>), commands: Commands<C> }

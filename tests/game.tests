@@ -241,38 +241,6 @@ test "a copy of a read-only column can replace a written one, or go in a batch" 
   }
 }
 
-fn litter(edit context: Context) {
-  for edit table in context.tables() { table.columns.target = Column.of([first_entity]) }
-  context.resources.paused = Resource.of(true)
-}
-
-fn count_litter(edit context: Context) {
-  context.resources.total.write() += context.tables()
-    .count(table => table.columns.target.is_present())
-}
-
-test "what a system puts in fields that it didn't declare reaches no other system, or the world" {
-  var world = World(Resources {})
-  world.spawn(mover(0, 0))
-  var schedule = Schedule([
-    System { ..movement(), run: litter },
-    System { ..tally(after: ["move"]), run: count_litter },
-  ])
-
-  for _ in 0..3 { schedule.run_frame(edit world) }
-  expect world.resources.total.read() == 0 and not world.resources.paused.read()
-  expect not world.tables[0].columns.target.is_present()
-}
-
-fn claim_record(edit context: Context) { context.resources.total = context.resources.record }
-
-test "a read-only resource that's put in place of another doesn't reach the world" {
-  var world = World(Resources {})
-  var schedule = Schedule([System { name: "claim", run: claim_record, reads: ["total", "record"] }])
-  for _ in 0..2 { schedule.run_frame(edit world) }
-  expect world.resources.total.read() == 0 and world.resources.record.read() == 9
-}
-
 table Misuse          | message: Str {
   reads_undeclared    | "isn't there, or wasn't declared"
   writes_read_only    | "wasn't declared as written"
@@ -319,7 +287,9 @@ fn misbehave(edit context: Context, misuse: Misuse) {
   }
 }
 
-// The system before it has more queries, and leaves a resource behind.
+fn idle(edit _context: Context) {}
+
+// The system before it has more queries, and a resource that it doesn't.
 test "a system that goes beyond what it declared panics" {
   misuse = each(Misuse.all)
   quiet_frames = each(0, 1)  // The first frame is spread, and on one thread the next runs in turn.
@@ -331,9 +301,10 @@ test "a system that goes beyond what it declared panics" {
     world.spawn(Components { ..steered, target: Column.of([first_entity]) })
     var schedule = Schedule([
       System {
-        name: "litter",
-        run: litter,
+        name: "idle",
+        run: idle,
         queries: [Query { having: ["speed"] }, Query { lacking: ["speed"] }],
+        writes: ["paused"],
         before: ["move"],
       },
       System {

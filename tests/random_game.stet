@@ -225,7 +225,7 @@ fn run(edit context: Context, recipe: Recipe) {
         for edit value in table.columns.column(name).write() { value = mix(value, hash) }
       }
 
-      litter(edit table.columns, query, Part.all[Int(hash >> 8) % Part.all.size].name)
+      expect_only_declared(table.columns, query)
     }
   }
 
@@ -239,11 +239,13 @@ fn run(edit context: Context, recipe: Recipe) {
   }
 }
 
-// Fills a column that the query didn't declare, which should be absent whatever came before.
-fn litter(edit columns: Components, query: Query, part: Str) {
-  if query.reads.has(part) or query.writes.has(part) { return }
-  if columns.column(part).is_present() { panic("a system sees only the columns that it declared") }
-  columns.column(part) = Column.of([0])
+fn expect_only_declared(columns: Components, query: Query) {
+  for part in Part.all {
+    if query.reads.has(part.name) or query.writes.has(part.name) { continue }
+    if columns.column(part.name).is_present() {
+      panic("a system sees only the columns that it declared")
+    }
+  }
 }
 
 fn batch_of(parts: [Text], rows: Size, hash: u64) -> Components {
