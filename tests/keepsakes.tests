@@ -1,0 +1,66 @@
+// A system can keep a copy of what it was lent in a resource, and put it back in a later frame.
+import cadence { Column, Query, Resource }
+import runtime
+import sim
+import tasks
+
+data Components { position: Column<Int> }
+
+data Resources {
+  kept: Resource<List<Context>> = Resource.of([]),
+  limit: Resource<Int> = Resource.of(0),
+}
+
+type System = cadence.System<Components, Resources>
+type Context = cadence.Context<Components, Resources>
+
+table Keepsake | message: Str {
+  context      | "replaced its context"
+  commands     | "replaced its context"
+}
+
+fn keep(edit context: Context) { context.resources.kept.write().push(context) }
+
+// It skips the copy from the first frame, since that frame is always spread.
+fn put_back(edit context: Context, keepsake: Keepsake) {
+  [_, earlier, _] = context.resources.kept.read() else return
+  match keepsake {
+    :context => context = earlier
+    :commands => context.commands = earlier.commands
+  }
+}
+
+test "a system panics if it swaps what it may not change for an old copy, spread or in turn" {
+  keepsake = each(Keepsake.all)
+  spreads = each(false, true)
+  keeper = System {
+    name: "keep",
+    run: keep,
+    queries: [Query { reads: ["position"] }],
+    reads: ["limit"],
+    writes: ["kept"],
+    defers: true,
+  }
+
+  sim.allow_panics(1)
+  expect tasks.isolated(() => {
+    var schedule = cadence.Schedule<Components, Resources>([
+      keeper,
+      System {
+        ..keeper,
+        name: "put back",
+        run: put_back(_, keepsake),
+        defers: keepsake is not :commands,
+      },
+    ])
+    if spreads { schedule.always_spread() }
+    var world = cadence.World<Components, Resources>(Resources {})
+    entity = world.spawn(Components { position: Column.of([1]) })[0]
+    for _ in 0..2 { schedule.run_frame(edit world) }
+    world.insert(entity, Components { position: Column.of([2]) })
+    schedule.run_frame(edit world)
+    world.tables[0].columns.position.read()[0]
+  }) fails tasks.StopReport(_)
+
+  expect (try runtime.last_stop()).message.contains(keepsake.message)
+}
