@@ -17,6 +17,11 @@ type Context = cadence.Context<Components, Resources>
 table Keepsake | message: Str {
   context      | "replaced its context"
   commands     | "replaced its context"
+  resources    | "may only read"
+  resource     | "may only read"
+  whole_table  | "may only read"
+  columns      | "may only read"
+  column       | "may only read"
 }
 
 fn keep(edit context: Context) { context.resources.kept.write().push(context) }
@@ -27,6 +32,11 @@ fn put_back(edit context: Context, keepsake: Keepsake) {
   match keepsake {
     :context => context = earlier
     :commands => context.commands = earlier.commands
+    :resources => context.resources = earlier.resources
+    :resource => context.resources.limit = earlier.resources.limit
+    :whole_table => context.tables()[0] = earlier.tables()[0]
+    :columns => context.tables()[0].columns = earlier.tables()[0].columns
+    :column => context.tables()[0].columns.position = earlier.tables()[0].columns.position
   }
 }
 
