@@ -26,5 +26,6 @@
 - A system runs even if no entity matches its queries, and isn't shown empty tables.
 - `having` and `lacking` don't count as touching a component.
 - A system that assigns a whole Column or Resource to a field that it didn't declare as written panics when it ends, even if the new value was read-only too.
+- A system panics if it replaces its context with a copy from another run, or takes a deferring system's commands when it doesn't defer.
 - A schedule's first frame is always spread. After that, a frame expects as many workers as the last one had.
 - A `Job` may be one system, a whole stage or a moment of timing, so a game that supplies its own workers can't count systems by jobs.

@@ -31,6 +31,8 @@ internal fn Commands.new(is_allowed: Bool) -> Commands<C> {
   Commands { buffer: Box.of(Buffer<C> { values: C.all_absent(), used }) }
 }
 
+internal fn Commands.is_allowed(self) -> Bool { @buffer is not none }
+
 pub fn Commands.spawn(edit self, take batch: C) {
   (signature, rows) = @keep(edit batch)
   @allowed().commands.push(:spawn(signature, rows))

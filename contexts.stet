@@ -15,7 +15,8 @@ pub type Context<C: Columns, R: Fields> {
   views: List<View<C>>,  // One for each query, and then spares.
   query_count: Size,
   directory: Resource<Directory>,
-  first_loan: Int = 0,  // Its loans are numbered from here, starting with those of resources.
+  // No two runs have the same. Their loans are numbered from here, starting with the resources.
+  internal readonly first_loan: Int = 0,
 }
 
 type View<C: Columns> {
@@ -79,7 +80,7 @@ internal fn Context.borrow(
     seal => :begin_read(seal),
     :begin_write,
   )
-  loans += needs.reads(system.resources).size
+  loans += max(needs.reads(system.resources).size, 1)
   @query_count = system.query_count
   while @views.size < @query_count { @views.push(View<C> {}) }
   edit homes = world.tables_to_lend()

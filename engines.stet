@@ -18,10 +18,16 @@ internal type Engine<C: Columns, R: Fields> {
 
 type Runner<C: Columns, R: Fields> { run: fn(edit Context<C, R>), commands: Commands<C> }
 
+// A context from another run would come with seals that agree with it, so it's refused here.
 fn Runner.run_in(edit self, edit context: Context<C, R>) {
+  first_loan = context.first_loan
+  defers = @commands.is_allowed()
   swap(edit @commands, edit context.commands)
   @run(edit context)
   swap(edit @commands, edit context.commands)
+  if context.first_loan != first_loan or @commands.is_allowed() != defers {
+    panic("a system replaced its context or its commands with another run's")
+  }
 }
 
 // `bodies` has a function for each declaration.
