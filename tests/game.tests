@@ -255,6 +255,7 @@ table Misuse          | message: Str {
   resizes_column      | "another size"
   swaps_tables        | "moved one of its tables"
   queries_undeclared  | "a query that it didn't declare"
+  finds_undeclared    | "a query that it didn't declare"
   defers_undeclared   | "defers: true"
   spawns_nothing      | "at least one component"
   spawns_ragged_batch | "the same size"
@@ -277,6 +278,7 @@ fn misbehave(edit context: Context, misuse: Misuse) {
     :resizes_column => context.tables()[0].columns.position = Column.of([])
     :swaps_tables => context.tables().swap(0, 1)
     :queries_undeclared => _ = context.tables(1).size
+    :finds_undeclared => _ = context.find(Entity { index: 99, generation: 0 }, query: 1)
     :defers_undeclared => context.commands.spawn(mover(0, 0))
     :spawns_nothing => context.commands.spawn(Components {})
     :spawns_ragged_batch =>
