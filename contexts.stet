@@ -34,8 +34,8 @@ pub fn Context.tables(self, query: Size = 0) -> edit [Table<C>] {
 
 // Returns an entity's place in `tables(query)`, or none if it's gone or doesn't match that query.
 pub fn Context.find(self, entity: Entity, query: Size = 0) -> Location? {
-  location = try @directory.read().find(entity)
   if query >= @query_count { no_such_query() }
+  location = try @directory.read().find(entity)
   lent = @views[query].lent
   at = lent.partition_point(id => id < location.table)
   if lent.get(at) != location.table { return none }
