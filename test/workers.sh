@@ -38,3 +38,6 @@ refuse() {
 
 check 'frame.finish(job.run())' || { cat tmp/workers.log; exit 1; }
 refuse 'frame.finish(job)' 'Outcome'
+refuse 'frame.finish(job.run().run())' 'Outcome'
+refuse '_ = job.run(); frame.finish(job.run())' 'moved'
+refuse 'outcome = job.run(); frame.finish(outcome); frame.finish(outcome)' 'moved'
