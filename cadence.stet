@@ -32,6 +32,7 @@ pub type World<C: Columns, R: Fields> = worlds.World<C, R>
 pub type Context<C: Columns, R: Fields> = contexts.Context<C, R>
 pub type Frame<C: Columns, R: Fields> = frames.Frame<C, R>
 pub type Job<C: Columns, R: Fields> = frames.Job<C, R>
+pub type Outcome<C: Columns, R: Fields> = frames.Outcome<C, R>
 
 // No program is given more threads than this.
 pub const all_threads = 256

@@ -41,6 +41,9 @@ type Course = spread | in_turn(next_stage: Size)
 // Some of a frame's work, with all that it needs.
 pub unique type Job<C: Columns, R: Fields> { work: Work<C, R> }
 
+// A job that has been run. Only this can be finished, and it can't be run again.
+pub unique type Outcome<C: Columns, R: Fields> { work: Work<C, R> }
+
 type Work<C: Columns, R: Fields> =
   | system(node: Size, Run<C, R>)
   | stage(systems: List<Size>, Box<Engine<C, R>>)
@@ -209,15 +212,15 @@ fn Frame.next_stage(edit self) -> Work<C, R>? {
   :stage(@plan.stages[stage].filter(system => @should_run[system]), engine)
 }
 
-// Call this once for each job, on any thread, and then pass the job to `Frame.finish`.
-pub fn Job.run(take self) -> Job<C, R> {
+// Call this on any thread, and then give the outcome to the frame that the job came from.
+pub fn Job.run(take self) -> Outcome<C, R> {
   match edit @work {
     :system(_, run) => run.run()
     :stage(systems, engine) => engine.run_in_turn(systems)
     :grain(grain) => grain.fall()
   }
 
-  self
+  Outcome { work: take @work }
 }
 
 internal fn Job.systems(self) -> List<Size> {
@@ -228,12 +231,12 @@ internal fn Job.systems(self) -> List<Size> {
   }
 }
 
-pub fn Frame.finish(edit self, take job: Job<C, R>) {
-  claim moves_only(@plan, old @progress, @progress, (old job).work.node())
-  claim if (old job).work.node() is some(node) { not @progress.is_unfinished(node) }
+pub fn Frame.finish(edit self, take outcome: Outcome<C, R>) {
+  claim moves_only(@plan, old @progress, @progress, (old outcome).work.node())
+  claim if (old outcome).work.node() is some(node) { not @progress.is_unfinished(node) }
 
-  if job.work is not :grain(_) { @jobs_out -= 1 }
-  match take job.work {
+  if outcome.work is not :grain(_) { @jobs_out -= 1 }
+  match take outcome.work {
     :grain(grain) => if edit @hourglass is some(hourglass) { hourglass.land(grain) }
     :system(node, run) => {
       @idle_engine().finish(run)
