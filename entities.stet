@@ -68,6 +68,7 @@ internal fn Directory.add(edit self, location: Location) -> Entity {
 internal fn Directory.add_rows(edit self, table: u32, edit members: List<Entity>, count: Size) {
   claim members.size == old members.size + count and (old members).is_prefix_of(members)
   claim @has_added(old self, table, members, old members.size)
+  claim @revives_nothing(old self)
 
   for added in 0..count {
     invariant members.size == old members.size + added and (old members).is_prefix_of(members)
@@ -107,7 +108,7 @@ internal fn Directory.remove(edit self, entity: Entity) -> Location? {
   location
 }
 
-spec fn Directory.has_expired(self, entity: Entity) -> Bool {
+internal spec fn Directory.has_expired(self, entity: Entity) -> Bool {
   entity.index < @slots.size and entity.generation < @slots[entity.index].generation
 }
 

@@ -6,6 +6,16 @@ spec fn World.place_of(self, entity: Entity) -> Location? {
   (try @directory.contents()).find(entity)
 }
 
+spec fn World.has_deleted(self, entity: Entity) -> Bool {
+  @directory.contents() is some(directory) and directory.has_expired(entity)
+}
+
+spec fn World.revives_nothing(self, earlier: World<C, R>) -> Bool {
+  every entity: Entity {
+    if earlier.has_deleted(entity) { @has_deleted(entity) }
+  }
+}
+
 spec fn World.members_of(self, table: u32) -> [Entity] {
   if table < @tables.size { @tables[table].members.contents() } else { [] }
 }
@@ -14,7 +24,12 @@ spec fn World.entity_at(self, place: Location) -> Entity? {
   @members_of(place.table).get(place.row)
 }
 
-// Each living number finds a row that has it, and each row's number finds that row.
+spec fn World.size_of(self, table: u32) -> Int {
+  if table < @tables.size { @tables[table].rows } else { 0 }
+}
+
+// Each living number finds a row that has it, each row's number finds that row, and each table's
+// size is its number of entities.
 spec fn World.is_consistent(self) -> Bool { @is_consistent_but_for(none, none) }
 
 // The same, if an entity that's on its way counts as being at `stop`.
@@ -24,6 +39,7 @@ spec fn World.is_consistent_but_for(self, moving: Entity?, stop: Location?) -> B
       @entity_at(place) == entity
     }
   })
+    and (every table: u32 { @size_of(table) == @members_of(table).size })
     and every table: u32 {
       every row, entity in @members_of(table) {
         (if moving == entity { stop } else { @place_of(entity) }) is some(place)
@@ -34,8 +50,9 @@ spec fn World.is_consistent_but_for(self, moving: Entity?, stop: Location?) -> B
 }
 
 spec fn World.has_same_places(self, earlier: World<C, R>) -> Bool {
-  identical(@directory.contents(), earlier.directory.contents())
-    and every table: u32 { @members_of(table) == earlier.members_of(table) }
+  identical(@directory.contents(), earlier.directory.contents()) and every table: u32 {
+    @members_of(table) == earlier.members_of(table) and @size_of(table) == earlier.size_of(table)
+  }
 }
 
 spec fn World.moves_none(self, earlier: World<C, R>) -> Bool {

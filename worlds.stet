@@ -58,6 +58,7 @@ pub fn World.new(take resources: R) -> World<C, R> {
 // Returns the entity's place in `tables`, which holds until the next change to any entity.
 pub fn World.find(self, entity: Entity) -> Location? {
   claim result == @place_of(entity)
+  claim if @has_deleted(entity) { result is none }
 
   @directory.read().find(entity)
 }
@@ -67,10 +68,12 @@ pub fn World.find(self, entity: Entity) -> Location? {
 pub fn World.spawn(edit self, take batch: C) -> ignorable List<Entity> {
   claim if (old self).is_consistent() { @is_consistent() and @moves_none(old self) }
   claim if (old self).is_consistent() {
-    every entity in result {
-      (old self).place_of(entity) is none and @place_of(entity) is not none
+    every entity: Entity {
+      result.has(entity) == ((old self).place_of(entity) is none and @place_of(entity) is not none)
     }
   }
+
+  claim @revives_nothing(old self)
 
   var signature = @given.take()
   signature.clear()
@@ -89,6 +92,14 @@ internal fn World.add_entities(
 ) -> ignorable u32 {
   claim if (old self).is_consistent() { @is_consistent() }
   claim if (old self).is_consistent() { @moves_none(old self) }
+  claim @revives_nothing(old self)
+  claim if (old self).is_consistent() {
+    every entity: Entity {
+      @place_of(entity) == (old self).place_of(entity)
+        or @members_of(result).last_items(count).has(entity)
+    }
+  }
+
   claim @members_of(result).size == (old self).members_of(result).size + count
   claim (old self).members_of(result).is_prefix_of(@members_of(result))
 
@@ -112,6 +123,10 @@ pub fn World.despawn(edit self, entity: Entity) -> ignorable Bool {
     @place_of(entity) is none and @keeps_tables(old self, entity)
   }
 
+  claim result == ((old self).place_of(entity) is not none)
+  claim if result { @has_deleted(entity) }
+  claim @revives_nothing(old self)
+
   location = @directory.write().remove(entity) else return false
   spec removed = self
   @tables[location.table].unshare(@signatures)
@@ -130,6 +145,7 @@ pub fn World.despawn(edit self, entity: Entity) -> ignorable Bool {
 pub fn World.insert(edit self, entity: Entity, take batch: C) -> ignorable Bool {
   claim if (old self).is_consistent() { @is_consistent() }
   claim if (old self).is_consistent() { @reshapes_only(old self, entity) }
+  claim @revives_nothing(old self)
 
   var added = @given.take()
   added.clear()
@@ -149,6 +165,7 @@ internal fn World.add_components(
 ) -> Bool {
   claim if (old self).is_consistent() { @is_consistent() }
   claim if (old self).is_consistent() { @reshapes_only(old self, entity) }
+  claim @revives_nothing(old self)
 
   location = @find(entity) else return false
   for at, bits in @signatures.of(location.table) { @wanted[at] = bits | added[at] }
@@ -167,6 +184,7 @@ internal fn World.add_components(
 pub fn World.remove(edit self, entity: Entity, component: Str) -> ignorable Bool {
   claim if (old self).is_consistent() { @is_consistent() }
   claim if (old self).is_consistent() { @reshapes_only(old self, entity) }
+  claim @revives_nothing(old self)
 
   @remove_numbered(entity, component_number<C>(component))
 }
@@ -174,6 +192,7 @@ pub fn World.remove(edit self, entity: Entity, component: Str) -> ignorable Bool
 internal fn World.remove_numbered(edit self, entity: Entity, component: Size) -> ignorable Bool {
   claim if (old self).is_consistent() { @is_consistent() }
   claim if (old self).is_consistent() { @reshapes_only(old self, entity) }
+  claim @revives_nothing(old self)
 
   location = @find(entity) else return false
   for at, bits in @signatures.of(location.table) { @wanted[at] = bits }
@@ -201,6 +220,7 @@ fn World.move_entity(
   proved require @place_of(entity) == from
   claim if (old self).is_consistent() { @is_consistent() }
   claim if (old self).is_consistent() { @reshapes_only(old self, entity) }
+  claim @revives_nothing(old self)
 
   id = @signatures.find(@wanted) else { @add_table(copy @wanted) }
   @tables[from.table].unshare(@signatures)
@@ -273,6 +293,8 @@ fn World.close_gap(edit self, gap: Location) {
         and @place_of(entity) == (old self).place_of(entity)
     }
   }
+
+  claim @revives_nothing(old self)
 
   @tables[gap.table].rows -= 1
   edit members = @tables[gap.table].members.list()
