@@ -100,6 +100,8 @@ fn Frame.choose(edit self, should_run: [Bool]) -> Choice {
 
 internal fn Frame.end(edit self, edit world: World<C, R>) {
   claim @is_between_frames()
+  claim (old self).is_between_frames()
+  claim if old @course is :in_turn(next_stage) { next_stage == @plan.stages.size }
 
   if not @is_done() {
     panic("a frame ended before all of its systems had finished")
@@ -126,7 +128,17 @@ pub fn Frame.start_next(edit self) -> Job<C, R>? {
     @has_just_started(old @progress, node, run.system)
   }
 
-  claim if result is none { has_nothing_to_start(@plan, @progress) }
+  claim if result is some(job) and job.work is :stage(systems, _) {
+    old @engine is not none and @has_just_handed_out(old @course, systems)
+  } else {
+    @course == old @course and (@engine is none) == (old @engine is none)
+  }
+
+  claim if result is none {
+    has_nothing_to_start(@plan, @progress) and @has_no_stage_to_start()
+  }
+
+  claim @should_run == old @should_run and identical(@plan, old @plan)
   claim moves_only(
     @plan,
     old @progress,
@@ -149,6 +161,7 @@ pub fn Frame.start_next(edit self) -> Job<C, R>? {
 // A sync is done here, and not as a job, since nothing could run beside it.
 fn Frame.next_system(edit self) -> Work<C, R>? {
   proved require @course is :spread
+  claim (@engine is none) == (old @engine is none)
   claim moves_only(
     @plan,
     old @progress,
@@ -167,6 +180,7 @@ fn Frame.next_system(edit self) -> Work<C, R>? {
       and keeps_waits(@plan, @progress, @should_run)
     invariant moves_only(@plan, old @progress, @progress, none)
     invariant @course is :spread and identical(@plan, old @plan)
+    invariant (@engine is none) == (old @engine is none)
     invariant every other in 0..@plan.nodes.size {
       if is_waiting(@progress, other) { is_waiting(old @progress, other) }
     }
@@ -192,17 +206,11 @@ spec fn Frame.has_just_started(self, before: Progress, node: Size, system: Size)
 
 // A stage's job takes the engine, so no other can start until it's back.
 fn Frame.next_stage(edit self) -> Work<C, R>? {
-  claim if result is none {
-    @engine is none or @course is :spread or @course == :in_turn(@plan.stages.size)
-  }
-
+  claim if result is none { @has_no_stage_to_start() and identical(self, old self) }
   claim if result is some(work) {
     old @engine is not none
-      and @engine is none
-      and old @course is :in_turn(stage)
-      and @course == :in_turn(stage + 1)
       and work is :stage(systems, _)
-      and systems == @plan.stages[stage].filter(system => @should_run[system])
+      and @has_just_handed_out(old @course, systems)
   }
 
   :in_turn(stage) = @course else return none
@@ -210,6 +218,18 @@ fn Frame.next_stage(edit self) -> Work<C, R>? {
   engine = try @engine.take()
   @course = :in_turn(stage + 1)
   :stage(@plan.stages[stage].filter(system => @should_run[system]), engine)
+}
+
+spec fn Frame.has_no_stage_to_start(self) -> Bool {
+  @engine is none or @course is :spread or @course == :in_turn(@plan.stages.size)
+}
+
+spec fn Frame.has_just_handed_out(self, before: Course, systems: [Size]) -> Bool {
+  @engine is none
+    and before is :in_turn(stage)
+    and stage < @plan.stages.size
+    and @course == :in_turn(stage + 1)
+    and systems == @plan.stages[stage].filter(system => @should_run.get(system) == true)
 }
 
 // Call this on any thread, and then give the outcome to the frame that the job came from.
@@ -234,6 +254,7 @@ internal fn Job.systems(self) -> List<Size> {
 pub fn Frame.finish(edit self, take outcome: Outcome<C, R>) {
   claim moves_only(@plan, old @progress, @progress, (old outcome).work.node())
   claim if (old outcome).work.node() is some(node) { not @progress.is_unfinished(node) }
+  claim @course == old @course and @should_run == old @should_run and identical(@plan, old @plan)
 
   if outcome.work is not :grain(_) { @jobs_out -= 1 }
   match take outcome.work {
