@@ -25,6 +25,27 @@ test "a cycle is reported in order, without the systems that merely follow it" {
   expect order_of([Constraints { name: "a", groups: ["all"], after: ["all"] }]) fails :cycle(["a"])
 }
 
+type Id = Int where 0 <= it <= 5
+
+test "whatever the order, each system in a reported cycle is named once, and precedes the next" (
+  edges: List<(Id, Id)>,
+) {
+  declared = List.filled_by(6, id => Constraints {
+    name: "{id}",
+    before: edges.filter(edge => edge.0 == id).map(edge => "{edge.1}"),
+  })
+
+  _ = order_of(declared) catch :cycle(names) {
+    expect not names.is_empty() and Set.of(names).size == names.size
+    for at, name in names {
+      next = names[(at + 1) % names.size]
+      expect declared.any(system => system.name == name and system.before.has(next))
+    }
+
+    return
+  }
+}
+
 test "a name has to mean exactly one system or group" {
   expect order_of([Constraints { name: "a", after: ["b"] }]) fails :unknown_system("a", "b")
   expect order_of([Constraints { name: "a", before: ["b"] }]) fails :unknown_system("a", "b")
