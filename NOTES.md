@@ -3,6 +3,7 @@
 ## Open questions
 - **When is a condition tested?** The spec doesn't say. They're all tested as the frame begins, so that a skipped system drops out of the wait graph and delays nobody. The price is that a condition doesn't see what an earlier system writes in the same frame.
 - **Does an order hold through a skipped system?** It does. If a is before b, and b is before c, then c waits for a even when b is skipped. It doesn't wait for what b merely conflicted with.
+- **Should a copy of a read-only column or resource be writable?** It isn't, so `position = speed` and then `position.write()` panics, though the system declared that write. A copy can't be told from the original. The alternative is to allow every `write`, and panic as the system ends if an original was changed, which would no longer show the line at fault.
 
 ## Rules that must always hold
 1. Two systems never run at once if one writes what the other touches, unless their filters exclude each other.

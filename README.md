@@ -83,7 +83,9 @@ demo/main.stet goes on to filters, conditions and several queries. Build it with
 | `context.resources` | Its resources. Like a column, each has `read()` and `write()`. |
 | `context.commands` | `spawn(batch)`, `despawn(entity)`, `insert(entity, batch)` and `remove(entity, "name")`, which take effect at the next sync. |
 
-Calling `read`, `write` or a command that wasn't declared panics. Between frames, the `World` has those four commands as methods, and its own `tables`, `find` and `resources`. Copy it to keep a version to roll back to.
+Calling `read`, `write` or a command that wasn't declared panics, and so does assigning to a field that wasn't declared as written. A copy of a read-only column or resource is read-only too, even in a field that the system writes, so make one that you'll change with `Column.of(other.read())` or `Resource.of(other.read())`.
+
+Between frames, the `World` has those four commands as methods, and its own `tables`, `find` and `resources`. Copy it to keep a version to roll back to.
 
 ## Speed
 Columns are lent to a system, and never copied, so the overhead grows with the tables that each system matches, and not with their rows. These are mean times for a frame on a four-core server, from bench/large/main.stet. It has 500 systems, 64 components, and 100,000 entities in 200 tables, and it creates, deletes or reshapes 1,500 of them in each frame.

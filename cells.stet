@@ -32,7 +32,7 @@ fn Cell.read(self) -> read T {
 fn Cell.write(edit self) -> edit T {
   if self is :shared(_) { self = :owned(@remove()) }
   if edit self is :owned(value) { return value }
-  panic("wrote a component or a resource that isn't there, or wasn't declared as written")
+  not_writable()
 }
 
 fn Cell.remove(edit self) -> T {
@@ -67,6 +67,7 @@ pub fn Resource.of(take value: T) -> Resource<T> { Resource { cell: :owned(value
 pub fn Resource.read(self) -> read T { @cell.read() }
 
 // Returns the value to be changed. It panics in a system that didn't declare that it writes it.
+// A copy of a read-only resource is read-only too, but `Resource.of(other.read())` isn't.
 pub fn Resource.write(edit self) -> edit T { @cell.write() }
 
 // Returns the value, or none if it's absent.
@@ -136,6 +137,12 @@ every record of Field is Fields {
 
 fn assigned_undeclared() -> never {
   panic("a system assigned to a component or a resource that it didn't declare")
+}
+
+internal fn not_writable() -> never {
+  panic(
+    "wrote a value that isn't there, wasn't declared as written, or is a copy of a read-only one"
+  )
 }
 
 internal fn replaced_read_only() -> never {

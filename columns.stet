@@ -3,7 +3,7 @@
 // Every table and batch has a Column for each component in the game, and most of those are absent.
 // So a Column is small, and an absent one costs one test to skip or to drop.
 
-import ./cells { Field, Loan, Seal, replaced_read_only, unsealed }
+import ./cells { Field, Loan, Seal, not_writable, replaced_read_only, unsealed }
 
 // One step in lending a column from its home in the world to a system's view of it. Readers that
 // may overlap have to share it. Otherwise it's cheaper to hand it over.
@@ -50,6 +50,7 @@ internal spec fn Column.contents(self) -> [T] {
 }
 
 // Returns the values to be changed. It panics in a system that didn't declare that it writes them.
+// A copy of a read-only column is read-only too, but `Column.of(other.read())` isn't.
 pub fn Column.write(edit self) -> edit [T] { @list() }
 
 internal fn Column.list(edit self) -> edit List<T> {
@@ -64,9 +65,7 @@ fn Column.held(self) -> edit List<T> {
 
 // A column that's already held gets here only if it's sealed.
 fn Column.make_writable(edit self) {
-  if @store is none | some(:held(_, _) | :borrowed(_, _)) {
-    panic("wrote a component or a resource that isn't there, or wasn't declared as written")
-  }
+  if @store is none | some(:held(_, _) | :borrowed(_, _)) { not_writable() }
 
   @store = :held(unsealed, unshared(@store.take()))
 }

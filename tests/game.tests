@@ -241,10 +241,32 @@ test "a copy of a read-only column can replace a written one, or go in a batch" 
   }
 }
 
+fn take_the_lead(edit context: Context) {
+  for edit table in context.tables() {
+    table.columns.position = Column.of(table.columns.speed.read())
+    table.columns.position.write()[0] += 1
+  }
+
+  context.resources.total = Resource.of(context.resources.record.read())
+  context.resources.total.write() += 1
+}
+
+test "a column or a resource that's made from a read-only one's values can be written" {
+  var world = World(Resources {})
+  runner = world.spawn(mover(0, 5))[0]
+  var schedule =
+    Schedule([System { ..movement(), run: take_the_lead, reads: ["record"], writes: ["total"] }])
+  for _ in 0..2 {
+    schedule.run_frame(edit world)
+    expect position_of(world, runner) == 6 and world.resources.total.read() == 10
+  }
+}
+
 table Misuse          | message: Str {
   reads_undeclared    | "isn't there, or wasn't declared"
   writes_read_only    | "wasn't declared as written"
   writes_resource     | "wasn't declared as written"
+  writes_copy         | "is a copy of a read-only one"
   replaces_read_only  | "may only read"
   swaps_read_only     | "may only read"
   mixes_up_read_only  | "may only read"
@@ -268,6 +290,11 @@ fn misbehave(edit context: Context, misuse: Misuse) {
     :reads_undeclared => _ = context.resources.paused.read()
     :writes_read_only => context.tables()[0].columns.speed.write()[0] = 1
     :writes_resource => context.resources.total.write() = 1
+    :writes_copy => {
+      edit columns = context.tables()[0].columns
+      columns.position = columns.speed
+      columns.position.write()[0] = 1
+    }
     :replaces_read_only => context.tables()[0].columns.speed = Column.of([1])
     :swaps_read_only => context.tables()[0].columns.speed = context.tables()[1].columns.speed
     :mixes_up_read_only => context.tables()[0].columns.speed = context.tables()[0].columns.heading
