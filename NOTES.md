@@ -1,6 +1,7 @@
 # Notes
 
 ## Open questions
+- **Should a skipped system's successors move to an earlier stage?** They don't. Say that s is after d, which defers and is skipped, and that an unrelated x defers too. Then s still waits for x and its sync, as it wouldn't if d didn't exist. That's a delay that the spec may mean to rule out. The alternative is to plan again for each set of skipped systems, which takes about 2 ms for 500, and would let a condition change what s sees and the order of ambiguous pairs.
 - **When is a condition tested?** The spec doesn't say. They're all tested as the frame begins, so that a skipped system drops out of the wait graph and delays nobody. The price is that a condition doesn't see what an earlier system writes in the same frame.
 - **Does an order hold through a skipped system?** It does. If a is before b, and b is before c, then c waits for a even when b is skipped. It doesn't wait for what b merely conflicted with.
 - **Should a copy of a read-only column or resource be writable?** It isn't, so `position = speed` and then `position.write()` panics, though the system declared that write. A copy can't be told from the original. The alternative is to allow every `write`, and panic as the system ends if an original was changed, which would no longer show the line at fault.
@@ -14,6 +15,7 @@
 6. Every conflicting pair whose order was never specified is reported, and no other pair is.
 7. A deleted entity's number never finds another entity, and no two living entities share a number.
 8. Creating, deleting or reshaping one entity leaves every other alive, with its own values.
+9. What a system writes either reaches the world or panics. It's never dropped.
 
 ## Other rules
 - An ambiguity isn't an error. The pair runs in the order of `stages()`.
@@ -30,3 +32,4 @@
 - A system panics if it replaces its context with a copy from another run, or takes a deferring system's commands when it doesn't defer.
 - A schedule's first frame is always spread. After that, a frame expects as many workers as the last one had.
 - A `Job` may be one system, a whole stage or a moment of timing, so a game that supplies its own workers can't count systems by jobs.
+- Workers that serve several frames at once have to give each `Outcome` to the frame that it came from. Frames have no identity, so if both have that job out, a mix-up isn't caught, and swaps their worlds' data.

@@ -96,9 +96,9 @@ Columns are lent to a system, and never copied, so the overhead grows with the t
 | A multiply and an add on every row | 0.51 ms | 0.51 ms | 0.51 ms |
 | 200 times that work | 19 ms | 14 ms | 14 ms |
 
-Planning takes 2 ms, and the whole program peaks at 10 to 11 MB. Its heavy systems mostly conflict. Those of bench/main.stet conflict less, and with a million entities run over twice as fast on four threads. The gain depends on the machine. On another with four cores it was under 20%, and the last row above took 18 ms on one thread and 23 ms on four.
+Planning takes 2 ms, and the whole program peaks at 10 to 11 MB. Its heavy systems mostly conflict. Those of bench/main.stet conflict less, and with a million entities run over twice as fast on four threads. Eight heavy systems that don't conflict at all run four times as fast. The gain depends on the machine, and on one with four cores, the last row above took 18 ms on one thread and 23 ms on four.
 
-**Short frames stay on one thread,** since passing a system and its columns to another core can take longer than running it. A frame is spread over the workers if it takes more than about 20 µs, plus 1 µs for each system and 0.2 µs for each column that's lent. That's about 4 ms for the game above. The package has no clock, so every 32 frames or so, a spare worker times the frame by counting. A game that suddenly gets heavy can take that long to be spread, and one that's heavy only in rare frames may not be, unless a condition is what picks those frames. `schedule.always_spread()` turns this off. Tests, web pages and libraries built for other languages always get one thread.
+**Short frames stay on one thread,** since passing a system and its columns to another core can take longer than running it. A frame is spread over the workers if it takes more than about 20 µs, plus 1 µs for each system and 0.2 µs for each column or resource that's lent. That's about 4 ms for the game above. The package has no clock, so every 32 frames or so, a spare worker times each system's next frame by counting. A game that suddenly gets heavy can take that long to be spread, and one that's heavy only in rare frames may not be, unless a condition is what picks those frames. `schedule.always_spread()` turns this off. Tests, web pages and libraries built for other languages always get one thread.
 
 If you choose a column by a `match`, as bench/main.stet does, pass its `write()` to a function that has the loop, as bench/large does. Otherwise the compiler repeats the `match` for every row, which can be 20 times slower.
 
@@ -119,11 +119,12 @@ package.counts has branch counts from bench/large, which are worth about 5%. Aft
 - A skipped system never starts, and nothing waits for it. Every other has been handed out once, and finished, by the time that the frame ends.
 - A worker is refused a job only if nothing could start, and a frame can't get stuck.
 
-**A frame that runs in turn** hands out its stages one at a time and in order, each with just its systems that aren't skipped.
+**A frame that runs in turn** hands out its stages one at a time and in order, each with just its systems that aren't skipped, and can't end before the last.
 
 **Entities.**
 - A new entity's number is no living or deleted entity's, and a deleted number finds nothing, whatever is added, moved or deleted later.
-- `spawn`, `despawn`, `insert` and `remove` keep each living number pointing at the row that has it, and each row's number pointing back. Every other entity stays alive and in its table, though it may be moved to fill a gap.
+- `spawn` returns just the entities that it made, and `despawn` returns whether there was one to delete.
+- `spawn`, `despawn`, `insert` and `remove` keep each living number pointing at the row that has it, each row's number pointing back, and each table's `size()` at its number of entities. Every other entity stays alive and in its table, though it may be moved to fill a gap.
 
 These proofs stop at handing out jobs, and at the entities' numbers. They don't cover what a job is lent, or the values in the columns. They hold of calls that return, and those on `Frame` and `World` are proved for the records of the demo, the benchmarks and test/threads.stet.
 
@@ -133,10 +134,10 @@ Most of this is tested on random games, against a plain version that plans and r
 - Passing each `System`'s declaration to the planner, and testing its conditions.
 - That a system is lent just what it declared, from just the tables that match, and that it all comes back. That includes `context.find`, and one schedule running several worlds.
 - That a job runs its systems, and that a sync applies their changes in order.
-- That components keep their values as entities move between tables, and the order of tables and rows.
+- That a batch makes an entity for each row, that components keep their values as entities move between tables, and the order of tables and rows.
 - That `stages()` has the order that NOTES.md gives. The layering and the sort are each proved, but not the two together.
 - That valid names and queries are accepted, and the names in a `Problem` or an `Ambiguity`.
 - When a frame is spread.
 
 ## What's checked as it runs
-It panics if a system reads, writes or defers what it didn't declare, or if a game's own workers give a frame back unfinished, or finish a system that the frame doesn't have running.
+It panics if a system reads, writes or defers what it didn't declare, or if a game's own workers give a frame back unfinished, or finish a system that the frame doesn't have running. Workers that would finish a job without running it, or run one twice, don't compile, since `Job.run` turns a `Job` into the `Outcome` that `Frame.finish` takes.
