@@ -20,6 +20,10 @@ const max_grain_ns = 4_000
 const check_interval = 31
 const max_retry_interval = 250
 
+// A system that's skipped in this many checks in a row is timed when it next runs. Doing that
+// sooner would wake a worker several times as often in a game with many conditions.
+const max_missed_checks = 8
+
 // It runs out in about the time that makes a frame worth spreading.
 internal type Hourglass {
   left_ns: Int,
@@ -56,10 +60,10 @@ internal fn Hourglass.land(edit self, grain: Grain) {
 
 internal fn Hourglass.has_run_out(self) -> Bool { @left_ns <= 0 }
 
-// A system is quick if it was in a short frame, stale once that's due to be checked again, and slow
-// if it's suspected of making a frame long. Each has its own pace, so that a slow one whose
-// condition seldom holds isn't missed.
-type Pace = quick | stale | untimed | slow
+// A system is quick if it was in a short frame, stale if that has to be confirmed when it next
+// runs, and slow if it's suspected of making a frame long. Each has its own pace, so that a slow
+// one whose condition seldom holds isn't missed.
+type Pace = quick(missed_checks: u8) | stale | untimed | slow
 
 internal data Choice { spreads: Bool, is_timed: Bool }
 
@@ -81,15 +85,17 @@ internal fn Pacer.choose(edit self, should_run: [Bool]) -> Choice {
   } else if @runs_any(should_run, :untimed) {
     Choice { spreads: @was_long, is_timed: true }
   } else {
-    if count_down(edit @until_check) { @begin_check() }
-    Choice { spreads: false, is_timed: @runs_any(should_run, :stale) }
+    is_check = count_down(edit @until_check)
+    if is_check { @begin_check() }
+    Choice { spreads: false, is_timed: is_check or @runs_any(should_run, :stale) }
   }
 }
 
-// Has each quick system timed again, whenever it next runs.
+// Counts the check as missed by every system, until `learn` hears which of them ran.
 fn Pacer.begin_check(edit self) {
   for edit pace in @paces {
-    if pace is :quick { pace = :stale }
+    :quick(missed) = pace else continue
+    pace = if missed + 1 < max_missed_checks { :quick(missed + 1) } else { :stale }
   }
 
   @until_check = check_interval
@@ -101,10 +107,10 @@ internal fn Pacer.learn(edit self, should_run: [Bool], was_spread: Bool, was_lon
   @was_long = was_long
   has_suspect = @runs_any(should_run, :slow) or @runs_any(should_run, :untimed)
   for system, edit pace in @paces {
-    if not should_run[system] or (pace is :quick | :stale and has_suspect) { continue }
+    if not should_run[system] or (pace is :quick(_) | :stale and has_suspect) { continue }
 
     // A frame may have been short only because it was spread.
-    pace = if was_long { :slow } else if was_spread { :stale } else { :quick }
+    pace = if was_long { :slow } else if was_spread { :stale } else { :quick(0) }
   }
 
   if was_long {

@@ -1,3 +1,5 @@
+import random
+
 // Plays frames of two systems, of which the second runs if `is_due`. A frame is shown as s if it
 // was spread and t if it ran in turn, in capitals if it was timed.
 fn play(
@@ -45,7 +47,7 @@ test "a slow system that seldom runs has just its own frames spread" {
 test "a system that runs in every other frame is spread once it grows slow" {
   var pacer = Pacer(2)
   _ = play(edit pacer, 10, frame => frame % 2 == 0, (_, _) => false)
-  shown = play(edit pacer, 100, frame => frame % 2 == 0, (frame, _) => frame % 2 == 0)
+  shown = play(edit pacer, 300, frame => frame % 2 == 0, (frame, _) => frame % 2 == 0)
   expect shown.lower_ascii().ends_with("stststst")
 }
 
@@ -56,6 +58,20 @@ test "every other frame runs in turn once it grows short" {
   expect shown.lower_ascii().ends_with("tstststs")
 }
 
+test "a game of short frames is timed about once in 32, however many conditions it has" (
+  seed: u64,
+) {
+  var pacer = Pacer(100), rng = random.new(seed), timed = 0
+  for frame in 0..64 + 32 * 20 {
+    should_run = List.filled_by(100, _ => rng.below(2) == 0)
+    Choice { spreads, is_timed } = pacer.choose(should_run)
+    if is_timed { pacer.learn(should_run, spreads, was_long: false) }
+    if is_timed and frame >= 64 { timed += 1 }
+  }
+
+  expect 20 <= timed <= 40
+}
+
 type Period = Int where 2 <= it <= 70
 type Delay = Int where 0 <= it <= 300
 
@@ -64,7 +80,7 @@ data Cycle { period: Period, phase: Delay, change: Delay }
 
 fn Cycle.is_due(self, frame: Size) -> Bool { (frame + @phase) % @period == 0 }
 
-test "whatever its cycle, a system that grows slow runs in turn at most once after 32 frames" (
+test "whatever its cycle, a system that grows slow runs in turn at most once after 256 frames" (
   cycle: Cycle,
 ) {
   var pacer = Pacer(2)
@@ -76,7 +92,7 @@ test "whatever its cycle, a system that grows slow runs in turn at most once aft
   ).lower_ascii()
 
   var in_turn = 0
-  for frame in cycle.change + 32..shown.size {
+  for frame in cycle.change + 256..shown.size {
     if cycle.is_due(frame) and shown[frame] == 't' { in_turn += 1 }
   }
 
