@@ -30,6 +30,7 @@
 - `having` and `lacking` don't count as touching a component.
 - A system that assigns a whole Column or Resource to a field that it didn't declare as written panics when it ends, even if the new value was read-only too.
 - A system panics if it replaces its context with a copy from another run, or takes a deferring system's commands when it doesn't defer.
+- Those two checks go by a schedule's own count of its loans, so they may miss a copy that was kept from a loan by another schedule.
 - A schedule's first frame is always spread. After that, a frame expects as many workers as the last one had.
 - A `Job` may be one system, a whole stage or a moment of timing, so a game that supplies its own workers can't count systems by jobs.
 - Workers that serve several frames at once have to give each `Outcome` to the frame that it came from. Frames have no identity, so if both have that job out, a mix-up isn't caught, and swaps their worlds' data.
