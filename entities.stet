@@ -1,4 +1,6 @@
-// Entity numbers, and where each entity's components are kept.
+// Entity numbers, where each entity's components are kept, and which entities own which.
+
+import ./forests { Forest }
 
 // An index that reaches this generation is never used again, since starting over would revive its
 // old entities.
@@ -16,7 +18,7 @@ const nowhere = Location { table: no_table, row: 0 }
 type Slot { generation: u32, location: Location }
 
 // The numbers that it gives out depend only on the order of the calls of `add` and `remove`.
-internal type Directory { slots: List<Slot>, vacant: List<u32> }
+internal type Directory { slots: List<Slot>, vacant: List<u32>, links: Forest }
   // An index that's waiting to be used again has no entity, and is listed once.
   claim every index in @vacant {
     index < @slots.size
@@ -34,7 +36,7 @@ internal type Directory { slots: List<Slot>, vacant: List<u32> }
 internal fn Directory.new() -> Directory {
   claim every entity: Entity { result.find(entity) is none }
 
-  Directory { slots: [], vacant: [] }
+  Directory { slots: [], vacant: [], links: Forest() }
 }
 
 internal fn Directory.find(self, entity: Entity) -> Location? {
@@ -61,7 +63,7 @@ internal fn Directory.add(edit self, location: Location) -> Entity {
 
   index = @vacant.pop() else { @add_slot() }
   @slots[index].location = location
-  Entity { index, generation: @slots[index].generation }
+  @number_at(index)
 }
 
 // Appends `count` new entities to a table's members.
@@ -92,7 +94,7 @@ internal fn Directory.relocate(edit self, entity: Entity, location: Location) {
   @slots[entity.index].location = location
 }
 
-// Returns where the entity was, or none if it was already gone.
+// Returns where the entity was, or none if it was already gone. Its parts have to go first.
 internal fn Directory.remove(edit self, entity: Entity) -> Location? {
   claim result == (old self).find(entity)
   claim @find(entity) is none
@@ -102,10 +104,41 @@ internal fn Directory.remove(edit self, entity: Entity) -> Location? {
   claim @revives_nothing(old self)
 
   location = try @find(entity)
+  @links.detach(entity.index)
   edit slot = @slots[entity.index]
   slot = Slot { generation: slot.generation + 1, location: nowhere }
   if slot.generation < last_generation { @vacant.push(entity.index) }
   location
+}
+
+internal fn Directory.owner_of(self, entity: Entity) -> Entity? {
+  if @find(entity) is none { return none }
+  @number_at(try @links.owner_of(entity.index))
+}
+
+internal fn Directory.first_part_of(self, entity: Entity) -> Entity? {
+  first = try @links.first_part_of(entity.index)
+  if @find(entity) is none { none } else { @number_at(first) }
+}
+
+internal fn Directory.parts_of(self, entity: Entity) -> List<Entity> {
+  if @find(entity) is none { return [] }
+  @links.parts_of(entity.index).map(index => @number_at(index))
+}
+
+fn Directory.number_at(self, index: u32) -> Entity {
+  Entity { index, generation: @slots[index].generation }
+}
+
+// Returns false if either is gone, or if `part` would then own itself.
+internal fn Directory.attach(edit self, part: Entity, owner: Entity) -> Bool {
+  if @find(part) is none or @find(owner) is none { return false }
+  @links.attach(part.index, owner.index)
+}
+
+internal fn Directory.detach(edit self, part: Entity) -> Bool {
+  if @find(part) is none { return false }
+  @links.detach(part.index)
 }
 
 internal spec fn Directory.has_expired(self, entity: Entity) -> Bool {

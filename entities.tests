@@ -15,6 +15,7 @@ test "an index is retired before its generation can wrap around" {
   var directory = Directory {
     slots: [Slot { generation: last_generation - 1, location: nowhere }],
     vacant: [0],
+    links: Forest(),
   }
 
   _ = directory.remove(directory.add(here))

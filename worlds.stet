@@ -116,8 +116,25 @@ internal fn World.add_entities(
   id
 }
 
-// Deletes an entity. Like `insert` and `remove`, it returns false if the entity is already gone.
+// Deletes each of an entity's parts, in order and in this same way, and then the entity. Like
+// `insert` and `remove`, it returns false if the entity is already gone.
 pub fn World.despawn(edit self, entity: Entity) -> ignorable Bool {
+  var current = entity
+  loop {
+    if @directory.read().first_part_of(current) is some(part) {
+      current = part
+    } else if current == entity {
+      return @despawn_leaf(entity)
+    } else {
+      owner = @owner_of(current) else panic("a part has an owner")
+      @despawn_leaf(current)
+      current = owner
+    }
+  }
+}
+
+// Deletes an entity that has no parts.
+fn World.despawn_leaf(edit self, entity: Entity) -> ignorable Bool {
   claim if (old self).is_consistent() { @is_consistent() }
   claim if (old self).is_consistent() {
     @place_of(entity) is none and @keeps_tables(old self, entity)
@@ -200,6 +217,28 @@ internal fn World.remove_numbered(edit self, entity: Entity, component: Size) ->
   _ = @move_entity(entity, location, at => if at == component / 64 { bit(component) } else { 0 })
   true
 }
+
+// Makes an entity the last of an owner's parts, and returns whether it did. It leaves any earlier
+// owner, and keeps its own parts. Nothing happens if it's gone, or would then own itself. If the
+// owner isn't alive, the entity is deleted.
+pub fn World.attach(edit self, part: Entity, owner: Entity) -> ignorable Bool {
+  if @find(owner) is none {
+    @despawn(part)
+    return false
+  }
+
+  @directory.write().attach(part, owner)
+}
+
+// Takes an entity from its owner. It returns false if it had none.
+pub fn World.detach(edit self, part: Entity) -> ignorable Bool { @directory.write().detach(part) }
+
+// A number that finds nothing has no owner, and no parts.
+pub fn World.owner_of(self, entity: Entity) -> Entity? { @directory.read().owner_of(entity) }
+
+// Returns the entities that are attached directly to this one, in the order that they were
+// attached.
+pub fn World.parts_of(self, entity: Entity) -> List<Entity> { @directory.read().parts_of(entity) }
 
 internal fn World.directory_to_read(self) -> read Directory { @directory.read() }
 
