@@ -21,6 +21,7 @@ pub type Column<T> = columns.Column<T>
 pub type Resource<T> = cells.Resource<T>
 pub type Entity = entities.Entity
 pub type Location = entities.Location
+pub type Links = contexts.Links
 pub type Query = systems.Query
 pub type Problem = systems.Problem
 pub type Ambiguity = ambiguities.Ambiguity
@@ -44,7 +45,7 @@ pub data System<C: Columns, R: Fields> {
   // The resources that it uses, each named by its field in R.
   reads: List<Text> = [],
   writes: List<Text> = [],
-  // Whether it creates, deletes or reshapes entities, through its context's `commands`.
+  // Whether it creates, deletes, reshapes or links entities, through its context's `commands`.
   defers: Bool = false,
   // `after` and `before` name systems, or groups that systems say they're in.
   groups: List<Text> = [],

@@ -12,6 +12,8 @@ type Command =
   | despawn(Entity)
   | insert(Entity, signature: Size)
   | remove(Entity, component: Size)
+  | attach(part: Entity, owner: Entity)
+  | detach(Entity)
 
 // It keeps its memory from frame to frame, so a command for one entity doesn't allocate.
 type Buffer<C: Columns> {
@@ -50,6 +52,12 @@ pub fn Commands.remove(edit self, entity: Entity, component: Str) {
   number = component_number<C>(component)
   @allowed().commands.push(:remove(entity, number))
 }
+
+pub fn Commands.attach(edit self, part: Entity, owner: Entity) {
+  @allowed().commands.push(:attach(part, owner))
+}
+
+pub fn Commands.detach(edit self, part: Entity) { @allowed().commands.push(:detach(part)) }
 
 // Moves a batch to the buffer, and returns where its signature starts, and its number of rows. A
 // bad batch panics here, in the system that made it.
@@ -114,6 +122,8 @@ internal fn Commands.apply<C: Columns, R: Fields>(edit self, edit world: World<C
         }
       }
       :remove(entity, component) => world.remove_numbered(entity, component)
+      :attach(part, owner) => world.attach(part, owner)
+      :detach(part) => world.detach(part)
     }
   }
 

@@ -1,4 +1,4 @@
-// What a running system can reach, which is only what it declared.
+// What a running system can reach, which is only what it declared, and who owns what.
 
 import ./cells { Field, Fields, Loan, Resource, Seal, seal_of, unsealed }
 import ./columns { Column, ColumnLoan, Rows }
@@ -12,12 +12,20 @@ import ./worlds { Table, World }
 pub type Context<C: Columns, R: Fields> {
   pub resources: R,
   pub commands: Commands<C>,
+  pub readonly links: Links,
   views: List<View<C>>,  // One for each query, and then spares.
   query_count: Size,
-  directory: Resource<Directory>,
   // No two runs have the same. Their loans are numbered from here, starting with the resources.
   internal readonly first_loan: Int = 0,
 }
+
+// Every entity's owner and parts, as they were when the stage began. It's a field of its own so
+// that a system can ask while it's changing a table.
+pub type Links { directory: Resource<Directory> }
+
+pub fn Links.owner_of(self, entity: Entity) -> Entity? { @directory.read().owner_of(entity) }
+
+pub fn Links.parts_of(self, entity: Entity) -> List<Entity> { @directory.read().parts_of(entity) }
 
 type View<C: Columns> {
   lent: List<u32> = [],         // The ids of the matching tables that aren't empty.
@@ -35,7 +43,7 @@ pub fn Context.tables(self, query: Size = 0) -> edit [Table<C>] {
 // Returns an entity's place in `tables(query)`, or none if it's gone or doesn't match that query.
 pub fn Context.find(self, entity: Entity, query: Size = 0) -> Location? {
   if query >= @query_count { no_such_query() }
-  location = try @directory.read().find(entity)
+  location = try @links.directory.read().find(entity)
   lent = @views[query].lent
   at = lent.partition_point(id => id < location.table)
   if lent.get(at) != location.table { return none }
@@ -48,18 +56,18 @@ internal fn Context.new() -> Context<C, R> {
   Context {
     resources: R.all_absent(),
     commands: Commands(is_allowed: false),
+    links: Links { directory: Resource<Directory>.absent() },
     views: [],
     query_count: 0,
-    directory: Resource<Directory>.absent(),
   }
 }
 
 internal fn Context.borrow_directory(edit self, edit world: World<C, R>) {
-  world.lend_directory(edit @directory, :begin_read(unsealed))
+  world.lend_directory(edit @links.directory, :begin_read(unsealed))
 }
 
 internal fn Context.give_back_directory(edit self, edit world: World<C, R>) {
-  world.lend_directory(edit @directory, :end_read(unsealed))
+  world.lend_directory(edit @links.directory, :end_read(unsealed))
 }
 
 // `loans` counts all that have ever been made. If no other system or query can need the same

@@ -279,6 +279,8 @@ table Misuse          | message: Str {
   queries_undeclared  | "a query that it didn't declare"
   finds_undeclared    | "a query that it didn't declare"
   defers_undeclared   | "defers: true"
+  attaches_undeclared | "defers: true"
+  detaches_undeclared | "defers: true"
   spawns_nothing      | "at least one component"
   spawns_ragged_batch | "the same size"
   inserts_two_rows    | "exactly one row"
@@ -307,6 +309,8 @@ fn misbehave(edit context: Context, misuse: Misuse) {
     :queries_undeclared => _ = context.tables(1).size
     :finds_undeclared => _ = context.find(Entity { index: 99, generation: 0 }, query: 1)
     :defers_undeclared => context.commands.spawn(mover(0, 0))
+    :attaches_undeclared => context.commands.attach(first_entity, first_entity)
+    :detaches_undeclared => context.commands.detach(first_entity)
     :spawns_nothing => context.commands.spawn(Components {})
     :spawns_ragged_batch =>
       context.commands.spawn(Components { ..mover(0, 0), speed: Column.of([]) })

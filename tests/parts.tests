@@ -1,10 +1,13 @@
 // Owners and their parts, as a game sees them.
-import cadence { Column, Entity }
+import cadence { Column, Entity, Query }
 
 data Components { mass: Column<Int> = Column(), heat: Column<Int> = Column() }
 data Resources {}
 
 type World = cadence.World<Components, Resources>
+type System = cadence.System<Components, Resources>
+type Context = cadence.Context<Components, Resources>
+type Schedule = cadence.Schedule<Components, Resources>
 
 const a = Entity { index: 0, generation: 0 }
 const b = Entity { index: 1, generation: 0 }
@@ -83,4 +86,48 @@ test "a copy of a world has its own links" {
   world.despawn(b)
   other.attach(c, d)
   expect world.parts_of(a) == [c] and other.parts_of(a) == [b] and other.parts_of(d) == [c]
+}
+
+fn rearrange(edit context: Context) {
+  context.commands.attach(b, e)
+  context.commands.detach(c)
+}
+
+// Sets each entity's mass to its number of parts.
+fn count_parts(edit context: Context) {
+  for edit table in context.tables() {
+    for row in 0..table.size() {
+      count = context.links.parts_of(table.entities()[row]).size
+      table.columns.mass.write()[row] = count
+    }
+  }
+}
+
+fn counter() -> System {
+  System { name: "count", run: count_parts, queries: [Query { writes: ["mass"] }] }
+}
+
+test "a system sees the links as they were when its stage began" {
+  is_in_later_stage = each(false, true)
+  var world = family()
+  var schedule = Schedule([
+    System { name: "rearrange", run: rearrange, defers: true },
+    System { ..counter(), after: if is_in_later_stage { ["rearrange"] } else { [] } },
+  ])
+
+  schedule.run_frame(edit world)
+  expect world.tables[0].columns.mass.read()
+    == if is_in_later_stage { [0, 1, 0, 0, 1] } else { [2, 1, 0, 0, 0] }
+  expect world.owner_of(b) == e and world.owner_of(c) is none
+}
+
+fn is_loose(world: World, entity: Entity) -> Bool { world.owner_of(entity) is none }
+
+test "a condition can ask about links" {
+  var world = family(), schedule = Schedule([System { ..counter(), conditions: [is_loose(_, d)] }])
+  schedule.run_frame(edit world)
+  expect world.tables[0].columns.mass.read() == [0, 1, 2, 3, 4]
+  world.detach(d)
+  schedule.run_frame(edit world)
+  expect world.tables[0].columns.mass.read() == [2, 0, 0, 0, 0]
 }

@@ -30,6 +30,8 @@ pub type Change =
   | despawn(Entity)
   | insert(Entity, parts: List<Text>)
   | remove(Entity, part: Text)
+  | attach(Entity, owner: Entity)
+  | detach(Entity)
 
 pub fn random_recipes(edit rng: Rng, count: Size) -> List<Recipe> {
   var recipes = List.filled_by(count, id => Recipe {
@@ -126,6 +128,12 @@ pub fn hash_cell(entity: Entity, value: u64) -> u64 {
   mix(mix(entity.index, entity.generation), value)
 }
 
+pub fn hash_links(hash: u64, owner: Entity?, owned: [Entity]) -> u64 {
+  var mixed = if owner is some(entity) { ~hash_cell(entity, hash) } else { hash }
+  for entity in owned { mixed = hash_cell(entity, mixed) }
+  mixed
+}
+
 // The value of a new row. It differs from row to row, and from one component to the next.
 pub fn new_value(hash: u64, part: Str, row: Size) -> u64 {
   mix(mix(hash, u64(row)), u64(part.bytes.sum(byte => Int(byte))))
@@ -148,14 +156,17 @@ pub fn sought(hash: u64) -> List<Entity> {
 pub fn Recipe.changes(self, hash: u64, matched: [Entity]) -> List<Change> {
   if not @defers { return [] }
   var changes: List<Change> = [:spawn(some_parts(hash), rows: Int(hash % 4))]
-  for entity in matched.sorted_by(each => each.index) + sought(hash)[..1] {
+  known = matched.sorted_by(each => each.index) + sought(hash)[..1]
+  for entity in known {
     roll = hash_cell(entity, hash)
     parts = some_parts(roll)
-    match roll % 8 {
+    match roll % 12 {
       0 => changes.push(:despawn(entity))
       1 => changes.push(:insert(entity, parts))
       2 => changes.push(:insert(entity, parts[..1]))
       3 | 4 => changes.push(:remove(entity, parts[parts.size - 1]))
+      5..=7 => changes.push(:attach(entity, known[Int(roll >> 32) % known.size]))
+      8 => changes.push(:detach(entity))
       else => {}
     }
   }
@@ -194,6 +205,10 @@ fn run(edit context: Context, recipe: Recipe) {
   var hash = recipe.salt, matched = List<Entity>()
   for name in recipe.reads + recipe.writes {
     hash = mix(hash, context.resources.named(name).read())
+  }
+
+  for entity in sought(hash) {
+    hash = hash_links(hash, context.links.owner_of(entity), context.links.parts_of(entity))
   }
 
   for at, query in recipe.queries {
@@ -235,6 +250,8 @@ fn run(edit context: Context, recipe: Recipe) {
       :despawn(entity) => context.commands.despawn(entity)
       :insert(entity, parts) => context.commands.insert(entity, batch_of(parts, 1, hash))
       :remove(entity, part) => context.commands.remove(entity, part)
+      :attach(entity, owner) => context.commands.attach(entity, owner)
+      :detach(entity) => context.commands.detach(entity)
     }
   }
 }
@@ -258,7 +275,12 @@ fn batch_of(parts: [Text], rows: Size, hash: u64) -> Components {
 }
 
 // A world as plain values. The entities are in the order of their tables and rows.
-pub data Snapshot { entities: Map<Entity, Map<Text, u64>>, resources: Map<Text, u64> }
+pub data Snapshot {
+  entities: Map<Entity, Map<Text, u64>>,
+  owners: Map<Entity, Entity?>,
+  owned: Map<Entity, List<Entity>>,
+  resources: Map<Text, u64>,
+}
 
 pub fn snapshot(world: World) -> Snapshot {
   var entities = Map<Entity, Map<Text, u64>>()
@@ -272,5 +294,7 @@ pub fn snapshot(world: World) -> Snapshot {
 
   resources =
     Map.of(Global.all, global => (copy global.name, world.resources.named(global.name).read()))
-  Snapshot { entities, resources }
+  owners = Map.of(entities.keys(), entity => (entity, world.owner_of(entity)))
+  owned = Map.of(entities.keys(), entity => (entity, world.parts_of(entity)))
+  Snapshot { entities, owners, owned, resources }
 }
