@@ -47,6 +47,8 @@ pub data System<C: Columns, R: Fields> {
   writes: List<Text> = [],
   // Whether it creates, deletes, reshapes or links entities, through its context's `commands`.
   defers: Bool = false,
+  // Whether it calls `commands.spawn_numbered`. It has to defer too.
+  asks_for_numbers: Bool = false,
   // `after` and `before` name systems, or groups that systems say they're in.
   groups: List<Text> = [],
   after: List<Text> = [],
@@ -61,6 +63,7 @@ fn System.declaration(self, catalog: Catalog) -> Declaration fails Problem {
     constraints: Constraints { name: @name, groups: @groups, after: @after, before: @before },
     access: catalog.access(@name, @queries, @reads, @writes),
     defers: @defers,
+    asks_for_numbers: @asks_for_numbers,
   }
 }
 

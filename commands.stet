@@ -1,14 +1,15 @@
 // The changes to entities that a system buffers until the next sync.
 
-import ./cells { Fields }
+import ./cells { Fields, Resource }
 import ./components { Columns }
 import ./entities { Directory, Entity }
+import ./lanes { Lane }
 import ./signatures { Word }
 import ./worlds { World, component_number, expect_one_row }
 
 // A `signature` says where one starts in the buffer's `signatures`.
 type Command =
-  | spawn(signature: Size, count: Size)
+  | spawn(signature: Size, count: Size, is_numbered: Bool)
   | despawn(Entity)
   | insert(Entity, signature: Size)
   | remove(Entity, component: Size)
@@ -19,12 +20,17 @@ type Command =
 type Buffer<C: Columns> {
   commands: List<Command> = [],
   signatures: List<u64> = [],
-  values: C,        // Each column has that component's values from the batches, in order.
-  used: List<u64>,  // Which of those columns have been added to.
+  values: C,                // Each column has that component's values from the batches, in order.
+  used: List<u64>,          // Which of those columns have been added to.
+  told: List<Entity> = [],  // The numbers of the numbered batches, in order.
+  numbering: Numbering? = none,
 }
 
+// What a system that asks for numbers is lent while it runs. No two runs have the same `run`.
+internal data Numbering { run: Int, lane: Lane, directory: Resource<Directory> }
+
 // Each method defers the World's method of the same name. They panic unless the system was declared
-// with `defers: true`. An entity gets its number at the sync, so that timing can't affect it.
+// with `defers: true`.
 pub type Commands<C: Columns> { buffer: Box<Buffer<C>>? }
 
 internal fn Commands.new(is_allowed: Bool) -> Commands<C> {
@@ -37,7 +43,23 @@ internal fn Commands.is_allowed(self) -> Bool { @buffer is not none }
 
 pub fn Commands.spawn(edit self, take batch: C) {
   (signature, rows) = @keep(edit batch)
-  @allowed().commands.push(:spawn(signature, rows))
+  @allowed().commands.push(:spawn(signature, rows, is_numbered: false))
+}
+
+// Does what `spawn` does, and returns the entities' numbers in row order. They find nothing until
+// the sync. It panics unless the system was declared with `asks_for_numbers: true`.
+pub fn Commands.spawn_numbered(edit self, take batch: C) -> List<Entity> {
+  (signature, rows) = @keep(edit batch)
+  edit buffer = @allowed()
+  numbering =
+    buffer.numbering else panic("a system that wants numbers has to say `asks_for_numbers: true`")
+  first = buffer.told.size
+  for nth in first..first + rows {
+    buffer.told.push(numbering.directory.read().in_line(numbering.lane.place(nth)))
+  }
+
+  buffer.commands.push(:spawn(signature, rows, is_numbered: true))
+  buffer.told[first..]
 }
 
 pub fn Commands.despawn(edit self, entity: Entity) { @allowed().commands.push(:despawn(entity)) }
@@ -78,6 +100,24 @@ fn Commands.allowed(self) -> edit Buffer<C> {
   buffer
 }
 
+internal fn Commands.begin_numbering(edit self, take numbering: Numbering) {
+  @allowed().numbering = numbering
+}
+
+// Returns the run that it was numbering for, if any.
+internal fn Commands.end_numbering(edit self) -> Int? {
+  edit buffer = @buffer else return none
+  buffer.numbering.take()?.run
+}
+
+// Flags the places in the line of free numbers that the system was told.
+internal fn Commands.flag_told(self, lane: Lane, edit was_told: List<Bool>) {
+  for nth in reverse 0..@allowed().told.size {
+    was_told.grow_to(lane.place(nth) + 1, false)
+    was_told[lane.place(nth)] = true
+  }
+}
+
 // The entities are scattered over the directory, so it pays to start loading them all at once.
 internal fn Commands.prefetch(self, directory: Directory) {
   for command in @allowed().commands {
@@ -96,19 +136,21 @@ internal fn Commands.apply<C: Columns, R: Fields>(edit self, edit world: World<C
   buffer.commands.reverse()
   for at, bits in buffer.used { buffer.values.change_rows(Word { at, bits }, :reverse) }
   width = C.signature_width()
+  var next_told = 0
   while buffer.commands.pop() is some(command) {
     match take command {
-      :spawn(start, count) => world.add_entities(
-        buffer.signatures[start..start + width],
-        count,
-        (columns, edit to) => {
+      :spawn(start, count, is_numbered) => {
+        told = buffer.told[next_told..][..if is_numbered { count } else { 0 }]
+        next_told += told.size
+        signature = buffer.signatures[start..start + width]
+        world.add_entities(signature, count, told, (columns, edit to) => {
           if count == 1 {
             buffer.values.move_last_rows(columns, edit to)
           } else {
             buffer.values.move_many_rows(columns, count, edit to)
           }
-        },
-      )
+        })
+      }
       :despawn(entity) => world.despawn(entity)
       :insert(entity, start) => {
         added = buffer.signatures[start..start + width]
@@ -129,4 +171,5 @@ internal fn Commands.apply<C: Columns, R: Fields>(edit self, edit world: World<C
 
   buffer.signatures.clear()
   buffer.used.fill(0)
+  buffer.told.clear()
 }

@@ -21,7 +21,7 @@ pub type Context<C: Columns, R: Fields> {
 
 // Every entity's owner and parts, as they were when the stage began. It's a field of its own so
 // that a system can ask while it's changing a table.
-pub type Links { directory: Resource<Directory> }
+pub type Links { internal readonly directory: Resource<Directory> }
 
 pub fn Links.owner_of(self, entity: Entity) -> Entity? { @directory.read().owner_of(entity) }
 

@@ -2,10 +2,11 @@
 
 import ./cells { Fields }
 import ./components { Columns }
-import ./commands { Commands }
+import ./commands { Commands, Numbering }
 import ./contexts { Context }
+import ./lanes { Lane, assign_lanes }
 import ./needs { Needs }
-import ./plans { Declaration }
+import ./plans { Plan }
 import ./worlds { World }
 
 internal type Engine<C: Columns, R: Fields> {
@@ -16,28 +17,44 @@ internal type Engine<C: Columns, R: Fields> {
   internal readonly loans: Int = 0,  // How many loans it has ever made.
 }
 
-type Runner<C: Columns, R: Fields> { run: fn(edit Context<C, R>), commands: Commands<C> }
+type Runner<C: Columns, R: Fields> {
+  run: fn(edit Context<C, R>),
+  commands: Commands<C>,
+  lane: Lane?,
+}
 
-// A context from another run would come with seals that agree with it, so it's refused here.
+// A context from another run would come with seals that agree with it, so it's refused here. So
+// are commands that would give out another run's numbers.
 fn Runner.run_in(edit self, edit context: Context<C, R>) {
   first_loan = context.first_loan
   defers = @commands.is_allowed()
+  if @lane is some(lane) {
+    @commands.begin_numbering(Numbering {
+      run: first_loan,
+      lane,
+      directory: context.links.directory,
+    })
+  }
+
   swap(edit @commands, edit context.commands)
   @run(edit context)
   swap(edit @commands, edit context.commands)
-  if context.first_loan != first_loan or @commands.is_allowed() != defers {
+  has_own_numbers = @commands.end_numbering() == @lane.map(_ => first_loan)
+  if context.first_loan != first_loan or @commands.is_allowed() != defers or not has_own_numbers {
     panic("a system replaced its context or its commands with another run's")
   }
 }
 
-// `bodies` has a function for each declaration.
-internal fn Engine.new(declared: [Declaration], bodies: [fn(edit Context<C, R>)]) -> Engine<C, R> {
+// `bodies` has a function for each of the plan's systems.
+internal fn Engine.new(plan: Plan, bodies: [fn(edit Context<C, R>)]) -> Engine<C, R> {
+  asks = plan.declared.map(system => system.defers and system.asks_for_numbers)
+  lanes = assign_lanes(asks, plan.stages)
   var runners = List<Runner<C, R>?>()
-  for id, system in declared {
-    runners.push(Runner { run: bodies[id], commands: Commands<C>(system.defers) })
+  for id, system in plan.declared {
+    runners.push(Runner { run: bodies[id], commands: Commands<C>(system.defers), lane: lanes[id] })
   }
 
-  needs = Needs(declared.map(system => system.access))
+  needs = Needs(plan.declared.map(system => system.access))
   Engine { world: World<C, R>(R.all_absent()), runners, needs }
 }
 
@@ -94,10 +111,15 @@ internal fn Engine.finish(edit self, take run: Run<C, R>) {
 }
 
 internal fn Engine.sync(edit self, deferring: [Size]) {
+  var was_told = List<Bool>()
   for system in deferring {
-    @idle_runner(system).commands.prefetch(@world.directory_to_read())
+    runner = @idle_runner(system)
+    runner.commands.prefetch(@world.directory_to_read())
+    if runner.lane is some(lane) { runner.commands.flag_told(lane, edit was_told) }
   }
 
+  // This comes before any change, while the line is still as the systems saw it.
+  if not was_told.is_empty() { @world.promise(was_told) }
   for system in deferring { @idle_runner(system).commands.apply(edit @world) }
   @needs.match_new_tables(@world.signatures)
 }

@@ -15,14 +15,18 @@ pub data Location { table: u32, row: u32 }
 const no_table: u32 = 0xffff_ffff
 const nowhere = Location { table: no_table, row: 0 }
 
+// A slot has this during a sync, if a system was told its number and the entity is yet to come.
+const promised = Location { table: no_table, row: 1 }
+
 type Slot { generation: u32, location: Location }
 
-// The numbers that it gives out depend only on the order of the calls of `add` and `remove`.
+// Free numbers wait in a line: those of `vacant`, starting from its end, and then new indexes. So
+// the numbers that it gives out depend only on the order of its calls.
 internal type Directory { slots: List<Slot>, vacant: List<u32>, links: Forest }
   // An index that's waiting to be used again has no entity, and is listed once.
   claim every index in @vacant {
     index < @slots.size
-      and @slots[index].location.table == no_table
+      and @slots[index].location == nowhere
       and @slots[index].generation < last_generation
   }
   claim every later in 0..@vacant.size {
@@ -30,7 +34,7 @@ internal type Directory { slots: List<Slot>, vacant: List<u32>, links: Forest }
   }
   // A living entity's generation can be raised, so it can always be deleted.
   claim every slot in @slots {
-    slot.location.table == no_table or slot.generation < last_generation
+    slot.location == nowhere or slot.generation < last_generation
   }
 
 internal fn Directory.new() -> Directory {
@@ -66,8 +70,48 @@ internal fn Directory.add(edit self, location: Location) -> Entity {
   @number_at(index)
 }
 
-// Appends `count` new entities to a table's members.
-internal fn Directory.add_rows(edit self, table: u32, edit members: List<Entity>, count: Size) {
+// Returns the free number that has `place` others ahead of it.
+internal fn Directory.in_line(self, place: Size) -> Entity {
+  if place < @vacant.size { return @number_at(@vacant[@vacant.size - 1 - place]) }
+  Entity { index: new_index(@slots.size + place - @vacant.size), generation: 0 }
+}
+
+// Takes the numbers at the flagged places out of the line, and keeps them for `add_promised`. The
+// rest keep their order.
+internal fn Directory.promise(edit self, was_told: [Bool]) {
+  var passed_over = List<u32>()
+  for is_told in was_told {
+    index = @vacant.pop() else { @add_slot() }
+    if is_told { @slots[index].location = promised } else { passed_over.push(index) }
+  }
+
+  passed_over.reverse()
+  @vacant.append(passed_over)
+}
+
+internal fn Directory.is_promised(self, entity: Entity) -> Bool {
+  @slots.get(entity.index) == Slot { generation: entity.generation, location: promised }
+}
+
+fn Directory.add_promised(edit self, entity: Entity, location: Location) -> Entity {
+  require location.table != no_table
+
+  if not @is_promised(entity) {
+    panic("a system's commands have a number from another world")
+  }
+
+  @slots[entity.index].location = location
+  entity
+}
+
+// Appends `count` new entities to a table's members. `told` has their numbers, or is empty.
+internal fn Directory.add_rows(
+  edit self,
+  table: u32,
+  edit members: List<Entity>,
+  count: Size,
+  told: [Entity],
+) {
   claim members.size == old members.size + count and (old members).is_prefix_of(members)
   claim @has_added(old self, table, members, old members.size)
   claim @revives_nothing(old self)
@@ -75,14 +119,20 @@ internal fn Directory.add_rows(edit self, table: u32, edit members: List<Entity>
   for added in 0..count {
     invariant members.size == old members.size + added and (old members).is_prefix_of(members)
 
-    members.push(@add(Location { table, row: u32(members.size) }))
+    location = Location { table, row: u32(members.size) }
+    entity = if told.is_empty() { @add(location) } else { @add_promised(told[added], location) }
+    members.push(entity)
   }
 }
 
 fn Directory.add_slot(edit self) -> u32 {
-  index = u32.of(@slots.size) else panic("a world can't have more than 2^32 entities")
+  index = new_index(@slots.size)
   @slots.push(Slot { generation: 0, location: nowhere })
   index
+}
+
+fn new_index(index: Int) -> u32 {
+  u32.of(index) else panic("a world can't have more than 2^32 entities")
 }
 
 internal fn Directory.relocate(edit self, entity: Entity, location: Location) {

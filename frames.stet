@@ -57,7 +57,7 @@ spec fn Work.node(self) -> Size? {
 internal fn Frame.new(take plan: Plan, bodies: [fn(edit Context<C, R>)]) -> Frame<C, R> {
   claim result.is_between_frames()
 
-  engine = Box.of(Engine<C, R>(plan.declared, bodies))
+  engine = Box.of(Engine<C, R>(plan, bodies))
   pacer = Pacer(plan.declared.size)
   progress = Progress(plan.graph)
   Frame { plan, engine, progress, pacer }

@@ -15,7 +15,12 @@ import ./stages {
 import ./systems { Problem }
 import ./waiting { WaitGraph }
 
-internal data Declaration { constraints: Constraints, access: Access, defers: Bool }
+internal data Declaration {
+  constraints: Constraints,
+  access: Access,
+  defers: Bool,
+  asks_for_numbers: Bool = false,
+}
 
 internal type Plan {
   internal readonly declared: List<Declaration>,

@@ -78,16 +78,23 @@ pub fn World.spawn(edit self, take batch: C) -> ignorable List<Entity> {
   var signature = @given.take()
   signature.clear()
   count = batch.measure(edit signature)
-  id = @add_entities(signature, count, (columns, edit to) => batch.move_all_rows(columns, edit to))
+  id = @add_entities(
+    signature,
+    count,
+    [],
+    (columns, edit to) => batch.move_all_rows(columns, edit to),
+  )
   @given = signature
   @tables[id].entities().last_items(count)
 }
 
-// Returns the id of the new entities' table. `fill` has to append their values to its columns.
+// Returns the id of the new entities' table. `told` has their promised numbers, or is empty. `fill`
+// has to append their values to its columns.
 internal fn World.add_entities(
   edit self,
   signature: [u64],
   count: Size,
+  told: [Entity],
   fill: fn(Word, edit C),
 ) -> ignorable u32 {
   claim if (old self).is_consistent() { @is_consistent() }
@@ -112,7 +119,7 @@ internal fn World.add_entities(
   }
 
   @tables[id].rows += u32(count)
-  @directory.write().add_rows(id, edit @tables[id].members.list(), count)
+  @directory.write().add_rows(id, edit @tables[id].members.list(), count, told)
   id
 }
 
@@ -239,6 +246,8 @@ pub fn World.owner_of(self, entity: Entity) -> Entity? { @directory.read().owner
 // Returns the entities that are attached directly to this one, in the order that they were
 // attached.
 pub fn World.parts_of(self, entity: Entity) -> List<Entity> { @directory.read().parts_of(entity) }
+
+internal fn World.promise(edit self, was_told: [Bool]) { @directory.write().promise(was_told) }
 
 internal fn World.directory_to_read(self) -> read Directory { @directory.read() }
 

@@ -281,6 +281,7 @@ table Misuse          | message: Str {
   defers_undeclared   | "defers: true"
   attaches_undeclared | "defers: true"
   detaches_undeclared | "defers: true"
+  numbers_undeclared  | "defers: true"
   spawns_nothing      | "at least one component"
   spawns_ragged_batch | "the same size"
   inserts_two_rows    | "exactly one row"
@@ -311,6 +312,7 @@ fn misbehave(edit context: Context, misuse: Misuse) {
     :defers_undeclared => context.commands.spawn(mover(0, 0))
     :attaches_undeclared => context.commands.attach(first_entity, first_entity)
     :detaches_undeclared => context.commands.detach(first_entity)
+    :numbers_undeclared => _ = context.commands.spawn_numbered(mover(0, 0))
     :spawns_nothing => context.commands.spawn(Components {})
     :spawns_ragged_batch =>
       context.commands.spawn(Components { ..mover(0, 0), speed: Column.of([]) })
