@@ -74,3 +74,30 @@ test "a system panics if it swaps what it may not change for an old copy, spread
 
   expect (try runtime.last_stop()).message.contains(keepsake.message)
 }
+
+test "a system panics if it takes another run's commands, and either run asks for numbers" {
+  (keeper_asks, taker_asks) = each((true, true), (true, false), (false, true))
+  keeper = System {
+    name: "keep",
+    run: keep,
+    writes: ["kept"],
+    defers: true,
+    asks_for_numbers: keeper_asks,
+  }
+
+  taker = System {
+    ..keeper,
+    name: "take",
+    run: put_back(_, Keepsake.commands),
+    asks_for_numbers: taker_asks,
+  }
+
+  sim.allow_panics(1)
+  expect tasks.isolated(() => {
+    var schedule = cadence.Schedule<Components, Resources>([keeper, taker])
+    var world = cadence.World<Components, Resources>(Resources {})
+    for _ in 0..3 { schedule.run_frame(edit world) }
+  }) fails tasks.StopReport(_)
+
+  expect (try runtime.last_stop()).message.contains(Keepsake.commands.message)
+}
