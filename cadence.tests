@@ -127,6 +127,20 @@ test "one schedule can go back and forth between copies of a world that have div
   }
 }
 
+test "schedules can take turns on one world, and a newly made one carries on the same" (seed: u64) {
+  var rng = random.new(seed)
+  plains = List.filled_by(2, _ => PlainPlan(random_recipes(edit rng, rng.below(12))))
+  var schedules = plains.map(plain => schedule_of(plain.recipes))
+  var world = random_game.World(Resources {}), model = PlainWorld {}
+  for _ in 0..10 {
+    at = rng.below(2)
+    if rng.below(3) == 0 { schedules[at] = schedule_of(plains[at].recipes) }
+    model.run_frame(plains[at])
+    run_on_workers(edit schedules[at], edit world, edit rng)
+    expect snapshot(world) == model.state
+  }
+}
+
 test "the stages, their order and the syncs are the plain version's" (seed: u64) {
   var rng = random.new(seed)
   recipes = random_recipes(edit rng, rng.below(40))

@@ -3,7 +3,9 @@
 
 import cadence { Entity, Query }
 import ./plain_plan { PlainPlan, matches }
-import ./random_game { Change, Recipe, Snapshot, hash_cell, hash_links, mix, new_value, sought }
+import ./random_game {
+  Change, Recipe, Snapshot, assembly, hash_cell, hash_links, mix, new_value, sought,
+}
 import ./wide_records { Global }
 
 pub data PlainWorld {
@@ -13,23 +15,56 @@ pub data PlainWorld {
     owned: Map(),
     resources: Map.of(Global.all, global => (copy global.name, u64(0))),
   },
-  deleted: List<Entity> = [],
+  line: List<Entity> = [],  // The free numbers, as far as they've been needed.
+  next_index: u32 = 0,
 }
+
+data Deferred { change: Change, hash: u64, told: List<Entity> = [] }
 
 pub fn PlainWorld.run_frame(edit self, plan: PlainPlan) {
   first_r0 = @state.resources["r0"]
   for stage in plan.stages {
-    var changes = List<(Change, u64)>()
-    for id in stage {
-      recipe = plan.recipes[id]
-      if recipe.is_due(first_r0) { changes.append(@run(recipe)) }
+    askers = stage.filter(id => plan.recipes[id].defers and plan.recipes[id].asks_for_numbers)
+    var changes = List<Deferred>()
+    for id in stage.filter(each => plan.recipes[each].is_due(first_r0)) {
+      own = @run(plan.recipes[id])
+      changes.append(if askers.find(id) is some(at) { @tell(own, at, askers.size) } else { own })
     }
 
-    for (change, value) in changes { @apply(change, value) }
+    told = Set.of(changes.flat_map(deferred => deferred.told))
+    @line.retain(entity => not told.has(entity))
+    for deferred in changes { @apply(deferred) }
   }
 }
 
-fn PlainWorld.run(edit self, recipe: Recipe) -> List<(Change, u64)> {
+// Gives one system's builds every `step`th number in line, and puts each one's assembly after it.
+fn PlainWorld.tell(edit self, changes: [Deferred], first: Size, step: Size) -> List<Deferred> {
+  var expanded = List<Deferred>(), place = first
+  for deferred in changes {
+    var told = List<Entity>()
+    if deferred.change is :build(_, rows) {
+      for _ in 0..rows {
+        @lengthen_line(place + 1)
+        told.push(@line[place])
+        place += step
+      }
+    }
+
+    expanded.push(Deferred { ..deferred, told })
+    for change in assembly(told) { expanded.push(Deferred { ..deferred, change }) }
+  }
+
+  expanded
+}
+
+fn PlainWorld.lengthen_line(edit self, size: Size) {
+  while @line.size < size {
+    @line.push(Entity { index: @next_index, generation: 0 })
+    @next_index += 1
+  }
+}
+
+fn PlainWorld.run(edit self, recipe: Recipe) -> List<Deferred> {
   var hash = recipe.salt, matched = List<(Entity, Query)>()
   for name in recipe.reads + recipe.writes { hash = mix(hash, @state.resources[name]) }
   for entity in sought(hash).filter(each => @state.entities.has(each)) {
@@ -58,18 +93,18 @@ fn PlainWorld.run(edit self, recipe: Recipe) -> List<(Change, u64)> {
     for name in query.writes { values[name] = mix(values[name], hash) }
   }
 
-  recipe.changes(hash, matched.map(each => each.0)).map(change => (change, hash))
+  recipe.changes(hash, matched.map(each => each.0)).map(change => Deferred { change, hash })
 }
 
-fn PlainWorld.apply(edit self, change: Change, hash: u64) {
+fn PlainWorld.apply(edit self, deferred: Deferred) {
+  Deferred { change, hash, told } = deferred
   match change {
     :spawn(parts, rows) => for row in 0..rows {
-      reused = @deleted.pop().map(gone => Entity { ..gone, generation: gone.generation + 1 })
-      entity = reused else Entity { index: u32(@state.entities.size), generation: 0 }
-      @state.entities[entity] = Map.of(parts, part => (part, new_value(hash, part, row)))
-      @state.owners[entity] = none
-      @state.owned[entity] = []
+      @lengthen_line(1)
+      entity = @line.remove(0)
+      @create(entity, parts, hash, row)
     }
+    :build(parts, _) => for row, entity in told { @create(entity, parts, hash, row) }
     :despawn(entity) => @despawn(entity)
     :insert(entity, parts) => if edit @state.entities.get(entity) is some(values) {
       for part in parts { values[part] = new_value(hash, part, 0) }
@@ -82,6 +117,12 @@ fn PlainWorld.apply(edit self, change: Change, hash: u64) {
   }
 }
 
+fn PlainWorld.create(edit self, entity: Entity, parts: [Text], hash: u64, row: Size) {
+  @state.entities[entity] = Map.of(parts, part => (part, new_value(hash, part, row)))
+  @state.owners[entity] = none
+  @state.owned[entity] = []
+}
+
 fn PlainWorld.despawn(edit self, entity: Entity) {
   if not @state.entities.has(entity) { return }
   for each in copy @state.owned[entity] { @despawn(each) }
@@ -89,7 +130,7 @@ fn PlainWorld.despawn(edit self, entity: Entity) {
   _ = @state.entities.swap_remove(entity)
   _ = @state.owners.swap_remove(entity)
   _ = @state.owned.swap_remove(entity)
-  @deleted.push(entity)
+  @line.insert(0, Entity { ..entity, generation: entity.generation + 1 })
 }
 
 fn PlainWorld.attach(edit self, entity: Entity, owner: Entity) {

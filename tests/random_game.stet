@@ -18,6 +18,7 @@ pub data Recipe {
   reads: List<Text>,
   writes: List<Text>,
   defers: Bool,
+  asks_for_numbers: Bool,
   groups: List<Text>,
   after: List<Text> = [],
   before: List<Text> = [],
@@ -27,6 +28,7 @@ pub fn Recipe.answers_to(self, name: Str) -> Bool { @name == name or @groups.has
 
 pub type Change =
   | spawn(parts: List<Text>, rows: Size)
+  | build(parts: List<Text>, rows: Size)  // A numbered spawn, which `assembly` follows.
   | despawn(Entity)
   | insert(Entity, parts: List<Text>)
   | remove(Entity, part: Text)
@@ -42,6 +44,7 @@ pub fn random_recipes(edit rng: Rng, count: Size) -> List<Recipe> {
     reads: Global.all.filter(_ => rng.below(8) == 0).map(global => copy global.name),
     writes: Global.all.filter(_ => rng.below(16) == 0).map(global => copy global.name),
     defers: rng.below(3) == 0,
+    asks_for_numbers: rng.below(2) == 0,
     groups: [3, 5].filter(_ => rng.below(2) == 0).map(span => "{id / span} of {span}"),
   })
 
@@ -172,6 +175,19 @@ pub fn Recipe.changes(self, hash: u64, matched: [Entity]) -> List<Change> {
   }
 
   changes.push(:spawn(some_parts(~hash), rows: Int(hash / 4 % 3)))
+  if @asks_for_numbers {
+    for roll in [mix(hash, 1), mix(hash, 2)] {
+      changes.insert(Int(roll >> 32) % changes.size, :build(some_parts(roll), rows: Int(roll % 5)))
+    }
+  }
+
+  changes
+}
+
+// Joins new entities into a binary tree.
+pub fn assembly(told: [Entity]) -> List<Change> {
+  var changes = List<Change>()
+  for row in 1..told.size { changes.push(:attach(told[row], told[(row - 1) / 2])) }
   changes
 }
 
@@ -192,6 +208,7 @@ pub fn schedule_of(recipes: [Recipe]) -> Schedule {
     reads: recipe.reads,
     writes: recipe.writes,
     defers: recipe.defers,
+    asks_for_numbers: recipe.asks_for_numbers,
     groups: recipe.groups,
     after: recipe.after,
     before: recipe.before,
@@ -244,15 +261,21 @@ fn run(edit context: Context, recipe: Recipe) {
     }
   }
 
-  for change in recipe.changes(hash, matched) {
-    match change {
-      :spawn(parts, rows) => context.commands.spawn(batch_of(parts, rows, hash))
-      :despawn(entity) => context.commands.despawn(entity)
-      :insert(entity, parts) => context.commands.insert(entity, batch_of(parts, 1, hash))
-      :remove(entity, part) => context.commands.remove(entity, part)
-      :attach(entity, owner) => context.commands.attach(entity, owner)
-      :detach(entity) => context.commands.detach(entity)
+  for change in recipe.changes(hash, matched) { defer_change(edit context, change, hash) }
+}
+
+fn defer_change(edit context: Context, change: Change, hash: u64) {
+  match change {
+    :spawn(parts, rows) => context.commands.spawn(batch_of(parts, rows, hash))
+    :build(parts, rows) => {
+      told = context.commands.spawn_numbered(batch_of(parts, rows, hash))
+      for step in assembly(told) { defer_change(edit context, step, hash) }
     }
+    :despawn(entity) => context.commands.despawn(entity)
+    :insert(entity, parts) => context.commands.insert(entity, batch_of(parts, 1, hash))
+    :remove(entity, part) => context.commands.remove(entity, part)
+    :attach(entity, owner) => context.commands.attach(entity, owner)
+    :detach(entity) => context.commands.detach(entity)
   }
 }
 
