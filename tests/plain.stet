@@ -125,6 +125,8 @@ fn PlainWorld.create(edit self, entity: Entity, parts: [Text], hash: u64, row: S
 
 fn PlainWorld.despawn(edit self, entity: Entity) {
   if not @state.entities.has(entity) { return }
+
+  // allow(may-not-terminate): nothing owns itself
   for each in copy @state.owned[entity] { @despawn(each) }
   @detach(entity)
   _ = @state.entities.swap_remove(entity)
@@ -151,5 +153,6 @@ fn PlainWorld.detach(edit self, entity: Entity) {
 }
 
 fn PlainWorld.owns(self, owner: Entity, entity: Entity) -> Bool {
+  // allow(may-not-terminate): nothing owns itself
   @state.owners[entity] is some(direct) and (direct == owner or @owns(owner, direct))
 }

@@ -269,6 +269,8 @@ fn defer_change(edit context: Context, change: Change, hash: u64) {
     :spawn(parts, rows) => context.commands.spawn(batch_of(parts, rows, hash))
     :build(parts, rows) => {
       told = context.commands.spawn_numbered(batch_of(parts, rows, hash))
+
+      // allow(may-not-terminate): an assembly has no builds
       for step in assembly(told) { defer_change(edit context, step, hash) }
     }
     :despawn(entity) => context.commands.despawn(entity)
