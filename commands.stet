@@ -9,7 +9,8 @@ import ./worlds { World, component_number, expect_one_row }
 
 // A `signature` says where one starts in the buffer's `signatures`.
 type Command =
-  | spawn(signature: Size, count: Size, is_numbered: Bool)
+  | spawn(signature: Size, count: Size)
+  | spawn_numbered(signature: Size, count: Size)
   | despawn(Entity)
   | insert(Entity, signature: Size)
   | remove(Entity, component: Size)
@@ -43,7 +44,7 @@ internal fn Commands.is_allowed(self) -> Bool { @buffer is not none }
 
 pub fn Commands.spawn(edit self, take batch: C) {
   (signature, rows) = @keep(edit batch)
-  @allowed().commands.push(:spawn(signature, rows, is_numbered: false))
+  @allowed().commands.push(:spawn(signature, rows))
 }
 
 // Does what `spawn` does, and returns the entities' numbers in row order. They find nothing until
@@ -58,7 +59,7 @@ pub fn Commands.spawn_numbered(edit self, take batch: C) -> List<Entity> {
     buffer.told.push(numbering.directory.read().in_line(numbering.lane.place(nth)))
   }
 
-  buffer.commands.push(:spawn(signature, rows, is_numbered: true))
+  buffer.commands.push(:spawn_numbered(signature, rows))
   buffer.told[first..]
 }
 
@@ -139,17 +140,20 @@ internal fn Commands.apply<C: Columns, R: Fields>(edit self, edit world: World<C
   var next_told = 0
   while buffer.commands.pop() is some(command) {
     match take command {
-      :spawn(start, count, is_numbered) => {
-        told = buffer.told[next_told..][..if is_numbered { count } else { 0 }]
-        next_told += told.size
-        signature = buffer.signatures[start..start + width]
-        world.add_entities(signature, count, told, (columns, edit to) => {
-          if count == 1 {
-            buffer.values.move_last_rows(columns, edit to)
-          } else {
-            buffer.values.move_many_rows(columns, count, edit to)
-          }
-        })
+      :spawn(start, count) => world.add_entities(
+        buffer.signatures[start..start + width],
+        count,
+        [],
+        (columns, edit to) => move_batch(edit buffer.values, columns, count, edit to),
+      )
+      :spawn_numbered(start, count) => {
+        world.add_entities(
+          buffer.signatures[start..start + width],
+          count,
+          buffer.told[next_told..next_told + count],
+          (columns, edit to) => move_batch(edit buffer.values, columns, count, edit to),
+        )
+        next_told += count
       }
       :despawn(entity) => world.despawn(entity)
       :insert(entity, start) => {
@@ -172,4 +176,12 @@ internal fn Commands.apply<C: Columns, R: Fields>(edit self, edit world: World<C
   buffer.signatures.clear()
   buffer.used.fill(0)
   buffer.told.clear()
+}
+
+inline fn move_batch<C: Columns>(edit values: C, columns: Word, count: Size, edit to: C) {
+  if count == 1 {
+    values.move_last_rows(columns, edit to)
+  } else {
+    values.move_many_rows(columns, count, edit to)
+  }
 }

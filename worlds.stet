@@ -126,12 +126,18 @@ internal fn World.add_entities(
 // Deletes each of an entity's parts, in order and in this same way, and then the entity. Like
 // `insert` and `remove`, it returns false if the entity is already gone.
 pub fn World.despawn(edit self, entity: Entity) -> ignorable Bool {
+  if @directory.read().first_part_of(entity) is not none { @despawn_parts(entity) }
+  @despawn_leaf(entity)
+}
+
+// Parts can be nested to any depth, so this doesn't recurse.
+fn World.despawn_parts(edit self, entity: Entity) {
   var current = entity
   loop {
     if @directory.read().first_part_of(current) is some(part) {
       current = part
     } else if current == entity {
-      return @despawn_leaf(entity)
+      return
     } else {
       owner = @owner_of(current) else panic("a part has an owner")
       @despawn_leaf(current)
