@@ -1,6 +1,8 @@
 // Entity numbers, where each entity's components are kept, and which entities own which.
 
-import ./forests { Forest }
+part proofs/entities
+
+import ./forests { Forest, Steps }
 
 // An index that reaches this generation is never used again, since starting over would revive its
 // old entities.
@@ -36,6 +38,16 @@ internal type Directory { slots: List<Slot>, vacant: List<u32>, links: Forest }
   claim every slot in @slots {
     slot.location == nowhere or slot.generation < last_generation
   }
+  // Only living entities are linked.
+  claim every part: u32 {
+    if @links.owner_of(part) is some(owner) {
+      is_occupied(@slots, part) and is_occupied(@slots, owner)
+    }
+  }
+
+spec fn is_occupied(slots: [Slot], index: u32) -> Bool {
+  index < slots.size and slots[index].location.table != no_table
+}
 
 internal fn Directory.new() -> Directory {
   claim every entity: Entity { result.find(entity) is none }
@@ -63,7 +75,7 @@ internal fn Directory.add(edit self, location: Location) -> Entity {
   // The number isn't a living entity's, or a deleted one's.
   claim (old self).find(result) is none and not (old self).has_expired(result)
   claim @moves_only(result, old self)
-  claim @revives_nothing(old self)
+  claim @revives_nothing(old self) and @keeps_links(old self)
 
   index = @vacant.pop() else { @add_slot() }
   @slots[index].location = location
@@ -81,6 +93,9 @@ internal fn Directory.in_line(self, place: Size) -> Entity {
 internal fn Directory.promise(edit self, was_told: [Bool]) {
   var passed_over = List<u32>()
   for is_told in was_told {
+    invariant are_vacant(@slots, @vacant) and are_vacant(@slots, passed_over)
+    invariant every index in passed_over { not @vacant.has(index) }
+
     index = @vacant.pop() else { @add_slot() }
     if is_told { @slots[index].location = promised } else { passed_over.push(index) }
   }
@@ -95,6 +110,10 @@ internal fn Directory.is_promised(self, entity: Entity) -> Bool {
 
 fn Directory.add_promised(edit self, entity: Entity, location: Location) -> Entity {
   require location.table != no_table
+  claim result == entity and @find(entity) == location
+  claim (old self).find(entity) is none and not (old self).has_expired(entity)
+  claim @moves_only(entity, old self)
+  claim @revives_nothing(old self) and @keeps_links(old self)
 
   if not @is_promised(entity) {
     panic("a system's commands have a number from another world")
@@ -114,7 +133,7 @@ internal fn Directory.add_rows(
 ) {
   claim members.size == old members.size + count and (old members).is_prefix_of(members)
   claim @has_added(old self, table, members, old members.size)
-  claim @revives_nothing(old self)
+  claim @revives_nothing(old self) and @keeps_links(old self)
 
   for added in 0..count {
     invariant members.size == old members.size + added and (old members).is_prefix_of(members)
@@ -139,17 +158,19 @@ internal fn Directory.relocate(edit self, entity: Entity, location: Location) {
   require @find(entity) is not none, location.table != no_table
   claim @find(entity) == location
   claim @moves_only(entity, old self)
-  claim @revives_nothing(old self)
+  claim @revives_nothing(old self) and @keeps_links(old self)
 
   @slots[entity.index].location = location
 }
 
 // Returns where the entity was, or none if it was already gone. Its parts have to go first.
 internal fn Directory.remove(edit self, entity: Entity) -> Location? {
+  proved require @first_part_of(entity) is none
   claim result == (old self).find(entity)
   claim @find(entity) is none
   claim if result is not none { @has_expired(entity) }
   claim @moves_only(entity, old self)
+  claim @relinks_only(entity, old self)
   claim never panics
   claim @revives_nothing(old self)
 
@@ -162,16 +183,32 @@ internal fn Directory.remove(edit self, entity: Entity) -> Location? {
 }
 
 internal fn Directory.owner_of(self, entity: Entity) -> Entity? {
+  claim if result is some(owner) {
+    @find(entity) is not none and @find(owner) is not none and not @is_within(owner, entity)
+  }
+
+  claim never panics
+
   if @find(entity) is none { return none }
   @number_at(try @links.owner_of(entity.index))
 }
 
 internal fn Directory.first_part_of(self, entity: Entity) -> Entity? {
+  claim if result is some(part) { @owner_of(part) == entity }
+  claim never panics
+
   first = try @links.first_part_of(entity.index)
   if @find(entity) is none { none } else { @number_at(first) }
 }
 
 internal fn Directory.parts_of(self, entity: Entity) -> List<Entity> {
+  claim every part: Entity { result.has(part) == (@owner_of(part) == entity) }
+  claim every later in 0..result.size {
+    every earlier in 0..later {
+      result[earlier] != result[later] and @comes_before(result[earlier], result[later])
+    }
+  }
+
   if @find(entity) is none { return [] }
   @links.parts_of(entity.index).map(index => @number_at(index))
 }
@@ -182,11 +219,26 @@ fn Directory.number_at(self, index: u32) -> Entity {
 
 // Returns false if either is gone, or if `part` would then own itself.
 internal fn Directory.attach(edit self, part: Entity, owner: Entity) -> Bool {
+  claim result
+    == (@find(part) is not none
+      and @find(owner) is not none
+      and not (old self).is_within(owner, part))
+  claim if result {
+    @owner_of(part) == owner and every other: Entity { not @comes_before(part, other) }
+  } else {
+    identical(self, old self)
+  }
+
+  claim @relinks_only(part, old self)
+
   if @find(part) is none or @find(owner) is none { return false }
   @links.attach(part.index, owner.index)
 }
 
 internal fn Directory.detach(edit self, part: Entity) -> Bool {
+  claim result == ((old self).owner_of(part) is not none)
+  claim @owner_of(part) is none and @relinks_only(part, old self)
+
   if @find(part) is none { return false }
   @links.detach(part.index)
 }
@@ -227,4 +279,36 @@ spec fn Directory.has_added(
           and place.row >= first
           and members.get(place.row) == entity)
     }
+}
+
+// Whether a living entity is `root`, or a part of it at any depth.
+internal spec fn Directory.is_within(self, entity: Entity, root: Entity) -> Bool {
+  @find(entity) is not none
+    and @find(root) is not none
+    and @links.is_within(entity.index, root.index)
+}
+
+// Whether they have the same owner, and `a` is the earlier of its parts.
+internal spec fn Directory.comes_before(self, a: Entity, b: Entity) -> Bool {
+  @find(a) is not none and @find(b) is not none and @links.comes_before(a.index, b.index)
+}
+
+spec fn Directory.keeps_links(self, earlier: Directory) -> Bool { @relinks_only(none, earlier) }
+
+// All the others have the owners that they had, and are in the same order.
+spec fn Directory.relinks_only(self, part: Entity?, earlier: Directory) -> Bool {
+  (every a: Entity { a == part or @owner_of(a) == earlier.owner_of(a) }) and every a: Entity {
+    every b: Entity {
+      a == part or b == part or @comes_before(a, b) == earlier.comes_before(a, b)
+    }
+  }
+}
+
+spec fn are_vacant(slots: [Slot], indexes: [u32]) -> Bool {
+  every at, index in indexes {
+    index < slots.size
+      and slots[index].location == nowhere
+      and slots[index].generation < last_generation
+      and every earlier in 0..at { indexes[earlier] != index }
+  }
 }

@@ -5,7 +5,7 @@ part of forests
 // An owner's parts are in the order of their turns.
 spec data Turn { number: Int }
 
-spec data Steps { count: Int }
+internal spec data Steps { count: Int }
 
 spec fn node_in(nodes: [Node], index: u32) -> Node { nodes.get(index) else Node {} }
 
@@ -76,6 +76,10 @@ spec fn has_no_cycle(nodes: [Node]) -> Bool {
 
 internal spec fn Forest.is_within(self, index: u32, root: u32) -> Bool {
   is_within(@nodes, index, root)
+}
+
+internal spec fn Forest.reaches(self, index: u32, root: u32, steps: Steps) -> Bool {
+  reaches(@nodes, index, root, steps)
 }
 
 internal spec fn Forest.comes_before(self, a: u32, b: u32) -> Bool { comes_before(@nodes, a, b) }

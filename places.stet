@@ -1,4 +1,4 @@
-// What's claimed of where a world's entities are.
+// What's claimed of where a world's entities are, and which own which.
 
 part of worlds
 
@@ -70,4 +70,65 @@ spec fn World.keeps_tables(self, earlier: World<C, R>, entity: Entity) -> Bool {
 spec fn World.reshapes_only(self, earlier: World<C, R>, entity: Entity) -> Bool {
   @keeps_tables(earlier, entity)
     and (@place_of(entity) is none) == (earlier.place_of(entity) is none)
+}
+
+spec fn World.owner(self, entity: Entity) -> Entity? {
+  (try @directory.contents()).owner_of(entity)
+}
+
+// Whether a living entity is `root`, or a part of it at any depth.
+spec fn World.is_within(self, entity: Entity, root: Entity) -> Bool {
+  @directory.contents() is some(directory) and directory.is_within(entity, root)
+}
+
+// Whether they have the same owner, and `a` is the earlier of its parts.
+spec fn World.comes_before(self, a: Entity, b: Entity) -> Bool {
+  @directory.contents() is some(directory) and directory.comes_before(a, b)
+}
+
+spec fn World.keeps_links(self, earlier: World<C, R>) -> Bool { @relinks_only(earlier, none) }
+
+// All the others have the owners that they had, and are in the same order.
+spec fn World.relinks_only(self, earlier: World<C, R>, part: Entity?) -> Bool {
+  (every a: Entity { a == part or @owner(a) == earlier.owner(a) }) and every a: Entity {
+    every b: Entity {
+      a == part or b == part or @comes_before(a, b) == earlier.comes_before(a, b)
+    }
+  }
+}
+
+spec fn World.keeps_places(self, earlier: World<C, R>) -> Bool {
+  every entity: Entity { @place_of(entity) == earlier.place_of(entity) }
+}
+
+spec fn World.has_no_parts(self, entity: Entity) -> Bool {
+  every part: Entity { @owner(part) != entity }
+}
+
+// `root` and its parts at every depth have been deleted, and every other entity is as it was.
+spec fn World.deletes_tree(self, earlier: World<C, R>, root: Entity) -> Bool {
+  @keeps_order(earlier) and every entity: Entity {
+    if earlier.is_within(entity, root) { @has_deleted(entity) } else { @spares(earlier, entity) }
+  }
+}
+
+// The same, part of the way through.
+spec fn World.prunes(self, earlier: World<C, R>, root: Entity) -> Bool {
+  @keeps_order(earlier) and every entity: Entity {
+    @spares(earlier, entity)
+      or (entity != root and earlier.is_within(entity, root) and @has_deleted(entity))
+  }
+}
+
+spec fn World.spares(self, earlier: World<C, R>, entity: Entity) -> Bool {
+  @place_of(entity)?.table == earlier.place_of(entity)?.table
+    and @owner(entity) == earlier.owner(entity)
+}
+
+spec fn World.keeps_order(self, earlier: World<C, R>) -> Bool {
+  every a: Entity {
+    every b: Entity {
+      if @comes_before(a, b) { earlier.comes_before(a, b) }
+    }
+  }
 }

@@ -1,7 +1,7 @@
 // The world. Entities that have the same components share a table, so systems whose filters exclude
 // each other never need the same column.
 
-part places
+part places, proofs/worlds
 
 import ./cells { Fields, Loan, Resource }
 import ./columns { Column }
@@ -74,6 +74,7 @@ pub fn World.spawn(edit self, take batch: C) -> ignorable List<Entity> {
   }
 
   claim @revives_nothing(old self)
+  claim @keeps_links(old self)
 
   var signature = @given.take()
   signature.clear()
@@ -100,6 +101,7 @@ internal fn World.add_entities(
   claim if (old self).is_consistent() { @is_consistent() }
   claim if (old self).is_consistent() { @moves_none(old self) }
   claim @revives_nothing(old self)
+  claim @keeps_links(old self)
   claim if (old self).is_consistent() {
     every entity: Entity {
       @place_of(entity) == (old self).place_of(entity)
@@ -126,20 +128,41 @@ internal fn World.add_entities(
 // Deletes each of an entity's parts, in order and in this same way, and then the entity. Like
 // `insert` and `remove`, it returns false if the entity is already gone.
 pub fn World.despawn(edit self, entity: Entity) -> ignorable Bool {
+  claim if (old self).is_consistent() { @is_consistent() and @deletes_tree(old self, entity) }
+  claim if (old self).is_consistent() { @place_of(entity) is none }
+  claim result == ((old self).place_of(entity) is not none)
+  claim if result { @has_deleted(entity) }
+  claim @revives_nothing(old self)
+
   if @directory.read().first_part_of(entity) is not none { @despawn_parts(entity) }
+  proof no_part_is_left(old self, self, entity)
   @despawn_leaf(entity)
 }
 
 // Parts can be nested to any depth, so this doesn't recurse.
 fn World.despawn_parts(edit self, entity: Entity) {
+  proved require @place_of(entity) is not none
+  claim @has_no_parts(entity) and @place_of(entity) is not none
+  claim if (old self).is_consistent() { @is_consistent() and @prunes(old self, entity) }
+  claim @revives_nothing(old self)
+
   var current = entity
+  proof within_by_owner(old self, entity, entity)
   loop {
+    invariant if (old self).is_consistent() {
+      @is_consistent() and @prunes(old self, entity) and (old self).is_within(current, entity)
+    }
+
+    invariant @revives_nothing(old self) and @place_of(entity) is not none
+
     if @directory.read().first_part_of(current) is some(part) {
+      proof within_by_owner(old self, part, entity)
       current = part
     } else if current == entity {
       return
     } else {
       owner = @owner_of(current) else panic("a part has an owner")
+      proof within_by_owner(old self, current, entity)
       @despawn_leaf(current)
       current = owner
     }
@@ -148,6 +171,7 @@ fn World.despawn_parts(edit self, entity: Entity) {
 
 // Deletes an entity that has no parts.
 fn World.despawn_leaf(edit self, entity: Entity) -> ignorable Bool {
+  proved require @has_no_parts(entity)
   claim if (old self).is_consistent() { @is_consistent() }
   claim if (old self).is_consistent() {
     @place_of(entity) is none and @keeps_tables(old self, entity)
@@ -156,6 +180,10 @@ fn World.despawn_leaf(edit self, entity: Entity) -> ignorable Bool {
   claim result == ((old self).place_of(entity) is not none)
   claim if result { @has_deleted(entity) }
   claim @revives_nothing(old self)
+  claim @relinks_only(old self, entity)
+  claim every other: Entity {
+    other == entity or (@place_of(other) is none) == ((old self).place_of(other) is none)
+  }
 
   location = @directory.write().remove(entity) else return false
   spec removed = self
@@ -166,7 +194,15 @@ fn World.despawn_leaf(edit self, entity: Entity) -> ignorable Bool {
     @tables[location.table].columns.drop_rows(Word { at, bits }, location.row)
   }
 
+  prove if (old self).is_consistent() {
+    @is_consistent_but_for(entity, location) and @keeps_tables(old self, entity)
+  }
+
   @close_gap(location)
+  prove if (old self).is_consistent() {
+    @is_consistent_but_for(entity, none) and @place_of(entity) is none
+  }
+
   true
 }
 
@@ -176,6 +212,7 @@ pub fn World.insert(edit self, entity: Entity, take batch: C) -> ignorable Bool 
   claim if (old self).is_consistent() { @is_consistent() }
   claim if (old self).is_consistent() { @reshapes_only(old self, entity) }
   claim @revives_nothing(old self)
+  claim @keeps_links(old self)
 
   var added = @given.take()
   added.clear()
@@ -196,6 +233,7 @@ internal fn World.add_components(
   claim if (old self).is_consistent() { @is_consistent() }
   claim if (old self).is_consistent() { @reshapes_only(old self, entity) }
   claim @revives_nothing(old self)
+  claim @keeps_links(old self)
 
   location = @find(entity) else return false
   for at, bits in @signatures.of(location.table) { @wanted[at] = bits | added[at] }
@@ -215,6 +253,7 @@ pub fn World.remove(edit self, entity: Entity, component: Str) -> ignorable Bool
   claim if (old self).is_consistent() { @is_consistent() }
   claim if (old self).is_consistent() { @reshapes_only(old self, entity) }
   claim @revives_nothing(old self)
+  claim @keeps_links(old self)
 
   @remove_numbered(entity, component_number<C>(component))
 }
@@ -223,6 +262,7 @@ internal fn World.remove_numbered(edit self, entity: Entity, component: Size) ->
   claim if (old self).is_consistent() { @is_consistent() }
   claim if (old self).is_consistent() { @reshapes_only(old self, entity) }
   claim @revives_nothing(old self)
+  claim @keeps_links(old self)
 
   location = @find(entity) else return false
   for at, bits in @signatures.of(location.table) { @wanted[at] = bits }
@@ -235,6 +275,23 @@ internal fn World.remove_numbered(edit self, entity: Entity, component: Size) ->
 // owner, and keeps its own parts. Nothing happens if it's gone, or would then own itself. If the
 // owner isn't alive, the entity is deleted.
 pub fn World.attach(edit self, part: Entity, owner: Entity) -> ignorable Bool {
+  claim result
+    == ((old self).place_of(part) is not none
+      and (old self).place_of(owner) is not none
+      and not (old self).is_within(owner, part))
+  claim if result {
+    @owner(part) == owner and every other: Entity { not @comes_before(part, other) }
+  }
+
+  claim if (old self).place_of(owner) is none {
+    if (old self).is_consistent() { @deletes_tree(old self, part) }
+  } else {
+    @keeps_places(old self) and @relinks_only(old self, if result { part } else { none })
+  }
+
+  claim if (old self).is_consistent() { @is_consistent() }
+  claim @revives_nothing(old self)
+
   if @find(owner) is none {
     @despawn(part)
     return false
@@ -244,14 +301,37 @@ pub fn World.attach(edit self, part: Entity, owner: Entity) -> ignorable Bool {
 }
 
 // Takes an entity from its owner. It returns false if it had none.
-pub fn World.detach(edit self, part: Entity) -> ignorable Bool { @directory.write().detach(part) }
+pub fn World.detach(edit self, part: Entity) -> ignorable Bool {
+  claim result == ((old self).owner(part) is not none)
+  claim @owner(part) is none and @relinks_only(old self, part) and @keeps_places(old self)
+  claim if (old self).is_consistent() { @is_consistent() }
+  claim @revives_nothing(old self)
+
+  @directory.write().detach(part)
+}
 
 // A number that finds nothing has no owner, and no parts.
-pub fn World.owner_of(self, entity: Entity) -> Entity? { @directory.read().owner_of(entity) }
+pub fn World.owner_of(self, entity: Entity) -> Entity? {
+  claim result == @owner(entity)
+  claim if result is some(owner) {
+    @place_of(entity) is not none and @place_of(owner) is not none and not @is_within(owner, entity)
+  }
+
+  @directory.read().owner_of(entity)
+}
 
 // Returns the entities that are attached directly to this one, in the order that they were
 // attached.
-pub fn World.parts_of(self, entity: Entity) -> List<Entity> { @directory.read().parts_of(entity) }
+pub fn World.parts_of(self, entity: Entity) -> List<Entity> {
+  claim every part: Entity { result.has(part) == (@owner(part) == entity) }
+  claim every later in 0..result.size {
+    every earlier in 0..later {
+      result[earlier] != result[later] and @comes_before(result[earlier], result[later])
+    }
+  }
+
+  @directory.read().parts_of(entity)
+}
 
 internal fn World.promise(edit self, was_told: [Bool]) { @directory.write().promise(was_told) }
 
@@ -275,6 +355,7 @@ fn World.move_entity(
   claim if (old self).is_consistent() { @is_consistent() }
   claim if (old self).is_consistent() { @reshapes_only(old self, entity) }
   claim @revives_nothing(old self)
+  claim @keeps_links(old self)
 
   id = @signatures.find(@wanted) else { @add_table(copy @wanted) }
   @tables[from.table].unshare(@signatures)
@@ -349,6 +430,7 @@ fn World.close_gap(edit self, gap: Location) {
   }
 
   claim @revives_nothing(old self)
+  claim @keeps_links(old self)
 
   @tables[gap.table].rows -= 1
   edit members = @tables[gap.table].members.list()

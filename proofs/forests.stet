@@ -23,6 +23,13 @@ proof fn within_by_owner(nodes: [Node], index: u32, root: u32) {
   }
 }
 
+internal proof fn climb(forest: Forest, index: u32, root: u32) {
+  claim forest.is_within(index, root)
+    == (index == root or (forest.owner_of(index) is some(owner) and forest.is_within(owner, root)))
+
+  within_by_owner(forest.nodes, index, root)
+}
+
 proof fn within_through(nodes: [Node], index: u32, middle: u32, root: u32) {
   claim if is_within(nodes, index, middle) and is_within(nodes, middle, root) {
     is_within(nodes, index, root)
