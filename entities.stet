@@ -72,8 +72,9 @@ internal fn Directory.add(edit self, location: Location) -> Entity {
   require location.table != no_table
   claim @find(result) == location
 
-  // The number isn't a living entity's, or a deleted one's.
+  // The number isn't a living entity's, a deleted one's or a promised one.
   claim (old self).find(result) is none and not (old self).has_expired(result)
+  claim not (old self).is_promised(result) and @keeps_promises(old self, none)
   claim @moves_only(result, old self)
   claim @revives_nothing(old self) and @keeps_links(old self)
 
@@ -84,6 +85,13 @@ internal fn Directory.add(edit self, location: Location) -> Entity {
 
 // Returns the free number that has `place` others ahead of it.
 internal fn Directory.in_line(self, place: Size) -> Entity {
+  claim @find(result) is none and not @has_expired(result)
+
+  // No other place has its index.
+  claim every other: Size {
+    (index_in_line(@slots, @vacant, other) == result.index) == (other == place)
+  }
+
   if place < @vacant.size { return @number_at(@vacant[@vacant.size - 1 - place]) }
   Entity { index: new_index(@slots.size + place - @vacant.size), generation: 0 }
 }
@@ -91,8 +99,26 @@ internal fn Directory.in_line(self, place: Size) -> Entity {
 // Takes the numbers at the flagged places out of the line, and keeps them for `add_promised`. The
 // rest keep their order.
 internal fn Directory.promise(edit self, was_told: [Bool]) {
+  claim every place, is_told in was_told { @is_promised((old self).in_line(place)) == is_told }
+  claim every entity: Entity { @find(entity) == (old self).find(entity) }
+  claim @revives_nothing(old self) and @keeps_links(old self)
+
   var passed_over = List<u32>()
-  for is_told in was_told {
+  for done, is_told in was_told {
+    invariant @vacant == (old @vacant).first_items(max(old @vacant.size - done, 0))
+    invariant @slots.size == old @slots.size + max(done - old @vacant.size, 0)
+    invariant every index, slot in @slots {
+      slot.generation == ((old @slots).get(index)?.generation else 0)
+        and (slot == (old @slots).get(index)
+          or (slot.location.table == no_table
+            and (index >= old @slots.size or (old @slots)[index].location == nowhere)))
+    }
+
+    invariant every place in 0..done {
+      @slots.get(index_in_line(old @slots, old @vacant, place))?.location
+        == if was_told[place] { promised } else { nowhere }
+    }
+
     invariant are_vacant(@slots, @vacant) and are_vacant(@slots, passed_over)
     invariant every index in passed_over { not @vacant.has(index) }
 
@@ -111,6 +137,7 @@ internal fn Directory.is_promised(self, entity: Entity) -> Bool {
 fn Directory.add_promised(edit self, entity: Entity, location: Location) -> Entity {
   require location.table != no_table
   claim result == entity and @find(entity) == location
+  claim @keeps_promises(old self, entity)
   claim (old self).find(entity) is none and not (old self).has_expired(entity)
   claim @moves_only(entity, old self)
   claim @revives_nothing(old self) and @keeps_links(old self)
@@ -132,6 +159,7 @@ internal fn Directory.add_rows(
   told: [Entity],
 ) {
   claim members.size == old members.size + count and (old members).is_prefix_of(members)
+  claim told.is_empty() or members[old members.size..] == told.first_items(count)
   claim @has_added(old self, table, members, old members.size)
   claim @revives_nothing(old self) and @keeps_links(old self)
 
@@ -170,7 +198,7 @@ internal fn Directory.remove(edit self, entity: Entity) -> Location? {
   claim @find(entity) is none
   claim if result is not none { @has_expired(entity) }
   claim @moves_only(entity, old self)
-  claim @relinks_only(entity, old self)
+  claim @relinks_only(entity, old self) and @keeps_promises(old self, none)
   claim never panics
   claim @revives_nothing(old self)
 
@@ -310,5 +338,21 @@ spec fn are_vacant(slots: [Slot], indexes: [u32]) -> Bool {
       and slots[index].location == nowhere
       and slots[index].generation < last_generation
       and every earlier in 0..at { indexes[earlier] != index }
+  }
+}
+
+spec fn index_in_line(slots: [Slot], vacant: [u32], place: Int) -> Int {
+  if 0 <= place < vacant.size {
+    vacant[vacant.size - 1 - place]
+  } else {
+    slots.size + place - vacant.size
+  }
+}
+
+spec fn Directory.keeps_promises(self, earlier: Directory, used: Entity?) -> Bool {
+  opaque
+
+  every entity: Entity {
+    entity == used or @is_promised(entity) == earlier.is_promised(entity)
   }
 }

@@ -333,7 +333,12 @@ pub fn World.parts_of(self, entity: Entity) -> List<Entity> {
   @directory.read().parts_of(entity)
 }
 
-internal fn World.promise(edit self, was_told: [Bool]) { @directory.write().promise(was_told) }
+internal fn World.promise(edit self, was_told: [Bool]) {
+  claim if (old self).is_consistent() { @is_consistent() }
+  claim @keeps_places(old self) and @revives_nothing(old self) and @keeps_links(old self)
+
+  @directory.write().promise(was_told)
+}
 
 internal fn World.directory_to_read(self) -> read Directory { @directory.read() }
 
