@@ -34,8 +34,9 @@ None.
 - `having` and `lacking` don't count as touching a component.
 - A copy of a read-only column or resource is read-only, even in a field that the system writes.
 - A system that assigns a whole Column or Resource to a field that it didn't declare as written panics when it ends, even if the new value was read-only too.
-- A system panics if it replaces its context with a copy from another run, or takes a deferring system's commands when it doesn't defer.
-- Those two checks go by a schedule's own count of its loans, so they may miss a copy that was kept from a loan by another schedule.
+- A system panics if it replaces its context with a copy from another run, or takes a deferring system's commands when it doesn't defer, or another run's commands when either run asks for numbers.
+- Those checks go by a schedule's own count of its loans, so they may miss a copy that was kept from a loan by another schedule.
+- A copy of a system's commands counts its own numbers, as a copy of the world does. If a system asks through a copy and throws that away, nothing is created, and those numbers stay free for others.
 - A schedule's first frame is always spread. After that, a frame expects as many workers as the last one had.
 - A `Job` may be one system, a whole stage or a moment of timing, so a game that supplies its own workers can't count systems by jobs.
 - Workers that serve several frames at once have to give each `Outcome` to the frame that it came from. Frames have no identity, so if both have that job out, a mix-up isn't caught, and swaps their worlds' data.

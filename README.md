@@ -70,7 +70,8 @@ demo/main.stet goes on to filters, conditions and several queries. Build it with
 |-|-|
 | `queries` | Which entities it uses. Each `Query` names components in `reads` and `writes`, and filters by `having` and `lacking`. |
 | `reads`, `writes` | Which resources it uses. A resource is a value that the world has one of. |
-| `defers` | That it creates, deletes or reshapes entities. A sync is put between it and each system that's ordered after it. |
+| `defers` | That it creates, deletes, reshapes or links entities. A sync is put between it and each system that's ordered after it. |
+| `asks_for_numbers` | That it calls `spawn_numbered`. It has to defer too. This adds no conflict, wait, ambiguity or sync. |
 | `after`, `before`, `groups` | Its order, by the names of systems or of groups. |
 | `conditions` | Functions of the world, which all have to be true **as the frame begins** for it to run. To depend on an earlier system of the same frame, return early from `run`. |
 
@@ -81,11 +82,69 @@ demo/main.stet goes on to filters, conditions and several queries. Build it with
 | `context.tables(n)` | The tables that match query n, or the first query. Each has `entities()` and `columns`. |
 | `context.find(entity, n)` | An entity's table and row among those. |
 | `context.resources` | Its resources. Like a column, each has `read()` and `write()`. |
-| `context.commands` | `spawn(batch)`, `despawn(entity)`, `insert(entity, batch)` and `remove(entity, "name")`, which take effect at the next sync. |
+| `context.commands` | `spawn(batch)`, `spawn_numbered(batch)`, `despawn(entity)`, `insert(entity, batch)`, `remove(entity, "name")`, `attach(part, owner)` and `detach(part)`, which take effect at the next sync. |
+| `context.links` | Any entity's `owner_of(entity)` and `parts_of(entity)`, as they were when the stage began. These need no declaration. |
 
 Calling `read`, `write` or a command that wasn't declared panics, and so does assigning to a field that wasn't declared as written. A copy of a read-only column or resource is read-only too, even in a field that the system writes, so make one that you'll change with `Column.of(other.read())` or `Resource.of(other.read())`.
 
-Between frames, the `World` has those four commands as methods, and its own `tables`, `find` and `resources`. Copy it to keep a version to roll back to.
+Between frames, the `World` has those commands as methods, apart from `spawn_numbered`, since its `spawn` returns the numbers. It also has its own `tables`, `find`, `owner_of`, `parts_of` and `resources`. Copy it to keep a version to roll back to.
+
+## Entities that belong together
+One system can build a ship with its turrets, and one deletion removes them all.
+
+```stet
+import games/cadence { Column, Entity, Frame, Job, Resource }
+import parallel
+
+data Components { armor: Column<Int> = Column(), damage: Column<Int> = Column() }
+data Resources { fleet: Resource<List<Entity>> = Resource.of([]) }
+
+type System = cadence.System<Components, Resources>
+type Context = cadence.Context<Components, Resources>
+
+fn launch(edit context: Context) {
+  ship = context.commands.spawn_numbered(Components { armor: Column.of([100]) })[0]
+  turrets = context.commands.spawn_numbered(Components { damage: Column.of([3, 5]) })
+  for turret in turrets { context.commands.attach(turret, ship) }
+  context.resources.fleet.write().push(ship)
+}
+
+fn main() {
+  var schedule = cadence.Schedule<Components, Resources>([
+    System { name: "launch", run: launch, writes: ["fleet"], defers: true, asks_for_numbers: true },
+  ])
+
+  var world = cadence.World<Components, Resources>(Resources {})
+  schedule.run_frame_with(
+    edit world,
+    frame => parallel.work_through(frame, 4, Frame.start_next, Job.run, Frame.finish),
+  )
+
+  ship = world.resources.fleet.read()[0]
+  turrets = world.parts_of(ship)
+  world.despawn(ship)
+  sunk = turrets.count(turret => world.find(turret) is none)
+  Console.print("{sunk} turrets went down with it")  // 2 turrets went down with it
+}
+```
+
+`spawn_numbered` returns ordinary, final numbers, in row order. The entities still appear at the sync, in their turn among the changes, and until then their numbers find nothing.
+
+- `attach` takes an entity from any earlier owner, and puts it last among the new owner's parts, with its own parts still attached. It does nothing if the entity is gone, or would then own itself at any depth. **If the owner isn't alive, it deletes the entity,** so no turret outlives a ship that another system has just sunk.
+- `despawn` deletes each of an entity's parts, in order and in this same way, and then the entity. Indexes are freed in that order.
+- When a part is detached or deleted, the rest keep their order. Between frames, `attach` and `detach` return whether a link was made or undone.
+- A number that finds nothing has no owner and no parts.
+
+### How numbers are picked
+Free numbers wait in a line, which belongs to the world. First come the freed indexes, latest first and each with its next generation. Then come the indexes that have never been used, lowest first, with generation 0.
+
+1. Say that a stage has k systems that declare both `defers` and `asks_for_numbers`, skipped or not. Counting from 0 in the order of `stages()`, the ith is told the numbers at places i, i + k, i + 2k and so on, in the line as it was when the stage began.
+2. The sync first takes all the numbers that were told out of the line. The rest keep their order.
+3. It then applies the changes. A plain `spawn` takes from the front of the line, as it does between frames, and a deletion adds to the front.
+
+So if two systems ask in a new world, for one entity and for three, they're told 0, and 1, 3 and 5. The line goes on with 2, 4 and 6. No index is lost, and with a steady population the highest stops growing.
+
+But a system that's told n numbers reaches k × n places along the line, and time and memory go by that. See Speed.
 
 ## Speed
 Columns are lent to a system, and never copied, so the overhead grows with the tables that each system matches, and not with their rows. These are mean times for a frame on a four-core server, from bench/large/main.stet. It has 500 systems, 64 components, and 100,000 entities in 200 tables, and it creates, deletes or reshapes 1,500 of them in each frame.
@@ -101,6 +160,10 @@ Planning takes 2 ms, and the whole program peaks at 10 to 11 MB. Its heavy syste
 **Short frames stay on one thread,** since passing a system and its columns to another core can take longer than running it. A frame is spread over the workers if it takes more than about 20 µs, plus 1 µs for each system and 0.2 µs for each column or resource that's lent. That's about 4 ms for the game above. The package has no clock, so every 32 frames or so, a spare worker times the frame by counting. A game that suddenly gets heavy can take that long to be spread. One that's heavy only in some frames may not be, unless a condition is what picks those frames, and then it can take 256. `schedule.always_spread()` turns this off. Tests, web pages and libraries built for other languages always get one thread.
 
 If you choose a column by a `match`, as bench/main.stet does, pass its `write()` to a function that has the loop, as bench/large does. Otherwise the compiler repeats the `match` for every row, which can be 20 times slower.
+
+**Links** take constant time to undo, and to make for an entity with no parts. Otherwise the test for a cycle takes the owner's depth or the size of the entity's own tree, whichever is less. Linking 100,000 entities in a chain or to one owner, and deleting them, takes under 10 ms.
+
+**Keep huge numbered batches out of a stage where many systems ask.** The world keeps about 20 bytes for each index up to the highest that was told, and 45 if that one has been linked. Creating, linking and deleting a batch of 100,000 takes 8 ms and 13 MB if its system is the only one in the stage that asks, 35 ms and 54 MB if it's one of ten, and 80 ms and 450 MB if it's one of a hundred. The first such frame takes up to three times as long.
 
 package.counts has branch counts from bench/large, which are worth about 5%. After changing the busiest code, take them again with `stet build --profile --for-package`.
 
@@ -124,13 +187,24 @@ package.counts has branch counts from bench/large, which are worth about 5%. Aft
 **Entities.**
 - A new entity's number is no living or deleted entity's, and a deleted number finds nothing, whatever is added, moved or deleted later.
 - `spawn` returns just the entities that it made, and `despawn` returns whether there was one to delete.
-- `spawn`, `despawn`, `insert` and `remove` keep each living number pointing at the row that has it, each row's number pointing back, and each table's `size()` at its number of entities. Every other entity stays alive and in its table, though it may be moved to fill a gap.
+- `spawn`, `despawn`, `insert` and `remove` keep each living number pointing at the row that has it, each row's number pointing back, and each table's `size()` at its number of entities. Every entity that isn't being deleted or reshaped stays alive and in its table, though it may be moved to fill a gap.
 
-These proofs stop at handing out jobs, and at the entities' numbers. They don't cover what a job is lent, or the values in the columns. They hold of calls that return, and those on `Frame` and `World` are proved for the records of the demo, the benchmarks and test/threads.stet.
+**Owners and parts.**
+- An entity's owner is alive and lists it exactly once, nobody else lists it, and nothing owns itself at any depth.
+- `despawn` deletes exactly the entity and what it owns at every depth. Every other entity keeps its owner, and its order among that owner's parts.
+- `attach` makes a link exactly if both are alive and the entity wouldn't own itself, and puts it last. If the owner isn't alive, it deletes what `despawn` would. `detach` leaves an entity with no owner, and returns whether it had one. Neither changes any other link, and nor do `spawn`, `insert` and `remove`.
+
+**Told numbers.** These steps are each proved, but that a frame puts them together is only tested.
+- A stage's askers are never dealt the same place in the line, no two places have the same index, and none has a living or deleted entity's number.
+- The numbers at the places that were told are set aside. A plain `spawn` never takes a number that's set aside, and a numbered batch's rows get the numbers that they're given, in order.
+
+These proofs stop at handing out jobs, and at the entities' numbers and links. They don't cover what a job is lent, or the values in the columns. They hold of calls that return, and those on `Frame` and `World` are proved for the records of the demo, the benchmarks and the programs in test/.
 
 ## What's only tested
 Most of this is tested on random games, against a plain version that plans and runs them with none of the package's code. The games use every kind of declaration and command, and components and resources past the 64th. They have up to 140 systems in random interleavings, and up to 500 on one to four real threads, both spread and in turn.
 - **That the world and its entity numbers are the same on any number of threads.** The order of conflicting systems is proved, but not that the others can't affect each other.
+- **That a told number finds the entity that it was told for,** and is picked as above, with any schedule.
+- The order in which a deletion frees indexes, that the walks over parts end, and that a system sees the links as its stage began.
 - Passing each `System`'s declaration to the planner, and testing its conditions.
 - That a system is lent just what it declared, from just the tables that match, and that it all comes back. That includes `context.find`, and one schedule running several worlds.
 - That a job runs its systems, and that a sync applies their changes in order.
@@ -140,4 +214,4 @@ Most of this is tested on random games, against a plain version that plans and r
 - When a frame is spread.
 
 ## What's checked as it runs
-It panics if a system reads, writes or defers what it didn't declare, or if a game's own workers give a frame back unfinished, or finish a system that the frame doesn't have running. Workers that would finish a job without running it, or run one twice, don't compile, since `Job.run` turns a `Job` into the `Outcome` that `Frame.finish` takes.
+It panics if a system reads, writes, defers or asks for what it didn't declare, or if a game's own workers give a frame back unfinished, or finish a system that the frame doesn't have running. Workers that would finish a job without running it, or run one twice, don't compile, since `Job.run` turns a `Job` into the `Outcome` that `Frame.finish` takes.
