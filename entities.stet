@@ -107,18 +107,6 @@ internal fn Directory.promise(edit self, was_told: [Bool]) {
   for done, is_told in was_told {
     invariant @vacant == (old @vacant).first_items(max(old @vacant.size - done, 0))
     invariant @slots.size == old @slots.size + max(done - old @vacant.size, 0)
-    invariant every index, slot in @slots {
-      slot.generation == ((old @slots).get(index)?.generation else 0)
-        and (slot == (old @slots).get(index)
-          or (slot.location.table == no_table
-            and (index >= old @slots.size or (old @slots)[index].location == nowhere)))
-    }
-
-    invariant every place in 0..done {
-      @slots.get(index_in_line(old @slots, old @vacant, place))?.location
-        == if was_told[place] { promised } else { nowhere }
-    }
-
     invariant are_vacant(@slots, @vacant) and are_vacant(@slots, passed_over)
     invariant every index in passed_over { not @vacant.has(index) }
 
@@ -164,8 +152,6 @@ internal fn Directory.add_rows(
   claim @revives_nothing(old self) and @keeps_links(old self)
 
   for added in 0..count {
-    invariant members.size == old members.size + added and (old members).is_prefix_of(members)
-
     location = Location { table, row: u32(members.size) }
     entity = if told.is_empty() { @add(location) } else { @add_promised(told[added], location) }
     members.push(entity)

@@ -135,6 +135,8 @@ fn Forest.is_in_tree(self, sought: u32, root: u32) -> Bool {
   var climber = sought, tour = Visit { index: root, is_leaving: false }
   while climber != root and tour.index != sought {
     invariant @is_within(climber, root) == @is_within(sought, root)
+
+    // So a tour that leaves the root has ruled out the whole tree.
     invariant has_missed(@nodes, tour, sought, root)
 
     proof within_by_owner(@nodes, climber, root)
@@ -145,7 +147,6 @@ fn Forest.is_in_tree(self, sought: u32, root: u32) -> Bool {
     proof tour_goes_on(self, last, tour, sought, root)
   }
 
-  proof within_itself(@nodes, root)
   true
 }
 

@@ -16,16 +16,10 @@ internal fn assign_lanes(asks: [Bool], stages: [List<Size>]) -> List<Lane?> {
   }
 
   var lanes = List<Lane?>.filled(asks.size, none)
-  for done, stage in stages {
-    invariant lanes.size == asks.size
-    invariant if has_no_repeat(stages) {
-      every earlier in stages[..done] { are_apart(asks, earlier, lanes) }
-    }
-
+  for stage in stages {
     spec before = lanes
     askers = stage.filter(id => asks[id])
     for position, id in askers {
-      invariant lanes.size == asks.size
       invariant every other, lane in lanes {
         if askers[..position].has(other) {
           lane is some(own) and own.count == askers.size and askers.get(own.position) == other

@@ -153,16 +153,12 @@ fn World.despawn_parts(edit self, entity: Entity) {
       @is_consistent() and @prunes(old self, entity) and (old self).is_within(current, entity)
     }
 
-    invariant @revives_nothing(old self) and @place_of(entity) is not none
-
     if @directory.read().first_part_of(current) is some(part) {
-      proof within_by_owner(old self, part, entity)
       current = part
     } else if current == entity {
       return
     } else {
       owner = @owner_of(current) else panic("a part has an owner")
-      proof within_by_owner(old self, current, entity)
       @despawn_leaf(current)
       current = owner
     }
@@ -199,10 +195,6 @@ fn World.despawn_leaf(edit self, entity: Entity) -> ignorable Bool {
   }
 
   @close_gap(location)
-  prove if (old self).is_consistent() {
-    @is_consistent_but_for(entity, none) and @place_of(entity) is none
-  }
-
   true
 }
 

@@ -2,18 +2,13 @@
 
 part of forests
 
-proof fn within_itself(nodes: [Node], index: u32) {
-  claim is_within(nodes, index, index)
-
-  prove reaches(nodes, index, index, Steps { count: 0 })
-}
+proof fn within_itself(nodes: [Node], index: u32) { claim is_within(nodes, index, index) }
 
 proof fn within_by_owner(nodes: [Node], index: u32, root: u32) {
   claim is_within(nodes, index, root)
     == (index == root
       or (node_in(nodes, index).owner is some(owner) and is_within(nodes, owner, root)))
 
-  within_itself(nodes, index)
   if node_in(nodes, index).owner is some(owner) {
     prove every steps: Steps {
       if reaches(nodes, owner, root, steps) { is_within(nodes, index, root) }
@@ -110,7 +105,6 @@ proof fn reaches_after_move(
   decreases steps.count
 
   within_by_owner(before, index, root)
-  within_by_owner(before, index, part)
   if steps.count > 0 and node_in(after, index).owner is some(owner) {
     reaches_after_move(before, after, part, owner, root, Steps { count: steps.count - 1 })
   }
@@ -166,11 +160,9 @@ proof fn tour_begins(nodes: [Node], sought: u32, root: u32) {
   require has_no_cycle(nodes)
   claim has_missed(nodes, Visit { index: root, is_leaving: false }, sought, root)
 
-  within_itself(nodes, root)
   prove every above: u32 {
     if is_within(nodes, root, above) and is_within(nodes, above, root) { above == root }
   } by {
-    within_by_owner(nodes, root, above)
     if node_in(nodes, root).owner is some(owner) { within_through(nodes, owner, above, root) }
   }
 }
