@@ -208,7 +208,7 @@ Most of this is tested on random games, against a plain version that plans and r
 - Passing each `System`'s declaration to the planner, and testing its conditions.
 - That a system is lent just what it declared, from just the tables that match, and that it all comes back. That includes `context.find`, and one schedule running several worlds.
 - That a job runs its systems, and that a sync applies their changes in order.
-- That a batch makes an entity for each row, that components keep their values as entities move between tables, and the order of tables and rows.
+- That a batch makes an entity for each row, that components keep their values as entities move between tables or others are deleted, and the order of tables and rows.
 - That `stages()` has the order that NOTES.md gives. The layering and the sort are each proved, but not the two together.
 - That valid names and queries are accepted, and the names in a `Problem` or an `Ambiguity`.
 - When a frame is spread.

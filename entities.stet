@@ -147,11 +147,18 @@ internal fn Directory.add_rows(
   told: [Entity],
 ) {
   claim members.size == old members.size + count and (old members).is_prefix_of(members)
-  claim told.is_empty() or members[old members.size..] == told.first_items(count)
+  claim if told.is_empty() {
+    every entity in members[old members.size..] { not (old self).is_promised(entity) }
+  } else {
+    members[old members.size..] == told.first_items(count)
+  }
+
   claim @has_added(old self, table, members, old members.size)
   claim @revives_nothing(old self) and @keeps_links(old self)
 
   for added in 0..count {
+    invariant if told.is_empty() { @keeps_promises(old self, none) }
+
     location = Location { table, row: u32(members.size) }
     entity = if told.is_empty() { @add(location) } else { @add_promised(told[added], location) }
     members.push(entity)
