@@ -1,7 +1,7 @@
 # Notes
 
 ## Open questions
-None.
+- Should an optional read run beside a system that writes that component? The ticket on optional components asks that systems which run side by side go on doing so when one gains an optional read. But if the other writes that component, and their filters don't exclude each other, that would break rule 1. So just those pairs take turns, and are reported if nothing orders them. To overlap them, the reader would need a copy of older values, and SPEC.md would have to allow it.
 
 ## Rules that must always hold
 1. Two systems never run at once if one writes what the other touches, unless their filters exclude each other.
@@ -15,6 +15,7 @@ None.
 9. What a system writes either reaches the world or panics. It's never dropped.
 10. A number that a system is told belongs to the entity that it created and never to another, and is the same on any number of threads.
 11. An entity's owner is alive and lists it exactly once, nobody else lists it, and nothing owns itself at any depth.
+12. A system is shown an optional component for exactly those of its entities that have it, each with its own value.
 
 ## Other rules
 - An ambiguity isn't an error. The pair runs in the order of `stages()`.
@@ -31,7 +32,11 @@ None.
 - A change to an entity that's gone does nothing.
 - Rows don't keep their order when an entity is deleted, or has a component inserted or removed.
 - A system runs even if no entity matches its queries, and isn't shown empty tables.
-- `having` and `lacking` don't count as touching a component.
+- `having` and `lacking` don't count as touching a component. Naming it as optional does, whether or not any entity has it yet.
+- An optional component changes neither which entities a query matches nor their order, so it never makes two filters exclude each other.
+- A component that a query names as optional, and also reads, writes or has to have, is required. It can be read, and written if either naming says so.
+- A query that names a component as optional and also lacks it is refused.
+- In a table that doesn't have an optional component, reading it, writing it or assigning a column to it panics. Only `insert` adds a component.
 - A copy of a read-only column or resource is read-only, even in a field that the system writes.
 - A system that assigns a whole Column or Resource to a field that it didn't declare as written panics when it ends, even if the new value was read-only too.
 - A system panics if it replaces its context with a copy from another run, or takes a deferring system's commands when it doesn't defer, or another run's commands when either run asks for numbers.
