@@ -10,13 +10,17 @@ internal fn Usage.clashes_on(self, other: Usage, field: Size) -> Bool {
   (@writes.has(field) and other.touches(field)) or (other.writes.has(field) and @touches(field))
 }
 
+internal fn Usage.only(self, is_kept: fn(field: Size) -> Bool) -> Usage {
+  Usage { reads: @reads.filter(is_kept), writes: @writes.filter(is_kept) }
+}
+
 fn Usage.clashes_with(self, other: Usage) -> Bool {
   claim result == any field: Size { @clashes_on(other, field) }
 
   @writes.any(field => other.touches(field)) or other.writes.any(field => @touches(field))
 }
 
-// `required` includes the components that the query reads or writes.
+// `required` includes the components that the query reads or writes, unless they're optional.
 internal data Filter { required: List<Size> = [], excluded: List<Size> = [] }
 
 // Whether a table with these components passes.
@@ -30,6 +34,7 @@ internal fn Filter.excludes(self, other: Filter) -> Bool {
     or other.required.any(component => @excluded.has(component))
 }
 
+// `usage` includes the optional components, since a table that passes the filter may have them.
 internal data QueryAccess { usage: Usage, filter: Filter }
 
 internal fn QueryAccess.conflicts_with(self, other: QueryAccess) -> Bool {
@@ -43,7 +48,7 @@ internal fn Access.conflicts_with(self, other: Access) -> Bool {
     or @queries.any(mine => other.queries.any(theirs => mine.conflicts_with(theirs)))
 }
 
-// Whether the system is lent this column of a table that has these components.
+// Whether the system is lent this column, if it's there, of a table that has these components.
 spec fn writes_column(access: Access, signature: [Size], component: Size) -> Bool {
   any query in access.queries {
     query.filter.matches(signature) and query.usage.writes.has(component)

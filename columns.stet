@@ -26,7 +26,8 @@ pub inline fn Column.of(take values: List<T>) -> Column<T> {
   Column { store: :held(unsealed, Box.of(values)) }
 }
 
-// Whether the table has this component. A system sees only those that it reads or writes.
+// Whether the table has this component. A system sees only those that it reads or writes, which
+// includes the optional ones.
 pub fn Column.is_present(self) -> Bool { @store is not none }
 
 // Returns the values. It panics if the column isn't present.

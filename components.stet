@@ -25,6 +25,15 @@ pub trait Columns: Fields edits {
     first_seal: Seal,
   ) uses nothing
 
+  // Does the same for one table.
+  internal lend_one(
+    field: Int,
+    edit home: Table<Self>,
+    edit view: Table<Self>,
+    loan: ColumnLoan,
+    seal: Seal,
+  ) uses nothing
+
   internal change_rows(edit self, columns: Word, change: Change) uses nothing
   internal drop_rows(edit self, columns: Word, row: u32) uses nothing
   internal move_rows(edit self, columns: Word, row: u32, edit to: Self) uses nothing
@@ -72,7 +81,8 @@ every record of Rows is Columns {
     }
 
     for at in done..ids.size {
-      lend_one(field, edit homes[ids[at]], edit views[at], loan, first_seal +% u32.wrap(at) *% step)
+      seal = first_seal +% u32.wrap(at) *% step
+      Self.lend_one(field, edit homes[ids[at]], edit views[at], loan, seal)
     }
   }
 

@@ -5,7 +5,7 @@ import ./columns { Column, ColumnLoan, Rows }
 import ./components { Columns }
 import ./commands { Commands }
 import ./entities { Directory, Entity, Location }
-import ./needs { Needs, Packed, SystemNeeds }
+import ./needs { Needs, Packed, QueryNeeds, SystemNeeds }
 import ./worlds { Table, World }
 
 // Systems take turns with a few of these, which are empty between runs and keep their memory.
@@ -97,7 +97,7 @@ internal fn Context.borrow(
     view.first_loan = loans
     view.open_tables(query.tables, edit homes, is_exclusive)
     reading: ColumnLoan = if is_exclusive { :hand_over } else { :share }
-    loans = view.lend_columns(needs, query.columns, edit homes, reading, :hand_over)
+    loans = view.lend_columns(needs, query, edit homes, reading, :hand_over)
   }
 }
 
@@ -122,7 +122,7 @@ internal fn Context.give_back(
     edit view = @views[at]
     view.close_tables(edit homes, is_exclusive)
     reading: ColumnLoan = if is_exclusive { :take_back } else { :end_share }
-    _ = view.lend_columns(needs, query.columns, edit homes, reading, :take_back)
+    _ = view.lend_columns(needs, query, edit homes, reading, :take_back)
     for table in view.tables[..view.lent.size] { table.columns.expect_all_absent() }
   }
 }
@@ -190,7 +190,7 @@ fn View.close_tables(edit self, edit homes: [Table<C>], is_exclusive: Bool) {
 inline fn View.lend_columns(
   edit self,
   needs: Needs,
-  usage: Packed,
+  query: QueryNeeds,
   edit homes: [Table<C>],
   reading: ColumnLoan,
   writing: ColumnLoan,
@@ -198,14 +198,44 @@ inline fn View.lend_columns(
   var next = @first_loan + @lent.size
   if @lent.is_empty() { return next }
   edit views = @tables[..@lent.size]
-  for field in needs.reads(usage) {
+  for field in needs.reads(query.columns) {
     C.lend_columns(field, edit homes, @lent, edit views, reading, seal_of(next))
     next += @lent.size
   }
 
-  for field in needs.writes(usage) {
+  for field in needs.writes(query.columns) {
     C.lend_columns(field, edit homes, @lent, edit views, writing, unsealed)
     next += @lent.size
+  }
+
+  if query.optional.is_empty() { return next }
+  @lend_optional_columns(needs, query.optional, edit homes, reading, writing, next)
+}
+
+// Does the same for each optional column that's there. The others stay absent from the view, so
+// assigning to one is caught as it would be if it weren't declared.
+fn View.lend_optional_columns(
+  edit self,
+  needs: Needs,
+  optional: Packed,
+  edit homes: [Table<C>],
+  reading: ColumnLoan,
+  writing: ColumnLoan,
+  first_loan: Int,
+) -> Int {
+  var next = first_loan
+  for at, id in @lent {
+    for field in needs.reads(optional) {
+      if not needs.table_has(id, field, C.signature_width()) { continue }
+      C.lend_one(field, edit homes[id], edit @tables[at], reading, seal_of(next))
+      next += 1
+    }
+
+    for field in needs.writes(optional) {
+      if not needs.table_has(id, field, C.signature_width()) { continue }
+      C.lend_one(field, edit homes[id], edit @tables[at], writing, unsealed)
+      next += 1
+    }
   }
 
   next

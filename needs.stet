@@ -3,10 +3,12 @@
 // A frame goes through all of this, mostly in order, so it's packed into a few lists.
 
 import ./access { Access, Filter, Usage }
-import ./signatures { Signatures, components_in, sketch_of }
+import ./signatures { Signatures, bit, components_in, sketch_of }
 
 // Where a Usage is in `fields`: its reads, and then its writes.
 internal type Packed { start: u32, first_write: u32, end: u32 }
+
+internal fn Packed.is_empty(self) -> Bool { @start == @end }
 
 // `has_overlap` says whether two of its queries can match the same table.
 internal data SystemNeeds {
@@ -16,8 +18,9 @@ internal data SystemNeeds {
   has_overlap: Bool,
 }
 
-// `tables` has the ids of the world's tables that pass the query's filter, in order.
-internal data QueryNeeds { columns: Packed, tables: List<u32> = [] }
+// `tables` has the ids of the world's tables that pass the query's filter, in order. They all have
+// `columns`, and each may have any of the `optional` ones.
+internal data QueryNeeds { columns: Packed, optional: Packed, tables: List<u32> = [] }
 
 internal type Needs {
   internal readonly systems: List<SystemNeeds> = [],
@@ -47,8 +50,9 @@ fn Needs.add_system(edit self, access: Access) {
   })
 
   for query in queries {
-    columns = @pack(query.usage)
-    @queries.push(QueryNeeds { columns })
+    columns = @pack(query.usage.only(field => query.filter.required.has(field)))
+    optional = @pack(query.usage.only(field => not query.filter.required.has(field)))
+    @queries.push(QueryNeeds { columns, optional })
     @filters.push(query.filter)
     @sketches.push(sketch_of(query.filter.required))
   }
@@ -66,6 +70,12 @@ internal fn Needs.writes(self, usage: Packed) -> [u32] { @fields[usage.first_wri
 
 internal fn Needs.queries_of(self, system: SystemNeeds) -> [QueryNeeds] {
   @queries[system.first_query..][..system.query_count]
+}
+
+// The table itself can't say, since a column that's been handed over is absent from it too. `width`
+// is the number of words in a signature.
+internal fn Needs.table_has(self, id: u32, component: Size, width: Size) -> Bool {
+  @known_tables[id * width + component / 64] & bit(component) != 0
 }
 
 // A world only gains tables, but this may be another world, or an earlier copy of the last one.

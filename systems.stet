@@ -9,6 +9,10 @@ pub data Query {
   writes: List<Text> = [],  // These can be read too.
   having: List<Text> = [],
   lacking: List<Text> = [],
+  // These don't pick entities. They're lent from the tables that have them, and a system asks which
+  // those are with `is_present()`.
+  optional_reads: List<Text> = [],
+  optional_writes: List<Text> = [],  // These can be read too.
 }
 
 pub type Problem =
@@ -74,11 +78,14 @@ internal fn Catalog.access(
 fn Catalog.query_access(self, system: Str, query: Query) -> QueryAccess fails Problem {
   claim if succeeds { @resolves_to(query, result) }
 
-  usage =
-    usage_of(@component_numbers(system, query.reads), @component_numbers(system, query.writes))
-  required = usage.reads + usage.writes + @component_numbers(system, query.having)
+  reads = @component_numbers(system, query.reads)
+  writes = @component_numbers(system, query.writes)
+  required = reads + writes + @component_numbers(system, query.having)
   QueryAccess {
-    usage,
+    usage: usage_of(
+      reads + @component_numbers(system, query.optional_reads),
+      writes + @component_numbers(system, query.optional_writes),
+    ),
     filter: Filter { required, excluded: @component_numbers(system, query.lacking) },
   }
 }
@@ -102,9 +109,11 @@ fn usage_of(reads: [Size], writes: [Size]) -> Usage {
 }
 
 spec fn Catalog.resolves_to(self, query: Query, access: QueryAccess) -> Bool {
-  stands_for(access.usage, @components, query.reads, query.writes) and every field: Size {
+  reads = query.reads + query.optional_reads
+  writes = query.writes + query.optional_writes
+  stands_for(access.usage, @components, reads, writes) and every field: Size {
     access.filter.required.has(field)
-        == (access.usage.touches(field) or is_named(field, @components, query.having))
+        == is_named(field, @components, query.reads + query.writes + query.having)
       and access.filter.excluded.has(field) == is_named(field, @components, query.lacking)
   }
 }

@@ -1,0 +1,188 @@
+// Queries that take a component if it's there.
+import cadence { Column, Entity, Query, Resource }
+
+data Components {
+  position: Column<Int> = Column(),
+  speed: Column<Int> = Column(),
+  boost: Column<Int> = Column(),
+  health: Column<Int> = Column(),
+  shield: Column<Int> = Column(),
+}
+
+data Resources {
+  shown: Resource<List<List<(Entity, Int?)>>> = Resource.of([]),  // Each table's rows, with boosts.
+  found: Resource<List<Entity>> = Resource.of([]),
+}
+
+type World = cadence.World<Components, Resources>
+type System = cadence.System<Components, Resources>
+type Context = cadence.Context<Components, Resources>
+type Schedule = cadence.Schedule<Components, Resources>
+
+const a = Entity { index: 0, generation: 0 }
+const b = Entity { index: 1, generation: 0 }
+const c = Entity { index: 2, generation: 0 }
+
+const moving = Query { reads: ["speed"], writes: ["position"], optional_reads: ["boost"] }
+const hurting = Query { writes: ["health"], optional_writes: ["shield"] }
+
+// On one thread, only a schedule's first frame would be spread.
+fn spread_and_in_turn(systems: [System]) -> Schedule {
+  var schedule = Schedule(systems)
+  if each(false, true) {
+    schedule.always_spread()
+  } else {
+    var empty = World(Resources {})
+    schedule.run_frame(edit empty)
+  }
+
+  schedule
+}
+
+fn values(world: World, pick: fn(Components) -> Column<Int>) -> List<Int?> {
+  [a, b, c].map(entity => {
+    location = try world.find(entity)
+    value_at(pick(world.tables[location.table].columns), location.row)
+  })
+}
+
+fn value_at(column: Column<Int>, row: Size) -> Int? {
+  if column.is_present() { column.read()[row] } else { none }
+}
+
+fn racers() -> World {
+  var world = World(Resources {})
+  plain = Components { position: Column.of([0]), speed: Column.of([1]) }
+  world.spawn(plain)
+  world.spawn(Components { ..plain, boost: Column.of([10]) })
+  world.spawn(Components { position: Column.of([0]), boost: Column.of([10]) })
+  world
+}
+
+fn movement() -> System { System { name: "move", run: move, queries: [moving] } }
+
+fn move(edit context: Context) {
+  for edit table in context.tables() {
+    for row, edit position in table.columns.position.write() {
+      position += table.columns.speed.read()[row] + (value_at(table.columns.boost, row) else 0)
+    }
+  }
+}
+
+fn watcher(query: Query) -> System {
+  System { name: "watch", run: watch, queries: [query], writes: ["shown", "found"] }
+}
+
+fn watch(edit context: Context) {
+  context.resources.shown.write() = context.tables().map(
+    table => List.filled_by(
+      table.size(),
+      row => (table.entities()[row], value_at(table.columns.boost, row)),
+    )
+  )
+
+  context.resources.found.write() = [a, b, c].filter_map(entity => {
+    location = try context.find(entity)
+    context.tables()[location.table].entities()[location.row]
+  })
+}
+
+test "one query moves the entities that have a boost and those that don't" {
+  var world = racers(), schedule = spread_and_in_turn([movement()])
+  for _ in 0..3 { schedule.run_frame(edit world) }
+  expect values(world, columns => columns.position) == [3, 33, 0]
+}
+
+test "a query is shown, and finds, just what it would without its optional component" {
+  var world = racers(), schedule = spread_and_in_turn([watcher(moving)])
+  schedule.run_frame(edit world)
+  expect world.resources.shown.read() == [[(a, none)], [(b, 10)]]
+  expect world.resources.found.read() == [a, b]
+}
+
+test "a query with only an optional component matches every entity, even one that has nothing" {
+  var world = racers()
+  d = world.spawn(Components { speed: Column.of([1]) })[0]
+  world.remove(d, "speed")
+  var schedule = spread_and_in_turn([watcher(Query { optional_reads: ["boost"] })])
+  schedule.run_frame(edit world)
+  expect world.resources.shown.read() == [[(a, none)], [(b, 10)], [(c, 10)], [(d, none)]]
+}
+
+fn pass_boost(edit context: Context) {
+  context.commands.insert(a, Components { boost: Column.of([10]) })
+  context.commands.remove(b, "boost")
+}
+
+test "a system sees an optional component come and go at the sync before it" {
+  var world = racers()
+  var schedule = spread_and_in_turn([
+    System { ..movement(), after: ["pass"] },
+    System { name: "pass", run: pass_boost, defers: true },
+  ])
+
+  expect schedule.sync_count() == 1
+  schedule.run_frame(edit world)
+  expect values(world, columns => columns.position) == [11, 1, 0]
+}
+
+fn fighters() -> World {
+  var world = World(Resources {})
+  world.spawn(Components { health: Column.of([20]) })
+  world.spawn(Components { health: Column.of([20, 20]), shield: Column.of([3, 8]) })
+  world
+}
+
+fn hurt(edit context: Context) {
+  for edit table in context.tables() {
+    for row, edit health in table.columns.health.write() {
+      absorbed = min(value_at(table.columns.shield, row) else 0, 5)
+      if absorbed > 0 { table.columns.shield.write()[row] -= absorbed }
+      health -= 5 - absorbed
+    }
+  }
+}
+
+test "damage is taken from any shield first, and gives nobody a shield" {
+  var world = fighters()
+  var schedule = spread_and_in_turn([System { name: "hurt", run: hurt, queries: [hurting] }])
+  schedule.run_frame(edit world)
+  expect values(world, columns => columns.health) == [15, 18, 20]
+  expect values(world, columns => columns.shield) == [none, 0, 3]
+
+  schedule.run_frame(edit world)
+  expect values(world, columns => columns.health) == [10, 13, 18]
+  expect values(world, columns => columns.shield) == [none, 0, 0]
+}
+
+fn recharge(edit context: Context) {
+  for edit table in context.tables() {
+    for edit shield in table.columns.shield.write() { shield += 1 }
+  }
+
+  watch(edit context)
+}
+
+test "a component that's named twice is still required, and is written if either naming says so" {
+  query = each(
+    Query { reads: ["shield"], optional_writes: ["shield"] },
+    Query { writes: ["shield"], optional_reads: ["shield"] },
+    Query { writes: ["shield"], optional_writes: ["shield"] },
+    Query { having: ["shield"], optional_writes: ["shield"] },
+    Query { having: ["shield"], optional_reads: ["shield"], optional_writes: ["shield", "shield"] },
+  )
+
+  var world = fighters()
+  var schedule = spread_and_in_turn([System { ..watcher(query), run: recharge }])
+  schedule.run_frame(edit world)
+  expect world.resources.shown.read() == [[(b, none), (c, none)]]
+  expect values(world, columns => columns.shield) == [none, 4, 9]
+}
+
+test "an optional read of a component that a query has to have makes it readable" {
+  var world = racers()
+  query = Query { having: ["boost"], optional_reads: ["boost"] }
+  var schedule = spread_and_in_turn([watcher(query)])
+  schedule.run_frame(edit world)
+  expect world.resources.shown.read() == [[(b, 10)], [(c, 10)]]
+}
