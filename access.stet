@@ -37,6 +37,10 @@ internal fn Filter.excludes(self, other: Filter) -> Bool {
 // `usage` includes the optional components, since a table that passes the filter may have them.
 internal data QueryAccess { usage: Usage, filter: Filter }
 
+internal fn QueryAccess.lacks_what_it_uses(self) -> Bool {
+  @filter.excluded.any(component => @usage.touches(component))
+}
+
 internal fn QueryAccess.conflicts_with(self, other: QueryAccess) -> Bool {
   @usage.clashes_with(other.usage) and not @filter.excludes(other.filter)
 }

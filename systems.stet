@@ -19,6 +19,7 @@ pub type Problem =
   | unknown_component(system: Text, name: Text)
   | unknown_resource(system: Text, name: Text)
   | impossible_query(system: Text, query: Size)
+  | optional_and_lacking(system: Text, query: Size)
   | conflicting_queries(system: Text, first: Size, second: Size)
   | duplicate_name(Text)
   | unknown_system(system: Text, name: Text)
@@ -31,6 +32,8 @@ Problem is Shown {
       :unknown_resource(system, name) => "{system} uses {name}, which isn't a resource"
       :impossible_query(system, query) =>
         "{system}'s query {query} both needs and excludes a component"
+      :optional_and_lacking(system, query) =>
+        "{system}'s query {query} names a component as optional, and also lacks it"
       :conflicting_queries(system, first, second) => "{system}'s queries {first} and {second} can match the same entity, and one writes what the other touches"
       :duplicate_name(name) => "{name} is the name of two systems, or of a system and a group"
       :unknown_system(system, name) => "{system} is ordered by {name}, which is no system or group"
@@ -55,10 +58,12 @@ internal fn Catalog.access(
       and every at, query in queries { @resolves_to(query, result.queries[at]) }
   }
 
-  // Each query can match something, and no column can be lent to two of them if one writes it.
+  // Each query can match something, and can be lent each of its components. No column can be lent
+  // to two of them if one writes it.
   claim if succeeds {
     every at, query in result.queries {
       not query.filter.excludes(query.filter)
+        and not query.lacks_what_it_uses()
         and every earlier in 0..at { not result.queries[earlier].conflicts_with(query) }
     }
   }
@@ -66,6 +71,7 @@ internal fn Catalog.access(
   resolved = queries.map(query => @query_access(system, query))
   for at, query in resolved {
     if query.filter.excludes(query.filter) { fail :impossible_query(system, at) }
+    if query.lacks_what_it_uses() { fail :optional_and_lacking(system, at) }
     if resolved[..at].find_where(earlier => earlier.conflicts_with(query)) is some(first) {
       fail :conflicting_queries(system, first, at)
     }

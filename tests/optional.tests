@@ -186,3 +186,25 @@ test "an optional read of a component that a query has to have makes it readable
   schedule.run_frame(edit world)
   expect world.resources.shown.read() == [[(b, 10)], [(c, 10)]]
 }
+
+fn problem_with(query: Query) -> Text {
+  _ = Schedule([System { ..movement(), queries: [Query {}, query] }]) catch problem {
+    return "{problem}"
+  }
+
+  "none"
+}
+
+test "an optional component that's unknown, or that the query lacks, is refused" {
+  name = each("bost", "boost")
+  query = each(Query { optional_reads: [name] }, Query { optional_writes: [name] })
+  if name == "bost" {
+    expect problem_with(query) == "move uses bost, which isn't a component"
+  } else {
+    expect problem_with(Query { ..query, lacking: ["boost"] })
+      == "move's query 1 names a component as optional, and also lacks it"
+    expect problem_with(Query { ..query, lacking: ["boost"], having: ["boost"] })
+      == "move's query 1 both needs and excludes a component"
+    expect problem_with(Query { ..query, lacking: ["shield"] }) == "none"
+  }
+}
