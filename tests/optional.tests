@@ -1,5 +1,8 @@
 // Queries that take a component if it's there.
 import cadence { Column, Entity, Query, Resource }
+import runtime
+import sim
+import tasks
 
 data Components {
   position: Column<Int> = Column(),
@@ -207,4 +210,66 @@ test "an optional component that's unknown, or that the query lacks, is refused"
       == "move's query 1 both needs and excludes a component"
     expect problem_with(Query { ..query, lacking: ["shield"] }) == "none"
   }
+}
+
+table Misuse         | message: Str {
+  reads_absent       | "read a component or a resource that isn't there"
+  writes_absent      | "wrote a value that isn't there"
+  writes_read_only   | "wasn't declared as written"
+  assigns_absent     | "assigned to a component"
+  assigns_unwritable | "assigned to a component"
+  replaces_read_only | "may only read"
+  swaps_read_only    | "may only read"
+  mixes_up_read_only | "may only read"
+  removes_read_only  | "may only read"
+  removes_written    | "another size"
+  resizes_written    | "another size"
+}
+
+// The first table has no boost and no shield. The second has a boost, and the third has both.
+fn misbehave(edit context: Context, misuse: Misuse) {
+  edit tables = context.tables()
+  if tables.is_empty() { return }
+  match misuse {
+    :reads_absent => _ = tables[0].columns.boost.read().size
+    :writes_absent => tables[0].columns.shield.write()[0] = 1
+    :writes_read_only => tables[1].columns.boost.write()[0] = 1
+    :assigns_absent => tables[0].columns.shield = Column.of([1])
+    :assigns_unwritable => tables[0].columns.boost = tables[1].columns.boost
+    :replaces_read_only => tables[1].columns.boost = Column.of([1])
+    :swaps_read_only => tables[1].columns.boost = tables[2].columns.boost
+    :mixes_up_read_only => tables[1].columns.boost = tables[0].columns.speed
+    :removes_read_only => tables[1].columns.boost = Column()
+    :removes_written => tables[2].columns.shield = Column()
+    :resizes_written => tables[2].columns.shield = Column.of([1, 2])
+  }
+}
+
+test "a system panics if it uses a component that isn't there, or changes an optional read" {
+  misuse = each(Misuse.all)
+  query = Query { ..moving, optional_writes: ["shield"] }
+  system = System { name: "move", run: misbehave(_, misuse), queries: [query] }
+  sim.allow_panics(1)
+  expect tasks.isolated(() => {
+    var world = racers(), schedule = spread_and_in_turn([system])
+    world.insert(c, Components { speed: Column.of([1]), shield: Column.of([3]) })
+    schedule.run_frame(edit world)
+  }) fails tasks.StopReport(_)
+
+  expect (try runtime.last_stop()).message.contains(misuse.message)
+}
+
+fn replace_shields(edit context: Context) {
+  for edit table in context.tables() {
+    if table.columns.shield.is_present() { table.columns.shield = table.columns.health }
+  }
+}
+
+test "a column that's assigned to an optional write reaches the world, where it's there" {
+  var world = fighters()
+  query = Query { optional_reads: ["health"], optional_writes: ["shield"] }
+  var schedule =
+    spread_and_in_turn([System { name: "mend", run: replace_shields, queries: [query] }])
+  schedule.run_frame(edit world)
+  expect values(world, columns => columns.shield) == [none, 20, 20]
 }
