@@ -29,6 +29,23 @@ test "a component that's read or written filters as `having` does" {
   expect not queries_conflict(Query { writes: ["position", "health"] }, others)
 }
 
+test "an optional component conflicts like any other, and keeps no two queries apart" {
+  looks = Query { optional_reads: ["health"] }
+  heals = Query { optional_writes: ["health"] }
+  expect not queries_conflict(looks, looks) and queries_conflict(heals, heals)
+  expect queries_conflict(looks, heals) and queries_conflict(looks, Query { writes: ["health"] })
+  expect not queries_conflict(heals, Query { having: ["health"] })
+  expect not queries_conflict(
+    Query { ..looks, having: ["player"] },
+    Query { ..heals, lacking: ["player"] },
+  )
+  expect queries_conflict(
+    Query { ..looks, writes: ["position"] },
+    Query { writes: ["position"], lacking: ["health"] },
+  )
+  expect access_of([looks, heals]) fails :conflicting_queries("move", 0, 1)
+}
+
 test "a resource conflicts only with its writer" {
   reader = catalog.access("show", [], ["score", "time"], [])
   writer = catalog.access("award", [], ["time"], ["score"])

@@ -1,5 +1,5 @@
 // Queries that take a component if it's there.
-import cadence { Column, Entity, Query, Resource }
+import cadence { Column, Entity, Job, Query, Resource }
 import runtime
 import sim
 import tasks
@@ -272,4 +272,52 @@ test "a column that's assigned to an optional write reaches the world, where it'
     spread_and_in_turn([System { name: "mend", run: replace_shields, queries: [query] }])
   schedule.run_frame(edit world)
   expect values(world, columns => columns.shield) == [none, 20, 20]
+}
+
+// Runs a frame with as many workers as it can use, and returns the most that were busy at once.
+fn most_at_once(edit schedule: Schedule, edit world: World) -> Size {
+  var most: Size = 0
+  schedule.run_frame_with(edit world, frame => {
+    loop {
+      var running = List<Job<Components, Resources>>()
+      while frame.start_next() is some(job) { running.push(job) }
+      if running.is_empty() { return frame }
+      most = max(most, running.size)
+      for job in take running { frame.finish(job.run()) }
+    }
+  })
+
+  most
+}
+
+test "two systems that optionally read the same component run at once" {
+  var world = racers()
+  for entity in [a, b] { world.insert(entity, Components { health: Column.of([20]) }) }
+  healer = watcher(Query { writes: ["health"], optional_reads: ["boost"] })
+  var schedule = Schedule([movement(), healer])
+  expect schedule.ambiguities() == [] and most_at_once(edit schedule, edit world) == 2
+  expect world.resources.shown.read() == [[(a, none)], [(b, 10)]]
+  expect values(world, columns => columns.position) == [1, 11, 0]
+}
+
+fn drain(edit context: Context) {
+  for edit table in context.tables() {
+    for edit boost in table.columns.boost.write() { boost -= 1 }
+  }
+}
+
+test "an optional read takes turns with that component's writer, unless filters keep them apart" {
+  var world = racers()
+  drainer = System { name: "drain", run: drain, queries: [Query { writes: ["boost"] }] }
+  var schedule = Schedule([drainer, movement()])
+  expect schedule.ambiguities().map(pair => "{pair}")
+    == ["nothing orders drain and move, which conflict on boost"]
+  expect most_at_once(edit schedule, edit world) == 1
+  expect values(world, columns => columns.position) == [1, 10, 0]
+
+  parked = Query { writes: ["boost"], lacking: ["speed"] }
+  schedule = Schedule([System { ..drainer, queries: [parked] }, movement()])
+  expect schedule.ambiguities() == [] and most_at_once(edit schedule, edit world) == 2
+  expect values(world, columns => columns.position) == [2, 20, 0]
+  expect values(world, columns => columns.boost) == [none, 9, 8]
 }
