@@ -1,8 +1,8 @@
 import random { Rng }
 import ./tests/plain { PlainWorld }
-import ./tests/plain_plan { PlainPlan }
+import ./tests/plain_plan { PlainPlan, matches }
 import ./tests/random_game { random_recipes, schedule_of, snapshot }
-import ./tests/wide_records { Components, Resources }
+import ./tests/wide_records { Components, Part, Resources }
 
 // A test has only one thread, so this plays the workers' part. It keeps several systems running,
 // and finishes them in a random order. Whenever a worker is idle, all that may run has to be
@@ -139,6 +139,35 @@ test "schedules can take turns on one world, and a newly made one carries on the
     run_on_workers(edit schedules[at], edit world, edit rng)
     expect snapshot(world) == model.state
   }
+}
+
+// The world is the one that a game leaves, so it has emptied tables, and entities that have
+// nothing.
+test "optional components change neither the tables that a query is shown nor their rows" (
+  seed: u64,
+) {
+  var rng = random.new(seed), world = random_game.World(Resources {})
+  recipes = random_recipes(edit rng, 8)
+  var game = schedule_of(recipes)
+  for _ in 0..3 { game.run_frame(edit world) }
+  for query in recipes.flat_map(recipe => recipe.queries) {
+    expected = world.tables
+      .filter(table => table.size() > 0 and matches(query, parts_of(table)))
+      .map(table => copy table.entities())
+    var schedule = random_game.Schedule([
+      System { name: "look", run: expect_shown(_, expected), queries: [query] },
+    ])
+
+    schedule.run_frame(edit world)
+  }
+}
+
+fn parts_of(table: Table<Components>) -> List<Text> {
+  Part.all.map(part => copy part.name).filter(name => table.columns.column(name).is_present())
+}
+
+fn expect_shown(edit context: Context<Components, Resources>, expected: List<List<Entity>>) {
+  expect context.tables().map(table => copy table.entities()) == expected
 }
 
 test "the stages, their order and the syncs are the plain version's" (seed: u64) {

@@ -4,7 +4,8 @@
 import cadence { Entity, Query }
 import ./plain_plan { PlainPlan, matches }
 import ./random_game {
-  Change, Recipe, Snapshot, assembly, hash_cell, hash_links, mix, new_value, sought,
+  Change, Recipe, Snapshot, assembly, hash_cell, hash_links, mix, new_value, sought, touched_by,
+  written_by,
 }
 import ./wide_records { Global }
 
@@ -72,25 +73,29 @@ fn PlainWorld.run(edit self, recipe: Recipe) -> List<Deferred> {
   }
 
   for query in recipe.queries {
-    touched = query.reads + query.writes
+    touched = touched_by(query)
     for entity, values in @state.entities {
       if not matches(query, values.keys()) { continue }
       matched.push((entity, query))
-      for name in touched { hash = hash +% hash_cell(entity, values[name]) }
+      for value in touched.filter_map(name => values.get(name)) {
+        hash = hash +% hash_cell(entity, value)
+      }
     }
 
     for entity in sought(hash) {
       values = @state.entities.get(entity) else continue
       if not matches(query, values.keys()) { continue }
       hash = mix(hash, entity.index)
-      for name in touched { hash = mix(hash, values[name]) }
+      for value in touched.filter_map(name => values.get(name)) { hash = mix(hash, value) }
     }
   }
 
   for name in recipe.writes { @state.resources[name] = hash }
   for (entity, query) in matched {
     edit values = @state.entities[entity]
-    for name in query.writes { values[name] = mix(values[name], hash) }
+    for name in written_by(query) {
+      if edit values.get(name) is some(value) { value = mix(value, hash) }
+    }
   }
 
   recipe.changes(hash, matched.map(each => each.0)).map(change => Deferred { change, hash })

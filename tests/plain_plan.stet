@@ -2,7 +2,7 @@
 // package. A system's id is its position among the recipes.
 
 import cadence { Ambiguity, Query }
-import ./random_game { Recipe, part_set_count, parts_in }
+import ./random_game { Recipe, part_set_count, parts_in, touched_by, written_by }
 import ./wide_records { Global, Part }
 
 pub data PlainPlan {
@@ -128,16 +128,19 @@ fn spoils_global(writer: Recipe, other: Recipe, name: Str) -> Bool {
 // Whether one writes the part and the other touches it, on any entity that there could be.
 fn spoils_part(writer: Recipe, other: Recipe, part: Str) -> Bool {
   writer.queries.any(
-    mine => mine.writes.has(part)
+    mine => written_by(mine).has(part)
       and other.queries.any(
-        theirs => (theirs.reads.has(part) or theirs.writes.has(part))
-          and all_part_sets.any(parts => matches(mine, parts) and matches(theirs, parts))
+        theirs => touched_by(theirs).has(part)
+          and all_part_sets.any(
+            parts => parts.has(part) and matches(mine, parts) and matches(theirs, parts)
+          )
       )
   )
 }
 
 const all_part_sets: List<List<Text>> = List.filled_by(part_set_count, bits => parts_in(bits))
 
+// Optional components have no say in this.
 pub fn matches(query: Query, parts: [Text]) -> Bool {
   (query.reads + query.writes + query.having).all(part => parts.has(part))
     and not query.lacking.any(part => parts.has(part))

@@ -96,17 +96,23 @@ fn random_queries(edit rng: Rng) -> List<Query> {
 
 // Cuts a query down until it can match the same tables as the others, with no conflict.
 fn yielding_to(query: Query, others: [Query]) -> Query {
-  read_by_others = others.flat_map(other => other.reads)
-  written_by_others = others.flat_map(other => other.writes)
-  touched = query.reads + query.writes
+  touched_by_others = others.flat_map(touched_by)
+  written_by_others = others.flat_map(written_by)
+  optional = query.optional_reads + query.optional_writes
   Query {
     ..query,
-    reads: touched.filter(part => not written_by_others.has(part)),
-    writes: query.writes.filter(
-      part => not read_by_others.has(part) and not written_by_others.has(part)
-    ),
+    reads: (query.reads + query.writes).filter(part => not written_by_others.has(part)),
+    writes: query.writes.filter(part => not touched_by_others.has(part)),
+    optional_reads: optional.filter(part => not written_by_others.has(part)),
+    optional_writes: query.optional_writes.filter(part => not touched_by_others.has(part)),
   }
 }
+
+pub fn touched_by(query: Query) -> List<Text> {
+  query.reads + query.optional_reads + written_by(query)
+}
+
+pub fn written_by(query: Query) -> List<Text> { query.writes + query.optional_writes }
 
 fn random_query(edit rng: Rng, parts: [Part]) -> Query {
   var query = Query {}
@@ -118,6 +124,11 @@ fn random_query(edit rng: Rng, parts: [Part]) -> Query {
       3 => query.lacking.push(part.name)
       else => {}
     }
+
+    // A part may be optional as well as required.
+    if query.lacking.has(part.name) { continue }
+    if rng.below(10) == 0 { query.optional_reads.push(part.name) }
+    if rng.below(20) == 0 { query.optional_writes.push(part.name) }
   }
 
   query
@@ -229,11 +240,11 @@ fn run(edit context: Context, recipe: Recipe) {
   }
 
   for at, query in recipe.queries {
-    touched = query.reads + query.writes
+    touched = touched_by(query)
     for table in context.tables(at) {
       if table.size() == 0 { panic("a system isn't shown empty tables") }
       matched.extend(table.entities())
-      for name in touched {
+      for name in present(table.columns, touched) {
         for row, value in table.columns.column(name).read() {
           hash = hash +% hash_cell(table.entities()[row], value)
         }
@@ -244,7 +255,7 @@ fn run(edit context: Context, recipe: Recipe) {
       location = context.find(entity, at) else continue
       table = context.tables(at)[location.table]
       hash = mix(hash, table.entities()[location.row].index)
-      for name in touched {
+      for name in present(table.columns, touched) {
         hash = mix(hash, table.columns.column(name).read()[location.row])
       }
     }
@@ -253,7 +264,7 @@ fn run(edit context: Context, recipe: Recipe) {
   for name in recipe.writes { context.resources.named(name).write() = hash }
   for at, query in recipe.queries {
     for edit table in context.tables(at) {
-      for name in query.writes {
+      for name in present(table.columns, written_by(query)) {
         for edit value in table.columns.column(name).write() { value = mix(value, hash) }
       }
 
@@ -262,6 +273,10 @@ fn run(edit context: Context, recipe: Recipe) {
   }
 
   for change in recipe.changes(hash, matched) { defer_change(edit context, change, hash) }
+}
+
+fn present(columns: Components, names: [Text]) -> List<Text> {
+  names.filter(name => columns.column(name).is_present())
 }
 
 fn defer_change(edit context: Context, change: Change, hash: u64) {
@@ -282,8 +297,9 @@ fn defer_change(edit context: Context, change: Change, hash: u64) {
 }
 
 fn expect_only_declared(columns: Components, query: Query) {
+  touched = touched_by(query)
   for part in Part.all {
-    if query.reads.has(part.name) or query.writes.has(part.name) { continue }
+    if touched.has(part.name) { continue }
     if columns.column(part.name).is_present() {
       panic("a system sees only the columns that it declared")
     }
