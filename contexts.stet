@@ -224,14 +224,16 @@ fn View.lend_optional_columns(
   first_loan: Int,
 ) -> Int {
   var next = first_loan
-  for at, id in @lent {
-    for field in needs.reads(optional) {
+  for field in needs.reads(optional) {
+    for at, id in @lent {
       if not needs.table_has(id, field, C.signature_width()) { continue }
       C.lend_one(field, edit homes[id], edit @tables[at], reading, seal_of(next))
       next += 1
     }
+  }
 
-    for field in needs.writes(optional) {
+  for field in needs.writes(optional) {
+    for at, id in @lent {
       if not needs.table_has(id, field, C.signature_width()) { continue }
       C.lend_one(field, edit homes[id], edit @tables[at], writing, unsealed)
       next += 1
