@@ -85,15 +85,22 @@ internal proof fn no_exclusion_is_missed(a: Filter, b: Filter, signature: [Size]
 }
 
 // Two systems conflict only if one writes a resource, or a column of some table that there could
-// be, that the other touches.
+// be, that the other touches. That table has the column, even if both name it as optional.
 internal proof fn no_conflict_is_invented(a: Access, b: Access) {
   require a.conflicts_with(b)
-  require every query in a.queries + b.queries { not query.filter.excludes(query.filter) }
+  require every query in a.queries + b.queries {
+    not query.filter.excludes(query.filter) and not query.lacks_what_it_uses()
+  }
+
   claim any field: Size {
     contests(a.resources, b.resources, field) or any mine in a.queries {
       any theirs in b.queries {
         contests(mine.usage, theirs.usage, field)
-          and passes_both(mine.filter, theirs.filter, mine.filter.required + theirs.filter.required)
+          and passes_both(
+            mine.filter,
+            theirs.filter,
+            mine.filter.required + theirs.filter.required + [field],
+          )
       }
     }
   }

@@ -124,6 +124,41 @@ spec fn Catalog.resolves_to(self, query: Query, access: QueryAccess) -> Bool {
   }
 }
 
+// A query matches just the tables that it would match without its optional components.
+internal proof fn optional_components_pick_nothing(
+  catalog: Catalog,
+  query: Query,
+  with_them: QueryAccess,
+  without: QueryAccess,
+  signature: [Size],
+) {
+  require catalog.resolves_to(query, with_them)
+  require catalog.resolves_to(Query { ..query, optional_reads: [], optional_writes: [] }, without)
+  claim with_them.filter.matches(signature) == without.filter.matches(signature)
+}
+
+// When a query gains an optional read, its only new conflicts are with those that write that
+// component, and whose filters it doesn't exclude.
+internal proof fn an_optional_read_meets_only_its_writers(
+  catalog: Catalog,
+  query: Query,
+  name: Text,
+  field: Size,
+  before: QueryAccess,
+  after: QueryAccess,
+  other: QueryAccess,
+) {
+  require catalog.components.find(name) == field, catalog.resolves_to(query, before)
+  require catalog.resolves_to(
+    Query { ..query, optional_reads: query.optional_reads + [name] },
+    after,
+  )
+  claim after.conflicts_with(other) == other.conflicts_with(after)
+  claim after.conflicts_with(other)
+    == (before.conflicts_with(other)
+      or (other.usage.writes.has(field) and not before.filter.excludes(other.filter)))
+}
+
 // Whether a usage has just the fields with these names.
 spec fn stands_for(usage: Usage, fields: [Text], reads: [Text], writes: [Text]) -> Bool {
   every field: Size {
