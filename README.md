@@ -68,14 +68,14 @@ demo/main.stet goes on to filters, conditions and several queries. Build it with
 ## Declaring a system
 | Field | What it says |
 |-|-|
-| `queries` | Which entities it uses. Each `Query` names components in `reads` and `writes`, and filters by `having` and `lacking`. |
+| `queries` | Which entities it uses. Each `Query` names components in `reads` and `writes`, and filters by `having` and `lacking`. It takes those in `optional_reads` and `optional_writes` if they're there. |
 | `reads`, `writes` | Which resources it uses. A resource is a value that the world has one of. |
 | `defers` | That it creates, deletes, reshapes or links entities. A sync is put between it and each system that's ordered after it. |
 | `asks_for_numbers` | That it calls `spawn_numbered`. It has to defer too. This adds no conflict, wait, ambiguity or sync. |
 | `after`, `before`, `groups` | Its order, by the names of systems or of groups. |
 | `conditions` | Functions of the world, which all have to be true **as the frame begins** for it to run. To depend on an earlier system of the same frame, return early from `run`. |
 
-`Schedule.new` fails with a `Problem` for an unknown or repeated name, a cycle, a query that can't match, or two queries of one system that conflict. `stages()`, `sync_count()` and `ambiguities()` describe the plan.
+`Schedule.new` fails with a `Problem` for an unknown or repeated name, a cycle, a query that can't match or that lacks one of its optional components, or two queries of one system that conflict. `stages()`, `sync_count()` and `ambiguities()` describe the plan.
 
 | In a system | What it gives |
 |-|-|
@@ -88,6 +88,57 @@ demo/main.stet goes on to filters, conditions and several queries. Build it with
 Calling `read`, `write` or a command that wasn't declared panics, and so does assigning to a field that wasn't declared as written. A copy of a read-only column or resource is read-only too, even in a field that the system writes, so make one that you'll change with `Column.of(other.read())` or `Resource.of(other.read())`.
 
 Between frames, the `World` has those commands as methods, apart from `spawn_numbered`, since its `spawn` returns the numbers. It also has its own `tables`, `find`, `owner_of`, `parts_of` and `resources`. Copy it to keep a version to roll back to.
+
+## Components that may not be there
+One query can move every entity, and add a boost to those that have one.
+
+```stet
+import games/cadence { Column, Frame, Job, Query }
+import parallel
+
+data Components { position: Column<Int>, speed: Column<Int>, boost: Column<Int> = Column() }
+data Resources {}
+
+type System = cadence.System<Components, Resources>
+type Context = cadence.Context<Components, Resources>
+
+fn move(edit context: Context) {
+  for edit table in context.tables() {
+    speeds = table.columns.speed.read()
+    for row, edit position in table.columns.position.write() { position += speeds[row] }
+    if table.columns.boost.is_present() {
+      boosts = table.columns.boost.read()
+      for row, edit position in table.columns.position.write() { position += boosts[row] }
+    }
+  }
+}
+
+fn main() {
+  query = Query { reads: ["speed"], writes: ["position"], optional_reads: ["boost"] }
+  var schedule =
+    cadence.Schedule<Components, Resources>([System { name: "move", run: move, queries: [query] }])
+
+  var world = cadence.World<Components, Resources>(Resources {})
+  plain = Components { position: Column.of([0]), speed: Column.of([1]) }
+  world.spawn(plain)
+  world.spawn(Components { ..plain, boost: Column.of([10]) })
+  for _ in 0..3 {
+    schedule.run_frame_with(
+      edit world,
+      frame => parallel.work_through(frame, 4, Frame.start_next, Job.run, Frame.finish),
+    )
+  }
+
+  Console.print("{world.tables.map(table => table.columns.position.read()[0])}")  // [3, 33]
+}
+```
+
+- The query matches just the entities that it would without its optional components, in the same order. So one that names nothing else matches every entity.
+- A table has the component for all of its rows or for none, and `is_present()` says which. Where it isn't there, reading, writing or assigning to it panics, so add it with `insert`.
+- `optional_writes` can be read too. Writing one of the `optional_reads` panics.
+- If the query also names the component in `reads`, `writes` or `having`, it's still required. It can be written if either naming says so.
+
+Any number of systems can optionally read a component at once. **But an optional read still conflicts with a system that writes that component,** unless their filters exclude each other, since they could meet on the same entity. Those two take turns, and `ambiguities()` reports them if nothing orders them. Likewise, two queries of one system are refused if one writes what the other optionally reads, and they can match the same entity.
 
 ## Entities that belong together
 One system can build a ship with its turrets, and one deletion removes them all.
@@ -161,6 +212,8 @@ Planning takes 2 ms, and the whole program peaks at 10 to 11 MB. Its heavy syste
 
 If you choose a column by a `match`, as bench/main.stet does, pass its `write()` to a function that has the loop, as bench/large does. Otherwise the compiler repeats the `match` for every row, which can be 20 times slower.
 
+**An optional component** costs about 20 ns in each table that has it, where a required one costs about 5, and a few nanoseconds in each that doesn't.
+
 **Links** take constant time to undo, and to make for an entity with no parts. Otherwise the test for a cycle takes the owner's depth or the size of the entity's own tree, whichever is less. Linking 100,000 entities in a chain or to one owner, and deleting them, takes under 10 ms.
 
 **Keep huge numbered batches out of a stage where many systems ask.** The world keeps about 20 bytes for each index up to the highest that was told, and 45 if that one has been linked. Creating, linking and deleting a batch of 100,000 takes 8 ms and 13 MB if its system is the only one in the stage that asks, 35 ms and 54 MB if it's one of ten, and 80 ms and 450 MB if it's one of a hundred. The first such frame takes up to three times as long.
@@ -169,6 +222,8 @@ package.counts has branch counts from bench/large, which are worth about 5%. Aft
 
 ## What's proved
 **Conflicts.** A system's reads, writes and filters are just those that it names. Two systems are found to conflict exactly when one writes a resource, or a column of some table that there could be, that the other touches. The quick test that comes first loses no conflict. Two queries of one system that conflict are never accepted.
+
+**Optional components.** A query's filter passes the same tables with them as without them. When a query gains an optional read, its only new conflicts are with queries that write that component, and whose filters don't exclude its own. A query that lacks one of its optional components is never accepted. Lending them is only tested.
 
 **The plan.**
 - Each system comes once, after all that `before`, `after` and `groups` put ahead of it, directly or through others. A cycle is reported only if no such order exists.
@@ -204,6 +259,7 @@ These proofs stop at handing out jobs, and at the entities' numbers and links. T
 Most of this is tested on random games, against a plain version that plans and runs them with none of the package's code. The games use every kind of declaration and command, and components and resources past the 64th. They have up to 140 systems in random interleavings, and up to 500 on one to four real threads, both spread and in turn.
 - **That the world and its entity numbers are the same on any number of threads.** The order of conflicting systems is proved, but not that the others can't affect each other.
 - **That a told number finds the entity that it was told for,** and is picked as above, with any schedule.
+- **That a system is shown an optional component for exactly those of its entities that have it,** each with its own value, and in the same order of tables and rows as without it.
 - The order in which a deletion frees indexes, that the walks over parts end, and that a system sees the links as its stage began.
 - Passing each `System`'s declaration to the planner, and testing its conditions.
 - That a system is lent just what it declared, from just the tables that match, and that it all comes back. That includes `context.find`, and one schedule running several worlds.
@@ -214,4 +270,4 @@ Most of this is tested on random games, against a plain version that plans and r
 - When a frame is spread.
 
 ## What's checked as it runs
-It panics if a system reads, writes, defers or asks for what it didn't declare, or if a game's own workers give a frame back unfinished, or finish a system that the frame doesn't have running. Workers that would finish a job without running it, or run one twice, don't compile, since `Job.run` turns a `Job` into the `Outcome` that `Frame.finish` takes.
+It panics if a system reads, writes, defers or asks for what it didn't declare, or uses an optional component that isn't there, or if a game's own workers give a frame back unfinished, or finish a system that the frame doesn't have running. Workers that would finish a job without running it, or run one twice, don't compile, since `Job.run` turns a `Job` into the `Outcome` that `Frame.finish` takes.
