@@ -91,6 +91,11 @@ internal fn Plan.new(take declared: List<Declaration>) -> Plan fails Problem {
   proof ancestors_come_first(predecessors, ancestors, order, order.size)
   proof ancestors_are_staged(defers, predecessors, ancestors, stage_of, order, order.size)
 
+  // A system's successors are in later stages than its sync. Without this, the proof is slow.
+  prove every at, node in nodes {
+    if node is :system(id) and defers[id] { is_applied(nodes, ancestors, at, id) }
+  }
+
   Plan { declared, ancestors, order, stages, nodes, graph }
 }
 
