@@ -107,6 +107,8 @@ internal fn Directory.promise(edit self, was_told: [Bool]) {
   for done, is_told in was_told {
     invariant @vacant == (old @vacant).first_items(max(old @vacant.size - done, 0))
     invariant @slots.size == old @slots.size + max(done - old @vacant.size, 0)
+
+    // An index that is passed over is still free, so it can rejoin the line.
     invariant are_vacant(@slots, @vacant) and are_vacant(@slots, passed_over)
     invariant every index in passed_over { not @vacant.has(index) }
 
