@@ -221,9 +221,9 @@ If you choose a column by a `match`, as bench/main.stet does, pass its `write()`
 package.counts has branch counts from bench/large, which are worth about 5%. After changing the busiest code, take them again with `stet build --profile --for-package`.
 
 ## What's proved
-**Conflicts.** A system's reads, writes and filters are just those that it names. Two systems are found to conflict exactly when one writes a resource, or a column of some table that there could be, that the other touches. The quick test that comes first loses no conflict. Two queries of one system that conflict are never accepted.
+**Conflicts.** A declaration is taken to mean just the reads, writes and filters that it names. Two systems are found to conflict exactly when one writes what the other touches: either a resource, or a component of an entity that both could match. A system is refused if two of its own queries conflict.
 
-**Optional components.** A query's filter passes the same tables with them as without them. When a query gains an optional read, its only new conflicts are with queries that write that component, and whose filters don't exclude its own. A query that lacks one of its optional components is never accepted. Lending them is only tested.
+**Optional components.** A query matches the same tables with them as without them. When it gains an optional read, its only new conflicts are with queries that write that component and could match the same entity. A query is refused if it names a component both as optional and in `lacking`. What a system is then shown is only tested.
 
 **The plan.**
 - Each system comes once, after all that `before`, `after` and `groups` put ahead of it, directly or through others. A cycle is reported only if no such order exists.
@@ -234,15 +234,17 @@ package.counts has branch counts from bench/large, which are worth about 5%. Aft
 **A frame that's spread,** for any number of workers and any order in which they finish:
 - Two systems that conflict are never running at once, and nothing runs beside a sync.
 - A system starts only when all that it waits for has finished or is skipped. So two that conflict always run in the plan's order.
-- A skipped system never starts, and nothing waits for it. Every other has been handed out once, and finished, by the time that the frame ends.
-- A worker is refused a job only if nothing could start, and a frame can't get stuck.
+- A skipped system never starts, and nothing waits for it. No system starts twice.
+- A worker is refused a job only if nothing could start. The waits can't deadlock: if nothing is running or could start, every system has finished or is skipped.
 
-**A frame that runs in turn** hands out its stages one at a time and in order, each with just its systems that aren't skipped, and can't end before the last.
+**A frame that runs in turn** hands out its stages one at a time and in order, each with just its systems that aren't skipped.
+
+Neither kind of frame can end with work left over. That's checked at the end of every frame, which panics otherwise.
 
 **Entities.**
 - A new entity's number is no living or deleted entity's, and a deleted number finds nothing, whatever is added, moved or deleted later.
 - `spawn` returns just the entities that it made, and `despawn` returns whether there was one to delete.
-- `spawn`, `despawn`, `insert` and `remove` keep each living number pointing at the row that has it, each row's number pointing back, and each table's `size()` at its number of entities. Every entity that isn't being deleted or reshaped stays alive and in its table, though it may be moved to fill a gap.
+- After `spawn`, `despawn`, `insert` or `remove`, each living entity is still in exactly one row, which `find` gives, and each table's `size()` is its number of entities. Every entity that isn't being deleted or reshaped stays alive and in its table, though it may be moved to fill a gap.
 
 **Owners and parts.**
 - An entity's owner is alive and lists it exactly once, nobody else lists it, and nothing owns itself at any depth.
@@ -250,10 +252,14 @@ package.counts has branch counts from bench/large, which are worth about 5%. Aft
 - `attach` makes a link exactly if both are alive and the entity wouldn't own itself, and puts it last. If the owner isn't alive, it deletes what `despawn` would. `detach` leaves an entity with no owner, and returns whether it had one. Neither changes any other link, and nor do `spawn`, `insert` and `remove`.
 
 **Told numbers.** These steps are each proved, but that a frame puts them together is only tested.
-- A stage's askers are never dealt the same place in the line, no two places have the same index, and none has a living or deleted entity's number.
-- The numbers at the places that were told are set aside. A plain `spawn` never takes a number that's set aside, and a numbered batch's rows get the numbers that they're given, in order.
+- No two systems of a stage are dealt the same place in the line of free numbers. No two places have the same index, and none has a living or deleted entity's number.
+- The numbers that were told are set aside. A plain `spawn` never takes a number that's set aside, and a numbered batch's rows get the numbers that they're given, in order.
 
-These proofs stop at handing out jobs, and at the entities' numbers and links. They don't cover what a job is lent, or the values in the columns. They hold of calls that return, and those on `Frame` and `World` are proved for the records of the demo, the benchmarks and the programs in test/.
+**Where the proofs stop.**
+- Those on frames cover which systems are handed out, and when. They don't cover what a system is lent, that a planned sync is carried out, or that a frame comes to an end.
+- Those on entities and owners cover the numbers and links in the `World`'s own methods, and not the components. That a frame keeps the same rules, as it lends the world to systems and applies their `commands`, is only tested.
+- They say nothing of a call that panics or never returns.
+- Those on `Frame` and `World` are proved with the components and resources of the demo, the benchmarks and the programs in test/, and not for every game's.
 
 ## What's only tested
 Most of this is tested on random games, against a plain version that plans and runs them with none of the package's code. The games use every kind of declaration and command, and components and resources past the 64th. They have up to 140 systems in random interleavings, and up to 500 on one to four real threads, both spread and in turn.
@@ -263,11 +269,13 @@ Most of this is tested on random games, against a plain version that plans and r
 - The order in which a deletion frees indexes, that the walks over parts end, and that a system sees the links as its stage began.
 - Passing each `System`'s declaration to the planner, and testing its conditions.
 - That a system is lent just what it declared, from just the tables that match, and that it all comes back. That includes `context.find`, and one schedule running several worlds.
-- That a job runs its systems, and that a sync applies their changes in order.
-- That a batch makes an entity for each row, that components keep their values as entities move between tables or others are deleted, and the order of tables and rows.
+- That a job runs its systems, and that each sync takes place and applies their changes in order.
+- That a batch makes an entity for each row, that `insert` and `remove` leave it with the right components, that components keep their values as entities move between tables or others are deleted, and the order of tables and rows.
 - That `stages()` has the order that NOTES.md gives. The layering and the sort are each proved, but not the two together.
 - That valid names and queries are accepted, and the names in a `Problem` or an `Ambiguity`.
-- When a frame is spread.
+- When a frame is spread, and that the jobs which time a frame run out, so that it can end.
 
 ## What's checked as it runs
-It panics if a system reads, writes, defers or asks for what it didn't declare, or uses an optional component that isn't there, or if a game's own workers give a frame back unfinished, or finish a system that the frame doesn't have running. Workers that would finish a job without running it, or run one twice, don't compile, since `Job.run` turns a `Job` into the `Outcome` that `Frame.finish` takes.
+A system panics if it reads, writes, defers or asks for numbers without declaring that, or uses an optional component that isn't there. But `is_present()` isn't checked: it's false for a component that the query doesn't read or write, even if the table has it.
+
+A game's own workers cause a panic if they give a frame back unfinished, or finish a system that the frame doesn't have running. Workers that would finish a job without running it, or run one twice, don't compile, since `Job.run` turns a `Job` into the `Outcome` that `Frame.finish` takes.
