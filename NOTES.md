@@ -16,6 +16,7 @@
 10. A number that a system is told belongs to the entity that it created and never to another, and is the same on any number of threads.
 11. An entity's owner is alive and lists it exactly once, nobody else lists it, and nothing owns itself at any depth.
 12. A system is shown an optional component for exactly those of its entities that have it, each with its own value.
+13. What a frame costs beyond its systems' own work doesn't grow with a value's size.
 
 ## Other rules
 - An ambiguity isn't an error. The pair runs in the order of `stages()`.

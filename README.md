@@ -212,6 +212,8 @@ Planning takes 2 ms, and the whole program peaks at 10 to 11 MB. Its heavy syste
 
 If you choose a column by a `match`, as bench/main.stet does, pass its `write()` to a function that has the loop, as bench/large does. Otherwise the compiler repeats the `match` for every row, which can be 20 times slower.
 
+**A value's size adds nothing to a frame,** so a map can be a fixed array. But a component's value is copied, by way of the stack, when its row is made or moved. So keep a component within 16 MB, and make anything larger a `List`. From 32 MB, the game doesn't build.
+
 **An optional component** costs about 20 ns in each table that has it, where a required one costs about 5, and a few nanoseconds in each that doesn't.
 
 **Links** take constant time to undo, and to make for an entity with no parts. Otherwise the test for a cycle takes the owner's depth or the size of the entity's own tree, whichever is less. Linking 100,000 entities in a chain or to one owner, and deleting them, takes under 10 ms.

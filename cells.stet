@@ -3,11 +3,12 @@
 // Threads can't share a value that changes. So a writer is handed the value itself, and gives it
 // back when it has finished, while readers share one frozen value. Neither copies any items.
 
+// A value may be megabytes of fixed array, so it stays in one Box, and only that changes hands.
 type Cell<T: Copy + Owned> =
   | absent
-  | owned(T)
-  | shared(Frozen<T>)          // The world's own value, as readers left it.
-  | borrowed(Seal, Frozen<T>)  // A reader's share of that.
+  | owned(Box<T>)
+  | shared(Frozen<Box<T>>)          // The world's own value, as readers left it.
+  | borrowed(Seal, Frozen<Box<T>>)  // A reader's share of that.
 
 // A value that may only be read carries a seal, which differs from one loan to the next. So a
 // system that puts some other value in its place is caught, even if that one was read-only too.
@@ -23,21 +24,21 @@ internal type Loan = begin_read(Seal) | end_read(Seal) | begin_write | end_write
 
 fn Cell.read(self) -> read T {
   match self {
-    :owned(value) => value
-    :shared(frozen) | :borrowed(_, frozen) => frozen.value
+    :owned(boxed) => boxed.value
+    :shared(frozen) | :borrowed(_, frozen) => frozen.value.value
     :absent => panic("read a component or a resource that isn't there, or wasn't declared")
   }
 }
 
 fn Cell.write(edit self) -> edit T {
   if self is :shared(_) { self = :owned(@remove()) }
-  if edit self is :owned(value) { return value }
+  if edit self is :owned(boxed) { return boxed.value }
   not_writable()
 }
 
-fn Cell.remove(edit self) -> T {
+fn Cell.remove(edit self) -> Box<T> {
   match replace(edit self, :absent) {
-    :owned(value) => value
+    :owned(boxed) => boxed
     :shared(frozen) | :borrowed(_, frozen) => frozen.into_owned()
     :absent => panic("a value that's being written is missing")
   }
@@ -61,7 +62,7 @@ fn Cell.lend(edit self, edit view: Cell<T>, loan: Loan) {
 // A value that the world has just one of, such as the score.
 pub type Resource<T: Copy + Owned> { cell: Cell<T> }
 
-pub fn Resource.of(take value: T) -> Resource<T> { Resource { cell: :owned(value) } }
+pub fn Resource.of(take value: T) -> Resource<T> { Resource { cell: :owned(Box.of(value)) } }
 
 // Returns the value. It panics in a system that didn't declare it.
 pub fn Resource.read(self) -> read T { @cell.read() }
@@ -73,8 +74,8 @@ pub fn Resource.write(edit self) -> edit T { @cell.write() }
 // Returns the value, or none if it's absent.
 internal spec fn Resource.contents(self) -> T? {
   match @cell {
-    :owned(value) => value
-    :shared(frozen) | :borrowed(_, frozen) => frozen.value
+    :owned(boxed) => boxed.value
+    :shared(frozen) | :borrowed(_, frozen) => frozen.value.value
     :absent => none
   }
 }

@@ -3,15 +3,17 @@
 // Every table and batch has a Column for each component in the game, and most of those are absent.
 // So a Column is small, and an absent one costs one test to skip or to drop.
 
+import hint
 import ./cells { Field, Loan, Seal, not_writable, replaced_read_only, unsealed }
 
 // One step in lending a column from its home in the world to a system's view of it. Readers that
 // may overlap have to share it. Otherwise it's cheaper to hand it over.
 internal type ColumnLoan = share | end_share | hand_over | take_back
 
+// No case holds a value inline, or every loan and every batch would grow with the value's size.
 type Store<T: Copy + Owned> =
   | held(Seal, Box<List<T>>)
-  | single([T; 1])                   // A batch of one entity needs no allocation.
+  | single(Box<[T; 1]>)              // A batch of one entity needs no list.
   | shared(Frozen<List<T>>)          // The world's own values, as readers left them.
   | borrowed(Seal, Frozen<List<T>>)  // A reader's share of those.
 
@@ -22,7 +24,7 @@ pub type Column<T: Copy + Owned> { store: Store<T>? }
 pub fn Column.new() -> Column<T> { Column { store: none } }
 
 pub inline fn Column.of(take values: List<T>) -> Column<T> {
-  if values.size == 1 { return Column { store: :single([values[0]]) } }
+  if values.size == 1 { return Column { store: :single(Box.of([values[0]])) } }
   Column { store: :held(unsealed, Box.of(values)) }
 }
 
@@ -34,7 +36,7 @@ pub fn Column.is_present(self) -> Bool { @store is not none }
 pub fn Column.read(self) -> [T] {
   match @store {
     some(:held(_, values)) => values.value
-    some(:single(value)) => value
+    some(:single(value)) => value.value
     some(:shared(frozen) | :borrowed(_, frozen)) => frozen.value
     none => panic("read a component or a resource that isn't there, or wasn't declared")
   }
@@ -44,7 +46,7 @@ pub fn Column.read(self) -> [T] {
 internal spec fn Column.contents(self) -> [T] {
   match @store {
     some(:held(_, values)) => values.value
-    some(:single(value)) => value
+    some(:single(value)) => value.value
     some(:shared(frozen) | :borrowed(_, frozen)) => frozen.value
     none => []
   }
@@ -167,7 +169,10 @@ pub Column<T: Copy + Owned> is Rows {
     true
   }
 
+  // Whatever may have a value on its stack is kept out of line. Otherwise the code that's shared by
+  // all of the components would make room for the largest, in every call.
   fn change(edit self, change: Change) {
+    hint.no_inline()
     match change {
       :drop_last => @list().pop()
       :make_last(row) => {
@@ -181,11 +186,18 @@ pub Column<T: Copy + Owned> is Rows {
     }
   }
 
-  inline fn drop_row(edit self, row: u32) { _ = @remove_row(row) }
+  fn drop_row(edit self, row: u32) {
+    hint.no_inline()
+    _ = @remove_row(row)
+  }
 
-  inline fn move_row(edit self, row: u32, edit to: Column<T>) { to.held().push(@remove_row(row)) }
+  fn move_row(edit self, row: u32, edit to: Column<T>) {
+    hint.no_inline()
+    to.held().push(@remove_row(row))
+  }
 
-  inline fn move_last(edit self, edit to: Column<T>) {
+  fn move_last(edit self, edit to: Column<T>) {
+    hint.no_inline()
     to.held().push(@held().pop() else panic("a row that's moved is there"))
   }
 
@@ -201,7 +213,8 @@ pub Column<T: Copy + Owned> is Rows {
     to.list().append(moved)
   }
 
-  inline fn move_all(edit self, edit to: Column<T>) -> Size {
+  fn move_all(edit self, edit to: Column<T>) -> Size {
+    hint.no_inline()
     if @store is some(:single(value)) and edit to.store is some(:held(_, values)) {
       values.push(value[0])
       return 1

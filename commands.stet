@@ -17,7 +17,7 @@ type Command =
   | attach(part: Entity, owner: Entity)
   | detach(Entity)
 
-// It keeps its memory from frame to frame, so a command for one entity doesn't allocate.
+// It keeps its memory from frame to frame, so buffering a command for one entity doesn't allocate.
 type Buffer<C: Columns> {
   commands: List<Command> = [],
   signatures: List<u64> = [],

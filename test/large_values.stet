@@ -4,7 +4,7 @@
 import cadence { Column, Query, Resource }
 import ../tests/timing { fastest, is_about_as_quick }
 
-const large = 131_072  // One copy of this many Ints takes far longer than a frame.
+const large = 2_097_152  // Just making room on the stack for this many Ints outlasts a frame.
 
 data Components<n> {
   tiles: Column<[Int; n]> = Column(),

@@ -14,6 +14,8 @@ pub fn fastest(runs: Size, work: fn()) -> Duration {
 // Prints both times, and returns whether the first is within a small factor of the second.
 pub fn is_about_as_quick(label: Str, time: Duration, other: Duration) -> Bool {
   is_quick = time <= other * 3 + 2us
-  Console.print("{label}: {time} against {other}{if is_quick { "" } else { ", which is too slow" }}")
+  Console.print(
+    "{label}: {time} against {other}{if is_quick { "" } else { ", which is too slow" }}"
+  )
   is_quick
 }
