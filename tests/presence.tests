@@ -92,3 +92,99 @@ test "a system needs no declaration to ask about its own batch, or a column that
   play(edit world, [asker], each(Course.all))
   expect world.resources.answers.read() == [true, false, false]
 }
+
+type Part = position | boost | health | armor
+type Naming = unnamed | having | lacking | reads | writes | optional_reads | optional_writes
+
+fn Components.column(self, part: Part) -> edit Column<Int> {
+  match part {
+    :position => @position
+    :boost => @boost
+    :health => @health
+    :armor => @armor
+  }
+}
+
+fn Naming.is_declared(self) -> Bool { self is not :unnamed | :having | :lacking }
+
+fn query_of(namings: [Naming; 4]) -> Query {
+  var query = Query {}
+  for part in Part.all {
+    match namings[Int(part)] {
+      :unnamed => {}
+      :having => query.having.push(part.name)
+      :lacking => query.lacking.push(part.name)
+      :reads => query.reads.push(part.name)
+      :writes => query.writes.push(part.name)
+      :optional_reads => query.optional_reads.push(part.name)
+      :optional_writes => query.optional_writes.push(part.name)
+    }
+  }
+
+  query
+}
+
+// In `every_combination`, the bits of an entity's index say which components it has.
+fn has(index: u32, part: Part) -> Bool { (index >> Int(part)) % 2 == 1 }
+
+fn every_combination() -> World {
+  var world = World(Resources {})
+  all = Column.of(List.filled(16, 0))
+  for entity in world.spawn(Components { position: all, boost: all, health: all, armor: all }) {
+    for part in Part.all {
+      if not has(entity.index, part) { world.remove(entity, part.name) }
+    }
+  }
+
+  world
+}
+
+// Assigning no column where none was lent changes nothing, so it's allowed.
+fn blank_undeclared(edit context: Context, namings: [Naming; 4]) {
+  for edit table in context.tables() {
+    for part in Part.all {
+      if not namings[Int(part)].is_declared() { table.columns.column(part) = Column() }
+    }
+  }
+}
+
+fn ask(edit context: Context, part: Part, pick: u8) {
+  table = context.tables().get(pick % max(context.tables().size, 1)) else return
+  context.resources.answers.write() = [
+    table.columns.column(part).is_present(),
+    has(table.entities()[0].index, part),
+  ]
+}
+
+test "whatever ran before it, a system is told the truth of what it declared, and else panics" (
+  earlier: [Naming; 4],
+  namings: [Naming; 4],
+  part: Part,
+  pick: u8,
+  course: Course,
+) {
+  systems = [
+    System { name: "earlier", run: blank_undeclared(_, earlier), queries: [query_of(earlier)] },
+    System {
+      name: "ask",
+      run: ask(_, part, pick),
+      queries: [query_of(namings)],
+      writes: ["answers"],
+      after: ["earlier"],
+    },
+  ]
+
+  is_declared = namings[Int(part)].is_declared()
+  sim.allow_panics(Int(not is_declared))
+  answers = tasks.isolated(() => {
+    var world = every_combination()
+    play(edit world, systems, course)
+    copy world.resources.answers.read()
+  }) catch _ {
+    expect not is_declared and was_undeclared()
+    return
+  }
+
+  expect answers is [told, truth] and told == truth
+  expect is_declared
+}
