@@ -17,6 +17,7 @@
 11. An entity's owner is alive and lists it exactly once, nobody else lists it, and nothing owns itself at any depth.
 12. A system is shown an optional component for exactly those of its entities that have it, each with its own value.
 13. What a frame costs beyond its systems' own work doesn't grow with a value's size.
+14. A system is never told that a component is missing from an entity that has it.
 
 ## Other rules
 - An ambiguity isn't an error. The pair runs in the order of `stages()`.
@@ -38,6 +39,8 @@
 - A component that a query names as optional, and also reads, writes or has to have, is required. It can be read, and written if either naming says so.
 - A query that names a component as optional and also lacks it is refused.
 - In a table that doesn't have an optional component, reading it, writing it or assigning a column to it panics. Only `insert` adds a component.
+- In a batch that's copied from a system's columns, an undeclared component counts as absent, though asking about it still panics.
+- A Column that's used as a resource isn't a component, so `is_present()` is false in a system that didn't declare it.
 - A copy of a read-only column or resource is read-only, even in a field that the system writes.
 - A system that assigns a whole Column or Resource to a field that it didn't declare as written panics when it ends, even if the new value was read-only too.
 - A system panics if it replaces its context with a copy from another run, or takes a deferring system's commands when it doesn't defer, or another run's commands when either run asks for numbers.

@@ -135,6 +135,7 @@ fn main() {
 
 - The query matches just the entities that it would without its optional components, in the same order. So one that names nothing else matches every entity.
 - A table has the component for all of its rows or for none, and `is_present()` says which. Where it isn't there, reading, writing or assigning to it panics, so add it with `insert`.
+- `is_present()` panics for a component that the query doesn't read or write, optionally or not. `having` and `lacking` don't count. That goes for a copy of a system's columns too, but not for a batch that you build, or a table of the world itself.
 - `optional_writes` can be read too. Writing one of the `optional_reads` panics.
 - If the query also names the component in `reads`, `writes` or `having`, it's still required. It can be written if either naming says so.
 
@@ -268,6 +269,7 @@ Most of this is tested on random games, against a plain version that plans and r
 - **That the world and its entity numbers are the same on any number of threads.** The order of conflicting systems is proved, but not that the others can't affect each other.
 - **That a told number finds the entity that it was told for,** and is picked as above, with any schedule.
 - **That a system is shown an optional component for exactly those of its entities that have it,** each with its own value, and in the same order of tables and rows as without it.
+- **That a system is never told that a component is missing from an entity that has it.**
 - The order in which a deletion frees indexes, that the walks over parts end, and that a system sees the links as its stage began.
 - Passing each `System`'s declaration to the planner, and testing its conditions.
 - That a system is lent just what it declared, from just the tables that match, and that it all comes back. That includes `context.find`, and one schedule running several worlds.
@@ -278,6 +280,6 @@ Most of this is tested on random games, against a plain version that plans and r
 - When a frame is spread, and that the jobs which time a frame run out, so that it can end.
 
 ## What's checked as it runs
-A system panics if it reads, writes, defers or asks for numbers without declaring that, or uses an optional component that isn't there. But `is_present()` isn't checked: it's false for a component that the query doesn't read or write, even if the table has it.
+A system panics if it reads, writes, defers or asks for numbers without declaring that, or uses an optional component that isn't there. It also panics if it asks `is_present()` of a component that the query doesn't read or write.
 
 A game's own workers cause a panic if they give a frame back unfinished, or finish a system that the frame doesn't have running. Workers that would finish a job without running it, or run one twice, don't compile, since `Job.run` turns a `Job` into the `Outcome` that `Frame.finish` takes.

@@ -136,7 +136,7 @@ every record of Field is Fields {
   }
 }
 
-fn assigned_undeclared() -> never {
+internal fn assigned_undeclared() -> never {
   panic("a system assigned to a component or a resource that it didn't declare, or isn't there")
 }
 

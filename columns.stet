@@ -4,7 +4,9 @@
 // So a Column is small, and an absent one costs one test to skip or to drop.
 
 import hint
-import ./cells { Field, Loan, Seal, not_writable, replaced_read_only, unsealed }
+import ./cells {
+  Field, Loan, Seal, assigned_undeclared, not_writable, replaced_read_only, unsealed,
+}
 
 // One step in lending a column from its home in the world to a system's view of it. Readers that
 // may overlap have to share it. Otherwise it's cheaper to hand it over.
@@ -13,9 +15,10 @@ internal type ColumnLoan = share | end_share | hand_over | take_back
 // No case holds a value inline, or every loan and every batch would grow with the value's size.
 type Store<T: Copy + Owned> =
   | held(Seal, Box<List<T>>)
-  | single(Box<[T; 1]>)              // A batch of one entity needs no list.
-  | shared(Frozen<List<T>>)          // The world's own values, as readers left them.
+  | single(Box<[T; 1]>)  // A batch of one entity needs no list.
+  | shared(Frozen<List<T>>)  // The world's own values, as readers left them.
   | borrowed(Seal, Frozen<List<T>>)  // A reader's share of those.
+  | undeclared  // What a system is shown of a component that its query doesn't read or write.
 
 // One component's values, with a row for each entity of a table.
 pub type Column<T: Copy + Owned> { store: Store<T>? }
@@ -28,9 +31,15 @@ pub inline fn Column.of(take values: List<T>) -> Column<T> {
   Column { store: :held(unsealed, Box.of(values)) }
 }
 
-// Whether the table has this component. A system sees only those that it reads or writes, which
-// includes the optional ones.
-pub fn Column.is_present(self) -> Bool { @store is not none }
+// Whether the table has this component. For a column that a system is shown, or a copy of one, it
+// panics unless the query reads or writes the component, optionally or not.
+pub fn Column.is_present(self) -> Bool {
+  if @store is some(:undeclared) {
+    panic("asked whether a component is there, but it wasn't declared as read or written")
+  }
+
+  @store is not none
+}
 
 // Returns the values. It panics if the column isn't present.
 pub fn Column.read(self) -> [T] {
@@ -38,7 +47,8 @@ pub fn Column.read(self) -> [T] {
     some(:held(_, values)) => values.value
     some(:single(value)) => value.value
     some(:shared(frozen) | :borrowed(_, frozen)) => frozen.value
-    none => panic("read a component or a resource that isn't there, or wasn't declared")
+    none | some(:undeclared) =>
+      panic("read a component or a resource that isn't there, or wasn't declared")
   }
 }
 
@@ -48,7 +58,7 @@ internal spec fn Column.contents(self) -> [T] {
     some(:held(_, values)) => values.value
     some(:single(value)) => value.value
     some(:shared(frozen) | :borrowed(_, frozen)) => frozen.value
-    none => []
+    none | some(:undeclared) => []
   }
 }
 
@@ -68,7 +78,7 @@ fn Column.held(self) -> edit List<T> {
 
 // A column that's already held gets here only if it's sealed.
 fn Column.make_writable(edit self) {
-  if @store is none | some(:held(_, _) | :borrowed(_, _)) { not_writable() }
+  if @store is none | some(:held(_, _) | :borrowed(_, _) | :undeclared) { not_writable() }
 
   @store = :held(unsealed, unshared(@store.take()))
 }
@@ -78,14 +88,14 @@ fn unshared<T: Copy + Owned>(take store: Store<T>?) -> Box<List<T>> {
     some(:held(_, values)) => values
     some(:single(value)) => Box.of(copy value[..])
     some(:shared(frozen) | :borrowed(_, frozen)) => Box.of(frozen.into_owned())
-    none => panic("a value that's being written is missing")
+    none | some(:undeclared) => panic("a value that's being written is missing")
   }
 }
 
 pub Column<T: Copy + Owned> is Field {
   fn absent() -> Column<T> { Column() }
 
-  fn is_absent(self) -> Bool { @store is none }
+  fn is_absent(self) -> Bool { @store is none | some(:undeclared) }
 
   // This is for a Column that's used as a resource.
   fn lend(edit self, edit view: Column<T>, loan: Loan) {
@@ -101,6 +111,7 @@ pub Column<T: Copy + Owned> is Field {
 // A field of a game's record of components. Removing a row moves the last one into its place.
 pub trait Rows: Field {
   internal row_count(self) -> Size? uses nothing
+  internal hide(edit self) uses nothing
   internal lend_rows(edit self, edit view: Self, loan: ColumnLoan, seal: Seal) uses nothing
 
   // These two are the usual case of a loan, and return false if it has to be left to `lend_rows`.
@@ -131,7 +142,13 @@ internal type Change =
 
 pub Column<T: Copy + Owned> is Rows {
   fn row_count(self) -> Size? {
-    if @is_present() { @read().size } else { none }
+    if @is_absent() { none } else { @read().size }
+  }
+
+  inline fn hide(edit self) {
+    if @store is some(:undeclared) { return }
+    if @store is not none { assigned_undeclared() }
+    @store = :undeclared
   }
 
   fn lend_rows(edit self, edit view: Column<T>, loan: ColumnLoan, seal: Seal) {

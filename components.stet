@@ -15,6 +15,13 @@ pub trait Columns: Fields edits {
   // Appends a batch's signature, and returns its number of rows. It panics if the batch is bad.
   internal measure(self, edit signature: List<u64>) -> Size uses nothing
 
+  // Makes each column of a view undeclared. It panics if one has values, since once the loans are
+  // over, those are a write that would be lost.
+  internal hide_all(edit self) uses nothing
+
+  // Lets a system ask about this column of each view, which is absent unless it's then lent.
+  internal declare_optional(field: Int, edit views: [Table<Self>]) uses nothing
+
   // Lends one column of each of the homes in `ids` to the view at that position.
   internal lend_columns(
     field: Int,
@@ -63,6 +70,17 @@ every record of Rows is Columns {
     }
 
     tally.rows()
+  }
+
+  fn hide_all(edit self) {
+    for part in Self { self[part].hide() }
+  }
+
+  fn declare_optional(field: Int, edit views: [Table<Self>]) {
+    match field {
+      for part<F> in Self => for edit view in views { view.columns[part] = F.absent() }
+      else => no_such_field()
+    }
   }
 
   inline fn lend_columns(

@@ -96,6 +96,10 @@ internal fn Context.borrow(
     edit view = @views[at]
     view.first_loan = loans
     view.open_tables(query.tables, edit homes, is_exclusive)
+    for field in needs.touched(query.optional) {
+      C.declare_optional(field, edit view.tables[..view.lent.size])
+    }
+
     reading: ColumnLoan = if is_exclusive { :hand_over } else { :share }
     loans = view.lend_columns(needs, query, edit homes, reading, :hand_over)
   }
@@ -123,7 +127,7 @@ internal fn Context.give_back(
     view.close_tables(edit homes, is_exclusive)
     reading: ColumnLoan = if is_exclusive { :take_back } else { :end_share }
     _ = view.lend_columns(needs, query, edit homes, reading, :take_back)
-    for table in view.tables[..view.lent.size] { table.columns.expect_all_absent() }
+    for edit table in view.tables[..view.lent.size] { table.columns.hide_all() }
   }
 }
 
@@ -167,7 +171,9 @@ fn View.open_tables(edit self, matching: [u32], edit homes: [Table<C>], is_exclu
 }
 
 fn View.add_spare(edit self) {
-  @tables.push(Table { id: 0, rows: 0, members: Column(), columns: C.all_absent() })
+  var columns = C.all_absent()
+  columns.hide_all()
+  @tables.push(Table { id: 0, rows: 0, members: Column(), columns })
 }
 
 fn View.close_tables(edit self, edit homes: [Table<C>], is_exclusive: Bool) {

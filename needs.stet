@@ -68,6 +68,8 @@ internal fn Needs.reads(self, usage: Packed) -> [u32] { @fields[usage.start..usa
 
 internal fn Needs.writes(self, usage: Packed) -> [u32] { @fields[usage.first_write..usage.end] }
 
+internal fn Needs.touched(self, usage: Packed) -> [u32] { @fields[usage.start..usage.end] }
+
 internal fn Needs.queries_of(self, system: SystemNeeds) -> [QueryNeeds] {
   @queries[system.first_query..][..system.query_count]
 }

@@ -167,7 +167,7 @@ fn recharge(edit context: Context) {
 }
 
 test "a component that's named twice is still required, and is written if either naming says so" {
-  query = each(
+  var query = each(
     Query { reads: ["shield"], optional_writes: ["shield"] },
     Query { writes: ["shield"], optional_reads: ["shield"] },
     Query { writes: ["shield"], optional_writes: ["shield"] },
@@ -175,6 +175,7 @@ test "a component that's named twice is still required, and is written if either
     Query { having: ["shield"], optional_reads: ["shield"], optional_writes: ["shield", "shield"] },
   )
 
+  query.optional_reads.push("boost")  // The watcher asks for it.
   var world = fighters()
   var schedule = spread_and_in_turn([System { ..watcher(query), run: recharge }])
   schedule.run_frame(edit world)

@@ -267,8 +267,6 @@ fn run(edit context: Context, recipe: Recipe) {
       for name in present(table.columns, written_by(query)) {
         for edit value in table.columns.column(name).write() { value = mix(value, hash) }
       }
-
-      expect_only_declared(table.columns, query)
     }
   }
 
@@ -293,16 +291,6 @@ fn defer_change(edit context: Context, change: Change, hash: u64) {
     :remove(entity, part) => context.commands.remove(entity, part)
     :attach(entity, owner) => context.commands.attach(entity, owner)
     :detach(entity) => context.commands.detach(entity)
-  }
-}
-
-fn expect_only_declared(columns: Components, query: Query) {
-  touched = touched_by(query)
-  for part in Part.all {
-    if touched.has(part.name) { continue }
-    if columns.column(part.name).is_present() {
-      panic("a system sees only the columns that it declared")
-    }
   }
 }
 
