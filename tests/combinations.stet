@@ -20,7 +20,7 @@ pub data Components {
   e11: Column<Int> = Column(),
 }
 
-pub data Resources { frame: Resource<Size> = Resource.of(0) }
+pub data Resources { frame: Resource<Size> = Resource.of(0), shown: Resource<List<List<Entity>>> = Resource.of([]) }
 
 pub type World = cadence.World<Components, Resources>
 pub type System = cadence.System<Components, Resources>
