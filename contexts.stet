@@ -91,11 +91,13 @@ internal fn Context.borrow(
   loans += max(needs.reads(system.resources).size, 1)
   @query_count = system.query_count
   while @views.size < @query_count { @views.push(View<C> {}) }
-  edit homes = world.tables_to_lend()
   for at, query in needs.queries_of(system) {
     edit view = @views[at]
     view.first_loan = loans
-    view.open_tables(query.tables, edit homes, is_exclusive)
+    view.lent.clear()
+    query.tables.each_shared(world.occupied, id => view.lent.push(id))
+    edit homes = world.tables_to_lend()
+    view.open_tables(edit homes, is_exclusive)
     for field in needs.touched(query.optional) {
       C.declare_optional(field, edit view.tables[..view.lent.size])
     }
@@ -146,15 +148,11 @@ inline fn Context.lend_resources(
   for field in needs.writes(usage) { home.lend_field(field, edit @resources, writing) }
 }
 
-// Gives the view a table, with its entities, for each matching one that isn't empty.
-fn View.open_tables(edit self, matching: [u32], edit homes: [Table<C>], is_exclusive: Bool) {
-  @lent.clear()
-  for id in matching {
+// Gives the view a table, with its entities, for each one that's lent.
+fn View.open_tables(edit self, edit homes: [Table<C>], is_exclusive: Bool) {
+  while @tables.size < @lent.size { @add_spare() }
+  for at, id in @lent {
     edit home = homes[id]
-    if home.rows == 0 { continue }
-    at = @lent.size
-    if at == @tables.size { @add_spare() }
-    @lent.push(id)
     edit table = @tables[at]
     table.id = id
     table.rows = home.rows

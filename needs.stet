@@ -4,6 +4,7 @@
 
 import ./access { Access, Filter, Usage }
 import ./signatures { Signatures, bit, components_in, sketch_of }
+import ./table_sets { TableSet }
 
 // Where a Usage is in `fields`: its reads, and then its writes.
 internal type Packed { start: u32, first_write: u32, end: u32 }
@@ -18,9 +19,9 @@ internal data SystemNeeds {
   has_overlap: Bool,
 }
 
-// `tables` has the ids of the world's tables that pass the query's filter, in order. They all have
+// `tables` has the world's tables that pass the query's filter, empty or not. They all have
 // `columns`, and each may have any of the `optional` ones.
-internal data QueryNeeds { columns: Packed, optional: Packed, tables: List<u32> = [] }
+internal data QueryNeeds { columns: Packed, optional: Packed, tables: TableSet = TableSet() }
 
 internal type Needs {
   internal readonly systems: List<SystemNeeds> = [],
@@ -83,7 +84,7 @@ internal fn Needs.table_has(self, id: u32, component: Size, width: Size) -> Bool
 // A world only gains tables, but this may be another world, or an earlier copy of the last one.
 internal fn Needs.match_world(edit self, signatures: Signatures) {
   if signatures.words.first_items(@known_tables.size) != @known_tables {
-    for edit query in @queries { query.tables.clear() }
+    for edit query in @queries { query.tables = TableSet() }
     @known_tables.clear()
   }
 
@@ -97,7 +98,7 @@ internal fn Needs.match_new_tables(edit self, signatures: Signatures) {
     missing = ~sketch_of(components)
     for at, required in @sketches {
       if required & missing == 0 and @filters[at].matches(components) {
-        @queries[at].tables.push(u32(id))
+        @queries[at].tables.add(u32(id))
       }
     }
 

@@ -8,6 +8,7 @@ import ./columns { Column }
 import ./components { Columns }
 import ./entities { Directory, Entity, Location }
 import ./signatures { Signatures, Word, bit }
+import ./table_sets { TableSet }
 
 // Row n of each column that's present belongs to `entities()[n]`.
 pub type Table<C: Columns> {
@@ -34,7 +35,8 @@ pub type World<C: Columns, R: Fields> {
   pub resources: R,
   pub readonly tables: List<Table<C>>,
   internal readonly signatures: Signatures,
-  capacities: List<Size>,  // How many rows each table's columns were given room for.
+  internal readonly occupied: TableSet,  // The tables that have entities.
+  capacities: List<Size>,                // How many rows each table's columns were given room for.
   // Room for a batch's signature and an entity's new one, so that a change doesn't allocate.
   given: List<u64>,
   wanted: List<u64>,
@@ -48,6 +50,7 @@ pub fn World.new(take resources: R) -> World<C, R> {
     resources,
     tables: [],
     signatures: Signatures(C.signature_width()),
+    occupied: TableSet(),
     capacities: [],
     given: [],
     wanted: List<u64>.filled(C.signature_width(), 0),
@@ -120,6 +123,7 @@ internal fn World.add_entities(
     fill(Word { at, bits }, edit @tables[id].columns)
   }
 
+  if @tables[id].rows == 0 and count > 0 { @occupied.add(id) }
   @tables[id].rows += u32(count)
   @directory.write().add_rows(id, edit @tables[id].members.list(), count, told)
   id
@@ -379,6 +383,7 @@ fn World.move_entity(
     @is_consistent_but_for(entity, none) and @keeps_tables(old self, entity)
   }
 
+  if @tables[id].rows == 0 { @occupied.add(id) }
   @tables[id].rows += 1
   edit members = @tables[id].members.list()
   @directory.write().relocate(entity, Location { table: id, row: u32(members.size) })
@@ -430,6 +435,7 @@ fn World.close_gap(edit self, gap: Location) {
   claim @keeps_links(old self)
 
   @tables[gap.table].rows -= 1
+  if @tables[gap.table].rows == 0 { @occupied.remove(gap.table) }
   edit members = @tables[gap.table].members.list()
   _ = members.swap_remove(gap.row)
   if members.get(gap.row) is some(moved) { @directory.write().relocate(moved, gap) }

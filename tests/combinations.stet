@@ -20,7 +20,10 @@ pub data Components {
   e11: Column<Int> = Column(),
 }
 
-pub data Resources { frame: Resource<Size> = Resource.of(0), shown: Resource<List<List<Entity>>> = Resource.of([]) }
+pub data Resources {
+  frame: Resource<Size> = Resource.of(0),
+  shown: Resource<List<List<Entity>>> = Resource.of([]),
+}
 
 pub type World = cadence.World<Components, Resources>
 pub type System = cadence.System<Components, Resources>
@@ -75,10 +78,11 @@ pub fn health_of(world: World, entity: Entity) -> Int? {
 }
 
 pub fn health_readers(count: Size) -> List<System> {
-  List.filled_by(
-    count,
-    id => System { name: "{id}", run: read_health, queries: [Query { reads: ["health"] }] },
-  )
+  List.filled_by(count, id => System {
+    name: "{id}",
+    run: read_health,
+    queries: [Query { reads: ["health"] }],
+  })
 }
 
 fn read_health(edit context: Context) {
