@@ -18,6 +18,7 @@
 12. A system is shown an optional component for exactly those of its entities that have it, each with its own value.
 13. What a frame costs beyond its systems' own work doesn't grow with a value's size.
 14. A system is never told that a component is missing from an entity that has it.
+15. What a table costs in memory and in each system's time goes by the entities that it has now, and not by those that it once had.
 
 ## Other rules
 - An ambiguity isn't an error. The pair runs in the order of `stages()`.

@@ -199,7 +199,7 @@ So if two systems ask in a new world, for one entity and for three, they're told
 But a system that's told n numbers reaches k × n places along the line, and time and memory go by that. See Speed.
 
 ## Speed
-Columns are lent to a system, and never copied, so the overhead grows with the tables that each system matches, and not with their rows. These are mean times for a frame on a four-core server, from bench/large/main.stet. It has 500 systems, 64 components, and 100,000 entities in 200 tables, and it creates, deletes or reshapes 1,500 of them in each frame.
+Columns are lent to a system, and never copied, so the overhead grows with the tables that each system is shown, and not with their rows. These are mean times for a frame on a four-core server, from bench/large/main.stet. It has 500 systems, 64 components, and 100,000 entities in 200 tables, and it creates, deletes or reshapes 1,500 of them in each frame.
 
 | | 1 thread | 2 threads | 4 threads |
 |-|-:|-:|-:|
@@ -214,6 +214,8 @@ Planning takes 2 ms, and the whole program peaks at 10 to 11 MB. Its heavy syste
 If you choose a column by a `match`, as bench/main.stet does, pass its `write()` to a function that has the loop, as bench/large does. Otherwise the compiler repeats the `match` for every row, which can be 20 times slower.
 
 **A value's size adds nothing to a frame,** so a map can be a fixed array. But a component's value is copied, by way of the stack, when its row is made or moved. So keep a component within 16 MB, and make anything larger a `List`. From 32 MB, the game doesn't build.
+
+**An emptied table** keeps its place, but systems don't visit it. A table gives its memory back once it's under a quarter full, apart from room for about 64 rows. A system's `commands` keep the room for the most that it has asked for in one frame.
 
 **An optional component** costs about 20 ns in each table that has it, where a required one costs about 5, and a few nanoseconds in each that doesn't.
 

@@ -138,6 +138,7 @@ internal type Change =
   | reverse
   | unshare
   | reserve(more: Size)
+  | shrink
   | create
 
 pub Column<T: Copy + Owned> is Rows {
@@ -198,6 +199,7 @@ pub Column<T: Copy + Owned> is Rows {
       }
       :reverse => @list().reverse()
       :reserve(more) => @list().reserve_exact(more)
+      :shrink => @list().shrink_to_fit()
       :unshare => _ = @list().size
       :create => self = Column.of([])
     }

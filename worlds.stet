@@ -10,6 +10,10 @@ import ./entities { Directory, Entity, Location }
 import ./signatures { Signatures, Word, bit }
 import ./table_sets { TableSet }
 
+// A table gives its room back once that's four times its rows, and this many more. So a small table
+// can empty and refill with no allocation, and a large one's copying is spread over many changes.
+const max_spare_rows = 64
+
 // Row n of each column that's present belongs to `entities()[n]`.
 pub type Table<C: Columns> {
   internal id: u32,
@@ -421,6 +425,15 @@ fn World.grow(edit self, id: u32, count: Size) {
   }
 }
 
+fn World.shrink(edit self, id: u32) {
+  claim @has_same_places(old self)
+
+  edit table = @tables[id]
+  @capacities[id] = table.size()
+  table.members.list().shrink_to_fit()
+  for at, bits in @signatures.of(id) { table.columns.change_rows(Word { at, bits }, :shrink) }
+}
+
 // Removes a row's entity, once the row has gone from each column.
 fn World.close_gap(edit self, gap: Location) {
   claim every entity: Entity {
@@ -439,6 +452,7 @@ fn World.close_gap(edit self, gap: Location) {
   edit members = @tables[gap.table].members.list()
   _ = members.swap_remove(gap.row)
   if members.get(gap.row) is some(moved) { @directory.write().relocate(moved, gap) }
+  if @capacities[gap.table] > 4 * @tables[gap.table].size() + max_spare_rows { @shrink(gap.table) }
 }
 
 internal fn expect_one_row(rows: Size) {
