@@ -2,6 +2,7 @@ import runtime
 import sim
 import tasks
 import ./cadence { Column, Schedule, System }
+import ./tests/combinations { Components, Resources, batch_of, health_readers }
 
 data Parts { mass: Column<Int> = Column() }
 data NoResources {}
@@ -91,4 +92,69 @@ test "workers that give a frame back too early panic" {
   }) fails tasks.StopReport(_)
 
   expect (try runtime.last_stop()).message.contains("before all of its systems had finished")
+}
+
+// Four workers on a simulated clock. `costs` has each system's time, in nanoseconds.
+type Simulation { schedule: combinations.Schedule, world: combinations.World, costs: List<Size> }
+
+// Plays the frame with this number, and returns whether it was spread.
+fn Simulation.spreads(edit self, number: Size) -> Bool {
+  @world.resources.frame.write() = number
+  costs = @costs
+  var is_spread = false, now = 0, running = List<(Int, Job<Components, Resources>)>()
+  @schedule.run_frame_with(edit @world, frame => {
+    is_spread = frame.course is :spread
+    loop {
+      while running.size < 4 and frame.start_next() is some(job) {
+        cost = if job.work is :grain(grain) { grain.ns } else { job.systems().sum(id => costs[id]) }
+        running.push((now + cost, job))
+      }
+
+      first = running.find_min_by(each => each.0) else return frame
+      (end, job) = running.remove(first)
+      now = end
+      frame.finish(job.run())
+    }
+  })
+
+  is_spread
+}
+
+fn is_due(world: combinations.World, period: Size, phase: Size) -> Bool {
+  world.resources.frame.read() % period == phase
+}
+
+fn rest(edit _context: combinations.Context) {}
+
+// Its systems each read health from every table, in one frame of each period.
+fn ticking_game(systems: Size, tables: Size, cost: Size, period: Size) -> Simulation {
+  var world = combinations.World(Resources {})
+  for combination in 0..tables { world.spawn(batch_of(combination)) }
+  var declared = health_readers(systems)
+  for edit system in declared { system.conditions = [is_due(_, period, Size(0))] }
+  if each(false, true) { declared.push(System { name: "empty", run: rest }) }
+  Simulation { schedule: Schedule(declared), world, costs: List.filled(systems, cost) + [0] }
+}
+
+// Returns whether each tick was spread, after the first few.
+fn Simulation.later_ticks(edit self, period: Size) -> List<Bool> {
+  var ticks = List<Bool>()
+  for number in each(0, 1)..80 {
+    is_spread = @spreads(number)
+    if number % period == 0 { ticks.push(is_spread) }
+  }
+
+  ticks[2..]
+}
+
+test "a short tick stays on one thread, however many frames come between ticks" {
+  period = each(1, 2, 3)
+  var game = ticking_game(systems: 50, tables: 200, cost: 5_000, period)
+  expect not game.later_ticks(period).has(true)
+}
+
+test "a long tick is spread, however many frames come between ticks" {
+  period = each(1, 2, 3)
+  var game = ticking_game(systems: 4, tables: 1, cost: 5_000_000, period)
+  expect not game.later_ticks(period).has(false)
 }

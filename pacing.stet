@@ -33,7 +33,7 @@ internal type Hourglass {
 }
 
 // Its sand goes back to the hourglass only so that the compiler can't leave the work out.
-internal type Grain { ns: Size, sand: u64 }
+internal type Grain { internal readonly ns: Size, sand: u64 }
 
 internal fn Hourglass.new(systems: Size, loans: Size) -> Hourglass {
   Hourglass { left_ns: frame_ns + systems * system_ns + loans * loan_ns }
