@@ -1,7 +1,8 @@
+import random { Rng }
 import runtime
 import sim
 import tasks
-import ./cadence { Column, Schedule, System }
+import ./cadence { Column, Query, Schedule, System }
 import ./tests/combinations { Components, Resources, batch_of, health_readers }
 
 data Parts { mass: Column<Int> = Column() }
@@ -157,4 +158,80 @@ test "a long tick is spread, however many frames come between ticks" {
   period = each(1, 2, 3)
   var game = ticking_game(systems: 4, tables: 1, cost: 5_000_000, period)
   expect not game.later_ticks(period).has(false)
+}
+
+const kind_count = 3
+
+// One kind of frame, which has systems and tables of its own. Fleeting entities are created as the
+// frame begins, and deleted as it ends.
+data Kind { id: Size, systems: Size, tables: Size, is_fleeting: Bool, is_long: Bool }
+
+fn Kind.draw(edit rng: Rng, id: Size) -> Kind {
+  Kind {
+    id,
+    systems: 4 + rng.below(12),
+    tables: 1 << rng.below(8),
+    is_fleeting: rng.below(2) == 0,
+    is_long: rng.below(2) == 0,
+  }
+}
+
+fn Kind.batches(self) -> List<Components> {
+  List.filled_by(@tables, table => batch_of((256 << @id) + table))
+}
+
+fn fill(edit context: combinations.Context, kind: Kind) {
+  for batch in kind.batches() { context.commands.spawn(batch) }
+}
+
+fn clear(edit context: combinations.Context) {
+  for table in context.tables() { context.commands.despawn(table.entities()[0]) }
+}
+
+// Returns each system with its cost. By README.md's rule, a short frame takes three quarters of the
+// limit in turn, and a long one is over the limit even on four workers.
+fn Kind.costed_systems(self) -> List<(combinations.System, Size)> {
+  limit = 20_000 + 1000 * @systems + 200 * 2 * @systems * @tables
+  cost = (if @is_long { limit * 7 } else { limit * 3 / 4 }) / @systems
+  reader = combinations.System {
+    name: "",
+    run: rest,
+    queries: [Query { reads: ["health"], having: ["e{8 + @id}"] }],
+    groups: ["readers {@id}"],
+    conditions: [is_due(_, Size(kind_count), @id)],
+  }
+
+  var costed = List<(combinations.System, Size)>.filled_by(
+    @systems,
+    at => (System { ..reader, name: "{@id}.{at}" }, cost),
+  )
+  if @is_fleeting {
+    changer = System { ..reader, groups: [], defers: true }
+    costed.push(
+      (System { ..changer, name: "fill {@id}", run: fill(_, self), before: reader.groups }, 0)
+    )
+    costed.push((System { ..changer, name: "clear {@id}", run: clear, after: reader.groups }, 0))
+  }
+
+  costed
+}
+
+test "in whatever order frames come, those that are spread are just the long ones" (seed: u64) {
+  var rng = random.new(seed), world = combinations.World(Resources {})
+  kinds = List.filled_by(kind_count, id => Kind.draw(edit rng, id))
+  for kind in kinds.filter(each => not each.is_fleeting) {
+    for batch in kind.batches() { world.spawn(batch) }
+  }
+
+  costed = kinds.flat_map(kind => kind.costed_systems())
+  schedule = combinations.Schedule(costed.map(each => each.0))
+  var game = Simulation { schedule, world, costs: costed.map(each => each.1) }
+  var played = [0; kind_count]
+  for _ in 0..80 {
+    kind = kinds[rng.below(kind_count)]
+    played[kind.id] += 1
+
+    // A kind of frame has to be timed before its length is known.
+    expect game.spreads(kind.id) == kind.is_long or played[kind.id] <= 3
+  }
 }
