@@ -209,7 +209,7 @@ Columns are lent to a system, and never copied, so the overhead grows with the t
 
 Planning takes 2 ms, and the whole program peaks at 10 to 11 MB. Its heavy systems mostly conflict. Those of bench/main.stet conflict less, and with a million entities run over twice as fast on four threads. Eight heavy systems that don't conflict at all run four times as fast. The gain needs cores that are really free. On a virtual machine whose host was busy, the last row above took up to 30% longer on four threads than on one.
 
-**Short frames stay on one thread,** since passing a system and its columns to another core can take longer than running it. A frame is spread over the workers if it takes more than about 20 µs, plus 1 µs for each system and 0.2 µs for each column or resource that's lent. That's about 4 ms for the game above. The package has no clock, so every 32 frames or so, a spare worker times the frame by counting. A game that suddenly gets heavy can take that long to be spread. One that's heavy only in some frames may not be, unless a condition is what picks those frames, and then it can take 256. `schedule.always_spread()` turns this off. Tests, web pages and libraries built for other languages always get one thread.
+**Short frames stay on one thread,** since passing a system and its columns to another core can take longer than running it. A frame is spread over the workers if it takes more than about 20 µs, plus 1 µs for each system and 0.2 µs for each column or resource that's lent. Those are the frame's own systems and loans, whatever ran in the frame before, and a table's entities count as a column. That's about 4 ms for the game above. The package has no clock, so every 32 frames or so, a spare worker times the frame by counting. A game that suddenly gets heavy can take that long to be spread. One that's heavy only in some frames may not be, unless a condition is what picks those frames, and then it can take 256. `schedule.always_spread()` turns this off. Tests, web pages and libraries built for other languages always get one thread.
 
 If you choose a column by a `match`, as bench/main.stet does, pass its `write()` to a function that has the loop, as bench/large does. Otherwise the compiler repeats the `match` for every row, which can be 20 times slower.
 

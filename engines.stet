@@ -66,6 +66,16 @@ internal fn Engine.begin(edit self, edit world: World<C, R>) {
 
 internal fn Engine.end(edit self, edit world: World<C, R>) { swap(edit @world, edit world) }
 
+// How many loans the frame would make if no table filled or emptied.
+internal fn Engine.foresee_loans(self, should_run: [Bool]) -> Size {
+  var loans = 0
+  for id, system in @needs.systems {
+    if should_run[id] { loans += @needs.foresee_loans(system, @world.occupied) }
+  }
+
+  loans
+}
+
 // No other system may be running.
 internal fn Engine.run_in_turn(edit self, systems: [Size]) {
   var context = @take_context()

@@ -23,6 +23,7 @@ pub type Frame<C: Columns, R: Fields> {
   pacer: Pacer,
   hourglass: Hourglass? = none,  // Only a frame that's being timed has one.
   loans_before: Int = 0,         // The engine's count as the frame began.
+  unforeseen_loans: Int = 0,     // An allowance for tables that fill during a frame.
   internal always_spreads: Bool = false,
 }
   claim @progress.follows(@plan.graph)
@@ -74,11 +75,11 @@ internal fn Frame.begin(edit self, edit world: World<C, R>, take should_run: Lis
   }
 
   @idle_engine().begin(edit world)
-  loans = @idle_engine().loans
-  last_frames_loans = loans - replace(edit @loans_before, loans)
+  @loans_before = @idle_engine().loans
   Choice { spreads, is_timed } = @choose(should_run)
   if is_timed {
-    @hourglass = Hourglass(should_run.count(runs => runs), last_frames_loans)
+    loans = @idle_engine().foresee_loans(should_run) + @unforeseen_loans
+    @hourglass = Hourglass(should_run.count(runs => runs), loans)
   }
 
   @course = if spreads { :spread } else { :in_turn(0) }
@@ -109,7 +110,12 @@ internal fn Frame.end(edit self, edit world: World<C, R>) {
 
   @idle_engine().end(edit world)
   if @hourglass.take() is some(hourglass) and @workers is :several {
-    @pacer.learn(@should_run, was_spread: @course is :spread, was_long: hourglass.has_run_out())
+    loans = @idle_engine().loans - @loans_before
+    if hourglass.was_long(loans) is some(was_long) {
+      @pacer.learn(@should_run, was_spread: @course is :spread, was_long)
+    } else {
+      @unforeseen_loans += loans - hourglass.expected_loans
+    }
   }
 }
 

@@ -24,8 +24,10 @@ const max_retry_interval = 250
 // sooner would wake a worker several times as often in a game with many conditions.
 const max_missed_checks = 8
 
-// It runs out in about the time that makes a frame worth spreading.
+// It runs out in about the time that makes a frame worth spreading, if the frame makes the loans
+// that were expected.
 internal type Hourglass {
+  internal readonly expected_loans: Size,
   left_ns: Int,
   grain_ns: Size = first_grain_ns,
   is_falling: Bool = false,
@@ -36,7 +38,7 @@ internal type Hourglass {
 internal type Grain { internal readonly ns: Size, sand: u64 }
 
 internal fn Hourglass.new(systems: Size, loans: Size) -> Hourglass {
-  Hourglass { left_ns: frame_ns + systems * system_ns + loans * loan_ns }
+  Hourglass { expected_loans: loans, left_ns: frame_ns + systems * system_ns + loans * loan_ns }
 }
 
 // Grains fall one at a time.
@@ -51,14 +53,20 @@ internal fn Grain.fall(edit self) {
 }
 
 internal fn Hourglass.land(edit self, grain: Grain) {
-  self = Hourglass {
-    left_ns: @left_ns - grain.ns,
-    grain_ns: min(2 * grain.ns, max_grain_ns),
-    sand: grain.sand,
-  }
+  @left_ns -= grain.ns
+  @grain_ns = min(2 * grain.ns, max_grain_ns)
+  @is_falling = false
+  @sand = grain.sand
 }
 
-internal fn Hourglass.has_run_out(self) -> Bool { @left_ns <= 0 }
+fn Hourglass.has_run_out(self) -> Bool { @left_ns <= 0 }
+
+// Judges a frame by the loans that it really made. Returns none if the sand ran out too soon to
+// tell.
+internal fn Hourglass.was_long(self, loans: Size) -> Bool? {
+  if @left_ns + (loans - @expected_loans) * loan_ns <= 0 { return true }
+  if @has_run_out() { none } else { false }
+}
 
 // A system is quick if it was in a short frame, stale if that has to be confirmed when it next
 // runs, and slow if it's suspected of making a frame long. Each has its own pace, so that a slow
