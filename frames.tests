@@ -95,26 +95,39 @@ test "workers that give a frame back too early panic" {
   expect (try runtime.last_stop()).message.contains("before all of its systems had finished")
 }
 
-// Four workers on a simulated clock. `costs` has each system's time, in nanoseconds.
-type Simulation { schedule: combinations.Schedule, world: combinations.World, costs: List<Size> }
+// Workers on a simulated clock.
+type Simulation {
+  schedule: combinations.Schedule,
+  world: combinations.World,
+  costs: List<Size>,  // Each system's time, in nanoseconds.
+  workers: Size = 4,
+  habit: Habit = :steady,
+}
+
+// Steady workers ask for a job whenever they finish one. The others first finish their whole batch,
+// in the order that its jobs ended or were taken.
+type Habit = steady | batches_as_ended | batches_as_taken
 
 // Plays the frame with this number, and returns whether it was spread.
 fn Simulation.spreads(edit self, number: Size) -> Bool {
   @world.resources.frame.write() = number
-  costs = @costs
+  (costs, workers, habit) = (@costs, @workers, @habit)
   var is_spread = false, now = 0, running = List<(Int, Job<Components, Resources>)>()
   @schedule.run_frame_with(edit @world, frame => {
     is_spread = frame.course is :spread
     loop {
-      while running.size < 4 and frame.start_next() is some(job) {
+      while running.size < workers and frame.start_next() is some(job) {
         cost = if job.work is :grain(grain) { grain.ns } else { job.systems().sum(id => costs[id]) }
         running.push((now + cost, job))
       }
 
-      first = running.find_min_by(each => each.0) else return frame
-      (end, job) = running.remove(first)
-      now = end
-      frame.finish(job.run())
+      if running.is_empty() { return frame }
+      if habit is not :batches_as_taken { running.sort_by(each => each.0) }
+      for _ in 0..if habit is :steady { 1 } else { running.size } {
+        (end, job) = running.remove(0)
+        now = max(now, end)
+        frame.finish(job.run())
+      }
     }
   })
 
@@ -158,6 +171,13 @@ test "a long tick is spread, however many frames come between ticks" {
   period = each(1, 2, 3)
   var game = ticking_game(systems: 4, tables: 1, cost: 5_000_000, period)
   expect not game.later_ticks(period).has(false)
+}
+
+test "workers that take all of the ready jobs as a batch get long frames spread" {
+  var game = ticking_game(systems: 4, tables: 1, cost: 5_000_000, period: 1)
+  game.workers = cadence.all_threads
+  game.habit = :batches_as_taken
+  for number in 0..1000 { expect game.spreads(number) }
 }
 
 const kind_count = 3
