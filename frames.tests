@@ -180,6 +180,31 @@ test "workers that take all of the ready jobs as a batch get long frames spread"
   for number in 0..1000 { expect game.spreads(number) }
 }
 
+type WorkerCount = Int where 2 <= it <= 12
+type SystemCount = Int where 2 <= it <= 12
+type Period = Int where 1 <= it <= 4
+
+test "whatever the workers' number and habit, ticks that grow long are spread, and stay so" (
+  workers: WorkerCount,
+  earlier_habit: Habit,
+  habit: Habit,
+  systems: SystemCount,
+  period: Period,
+  short_frames: u8,
+) {
+  var game = ticking_game(systems, tables: 2, cost: 100, period)
+  game.workers = workers
+  game.habit = earlier_habit
+  for number in 0..short_frames { _ = game.spreads(number) }
+
+  game.habit = habit
+  game.costs[..systems].fill(5_000_000)
+  for number in 0..600 {
+    // README.md allows 256 frames to notice, and the next tick is the one that's timed.
+    expect game.spreads(number) or number % period != 0 or number <= 256 + period
+  }
+}
+
 const kind_count = 3
 
 // One kind of frame, which has systems and tables of its own. Fleeting entities are created as the
