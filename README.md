@@ -211,6 +211,8 @@ Planning takes 2 ms, and the whole program peaks at 10 to 11 MB. Its heavy syste
 
 **Short frames stay on one thread,** since passing a system and its columns to another core can take longer than running it. A frame is spread over the workers if it takes more than about 20 µs, plus 1 µs for each system and 0.2 µs for each column or resource that's lent. Those are the frame's own systems and loans, whatever ran in the frame before, and a table's entities count as a column. That's about 4 ms for the game above. The package has no clock, so every 32 frames or so, a spare worker times the frame by counting. A game that suddenly gets heavy can take that long to be spread. One that's heavy only in some frames may not be, unless a condition is what picks those frames, and then it can take 256. `schedule.always_spread()` turns this off. Tests, web pages and libraries built for other languages always get one thread.
 
+**Workers that take jobs in batches get every frame spread.** A frame can be timed only if a worker that has finished a job asks for the next while others are still out. If yours take several jobs, and finish them all before they ask again, each frame counts as long. So their short frames are spread too, which can be several times slower than one thread. Workers that run a batch, but ask for jobs between finishing one and the next, are timed wrongly, and need `always_spread()`.
+
 If you choose a column by a `match`, as bench/main.stet does, pass its `write()` to a function that has the loop, as bench/large does. Otherwise the compiler repeats the `match` for every row, which can be 20 times slower.
 
 **A value's size adds nothing to a frame,** so a map can be a fixed array. But a component's value is copied, by way of the stack, when its row is made or moved. So keep a component within 16 MB, and make anything larger a `List`. From 32 MB, the game doesn't build.

@@ -120,7 +120,8 @@ pub fn Schedule.run_frame(edit self, edit world: World<C, R>, max_threads: Int =
 }
 
 // Runs one frame on the caller's workers, and needs no grant or trust. `work_through` has to start,
-// run and finish jobs until there are no more, and then return the frame.
+// run and finish jobs until there are no more, and then return the frame. If it takes jobs in
+// batches, and finishes each batch before it asks for more, even short frames are spread.
 pub fn Schedule.run_frame_with(
   edit self,
   edit world: World<C, R>,

@@ -152,6 +152,7 @@ pub fn Frame.start_next(edit self) -> Job<C, R>? {
     if result is some(job) { job.work.node() } else { none },
   )
 
+  if edit @hourglass is some(hourglass) { hourglass.note_request(@jobs_out) }
   if @jobs_out > 0 {
     @workers = :several
     if edit @hourglass is some(hourglass) and hourglass.next_grain() is some(grain) {
@@ -262,6 +263,7 @@ pub fn Frame.finish(edit self, take outcome: Outcome<C, R>) {
   claim if (old outcome).work.node() is some(node) { not @progress.is_unfinished(node) }
   claim @course == old @course and @should_run == old @should_run and identical(@plan, old @plan)
 
+  if edit @hourglass is some(hourglass) { hourglass.note_finish() }
   if outcome.work is not :grain(_) { @jobs_out -= 1 }
   match take outcome.work {
     :grain(grain) => if edit @hourglass is some(hourglass) { hourglass.land(grain) }

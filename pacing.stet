@@ -32,6 +32,8 @@ internal type Hourglass {
   grain_ns: Size = first_grain_ns,
   is_falling: Bool = false,
   sand: u64 = 1,
+  has_just_finished: Bool = false,  // Whether the workers' last call finished a job.
+  is_tended: Bool = false,
 }
 
 // Its sand goes back to the hourglass only so that the compiler can't leave the work out.
@@ -59,12 +61,20 @@ internal fn Hourglass.land(edit self, grain: Grain) {
   @sand = grain.sand
 }
 
+internal fn Hourglass.note_finish(edit self) { @has_just_finished = true }
+
+// It keeps time only if workers come back from one job for another while the rest are still out.
+internal fn Hourglass.note_request(edit self, jobs_out: Size) {
+  if @has_just_finished and (jobs_out > 0 or @is_falling) { @is_tended = true }
+  @has_just_finished = false
+}
+
 fn Hourglass.has_run_out(self) -> Bool { @left_ns <= 0 }
 
 // Judges a frame by the loans that it really made. Returns none if the sand ran out too soon to
-// tell.
+// tell. A frame whose workers don't tend the hourglass can never be timed, so it counts as long.
 internal fn Hourglass.was_long(self, loans: Size) -> Bool? {
-  if @left_ns + (loans - @expected_loans) * loan_ns <= 0 { return true }
+  if not @is_tended or @left_ns + (loans - @expected_loans) * loan_ns <= 0 { return true }
   if @has_run_out() { none } else { false }
 }
 
