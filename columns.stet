@@ -1,7 +1,7 @@
 // Columns, and how the world lends them and moves their rows.
 //
 // Every table and batch has a Column for each component in the game, and most of those are absent.
-// So a Column is small, and an absent one costs one test to skip or to drop.
+// So a Column is small, and one that has no values is quick to pass over.
 
 import hint
 import ./cells {
@@ -14,17 +14,21 @@ internal type ColumnLoan = share | end_share | hand_over | take_back
 
 // No case holds a value inline, or every loan and every batch would grow with the value's size.
 type Store<T: Copy + Owned> =
+  | absent
   | held(Seal, Box<List<T>>)
-  | single(Box<[T; 1]>)  // A batch of one entity needs no list.
-  | shared(Frozen<List<T>>)  // The world's own values, as readers left them.
+  | single(Box<[T; 1]>)              // A batch of one entity needs no list.
+  | shared(Frozen<List<T>>)          // The world's own values, as readers left them.
   | borrowed(Seal, Frozen<List<T>>)  // A reader's share of those.
-  | undeclared  // What a system is shown of a component that its query doesn't read or write.
 
 // One component's values, with a row for each entity of a table.
+//
+// It's hidden if it has no store, as it is from a system whose query doesn't read or write it. Most
+// of the columns that a frame checks are hidden, and `none` is the quickest to test for and to
+// drop.
 pub type Column<T: Copy + Owned> { store: Store<T>? }
 
 // Returns the column of a component that the entities don't have.
-pub fn Column.new() -> Column<T> { Column { store: none } }
+pub fn Column.new() -> Column<T> { Column { store: :absent } }
 
 pub inline fn Column.of(take values: List<T>) -> Column<T> {
   if values.size == 1 { return Column { store: :single(Box.of([values[0]])) } }
@@ -34,11 +38,11 @@ pub inline fn Column.of(take values: List<T>) -> Column<T> {
 // Whether the table has this component. For a column that a system is shown, or a copy of one, it
 // panics unless the query reads or writes the component, optionally or not.
 pub fn Column.is_present(self) -> Bool {
-  if @store is some(:undeclared) {
+  if @store is none {
     panic("asked whether a component is there, but it wasn't declared as read or written")
   }
 
-  @store is not none
+  @store is not some(:absent)
 }
 
 // Returns the values. It panics if the column isn't present.
@@ -47,7 +51,7 @@ pub fn Column.read(self) -> [T] {
     some(:held(_, values)) => values.value
     some(:single(value)) => value.value
     some(:shared(frozen) | :borrowed(_, frozen)) => frozen.value
-    none | some(:undeclared) =>
+    none | some(:absent) =>
       panic("read a component or a resource that isn't there, or wasn't declared")
   }
 }
@@ -58,7 +62,7 @@ internal spec fn Column.contents(self) -> [T] {
     some(:held(_, values)) => values.value
     some(:single(value)) => value.value
     some(:shared(frozen) | :borrowed(_, frozen)) => frozen.value
-    none | some(:undeclared) => []
+    none | some(:absent) => []
   }
 }
 
@@ -78,7 +82,7 @@ fn Column.held(self) -> edit List<T> {
 
 // A column that's already held gets here only if it's sealed.
 fn Column.make_writable(edit self) {
-  if @store is none | some(:held(_, _) | :borrowed(_, _) | :undeclared) { not_writable() }
+  if @store is none | some(:held(_, _) | :borrowed(_, _) | :absent) { not_writable() }
 
   @store = :held(unsealed, unshared(@store.take()))
 }
@@ -88,16 +92,16 @@ fn unshared<T: Copy + Owned>(take store: Store<T>?) -> Box<List<T>> {
     some(:held(_, values)) => values
     some(:single(value)) => Box.of(copy value[..])
     some(:shared(frozen) | :borrowed(_, frozen)) => Box.of(frozen.into_owned())
-    none | some(:undeclared) => panic("a value that's being written is missing")
+    none | some(:absent) => panic("a value that's being written is missing")
   }
 }
 
 pub Column<T: Copy + Owned> is Field {
   fn absent() -> Column<T> { Column() }
 
-  fn is_absent(self) -> Bool { @store is none | some(:undeclared) }
+  fn is_absent(self) -> Bool { @store is none | some(:absent) }
 
-  // This is for a Column that's used as a resource.
+  // This is for a Column that's used as a resource, which is never hidden.
   fn lend(edit self, edit view: Column<T>, loan: Loan) {
     match loan {
       :begin_read(seal) => @lend_rows(edit view, :share, seal)
@@ -105,6 +109,9 @@ pub Column<T: Copy + Owned> is Field {
       :begin_write => @lend_rows(edit view, :hand_over, unsealed)
       :end_write => @lend_rows(edit view, :take_back, unsealed)
     }
+
+    if @store is none { @store = :absent }
+    if view.store is none { view.store = :absent }
   }
 }
 
@@ -112,6 +119,7 @@ pub Column<T: Copy + Owned> is Field {
 pub trait Rows: Field {
   internal row_count(self) -> Size? uses nothing
   internal hide(edit self) uses nothing
+  internal hide_if_absent(edit self) uses nothing
   internal lend_rows(edit self, edit view: Self, loan: ColumnLoan, seal: Seal) uses nothing
 
   // These two are the usual case of a loan, and return false if it has to be left to `lend_rows`.
@@ -127,8 +135,9 @@ pub trait Rows: Field {
   // Does `move_last` that many times, and frees the list if that empties it.
   internal move_many(edit self, count: Size, edit to: Self) uses nothing
 
-  // Appends all of the rows, and returns how many there were. `to` may be absent.
-  internal move_all(edit self, edit to: Self) -> Size uses nothing
+  // Appends all of the rows, and returns how many there were, or none if the column is absent.
+  // `to` may be absent.
+  internal move_all(edit self, edit to: Self) -> Size? uses nothing
 }
 
 // The rarer changes to a column. `create` replaces it with an empty one.
@@ -147,9 +156,15 @@ pub Column<T: Copy + Owned> is Rows {
   }
 
   inline fn hide(edit self) {
-    if @store is some(:undeclared) { return }
-    if @store is not none { assigned_undeclared() }
-    @store = :undeclared
+    if @store is not none and @store.take() is not some(:absent) { assigned_undeclared() }
+  }
+
+  inline fn hide_if_absent(edit self) {
+    store = @store.take() else return
+    match take store {
+      :absent => {}
+      other => @store = other
+    }
   }
 
   fn lend_rows(edit self, edit view: Column<T>, loan: ColumnLoan, seal: Seal) {
@@ -232,14 +247,12 @@ pub Column<T: Copy + Owned> is Rows {
     to.list().append(moved)
   }
 
-  fn move_all(edit self, edit to: Column<T>) -> Size {
-    hint.no_inline()
-    if @store is some(:single(value)) and edit to.store is some(:held(_, values)) {
-      values.push(value[0])
-      return 1
+  inline fn move_all(edit self, edit to: Column<T>) -> Size? {
+    store = try @store.take()
+    match take store {
+      :absent => none
+      other => to.append(other)
     }
-
-    @move_list(edit to)
   }
 }
 
@@ -249,13 +262,28 @@ inline fn Column.remove_row(edit self, row: u32) -> T {
   if row == values.size { last } else { replace(edit values[row], last) }
 }
 
-fn Column.move_list(edit self, edit to: Column<T>) -> Size {
-  values = unshared(@store.take())
+// These two return the number of rows that they added.
+fn Column.append(edit self, take store: Store<T>) -> Size {
+  hint.no_inline()
+  match take store {
+    :single(value) => {
+      if edit @store is some(:held(_, values)) {
+        values.push(value[0])
+        return 1
+      }
+
+      @append_list(Box.of(copy value[..]))
+    }
+    other => @append_list(unshared(other))
+  }
+}
+
+fn Column.append_list(edit self, take values: Box<List<T>>) -> Size {
   count = values.size
-  if to.is_present() and not to.read().is_empty() {
-    to.list().append(take values.value)
+  if @is_present() and not @read().is_empty() {
+    @list().append(take values.value)
   } else {
-    to.store = :held(unsealed, values)
+    @store = :held(unsealed, values)
   }
 
   count

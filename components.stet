@@ -13,9 +13,10 @@ pub trait Columns: Fields edits {
   internal rows_in(self, field: Int) -> Size? uses nothing
 
   // Appends a batch's signature, and returns its number of rows. It panics if the batch is bad.
-  internal measure(self, edit signature: List<u64>) -> Size uses nothing
+  // The absent columns are left hidden, so that the batch is quick to drop.
+  internal measure(edit self, edit signature: List<u64>) -> Size uses nothing
 
-  // Makes each column of a view undeclared. It panics if one has values, since once the loans are
+  // Hides each column of a view. It panics if one has values, since once the loans are
   // over, those are a write that would be lost.
   internal hide_all(edit self) uses nothing
 
@@ -62,9 +63,10 @@ every record of Rows is Columns {
     }
   }
 
-  fn measure(self, edit signature: List<u64>) -> Size {
+  fn measure(edit self, edit signature: List<u64>) -> Size {
     var tally = Tally {}
     for part in Self {
+      self[part].hide_if_absent()
       if self[part].row_count() is some(rows) { tally.add(part.index, rows) }
       if ends_word(part.index, Self.facts.size) { signature.push(tally.take_bits()) }
     }
@@ -221,7 +223,7 @@ every record of Rows is Columns {
   fn pour(edit self, edit signature: List<u64>, edit to: Self) -> Size {
     var tally = Tally {}
     for part in Self {
-      if not self[part].is_absent() { tally.add(part.index, self[part].move_all(edit to[part])) }
+      if self[part].move_all(edit to[part]) is some(rows) { tally.add(part.index, rows) }
       if ends_word(part.index, Self.facts.size) { signature.push(tally.take_bits()) }
     }
 
