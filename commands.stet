@@ -92,7 +92,7 @@ inline fn Commands.keep(edit self, edit batch: C) -> (Size, Size) {
 
   start = buffer.signatures.size
   rows = batch.pour(edit buffer.signatures, edit buffer.values)
-  for at, edit bits in buffer.used { bits |= buffer.signatures[start + at] }
+  for at in 0..C.signature_width() { buffer.used[at] |= buffer.signatures[start + at] }
   (start, rows)
 }
 
@@ -133,13 +133,12 @@ internal fn Commands.apply<C: Columns, R: Fields>(edit self, edit world: World<C
   edit buffer = @allowed()
   if buffer.commands.is_empty() { return }
 
-  // Each list is reversed so that its items can be moved off its end.
-  buffer.commands.reverse()
+  // Each column is reversed so that its items can be moved off its end.
   for at, bits in buffer.used { buffer.values.change_rows(Word { at, bits }, :reverse) }
   width = C.signature_width()
   var next_told = 0
-  while buffer.commands.pop() is some(command) {
-    match take command {
+  for command in buffer.commands {
+    match command {
       :spawn(start, count) => world.add_entities(
         buffer.signatures[start..start + width],
         count,
@@ -173,6 +172,7 @@ internal fn Commands.apply<C: Columns, R: Fields>(edit self, edit world: World<C
     }
   }
 
+  buffer.commands.clear()
   buffer.signatures.clear()
   buffer.used.fill(0)
   buffer.told.clear()

@@ -47,7 +47,7 @@ internal fn Signatures.new(width: Size) -> Signatures { Signatures { width } }
 
 internal fn Signatures.of(self, id: Size) -> [u64] { @words[id * @width..(id + 1) * @width] }
 
-internal fn Signatures.find(self, signature: [u64]) -> u32? { @slots[@slot_for(signature)] }
+internal inline fn Signatures.find(self, signature: [u64]) -> u32? { @slots[@slot_for(signature)] }
 
 // The signature has to be a new one.
 internal fn Signatures.add(edit self, signature: [u64]) -> u32 {
@@ -64,7 +64,7 @@ internal fn Signatures.add(edit self, signature: [u64]) -> u32 {
 }
 
 // Returns the slot that has the signature, or else the empty one where it belongs.
-fn Signatures.slot_for(self, signature: [u64]) -> Size {
+inline fn Signatures.slot_for(self, signature: [u64]) -> Size {
   var hash: u64 = 0
   for word in signature { hash = mix(hash ^ word) }
   last = @slots.size - 1
@@ -73,9 +73,9 @@ fn Signatures.slot_for(self, signature: [u64]) -> Size {
   slot
 }
 
-fn Signatures.is_numbered(self, signature: [u64], id: u32) -> Bool {
+inline fn Signatures.is_numbered(self, signature: [u64], id: u32) -> Bool {
   for at, word in signature {
-    if @words[id * @width + at] != word { return false }
+    if @words[id * signature.size + at] != word { return false }
   }
 
   true
