@@ -1,7 +1,7 @@
 # Notes
 
 ## Open questions
-- Should an optional read run beside a system that writes that component? The ticket on optional components asks that systems which run side by side go on doing so when one gains an optional read. But if the other writes that component, and their filters don't exclude each other, that would break rule 1. So just those pairs take turns, and are reported if nothing orders them. To overlap them, the reader would need a copy of older values, and SPEC.md would have to allow it.
+None.
 
 ## Rules that must always hold
 1. Two systems never run at once if one writes what the other touches, unless their filters exclude each other.
@@ -48,5 +48,6 @@
 - Those checks go by a schedule's own count of its loans, so they may miss a copy that was kept from a loan by another schedule.
 - A copy of a system's commands counts its own numbers, as a copy of the world does. If a system asks through a copy and throws that away, nothing is created, and those numbers stay free for others.
 - A schedule's first frame is always spread. After that, a frame expects as many workers as the last one had.
+- If tables fill during a frame by more than they have before, its timing may tell nothing, and the choice to spread waits for the next frame that's timed.
 - A `Job` may be one system, a whole stage or a moment of timing, so a game that supplies its own workers can't count systems by jobs.
 - Workers that serve several frames at once have to give each `Outcome` to the frame that it came from. Frames have no identity, so if both have that job out, a mix-up isn't caught, and swaps their worlds' data.

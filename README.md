@@ -139,7 +139,7 @@ fn main() {
 - `optional_writes` can be read too. Writing one of the `optional_reads` panics.
 - If the query also names the component in `reads`, `writes` or `having`, it's still required. It can be written if either naming says so.
 
-Any number of systems can optionally read a component at once. **But an optional read still conflicts with a system that writes that component,** unless their filters exclude each other, since they could meet on the same entity. Those two take turns, and `ambiguities()` reports them if nothing orders them. Likewise, two queries of one system are refused if one writes what the other optionally reads, and they can match the same entity.
+Any number of systems can optionally read a component at once. **But an optional read still conflicts with a system that writes that component,** unless their filters exclude each other, since they could meet on the same entity. Those two take turns, with no copy of older values for the reader, and `ambiguities()` reports them if nothing orders them. Likewise, two queries of one system are refused if one writes what the other optionally reads, and they can match the same entity.
 
 ## Entities that belong together
 One system can build a ship with its turrets, and one deletion removes them all.
@@ -197,6 +197,12 @@ Free numbers wait in a line, which belongs to the world. First come the freed in
 So if two systems ask in a new world, for one entity and for three, they're told 0, and 1, 3 and 5. The line goes on with 2, 4 and 6. No index is lost, and with a steady population the highest stops growing.
 
 But a system that's told n numbers reaches k × n places along the line, and time and memory go by that. See Speed.
+
+## What to watch for
+- A skipped system keeps its place in the plan, so its successor may still wait for another system's sync.
+- Unordered insertions of one component aren't reported as ambiguous, and the later in the plan wins.
+- A number that was told by a discarded copy of `commands` may go to another entity.
+- A frame's overhead grows with the number of components that the game declares, even unused ones.
 
 ## Speed
 Columns are lent to a system, and never copied, so the overhead grows with the tables that each system is shown, and not with their rows. These are mean times for a frame on a four-core server, from bench/large/main.stet. It has 500 systems, 64 components, and 100,000 entities in 200 tables, and it creates, deletes or reshapes 1,500 of them in each frame.
@@ -281,7 +287,8 @@ Most of this is tested on random games, against a plain version that plans and r
 - That a batch makes an entity for each row, that `insert` and `remove` leave it with the right components, that components keep their values as entities move between tables or others are deleted, and the order of tables and rows.
 - That `stages()` has the order that NOTES.md gives. The layering and the sort are each proved, but not the two together.
 - That valid names and queries are accepted, and the names in a `Problem` or an `Ambiguity`.
-- When a frame is spread, and that the jobs which time a frame run out, so that it can end.
+- When a frame is spread, on workers with a simulated clock, and that the jobs which time a frame run out, so that it can end.
+- That large values and emptied tables don't slow a frame, and that emptied tables give their memory back. Programs in test/ measure those.
 
 ## What's checked as it runs
 A system panics if it reads, writes, defers or asks for numbers without declaring that, or uses an optional component that isn't there. It also panics if it asks `is_present()` of a component that the query doesn't read or write.
