@@ -3,7 +3,6 @@
 // Every table and batch has a Column for each component in the game, and most of those are absent.
 // So a Column is small, and one that has no values is quick to pass over.
 
-import hint
 import ./cells {
   Field, Loan, Seal, assigned_undeclared, not_writable, replaced_read_only, unsealed,
 }
@@ -14,17 +13,16 @@ internal type ColumnLoan = share | end_share | hand_over | take_back
 
 // No case holds a value inline, or every loan and every batch would grow with the value's size.
 type Store<T: Copy + Owned> =
-  | absent
   | held(Seal, Box<List<T>>)
   | single(Box<[T; 1]>)              // A batch of one entity needs no list.
   | shared(Frozen<List<T>>)          // The world's own values, as readers left them.
   | borrowed(Seal, Frozen<List<T>>)  // A reader's share of those.
+  | absent
 
 // One component's values, with a row for each entity of a table.
 //
-// It's hidden if it has no store, as it is from a system whose query doesn't read or write it. Most
-// of the columns that a frame checks are hidden, and `none` is the quickest to test for and to
-// drop.
+// With no store it's hidden, as it is from a system whose query doesn't read or write it. Most of
+// the columns that a frame checks are hidden, and `none` is the quickest case to test for.
 pub type Column<T: Copy + Owned> { store: Store<T>? }
 
 // Returns the column of a component that the entities don't have.
@@ -156,7 +154,9 @@ pub Column<T: Copy + Owned> is Rows {
   }
 
   inline fn hide(edit self) {
-    if @store is not none and @store.take() is not some(:absent) { assigned_undeclared() }
+    if @store is none { return }
+    @hide_if_absent()
+    if @store is not none { assigned_undeclared() }
   }
 
   inline fn hide_if_absent(edit self) {
@@ -179,8 +179,10 @@ pub Column<T: Copy + Owned> is Rows {
       :end_share => if not (view.store.take() is some(:borrowed(found, _)) and found == seal) {
         replaced_read_only()
       }
-      :hand_over => view.store = :held(seal, unshared(@store.take()))
-      :take_back => {
+      :hand_over => if not @pass(edit view, unsealed, seal) {
+        view.store = :held(seal, unshared(@store.take()))
+      }
+      :take_back => if not view.pass(edit self, seal, unsealed) {
         if seal != unsealed and not (view.store is some(:held(found, _)) and found == seal) {
           replaced_read_only()
         }
@@ -202,10 +204,7 @@ pub Column<T: Copy + Owned> is Rows {
     true
   }
 
-  // Whatever may have a value on its stack is kept out of line. Otherwise the code that's shared by
-  // all of the components would make room for the largest, in every call.
   fn change(edit self, change: Change) {
-    hint.no_inline()
     match change {
       :drop_last => @list().pop()
       :make_last(row) => {
@@ -220,19 +219,15 @@ pub Column<T: Copy + Owned> is Rows {
     }
   }
 
-  fn drop_row(edit self, row: u32) {
-    hint.no_inline()
-    _ = @remove_row(row)
-  }
+  // These use `swap_remove`, since `pop` takes room on the stack for a value. The code that's
+  // shared by all of the components would then make room for the largest, in every call.
+  fn drop_row(edit self, row: u32) { @held().swap_remove(row) }
 
-  fn move_row(edit self, row: u32, edit to: Column<T>) {
-    hint.no_inline()
-    to.held().push(@remove_row(row))
-  }
+  fn move_row(edit self, row: u32, edit to: Column<T>) { to.held().push(@held().swap_remove(row)) }
 
   fn move_last(edit self, edit to: Column<T>) {
-    hint.no_inline()
-    to.held().push(@held().pop() else panic("a row that's moved is there"))
+    edit values = @held()
+    to.held().push(values.swap_remove(values.size - 1))
   }
 
   fn move_many(edit self, count: Size, edit to: Column<T>) {
@@ -256,15 +251,8 @@ pub Column<T: Copy + Owned> is Rows {
   }
 }
 
-inline fn Column.remove_row(edit self, row: u32) -> T {
-  edit values = @held()
-  last = values.pop() else panic("a row that's removed is there")
-  if row == values.size { last } else { replace(edit values[row], last) }
-}
-
 // These two return the number of rows that they added.
 fn Column.append(edit self, take store: Store<T>) -> Size {
-  hint.no_inline()
   match take store {
     :single(value) => {
       if edit @store is some(:held(_, values)) {

@@ -5,6 +5,10 @@ import ./columns { Change, ColumnLoan, Rows }
 import ./signatures { Word, bit }
 import ./worlds { Table }
 
+// With at most this many components, a row is moved by testing the bit of each. Before a loop over
+// just the set bits, the compiler would load every column of so small a record.
+const max_scanned = 32
+
 // A game's record of components, which has a Column for each.
 pub trait Columns: Fields edits {
   internal signature_width() -> Size uses nothing
@@ -16,8 +20,8 @@ pub trait Columns: Fields edits {
   // The absent columns are left hidden, so that the batch is quick to drop.
   internal measure(edit self, edit signature: List<u64>) -> Size uses nothing
 
-  // Hides each column of a view. It panics if one has values, since once the loans are
-  // over, those are a write that would be lost.
+  // Hides each column of a view. It panics if one has values, since once the loans are over, those
+  // are a write that would be lost.
   internal hide_all(edit self) uses nothing
 
   // Lets a system ask about this column of each view, which is absent unless it's then lent.
@@ -186,6 +190,14 @@ every record of Rows is Columns {
   }
 
   fn drop_rows(edit self, columns: Word, row: u32) {
+    if Self.facts.size <= max_scanned {
+      for part in Self {
+        if columns.bits & bit(part.index) != 0 { self[part].drop_row(row) }
+      }
+
+      return
+    }
+
     columns.each(field => match field {
       for part in Self => self[part].drop_row(row)
       else => no_such_field()
@@ -193,6 +205,14 @@ every record of Rows is Columns {
   }
 
   fn move_rows(edit self, columns: Word, row: u32, edit to: Self) {
+    if Self.facts.size <= max_scanned {
+      for part in Self {
+        if columns.bits & bit(part.index) != 0 { self[part].move_row(row, edit to[part]) }
+      }
+
+      return
+    }
+
     columns.each(field => match field {
       for part in Self => self[part].move_row(row, edit to[part])
       else => no_such_field()
@@ -200,6 +220,14 @@ every record of Rows is Columns {
   }
 
   fn move_last_rows(edit self, columns: Word, edit to: Self) {
+    if Self.facts.size <= max_scanned {
+      for part in Self {
+        if columns.bits & bit(part.index) != 0 { self[part].move_last(edit to[part]) }
+      }
+
+      return
+    }
+
     columns.each(field => match field {
       for part in Self => self[part].move_last(edit to[part])
       else => no_such_field()

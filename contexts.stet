@@ -216,7 +216,7 @@ inline fn View.lend_columns(
   @lend_optional_columns(needs, query.optional, edit homes, reading, writing, next)
 }
 
-// Does the same for each optional column that's there. The others stay absent from the view, so
+// Does the same for each optional column that's there. The others stay absent in the view, so
 // assigning to one is caught as it would be if it weren't declared.
 fn View.lend_optional_columns(
   edit self,
