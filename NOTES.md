@@ -1,7 +1,7 @@
 # Notes
 
 ## Open questions
-None.
+- Is it acceptable that entities which are created one at a time cost an allocation for each component? Rule 13 needs a Column to hold no value inline, and generic code can't ask a type's size, so small values pay too. Such creations are a quarter to a half slower than with inline values, and bench/large is 5 to 10% slower, though the ticket on five faults asks that no benchmark be. Otherwise a game would have to say which of its components are large.
 
 ## Rules that must always hold
 1. Two systems never run at once if one writes what the other touches, unless their filters exclude each other.

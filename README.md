@@ -221,7 +221,7 @@ Planning takes 2 ms, and the whole program peaks at 10 to 11 MB. Its heavy syste
 
 If you choose a column by a `match`, as bench/main.stet does, pass its `write()` to a function that has the loop, as bench/large does. Otherwise the compiler repeats the `match` for every row, which can be 20 times slower.
 
-**A value's size adds nothing to a frame,** so a map can be a fixed array. But a component's value is copied, by way of the stack, when its row is made or moved. So keep a component within 16 MB, and make anything larger a `List`. From 32 MB, the game doesn't build.
+**A value's size adds nothing to a frame,** so a map can be a fixed array. But a component's value is copied, by way of the stack, when its row is made or moved. So keep a component within 16 MB, and make anything larger a `List`. From 32 MB, the game doesn't build. Each column of a batch is an allocation, even for one entity, so create entities together where you can.
 
 **An emptied table** keeps its place, but systems don't visit it. A table gives its memory back once it's under a quarter full, apart from room for about 64 rows. A system's `commands` keep the room for the most that it has asked for in one frame.
 
