@@ -1,6 +1,7 @@
 // Tables that have been emptied cost neither memory nor time.
 
 import cadence { Entity }
+import io
 import random { Rng }
 import unix { Process }
 import ../tests/combinations {
@@ -10,11 +11,23 @@ import ../tests/timing { fastest, is_about_as_quick }
 
 const max_peak_mb = 60
 
+// On Linux, the peak in `resource_usage` starts as that of whatever started the program.
+fn peak_mb() -> Int {
+  status = io.read_text("/proc/self/status") catch _ {
+    :ok(_, _, bytes) = Process.resource_usage() else panic("a process can read its own usage")
+    return bytes >> 20
+  }
+
+  line = status.lines().first_where(each => each.starts_with("VmHWM:"))
+  kilobytes = line?.words().get(1)?.to_int() else panic("a process's status has its peak")
+  kilobytes >> 10
+}
+
 // The peak is the whole program's, so once it's too high, every later check fails too.
 fn has_stayed_small(label: Str) -> Bool {
-  :ok(_, _, peak) = Process.resource_usage() else panic("a process can read its own usage")
-  Console.print("{label}: the peak is {peak >> 20} MB")
-  peak >> 20 < max_peak_mb
+  peak = peak_mb()
+  Console.print("{label}: the peak is {peak} MB")
+  peak < max_peak_mb
 }
 
 // Moves 100,000 entities through 200 combinations.
