@@ -1,9 +1,7 @@
 import random { Rng }
-import runtime
-import sim
-import tasks
 import ./cadence { Column, Query, Schedule, System }
 import ./tests/combinations { Components, Resources, batch_of, health_readers }
+import ./tests/panics { expect_panic }
 
 data Parts { mass: Column<Int> = Column() }
 data NoResources {}
@@ -82,17 +80,14 @@ test "always_spread spreads every later frame" {
 test "workers that give a frame back too early panic" {
   earlier_frames = each(0, 1)  // The first frame is spread, and the next runs in turn.
   takes_job = each(false, true)
-  sim.allow_panics(1)
-  expect tasks.isolated(() => {
+  expect_panic("before all of its systems had finished", () => {
     var game = Game()
     _ = game.play(:alone, earlier_frames)
     game.schedule.run_frame_with(edit game.world, frame => {
       if takes_job { _ = frame.start_next() }
       frame
     })
-  }) fails tasks.StopReport(_)
-
-  expect (try runtime.last_stop()).message.contains("before all of its systems had finished")
+  })
 }
 
 // Workers on a simulated clock.

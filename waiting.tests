@@ -1,7 +1,5 @@
 import random
-import runtime
-import sim
-import tasks
+import ./tests/panics { expect_panic }
 
 // The sizes cross the boundaries between words.
 test "a node is ready exactly when the active nodes that it waits for have finished" (seed: u64) {
@@ -41,15 +39,12 @@ fn free_nodes(waits: [List<Bool>], unfinished: [Bool]) -> List<Size> {
 
 test "only a node that's running can be finished" {
   node = each(0, 1, 2)  // These are finished, ready and waiting.
-  sim.allow_panics(1)
-  expect tasks.isolated(() => {
+  expect_panic("hadn't started", () => {
     graph = WaitGraph(3, (_, _) => true)
     var progress = Progress(graph)
     progress.begin(graph, [true, true, true])
     expect progress.start_next(graph) == 0
     progress.finish(graph, 0)
     progress.finish(graph, node)
-  }) fails tasks.StopReport(_)
-
-  expect (try runtime.last_stop()).message.contains("hadn't started")
+  })
 }

@@ -1,8 +1,6 @@
 // A system can assign to any field that it can see, and no such write may be lost.
 import cadence { Column, Query, Resource }
-import runtime
-import sim
-import tasks
+import ./panics { expect_panic }
 
 // The system assigns to the first of each three. It reads the second, and writes the third.
 data Components { column: Column<Int>, read_column: Column<Int>, written_column: Column<Int> }
@@ -111,9 +109,6 @@ test "whatever a system assigns reaches the world if it declared the write, and 
     return
   }
 
-  sim.allow_panics(1)
-  expect tasks.isolated(() => play(system, quiet_frames)) fails tasks.StopReport(_)
-  expect (try runtime.last_stop()).message.contains(
-    if declared is :unused { "that it didn't declare" } else { "may only read" }
-  )
+  message = if declared is :unused { "that it didn't declare" } else { "may only read" }
+  expect_panic(message, () => { _ = play(system, quiet_frames) })
 }

@@ -1,8 +1,6 @@
 // These see the package as a game does.
 import cadence { Column, Entity, Query, Resource }
-import runtime
-import sim
-import tasks
+import ./panics { expect_panic }
 
 const first_entity = Entity { index: 0, generation: 0 }
 
@@ -328,8 +326,7 @@ fn idle(edit _context: Context) {}
 test "a system that goes beyond what it declared panics" {
   misuse = each(Misuse.all)
   quiet_frames = each(0, 1)  // The first frame is spread, and on one thread the next runs in turn.
-  sim.allow_panics(1)
-  expect tasks.isolated(() => {
+  expect_panic(misuse.message, () => {
     var world = World(Resources {})
     steered = Components { ..mover(0, 0), heading: Column.of([0]) }
     world.spawn(steered)
@@ -354,7 +351,5 @@ test "a system that goes beyond what it declared panics" {
       world.resources.paused.write() = frame < quiet_frames
       schedule.run_frame(edit world)
     }
-  }) fails tasks.StopReport(_)
-
-  expect (try runtime.last_stop()).message.contains(misuse.message)
+  })
 }

@@ -1,8 +1,6 @@
 // A system can keep a copy of what it was lent in a resource, and put it back in a later frame.
 import cadence { Column, Query, Resource }
-import runtime
-import sim
-import tasks
+import ./panics { expect_panic }
 
 data Components { position: Column<Int> }
 
@@ -52,8 +50,7 @@ test "a system panics if it swaps what it may not change for an old copy, spread
     defers: true,
   }
 
-  sim.allow_panics(1)
-  expect tasks.isolated(() => {
+  expect_panic(keepsake.message, () => {
     var schedule = cadence.Schedule<Components, Resources>([
       keeper,
       System {
@@ -69,10 +66,7 @@ test "a system panics if it swaps what it may not change for an old copy, spread
     for _ in 0..2 { schedule.run_frame(edit world) }
     world.insert(entity, Components { position: Column.of([2]) })
     schedule.run_frame(edit world)
-    world.tables[0].columns.position.read()[0]
-  }) fails tasks.StopReport(_)
-
-  expect (try runtime.last_stop()).message.contains(keepsake.message)
+  })
 }
 
 test "a system panics if it takes another run's commands, and either run asks for numbers" {
@@ -92,12 +86,9 @@ test "a system panics if it takes another run's commands, and either run asks fo
     asks_for_numbers: taker_asks,
   }
 
-  sim.allow_panics(1)
-  expect tasks.isolated(() => {
+  expect_panic(Keepsake.commands.message, () => {
     var schedule = cadence.Schedule<Components, Resources>([keeper, taker])
     var world = cadence.World<Components, Resources>(Resources {})
     for _ in 0..3 { schedule.run_frame(edit world) }
-  }) fails tasks.StopReport(_)
-
-  expect (try runtime.last_stop()).message.contains(Keepsake.commands.message)
+  })
 }

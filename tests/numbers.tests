@@ -1,8 +1,6 @@
 // Systems that are told the numbers of the entities that they create, as a game sees them.
 import cadence { Column, Entity, Query, Resource }
-import runtime
-import sim
-import tasks
+import ./panics { expect_panic }
 
 data Components { mass: Column<Int> = Column(), partner: Column<Entity> = Column() }
 
@@ -205,16 +203,13 @@ test "the highest index stops growing when ten systems take turns to replace a s
 
 test "a system that asks for numbers has to declare both that and that it defers" {
   defers = each(false, true)
-  sim.allow_panics(1)
-  expect tasks.isolated(() => {
+  missing = if defers { "asks_for_numbers: true" } else { "defers: true" }
+  expect_panic(missing, () => {
     var world = World(Resources {})
     var schedule = Schedule([
       System { ..asker("create", create(_, 1), ["told"]), defers, asks_for_numbers: not defers },
     ])
 
     schedule.run_frame(edit world)
-  }) fails tasks.StopReport(_)
-
-  missing = if defers { "asks_for_numbers: true" } else { "defers: true" }
-  expect (try runtime.last_stop()).message.contains(missing)
+  })
 }

@@ -1,8 +1,6 @@
 // Queries that take a component if it's there.
 import cadence { Column, Entity, Job, Query, Resource }
-import runtime
-import sim
-import tasks
+import ./panics { expect_panic }
 
 data Components {
   position: Column<Int> = Column(),
@@ -250,14 +248,11 @@ test "a system panics if it uses a component that isn't there, or changes an opt
   misuse = each(Misuse.all)
   query = Query { ..moving, optional_writes: ["shield"] }
   system = System { name: "move", run: misbehave(_, misuse), queries: [query] }
-  sim.allow_panics(1)
-  expect tasks.isolated(() => {
+  expect_panic(misuse.message, () => {
     var world = racers(), schedule = spread_and_in_turn([system])
     world.insert(c, Components { speed: Column.of([1]), shield: Column.of([3]) })
     schedule.run_frame(edit world)
-  }) fails tasks.StopReport(_)
-
-  expect (try runtime.last_stop()).message.contains(misuse.message)
+  })
 }
 
 fn replace_shields(edit context: Context) {

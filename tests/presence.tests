@@ -1,8 +1,6 @@
 // Asking whether a component is there.
 import cadence { Column, Query, Resource }
-import runtime
-import sim
-import tasks
+import ./panics { expect_panic }
 
 data Components {
   position: Column<Int> = Column(),
@@ -29,9 +27,7 @@ fn play(edit world: World, systems: [System], course: Course) {
   schedule.run_frame(edit world)
 }
 
-fn was_undeclared() -> Bool {
-  runtime.last_stop() is some(stop) and stop.message.contains("is there, but it wasn't declared")
-}
+const undeclared = "is there, but it wasn't declared"
 
 fn ask_for_boost(edit context: Context) {
   context.resources.answers.write() =
@@ -51,9 +47,7 @@ test "a system panics if it asks for a boost that its query doesn't read or writ
   query = each(Query { writes: ["position"] }, Query { writes: ["position"], having: ["boost"] })
   has_boost = not query.having.is_empty() or each(false, true)
   course = each(Course.all)
-  sim.allow_panics(1)
-  expect tasks.isolated(() => boost_answers(query, has_boost, course)) fails tasks.StopReport(_)
-  expect was_undeclared()
+  expect_panic(undeclared, () => { _ = boost_answers(query, has_boost, course) })
 }
 
 test "a system that optionally reads boost is told whether it's there" {
@@ -156,6 +150,12 @@ fn ask(edit context: Context, part: Part, pick: u8) {
   ]
 }
 
+fn answers_of(systems: [System], course: Course) -> List<Bool> {
+  var world = every_combination()
+  play(edit world, systems, course)
+  world.resources.answers.read()
+}
+
 test "whatever ran before it, a system is told the truth of what it declared, and else panics" (
   earlier: [Naming; 4],
   namings: [Naming; 4],
@@ -174,17 +174,9 @@ test "whatever ran before it, a system is told the truth of what it declared, an
     },
   ]
 
-  is_declared = namings[Int(part)].is_declared()
-  sim.allow_panics(Int(not is_declared))
-  answers = tasks.isolated(() => {
-    var world = every_combination()
-    play(edit world, systems, course)
-    copy world.resources.answers.read()
-  }) catch _ {
-    expect not is_declared and was_undeclared()
-    return
+  if namings[Int(part)].is_declared() {
+    expect answers_of(systems, course) is [told, truth] and told == truth
+  } else {
+    expect_panic(undeclared, () => { _ = answers_of(systems, course) })
   }
-
-  expect answers is [told, truth] and told == truth
-  expect is_declared
 }
