@@ -1,6 +1,7 @@
 import random { Rng }
 import ./cadence { Column, Query, Schedule, System }
 import ./tests/combinations { Components, Resources, batch_of, health_readers }
+import ./tests/courses
 import ./tests/panics { expect_panic }
 
 data Parts { mass: Column<Int> = Column() }
@@ -12,12 +13,15 @@ fn idle(edit _context: Context<Parts, NoResources>) {}
 
 fn has_tables(world: World<Parts, NoResources>) -> Bool { not world.tables.is_empty() }
 
+fn two_systems() -> List<System<Parts, NoResources>> {
+  ["a", "b"].map(name => System<Parts, NoResources> { name, run: idle })
+}
+
 // Its two systems share a stage, so a job that has both shows that a frame runs in turn.
 fn Game.new() -> Game {
   var world = World<Parts, NoResources>(NoResources {})
   world.spawn(Parts { mass: Column.of([1]) })
-  systems =
-    ["a", "b"].map(name => System<Parts, NoResources> { name, run: idle, conditions: [has_tables] })
+  systems = two_systems().map(system => System { ..system, conditions: [has_tables] })
   Game { schedule: Schedule(systems), world }
 }
 
@@ -26,7 +30,7 @@ type Crew = alone | quick | slow
 
 // Returns S for each frame that's spread, and t for each that runs in turn.
 fn Game.play(edit self, crew: Crew, frames: Size) -> Text {
-  var courses = ""
+  var shown = ""
   for _ in 0..frames {
     var is_in_turn = false, running = List<Job<Parts, NoResources>>()
     @schedule.run_frame_with(edit @world, frame => {
@@ -42,10 +46,10 @@ fn Game.play(edit self, crew: Crew, frames: Size) -> Text {
       }
     })
 
-    courses.add(if is_in_turn { "t" } else { "S" })
+    shown.add(if is_in_turn { "t" } else { "S" })
   }
 
-  courses
+  shown
 }
 
 test "the first frame is spread, and the next expects as many workers as the last had" {
@@ -77,13 +81,26 @@ test "always_spread spreads every later frame" {
   expect game.play(each(Crew.all), 5) == "SSSSS"
 }
 
+test "a schedule that the tests make for a course takes it in every frame" {
+  course = each(courses.Course.all)
+  var world = World<Parts, NoResources>(NoResources {})
+  var schedule = course.schedule(two_systems(), NoResources {})
+  for _ in 0..40 {
+    schedule.run_frame_with(edit world, frame => {
+      expect (frame.course is :spread) == (course is :spread)
+      while frame.start_next() is some(job) { frame.finish(job.run()) }
+      frame
+    })
+  }
+}
+
 test "workers that give a frame back too early panic" {
-  earlier_frames = each(0, 1)  // The first frame is spread, and the next runs in turn.
+  course = each(courses.Course.all)
   takes_job = each(false, true)
   expect_panic("before all of its systems had finished", () => {
-    var game = Game()
-    _ = game.play(:alone, earlier_frames)
-    game.schedule.run_frame_with(edit game.world, frame => {
+    var world = World<Parts, NoResources>(NoResources {})
+    var schedule = course.schedule(two_systems(), NoResources {})
+    schedule.run_frame_with(edit world, frame => {
       if takes_job { _ = frame.start_next() }
       frame
     })

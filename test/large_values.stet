@@ -2,6 +2,7 @@
 // nothing to a frame. That includes the changes to entities that don't have it.
 
 import cadence { Column, Query, Resource }
+import ../tests/courses { Course }
 import ../tests/timing { fastest, is_about_as_quick }
 
 const large = 2_097_152  // Just making room on the stack for this many Ints outlasts a frame.
@@ -53,26 +54,21 @@ fn systems_for<n>(use: Use) -> List<System<n>> {
   }
 }
 
-fn time_frame<n>(use: Use, spreads: Bool) -> Duration {
+fn time_frame<n>(use: Use, course: Course) -> Duration {
   var world = World<n>(Resources<n> { map: Resource.of([0; n]), maps: Column.of([[0; n]]) })
   world.spawn(Components<n> { tiles: Column.of([[0; n]]) })
   world.spawn(Components<n> { tiles: Column.of(List.filled(2, [0; n])), health: Column.of([1, 1]) })
   world.spawn(Components<n> { health: Column.of([1]) })
-  var schedule = cadence.Schedule<Components<n>, Resources<n>>(systems_for<n>(use))
-  if spreads { schedule.always_spread() }
+  var schedule = course.schedule(systems_for<n>(use), world.resources)
   fastest(20, () => schedule.run_frame(edit world, max_threads: 1))
 }
 
 fn main() -> u8 {
   var passes = true
   for use in Use.all {
-    for spreads in [false, true] {
-      label = "{use.name}, {if spreads { "spread" } else { "in turn" }}"
-      passes &= is_about_as_quick(
-        label,
-        time_frame<large>(use, spreads),
-        time_frame<1>(use, spreads),
-      )
+    for course in Course.all {
+      label = "{use.name}, {course.name}"
+      passes &= is_about_as_quick(label, time_frame<large>(use, course), time_frame<1>(use, course))
     }
   }
 

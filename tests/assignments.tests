@@ -1,5 +1,6 @@
 // A system can assign to any field that it can see, and no such write may be lost.
 import cadence { Column, Query, Resource }
+import ./courses { Course }
 import ./panics { expect_panic }
 
 // The system assigns to the first of each three. It reads the second, and writes the third.
@@ -12,7 +13,6 @@ data Resources {
   list: Column<Int> = Column.of([0]),
   read_list: Column<Int> = Column.of([1]),
   written_list: Column<Int> = Column.of([2]),
-  is_due: Resource<Bool> = Resource.of(false),
 }
 
 type World = cadence.World<Components, Resources>
@@ -37,6 +37,7 @@ fn Source.pick<T: Copy + Owned>(self, read_only: T, written: T, fresh: T) -> T {
 }
 
 fn assign(edit context: Context, target: Target, source: Source) {
+  if context.tables().is_empty() { return }
   match target {
     :column => {
       edit own = context.tables()[0].columns
@@ -53,8 +54,6 @@ fn assign(edit context: Context, target: Target, source: Source) {
   }
 }
 
-fn is_due(world: World) -> Bool { world.resources.is_due.read() }
-
 fn assigner(target: Target, declared: Declared, source: Source) -> System {
   var system = System {
     name: "assign",
@@ -62,7 +61,6 @@ fn assigner(target: Target, declared: Declared, source: Source) -> System {
     queries: [Query { reads: ["read_column"], writes: ["written_column"] }],
     reads: ["read_value", "read_list"],
     writes: ["written_value", "written_list"],
-    conditions: [is_due],
   }
 
   match (declared, target) {
@@ -77,19 +75,15 @@ fn assigner(target: Target, declared: Declared, source: Source) -> System {
 }
 
 // Returns the world's number for each target, once the system has run.
-fn play(system: System, quiet_frames: Size) -> List<Int> {
-  var world = World(Resources {}), schedule = cadence.Schedule<Components, Resources>([system])
+fn numbers_after(system: System, course: Course) -> List<Int> {
+  var world = World(Resources {})
   world.spawn(Components {
     column: Column.of([0]),
     read_column: Column.of([1]),
     written_column: Column.of([2]),
   })
 
-  for frame in 0..=quiet_frames {
-    world.resources.is_due.write() = frame == quiet_frames
-    schedule.run_frame(edit world)
-  }
-
+  course.play(edit world, [system])
   [
     world.tables[0].columns.column.read()[0],
     world.resources.value.read(),
@@ -101,14 +95,14 @@ test "whatever a system assigns reaches the world if it declared the write, and 
   target = each(Target.all)
   declared = each(Declared.all)
   source = each(Source.all)
-  quiet_frames = each(0, 1)  // The first frame is spread, and on one thread the next runs in turn.
+  course = each(Course.all)
   system = assigner(target, declared, source)
   if declared is :written {
-    expect play(system, quiet_frames)
+    expect numbers_after(system, course)
       == Target.all.map(field => if field == target { source.number } else { 0 })
     return
   }
 
   message = if declared is :unused { "that it didn't declare" } else { "may only read" }
-  expect_panic(message, () => { _ = play(system, quiet_frames) })
+  expect_panic(message, () => { _ = numbers_after(system, course) })
 }

@@ -2,6 +2,7 @@
 import cadence { Entity, Query }
 import random
 import ./combinations { Context, Resources, Schedule, System, World, batch_of }
+import ./courses { Course }
 
 fn create(edit context: Context, combination: Size) {
   context.commands.spawn(batch_of(combination))
@@ -21,12 +22,12 @@ test "an entity that's created in an emptied table is shown in that frame, at th
   var world = World(Resources {})
   made = List.filled_by(4096, combination => world.spawn(batch_of(combination))[0])
   for entity in made[1..4095] { world.despawn(entity) }
-  var schedule = Schedule([
+  systems = [
     System { name: "create", run: create(_, 2000), defers: true, conditions: [is_last_frame] },
     System { ..watcher(Query { reads: ["health"] }), after: ["create"] },
-  ])
+  ]
 
-  if each(false, true) { schedule.always_spread() }
+  var schedule = each(Course.all).schedule(systems, Resources {})
   for frame in 0..=100 {
     world.resources.frame.write() = frame
     schedule.run_frame(edit world)

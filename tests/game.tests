@@ -1,5 +1,6 @@
 // These see the package as a game does.
 import cadence { Column, Entity, Query, Resource }
+import ./courses { Course }
 import ./panics { expect_panic }
 
 const first_entity = Entity { index: 0, generation: 0 }
@@ -287,6 +288,7 @@ table Misuse          | message: Str {
 }
 
 fn misbehave(edit context: Context, misuse: Misuse) {
+  if context.tables().is_empty() { return }
   match misuse {
     :reads_undeclared => _ = context.resources.paused.read()
     :writes_read_only => context.tables()[0].columns.speed.write()[0] = 1
@@ -325,13 +327,13 @@ fn idle(edit _context: Context) {}
 // The system before it has more queries, and a resource that it doesn't.
 test "a system that goes beyond what it declared panics" {
   misuse = each(Misuse.all)
-  quiet_frames = each(0, 1)  // The first frame is spread, and on one thread the next runs in turn.
+  course = each(Course.all)
   expect_panic(misuse.message, () => {
     var world = World(Resources {})
     steered = Components { ..mover(0, 0), heading: Column.of([0]) }
     world.spawn(steered)
     world.spawn(Components { ..steered, target: Column.of([first_entity]) })
-    var schedule = Schedule([
+    course.play(edit world, [
       System {
         name: "idle",
         run: idle,
@@ -344,12 +346,7 @@ test "a system that goes beyond what it declared panics" {
         queries: [Query { reads: ["speed", "heading"], writes: ["position"] }],
         run: misbehave(_, misuse),
         reads: ["total", "record"],
-        conditions: [is_playing],
       },
     ])
-    for frame in 0..=quiet_frames {
-      world.resources.paused.write() = frame < quiet_frames
-      schedule.run_frame(edit world)
-    }
   })
 }

@@ -1,5 +1,6 @@
 // A system can keep a copy of what it was lent in a resource, and put it back in a later frame.
 import cadence { Column, Query, Resource }
+import ./courses { Course }
 import ./panics { expect_panic }
 
 data Components { position: Column<Int> }
@@ -9,6 +10,7 @@ data Resources {
   limit: Resource<Int> = Resource.of(0),
 }
 
+type World = cadence.World<Components, Resources>
 type System = cadence.System<Components, Resources>
 type Context = cadence.Context<Components, Resources>
 
@@ -24,7 +26,7 @@ table Keepsake | message: Str {
 
 fn keep(edit context: Context) { context.resources.kept.write().push(context) }
 
-// It skips the copy from the first frame, since that frame is always spread.
+// In the third frame, it puts back the copy from the second.
 fn put_back(edit context: Context, keepsake: Keepsake) {
   [_, earlier, _] = context.resources.kept.read() else return
   match keepsake {
@@ -40,7 +42,7 @@ fn put_back(edit context: Context, keepsake: Keepsake) {
 
 test "a system panics if it swaps what it may not change for an old copy, spread or in turn" {
   keepsake = each(Keepsake.all)
-  spreads = each(false, true)
+  course = each(Course.all)
   keeper = System {
     name: "keep",
     run: keep,
@@ -50,18 +52,15 @@ test "a system panics if it swaps what it may not change for an old copy, spread
     defers: true,
   }
 
+  taker = System {
+    ..keeper,
+    name: "put back",
+    run: put_back(_, keepsake),
+    defers: keepsake is not :commands,
+  }
+
   expect_panic(keepsake.message, () => {
-    var schedule = cadence.Schedule<Components, Resources>([
-      keeper,
-      System {
-        ..keeper,
-        name: "put back",
-        run: put_back(_, keepsake),
-        defers: keepsake is not :commands,
-      },
-    ])
-    if spreads { schedule.always_spread() }
-    var world = cadence.World<Components, Resources>(Resources {})
+    var world = World(Resources {}), schedule = course.schedule([keeper, taker], Resources {})
     entity = world.spawn(Components { position: Column.of([1]) })[0]
     for _ in 0..2 { schedule.run_frame(edit world) }
     world.insert(entity, Components { position: Column.of([2]) })
@@ -71,6 +70,7 @@ test "a system panics if it swaps what it may not change for an old copy, spread
 
 test "a system panics if it takes another run's commands, and either run asks for numbers" {
   (keeper_asks, taker_asks) = each((true, true), (true, false), (false, true))
+  course = each(Course.all)
   keeper = System {
     name: "keep",
     run: keep,
@@ -87,8 +87,7 @@ test "a system panics if it takes another run's commands, and either run asks fo
   }
 
   expect_panic(Keepsake.commands.message, () => {
-    var schedule = cadence.Schedule<Components, Resources>([keeper, taker])
-    var world = cadence.World<Components, Resources>(Resources {})
-    for _ in 0..3 { schedule.run_frame(edit world) }
+    var world = World(Resources {})
+    course.play(edit world, [keeper, taker], frames: 3)
   })
 }

@@ -1,5 +1,6 @@
 // Systems that are told the numbers of the entities that they create, as a game sees them.
 import cadence { Column, Entity, Query, Resource }
+import ./courses { Course }
 import ./panics { expect_panic }
 
 data Components { mass: Column<Int> = Column(), partner: Column<Entity> = Column() }
@@ -44,7 +45,7 @@ fn inspect_ship(edit context: Context) {
 
 test "one run builds a ship with turrets, which a later system sees after one sync" {
   var world = World(Resources {})
-  var schedule = Schedule([
+  systems = [
     System { ..asker("build", build_ship, ["told"]), queries: [Query {}] },
     System {
       name: "inspect",
@@ -54,11 +55,10 @@ test "one run builds a ship with turrets, which a later system sees after one sy
       writes: ["others"],
       after: ["build"],
     },
-  ])
+  ]
 
+  var schedule = each(Course.all).schedule(systems, Resources {})
   expect schedule.sync_count() == 1
-
-  // The first frame is spread, and the next runs in turn.
   for _ in 0..2 {
     schedule.run_frame(edit world)
     expect world.resources.others.read() == world.resources.told.read()[1..]

@@ -1,5 +1,6 @@
 // Queries that take a component if it's there.
 import cadence { Column, Entity, Job, Query, Resource }
+import ./courses { Course }
 import ./panics { expect_panic }
 
 data Components {
@@ -26,19 +27,6 @@ const c = Entity { index: 2, generation: 0 }
 
 const moving = Query { reads: ["speed"], writes: ["position"], optional_reads: ["boost"] }
 const hurting = Query { writes: ["health"], optional_writes: ["shield"] }
-
-// On one thread, only a schedule's first frame would be spread.
-fn spread_and_in_turn(systems: [System]) -> Schedule {
-  var schedule = Schedule(systems)
-  if each(false, true) {
-    schedule.always_spread()
-  } else {
-    var empty = World(Resources {})
-    schedule.run_frame(edit empty)
-  }
-
-  schedule
-}
 
 fn values(world: World, pick: fn(Components) -> Column<Int>) -> List<Int?> {
   [a, b, c].map(entity => {
@@ -89,14 +77,14 @@ fn watch(edit context: Context) {
 }
 
 test "one query moves the entities that have a boost and those that don't" {
-  var world = racers(), schedule = spread_and_in_turn([movement()])
-  for _ in 0..3 { schedule.run_frame(edit world) }
+  var world = racers()
+  each(Course.all).play(edit world, [movement()], frames: 3)
   expect values(world, columns => columns.position) == [3, 33, 0]
 }
 
 test "a query is shown, and finds, just what it would without its optional component" {
-  var world = racers(), schedule = spread_and_in_turn([watcher(moving)])
-  schedule.run_frame(edit world)
+  var world = racers()
+  each(Course.all).play(edit world, [watcher(moving)])
   expect world.resources.shown.read() == [[(a, none)], [(b, 10)]]
   expect world.resources.found.read() == [a, b]
 }
@@ -105,8 +93,7 @@ test "a query with only an optional component matches every entity, even one tha
   var world = racers()
   d = world.spawn(Components { speed: Column.of([1]) })[0]
   world.remove(d, "speed")
-  var schedule = spread_and_in_turn([watcher(Query { optional_reads: ["boost"] })])
-  schedule.run_frame(edit world)
+  each(Course.all).play(edit world, [watcher(Query { optional_reads: ["boost"] })])
   expect world.resources.shown.read() == [[(a, none)], [(b, 10)], [(c, 10)], [(d, none)]]
 }
 
@@ -117,11 +104,12 @@ fn pass_boost(edit context: Context) {
 
 test "a system sees an optional component come and go at the sync before it" {
   var world = racers()
-  var schedule = spread_and_in_turn([
+  systems = [
     System { ..movement(), after: ["pass"] },
     System { name: "pass", run: pass_boost, defers: true },
-  ])
+  ]
 
+  var schedule = each(Course.all).schedule(systems, Resources {})
   expect schedule.sync_count() == 1
   schedule.run_frame(edit world)
   expect values(world, columns => columns.position) == [11, 1, 0]
@@ -146,7 +134,8 @@ fn hurt(edit context: Context) {
 
 test "damage is taken from any shield first, and gives nobody a shield" {
   var world = fighters()
-  var schedule = spread_and_in_turn([System { name: "hurt", run: hurt, queries: [hurting] }])
+  hurter = System { name: "hurt", run: hurt, queries: [hurting] }
+  var schedule = each(Course.all).schedule([hurter], Resources {})
   schedule.run_frame(edit world)
   expect values(world, columns => columns.health) == [15, 18, 20]
   expect values(world, columns => columns.shield) == [none, 0, 3]
@@ -175,8 +164,7 @@ test "a component that's named twice is still required, and is written if either
 
   query.optional_reads.push("boost")  // The watcher asks for it.
   var world = fighters()
-  var schedule = spread_and_in_turn([System { ..watcher(query), run: recharge }])
-  schedule.run_frame(edit world)
+  each(Course.all).play(edit world, [System { ..watcher(query), run: recharge }])
   expect world.resources.shown.read() == [[(b, none), (c, none)]]
   expect values(world, columns => columns.shield) == [none, 4, 9]
 }
@@ -184,8 +172,7 @@ test "a component that's named twice is still required, and is written if either
 test "an optional read of a component that a query has to have makes it readable" {
   var world = racers()
   query = Query { having: ["boost"], optional_reads: ["boost"] }
-  var schedule = spread_and_in_turn([watcher(query)])
-  schedule.run_frame(edit world)
+  each(Course.all).play(edit world, [watcher(query)])
   expect world.resources.shown.read() == [[(b, 10)], [(c, 10)]]
 }
 
@@ -249,9 +236,9 @@ test "a system panics if it uses a component that isn't there, or changes an opt
   query = Query { ..moving, optional_writes: ["shield"] }
   system = System { name: "move", run: misbehave(_, misuse), queries: [query] }
   expect_panic(misuse.message, () => {
-    var world = racers(), schedule = spread_and_in_turn([system])
+    var world = racers()
     world.insert(c, Components { speed: Column.of([1]), shield: Column.of([3]) })
-    schedule.run_frame(edit world)
+    each(Course.all).play(edit world, [system])
   })
 }
 
@@ -264,9 +251,8 @@ fn replace_shields(edit context: Context) {
 test "a column that's assigned to an optional write reaches the world, where it's there" {
   var world = fighters()
   query = Query { optional_reads: ["health"], optional_writes: ["shield"] }
-  var schedule =
-    spread_and_in_turn([System { name: "mend", run: replace_shields, queries: [query] }])
-  schedule.run_frame(edit world)
+  each(Course.all)
+    .play(edit world, [System { name: "mend", run: replace_shields, queries: [query] }])
   expect values(world, columns => columns.shield) == [none, 20, 20]
 }
 

@@ -1,5 +1,6 @@
 // Asking whether a component is there.
 import cadence { Column, Query, Resource }
+import ./courses { Course }
 import ./panics { expect_panic }
 
 data Components {
@@ -18,15 +19,6 @@ type World = cadence.World<Components, Resources>
 type System = cadence.System<Components, Resources>
 type Context = cadence.Context<Components, Resources>
 
-type Course = spread | in_turn
-
-// On one thread, only a schedule's first frame is spread.
-fn play(edit world: World, systems: [System], course: Course) {
-  var schedule = cadence.Schedule<Components, Resources>(systems), empty = World(Resources {})
-  if course is :in_turn { schedule.run_frame(edit empty) }
-  schedule.run_frame(edit world)
-}
-
 const undeclared = "is there, but it wasn't declared"
 
 fn ask_for_boost(edit context: Context) {
@@ -39,7 +31,7 @@ fn boost_answers(query: Query, has_boost: Bool, course: Course) -> List<Bool> {
   boost = if has_boost { Column.of([10]) } else { Column<Int>() }
   world.spawn(Components { position: Column.of([0]), boost })
   asker = System { name: "ask", run: ask_for_boost, queries: [query], writes: ["answers"] }
-  play(edit world, [asker], course)
+  course.play(edit world, [asker])
   world.resources.answers.read()
 }
 
@@ -65,7 +57,7 @@ test "an entity that's created from a system's columns has just the components t
   world.spawn(Components { health: Column.of([20]), armor: Column.of([5]) })
   query = Query { reads: ["health"], optional_reads: ["boost"] }
   cloner = System { name: "clone", run: clone, queries: [query], defers: true }
-  play(edit world, [cloner], each(Course.all))
+  each(Course.all).play(edit world, [cloner])
   Components { health, armor, boost, .. } = world.tables[1].columns
   expect health.is_present() and health.read() == [20]
   expect not armor.is_present() and not boost.is_present()
@@ -83,7 +75,7 @@ fn ask_elsewhere(edit context: Context) {
 test "a system needs no declaration to ask about its own batch, or a column that's a resource" {
   var world = World(Resources {})
   asker = System { name: "ask", run: ask_elsewhere, writes: ["answers"] }
-  play(edit world, [asker], each(Course.all))
+  each(Course.all).play(edit world, [asker])
   expect world.resources.answers.read() == [true, false, false]
 }
 
@@ -152,7 +144,7 @@ fn ask(edit context: Context, part: Part, pick: u8) {
 
 fn answers_of(systems: [System], course: Course) -> List<Bool> {
   var world = every_combination()
-  play(edit world, systems, course)
+  course.play(edit world, systems)
   world.resources.answers.read()
 }
 
