@@ -1,5 +1,6 @@
 import ./columns { Column }
 import ./commands { Commands }
+import ./tests/lookups { value_at }
 
 data Parts {
   mass: Column<u8> = Column(),
@@ -25,10 +26,6 @@ fn Thing.batch(self, count: Size) -> Parts {
 }
 
 fn Thing.is_empty(self) -> Bool { @mass is none and @heat is none and @name is none }
-
-fn value_at<T: Copy + Owned>(column: Column<T>, row: Size) -> T? {
-  if column.is_present() { column.read()[row] } else { none }
-}
 
 fn look_up(world: World<Parts, NoResources>, entity: Entity) -> Thing? {
   Location { table, row } = try world.find(entity)

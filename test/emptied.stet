@@ -5,8 +5,9 @@ import io
 import random { Rng }
 import unix { Process }
 import ../tests/combinations {
-  Context, Resources, Schedule, System, World, batch_of, health_of, health_readers, reshape,
+  Context, Resources, Schedule, System, World, batch_of, health_readers, reshape,
 }
+import ../tests/lookups { value_of }
 import ../tests/timing { fastest, is_about_as_quick }
 
 const max_peak_mb = 60
@@ -40,7 +41,9 @@ fn migrate(leaves_one_behind: Bool) {
   }
 
   for health, entity in herd {
-    if health_of(world, entity) != health { panic("an entity lost its number or its health") }
+    if value_of(world, entity, columns => columns.health) != health {
+      panic("an entity lost its number or its health")
+    }
   }
 }
 

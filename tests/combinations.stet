@@ -72,11 +72,6 @@ pub fn reshape(edit world: World, entity: Entity, from: Size, to: Size) {
   }
 }
 
-pub fn health_of(world: World, entity: Entity) -> Int? {
-  location = try world.find(entity)
-  world.tables[location.table].columns.health.read()[location.row]
-}
-
 pub fn health_readers(count: Size) -> List<System> {
   List.filled_by(count, id => System {
     name: "{id}",

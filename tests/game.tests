@@ -1,6 +1,7 @@
 // These see the package as a game does.
 import cadence { Column, Entity, Query, Resource }
 import ./courses { Course }
+import ./lookups { value_of }
 import ./panics { expect_panic }
 
 const first_entity = Entity { index: 0, generation: 0 }
@@ -58,17 +59,14 @@ fn mover(position: Int, speed: Int) -> Components {
   Components { position: Column.of([position]), speed: Column.of([speed]) }
 }
 
-fn position_of(world: World, entity: Entity) -> Int? {
-  location = try world.find(entity)
-  world.tables[location.table].columns.position.read()[location.row]
-}
+fn positions(columns: Components) -> read Column<Int> { columns.position }
 
 test "a system changes the entities that match, and its successor sees that" {
   var world = World(Resources {}), schedule = Schedule([tally(after: ["move"]), movement()])
   runner = world.spawn(mover(0, 5))[0]
   statue = world.spawn(Components { ..mover(100, 5), frozen: Column.of([()]) })[0]
   schedule.run_frame(edit world)
-  expect position_of(world, runner) == 5 and position_of(world, statue) == 100
+  expect value_of(world, runner, positions) == 5 and value_of(world, statue, positions) == 100
   expect world.resources.total.read() == 105
 
   world.remove(statue, "frozen")
@@ -96,7 +94,7 @@ test "a system finds an entity only if it's alive and matches the query" {
   ]
   var schedule = Schedule([System { name: "push", run: push_targets, queries }])
   schedule.run_frame(edit world)
-  expect [statue, crates[1], crates[2], runner].filter_map(each => position_of(world, each))
+  expect [statue, crates[1], crates[2], runner].filter_map(each => value_of(world, each, positions))
     == [10, 31, 40, 51]
 }
 
@@ -152,8 +150,8 @@ test "other creations are applied by the end of the frame, and numbered in the s
   var schedule = Schedule([launcher("first", 7), launcher("second", 8), tally(after: [])])
   schedule.run_frame(edit world)
   expect world.resources.total.read() == 0 and schedule.sync_count() == 1
-  expect position_of(world, first_entity) == 7
-  expect position_of(world, Entity { index: 1, generation: 0 }) == 8
+  expect value_of(world, first_entity, positions) == 7
+  expect value_of(world, Entity { index: 1, generation: 0 }, positions) == 8
 }
 
 fn replace_entity(edit context: Context, entity: Entity) {
@@ -176,8 +174,8 @@ test "changes to a deleted entity don't reach the one that took its index" {
   ])
 
   schedule.run_frame(edit world)
-  expect position_of(world, doomed) is none
-  expect position_of(world, Entity { index: doomed.index, generation: 1 }) == 2
+  expect world.find(doomed) is none
+  expect value_of(world, Entity { index: doomed.index, generation: 1 }, positions) == 2
 }
 
 fn is_playing(world: World) -> Bool { not world.resources.paused.read() }
@@ -236,7 +234,8 @@ test "a copy of a read-only column can replace a written one, or go in a batch" 
 
   for frame in 1..4 {
     schedule.run_frame(edit world)
-    expect position_of(world, runner) == 10 and world.resources.total.read() == 10 + 5 * frame
+    expect value_of(world, runner, positions) == 10
+      and world.resources.total.read() == 10 + 5 * frame
   }
 }
 
@@ -257,7 +256,7 @@ test "a column or a resource that's made from a read-only one's values can be wr
     Schedule([System { ..movement(), run: take_the_lead, reads: ["record"], writes: ["total"] }])
   for _ in 0..2 {
     schedule.run_frame(edit world)
-    expect position_of(world, runner) == 6 and world.resources.total.read() == 10
+    expect value_of(world, runner, positions) == 6 and world.resources.total.read() == 10
   }
 }
 

@@ -1,6 +1,7 @@
 // Systems that are told the numbers of the entities that they create, as a game sees them.
 import cadence { Column, Entity, Query, Resource }
 import ./courses { Course }
+import ./lookups { value_of }
 import ./panics { expect_panic }
 
 data Components { mass: Column<Int> = Column(), partner: Column<Entity> = Column() }
@@ -77,10 +78,7 @@ fn create_untold(edit context: Context, count: Size) {
   context.commands.spawn(masses(count, first: -count))
 }
 
-fn mass_of(world: World, entity: Entity) -> Int? {
-  location = try world.find(entity)
-  world.tables[location.table].columns.mass.read()[location.row]
-}
+fn mass(columns: Components) -> read Column<Int> { columns.mass }
 
 fn population(world: World) -> Int { world.tables.sum(table => Int(table.size())) }
 
@@ -108,8 +106,9 @@ test "systems that ask run at once, and are told the same whichever finishes fir
 
   expect schedule.ambiguities() == [] and population(world) == 5007
   Resources { told, others, .. } = world.resources
-  expect told.read().filter_map(entity => mass_of(world, entity)) == [0, 1, 2]
-  expect others.read().filter_map(entity => mass_of(world, entity)) == masses(5000, 100).mass.read()
+  expect told.read().filter_map(entity => value_of(world, entity, mass)) == [0, 1, 2]
+  expect others.read().filter_map(entity => value_of(world, entity, mass))
+    == masses(5000, 100).mass.read()
   expect told.read() == replayed.resources.told.read()
   expect others.read() == replayed.resources.others.read()
 }

@@ -1,6 +1,7 @@
 // Queries that take a component if it's there.
 import cadence { Column, Entity, Job, Query, Resource }
 import ./courses { Course }
+import ./lookups { value_at, value_of }
 import ./panics { expect_panic }
 
 data Components {
@@ -28,15 +29,8 @@ const c = Entity { index: 2, generation: 0 }
 const moving = Query { reads: ["speed"], writes: ["position"], optional_reads: ["boost"] }
 const hurting = Query { writes: ["health"], optional_writes: ["shield"] }
 
-fn values(world: World, pick: fn(Components) -> Column<Int>) -> List<Int?> {
-  [a, b, c].map(entity => {
-    location = try world.find(entity)
-    value_at(pick(world.tables[location.table].columns), location.row)
-  })
-}
-
-fn value_at(column: Column<Int>, row: Size) -> Int? {
-  if column.is_present() { column.read()[row] } else { none }
+fn values(world: World, pick: fn(Components) -> read Column<Int>) -> List<Int?> {
+  [a, b, c].map(entity => value_of(world, entity, pick))
 }
 
 fn racers() -> World {
