@@ -4,10 +4,10 @@ import ./tests/plain { PlainWorld }
 import ./tests/plain_plan { PlainPlan, matches }
 import ./tests/random_game { random_recipes, schedule_of, snapshot, touched_by }
 import ./tests/wide_records { Components, Part, Resources }
+import ./tests/workers { play_workers }
 
-// A test has only one thread, so this plays the workers' part. It keeps several systems running,
-// and finishes them in a random order. Whenever a worker is idle, all that may run has to be
-// running.
+// Keeps several systems running, and finishes them in a random order. Whenever a worker is idle,
+// all that may run has to be running.
 fn run_interleaved(
   edit schedule: random_game.Schedule,
   edit world: random_game.World,
@@ -17,27 +17,26 @@ fn run_interleaved(
   recipes = plain.recipes
   due = recipes.map(recipe => recipe.is_due(world.resources.r0.read()))
   var unfinished = Set.of(plain.stages.flatten().filter(id => due[id]))
-  var running = List<Job<Components, Resources>>()
   workers = 2 + rng.below(8)
-  schedule.run_frame_with(edit world, frame => {
-    loop {
-      while running.size < workers and frame.start_next() is some(job) {
-        [system] = job.systems() else panic("with workers to spare, each job is one system")
-        expect not running.any(other => plain.conflicts[system][other.systems()[0]])
-        expect not plain.ancestors[system].has_any(unfinished)
-        running.push(job)
-      }
+  schedule.run_frame_with(edit world, frame => play_workers(frame, workers, (edit jobs) => {
+    running = jobs.map(job => {
+      [system] = job.systems() else panic("with workers to spare, each job is one system")
+      system
+    })
 
-      if running.size < workers {
-        expect running.map(job => job.systems()[0]).sorted() == plain.free_systems(due, unfinished)
-      }
-
-      if running.is_empty() { return frame }
-      job = running.swap_remove(rng.below(running.size))
-      expect unfinished.swap_remove(job.systems()[0])
-      frame.finish(job.run())
+    for at, system in running {
+      expect not running[..at].any(other => plain.conflicts[system][other])
+      expect not plain.ancestors[system].has_any(unfinished)
     }
-  })
+
+    if running.size < workers {
+      expect running.sorted() == plain.free_systems(due, unfinished)
+    }
+
+    next = rng.below(running.size)
+    expect unfinished.swap_remove(running[next])
+    [jobs.swap_remove(next)]
+  }))
 
   expect unfinished.is_empty()
 }
@@ -78,17 +77,12 @@ fn run_on_workers(
   edit world: random_game.World,
   edit rng: Rng,
 ) {
-  var running = List<Job<Components, Resources>>()
   workers = 1 + rng.below(4)
-  schedule.run_frame_with(edit world, frame => {
-    loop {
-      while running.size < workers and frame.start_next() is some(job) { running.push(job) }
-      if running.is_empty() { return frame }
-      with_systems = running.count(job => not job.systems().is_empty())
-      expect with_systems == 1 or running.all(job => job.systems().size <= 1)
-      frame.finish(running.swap_remove(rng.below(running.size)).run())
-    }
-  })
+  schedule.run_frame_with(edit world, frame => play_workers(frame, workers, (edit running) => {
+    with_systems = running.count(job => not job.systems().is_empty())
+    expect with_systems == 1 or running.all(job => job.systems().size <= 1)
+    [running.swap_remove(rng.below(running.size))]
+  }))
 }
 
 test "the world is the plain version's as frames switch between spread and in turn" (seed: u64) {

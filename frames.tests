@@ -3,6 +3,7 @@ import ./cadence { Column, Query, Schedule, System }
 import ./tests/combinations { Components, Resources, batch_of, health_readers }
 import ./tests/courses
 import ./tests/panics { expect_panic }
+import ./tests/workers { play_workers }
 
 data Parts { mass: Column<Int> = Column() }
 data NoResources {}
@@ -30,21 +31,15 @@ type Crew = alone | quick | slow
 
 // Returns S for each frame that's spread, and t for each that runs in turn.
 fn Game.play(edit self, crew: Crew, frames: Size) -> Text {
+  workers = if crew is :alone { 1 } else { cadence.all_threads }
   var shown = ""
   for _ in 0..frames {
-    var is_in_turn = false, running = List<Job<Parts, NoResources>>()
-    @schedule.run_frame_with(edit @world, frame => {
-      loop {
-        while (crew is not :alone or running.is_empty()) and frame.start_next() is some(job) {
-          if job.systems().size > 1 { is_in_turn = true }
-          running.push(job)
-        }
-
-        if running.is_empty() { return frame }
-        next = running.find_where(job => job.systems().is_empty() == (crew is :slow)) else 0
-        frame.finish(running.remove(next).run())
-      }
-    })
+    var is_in_turn = false
+    @schedule.run_frame_with(edit @world, frame => play_workers(frame, workers, (edit running) => {
+      if running.any(job => job.systems().size > 1) { is_in_turn = true }
+      next = running.find_where(job => job.systems().is_empty() == (crew is :slow)) else 0
+      [running.remove(next)]
+    }))
 
     shown.add(if is_in_turn { "t" } else { "S" })
   }
@@ -88,8 +83,7 @@ test "a schedule that the tests make for a course takes it in every frame" {
   for _ in 0..40 {
     schedule.run_frame_with(edit world, frame => {
       expect (frame.course is :spread) == (course is :spread)
-      while frame.start_next() is some(job) { frame.finish(job.run()) }
-      frame
+      play_workers(frame, 1, (edit running) => running.take())
     })
   }
 }
@@ -124,23 +118,22 @@ type Habit = steady | batches_as_ended | batches_as_taken
 fn Simulation.spreads(edit self, number: Size) -> Bool {
   @world.resources.frame.write() = number
   (costs, workers, habit) = (@costs, @workers, @habit)
-  var is_spread = false, now = 0, running = List<(Int, Job<Components, Resources>)>()
+  var is_spread = false, now = 0, ends = List<Int>()  // When each running job will end.
   @schedule.run_frame_with(edit @world, frame => {
     is_spread = frame.course is :spread
-    loop {
-      while running.size < workers and frame.start_next() is some(job) {
+    play_workers(frame, workers, (edit running) => {
+      for job in running[ends.size..] {
         cost = if job.work is :grain(grain) { grain.ns } else { job.systems().sum(id => costs[id]) }
-        running.push((now + cost, job))
+        ends.push(now + cost)
       }
 
-      if running.is_empty() { return frame }
-      if habit is not :batches_as_taken { running.sort_by(each => each.0) }
-      for _ in 0..if habit is :steady { 1 } else { running.size } {
-        (end, job) = running.remove(0)
-        now = max(now, end)
-        frame.finish(job.run())
-      }
-    }
+      List.filled_by(if habit is :steady { 1 } else { running.size }, _ => {
+        soonest = ends.find_min_by(end => end) else panic("a job is running")
+        next = if habit is :batches_as_taken { 0 } else { soonest }
+        now = max(now, ends.remove(next))
+        running.remove(next)
+      })
+    })
   })
 
   is_spread

@@ -1,8 +1,9 @@
 // Queries that take a component if it's there.
-import cadence { Column, Entity, Job, Query, Resource }
+import cadence { Column, Entity, Query, Resource, all_threads }
 import ./courses { Course }
 import ./lookups { value_at, value_of }
 import ./panics { expect_panic }
+import ./workers { play_workers }
 
 data Components {
   position: Column<Int> = Column(),
@@ -253,15 +254,10 @@ test "a column that's assigned to an optional write reaches the world, where it'
 // Runs a frame with as many workers as it can use, and returns the most that were busy at once.
 fn most_at_once(edit schedule: Schedule, edit world: World) -> Size {
   var most: Size = 0
-  schedule.run_frame_with(edit world, frame => {
-    loop {
-      var running = List<Job<Components, Resources>>()
-      while frame.start_next() is some(job) { running.push(job) }
-      if running.is_empty() { return frame }
-      most = max(most, running.size)
-      for job in take running { frame.finish(job.run()) }
-    }
-  })
+  schedule.run_frame_with(edit world, frame => play_workers(frame, all_threads, (edit running) => {
+    most = max(most, running.size)
+    running.take()
+  }))
 
   most
 }
