@@ -30,7 +30,7 @@ pub type System = cadence.System<Components, Resources>
 pub type Context = cadence.Context<Components, Resources>
 pub type Schedule = cadence.Schedule<Components, Resources>
 
-fn Components.extra(self, number: Size) -> edit Column<Int> {
+pub fn Components.extra(self, number: Size) -> edit Column<Int> {
   match number {
     0 => @e0
     1 => @e1
@@ -54,13 +54,13 @@ fn has_extra(combination: Int, number: Size) -> Bool { (combination >> number) %
 fn extras_of(combination: Int, rows: Size) -> Components {
   var batch = Components {}
   for number in 0..extra_count {
-    if has_extra(combination, number) { batch.extra(number) = Column.of(List.filled(rows, 0)) }
+    if has_extra(combination, number) { batch.extra(number) = Column.of(List.filled(rows, 1)) }
   }
 
   batch
 }
 
-// Each row's health is its number.
+// Each row's health is its position in the batch, and each extra is 1.
 pub fn batch_of(combination: Size, rows: Size = 1) -> Components {
   Components { ..extras_of(combination, rows), health: Column.of(List.filled_by(rows, row => row)) }
 }
