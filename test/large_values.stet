@@ -5,7 +5,7 @@ import cadence { Column, Query, Resource }
 import ../tests/courses { Course }
 import ../tests/timing { fastest, is_about_as_quick }
 
-const large = 2_097_152  // Just making room on the stack for this many Ints outlasts a frame.
+const frames = 200
 
 data Components<n> {
   tiles: Column<[Int; n]> = Column(),
@@ -19,9 +19,29 @@ type World<n> = cadence.World<Components<n>, Resources<n>>
 type System<n> = cadence.System<Components<n>, Resources<n>>
 type Context<n> = cadence.Context<Components<n>, Resources<n>>
 
-type Use = unused | resources | required | optional | two_queries | changes
+type Use =
+  | no_systems
+  | unused
+  | resources
+  | required
+  | optional
+  | two_queries
+  | many_readers
+  | changes
 
 fn idle<n>(edit _context: Context<n>) {}
+
+fn dig<n>(edit context: Context<n>) { context.resources.map.write()[n - 1] += 1 }
+
+fn look<n>(edit context: Context<n>) {
+  if context.resources.map.read()[n - 1] == 0 { panic("a write was lost") }
+}
+
+fn peek<n>(edit context: Context<n>) {
+  for table in context.tables() {
+    if table.columns.tiles.read()[0][n - 1] != 7 { panic("a value was lost") }
+  }
+}
 
 fn change_others<n>(edit context: Context<n>) {
   entity = context.commands.spawn_numbered(Components<n> { health: Column.of([1]) })[0]
@@ -36,10 +56,11 @@ fn systems_for<n>(use: Use) -> List<System<n>> {
   b = System<n> { ..a, name: "b" }
   reading = Query { reads: ["tiles"] }
   match use {
+    :no_systems => []
     :unused => [System<n> { ..a, queries: [Query {}] }]
     :resources => [
-      System<n> { ..a, writes: ["map", "maps"] },
-      System<n> { ..b, reads: ["map", "maps"] },
+      System<n> { ..a, run: dig<n>, writes: ["map", "maps"] },
+      System<n> { ..b, run: look<n>, reads: ["map", "maps"], after: ["a"] },
     ]
     :required => [
       System<n> { ..a, queries: [Query { writes: ["tiles"] }] },
@@ -50,27 +71,47 @@ fn systems_for<n>(use: Use) -> List<System<n>> {
       System<n> { ..b, queries: [Query { optional_reads: ["tiles"] }] },
     ]
     :two_queries => [System<n> { ..a, queries: [reading, reading] }]
+    :many_readers =>
+      List.filled_by(100, id => System<n> { name: "{id}", run: peek<n>, queries: [reading] })
     :changes => [System<n> { ..a, run: change_others<n>, defers: true, asks_for_numbers: true }]
   }
 }
 
-fn time_frame<n>(use: Use, course: Course) -> Duration {
+fn time_frame<n>(use: Use, course: Course, max_threads: Size) -> Duration {
   var world = World<n>(Resources<n> { map: Resource.of([0; n]), maps: Column.of([[0; n]]) })
-  world.spawn(Components<n> { tiles: Column.of([[0; n]]) })
-  world.spawn(Components<n> { tiles: Column.of(List.filled(2, [0; n])), health: Column.of([1, 1]) })
+  world.spawn(Components<n> { tiles: Column.of([[7; n]]) })
+  world.spawn(Components<n> { tiles: Column.of(List.filled(2, [7; n])), health: Column.of([1, 1]) })
   world.spawn(Components<n> { health: Column.of([1]) })
   var schedule = course.schedule(systems_for<n>(use), world.resources)
-  fastest(20, () => schedule.run_frame(edit world, max_threads: 1))
+  time = fastest(frames, () => schedule.run_frame(edit world, max_threads))
+  if use is :resources and world.resources.map.read()[n - 1] != frames { panic("a write was lost") }
+  time
 }
 
-fn main() -> u8 {
+// On four threads, a schedule that starts in turn goes on to choose for itself.
+const setups: List<(Course, Size)> = [(:spread, 1), (:in_turn, 1), (:in_turn, 4)]
+
+// Whether every frame is about as quick with n Ints in a value as with one.
+fn adds_nothing<n>() -> Bool {
   var passes = true
   for use in Use.all {
-    for course in Course.all {
-      label = "{use.name}, {course.name}"
-      passes &= is_about_as_quick(label, time_frame<large>(use, course), time_frame<1>(use, course))
+    for (course, threads) in setups {
+      passes &= is_about_as_quick(
+        "{n} Ints, {use.name}, {course.name}, {threads} threads",
+        time_frame<n>(use, course, threads),
+        time_frame<1>(use, course, threads),
+      )
     }
   }
 
-  if passes { 0 } else { 1 }
+  passes
+}
+
+// Just making room on the stack for the largest of these outlasts a frame.
+fn main() -> u8 {
+  if adds_nothing<32_768>() and adds_nothing<262_144>() and adds_nothing<2_097_152>() {
+    0
+  } else {
+    1
+  }
 }

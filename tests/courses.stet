@@ -21,10 +21,8 @@ pub fn Course.schedule<C: Columns, R: Fields>(
     :spread => schedule.always_spread()
     :in_turn => {
       var empty = World<C, R>(resources)
-      if not systems.any(system => system.conditions.all(holds => holds(empty))) {
-        panic("a rehearsal has to run a system")
-      }
-
+      is_any_due = systems.any(system => system.conditions.all(holds => holds(empty)))
+      if not (is_any_due or systems.is_empty()) { panic("a rehearsal can't skip every system") }
       schedule.run_frame(edit empty, max_threads: 1)
     }
   }

@@ -131,6 +131,24 @@ test "one schedule can run a world, an earlier copy of it, and an unrelated one"
   expect [world, earlier, other].map(each => each.resources.total.read()) == [11, 1, 203]
 }
 
+data NoComponents {}
+
+fn count_frame(edit context: cadence.Context<NoComponents, Resources>) {
+  context.resources.total.write() += 1
+}
+
+test "a game can have resources and no components" {
+  var world = cadence.World<NoComponents, Resources>(Resources {})
+  counter = cadence.System<NoComponents, Resources> {
+    name: "count",
+    run: count_frame,
+    writes: ["total"],
+  }
+
+  each(Course.all).play(edit world, [counter], frames: 3)
+  expect world.resources.total.read() == 3
+}
+
 fn launch(edit context: Context, position: Int) { context.commands.spawn(mover(position, 0)) }
 
 fn launcher(name: Str, position: Int) -> System {
