@@ -1,8 +1,7 @@
 import random { Rng }
-import ./cells { Field }
 import ./tests/plain { PlainWorld }
 import ./tests/plain_plan { PlainPlan, matches }
-import ./tests/random_game { random_recipes, schedule_of, snapshot, touched_by }
+import ./tests/random_game { random_recipes, schedule_of, snapshot }
 import ./tests/wide_records { Components, Part, Resources }
 import ./tests/workers { play_workers }
 
@@ -163,30 +162,6 @@ fn parts_of(table: Table<Components>) -> List<Text> {
 
 fn expect_shown(edit context: Context<Components, Resources>, expected: List<List<Entity>>) {
   expect context.tables().map(table => copy table.entities()) == expected
-}
-
-test "a system is lent only the columns that it declared" (seed: u64) {
-  var rng = random.new(seed), world = random_game.World(Resources {})
-  recipes = random_recipes(edit rng, 12)
-  var game = schedule_of(recipes)
-  var lookers = random_game.Schedule(recipes.map(recipe => System {
-    name: recipe.name,
-    run: expect_only_declared(_, recipe.queries),
-    queries: recipe.queries,
-  }))
-
-  for _ in 0..4 {
-    game.run_frame(edit world)
-    run_on_workers(edit lookers, edit world, edit rng)
-  }
-}
-
-fn expect_only_declared(edit context: Context<Components, Resources>, queries: List<Query>) {
-  for at, query in queries {
-    for part in Part.all.filter(each => not touched_by(query).has(each.name)) {
-      expect context.tables(at).all(table => table.columns.column(part.name).is_absent())
-    }
-  }
 }
 
 test "the stages, their order and the syncs are the plain version's" (seed: u64) {

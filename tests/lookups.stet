@@ -1,8 +1,11 @@
-// Looks up a component's value, for one row or one entity.
+// Looks up what a column holds, for the tests of any game.
 
 import ../cadence { Column, Entity, World }
-import ../cells { Fields }
+import ../cells { Field, Fields }
 import ../components { Columns }
+
+// A game can't ask this of a column that it didn't declare, since `is_present` would panic.
+pub fn is_lent<T: Copy + Owned>(column: Column<T>) -> Bool { not column.is_absent() }
 
 // Returns none if the column isn't there.
 pub fn value_at<T: Copy + Owned>(column: Column<T>, row: Size) -> T? {

@@ -3,6 +3,7 @@
 
 import cadence { Column, Entity, Query }
 import random { Rng }
+import ./lookups { is_lent }
 import ./wide_records { Components, Global, Part, Resources }
 
 pub type World = cadence.World<Components, Resources>
@@ -267,6 +268,8 @@ fn run(edit context: Context, recipe: Recipe) {
       for name in present(table.columns, written_by(query)) {
         for edit value in table.columns.column(name).write() { value = mix(value, hash) }
       }
+
+      expect_only_declared(table.columns, query)
     }
   }
 
@@ -275,6 +278,13 @@ fn run(edit context: Context, recipe: Recipe) {
 
 fn present(columns: Components, names: [Text]) -> List<Text> {
   names.filter(name => columns.column(name).is_present())
+}
+
+fn expect_only_declared(columns: Components, query: Query) {
+  touched = touched_by(query)
+  if Part.all.any(part => not touched.has(part.name) and is_lent(columns.column(part.name))) {
+    panic("a system was lent a column that it didn't declare")
+  }
 }
 
 fn defer_change(edit context: Context, change: Change, hash: u64) {
