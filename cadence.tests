@@ -2,7 +2,7 @@ import random { Rng }
 import ./tests/plain { PlainWorld }
 import ./tests/plain_plan { PlainPlan, matches }
 import ./tests/random_game { random_recipes, schedule_of, snapshot }
-import ./tests/wide_records { Components, Part, Resources }
+import ./tests/wide_records { Components, Resources, component_names }
 import ./tests/workers { play_workers }
 
 // Keeps several systems running, and finishes them in a random order. Whenever a worker is idle,
@@ -146,7 +146,7 @@ test "optional components change neither the tables that a query is shown nor th
   for _ in 0..3 { game.run_frame(edit world) }
   for query in recipes.flat_map(recipe => recipe.queries) {
     expected = world.tables
-      .filter(table => table.size() > 0 and matches(query, parts_of(table)))
+      .filter(table => table.size() > 0 and matches(query, components_of(table)))
       .map(table => copy table.entities())
     var schedule = random_game.Schedule([
       System { name: "look", run: expect_shown(_, expected), queries: [query] },
@@ -156,8 +156,8 @@ test "optional components change neither the tables that a query is shown nor th
   }
 }
 
-fn parts_of(table: Table<Components>) -> List<Text> {
-  Part.all.map(part => copy part.name).filter(name => table.columns.column(name).is_present())
+fn components_of(table: Table<Components>) -> List<Text> {
+  component_names.filter(name => table.columns.column(name).is_present())
 }
 
 fn expect_shown(edit context: Context<Components, Resources>, expected: List<List<Entity>>) {

@@ -1,27 +1,24 @@
 import random { Rng }
-import ./cadence { Column, Query, Schedule, System }
+import ./cadence { Query, Schedule, System }
 import ./tests/combinations { Components, Resources, batch_of, health_readers }
 import ./tests/courses
 import ./tests/panics { expect_panic }
 import ./tests/workers { play_workers }
 
-data Parts { mass: Column<Int> = Column() }
-data NoResources {}
+type Game { schedule: Schedule<Components, Resources>, world: World<Components, Resources> }
 
-type Game { schedule: Schedule<Parts, NoResources>, world: World<Parts, NoResources> }
+fn idle(edit _context: Context<Components, Resources>) {}
 
-fn idle(edit _context: Context<Parts, NoResources>) {}
+fn has_tables(world: World<Components, Resources>) -> Bool { not world.tables.is_empty() }
 
-fn has_tables(world: World<Parts, NoResources>) -> Bool { not world.tables.is_empty() }
-
-fn two_systems() -> List<System<Parts, NoResources>> {
-  ["a", "b"].map(name => System<Parts, NoResources> { name, run: idle })
+fn two_systems() -> List<System<Components, Resources>> {
+  ["a", "b"].map(name => System<Components, Resources> { name, run: idle })
 }
 
 // Its two systems share a stage, so a job that has both shows that a frame runs in turn.
 fn Game.new() -> Game {
-  var world = World<Parts, NoResources>(NoResources {})
-  world.spawn(Parts { mass: Column.of([1]) })
+  var world = World<Components, Resources>(Resources {})
+  world.spawn(batch_of(0))
   systems = two_systems().map(system => System { ..system, conditions: [has_tables] })
   Game { schedule: Schedule(systems), world }
 }
@@ -57,7 +54,7 @@ test "the first frame is spread, and the next expects as many workers as the las
 test "a frame that runs nothing doesn't count as having one worker" {
   var game = Game()
   _ = game.play(:slow, each(0, 2))
-  world = replace(edit game.world, World<Parts, NoResources>(NoResources {}))
+  world = replace(edit game.world, World<Components, Resources>(Resources {}))
   _ = game.play(:slow, 1)
   game.world = world
   expect game.play(:slow, 2) == "SS"
@@ -78,8 +75,8 @@ test "always_spread spreads every later frame" {
 
 test "a schedule that the tests make for a course takes it in every frame" {
   course = each(courses.Course.all)
-  var world = World<Parts, NoResources>(NoResources {})
-  var schedule = course.schedule(two_systems(), NoResources {})
+  var world = World<Components, Resources>(Resources {})
+  var schedule = course.schedule(two_systems(), Resources {})
   for _ in 0..40 {
     schedule.run_frame_with(edit world, frame => {
       expect (frame.course is :spread) == (course is :spread)
@@ -92,8 +89,8 @@ test "workers that give a frame back too early panic" {
   course = each(courses.Course.all)
   takes_job = each(false, true)
   expect_panic("before all of its systems had finished", () => {
-    var world = World<Parts, NoResources>(NoResources {})
-    var schedule = course.schedule(two_systems(), NoResources {})
+    var world = World<Components, Resources>(Resources {})
+    var schedule = course.schedule(two_systems(), Resources {})
     schedule.run_frame_with(edit world, frame => {
       if takes_job { _ = frame.start_next() }
       frame

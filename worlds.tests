@@ -2,7 +2,7 @@ import ./columns { Column }
 import ./commands { Commands }
 import ./tests/lookups { value_at }
 
-data Parts {
+data Components {
   mass: Column<u8> = Column(),
   heat: Column<u8> = Column(),
   name: Column<Text> = Column(),
@@ -17,8 +17,8 @@ fn column_of<T: Copy + Owned>(value: T?, count: Size) -> Column<T> {
   if value is some(item) { Column.of(List.filled(count, item)) } else { Column() }
 }
 
-fn Thing.batch(self, count: Size) -> Parts {
-  Parts {
+fn Thing.batch(self, count: Size) -> Components {
+  Components {
     mass: column_of(@mass, count),
     heat: column_of(@heat, count),
     name: column_of(@name, count),
@@ -27,21 +27,21 @@ fn Thing.batch(self, count: Size) -> Parts {
 
 fn Thing.is_empty(self) -> Bool { @mass is none and @heat is none and @name is none }
 
-fn look_up(world: World<Parts, NoResources>, entity: Entity) -> Thing? {
+fn look_up(world: World<Components, NoResources>, entity: Entity) -> Thing? {
   Location { table, row } = try world.find(entity)
-  Parts { mass, heat, name } = world.tables[table].columns
+  Components { mass, heat, name } = world.tables[table].columns
   expect world.tables[table].entities()[row] == entity
   Thing { mass: value_at(mass, row), heat: value_at(heat, row), name: value_at(name, row) }
 }
 
-type Part = mass | heat | name
+type Component = mass | heat | name
 type Count = Int where 0 <= it <= 3
 
 // A step's number picks one of the entities that have been made so far, even a deleted one.
-type Step = spawn(Thing, Count) | despawn(u8) | insert(u8, Thing) | remove(u8, Part)
+type Step = spawn(Thing, Count) | despawn(u8) | insert(u8, Thing) | remove(u8, Component)
 
 test "a world behaves like a Map whose keys are never reused" (steps: List<Step>) {
-  var world = World<Parts, NoResources>(NoResources {}), model = Map<Entity, Thing>()
+  var world = World<Components, NoResources>(NoResources {}), model = Map<Entity, Thing>()
   var known: List<Entity> = [Entity { index: 999_999, generation: 0 }]
   for step in steps {
     match step {
@@ -69,11 +69,11 @@ test "a world behaves like a Map whose keys are never reused" (steps: List<Step>
           }
         }
       }
-      :remove(pick, part) => {
+      :remove(pick, component) => {
         entity = known[pick % known.size]
-        expect world.remove(entity, part.name) == model.has(entity)
+        expect world.remove(entity, component.name) == model.has(entity)
         if edit model.get(entity) is some(thing) {
-          match part {
+          match component {
             :mass => thing.mass = none
             :heat => thing.heat = none
             :name => thing.name = none
@@ -103,13 +103,14 @@ fn PlainTables.take_out(edit self, entity: Entity) -> List<Bool>? {
   none
 }
 
-fn PlainTables.reshape(edit self, entity: Entity, keeps: fn(part: Size, had: Bool) -> Bool) {
+fn PlainTables.reshape(edit self, entity: Entity, keeps: fn(component: Size, had: Bool) -> Bool) {
   had = @take_out(entity) else return
-  @rows.get_or_insert(List.filled_by(had.size, part => keeps(part, had[part])), []).push(entity)
+  @rows.get_or_insert(List.filled_by(had.size, component => keeps(component, had[component])), [])
+    .push(entity)
 }
 
 test "tables and rows are in the plain version's order" (steps: List<Step>) {
-  var world = World<Parts, NoResources>(NoResources {}), plain = PlainTables {}
+  var world = World<Components, NoResources>(NoResources {}), plain = PlainTables {}
   var known: List<Entity> = [Entity { index: 999_999, generation: 0 }]
   for step in steps {
     match step {
@@ -124,11 +125,14 @@ test "tables and rows are in the plain version's order" (steps: List<Step>) {
       }
       :insert(pick, added) => if not added.is_empty() {
         world.insert(known[pick % known.size], added.batch(1))
-        plain.reshape(known[pick % known.size], (part, had) => had or added.kinds()[part])
+        plain.reshape(known[pick % known.size], (component, had) => had or added.kinds()[component])
       }
       :remove(pick, removed) => {
         world.remove(known[pick % known.size], removed.name)
-        plain.reshape(known[pick % known.size], (part, had) => had and part != Int(removed))
+        plain.reshape(
+          known[pick % known.size],
+          (component, had) => had and component != Int(removed),
+        )
       }
     }
 
@@ -136,12 +140,12 @@ test "tables and rows are in the plain version's order" (steps: List<Step>) {
   }
 }
 
-fn contents(world: World<Parts, NoResources>) -> List<List<(Entity, Thing?)>> {
+fn contents(world: World<Components, NoResources>) -> List<List<(Entity, Thing?)>> {
   world.tables.map(table => table.entities().map(entity => (entity, look_up(world, entity))))
 }
 
 test "buffered changes do what the same calls on the world would" (syncs: List<List<Step>>) {
-  var direct = World<Parts, NoResources>(NoResources {}), commands = Commands<Parts>(true)
+  var direct = World<Components, NoResources>(NoResources {}), commands = Commands<Components>(true)
   var deferred = copy direct, known: List<Entity> = [Entity { index: 999_999, generation: 0 }]
   for steps in syncs {
     for step in steps {
@@ -158,9 +162,9 @@ test "buffered changes do what the same calls on the world would" (syncs: List<L
           direct.insert(known[pick % known.size], added.batch(1))
           commands.insert(known[pick % known.size], added.batch(1))
         }
-        :remove(pick, part) => {
-          direct.remove(known[pick % known.size], part.name)
-          commands.remove(known[pick % known.size], part.name)
+        :remove(pick, component) => {
+          direct.remove(known[pick % known.size], component.name)
+          commands.remove(known[pick % known.size], component.name)
         }
       }
     }
@@ -171,10 +175,10 @@ test "buffered changes do what the same calls on the world would" (syncs: List<L
 }
 
 test "entities with the same components share a table" {
-  var world = World<Parts, NoResources>(NoResources {})
-  world.spawn(Parts { mass: Column.of([1]), heat: Column.of([2]) })
-  cold = world.spawn(Parts { mass: Column.of([3, 5]) })
-  world.insert(cold[0], Parts { heat: Column.of([4]) })
+  var world = World<Components, NoResources>(NoResources {})
+  world.spawn(Components { mass: Column.of([1]), heat: Column.of([2]) })
+  cold = world.spawn(Components { mass: Column.of([3, 5]) })
+  world.insert(cold[0], Components { heat: Column.of([4]) })
   expect world.tables.size == 2
   expect world.tables[0].columns.mass.read() == [1, 3]
   expect world.tables[1].columns.mass.read() == [5]

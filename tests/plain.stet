@@ -104,26 +104,27 @@ fn PlainWorld.run(edit self, recipe: Recipe) -> List<Deferred> {
 fn PlainWorld.apply(edit self, deferred: Deferred) {
   Deferred { change, hash, told } = deferred
   match change {
-    :spawn(parts, rows) => for row in 0..rows {
+    :spawn(components, rows) => for row in 0..rows {
       @lengthen_line(1)
       entity = @line.remove(0)
-      @create(entity, parts, hash, row)
+      @create(entity, components, hash, row)
     }
-    :build(parts, _) => for row, entity in told { @create(entity, parts, hash, row) }
+    :build(components, _) => for row, entity in told { @create(entity, components, hash, row) }
     :despawn(entity) => @despawn(entity)
-    :insert(entity, parts) => if edit @state.entities.get(entity) is some(values) {
-      for part in parts { values[part] = new_value(hash, part, 0) }
+    :insert(entity, components) => if edit @state.entities.get(entity) is some(values) {
+      for component in components { values[component] = new_value(hash, component, 0) }
     }
-    :remove(entity, part) => if edit @state.entities.get(entity) is some(values) {
-      _ = values.swap_remove(part)
+    :remove(entity, component) => if edit @state.entities.get(entity) is some(values) {
+      _ = values.swap_remove(component)
     }
     :attach(entity, owner) => @attach(entity, owner)
     :detach(entity) => @detach(entity)
   }
 }
 
-fn PlainWorld.create(edit self, entity: Entity, parts: [Text], hash: u64, row: Size) {
-  @state.entities[entity] = Map.of(parts, part => (part, new_value(hash, part, row)))
+fn PlainWorld.create(edit self, entity: Entity, components: [Text], hash: u64, row: Size) {
+  @state.entities[entity] =
+    Map.of(components, component => (component, new_value(hash, component, row)))
   @state.owners[entity] = none
   @state.owned[entity] = []
 }

@@ -2,8 +2,8 @@
 // package. A system's id is its position among the recipes.
 
 import cadence { Ambiguity, Query }
-import ./random_game { Recipe, part_set_count, parts_in, touched_by, written_by }
-import ./wide_records { Global, Part }
+import ./random_game { Recipe, combination_count, components_in, touched_by, written_by }
+import ./wide_records { Global, component_names }
 
 pub data PlainPlan {
   recipes: List<Recipe>,
@@ -96,7 +96,7 @@ pub fn PlainPlan.ambiguities(self) -> List<Ambiguity> {
       found.push(Ambiguity {
         first: a.name,
         second: b.name,
-        components: contested_parts(a, b),
+        components: contested_components(a, b),
         resources: contested_globals(a, b),
       })
     }
@@ -106,7 +106,7 @@ pub fn PlainPlan.ambiguities(self) -> List<Ambiguity> {
 }
 
 fn conflict(a: Recipe, b: Recipe) -> Bool {
-  not contested_globals(a, b).is_empty() or not contested_parts(a, b).is_empty()
+  not contested_globals(a, b).is_empty() or not contested_components(a, b).is_empty()
 }
 
 fn contested_globals(a: Recipe, b: Recipe) -> List<Text> {
@@ -115,33 +115,34 @@ fn contested_globals(a: Recipe, b: Recipe) -> List<Text> {
     .map(global => copy global.name)
 }
 
-fn contested_parts(a: Recipe, b: Recipe) -> List<Text> {
-  Part.all
-    .filter(part => spoils_part(a, b, part.name) or spoils_part(b, a, part.name))
-    .map(part => copy part.name)
+fn contested_components(a: Recipe, b: Recipe) -> List<Text> {
+  component_names.filter(name => spoils_component(a, b, name) or spoils_component(b, a, name))
 }
 
 fn spoils_global(writer: Recipe, other: Recipe, name: Str) -> Bool {
   writer.writes.has(name) and (other.reads.has(name) or other.writes.has(name))
 }
 
-// Whether one writes the part and the other touches it, on any entity that there could be.
-fn spoils_part(writer: Recipe, other: Recipe, part: Str) -> Bool {
+// Whether one writes the component and the other touches it, on any entity that there could be.
+fn spoils_component(writer: Recipe, other: Recipe, component: Str) -> Bool {
   writer.queries.any(
-    mine => written_by(mine).has(part)
+    mine => written_by(mine).has(component)
       and other.queries.any(
-        theirs => touched_by(theirs).has(part)
-          and all_part_sets.any(
-            parts => parts.has(part) and matches(mine, parts) and matches(theirs, parts)
+        theirs => touched_by(theirs).has(component)
+          and all_combinations.any(
+            components => components.has(component)
+              and matches(mine, components)
+              and matches(theirs, components)
           )
       )
   )
 }
 
-const all_part_sets: List<List<Text>> = List.filled_by(part_set_count, bits => parts_in(bits))
+const all_combinations: List<List<Text>> =
+  List.filled_by(combination_count, bits => components_in(bits))
 
 // Optional components have no say in this.
-pub fn matches(query: Query, parts: [Text]) -> Bool {
-  (query.reads + query.writes + query.having).all(part => parts.has(part))
-    and not query.lacking.any(part => parts.has(part))
+pub fn matches(query: Query, components: [Text]) -> Bool {
+  (query.reads + query.writes + query.having).all(component => components.has(component))
+    and not query.lacking.any(component => components.has(component))
 }

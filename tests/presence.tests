@@ -79,11 +79,11 @@ test "a system needs no declaration to ask about its own batch, or a column that
   expect world.resources.answers.read() == [true, false, false]
 }
 
-type Part = position | boost | health | armor
+type Component = position | boost | health | armor
 type Naming = unnamed | having | lacking | reads | writes | optional_reads | optional_writes
 
-fn Components.column(self, part: Part) -> edit Column<Int> {
-  match part {
+fn Components.column(self, component: Component) -> edit Column<Int> {
+  match component {
     :position => @position
     :boost => @boost
     :health => @health
@@ -95,15 +95,15 @@ fn Naming.is_declared(self) -> Bool { self is not :unnamed | :having | :lacking 
 
 fn query_of(namings: [Naming; 4]) -> Query {
   var query = Query {}
-  for part in Part.all {
-    match namings[Int(part)] {
+  for component in Component.all {
+    match namings[Int(component)] {
       :unnamed => {}
-      :having => query.having.push(part.name)
-      :lacking => query.lacking.push(part.name)
-      :reads => query.reads.push(part.name)
-      :writes => query.writes.push(part.name)
-      :optional_reads => query.optional_reads.push(part.name)
-      :optional_writes => query.optional_writes.push(part.name)
+      :having => query.having.push(component.name)
+      :lacking => query.lacking.push(component.name)
+      :reads => query.reads.push(component.name)
+      :writes => query.writes.push(component.name)
+      :optional_reads => query.optional_reads.push(component.name)
+      :optional_writes => query.optional_writes.push(component.name)
     }
   }
 
@@ -111,14 +111,14 @@ fn query_of(namings: [Naming; 4]) -> Query {
 }
 
 // In `every_combination`, the bits of an entity's index say which components it has.
-fn has(index: u32, part: Part) -> Bool { (index >> Int(part)) % 2 == 1 }
+fn has(index: u32, component: Component) -> Bool { (index >> Int(component)) % 2 == 1 }
 
 fn every_combination() -> World {
   var world = World(Resources {})
   all = Column.of(List.filled(16, 0))
   for entity in world.spawn(Components { position: all, boost: all, health: all, armor: all }) {
-    for part in Part.all {
-      if not has(entity.index, part) { world.remove(entity, part.name) }
+    for component in Component.all {
+      if not has(entity.index, component) { world.remove(entity, component.name) }
     }
   }
 
@@ -128,17 +128,17 @@ fn every_combination() -> World {
 // Assigning no column where none was lent changes nothing, so it's allowed.
 fn blank_undeclared(edit context: Context, namings: [Naming; 4]) {
   for edit table in context.tables() {
-    for part in Part.all {
-      if not namings[Int(part)].is_declared() { table.columns.column(part) = Column() }
+    for component in Component.all {
+      if not namings[Int(component)].is_declared() { table.columns.column(component) = Column() }
     }
   }
 }
 
-fn ask(edit context: Context, part: Part, pick: u8) {
+fn ask(edit context: Context, component: Component, pick: u8) {
   table = context.tables().get(pick % max(context.tables().size, 1)) else return
   context.resources.answers.write() = [
-    table.columns.column(part).is_present(),
-    has(table.entities()[0].index, part),
+    table.columns.column(component).is_present(),
+    has(table.entities()[0].index, component),
   ]
 }
 
@@ -151,7 +151,7 @@ fn answers_of(systems: [System], course: Course) -> List<Bool> {
 test "whatever ran before it, a system is told the truth of what it declared, and else panics" (
   earlier: [Naming; 4],
   namings: [Naming; 4],
-  part: Part,
+  component: Component,
   pick: u8,
   course: Course,
 ) {
@@ -159,14 +159,14 @@ test "whatever ran before it, a system is told the truth of what it declared, an
     System { name: "earlier", run: blank_undeclared(_, earlier), queries: [query_of(earlier)] },
     System {
       name: "ask",
-      run: ask(_, part, pick),
+      run: ask(_, component, pick),
       queries: [query_of(namings)],
       writes: ["answers"],
       after: ["earlier"],
     },
   ]
 
-  if namings[Int(part)].is_declared() {
+  if namings[Int(component)].is_declared() {
     expect answers_of(systems, course) is [told, truth] and told == truth
   } else {
     expect_panic(undeclared, () => { _ = answers_of(systems, course) })

@@ -4,7 +4,7 @@
 import cadence { Column, Entity, Query }
 import random { Rng }
 import ./lookups { is_lent }
-import ./wide_records { Components, Global, Part, Resources }
+import ./wide_records { Component, Components, Global, Resources, component_names }
 
 pub type World = cadence.World<Components, Resources>
 pub type Schedule = cadence.Schedule<Components, Resources>
@@ -28,11 +28,11 @@ pub data Recipe {
 pub fn Recipe.answers_to(self, name: Str) -> Bool { @name == name or @groups.has(name) }
 
 pub type Change =
-  | spawn(parts: List<Text>, rows: Size)
-  | build(parts: List<Text>, rows: Size)  // A numbered spawn, which `assembly` follows.
+  | spawn(components: List<Text>, rows: Size)
+  | build(components: List<Text>, rows: Size)  // A numbered spawn, which `assembly` follows.
   | despawn(Entity)
-  | insert(Entity, parts: List<Text>)
-  | remove(Entity, part: Text)
+  | insert(Entity, components: List<Text>)
+  | remove(Entity, component: Text)
   | attach(Entity, owner: Entity)
   | detach(Entity)
 
@@ -77,8 +77,8 @@ fn random_queries(edit rng: Rng) -> List<Query> {
   match rng.below(8) {
     0 => []
     1 | 2 => {
-      var first = random_query(edit rng, Part.all[1..])
-      var second = random_query(edit rng, Part.all[1..])
+      var first = random_query(edit rng, component_names[1..])
+      var second = random_query(edit rng, component_names[1..])
       first.having.push("c0")
       second.lacking.push("c0")
       [first, second]
@@ -86,12 +86,12 @@ fn random_queries(edit rng: Rng) -> List<Query> {
     3 | 4 => {
       var queries = List<Query>()
       for _ in 0..2 + rng.below(2) {
-        queries.push(yielding_to(random_query(edit rng, Part.all), queries))
+        queries.push(yielding_to(random_query(edit rng, component_names), queries))
       }
 
       queries
     }
-    else => [random_query(edit rng, Part.all)]
+    else => [random_query(edit rng, component_names)]
   }
 }
 
@@ -102,10 +102,10 @@ fn yielding_to(query: Query, others: [Query]) -> Query {
   optional = query.optional_reads + query.optional_writes
   Query {
     ..query,
-    reads: (query.reads + query.writes).filter(part => not written_by_others.has(part)),
-    writes: query.writes.filter(part => not touched_by_others.has(part)),
-    optional_reads: optional.filter(part => not written_by_others.has(part)),
-    optional_writes: query.optional_writes.filter(part => not touched_by_others.has(part)),
+    reads: (query.reads + query.writes).filter(name => not written_by_others.has(name)),
+    writes: query.writes.filter(name => not touched_by_others.has(name)),
+    optional_reads: optional.filter(name => not written_by_others.has(name)),
+    optional_writes: query.optional_writes.filter(name => not touched_by_others.has(name)),
   }
 }
 
@@ -115,21 +115,21 @@ pub fn touched_by(query: Query) -> List<Text> {
 
 pub fn written_by(query: Query) -> List<Text> { query.writes + query.optional_writes }
 
-fn random_query(edit rng: Rng, parts: [Part]) -> Query {
+fn random_query(edit rng: Rng, components: [Text]) -> Query {
   var query = Query {}
-  for part in parts {
+  for component in components {
     match rng.below(11) {
-      0 => query.reads.push(part.name)
-      1 => query.writes.push(part.name)
-      2 => query.having.push(part.name)
-      3 => query.lacking.push(part.name)
+      0 => query.reads.push(component)
+      1 => query.writes.push(component)
+      2 => query.having.push(component)
+      3 => query.lacking.push(component)
       else => {}
     }
 
-    // A part may be optional as well as required.
-    if query.lacking.has(part.name) { continue }
-    if rng.below(10) == 0 { query.optional_reads.push(part.name) }
-    if rng.below(20) == 0 { query.optional_writes.push(part.name) }
+    // A component may be optional as well as required.
+    if query.lacking.has(component) { continue }
+    if rng.below(10) == 0 { query.optional_reads.push(component) }
+    if rng.below(20) == 0 { query.optional_writes.push(component) }
   }
 
   query
@@ -150,8 +150,8 @@ pub fn hash_links(hash: u64, owner: Entity?, owned: [Entity]) -> u64 {
 }
 
 // The value of a new row. It differs from row to row, and from one component to the next.
-pub fn new_value(hash: u64, part: Str, row: Size) -> u64 {
-  mix(mix(hash, u64(row)), u64(part.bytes.sum(byte => Int(byte))))
+pub fn new_value(hash: u64, component: Str, row: Size) -> u64 {
+  mix(mix(hash, u64(row)), u64(component.bytes.sum(byte => Int(byte))))
 }
 
 pub fn Recipe.is_due(self, r0: u64) -> Bool { @conditions.all(salt => holds(salt, r0)) }
@@ -170,26 +170,29 @@ pub fn sought(hash: u64) -> List<Entity> {
 // matched.
 pub fn Recipe.changes(self, hash: u64, matched: [Entity]) -> List<Change> {
   if not @defers { return [] }
-  var changes: List<Change> = [:spawn(some_parts(hash), rows: Int(hash % 4))]
+  var changes: List<Change> = [:spawn(some_components(hash), rows: Int(hash % 4))]
   known = matched.sorted_by(each => each.index) + sought(hash)[..1]
   for entity in known {
     roll = hash_cell(entity, hash)
-    parts = some_parts(roll)
+    components = some_components(roll)
     match roll % 12 {
       0 => changes.push(:despawn(entity))
-      1 => changes.push(:insert(entity, parts))
-      2 => changes.push(:insert(entity, parts[..1]))
-      3 | 4 => changes.push(:remove(entity, parts[parts.size - 1]))
+      1 => changes.push(:insert(entity, components))
+      2 => changes.push(:insert(entity, components[..1]))
+      3 | 4 => changes.push(:remove(entity, components[components.size - 1]))
       5..=7 => changes.push(:attach(entity, known[Int(roll >> 32) % known.size]))
       8 => changes.push(:detach(entity))
       else => {}
     }
   }
 
-  changes.push(:spawn(some_parts(~hash), rows: Int(hash / 4 % 3)))
+  changes.push(:spawn(some_components(~hash), rows: Int(hash / 4 % 3)))
   if @asks_for_numbers {
     for roll in [mix(hash, 1), mix(hash, 2)] {
-      changes.insert(Int(roll >> 32) % changes.size, :build(some_parts(roll), rows: Int(roll % 5)))
+      changes.insert(
+        Int(roll >> 32) % changes.size,
+        :build(some_components(roll), rows: Int(roll % 5)),
+      )
     }
   }
 
@@ -204,12 +207,14 @@ pub fn assembly(told: [Entity]) -> List<Change> {
 }
 
 // Returns at least one.
-fn some_parts(roll: u64) -> List<Text> { parts_in(1 + Int(roll >> 16) % (part_set_count - 1)) }
+fn some_components(roll: u64) -> List<Text> {
+  components_in(1 + Int(roll >> 16) % (combination_count - 1))
+}
 
-pub const part_set_count = 1 << Part.all.size
+pub const combination_count = 1 << Component.all.size
 
-pub fn parts_in(bits: Size) -> List<Text> {
-  Part.all.filter(part => (bits >> Int(part)) % 2 == 1).map(part => copy part.name)
+pub fn components_in(bits: Size) -> List<Text> {
+  Component.all.filter(each => (bits >> Int(each)) % 2 == 1).map(each => copy each.name)
 }
 
 pub fn schedule_of(recipes: [Recipe]) -> Schedule {
@@ -282,32 +287,33 @@ fn present(columns: Components, names: [Text]) -> List<Text> {
 
 fn expect_only_declared(columns: Components, query: Query) {
   touched = touched_by(query)
-  if Part.all.any(part => not touched.has(part.name) and is_lent(columns.column(part.name))) {
+  if component_names.any(name => not touched.has(name) and is_lent(columns.column(name))) {
     panic("a system was lent a column that it didn't declare")
   }
 }
 
 fn defer_change(edit context: Context, change: Change, hash: u64) {
   match change {
-    :spawn(parts, rows) => context.commands.spawn(batch_of(parts, rows, hash))
-    :build(parts, rows) => {
-      told = context.commands.spawn_numbered(batch_of(parts, rows, hash))
+    :spawn(components, rows) => context.commands.spawn(batch_of(components, rows, hash))
+    :build(components, rows) => {
+      told = context.commands.spawn_numbered(batch_of(components, rows, hash))
 
       // allow(may-not-terminate): an assembly has no builds
       for step in assembly(told) { defer_change(edit context, step, hash) }
     }
     :despawn(entity) => context.commands.despawn(entity)
-    :insert(entity, parts) => context.commands.insert(entity, batch_of(parts, 1, hash))
-    :remove(entity, part) => context.commands.remove(entity, part)
+    :insert(entity, components) => context.commands.insert(entity, batch_of(components, 1, hash))
+    :remove(entity, component) => context.commands.remove(entity, component)
     :attach(entity, owner) => context.commands.attach(entity, owner)
     :detach(entity) => context.commands.detach(entity)
   }
 }
 
-fn batch_of(parts: [Text], rows: Size, hash: u64) -> Components {
+fn batch_of(components: [Text], rows: Size, hash: u64) -> Components {
   var batch = Components {}
-  for part in parts {
-    batch.column(part) = Column.of(List.filled_by(rows, row => new_value(hash, part, row)))
+  for component in components {
+    batch.column(component) =
+      Column.of(List.filled_by(rows, row => new_value(hash, component, row)))
   }
 
   batch
@@ -324,10 +330,9 @@ pub data Snapshot {
 pub fn snapshot(world: World) -> Snapshot {
   var entities = Map<Entity, Map<Text, u64>>()
   for table in world.tables {
-    parts = Part.all.filter(part => table.columns.column(part.name).is_present())
+    names = present(table.columns, component_names)
     for row, entity in table.entities() {
-      entities[entity] =
-        Map.of(parts, part => (copy part.name, table.columns.column(part.name).read()[row]))
+      entities[entity] = Map.of(names, name => (name, table.columns.column(name).read()[row]))
     }
   }
 

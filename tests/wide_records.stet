@@ -3,11 +3,13 @@
 
 import cadence { Column, Resource }
 
-pub type Part = c0 | c1 | c2 | c63 | c64 | c65
+pub type Component = c0 | c1 | c2 | c63 | c64 | c65
 pub type Global = r0 | r1 | r63 | r64 | r65
 
+pub const component_names: List<Text> = Component.all.map(component => copy component.name)
+
 pub fn Components.column(self, name: Str) -> edit Column<u64> {
-  match Part.from_name(name) else panic("no such part") {
+  match Component.from_name(name) else panic("no such component") {
     :c0 => @c0
     :c1 => @c1
     :c2 => @c2
