@@ -105,13 +105,13 @@ pub trait Fields: Copy + Owned edits, builds {
 every record of Field is Fields {
   fn names() -> List<Text> {
     var found = List<Text>()
-    for part in Self { found.push(part.name) }
+    for member in Self { found.push(member.name) }
     found
   }
 
   fn find_field(name: Str) -> Size? {
-    for part in Self {
-      if part.name == name { return part.index }
+    for member in Self {
+      if member.name == name { return member.index }
     }
 
     none
@@ -123,14 +123,14 @@ every record of Field is Fields {
 
   // Once a view's loans are over, anything that's left in it is a write that would be lost.
   fn expect_all_absent(self) {
-    for part in Self {
-      if not self[part].is_absent() { assigned_undeclared() }
+    for member in Self {
+      if not self[member].is_absent() { assigned_undeclared() }
     }
   }
 
   fn lend_field(edit self, field: Int, edit view: Self, loan: Loan) {
     match field {
-      for part in Self => self[part].lend(edit view[part], loan)
+      for member in Self => self[member].lend(edit view[member], loan)
       else => no_such_field()
     }
   }

@@ -1,10 +1,10 @@
 // The changes to entities that a system buffers until the next sync.
 
+import ./bits { Word }
 import ./cells { Fields, Resource }
 import ./components { Columns }
 import ./entities { Directory, Entity }
 import ./lanes { Lane }
-import ./signatures { Word }
 import ./worlds { World, component_number, expect_one_row }
 
 // A `signature` says where one starts in the buffer's `signatures`.
@@ -166,7 +166,7 @@ internal fn Commands.apply<C: Columns, R: Fields>(edit self, edit world: World<C
           for at, bits in added { buffer.values.change_rows(Word { at, bits }, :drop_last) }
         }
       }
-      :remove(entity, component) => world.remove_numbered(entity, component)
+      :remove(entity, component) => world.remove_component(entity, component)
       :attach(part, owner) => world.attach(part, owner)
       :detach(part) => world.detach(part)
     }

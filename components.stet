@@ -1,8 +1,8 @@
 // Reaches the columns in a game's record of components by their numbers.
 
+import ./bits { Word, bit }
 import ./cells { Field, Fields, Seal, no_such_field, unsealed }
 import ./columns { Change, ColumnLoan, Rows }
-import ./signatures { Word, bit }
 import ./worlds { Table }
 
 // With at most this many components, a row is moved by testing the bit of each. Before a loop over
@@ -62,29 +62,29 @@ every record of Rows is Columns {
 
   fn rows_in(self, field: Int) -> Size? {
     match field {
-      for part in Self => self[part].row_count()
+      for column in Self => self[column].row_count()
       else => no_such_field()
     }
   }
 
   fn measure(edit self, edit signature: List<u64>) -> Size {
     var tally = Tally {}
-    for part in Self {
-      self[part].hide_if_absent()
-      if self[part].row_count() is some(rows) { tally.add(part.index, rows) }
-      if ends_word(part.index, Self.facts.size) { signature.push(tally.take_bits()) }
+    for column in Self {
+      self[column].hide_if_absent()
+      if self[column].row_count() is some(rows) { tally.add(column.index, rows) }
+      if ends_word(column.index, Self.facts.size) { signature.push(tally.take_bits()) }
     }
 
     tally.rows()
   }
 
   fn hide_all(edit self) {
-    for part in Self { self[part].hide() }
+    for column in Self { self[column].hide() }
   }
 
   fn declare_optional(field: Int, edit views: [Table<Self>]) {
     match field {
-      for part<F> in Self => for edit view in views { view.columns[part] = F.absent() }
+      for column<F> in Self => for edit view in views { view.columns[column] = F.absent() }
       else => no_such_field()
     }
   }
@@ -122,7 +122,7 @@ every record of Rows is Columns {
     }
 
     match field {
-      for part in Self => home.columns[part].lend_rows(edit view.columns[part], loan, seal)
+      for column in Self => home.columns[column].lend_rows(edit view.columns[column], loan, seal)
       else => no_such_field()
     }
   }
@@ -140,9 +140,9 @@ every record of Rows is Columns {
 
     var seal = first_seal
     match field {
-      for part in Self => {
+      for column in Self => {
         for at, id in ids {
-          if not homes[id].columns[part].pass(edit views[at].columns[part], unsealed, seal) {
+          if not homes[id].columns[column].pass(edit views[at].columns[column], unsealed, seal) {
             return at
           }
 
@@ -167,12 +167,12 @@ every record of Rows is Columns {
 
     var seal = first_seal
     match field {
-      for part in Self => {
+      for column in Self => {
         for at, id in ids {
-          edit view = views[at].columns[part]
+          edit view = views[at].columns[column]
           edit home = homes[id]
           if step == 0 and not view.holds(home.rows) { return at }
-          if not view.pass(edit home.columns[part], seal, unsealed) { return at }
+          if not view.pass(edit home.columns[column], seal, unsealed) { return at }
           seal = seal +% step
         }
       }
@@ -184,75 +184,75 @@ every record of Rows is Columns {
 
   fn change_rows(edit self, columns: Word, change: Change) {
     columns.each(field => match field {
-      for part in Self => self[part].change(change)
+      for column in Self => self[column].change(change)
       else => no_such_field()
     })
   }
 
   fn drop_rows(edit self, columns: Word, row: u32) {
     if Self.facts.size <= max_scanned {
-      for part in Self {
-        if columns.bits & bit(part.index) != 0 { self[part].drop_row(row) }
+      for column in Self {
+        if columns.bits & bit(column.index) != 0 { self[column].drop_row(row) }
       }
 
       return
     }
 
     columns.each(field => match field {
-      for part in Self => self[part].drop_row(row)
+      for column in Self => self[column].drop_row(row)
       else => no_such_field()
     })
   }
 
   fn move_rows(edit self, columns: Word, row: u32, edit to: Self) {
     if Self.facts.size <= max_scanned {
-      for part in Self {
-        if columns.bits & bit(part.index) != 0 { self[part].move_row(row, edit to[part]) }
+      for column in Self {
+        if columns.bits & bit(column.index) != 0 { self[column].move_row(row, edit to[column]) }
       }
 
       return
     }
 
     columns.each(field => match field {
-      for part in Self => self[part].move_row(row, edit to[part])
+      for column in Self => self[column].move_row(row, edit to[column])
       else => no_such_field()
     })
   }
 
   fn move_last_rows(edit self, columns: Word, edit to: Self) {
     if Self.facts.size <= max_scanned {
-      for part in Self {
-        if columns.bits & bit(part.index) != 0 { self[part].move_last(edit to[part]) }
+      for column in Self {
+        if columns.bits & bit(column.index) != 0 { self[column].move_last(edit to[column]) }
       }
 
       return
     }
 
     columns.each(field => match field {
-      for part in Self => self[part].move_last(edit to[part])
+      for column in Self => self[column].move_last(edit to[column])
       else => no_such_field()
     })
   }
 
   fn move_many_rows(edit self, columns: Word, count: Size, edit to: Self) {
     columns.each(field => match field {
-      for part in Self => self[part].move_many(count, edit to[part])
+      for column in Self => self[column].move_many(count, edit to[column])
       else => no_such_field()
     })
   }
 
   fn move_all_rows(edit self, columns: Word, edit to: Self) {
     columns.each(field => match field {
-      for part in Self => _ = self[part].move_all(edit to[part])
+      for column in Self => _ = self[column].move_all(edit to[column])
       else => no_such_field()
     })
   }
 
   fn pour(edit self, edit signature: List<u64>, edit to: Self) -> Size {
     var tally = Tally {}
-    for part in Self {
-      if self[part].move_all(edit to[part]) is some(rows) { tally.add(part.index, rows) }
-      if ends_word(part.index, Self.facts.size) { signature.push(tally.take_bits()) }
+    for column in Self {
+      if self[column].move_all(edit to[column]) is some(rows) { tally.add(column.index, rows) }
+      if ends_word(column.index, Self.facts.size) { signature.push(tally.take_bits()) }
     }
 
     tally.rows()

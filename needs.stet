@@ -3,7 +3,8 @@
 // A frame goes through all of this, mostly in order, so it's packed into a few lists.
 
 import ./access { Access, Filter, Usage }
-import ./signatures { Signatures, bit, components_in, sketch_of }
+import ./bits { bit }
+import ./signatures { Signatures, components_in, sketch_of }
 import ./table_sets { TableSet }
 
 // Where a Usage is in `fields`: its reads, and then its writes.

@@ -2,20 +2,7 @@
 //
 // A signature has a bit for each component in the game, in as many words as that takes.
 
-import masks
-
-// Some of the 64 components that one word of a signature stands for.
-internal data Word { at: Size, bits: u64 }
-
-internal inline fn Word.each(self, visit: fn(component: Int)) {
-  var rest = @bits
-  while rest != 0 {
-    visit(@at * 64 + masks.first_set_bit(rest))
-    rest = masks.clear_first_set_bit(rest)
-  }
-}
-
-internal fn bit(component: Size) -> u64 { u64(1) << (component % 64) }
+import ./bits { Word, bit }
 
 internal fn components_in(signature: [u64]) -> List<Size> {
   var found = List<Size>()
@@ -35,12 +22,12 @@ internal fn sketch_of(fields: [Size]) -> u64 {
   sketch
 }
 
-// Numbers signatures in the order that they're added.
+// Gives signatures their tables' ids, in the order that they're added.
 internal type Signatures {
   internal readonly width: Size,
   internal readonly words: List<u64> = [],  // All of the signatures, end to end.
   internal readonly count: Size = 0,
-  slots: List<u32?> = [none],  // A hash table of their numbers, which is at most half full.
+  slots: List<u32?> = [none],  // A hash table of their ids, which is at most half full.
 }
 
 internal fn Signatures.new(width: Size) -> Signatures { Signatures { width } }
@@ -69,11 +56,11 @@ inline fn Signatures.slot_for(self, signature: [u64]) -> Size {
   for word in signature { hash = mix(hash ^ word) }
   last = @slots.size - 1
   var slot = Int(hash >> 32) & last
-  while @slots[slot] is some(id) and not @is_numbered(signature, id) { slot = (slot + 1) & last }
+  while @slots[slot] is some(id) and not @has_id(signature, id) { slot = (slot + 1) & last }
   slot
 }
 
-inline fn Signatures.is_numbered(self, signature: [u64], id: u32) -> Bool {
+inline fn Signatures.has_id(self, signature: [u64], id: u32) -> Bool {
   for at, word in signature {
     if @words[id * signature.size + at] != word { return false }
   }

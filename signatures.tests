@@ -1,6 +1,6 @@
 expect components_in([0b101, 0, u64(1) << 63]) == [0, 2, 191]
 
-test "signatures are numbered as a list that's searched from the start would" (
+test "signatures get the ids that a list that's searched from the start would give" (
   pairs: List<(u8, u64)>,
 ) {
   var signatures = Signatures(2), plain = List<(u8, u64)>()

@@ -3,7 +3,7 @@
 // A query may match thousands of tables that have all been emptied. So a set has a bit for each
 // table, and a summary with a bit for each word of those, which passes over 4,096 tables at a time.
 
-import ./signatures { Word, bit }
+import ./bits { Word, bit }
 
 internal type TableSet { words: List<u64> = [], summary: List<u64> = [] }
 

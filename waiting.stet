@@ -6,6 +6,7 @@
 // finishes.
 
 import bitset { BitSet }
+import ./bits { bit }
 import ./watchers { Watchers }
 
 internal type WaitGraph { internal readonly size: Size, row_size: Size, rows: List<u64> }
@@ -76,8 +77,6 @@ internal spec fn WaitGraph.has_wait(self, later: Int, earlier: Int) -> Bool {
 spec fn row_has(rows: [u64], row_size: Int, row: Int, column: Int) -> Bool {
   has_bit(rows.get(row * row_size + column / 64) else 0, column % 64)
 }
-
-fn bit(node: Size) -> u64 { u64(1) << (node % 64) }
 
 // It's kept from frame to frame, so that its lists are allocated once. An unfinished node is either
 // ready, running or watching another.

@@ -3,11 +3,12 @@
 
 part places, proofs/worlds
 
+import ./bits { Word, bit }
 import ./cells { Fields, Loan, Resource }
 import ./columns { Column }
 import ./components { Columns }
 import ./entities { Directory, Entity, Location }
-import ./signatures { Signatures, Word, bit }
+import ./signatures { Signatures }
 import ./table_sets { TableSet }
 
 // A table gives its room back once that's four times its rows, and this many more. So a small table
@@ -257,10 +258,10 @@ pub fn World.remove(edit self, entity: Entity, component: Str) -> ignorable Bool
   claim @revives_nothing(old self)
   claim @keeps_links(old self)
 
-  @remove_numbered(entity, component_number<C>(component))
+  @remove_component(entity, component_number<C>(component))
 }
 
-internal fn World.remove_numbered(edit self, entity: Entity, component: Size) -> ignorable Bool {
+internal fn World.remove_component(edit self, entity: Entity, component: Size) -> ignorable Bool {
   claim if (old self).is_consistent() { @is_consistent() }
   claim if (old self).is_consistent() { @reshapes_only(old self, entity) }
   claim @revives_nothing(old self)
