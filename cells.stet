@@ -83,13 +83,13 @@ internal spec fn Resource.contents(self) -> T? {
 // A field of a game's record of components or of resources.
 pub trait Field: Copy + Owned {
   internal absent() -> Self uses nothing
-  internal is_absent(self) -> Bool uses nothing
+  internal has_value(self) -> Bool uses nothing
   internal lend(edit self, edit view: Self, loan: Loan) uses nothing
 }
 
 pub Resource<T: Copy + Owned> is Field {
   fn absent() -> Resource<T> { Resource { cell: :absent } }
-  fn is_absent(self) -> Bool { @cell is :absent }
+  fn has_value(self) -> Bool { @cell is not :absent }
   fn lend(edit self, edit view: Resource<T>, loan: Loan) { @cell.lend(edit view.cell, loan) }
 }
 
@@ -98,7 +98,7 @@ pub trait Fields: Copy + Owned edits, builds {
   internal names() -> List<Text> uses nothing
   internal find_field(name: Str) -> Size? uses nothing
   internal all_absent() -> Self uses nothing
-  internal expect_all_absent(self) uses nothing
+  internal expect_no_lost_write(self) uses nothing
   internal lend_field(edit self, field: Int, edit view: Self, loan: Loan) uses nothing
 }
 
@@ -122,9 +122,9 @@ every record of Field is Fields {
   }
 
   // Once a view's loans are over, anything that's left in it is a write that would be lost.
-  fn expect_all_absent(self) {
+  fn expect_no_lost_write(self) {
     for member in Self {
-      if not self[member].is_absent() { assigned_undeclared() }
+      if self[member].has_value() { assigned_undeclared() }
     }
   }
 

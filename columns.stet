@@ -1,11 +1,15 @@
 // Columns, and how the world lends them and moves their rows.
 //
-// Every table and batch has a Column for each component in the game, and most of those are absent.
+// A column is in one of three states:
+// - It's present if it has values.
+// - It's absent if the entities don't have its component.
+// - It's hidden if it has no values, and can't say whether the entities have its component. That's
+//   how a system sees a column that it didn't declare, and what's left when values are taken out.
+//
+// Every table and batch has a Column for each component in the game, and few of those are present.
 // So a Column is small, and one that has no values is quick to pass over.
 
-import ./cells {
-  Field, Loan, Seal, assigned_undeclared, not_writable, replaced_read_only, unsealed,
-}
+import ./cells { Field, Loan, Seal, not_writable, replaced_read_only, unsealed }
 
 // One step in lending a column from its home in the world to a system's view of it. Readers that
 // may overlap have to share it. Otherwise it's cheaper to hand it over.
@@ -21,8 +25,8 @@ type Store<T: Copy + Owned> =
 
 // One component's values, with a row for each entity of a table.
 //
-// With no store it's hidden, as it is from a system whose query doesn't read or write it. Most of
-// the columns that a frame checks are hidden, and `none` is the quickest case to test for.
+// A hidden column has no store. Most of the columns that a frame checks or drops are hidden, and
+// `none` is quicker for both than a case of Store, which would add an eighth to an idle frame.
 pub type Column<T: Copy + Owned> { store: Store<T>? }
 
 // Returns the column of a component that the entities don't have.
@@ -36,11 +40,11 @@ pub inline fn Column.of(take values: List<T>) -> Column<T> {
 // Whether the table has this component. For a column that a system is shown, or a copy of one, it
 // panics unless the query reads or writes the component, optionally or not.
 pub fn Column.is_present(self) -> Bool {
-  if @store is none {
+  if @is_hidden() {
     panic("asked whether a component is there, but it wasn't declared as read or written")
   }
 
-  @store is not some(:absent)
+  @has_value()
 }
 
 // Returns the values. It panics if the column isn't present.
@@ -54,7 +58,7 @@ pub fn Column.read(self) -> [T] {
   }
 }
 
-// Returns the values, of which an absent column has none.
+// Returns the values, or an empty list if the column isn't present.
 internal spec fn Column.contents(self) -> [T] {
   match @store {
     some(:held(_, values)) => values.value
@@ -69,7 +73,7 @@ internal spec fn Column.contents(self) -> [T] {
 pub fn Column.write(edit self) -> edit [T] { @list() }
 
 internal fn Column.list(edit self) -> edit List<T> {
-  if @store is not some(:held(0, _)) { @make_writable() }
+  if not (@store is some(:held(seal, _)) and seal == unsealed) { @make_writable() }
   @held()
 }
 
@@ -97,7 +101,7 @@ fn unshared<T: Copy + Owned>(take store: Store<T>?) -> Box<List<T>> {
 pub Column<T: Copy + Owned> is Field {
   fn absent() -> Column<T> { Column() }
 
-  fn is_absent(self) -> Bool { @store is none | some(:absent) }
+  fn has_value(self) -> Bool { not @is_hidden() and @store is not some(:absent) }
 
   // This is for a Column that's used as a resource, which is never hidden.
   fn lend(edit self, edit view: Column<T>, loan: Loan) {
@@ -108,65 +112,24 @@ pub Column<T: Copy + Owned> is Field {
       :end_write => @lend_rows(edit view, :take_back, unsealed)
     }
 
-    if @store is none { @store = :absent }
-    if view.store is none { view.store = :absent }
+    if @is_hidden() { @store = :absent }
+    if view.is_hidden() { view.store = :absent }
   }
 }
 
-// A field of a game's record of components. Removing a row moves the last one into its place.
-pub trait Rows: Field {
-  internal row_count(self) -> Size? uses nothing
-  internal hide(edit self) uses nothing
-  internal hide_if_absent(edit self) uses nothing
+// How a component's column is lent.
+pub trait Lendable: Field {
   internal lend_rows(edit self, edit view: Self, loan: ColumnLoan, seal: Seal) uses nothing
 
   // These two are the usual case of a loan, and return false if it has to be left to `lend_rows`.
   internal holds(self, rows: u32) -> Bool uses nothing
   internal pass(edit self, edit to: Self, old_seal: Seal, new_seal: Seal) -> Bool uses nothing
-  internal change(edit self, change: Change) uses nothing
 
-  // These three need columns that aren't shared.
-  internal drop_row(edit self, row: u32) uses nothing
-  internal move_row(edit self, row: u32, edit to: Self) uses nothing
-  internal move_last(edit self, edit to: Self) uses nothing
-
-  // Does `move_last` that many times, and frees the list if that empties it.
-  internal move_many(edit self, count: Size, edit to: Self) uses nothing
-
-  // Appends all of the rows, and returns how many there were, or none if the column is absent.
-  // `to` may be absent.
-  internal move_all(edit self, edit to: Self) -> Size? uses nothing
+  internal is_hidden(self) -> Bool uses nothing
+  internal hide_if_absent(edit self) uses nothing
 }
 
-// The rarer changes to a column. `create` replaces it with an empty one.
-internal type Change =
-  | drop_last
-  | make_last(row: u32)
-  | reverse
-  | unshare
-  | reserve(more: Size)
-  | shrink
-  | create
-
-pub Column<T: Copy + Owned> is Rows {
-  fn row_count(self) -> Size? {
-    if @is_absent() { none } else { @read().size }
-  }
-
-  inline fn hide(edit self) {
-    if @store is none { return }
-    @hide_if_absent()
-    if @store is not none { assigned_undeclared() }
-  }
-
-  inline fn hide_if_absent(edit self) {
-    store = @store.take() else return
-    match take store {
-      :absent => {}
-      other => @store = other
-    }
-  }
-
+pub Column<T: Copy + Owned> is Lendable {
   fn lend_rows(edit self, edit view: Column<T>, loan: ColumnLoan, seal: Seal) {
     match loan {
       :share => {
@@ -202,6 +165,52 @@ pub Column<T: Copy + Owned> is Rows {
     swap(edit @store, edit to.store)
     if edit to.store is some(:held(moved, _)) { moved = new_seal }
     true
+  }
+
+  inline fn is_hidden(self) -> Bool { @store is none }
+
+  // Taking the store and putting it back is quicker than assigning `none`, which makes a call to
+  // drop it.
+  inline fn hide_if_absent(edit self) {
+    store = @store.take() else return
+    match take store {
+      :absent => {}
+      other => @store = other
+    }
+  }
+}
+
+// A field of a game's record of components. Removing a row moves the last one into its place.
+pub trait Rows: Lendable {
+  internal row_count(self) -> Size? uses nothing
+  internal change(edit self, change: Change) uses nothing
+
+  // These three need columns that aren't shared.
+  internal drop_row(edit self, row: u32) uses nothing
+  internal move_row(edit self, row: u32, edit to: Self) uses nothing
+  internal move_last(edit self, edit to: Self) uses nothing
+
+  // Does `move_last` that many times, and frees the list if that empties it.
+  internal move_many(edit self, count: Size, edit to: Self) uses nothing
+
+  // Appends all of the rows, and returns how many there were, or none if the column isn't present.
+  // It leaves the column hidden. `to` may be absent.
+  internal move_all(edit self, edit to: Self) -> Size? uses nothing
+}
+
+// The rarer changes to a column. `create` replaces it with an empty one.
+internal type Change =
+  | drop_last
+  | make_last(row: u32)
+  | reverse
+  | unshare
+  | reserve(more: Size)
+  | shrink
+  | create
+
+pub Column<T: Copy + Owned> is Rows {
+  fn row_count(self) -> Size? {
+    if @has_value() { @read().size } else { none }
   }
 
   fn change(edit self, change: Change) {

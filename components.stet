@@ -1,8 +1,8 @@
 // Reaches the columns in a game's record of components by their numbers.
 
 import ./bits { Word, bit }
-import ./cells { Field, Fields, Seal, no_such_field, unsealed }
-import ./columns { Change, ColumnLoan, Rows }
+import ./cells { Field, Fields, Seal, assigned_undeclared, no_such_field, unsealed }
+import ./columns { Change, ColumnLoan, Lendable, Rows }
 import ./worlds { Table }
 
 // With at most this many components, a row is moved by testing the bit of each. Before a loop over
@@ -17,12 +17,14 @@ pub trait Columns: Fields edits {
   internal rows_in(self, field: Int) -> Size? uses nothing
 
   // Appends a batch's signature, and returns its number of rows. It panics if the batch is bad.
-  // The absent columns are left hidden, so that the batch is quick to drop.
-  internal measure(edit self, edit signature: List<u64>) -> Size uses nothing
+  internal measure(self, edit signature: List<u64>) -> Size uses nothing
 
-  // Hides each column of a view. It panics if one has values, since once the loans are over, those
-  // are a write that would be lost.
-  internal hide_all(edit self) uses nothing
+  // Hidden columns are quicker to drop, so this also pays for a batch that's about to be used up.
+  internal hide_absent(edit self) uses nothing
+
+  // Does `expect_no_lost_write` and `hide_absent` in one pass, since a frame needs both for each
+  // table that each system was shown.
+  internal check_and_hide(edit self) uses nothing
 
   // Lets a system ask about this column of each view, which is absent unless it's then lent.
   internal declare_optional(field: Int, edit views: [Table<Self>]) uses nothing
@@ -67,10 +69,9 @@ every record of Rows is Columns {
     }
   }
 
-  fn measure(edit self, edit signature: List<u64>) -> Size {
+  fn measure(self, edit signature: List<u64>) -> Size {
     var tally = Tally {}
     for column in Self {
-      self[column].hide_if_absent()
       if self[column].row_count() is some(rows) { tally.add(column.index, rows) }
       if ends_word(column.index, Self.facts.size) { signature.push(tally.take_bits()) }
     }
@@ -78,8 +79,17 @@ every record of Rows is Columns {
     tally.rows()
   }
 
-  fn hide_all(edit self) {
-    for column in Self { self[column].hide() }
+  inline fn hide_absent(edit self) {
+    for column in Self { self[column].hide_if_absent() }
+  }
+
+  fn check_and_hide(edit self) {
+    for column in Self {
+      if not self[column].is_hidden() {
+        self[column].hide_if_absent()
+        if not self[column].is_hidden() { assigned_undeclared() }
+      }
+    }
   }
 
   fn declare_optional(field: Int, edit views: [Table<Self>]) {

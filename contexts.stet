@@ -1,7 +1,7 @@
 // What a running system can reach, which is only what it declared, and who owns what.
 
 import ./cells { Field, Fields, Loan, Resource, Seal, seal_of, unsealed }
-import ./columns { Column, ColumnLoan, Rows }
+import ./columns { Column, ColumnLoan, Lendable }
 import ./components { Columns }
 import ./commands { Commands }
 import ./entities { Directory, Entity, Location }
@@ -122,14 +122,14 @@ internal fn Context.give_back(
     seal => :end_read(seal),
     :end_write,
   )
-  @resources.expect_all_absent()
+  @resources.expect_no_lost_write()
   edit homes = world.tables_to_lend()
   for at, query in needs.queries_of(system) {
     edit view = @views[at]
     view.close_tables(edit homes, is_exclusive)
     reading: ColumnLoan = if is_exclusive { :take_back } else { :end_share }
     _ = view.lend_columns(needs, query, edit homes, reading, :take_back)
-    for edit table in view.tables[..view.lent.size] { table.columns.hide_all() }
+    for edit table in view.tables[..view.lent.size] { table.columns.check_and_hide() }
   }
 }
 
@@ -170,7 +170,7 @@ fn View.open_tables(edit self, edit homes: [Table<C>], is_exclusive: Bool) {
 
 fn View.add_spare(edit self) {
   var columns = C.all_absent()
-  columns.hide_all()
+  columns.hide_absent()
   @tables.push(Table { id: 0, rows: 0, members: Column(), columns })
 }
 

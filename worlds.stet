@@ -88,6 +88,7 @@ pub fn World.spawn(edit self, take batch: C) -> ignorable List<Entity> {
 
   var signature = @given.take()
   signature.clear()
+  batch.hide_absent()
   count = batch.measure(edit signature)
   id = @add_entities(
     signature,
@@ -219,6 +220,7 @@ pub fn World.insert(edit self, entity: Entity, take batch: C) -> ignorable Bool 
 
   var added = @given.take()
   added.clear()
+  batch.hide_absent()
   expect_one_row(batch.measure(edit added))
   is_alive =
     @add_components(entity, added, (columns, edit to) => batch.move_all_rows(columns, edit to))

@@ -5,7 +5,7 @@ import ../cells { Field, Fields }
 import ../components { Columns }
 
 // A game can't ask this of a column that it didn't declare, since `is_present` would panic.
-pub fn is_lent<T: Copy + Owned>(column: Column<T>) -> Bool { not column.is_absent() }
+pub fn is_lent<T: Copy + Owned>(column: Column<T>) -> Bool { column.has_value() }
 
 // Returns none if the column isn't there.
 pub fn value_at<T: Copy + Owned>(column: Column<T>, row: Size) -> T? {
