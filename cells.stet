@@ -3,24 +3,14 @@
 // Threads can't share a value that changes. So a writer is handed the value itself, and gives it
 // back when it has finished, while readers share one frozen value. Neither copies any items.
 
+import ./loans { Loan, Seal }
+
 // A value may be megabytes of fixed array, so it stays in one Box, and only that changes hands.
 type Cell<T: Copy + Owned> =
   | absent
   | owned(Box<T>)
   | shared(Frozen<Box<T>>)          // The world's own value, as readers left it.
   | borrowed(Seal, Frozen<Box<T>>)  // A reader's share of that.
-
-// A value that may only be read carries a seal, which differs from one loan to the next. So a
-// system that puts some other value in its place is caught, even if that one was read-only too.
-internal type Seal = u32
-
-internal const unsealed: Seal = 0
-
-// Seals are odd, so none is `unsealed`. They start over after 2^31 loans.
-internal fn seal_of(loan_number: Int) -> Seal { u32.wrap(loan_number) <<% 1 | 1 }
-
-// One step in lending a value from its home in the world to a system's view of it.
-internal type Loan = begin_read(Seal) | end_read(Seal) | begin_write | end_write
 
 fn Cell.read(self) -> read T {
   match self {

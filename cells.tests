@@ -1,4 +1,5 @@
 import ./columns { Column }
+import ./loans { unsealed }
 
 data Ship is Fields { hull: Column<Int>, name: Resource<Text> }
 

@@ -9,11 +9,8 @@
 // Every table and batch has a Column for each component in the game, and few of those are present.
 // So a Column is small, and one that has no values is quick to pass over.
 
-import ./cells { Field, Loan, Seal, not_writable, replaced_read_only, unsealed }
-
-// One step in lending a column from its home in the world to a system's view of it. Readers that
-// may overlap have to share it. Otherwise it's cheaper to hand it over.
-internal type ColumnLoan = share | end_share | hand_over | take_back
+import ./cells { Field, assigned_undeclared, not_writable, replaced_read_only }
+import ./loans { ColumnLoan, Loan, Seal, unsealed }
 
 // No case holds a value inline, or every loan and every batch would grow with the value's size.
 type Store<T: Copy + Owned> =
@@ -46,6 +43,8 @@ pub fn Column.is_present(self) -> Bool {
 
   @has_value()
 }
+
+inline fn Column.is_hidden(self) -> Bool { @store is none }
 
 // Returns the values. It panics if the column isn't present.
 pub fn Column.read(self) -> [T] {
@@ -125,8 +124,10 @@ pub trait Lendable: Field {
   internal holds(self, rows: u32) -> Bool uses nothing
   internal pass(edit self, edit to: Self, old_seal: Seal, new_seal: Seal) -> Bool uses nothing
 
-  internal is_hidden(self) -> Bool uses nothing
   internal hide_if_absent(edit self) uses nothing
+
+  // Does the same to a view whose loans are over, and panics if it has values, which would be lost.
+  internal check_and_hide(edit self) uses nothing
 }
 
 pub Column<T: Copy + Owned> is Lendable {
@@ -142,10 +143,10 @@ pub Column<T: Copy + Owned> is Lendable {
       :end_share => if not (view.store.take() is some(:borrowed(found, _)) and found == seal) {
         replaced_read_only()
       }
-      :hand_over => if not @pass(edit view, unsealed, seal) {
+      :hand_over => if not @lend_quickly(edit view, loan, seal) {
         view.store = :held(seal, unshared(@store.take()))
       }
-      :take_back => if not view.pass(edit self, seal, unsealed) {
+      :take_back => if not @lend_quickly(edit view, loan, seal) {
         if seal != unsealed and not (view.store is some(:held(found, _)) and found == seal) {
           replaced_read_only()
         }
@@ -167,8 +168,6 @@ pub Column<T: Copy + Owned> is Lendable {
     true
   }
 
-  inline fn is_hidden(self) -> Bool { @store is none }
-
   // Taking the store and putting it back is quicker than assigning `none`, which makes a call to
   // drop it.
   inline fn hide_if_absent(edit self) {
@@ -177,6 +176,37 @@ pub Column<T: Copy + Owned> is Lendable {
       :absent => {}
       other => @store = other
     }
+  }
+
+  inline fn check_and_hide(edit self) {
+    if @is_hidden() { return }
+    @hide_if_absent()
+    if not @is_hidden() { assigned_undeclared() }
+  }
+}
+
+// Does `lend_rows` with no call in the usual case. That's slower for a caller that has to choose
+// among all of a game's components.
+internal inline fn Column.lend_inline(
+  edit self,
+  edit view: Column<T>,
+  loan: ColumnLoan,
+  seal: Seal,
+) {
+  if not @lend_quickly(edit view, loan, seal) { @lend_rows(edit view, loan, seal) }
+}
+
+// Returns false unless it's the usual case, where a list just changes hands.
+inline fn Column.lend_quickly(
+  edit self,
+  edit view: Column<T>,
+  loan: ColumnLoan,
+  seal: Seal,
+) -> Bool {
+  match loan {
+    :hand_over => @pass(edit view, unsealed, seal)
+    :take_back => view.pass(edit self, seal, unsealed)
+    :share | :end_share => false
   }
 }
 

@@ -1,8 +1,9 @@
 // Reaches the columns in a game's record of components by their numbers.
 
 import ./bits { Word, bit }
-import ./cells { Field, Fields, Seal, assigned_undeclared, no_such_field, unsealed }
-import ./columns { Change, ColumnLoan, Lendable, Rows }
+import ./cells { Field, Fields, no_such_field }
+import ./columns { Change, Lendable, Rows }
+import ./loans { ColumnLoan, Seal, Seals, unsealed }
 import ./worlds { Table }
 
 // With at most this many components, a row is moved by testing the bit of each. Before a loop over
@@ -36,7 +37,7 @@ pub trait Columns: Fields edits {
     ids: [u32],
     edit views: [Table<Self>],
     loan: ColumnLoan,
-    first_seal: Seal,
+    seals: Seals,
   ) uses nothing
 
   // Does the same for one table.
@@ -84,12 +85,7 @@ every record of Rows is Columns {
   }
 
   fn check_and_hide(edit self) {
-    for column in Self {
-      if not self[column].is_hidden() {
-        self[column].hide_if_absent()
-        if not self[column].is_hidden() { assigned_undeclared() }
-      }
-    }
+    for column in Self { self[column].check_and_hide() }
   }
 
   fn declare_optional(field: Int, edit views: [Table<Self>]) {
@@ -105,18 +101,16 @@ every record of Rows is Columns {
     ids: [u32],
     edit views: [Table<Self>],
     loan: ColumnLoan,
-    first_seal: Seal,
+    seals: Seals,
   ) {
-    step: Seal = if first_seal == unsealed { 0 } else { 2 }
     done = match loan {
-      :hand_over => hand_over_held(field, edit homes, ids, edit views, first_seal, step)
-      :take_back => take_back_held(field, edit homes, ids, edit views, first_seal, step)
+      :hand_over => hand_over_held(field, edit homes, ids, edit views, seals)
+      :take_back => take_back_held(field, edit homes, ids, edit views, seals)
       :share | :end_share => 0
     }
 
     for at in done..ids.size {
-      seal = first_seal +% u32.wrap(at) *% step
-      Self.lend_one(field, edit homes[ids[at]], edit views[at], loan, seal)
+      Self.lend_one(field, edit homes[ids[at]], edit views[at], loan, seals.at(at))
     }
   }
 
@@ -137,26 +131,23 @@ every record of Rows is Columns {
     }
   }
 
-  // These two choose the field once for all of the tables, and return how many they dealt with.
+  // These two are a frame's busiest loops, so they choose the field and the direction once for all
+  // of the tables. They stop at one that isn't the usual case, and return how many they dealt with.
   fn hand_over_held(
     field: Int,
     edit homes: [Table<Self>],
     ids: [u32],
     edit views: [Table<Self>],
-    first_seal: Seal,
-    step: Seal,
+    take seals: Seals,
   ) -> Size {
     require views.size == ids.size
 
-    var seal = first_seal
     match field {
       for column in Self => {
         for at, id in ids {
-          if not homes[id].columns[column].pass(edit views[at].columns[column], unsealed, seal) {
-            return at
-          }
-
-          seal = seal +% step
+          edit view = views[at].columns[column]
+          if not homes[id].columns[column].pass(edit view, unsealed, seals.first) { return at }
+          seals.advance()
         }
       }
       else => no_such_field()
@@ -170,20 +161,18 @@ every record of Rows is Columns {
     edit homes: [Table<Self>],
     ids: [u32],
     edit views: [Table<Self>],
-    first_seal: Seal,
-    step: Seal,
+    take seals: Seals,
   ) -> Size {
     require views.size == ids.size
 
-    var seal = first_seal
     match field {
       for column in Self => {
         for at, id in ids {
           edit view = views[at].columns[column]
           edit home = homes[id]
-          if step == 0 and not view.holds(home.rows) { return at }
-          if not view.pass(edit home.columns[column], seal, unsealed) { return at }
-          seal = seal +% step
+          if seals.allow_writing() and not view.holds(home.rows) { return at }
+          if not view.pass(edit home.columns[column], seals.first, unsealed) { return at }
+          seals.advance()
         }
       }
       else => no_such_field()

@@ -1,10 +1,11 @@
 // What a running system can reach, which is only what it declared, and who owns what.
 
-import ./cells { Field, Fields, Loan, Resource, Seal, seal_of, unsealed }
-import ./columns { Column, ColumnLoan, Lendable }
+import ./cells { Field, Fields, Resource }
+import ./columns { Column }
 import ./components { Columns }
 import ./commands { Commands }
 import ./entities { Directory, Entity, Location }
+import ./loans { ColumnLoan, Direction, Ledger, Steps, unsealed }
 import ./needs { Needs, Packed, QueryNeeds, SystemNeeds }
 import ./worlds { Table, World }
 
@@ -15,7 +16,7 @@ pub type Context<C: Columns, R: Fields> {
   pub readonly links: Links,
   views: List<View<C>>,  // One for each query, and then spares.
   query_count: Size,
-  // No two runs have the same. Their loans are numbered from here, starting with the resources.
+  // The ledger's count as the run began. No two runs have the same.
   internal readonly first_loan: Int = 0,
 }
 
@@ -30,7 +31,6 @@ pub fn Links.parts_of(self, entity: Entity) -> List<Entity> { @directory.read().
 type View<C: Columns> {
   lent: List<u32> = [],         // The ids of the matching tables that aren't empty.
   tables: List<Table<C>> = [],  // One for each that's lent, and then spares.
-  first_loan: Int = 0,          // Its columns' loans are numbered from here, for their seals.
 }
 
 // Returns the tables that match one of the system's queries, given its position in `queries`.
@@ -70,44 +70,36 @@ internal fn Context.give_back_directory(edit self, edit world: World<C, R>) {
   world.lend_directory(edit @links.directory, :end_read(unsealed))
 }
 
-// `loans` counts all that have ever been made. If no other system or query can need the same
-// columns meanwhile, the loans are exclusive, and even those that are only read are handed over.
+// `is_exclusive` says that no other system or query can need the same columns meanwhile.
 internal fn Context.borrow(
   edit self,
   needs: Needs,
   system: SystemNeeds,
   edit world: World<C, R>,
-  edit loans: Int,
+  edit ledger: Ledger,
   is_exclusive: Bool,
 ) {
-  @first_loan = loans
-  @lend_resources(
-    needs,
-    system.resources,
-    edit world.resources,
-    seal => :begin_read(seal),
-    :begin_write,
-  )
-  loans += max(needs.reads(system.resources).size, 1)
+  @first_loan = ledger.count
+  @lend_resources(needs, system.resources, edit world.resources, edit ledger, :out)
   @query_count = system.query_count
   while @views.size < @query_count { @views.push(View<C> {}) }
+  steps = Steps(:out, is_exclusive)
   for at, query in needs.queries_of(system) {
     edit view = @views[at]
-    view.first_loan = loans
     view.lent.clear()
     query.tables.each_shared(world.occupied, id => view.lent.push(id))
     edit homes = world.tables_to_lend()
-    view.open_tables(edit homes, is_exclusive)
+    view.open_tables(edit homes, edit ledger, steps.reading)
     for field in needs.touched(query.optional) {
       C.declare_optional(field, edit view.tables[..view.lent.size])
     }
 
-    reading: ColumnLoan = if is_exclusive { :hand_over } else { :share }
-    loans = view.lend_columns(needs, query, edit homes, reading, :hand_over)
+    view.lend_columns(needs, query, edit homes, edit ledger, steps)
   }
 }
 
-// It panics if the system assigned to a field that it didn't declare as written.
+// It panics if the system assigned to a field that it didn't declare as written. It has to go
+// through the loans in the same order as `borrow`.
 internal fn Context.give_back(
   edit self,
   needs: Needs,
@@ -115,20 +107,15 @@ internal fn Context.give_back(
   edit world: World<C, R>,
   is_exclusive: Bool,
 ) {
-  @lend_resources(
-    needs,
-    system.resources,
-    edit world.resources,
-    seal => :end_read(seal),
-    :end_write,
-  )
+  var ledger = Ledger(@first_loan)
+  @lend_resources(needs, system.resources, edit world.resources, edit ledger, :back)
   @resources.expect_no_lost_write()
   edit homes = world.tables_to_lend()
+  steps = Steps(:back, is_exclusive)
   for at, query in needs.queries_of(system) {
     edit view = @views[at]
-    view.close_tables(edit homes, is_exclusive)
-    reading: ColumnLoan = if is_exclusive { :take_back } else { :end_share }
-    _ = view.lend_columns(needs, query, edit homes, reading, :take_back)
+    view.close_tables(edit homes, edit ledger, steps.reading)
+    view.lend_columns(needs, query, edit homes, edit ledger, steps)
     for edit table in view.tables[..view.lent.size] { table.columns.check_and_hide() }
   }
 }
@@ -138,33 +125,30 @@ inline fn Context.lend_resources(
   needs: Needs,
   usage: Packed,
   edit home: R,
-  reading: fn(Seal) -> Loan,
-  writing: Loan,
+  edit ledger: Ledger,
+  direction: Direction,
 ) {
+  seals = ledger.add_run(needs.reads(usage).size)
   for at, field in needs.reads(usage) {
-    home.lend_field(field, edit @resources, reading(seal_of(@first_loan + at)))
+    home.lend_field(field, edit @resources, direction.for_reading(seals.at(at)))
   }
 
-  for field in needs.writes(usage) { home.lend_field(field, edit @resources, writing) }
+  for field in needs.writes(usage) {
+    home.lend_field(field, edit @resources, direction.for_writing())
+  }
 }
 
 // Gives the view a table, with its entities, for each one that's lent.
-fn View.open_tables(edit self, edit homes: [Table<C>], is_exclusive: Bool) {
+fn View.open_tables(edit self, edit homes: [Table<C>], edit ledger: Ledger, loan: ColumnLoan) {
   while @tables.size < @lent.size { @add_spare() }
+  seals = ledger.add_reads(@lent.size)
   for at, id in @lent {
     edit home = homes[id]
     edit table = @tables[at]
     table.id = id
     table.rows = home.rows
-    seal = seal_of(@first_loan + at)
-    if not (is_exclusive and home.members.pass(edit table.members, unsealed, seal)) {
-      if not is_exclusive { home.is_shared = true }
-      home.members.lend_rows(
-        edit table.members,
-        if is_exclusive { :hand_over } else { :share },
-        seal,
-      )
-    }
+    if loan is :share { home.is_shared = true }
+    home.members.lend_inline(edit table.members, loan, seals.at(at))
   }
 }
 
@@ -174,46 +158,39 @@ fn View.add_spare(edit self) {
   @tables.push(Table { id: 0, rows: 0, members: Column(), columns })
 }
 
-fn View.close_tables(edit self, edit homes: [Table<C>], is_exclusive: Bool) {
+fn View.close_tables(edit self, edit homes: [Table<C>], edit ledger: Ledger, loan: ColumnLoan) {
+  seals = ledger.add_reads(@lent.size)
   for at, id in @lent {
     edit table = @tables[at]
     edit home = homes[id]
     if table.id != id { panic("a system moved one of its tables") }
-    seal = seal_of(@first_loan + at)
-    if not (is_exclusive and table.members.pass(edit home.members, seal, unsealed)) {
-      home.members.lend_rows(
-        edit table.members,
-        if is_exclusive { :take_back } else { :end_share },
-        seal,
-      )
-    }
+    home.members.lend_inline(edit table.members, loan, seals.at(at))
   }
 }
 
-// Takes one step in the loan of each column, and returns the number that comes after theirs.
+// Takes one step in the loan of each column.
 inline fn View.lend_columns(
   edit self,
   needs: Needs,
   query: QueryNeeds,
   edit homes: [Table<C>],
-  reading: ColumnLoan,
-  writing: ColumnLoan,
-) -> Int {
-  var next = @first_loan + @lent.size
-  if @lent.is_empty() { return next }
+  edit ledger: Ledger,
+  steps: Steps,
+) {
+  if @lent.is_empty() { return }
   edit views = @tables[..@lent.size]
   for field in needs.reads(query.columns) {
-    C.lend_columns(field, edit homes, @lent, edit views, reading, seal_of(next))
-    next += @lent.size
+    seals = ledger.add_reads(@lent.size)
+    C.lend_columns(field, edit homes, @lent, edit views, steps.reading, seals)
   }
 
   for field in needs.writes(query.columns) {
-    C.lend_columns(field, edit homes, @lent, edit views, writing, unsealed)
-    next += @lent.size
+    seals = ledger.add_writes(@lent.size)
+    C.lend_columns(field, edit homes, @lent, edit views, steps.writing, seals)
   }
 
-  if query.optional.is_empty() { return next }
-  @lend_optional_columns(needs, query.optional, edit homes, reading, writing, next)
+  if query.optional.is_empty() { return }
+  @lend_optional_columns(needs, query.optional, edit homes, edit ledger, steps)
 }
 
 // Does the same for each optional column that's there. The others stay absent in the view, so
@@ -223,26 +200,20 @@ fn View.lend_optional_columns(
   needs: Needs,
   optional: Packed,
   edit homes: [Table<C>],
-  reading: ColumnLoan,
-  writing: ColumnLoan,
-  first_loan: Int,
-) -> Int {
-  var next = first_loan
+  edit ledger: Ledger,
+  steps: Steps,
+) {
   for field in needs.reads(optional) {
     for at, id in @lent {
       if not needs.table_has(id, field, C.signature_width()) { continue }
-      C.lend_one(field, edit homes[id], edit @tables[at], reading, seal_of(next))
-      next += 1
+      C.lend_one(field, edit homes[id], edit @tables[at], steps.reading, ledger.add_reads(1).first)
     }
   }
 
   for field in needs.writes(optional) {
     for at, id in @lent {
       if not needs.table_has(id, field, C.signature_width()) { continue }
-      C.lend_one(field, edit homes[id], edit @tables[at], writing, unsealed)
-      next += 1
+      C.lend_one(field, edit homes[id], edit @tables[at], steps.writing, ledger.add_writes(1).first)
     }
   }
-
-  next
 }

@@ -5,6 +5,7 @@ import ./components { Columns }
 import ./commands { Commands, Numbering }
 import ./contexts { Context }
 import ./lanes { Lane, assign_lanes }
+import ./loans { Ledger }
 import ./needs { Needs }
 import ./plans { Plan }
 import ./worlds { World }
@@ -14,7 +15,7 @@ internal type Engine<C: Columns, R: Fields> {
   runners: List<Runner<C, R>?>,  // A system's is none while it's out as a Run.
   needs: Needs,
   idle_contexts: List<Box<Context<C, R>>> = [],
-  internal readonly loans: Int = 0,  // How many loans it has ever made.
+  internal readonly ledger: Ledger = Ledger(),  // It counts every loan that has ever been made.
 }
 
 type Runner<C: Columns, R: Fields> {
@@ -68,12 +69,12 @@ internal fn Engine.end(edit self, edit world: World<C, R>) { swap(edit @world, e
 
 // How many loans the frame would make if no table filled or emptied.
 internal fn Engine.foresee_loans(self, should_run: [Bool]) -> Size {
-  var loans = 0
+  var ledger = Ledger()
   for id, system in @needs.systems {
-    if should_run[id] { loans += @needs.foresee_loans(system, @world.occupied) }
+    if should_run[id] { ledger.foresee(@needs, system, @world.occupied) }
   }
 
-  loans
+  ledger.count
 }
 
 // No other system may be running.
@@ -84,7 +85,7 @@ internal fn Engine.run_in_turn(edit self, systems: [Size]) {
     edit runner = @runners[system] else panic("a system starts once in a frame")
     needed = @needs.systems[system]
     is_exclusive = not needed.has_overlap
-    context.borrow(@needs, needed, edit @world, edit @loans, is_exclusive)
+    context.borrow(@needs, needed, edit @world, edit @ledger, is_exclusive)
     runner.run_in(edit context)
     context.give_back(@needs, needed, edit @world, is_exclusive)
   }
@@ -106,7 +107,7 @@ internal fn Engine.start(edit self, system: Size) -> Run<C, R> {
   runner = @runners[system].take() else panic("a system starts once in a frame")
   var context = @take_context()
   context.borrow_directory(edit @world)
-  context.borrow(@needs, @needs.systems[system], edit @world, edit @loans, is_exclusive: false)
+  context.borrow(@needs, @needs.systems[system], edit @world, edit @ledger, is_exclusive: false)
   Run { system, runner, context }
 }
 

@@ -22,7 +22,7 @@ fn count_loans(queries: [Query], reads: [Text] = [], writes: [Text] = []) -> (Si
   engine.begin(edit world)
   foreseen = engine.foresee_loans([true])
   if each(false, true) { engine.run_in_turn([0]) } else { engine.finish(engine.start(0)) }
-  (foreseen, engine.loans)
+  (foreseen, engine.ledger.count)
 }
 
 test "a run counts a loan for each resource that it only reads, and at least one" {

@@ -75,7 +75,7 @@ internal fn Frame.begin(edit self, edit world: World<C, R>, take should_run: Lis
   }
 
   @idle_engine().begin(edit world)
-  @loans_before = @idle_engine().loans
+  @loans_before = @idle_engine().ledger.count
   Choice { spreads, is_timed } = @choose(should_run)
   if is_timed {
     loans = @idle_engine().foresee_loans(should_run) + @unforeseen_loans
@@ -110,7 +110,7 @@ internal fn Frame.end(edit self, edit world: World<C, R>) {
 
   @idle_engine().end(edit world)
   if @hourglass.take() is some(hourglass) and @workers is :several {
-    loans = @idle_engine().loans - @loans_before
+    loans = @idle_engine().ledger.count - @loans_before
     if hourglass.was_long(loans) is some(was_long) {
       @pacer.learn(@should_run, was_spread: @course is :spread, was_long)
     } else {

@@ -76,17 +76,6 @@ internal fn Needs.queries_of(self, system: SystemNeeds) -> [QueryNeeds] {
   @queries[system.first_query..][..system.query_count]
 }
 
-// How many loans a system would take from these tables, if they had all of its optional components.
-internal fn Needs.foresee_loans(self, system: SystemNeeds, occupied: TableSet) -> Size {
-  var loans = max(@reads(system.resources).size, 1)
-  for query in @queries_of(system) {
-    per_table = 1 + @touched(query.columns).size + @touched(query.optional).size
-    query.tables.each_shared(occupied, _ => loans += per_table)
-  }
-
-  loans
-}
-
 // The table itself can't say, since a column that's been handed over is absent from it too. `width`
 // is the number of words in a signature.
 internal fn Needs.table_has(self, id: u32, component: Size, width: Size) -> Bool {

@@ -4,10 +4,11 @@
 part places, proofs/worlds
 
 import ./bits { Word, bit }
-import ./cells { Fields, Loan, Resource }
+import ./cells { Fields, Resource }
 import ./columns { Column }
 import ./components { Columns }
 import ./entities { Directory, Entity, Location }
+import ./loans { Loan }
 import ./signatures { Signatures }
 import ./table_sets { TableSet }
 
