@@ -102,7 +102,7 @@ pub fn Schedule.ambiguities(self) -> List<Ambiguity> { find_ambiguities(@frame.p
 
 // Makes every later frame follow the wait graph, even where running its systems in turn seems
 // faster.
-pub fn Schedule.always_spread(edit self) { @frame.always_spreads = true }
+pub fn Schedule.always_spread(edit self) { @frame.always_spread() }
 
 // Runs one frame on at most `max_threads` threads, of which one is the caller's. The others are the
 // runtime's workers, which are started once and kept for later frames.

@@ -1,4 +1,6 @@
 // A frame that's under way. The workers take turns with it, between one job and the next.
+//
+// This decides which systems may start. Whether the frame is spread is up to pacing.stet.
 
 import ./cells { Fields }
 import ./components { Columns }
@@ -7,7 +9,7 @@ import ./engines { Engine, Run }
 import ./frame_rules {
   has_nothing_to_start, is_idle, is_waiting, keeps_waits, moves_only, runs_no_clash,
 }
-import ./pacing { Choice, Grain, Hourglass, Pacer }
+import ./pacing { Grain, Pacer }
 import ./plans { Plan, is_active }
 import ./waiting { Progress }
 import ./worlds { World }
@@ -18,13 +20,7 @@ pub type Frame<C: Columns, R: Fields> {
   course: Course = :spread,
   progress: Progress,
   should_run: List<Bool> = [],
-  jobs_out: Size = 0,  // Not counting a grain.
-  workers: Workers = :unknown,
   pacer: Pacer,
-  hourglass: Hourglass? = none,  // Only a frame that's being timed has one.
-  loans_before: Int = 0,         // The engine's count as the frame began.
-  unforeseen_loans: Int = 0,     // An allowance for tables that fill during a frame.
-  internal always_spreads: Bool = false,
 }
   claim @progress.follows(@plan.graph)
   claim @course is :spread or is_idle(@progress)
@@ -32,9 +28,6 @@ pub type Frame<C: Columns, R: Fields> {
   claim keeps_waits(@plan, @progress, @should_run)
 
 internal spec fn Frame.is_between_frames(self) -> Bool { is_idle(@progress) }
-
-// There are several if a job was asked for while another was out.
-type Workers = unknown | one | several
 
 // A frame either follows the wait graph, with a job for each system, or has one job for each stage.
 type Course = spread | in_turn(next_stage: Size)
@@ -64,6 +57,8 @@ internal fn Frame.new(take plan: Plan, bodies: [fn(edit Context<C, R>)]) -> Fram
   Frame { plan, engine, progress, pacer }
 }
 
+internal fn Frame.always_spread(edit self) { @pacer.always_spreads = true }
+
 // Takes the world until `end` gives it back.
 internal fn Frame.begin(edit self, edit world: World<C, R>, take should_run: List<Bool>) {
   proved require @is_between_frames()
@@ -75,28 +70,11 @@ internal fn Frame.begin(edit self, edit world: World<C, R>, take should_run: Lis
   }
 
   @idle_engine().begin(edit world)
-  @loans_before = @idle_engine().ledger.count
-  Choice { spreads, is_timed } = @choose(should_run)
-  if is_timed {
-    loans = @idle_engine().foresee_loans(should_run) + @unforeseen_loans
-    @hourglass = Hourglass(should_run.count(runs => runs), loans)
-  }
-
+  engine = @idle_engine()
+  spreads = @pacer.begin_frame(should_run, engine.ledger, () => engine.foresee_loans(should_run))
   @course = if spreads { :spread } else { :in_turn(0) }
   if @course is :spread { @progress.begin(@plan.graph, @plan.active_nodes(should_run)) }
   @should_run = should_run
-}
-
-// It expects the workers that the last frame had.
-fn Frame.choose(edit self, should_run: [Bool]) -> Choice {
-  if @always_spreads { return Choice { spreads: true, is_timed: false } }
-  last_workers = @workers
-  if should_run.has(true) { @workers = :one }  // A frame with no jobs shows nothing about them.
-  match last_workers {
-    :unknown => Choice { spreads: true, is_timed: false }
-    :one => Choice { spreads: false, is_timed: false }
-    :several => @pacer.choose(should_run)
-  }
 }
 
 internal fn Frame.end(edit self, edit world: World<C, R>) {
@@ -109,14 +87,7 @@ internal fn Frame.end(edit self, edit world: World<C, R>) {
   }
 
   @idle_engine().end(edit world)
-  if @hourglass.take() is some(hourglass) and @workers is :several {
-    loans = @idle_engine().ledger.count - @loans_before
-    if hourglass.was_long(loans) is some(was_long) {
-      @pacer.learn(@should_run, was_spread: @course is :spread, was_long)
-    } else {
-      @unforeseen_loans += loans - hourglass.expected_loans
-    }
-  }
+  @pacer.end_frame(@should_run, @idle_engine().ledger, was_spread: @course is :spread)
 }
 
 fn Frame.is_done(self) -> Bool {
@@ -152,16 +123,9 @@ pub fn Frame.start_next(edit self) -> Job<C, R>? {
     if result is some(job) { job.work.node() } else { none },
   )
 
-  if edit @hourglass is some(hourglass) { hourglass.note_request(@jobs_out) }
-  if @jobs_out > 0 {
-    @workers = :several
-    if edit @hourglass is some(hourglass) and hourglass.next_grain() is some(grain) {
-      return Job { work: :grain(grain) }
-    }
-  }
-
+  if @pacer.note_request() is some(grain) { return Job { work: :grain(grain) } }
   work = try (if @course is :spread { @next_system() } else { @next_stage() })
-  @jobs_out += 1
+  @pacer.note_start()
   Job { work }
 }
 
@@ -250,6 +214,7 @@ pub fn Job.run(take self) -> Outcome<C, R> {
   Outcome { work: take @work }
 }
 
+// Only the tests call this, to see what a worker was given.
 internal fn Job.systems(self) -> List<Size> {
   match @work {
     :system(_, run) => [run.system]
@@ -263,10 +228,9 @@ pub fn Frame.finish(edit self, take outcome: Outcome<C, R>) {
   claim if (old outcome).work.node() is some(node) { not @progress.is_unfinished(node) }
   claim @course == old @course and @should_run == old @should_run and identical(@plan, old @plan)
 
-  if edit @hourglass is some(hourglass) { hourglass.note_finish() }
-  if outcome.work is not :grain(_) { @jobs_out -= 1 }
+  if outcome.work is not :grain(_) { @pacer.note_finish() }
   match take outcome.work {
-    :grain(grain) => if edit @hourglass is some(hourglass) { hourglass.land(grain) }
+    :grain(grain) => @pacer.land(grain)
     :system(node, run) => {
       @idle_engine().finish(run)
       @progress.finish(@plan.graph, node)

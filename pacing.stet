@@ -5,6 +5,8 @@
 // has no clock, which would need a grant, so a spare worker does the timing with an hourglass.
 // None of this affects a frame's result.
 
+import ./loans { Ledger }
+
 // Roughly how long a frame has to be before spreading it pays, as measured on a four-core server.
 const frame_ns = 20_000
 const system_ns = 1_000
@@ -24,10 +26,87 @@ const max_retry_interval = 250
 // sooner would wake a worker several times as often in a game with many conditions.
 const max_missed_checks = 8
 
+// A frame tells its pacer when it begins and ends, and of each job that's asked for or finished.
+internal type Pacer {
+  internal always_spreads: Bool = false,
+  workers: Workers = :unknown,
+  history: History,
+  unforeseen_loans: Int = 0,     // An allowance for tables that fill during a frame.
+  // These are about the frame that's under way.
+  jobs_out: Size = 0,            // Not counting a grain.
+  hourglass: Hourglass? = none,  // Only a frame that's being timed has one.
+  loans_before: Int = 0,         // The ledger's count as the frame began.
+}
+
+// There are several if a job was asked for while another was out.
+type Workers = unknown | one | several
+
+internal fn Pacer.new(system_count: Size) -> Pacer { Pacer { history: History(system_count) } }
+
+// Returns whether to spread the frame. `foresee_loans` is slow, so only a timed frame calls it.
+internal fn Pacer.begin_frame(
+  edit self,
+  should_run: [Bool],
+  ledger: Ledger,
+  foresee_loans: fn() -> Size,
+) -> Bool {
+  @loans_before = ledger.count
+  Choice { spreads, is_timed } = @choose(should_run)
+  if is_timed {
+    @hourglass = Hourglass(should_run.count(runs => runs), foresee_loans() + @unforeseen_loans)
+  }
+
+  spreads
+}
+
+// It expects the workers that the last frame had.
+fn Pacer.choose(edit self, should_run: [Bool]) -> Choice {
+  if @always_spreads { return Choice { spreads: true, is_timed: false } }
+  last_workers = @workers
+  if should_run.has(true) { @workers = :one }  // A frame with no jobs shows nothing about them.
+  match last_workers {
+    :unknown => Choice { spreads: true, is_timed: false }
+    :one => Choice { spreads: false, is_timed: false }
+    :several => @history.choose(should_run)
+  }
+}
+
+// Notes that a worker has asked for a job. If it's a spare one, it may get a grain instead.
+internal fn Pacer.note_request(edit self) -> Grain? {
+  if edit @hourglass is some(hourglass) { hourglass.note_request(@jobs_out) }
+  if @jobs_out == 0 { return none }
+  @workers = :several
+  edit hourglass = @hourglass else return none
+  hourglass.next_grain()
+}
+
+// These two are for any job but a grain.
+internal fn Pacer.note_start(edit self) { @jobs_out += 1 }
+
+internal fn Pacer.note_finish(edit self) {
+  if edit @hourglass is some(hourglass) { hourglass.note_finish() }
+  @jobs_out -= 1
+}
+
+internal fn Pacer.land(edit self, grain: Grain) {
+  if edit @hourglass is some(hourglass) { hourglass.land(grain) }
+}
+
+internal fn Pacer.end_frame(edit self, should_run: [Bool], ledger: Ledger, was_spread: Bool) {
+  hourglass = @hourglass.take() else return
+  if @workers is not :several { return }
+  loans = ledger.count - @loans_before
+  if hourglass.was_long(loans) is some(was_long) {
+    @history.learn(should_run, was_spread, was_long)
+  } else {
+    @unforeseen_loans += loans - hourglass.expected_loans
+  }
+}
+
 // It runs out in about the time that makes a frame worth spreading, if the frame makes the loans
 // that were expected.
-internal type Hourglass {
-  internal readonly expected_loans: Size,
+type Hourglass {
+  expected_loans: Size,
   left_ns: Int,
   grain_ns: Size = first_grain_ns,
   is_falling: Bool = false,
@@ -39,12 +118,12 @@ internal type Hourglass {
 // Its sand goes back to the hourglass only so that the compiler can't leave the work out.
 internal type Grain { internal readonly ns: Size, sand: u64 }
 
-internal fn Hourglass.new(systems: Size, loans: Size) -> Hourglass {
+fn Hourglass.new(systems: Size, loans: Size) -> Hourglass {
   Hourglass { expected_loans: loans, left_ns: frame_ns + systems * system_ns + loans * loan_ns }
 }
 
 // Grains fall one at a time.
-internal fn Hourglass.next_grain(edit self) -> Grain? {
+fn Hourglass.next_grain(edit self) -> Grain? {
   if @is_falling or @has_run_out() { return none }
   @is_falling = true
   Grain { ns: @grain_ns, sand: @sand }
@@ -54,17 +133,18 @@ internal fn Grain.fall(edit self) {
   for _ in 0..@ns { @sand = (@sand *% 0x9e37_79b9_7f4a_7c15).rotate_left(7) }
 }
 
-internal fn Hourglass.land(edit self, grain: Grain) {
+fn Hourglass.land(edit self, grain: Grain) {
   @left_ns -= grain.ns
   @grain_ns = min(2 * grain.ns, max_grain_ns)
   @is_falling = false
   @sand = grain.sand
+  @note_finish()
 }
 
-internal fn Hourglass.note_finish(edit self) { @has_just_finished = true }
+fn Hourglass.note_finish(edit self) { @has_just_finished = true }
 
 // It keeps time only if workers come back from one job for another while the rest are still out.
-internal fn Hourglass.note_request(edit self, jobs_out: Size) {
+fn Hourglass.note_request(edit self, jobs_out: Size) {
   if @has_just_finished and (jobs_out > 0 or @is_falling) { @is_tended = true }
   @has_just_finished = false
 }
@@ -73,7 +153,7 @@ fn Hourglass.has_run_out(self) -> Bool { @left_ns <= 0 }
 
 // Judges a frame by the loans that it really made. Returns none if the sand ran out too soon to
 // tell. A frame whose workers don't tend the hourglass can never be timed, so it counts as long.
-internal fn Hourglass.was_long(self, loans: Size) -> Bool? {
+fn Hourglass.was_long(self, loans: Size) -> Bool? {
   if not @is_tended or @left_ns + (loans - @expected_loans) * loan_ns <= 0 { return true }
   if @has_run_out() { none } else { false }
 }
@@ -83,9 +163,10 @@ internal fn Hourglass.was_long(self, loans: Size) -> Bool? {
 // one whose condition seldom holds isn't missed.
 type Pace = quick(missed_checks: u8) | stale | untimed | slow
 
-internal data Choice { spreads: Bool, is_timed: Bool }
+data Choice { spreads: Bool, is_timed: Bool }
 
-internal type Pacer {
+// What the timed frames have shown. It chooses for a frame that has several workers.
+type History {
   paces: List<Pace>,
   was_long: Bool = true,
   until_check: Size = 0,
@@ -93,11 +174,11 @@ internal type Pacer {
   retry_interval: Size = 0,
 }
 
-internal fn Pacer.new(system_count: Size) -> Pacer {
-  Pacer { paces: List<Pace>.filled(system_count, :untimed) }
+fn History.new(system_count: Size) -> History {
+  History { paces: List<Pace>.filled(system_count, :untimed) }
 }
 
-internal fn Pacer.choose(edit self, should_run: [Bool]) -> Choice {
+fn History.choose(edit self, should_run: [Bool]) -> Choice {
   if @runs_any(should_run, :slow) {
     Choice { spreads: true, is_timed: count_down(edit @until_retry) }
   } else if @runs_any(should_run, :untimed) {
@@ -110,7 +191,7 @@ internal fn Pacer.choose(edit self, should_run: [Bool]) -> Choice {
 }
 
 // Counts the check as missed by every system, until `learn` hears which of them ran.
-fn Pacer.begin_check(edit self) {
+fn History.begin_check(edit self) {
   for edit pace in @paces {
     :quick(missed) = pace else continue
     pace = if missed + 1 < max_missed_checks { :quick(missed + 1) } else { :stale }
@@ -121,7 +202,7 @@ fn Pacer.begin_check(edit self) {
 }
 
 // Takes note of a frame that was timed.
-internal fn Pacer.learn(edit self, should_run: [Bool], was_spread: Bool, was_long: Bool) {
+fn History.learn(edit self, should_run: [Bool], was_spread: Bool, was_long: Bool) {
   @was_long = was_long
   has_suspect = @runs_any(should_run, :slow) or @runs_any(should_run, :untimed)
   for system, edit pace in @paces {
@@ -137,7 +218,7 @@ internal fn Pacer.learn(edit self, should_run: [Bool], was_spread: Bool, was_lon
   }
 }
 
-fn Pacer.runs_any(self, should_run: [Bool], wanted: Pace) -> Bool {
+fn History.runs_any(self, should_run: [Bool], wanted: Pace) -> Bool {
   any system in 0..@paces.size { @paces[system] == wanted and should_run[system] }
 }
 

@@ -3,7 +3,7 @@ import random
 // Plays frames of two systems, of which the second runs if `is_due`. A frame is shown as s if it
 // was spread and t if it ran in turn, in capitals if it was timed.
 fn play(
-  edit pacer: Pacer,
+  edit history: History,
   frames: Size,
   is_due: fn(frame: Size) -> Bool,
   is_long: fn(frame: Size, is_spread: Bool) -> Bool,
@@ -11,8 +11,8 @@ fn play(
   var shown = ""
   for frame in 0..frames {
     should_run = [true, is_due(frame)]
-    Choice { spreads, is_timed } = pacer.choose(should_run)
-    if is_timed { pacer.learn(should_run, spreads, is_long(frame, spreads)) }
+    Choice { spreads, is_timed } = history.choose(should_run)
+    if is_timed { history.learn(should_run, spreads, is_long(frame, spreads)) }
     letter = if spreads { "s" } else { "t" }
     shown.add(if is_timed { letter.upper_ascii() } else { letter })
   }
@@ -21,51 +21,51 @@ fn play(
 }
 
 test "short frames run in turn, and are spread within 32 frames of growing long" {
-  var pacer = Pacer(2)
-  expect play(edit pacer, 37, _ => true, (frame, _) => frame >= 2) == "ST{"t".repeat(31)}TSsS"
+  var history = History(2)
+  expect play(edit history, 37, _ => true, (frame, _) => frame >= 2) == "ST{"t".repeat(31)}TSsS"
 }
 
 test "long frames are all spread, and are timed less and less often" {
-  var pacer = Pacer(2)
-  expect play(edit pacer, 16, _ => true, (_, _) => true) == "SSsSsssSsssssssS"
-  expect not play(edit pacer, 2000, _ => true, (_, _) => true).lower_ascii().has('t')
-  expect play(edit pacer, 258, _ => true, (_, _) => false).lower_ascii().ends_with("t")
+  var history = History(2)
+  expect play(edit history, 16, _ => true, (_, _) => true) == "SSsSsssSsssssssS"
+  expect not play(edit history, 2000, _ => true, (_, _) => true).lower_ascii().has('t')
+  expect play(edit history, 258, _ => true, (_, _) => false).lower_ascii().ends_with("t")
 }
 
 test "a frame that's short only when it's spread seldom runs in turn" {
-  var pacer = Pacer(2)
-  shown = play(edit pacer, 1000, _ => true, (_, is_spread) => not is_spread)
+  var history = History(2)
+  shown = play(edit history, 1000, _ => true, (_, is_spread) => not is_spread)
   expect shown.count("t") == 0 and shown.count("T") < 15
 }
 
 test "a slow system that seldom runs has just its own frames spread" {
-  var pacer = Pacer(2)
-  expect play(edit pacer, 16, frame => frame % 4 == 3, (frame, _) => frame % 4 == 3)
+  var history = History(2)
+  expect play(edit history, 16, frame => frame % 4 == 3, (frame, _) => frame % 4 == 3)
     == "STtTtttStttstttS"
 }
 
 test "a system that runs in every other frame is spread once it grows slow" {
-  var pacer = Pacer(2)
-  _ = play(edit pacer, 10, frame => frame % 2 == 0, (_, _) => false)
-  shown = play(edit pacer, 300, frame => frame % 2 == 0, (frame, _) => frame % 2 == 0)
+  var history = History(2)
+  _ = play(edit history, 10, frame => frame % 2 == 0, (_, _) => false)
+  shown = play(edit history, 300, frame => frame % 2 == 0, (frame, _) => frame % 2 == 0)
   expect shown.lower_ascii().ends_with("stststst")
 }
 
 test "every other frame runs in turn once it grows short" {
-  var pacer = Pacer(2)
-  _ = play(edit pacer, 10, frame => frame % 2 == 1, (_, _) => true)
-  shown = play(edit pacer, 1000, frame => frame % 2 == 1, (frame, _) => frame % 2 == 1)
+  var history = History(2)
+  _ = play(edit history, 10, frame => frame % 2 == 1, (_, _) => true)
+  shown = play(edit history, 1000, frame => frame % 2 == 1, (frame, _) => frame % 2 == 1)
   expect shown.lower_ascii().ends_with("tstststs")
 }
 
 test "a game of short frames is timed about once in 32, however many conditions it has" (
   seed: u64,
 ) {
-  var pacer = Pacer(100), rng = random.new(seed), timed = 0
+  var history = History(100), rng = random.new(seed), timed = 0
   for frame in 0..64 + 32 * 20 {
     should_run = List.filled_by(100, _ => rng.below(2) == 0)
-    Choice { spreads, is_timed } = pacer.choose(should_run)
-    if is_timed { pacer.learn(should_run, spreads, was_long: false) }
+    Choice { spreads, is_timed } = history.choose(should_run)
+    if is_timed { history.learn(should_run, spreads, was_long: false) }
     if is_timed and frame >= 64 { timed += 1 }
   }
 
@@ -83,9 +83,9 @@ fn Cycle.is_due(self, frame: Size) -> Bool { (frame + @phase) % @period == 0 }
 test "whatever its cycle, a system that grows slow runs in turn at most once after 256 frames" (
   cycle: Cycle,
 ) {
-  var pacer = Pacer(2)
+  var history = History(2)
   shown = play(
-    edit pacer,
+    edit history,
     1500,
     frame => cycle.is_due(frame),
     (frame, _) => frame >= cycle.change and cycle.is_due(frame),
@@ -102,9 +102,9 @@ test "whatever its cycle, a system that grows slow runs in turn at most once aft
 test "whatever its cycle, once one system is all that's slow, only its frames stay spread" (
   cycle: Cycle,
 ) {
-  var pacer = Pacer(2)
+  var history = History(2)
   shown = play(
-    edit pacer,
+    edit history,
     1500,
     frame => cycle.is_due(frame),
     (frame, _) => frame < cycle.change or cycle.is_due(frame),
