@@ -88,13 +88,12 @@ internal fn Context.borrow(
     edit view = @views[at]
     view.lent.clear()
     query.tables.each_shared(world.occupied, id => view.lent.push(id))
-    edit homes = world.tables_to_lend()
-    view.open_tables(edit homes, edit ledger, steps.reading)
+    view.open_tables(edit world.tables_to_lend(), edit ledger, steps.reading)
     for field in needs.touched(query.optional) {
       C.declare_optional(field, edit view.tables[..view.lent.size])
     }
 
-    view.lend_columns(needs, query, edit homes, edit ledger, steps)
+    view.lend_columns(needs, query, edit world, edit ledger, steps)
   }
 }
 
@@ -110,12 +109,11 @@ internal fn Context.give_back(
   var ledger = Ledger(@first_loan)
   @lend_resources(needs, system.resources, edit world.resources, edit ledger, :back)
   @resources.expect_no_lost_write()
-  edit homes = world.tables_to_lend()
   steps = Steps(:back, is_exclusive)
   for at, query in needs.queries_of(system) {
     edit view = @views[at]
-    view.close_tables(edit homes, edit ledger, steps.reading)
-    view.lend_columns(needs, query, edit homes, edit ledger, steps)
+    view.close_tables(edit world.tables_to_lend(), edit ledger, steps.reading)
+    view.lend_columns(needs, query, edit world, edit ledger, steps)
     for edit table in view.tables[..view.lent.size] { table.columns.check_and_hide() }
   }
 }
@@ -169,15 +167,16 @@ fn View.close_tables(edit self, edit homes: [Table<C>], edit ledger: Ledger, loa
 }
 
 // Takes one step in the loan of each column.
-inline fn View.lend_columns(
+inline fn View.lend_columns<C: Columns, R: Fields>(
   edit self,
   needs: Needs,
   query: QueryNeeds,
-  edit homes: [Table<C>],
+  edit world: World<C, R>,
   edit ledger: Ledger,
   steps: Steps,
 ) {
   if @lent.is_empty() { return }
+  edit homes = world.tables_to_lend()
   edit views = @tables[..@lent.size]
   for field in needs.reads(query.columns) {
     seals = ledger.add_reads(@lent.size)
@@ -190,30 +189,33 @@ inline fn View.lend_columns(
   }
 
   if query.optional.is_empty() { return }
-  @lend_optional_columns(needs, query.optional, edit homes, edit ledger, steps)
+  @lend_optional_columns(needs, query.optional, edit world, edit ledger, steps)
 }
 
 // Does the same for each optional column that's there. The others stay absent in the view, so
-// assigning to one is caught as it would be if it weren't declared.
-fn View.lend_optional_columns(
+// assigning to one is caught as it would be if it weren't declared. It's the signature that says
+// which are there, since a column that's been handed over is hidden in its own table.
+fn View.lend_optional_columns<C: Columns, R: Fields>(
   edit self,
   needs: Needs,
   optional: Packed,
-  edit homes: [Table<C>],
+  edit world: World<C, R>,
   edit ledger: Ledger,
   steps: Steps,
 ) {
   for field in needs.reads(optional) {
     for at, id in @lent {
-      if not needs.table_has(id, field, C.signature_width()) { continue }
-      C.lend_one(field, edit homes[id], edit @tables[at], steps.reading, ledger.add_reads(1).first)
+      if not world.signatures.has(id, field) { continue }
+      edit home = world.tables_to_lend()[id]
+      C.lend_one(field, edit home, edit @tables[at], steps.reading, ledger.add_reads(1).first)
     }
   }
 
   for field in needs.writes(optional) {
     for at, id in @lent {
-      if not needs.table_has(id, field, C.signature_width()) { continue }
-      C.lend_one(field, edit homes[id], edit @tables[at], steps.writing, ledger.add_writes(1).first)
+      if not world.signatures.has(id, field) { continue }
+      edit home = world.tables_to_lend()[id]
+      C.lend_one(field, edit home, edit @tables[at], steps.writing, ledger.add_writes(1).first)
     }
   }
 }

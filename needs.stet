@@ -3,7 +3,7 @@
 // A frame goes through all of this, mostly in order, so it's packed into a few lists.
 
 import ./access { Access, Filter, Usage }
-import ./bits { bit }
+import ./components { Columns }
 import ./signatures { Signatures, components_in, sketch_of }
 import ./table_sets { TableSet }
 
@@ -76,14 +76,8 @@ internal fn Needs.queries_of(self, system: SystemNeeds) -> [QueryNeeds] {
   @queries[system.first_query..][..system.query_count]
 }
 
-// The table itself can't say, since a column that's been handed over is absent from it too. `width`
-// is the number of words in a signature.
-internal fn Needs.table_has(self, id: u32, component: Size, width: Size) -> Bool {
-  @known_tables[id * width + component / 64] & bit(component) != 0
-}
-
 // A world only gains tables, but this may be another world, or an earlier copy of the last one.
-internal fn Needs.match_world(edit self, signatures: Signatures) {
+internal fn Needs.match_world<C: Columns>(edit self, signatures: Signatures<C>) {
   if signatures.words.first_items(@known_tables.size) != @known_tables {
     for edit query in @queries { query.tables = TableSet() }
     @known_tables.clear()
@@ -92,14 +86,14 @@ internal fn Needs.match_world(edit self, signatures: Signatures) {
   @match_new_tables(signatures)
 }
 
-internal fn Needs.match_new_tables(edit self, signatures: Signatures) {
+internal fn Needs.match_new_tables<C: Columns>(edit self, signatures: Signatures<C>) {
   while @known_tables.size < signatures.words.size {
-    id = @known_tables.size / signatures.width
+    id = u32(@known_tables.size / C.signature_width())
     components = components_in(signatures.of(id))
     missing = ~sketch_of(components)
     for at, required in @sketches {
       if required & missing == 0 and @filters[at].matches(components) {
-        @queries[at].tables.add(u32(id))
+        @queries[at].tables.add(id)
       }
     }
 

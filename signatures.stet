@@ -3,6 +3,7 @@
 // A signature has a bit for each component in the game, in as many words as that takes.
 
 import ./bits { Word, bit }
+import ./components { Columns }
 
 internal fn components_in(signature: [u64]) -> List<Size> {
   var found = List<Size>()
@@ -22,26 +23,36 @@ internal fn sketch_of(fields: [Size]) -> u64 {
   sketch
 }
 
-// Gives signatures their tables' ids, in the order that they're added.
-internal type Signatures {
-  internal readonly width: Size,
+// Gives signatures their tables' ids, in the order that they're added. C makes their width known as
+// the game is built, so that loops over one unroll.
+internal type Signatures<C: Columns> {
   internal readonly words: List<u64> = [],  // All of the signatures, end to end.
   internal readonly count: Size = 0,
   slots: List<u32?> = [none],  // A hash table of their ids, which is at most half full.
 }
 
-internal fn Signatures.new(width: Size) -> Signatures { Signatures { width } }
+internal fn Signatures.new() -> Signatures<C> { Signatures<C> {} }
 
-internal fn Signatures.of(self, id: Size) -> [u64] { @words[id * @width..(id + 1) * @width] }
+inline fn Signatures.start_of(self, id: u32) -> Size { id * C.signature_width() }
 
-internal inline fn Signatures.find(self, signature: [u64]) -> u32? { @slots[@slot_for(signature)] }
+internal inline fn Signatures.of(self, id: u32) -> [u64] {
+  @words[@start_of(id)..][..C.signature_width()]
+}
+
+internal inline fn Signatures.has(self, id: u32, component: Size) -> Bool {
+  @words[@start_of(id) + component / 64] & bit(component) != 0
+}
+
+internal inline fn Signatures.find(self, signature: [u64]) -> u32? {
+  @slots[@slot_for(signature[..C.signature_width()])]
+}
 
 // The signature has to be a new one.
 internal fn Signatures.add(edit self, signature: [u64]) -> u32 {
   id = u32(@count)
   if 2 * (@count + 1) > @slots.size {
     @slots = List<u32?>.filled(4 * @slots.size, none)
-    for earlier in 0..@count { @slots[@slot_for(@of(earlier))] = u32(earlier) }
+    for earlier in 0..id { @slots[@slot_for(@of(earlier))] = earlier }
   }
 
   @slots[@slot_for(signature)] = id
@@ -56,16 +67,8 @@ inline fn Signatures.slot_for(self, signature: [u64]) -> Size {
   for word in signature { hash = mix(hash ^ word) }
   last = @slots.size - 1
   var slot = Int(hash >> 32) & last
-  while @slots[slot] is some(id) and not @has_id(signature, id) { slot = (slot + 1) & last }
+  while @slots[slot] is some(id) and @of(id) != signature { slot = (slot + 1) & last }
   slot
-}
-
-inline fn Signatures.has_id(self, signature: [u64], id: u32) -> Bool {
-  for at, word in signature {
-    if @words[id * signature.size + at] != word { return false }
-  }
-
-  true
 }
 
 fn mix(word: u64) -> u64 {

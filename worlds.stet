@@ -30,19 +30,17 @@ pub fn Table.size(self) -> Size { @rows }
 pub fn Table.entities(self) -> [Entity] { @members.read() }
 
 // This has to come before a change to any single row.
-inline fn Table.unshare(edit self, signatures: Signatures) {
+inline fn Table.unshare(edit self, signatures: Signatures<C>) {
   if not @is_shared { return }
   @is_shared = false
-  for at, bits in signature_of<C>(signatures, @id) {
-    @columns.change_rows(Word { at, bits }, :unshare)
-  }
+  for at, bits in signatures.of(@id) { @columns.change_rows(Word { at, bits }, :unshare) }
 }
 
 // C is a record of Columns, and R is a record of Resources.
 pub type World<C: Columns, R: Fields> {
   pub resources: R,
   pub readonly tables: List<Table<C>>,
-  internal readonly signatures: Signatures,
+  internal readonly signatures: Signatures<C>,
   internal readonly occupied: TableSet,  // The tables that have entities.
   capacities: List<Size>,                // How many rows each table's columns were given room for.
   // Room for a batch's signature and an entity's new one, so that a change doesn't allocate.
@@ -57,7 +55,7 @@ pub fn World.new(take resources: R) -> World<C, R> {
   World {
     resources,
     tables: [],
-    signatures: Signatures(C.signature_width()),
+    signatures: Signatures<C>(),
     occupied: TableSet(),
     capacities: [],
     given: [],
@@ -124,7 +122,7 @@ internal fn World.add_entities(
   claim @members_of(result).size == (old self).members_of(result).size + count
   claim (old self).members_of(result).is_prefix_of(@members_of(result))
 
-  id = find_table<C>(@signatures, signature) else { @add_table(signature) }
+  id = @signatures.find(signature) else { @add_table(signature) }
   @reserve(id, count)
   for at, bits in signature {
     invariant @has_same_places(old self)
@@ -197,7 +195,7 @@ fn World.despawn_leaf(edit self, entity: Entity) -> ignorable Bool {
   location = @directory.write().remove(entity) else return false
   spec removed = self
   @tables[location.table].unshare(@signatures)
-  for at, bits in signature_of<C>(@signatures, location.table) {
+  for at, bits in @signatures.of(location.table) {
     invariant @has_same_places(removed)
 
     @tables[location.table].columns.drop_rows(Word { at, bits }, location.row)
@@ -242,7 +240,7 @@ internal fn World.add_components(
   claim @keeps_links(old self)
 
   location = @find(entity) else return false
-  for at, bits in signature_of<C>(@signatures, location.table) { @wanted[at] = bits | added[at] }
+  for at, bits in @signatures.of(location.table) { @wanted[at] = bits | added[at] }
   id = @move_entity(entity, location, at => added[at])
   spec moved = self
   for at, bits in added {
@@ -271,7 +269,7 @@ internal fn World.remove_component(edit self, entity: Entity, component: Size) -
   claim @keeps_links(old self)
 
   location = @find(entity) else return false
-  for at, bits in signature_of<C>(@signatures, location.table) { @wanted[at] = bits }
+  for at, bits in @signatures.of(location.table) { @wanted[at] = bits }
   @wanted[component / 64] &= ~bit(component)
   _ = @move_entity(entity, location, at => if at == component / 64 { bit(component) } else { 0 })
   true
@@ -368,10 +366,10 @@ fn World.move_entity(
   claim @revives_nothing(old self)
   claim @keeps_links(old self)
 
-  id = find_table<C>(@signatures, @wanted) else { @add_table(copy @wanted) }
+  id = @signatures.find(@wanted) else { @add_table(copy @wanted) }
   @tables[from.table].unshare(@signatures)
   if id != from.table { @reserve(id, 1) }
-  for at, bits in signature_of<C>(@signatures, from.table) {
+  for at, bits in @signatures.of(from.table) {
     invariant @has_same_places(old self)
 
     kept = Word { at, bits: bits & ~dropped(at) }
@@ -426,7 +424,7 @@ fn World.grow(edit self, id: u32, count: Size) {
   @capacities[id] = table.size() + more
   table.members.list().reserve_exact(more)
   if table.size() == 0 { return }
-  for at, bits in signature_of<C>(@signatures, id) {
+  for at, bits in @signatures.of(id) {
     table.columns.change_rows(Word { at, bits }, :reserve(more))
   }
 }
@@ -437,9 +435,7 @@ fn World.shrink(edit self, id: u32) {
   edit table = @tables[id]
   @capacities[id] = table.size()
   table.members.list().shrink_to_fit()
-  for at, bits in signature_of<C>(@signatures, id) {
-    table.columns.change_rows(Word { at, bits }, :shrink)
-  }
+  for at, bits in @signatures.of(id) { table.columns.change_rows(Word { at, bits }, :shrink) }
 }
 
 // Removes a row's entity, once the row has gone from each column.
@@ -461,16 +457,6 @@ fn World.close_gap(edit self, gap: Location) {
   _ = members.swap_remove(gap.row)
   if members.get(gap.row) is some(moved) { @directory.write().relocate(moved, gap) }
   if @capacities[gap.table] > 4 * @tables[gap.table].size() + max_spare_rows { @shrink(gap.table) }
-}
-
-// These two give a signature a size that's known as the game is built, so that loops over it
-// unroll.
-inline fn signature_of<C: Columns>(signatures: Signatures, id: u32) -> [u64] {
-  signatures.words[id * C.signature_width()..][..C.signature_width()]
-}
-
-inline fn find_table<C: Columns>(signatures: Signatures, signature: [u64]) -> u32? {
-  signatures.find(signature[..C.signature_width()])
 }
 
 internal fn expect_one_row(rows: Size) {
