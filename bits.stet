@@ -16,3 +16,8 @@ internal inline fn Word.each(self, visit: fn(number: Int)) {
 
 // Returns a number's bit within its word.
 internal fn bit(number: Size) -> u64 { u64(1) << (number % 64) }
+
+// Does the same, but returns 0 unless the number's word is the one at this position.
+internal inline fn bit_in_word(at: Size, number: Size) -> u64 {
+  if at == number / 64 { bit(number) } else { 0 }
+}

@@ -15,6 +15,7 @@ import ./frames
 import ./ordering { Constraints }
 import ./plans { Declaration, Plan }
 import ./systems { Catalog }
+import ./tables
 import ./worlds
 
 pub type Column<T> = columns.Column<T>
@@ -27,7 +28,7 @@ pub type Problem = systems.Problem
 pub type Ambiguity = ambiguities.Ambiguity
 
 // C is the game's record of Columns, and R is its record of Resources.
-pub type Table<C: Columns> = worlds.Table<C>
+pub type Table<C: Columns> = tables.Table<C>
 pub type Commands<C: Columns> = commands.Commands<C>
 pub type World<C: Columns, R: Fields> = worlds.World<C, R>
 pub type Context<C: Columns, R: Fields> = contexts.Context<C, R>

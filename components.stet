@@ -4,7 +4,7 @@ import ./bits { Word, bit }
 import ./cells { Field, Fields, no_such_field }
 import ./columns { Change, Lendable, Rows }
 import ./loans { ColumnLoan, Seal, Seals, unsealed }
-import ./worlds { Table }
+import ./tables { Table }
 
 // With at most this many components, a row is moved by testing the bit of each. Before a loop over
 // just the set bits, the compiler would load every column of so small a record.

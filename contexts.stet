@@ -7,7 +7,8 @@ import ./commands { Commands }
 import ./entities { Directory, Entity, Location }
 import ./loans { ColumnLoan, Direction, Ledger, Steps, unsealed }
 import ./needs { Needs, Packed, QueryNeeds, SystemNeeds }
-import ./worlds { Table, World }
+import ./tables { Table }
+import ./worlds { World }
 
 // Systems take turns with a few of these, which are empty between runs and keep their memory.
 pub type Context<C: Columns, R: Fields> {
@@ -138,22 +139,15 @@ inline fn Context.lend_resources(
 
 // Gives the view a table, with its entities, for each one that's lent.
 fn View.open_tables(edit self, edit homes: [Table<C>], edit ledger: Ledger, loan: ColumnLoan) {
-  while @tables.size < @lent.size { @add_spare() }
+  while @tables.size < @lent.size { @tables.push(Table<C>.for_view()) }
   seals = ledger.add_reads(@lent.size)
   for at, id in @lent {
     edit home = homes[id]
     edit table = @tables[at]
-    table.id = id
-    table.rows = home.rows
+    table.stand_for(home)
     if loan is :share { home.is_shared = true }
     home.members.lend_inline(edit table.members, loan, seals.at(at))
   }
-}
-
-fn View.add_spare(edit self) {
-  var columns = C.all_absent()
-  columns.hide_absent()
-  @tables.push(Table { id: 0, rows: 0, members: Column(), columns })
 }
 
 fn View.close_tables(edit self, edit homes: [Table<C>], edit ledger: Ledger, loan: ColumnLoan) {

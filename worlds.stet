@@ -3,38 +3,14 @@
 
 part places, proofs/worlds
 
-import ./bits { Word, bit }
+import ./bits { Word, bit_in_word }
 import ./cells { Fields, Resource }
-import ./columns { Column }
 import ./components { Columns }
 import ./entities { Directory, Entity, Location }
 import ./loans { Loan }
 import ./signatures { Signatures }
 import ./table_sets { TableSet }
-
-// A table gives its room back once that's four times its rows, and this many more. So a small table
-// can empty and refill with no allocation, and a large one's copying is spread over many changes.
-const max_spare_rows = 64
-
-// Row n of each column that's present belongs to `entities()[n]`.
-pub type Table<C: Columns> {
-  internal id: u32,
-  internal rows: u32,
-  internal is_shared: Bool = false,  // Whether readers may have left any of its columns shared.
-  internal members: Column<Entity>,
-  pub columns: C,
-}
-
-pub fn Table.size(self) -> Size { @rows }
-
-pub fn Table.entities(self) -> [Entity] { @members.read() }
-
-// This has to come before a change to any single row.
-inline fn Table.unshare(edit self, signatures: Signatures<C>) {
-  if not @is_shared { return }
-  @is_shared = false
-  for at, bits in signatures.of(@id) { @columns.change_rows(Word { at, bits }, :unshare) }
-}
+import ./tables { Table }
 
 // C is a record of Columns, and R is a record of Resources.
 pub type World<C: Columns, R: Fields> {
@@ -42,10 +18,9 @@ pub type World<C: Columns, R: Fields> {
   pub readonly tables: List<Table<C>>,
   internal readonly signatures: Signatures<C>,
   internal readonly occupied: TableSet,  // The tables that have entities.
-  capacities: List<Size>,                // How many rows each table's columns were given room for.
-  // Room for a batch's signature and an entity's new one, so that a change doesn't allocate.
-  given: List<u64>,
-  wanted: List<u64>,
+  // Scratch room, so that a change doesn't allocate.
+  given: List<u64>,                      // For a batch's signature.
+  wanted: List<u64>,                     // For `reshaped_table`.
   directory: Resource<Directory>,
 }
 
@@ -57,7 +32,6 @@ pub fn World.new(take resources: R) -> World<C, R> {
     tables: [],
     signatures: Signatures<C>(),
     occupied: TableSet(),
-    capacities: [],
     given: [],
     wanted: List<u64>.filled(C.signature_width(), 0),
     directory: Resource.of(Directory()),
@@ -123,15 +97,14 @@ internal fn World.add_entities(
   claim (old self).members_of(result).is_prefix_of(@members_of(result))
 
   id = @signatures.find(signature) else { @add_table(signature) }
-  @reserve(id, count)
+  @tables[id].reserve(@signatures, count)
   for at, bits in signature {
     invariant @has_same_places(old self)
 
     fill(Word { at, bits }, edit @tables[id].columns)
   }
 
-  if @tables[id].rows == 0 and count > 0 { @occupied.add(id) }
-  @tables[id].rows += u32(count)
+  @tables[id].note_added(count, edit @occupied)
   @directory.write().add_rows(id, edit @tables[id].members.list(), count, told)
   id
 }
@@ -240,8 +213,8 @@ internal fn World.add_components(
   claim @keeps_links(old self)
 
   location = @find(entity) else return false
-  for at, bits in @signatures.of(location.table) { @wanted[at] = bits | added[at] }
-  id = @move_entity(entity, location, at => added[at])
+  id = @reshaped_table(location.table, (at, bits) => bits | added[at])
+  @move_entity(entity, location, id, at => added[at])
   spec moved = self
   for at, bits in added {
     invariant @has_same_places(moved)
@@ -269,9 +242,8 @@ internal fn World.remove_component(edit self, entity: Entity, component: Size) -
   claim @keeps_links(old self)
 
   location = @find(entity) else return false
-  for at, bits in @signatures.of(location.table) { @wanted[at] = bits }
-  @wanted[component / 64] &= ~bit(component)
-  _ = @move_entity(entity, location, at => if at == component / 64 { bit(component) } else { 0 })
+  id = @reshaped_table(location.table, (at, bits) => bits & ~bit_in_word(at, component))
+  @move_entity(entity, location, id, at => bit_in_word(at, component))
   true
 }
 
@@ -352,34 +324,46 @@ internal fn World.lend_directory(edit self, edit view: Resource<Directory>, loan
   @directory.lend(edit view, loan)
 }
 
-// Moves an entity to the end of the wanted table, whose id it returns, without the values that it
-// has for the dropped components.
+// Returns the id of the table whose signature is this one's with each word changed. It adds that
+// table if there's none yet.
+inline fn World.reshaped_table(
+  edit self,
+  id: u32,
+  change: fn(word: Size, bits: u64) -> u64,
+) -> u32 {
+  claim @has_same_places(old self)
+
+  for at, bits in @signatures.of(id) { @wanted[at] = change(at, bits) }
+  @signatures.find(@wanted) else { @add_table(copy @wanted) }
+}
+
+// Moves an entity to the end of a table, without the values that it has for the dropped components.
 fn World.move_entity(
   edit self,
   entity: Entity,
   from: Location,
+  to: u32,
   dropped: fn(word: Size) -> u64,
-) -> u32 {
+) {
   proved require @place_of(entity) == from
   claim if (old self).is_consistent() { @is_consistent() }
   claim if (old self).is_consistent() { @reshapes_only(old self, entity) }
   claim @revives_nothing(old self)
   claim @keeps_links(old self)
 
-  id = @signatures.find(@wanted) else { @add_table(copy @wanted) }
   @tables[from.table].unshare(@signatures)
-  if id != from.table { @reserve(id, 1) }
+  if to != from.table { @tables[to].reserve(@signatures, 1) }
   for at, bits in @signatures.of(from.table) {
     invariant @has_same_places(old self)
 
     kept = Word { at, bits: bits & ~dropped(at) }
     @tables[from.table].columns.drop_rows(Word { at, bits: bits & dropped(at) }, from.row)
-    if id == from.table {
-      @tables[id].columns.change_rows(kept, :make_last(from.row))
+    if to == from.table {
+      @tables[to].columns.change_rows(kept, :make_last(from.row))
     } else {
       @tables.edit_two(
         from.table,
-        id,
+        to,
         (a, b) => a.columns.move_rows(kept, from.row, edit b.columns),
       )
     }
@@ -391,51 +375,17 @@ fn World.move_entity(
     @is_consistent_but_for(entity, none) and @keeps_tables(old self, entity)
   }
 
-  if @tables[id].rows == 0 { @occupied.add(id) }
-  @tables[id].rows += 1
-  edit members = @tables[id].members.list()
-  @directory.write().relocate(entity, Location { table: id, row: u32(members.size) })
+  @tables[to].note_added(1, edit @occupied)
+  edit members = @tables[to].members.list()
+  @directory.write().relocate(entity, Location { table: to, row: u32(members.size) })
   members.push(entity)
-  id
 }
 
 fn World.add_table(edit self, signature: [u64]) -> u32 {
   claim @has_same_places(old self)
 
-  var columns = C.all_absent()
-  for at, bits in signature { columns.change_rows(Word { at, bits }, :create) }
-  @tables.push(Table { id: u32(@tables.size), rows: 0, members: Column.of([]), columns })
-  @capacities.push(0)
+  @tables.push(Table<C>(u32(@tables.size), signature))
   @signatures.add(signature)
-}
-
-inline fn World.reserve(edit self, id: u32, count: Size) {
-  @tables[id].unshare(@signatures)
-  if @tables[id].size() + count > @capacities[id] { @grow(id, count) }
-}
-
-// Left to themselves, lists would double. But most tables stay near one size, so all but the
-// smallest grow by an eighth. An empty table needs no room for a batch, since it takes its lists.
-fn World.grow(edit self, id: u32, count: Size) {
-  claim @has_same_places(old self)
-
-  edit table = @tables[id]
-  more = count + table.size() / 8 + min(table.size(), 8)
-  @capacities[id] = table.size() + more
-  table.members.list().reserve_exact(more)
-  if table.size() == 0 { return }
-  for at, bits in @signatures.of(id) {
-    table.columns.change_rows(Word { at, bits }, :reserve(more))
-  }
-}
-
-fn World.shrink(edit self, id: u32) {
-  claim @has_same_places(old self)
-
-  edit table = @tables[id]
-  @capacities[id] = table.size()
-  table.members.list().shrink_to_fit()
-  for at, bits in @signatures.of(id) { table.columns.change_rows(Word { at, bits }, :shrink) }
 }
 
 // Removes a row's entity, once the row has gone from each column.
@@ -451,12 +401,12 @@ fn World.close_gap(edit self, gap: Location) {
   claim @revives_nothing(old self)
   claim @keeps_links(old self)
 
-  @tables[gap.table].rows -= 1
-  if @tables[gap.table].rows == 0 { @occupied.remove(gap.table) }
-  edit members = @tables[gap.table].members.list()
+  edit table = @tables[gap.table]
+  table.note_removed(edit @occupied)
+  edit members = table.members.list()
   _ = members.swap_remove(gap.row)
   if members.get(gap.row) is some(moved) { @directory.write().relocate(moved, gap) }
-  if @capacities[gap.table] > 4 * @tables[gap.table].size() + max_spare_rows { @shrink(gap.table) }
+  table.trim(@signatures)
 }
 
 internal fn expect_one_row(rows: Size) {
