@@ -188,46 +188,32 @@ every record of Rows is Columns {
     })
   }
 
-  fn drop_rows(edit self, columns: Word, row: u32) {
+  inline fn each_to_move(columns: Word, visit: fn(field: Int)) {
     if Self.facts.size <= max_scanned {
       for column in Self {
-        if columns.bits & bit(column.index) != 0 { self[column].drop_row(row) }
+        if columns.bits & bit(column.index) != 0 { visit(column.index) }
       }
-
-      return
+    } else {
+      columns.each(visit)
     }
+  }
 
-    columns.each(field => match field {
+  fn drop_rows(edit self, columns: Word, row: u32) {
+    Self.each_to_move(columns, field => match field {
       for column in Self => self[column].drop_row(row)
       else => no_such_field()
     })
   }
 
   fn move_rows(edit self, columns: Word, row: u32, edit to: Self) {
-    if Self.facts.size <= max_scanned {
-      for column in Self {
-        if columns.bits & bit(column.index) != 0 { self[column].move_row(row, edit to[column]) }
-      }
-
-      return
-    }
-
-    columns.each(field => match field {
+    Self.each_to_move(columns, field => match field {
       for column in Self => self[column].move_row(row, edit to[column])
       else => no_such_field()
     })
   }
 
   fn move_last_rows(edit self, columns: Word, edit to: Self) {
-    if Self.facts.size <= max_scanned {
-      for column in Self {
-        if columns.bits & bit(column.index) != 0 { self[column].move_last(edit to[column]) }
-      }
-
-      return
-    }
-
-    columns.each(field => match field {
+    Self.each_to_move(columns, field => match field {
       for column in Self => self[column].move_last(edit to[column])
       else => no_such_field()
     })
