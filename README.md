@@ -1,8 +1,14 @@
 # cadence
-A frame scheduler for games, as a Stet package. Systems declare what they read and write, what they come before or after, and when they should run. cadence runs those that don't conflict side by side, if the frame is long enough to gain by it, and applies their buffered creations and deletions in a repeatable order. The world and its entity numbers are the same on any number of threads.
+cadence is a Stet package that runs a game's frames. It's for games with many *systems*, such as movement and damage, that each update some of the game's data in every frame.
 
-## Start here
-Add it with `stet add DIR games/cadence`. It needs no grants.
+You declare what each system reads and writes, what it comes before or after, and when it should run. cadence runs the systems that don't conflict side by side, if the frame is long enough to gain by it, and tells you of any two that conflict and have no order. It applies their creations and deletions in a repeatable order, so the world and its entity numbers are the same on any number of threads.
+
+## Running a game
+A game's data is a *world* of *entities*. Each entity has some *components*, such as a position and a speed. Entities that have the same components share a *table*, with a row for each entity and a *column* for each component. A *resource* is a value that the world has just one of, such as the score.
+
+A *schedule* plans your systems once, and then runs a frame whenever you ask. A system can't create or delete an entity at once, since others may be running. It *defers* the change until the next *sync*, when nothing else runs. The syncs divide a frame into *stages*.
+
+In your own project, run `stet add DIR games/cadence`, where DIR is this folder. The package needs no grants. Then save this race as src/main.stet, and run it with `stet run src/main.stet`.
 
 ```stet
 import games/cadence { Column, Frame, Job, Query, Resource }
@@ -63,9 +69,74 @@ fn main() {
 
 `parallel.work_through` runs the frame on the runtime's workers, which are started once and kept. If you mark the package as `trusted` in your package.stet, it can make that call itself, and you just write `schedule.run_frame(edit world)`.
 
-demo/main.stet goes on to filters, conditions and several queries. Build it with `stet build demo/main.stet -o tmp/demo`.
+A long frame is *spread* over those workers. A short one, like this race's, runs its systems *in turn* on one thread. The result is the same either way.
+
+demo/main.stet goes on to filters, conditions and several queries. Run it with `stet run demo/main.stet`.
+
+## What you can rely on
+**These rules are proved.**
+- Two systems never run at once if one declares that it writes what the other touches, unless their filters exclude each other.
+- In a spread frame, a system starts only once those that it's ordered after have finished or are skipped. Nothing waits for a skipped system.
+- The plan has a sync between each system that defers changes and those that are ordered after it, and has no more syncs than that takes.
+- The pairs that are found ambiguous are exactly those that conflict and have no order.
+- No two living entities share a number, and a deleted entity's number never finds another.
+- An entity can own others, but never itself. Deleting one deletes exactly that entity and what it owns, at every depth.
+
+**These are only tested,** mostly on random games that are compared with a plain version of the package.
+- The world and its entity numbers are the same on any number of threads.
+- Each system's declaration reaches the planner, and its conditions decide whether it's skipped.
+- A frame that runs in turn runs each stage's systems in the plan's order.
+- A system is lent just the data that it declared, and what it writes reaches the world.
+- Each sync takes place and applies its changes in order, and entities keep their components' values through those changes.
+- A frame keeps the rules on entities, which are proved for the `World`'s own methods.
+- A frame comes to an end, and the long ones are spread.
+
+A system that uses something that it didn't declare panics, and the proofs say nothing of a call that panics. Those on frames and worlds are made for the components and resources of this folder's programs, and not for every game's. [The proofs and tests in full](#the-proofs-and-tests-in-full) has the exact terms.
+
+## Limits and warnings
+**Sizes**
+- Keep a component's value within 16 MB, and make anything larger a `List`. The value is copied by way of the stack when its row is made or moved. At 24 MB a game can stop for lack of stack, and from 32 MB it doesn't build.
+- Keep huge numbered batches out of a stage where many systems ask for numbers. A batch of 100,000 takes 450 MB if its system is one of a hundred that ask.
+- A system's `commands` keep the room for the most that it has asked for in one frame.
+
+**Threads and workers**
+- If your own workers run a batch of jobs, but ask for more between finishing one and the next, call `schedule.always_spread()`. Their frames are timed wrongly, so long ones may otherwise stay on one thread.
+- If they take several jobs, and finish them all before they ask again, every frame counts as long. So short frames are spread too, which can be several times slower than one thread.
+- A game that suddenly gets heavy can take about 32 frames to be spread. One that's heavy only in some frames may not be spread at all, unless a condition is what picks those frames, and then it can take 256.
+- More threads help only if their cores are really free. On a busy machine, four can be slower than one.
+- Tests, web pages and libraries that are built for other languages always get one thread.
+
+**Results that may surprise you**
+- Conditions are tested as the frame begins, so none sees what a system writes in that frame.
+- A skipped system keeps its place in the plan, so its successor may still wait for another system's sync.
+- If two systems with no order insert the same component on an entity, they aren't reported as ambiguous, and the later in the plan wins.
+- An optional read conflicts with a system that writes that component, just as any other read does.
+- Attaching an entity to an owner that isn't alive deletes the entity.
+- A copy of `commands` counts its own numbers. If you discard the copy, it creates nothing, and a number that it told you may go to another entity.
+
+**Costs that may surprise you**
+- A frame's overhead grows with the number of components that the game declares, even unused ones.
+- Each column of a batch is an allocation, so an entity that's created alone costs one for each of its components. Create entities together where you can.
+- If you choose a column by a `match`, pass its `write()` to a function that has the loop, as bench/large does. Otherwise the compiler repeats the `match` for every row, which can be 30 times slower.
+
+## Where things are
+| Files | What they have |
+|-|-|
+| cadence.stet | All that a game imports, including `System` and `Schedule`. |
+| systems, access, plans | Declarations, their conflicts, and the plan. plans.stet imports the modules that sort and stage it. |
+| frames, waiting, pacing | Which system may start next, and whether the frame is spread. |
+| engines, contexts, loans, commands | Running a system, lending it its data, and buffering its changes. |
+| worlds, tables, columns, entities | How the world is stored. |
+| proofs/ | Lemmas, and the proofs that the prover has saved. |
+| tests/ | Tests that use the package as a game does, and the helpers that all tests share, including the random games and their plain version. `stet test` runs these on one thread, with each module's own .tests file. |
+| test/ | Whole programs, for what those tests can't show: real threads, time, memory, and code that mustn't compile. `stet test --scripts` runs them too. |
+| demo/, bench/ | A small game, and two benchmarks. |
+| NOTES.md | The rules that must always hold, and the finer ones that this page leaves out. |
+| package.counts | Branch counts from bench/large, which save a few percent. After changing the busiest code, take them again with `stet build --profile --for-package`, on idle, working and spread frames. |
 
 ## Declaring a system
+A `System` has a `name`, a function to `run`, and any of these fields.
+
 | Field | What it says |
 |-|-|
 | `queries` | Which entities it uses. Each `Query` names components in `reads` and `writes`, and filters by `having` and `lacking`. It takes those in `optional_reads` and `optional_writes` if they're there. |
@@ -75,11 +146,11 @@ demo/main.stet goes on to filters, conditions and several queries. Build it with
 | `after`, `before`, `groups` | Its order, by the names of systems or of groups. |
 | `conditions` | Functions of the world, which all have to be true **as the frame begins** for it to run. To depend on an earlier system of the same frame, return early from `run`. |
 
-`Schedule.new` fails with a `Problem` for an unknown or repeated name, a cycle, a query that can't match or that lacks one of its optional components, or two queries of one system that conflict. `stages()`, `sync_count()` and `ambiguities()` describe the plan.
+`Schedule.new` fails with a `Problem` for an unknown or repeated name, a cycle, a query that can't match or that lacks one of its optional components, or two queries of one system that conflict. `stages()`, `sync_count()` and `ambiguities()` describe the plan. An ambiguity isn't an error, and its two systems run in the order of `stages()`.
 
 | In a system | What it gives |
 |-|-|
-| `context.tables(n)` | The tables that match query n, or the first query. Each has `entities()` and `columns`. |
+| `context.tables(n)` | The tables that match query n, or the first query, and aren't empty. Each has `entities()` and `columns`. |
 | `context.find(entity, n)` | An entity's table and row among those. |
 | `context.resources` | Its resources. Like a column, each has `read()` and `write()`. |
 | `context.commands` | `spawn(batch)`, `spawn_numbered(batch)`, `despawn(entity)`, `insert(entity, batch)`, `remove(entity, "name")`, `attach(part, owner)` and `detach(part)`, which take effect at the next sync. |
@@ -196,44 +267,37 @@ Free numbers wait in a line, which belongs to the world. First come the freed in
 
 So if two systems ask in a new world, for one entity and for three, they're told 0, and 1, 3 and 5. The line goes on with 2, 4 and 6. No index is lost, and with a steady population the highest stops growing.
 
-But a system that's told n numbers reaches k × n places along the line, and time and memory go by that. See Speed.
-
-## What to watch for
-- A skipped system keeps its place in the plan, so its successor may still wait for another system's sync.
-- Unordered insertions of one component aren't reported as ambiguous, and the later in the plan wins.
-- A number that was told by a discarded copy of `commands` may go to another entity.
-- A frame's overhead grows with the number of components that the game declares, even unused ones.
+But a system that's told n numbers reaches k × n places along the line, and time and memory go by that. So keep huge numbered batches out of a stage where many systems ask.
 
 ## Speed
-Columns are lent to a system, and never copied, so the overhead grows with the tables that each system is shown, and not with their rows. These are mean times for a frame on a four-core server, from bench/large/main.stet. It has 500 systems, 64 components, and 100,000 entities in 200 tables, and it creates, deletes or reshapes 1,500 of them in each frame.
+Columns are lent to a system, and never copied. So a frame's overhead grows with the tables that each system is shown, and not with their rows or the size of a value. A large map can be a fixed array.
+
+These are mean times for a frame of bench/large/main.stet, on a shared virtual machine with four cores. It has 500 systems, 64 components, and 100,000 entities in 200 tables, and it creates, deletes or reshapes 1,500 of them in each frame. Go by the ratios, since the times can vary threefold between machines.
 
 | | 1 thread | 2 threads | 4 threads |
 |-|-:|-:|-:|
-| Systems that only ask for their changes | 0.29 ms | 0.29 ms | 0.31 ms |
-| A multiply and an add on every row | 0.51 ms | 0.51 ms | 0.51 ms |
-| 200 times that work | 19 ms | 14 ms | 14 ms |
+| Systems that only ask for their changes | 1.1 ms | 1.1 ms | 1.1 ms |
+| A multiply and an add on every row | 1.8 ms | 1.8 ms | 1.8 ms |
+| 200 times that work | 60 ms | 45 ms | 45 ms |
 
-Planning takes 2 ms, and the whole program peaks at 10 to 11 MB. Its heavy systems mostly conflict. Those of bench/main.stet conflict less, and with a million entities run over twice as fast on four threads. Eight heavy systems that don't conflict at all run four times as fast. The gain needs cores that are really free. On a virtual machine whose host was busy, the last row above took up to 30% longer on four threads than on one.
+Planning takes 4 ms, and the whole program peaks at 10 to 11 MB. Its heavy systems mostly conflict. Those of bench/main.stet conflict less, and with a million entities run over twice as fast on four threads. Eight heavy systems that don't conflict at all run four times as fast.
 
-**Short frames stay on one thread,** since passing a system and its columns to another core can take longer than running it. A frame is spread over the workers if it takes more than about 20 µs, plus 1 µs for each system and 0.2 µs for each column or resource that's lent. Those are the frame's own systems and loans, whatever ran in the frame before, and a table's entities count as a column. That's about 4 ms for the game above. The package has no clock, so every 32 frames or so, a spare worker times the frame by counting. A game that suddenly gets heavy can take that long to be spread. One that's heavy only in some frames may not be, unless a condition is what picks those frames, and then it can take 256. `schedule.always_spread()` turns this off. Tests, web pages and libraries built for other languages always get one thread.
+| What | Its cost |
+|-|-|
+| A required component | About 3 ns for each system, in each table that it's shown. |
+| An optional component | About 15 ns in each table that has it, and 3 in each that doesn't. |
+| An emptied table | Systems don't visit it. A table gives its memory back once it's under a quarter full, apart from room for about 64 rows. |
+| A link | Constant time to undo, and to make for an entity with no parts. Otherwise the test for a cycle takes the owner's depth or the size of the entity's own tree, whichever is less. Linking 100,000 entities in a chain or to one owner, and deleting them, takes 6 to 13 ms. |
+| A told number | About 20 bytes for each index up to the highest that was told, and 45 if that one has been linked. |
+| A numbered batch of 100,000 | Creating, linking and deleting it takes 8 ms and 13 MB if its system is the only one in the stage that asks, 35 ms and 54 MB if it's one of ten, and 80 ms and 450 MB if it's one of a hundred. The first such frame takes up to three times as long. |
 
-**Workers that take jobs in batches get every frame spread.** A frame can be timed only if a worker that has finished a job asks for the next while others are still out. If yours take several jobs, and finish them all before they ask again, each frame counts as long. So their short frames are spread too, which can be several times slower than one thread. Workers that run a batch, but ask for jobs between finishing one and the next, are timed wrongly, and need `always_spread()`.
+### Which frames are spread
+Passing a system and its columns to another core can take longer than running it. So a frame is spread only if it takes more than about 20 µs, plus 1 µs for each system and 0.2 µs for each column or read-only resource that's lent. Those are the frame's own systems and loans, whatever ran in the frame before, and a table's entities count as a column. That's about 3 ms for the game above.
 
-If you choose a column by a `match`, as bench/main.stet does, pass its `write()` to a function that has the loop, as bench/large does. Otherwise the compiler repeats the `match` for every row, which can be 20 times slower.
+The package has no clock, so every 32 frames or so, a spare worker times the frame by counting. That works only if a worker that has finished a job asks for the next while others are still out. `schedule.always_spread()` turns the timing off, and spreads every frame.
 
-**A value's size adds nothing to a frame,** so a map can be a fixed array. But a component's value is copied, by way of the stack, when its row is made or moved. So keep a component within 16 MB, and make anything larger a `List`. From 32 MB, the game doesn't build. Each column of a batch is an allocation, even for one entity, so create entities together where you can.
-
-**An emptied table** keeps its place, but systems don't visit it. A table gives its memory back once it's under a quarter full, apart from room for about 64 rows. A system's `commands` keep the room for the most that it has asked for in one frame.
-
-**An optional component** costs about 20 ns in each table that has it, where a required one costs about 5, and a few nanoseconds in each that doesn't.
-
-**Links** take constant time to undo, and to make for an entity with no parts. Otherwise the test for a cycle takes the owner's depth or the size of the entity's own tree, whichever is less. Linking 100,000 entities in a chain or to one owner, and deleting them, takes under 10 ms.
-
-**Keep huge numbered batches out of a stage where many systems ask.** The world keeps about 20 bytes for each index up to the highest that was told, and 45 if that one has been linked. Creating, linking and deleting a batch of 100,000 takes 8 ms and 13 MB if its system is the only one in the stage that asks, 35 ms and 54 MB if it's one of ten, and 80 ms and 450 MB if it's one of a hundred. The first such frame takes up to three times as long.
-
-package.counts has branch counts from bench/large, which are worth about 5%. After changing the busiest code, take them again with `stet build --profile --for-package`.
-
-## What's proved
+## The proofs and tests in full
+### What's proved
 **Conflicts.** A declaration is taken to mean just the reads, writes and filters that it names. Two systems are found to conflict exactly when one writes what the other touches: either a resource, or a component of an entity that both could match. A system is refused if two of its own queries conflict.
 
 **Optional components.** A query matches the same tables with them as without them. When it gains an optional read, its only new conflicts are with queries that write that component and could match the same entity. A query is refused if it names a component both as optional and in `lacking`. What a system is then shown is only tested.
@@ -274,7 +338,7 @@ Neither kind of frame can end with work left over. That's checked at the end of 
 - They say nothing of a call that panics or never returns.
 - Those on `Frame` and `World` are proved with the components and resources of the demo, the benchmarks and the programs in test/, and not for every game's.
 
-## What's only tested
+### What's only tested
 Most of this is tested on random games, against a plain version that plans and runs them with none of the package's code. The games use every kind of declaration and command, and components and resources past the 64th. They have up to 140 systems in random interleavings, and up to 500 on one to four real threads, both spread and in turn.
 - **That the world and its entity numbers are the same on any number of threads.** The order of conflicting systems is proved, but not that the others can't affect each other.
 - **That a told number finds the entity that it was told for,** and is picked as above, with any schedule.
@@ -287,10 +351,11 @@ Most of this is tested on random games, against a plain version that plans and r
 - That a batch makes an entity for each row, that `insert` and `remove` leave it with the right components, that components keep their values as entities move between tables or others are deleted, and the order of tables and rows.
 - That `stages()` has the order that NOTES.md gives. The layering and the sort are each proved, but not the two together.
 - That valid names and queries are accepted, and the names in a `Problem` or an `Ambiguity`.
-- When a frame is spread, on workers with a simulated clock, and that the jobs which time a frame run out, so that it can end.
+- How loans are counted, and that the jobs which time a frame run out, so that it can end.
+- Which frames are spread, on workers with a simulated clock.
 - That large values and emptied tables don't slow a frame, and that emptied tables give their memory back. Programs in test/ measure those.
 
-## What's checked as it runs
+### What's checked as it runs
 A system panics if it reads, writes, defers or asks for numbers without declaring that, or uses an optional component that isn't there. It also panics if it asks `is_present()` of a component that the query doesn't read or write.
 
 A game's own workers cause a panic if they give a frame back unfinished, or finish a system that the frame doesn't have running. Workers that would finish a job without running it, or run one twice, don't compile, since `Job.run` turns a `Job` into the `Outcome` that `Frame.finish` takes.
