@@ -1,7 +1,6 @@
 // What a running system can reach, which is only what it declared, and who owns what.
 
 import ./cells { Field, Fields, Resource }
-import ./columns { Column }
 import ./components { Columns }
 import ./commands { Commands }
 import ./entities { Directory, Entity, Location }

@@ -43,11 +43,12 @@ internal const unsealed: Seal = 0
 // Seals are the odd numbers, so none is `unsealed`. They start over after 2^31 loans.
 const seal_gap: Seal = 2
 
-// The seals of some loans in a row.
+// The seals of some loans in a row. Loans for writing are all `unsealed`, so their gap is 0.
 internal type Seals { internal readonly first: Seal, gap: Seal }
 
 internal inline fn Seals.at(self, nth: Size) -> Seal { @first +% u32.wrap(nth) *% @gap }
 
+// Drops the first seal. In the busiest loops, that's quicker than `at`.
 internal inline fn Seals.advance(edit self) { @first = @at(1) }
 
 internal inline fn Seals.allow_writing(self) -> Bool { @gap == 0 }

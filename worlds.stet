@@ -18,9 +18,9 @@ pub type World<C: Columns, R: Fields> {
   pub readonly tables: List<Table<C>>,
   internal readonly signatures: Signatures<C>,
   internal readonly occupied: TableSet,  // The tables that have entities.
-  // Scratch room, so that a change doesn't allocate.
-  given: List<u64>,                      // For a batch's signature.
-  wanted: List<u64>,                     // For `reshaped_table`.
+  // Scratch room for a batch's signature and for `reshaped_table`, so a change doesn't allocate.
+  given: List<u64>,
+  wanted: List<u64>,
   directory: Resource<Directory>,
 }
 
